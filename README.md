@@ -1,0 +1,3 @@
+# thinner
+
+A package that removes unwanted particles from collision events, and keeps the links between parents and their decay products meaningful.

@@ -1,0 +1,124 @@
+// Collision events, stored with one column for each field, and checked once as they come in.
+
+import parallel
+
+// The link of a particle that has no ancestor in its event.
+pub const no_parent: i32 = -1
+
+// Each column has a row for every particle, with one event after another.
+pub data Columns {
+  // Event e has the rows offsets[e]..offsets[e + 1]. So this starts with 0, and ends with the
+  // number of particles.
+  offsets: List<Int>,
+
+  // The position of the particle's parent within its own event, counting from 0, or no_parent. A
+  // parent may come before or after its products.
+  parent: List<i32>,
+  energy: List<F32>,
+  px: List<F32>,
+  py: List<F32>,
+  pz: List<F32>,
+
+  // Any other fields, by name, such as "mass" or "pdg_id".
+  floats: Map<Text, List<F32>> = Map(),
+  ints: Map<Text, List<i32>> = Map(),
+}
+
+// Why some columns don't describe events. `particle` is a position within its event.
+pub type InvalidEvents =
+  | wrong_size(field: Text, size: Int, expected: Int)
+  | bad_offset(index: Int)
+  | event_too_large(event: Int)
+  | link_outside_event(event: Int, particle: Int)
+  | own_ancestor(event: Int, particle: Int)
+
+pub InvalidEvents is Shown {
+  fn text(self) -> Text {
+    match self {
+      :wrong_size(field, size, expected) => "{field} has {size} rows, but parent has {expected}"
+      :bad_offset(index) =>
+        "offset {index} is wrong or missing: offsets must rise from 0 to the number of particles"
+      :event_too_large(event) => "event {event} has too many particles for 32-bit links"
+      :link_outside_event(event, particle) =>
+        "the parent of particle {particle} in event {event} isn't in that event"
+      :own_ancestor(event, particle) => "particle {particle} in event {event} is its own ancestor"
+    }
+  }
+}
+
+// Columns of equal size, whose links stay inside their events and never lead around in a circle.
+pub type Events { pub readonly columns: Columns }
+
+// Checks the columns and keeps them. They're only copied if the caller uses them again.
+pub fn Events.new(take columns: Columns) -> Events fails InvalidEvents {
+  check_sizes(columns)
+  check_offsets(columns.offsets, columns.parent.size)
+  parallel.each_index(columns.offsets.size - 1, event => {
+    check_links(columns.parent[columns.offsets[event]..columns.offsets[event + 1]], event)
+  })
+
+  Events { columns }
+}
+
+pub fn Events.event_count(self) -> Int { @columns.offsets.size - 1 }
+
+pub fn Events.particle_count(self) -> Int { @columns.parent.size }
+
+fn check_sizes(columns: Columns) fails InvalidEvents {
+  expected = columns.parent.size
+  check_size("energy", columns.energy.size, expected)
+  check_size("px", columns.px.size, expected)
+  check_size("py", columns.py.size, expected)
+  check_size("pz", columns.pz.size, expected)
+  for name, column in columns.floats { check_size(name, column.size, expected) }
+  for name, column in columns.ints { check_size(name, column.size, expected) }
+}
+
+fn check_size(field: Str, size: Size, expected: Size) fails InvalidEvents {
+  if size != expected { fail :wrong_size(field, size, expected) }
+}
+
+fn check_offsets(offsets: [Int], particle_count: Size) fails InvalidEvents {
+  if offsets.first() != 0 { fail :bad_offset(0) }
+  for index in 1..offsets.size {
+    if offsets[index] < offsets[index - 1] { fail :bad_offset(index) }
+    if offsets[index] > particle_count { fail :bad_offset(index) }
+    if offsets[index] - offsets[index - 1] > i32.max_value() { fail :event_too_large(index - 1) }
+  }
+
+  if offsets.last() != particle_count { fail :bad_offset(offsets.size - 1) }
+}
+
+fn check_links(parents: [i32], event: Int) fails InvalidEvents {
+  if all_point_back(parents) { return }
+  if parents.find_where(parent => parent < no_parent or parent >= parents.size) is some(particle) {
+    fail :link_outside_event(event, particle)
+  }
+
+  if find_cycle(parents) is some(particle) { fail :own_ancestor(event, particle) }
+}
+
+// Whether each of an event's links is no_parent or points to an earlier particle.
+simd fn all_point_back(parents: [i32]) -> Bool {
+  var faults: u32 = 0
+  for particle, parent in parents { faults |= u32((parent < no_parent) | (parent >= particle)) }
+
+  faults == 0
+}
+
+// Returns a particle that's its own ancestor. A walk toward the root stops where an earlier one has
+// been, so this takes linear time.
+fn find_cycle(parents: [i32]) -> Int? {
+  var visited_from = List<Int?>.filled(parents.size, none)
+  for start in 0..parents.size {
+    var at: Int = start
+    while at != no_parent and visited_from[at] is none {
+      visited_from[at] = start
+      at = parents[at]
+    }
+
+    if at != no_parent and visited_from[at] == start { return at }
+  }
+
+  none
+}

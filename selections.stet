@@ -1,0 +1,62 @@
+// What an analysis asks for.
+
+import ./events { Columns }
+
+// A number that each particle has. `pt` is the momentum across the beam, which runs along z, and
+// `abs_eta` is the size of the pseudorapidity. `field` names one of Columns.floats.
+pub type Quantity = energy | px | py | pz | pt | abs_eta | field(Text)
+
+// A test that a particle passes or fails. A quantity that equals its limit passes, and one that's
+// NaN fails. `one_of` and `none_of` name one of Columns.ints.
+pub type Condition =
+  | at_least(Quantity, F32)
+  | at_most(Quantity, F32)
+  | one_of(Text, List<i32>)
+  | none_of(Text, List<i32>)
+  | all_of(List<Condition>)
+  | any_of(List<Condition>)
+
+pub data Selection {
+  // A particle is removed by the first of these that it fails.
+  cuts: List<Condition> = [],
+
+  // A particle that passes any of these is marked for retention, and no cut removes it.
+  retain: List<Condition> = [],
+
+  // An event that's left with fewer particles than this is dropped.
+  min_particles: Size = 1,
+}
+
+// Why a selection can't be applied to some events.
+pub type InvalidSelection = no_float_field(Text) | no_int_field(Text) | limit_is_nan
+
+pub InvalidSelection is Shown {
+  fn text(self) -> Text {
+    match self {
+      :no_float_field(name) => "the events have no float field named {name}"
+      :no_int_field(name) => "the events have no integer field named {name}"
+      :limit_is_nan => "a condition's limit is NaN"
+    }
+  }
+}
+
+pub fn check(selection: Selection, columns: Columns) fails InvalidSelection {
+  check_conditions(selection.cuts, columns)
+  check_conditions(selection.retain, columns)
+}
+
+fn check_conditions(conditions: [Condition], columns: Columns) fails InvalidSelection {
+  for condition in conditions {
+    match condition {
+      :at_least(quantity, limit) | :at_most(quantity, limit) => {
+        // Nothing would pass, so a slip in working out a limit would silently empty the sample.
+        if limit.is_nan() { fail :limit_is_nan }
+        if quantity is :field(name) and not columns.floats.has(name) { fail :no_float_field(name) }
+      }
+      :one_of(name, _) | :none_of(name, _) => {
+        if not columns.ints.has(name) { fail :no_int_field(name) }
+      }
+      :all_of(parts) | :any_of(parts) => check_conditions(parts, columns)
+    }
+  }
+}

@@ -1,0 +1,33 @@
+fn with_mass_and_status() -> Columns {
+  var columns = Columns { offsets: [0], parent: [], energy: [], px: [], py: [], pz: [] }
+  columns.floats["mass"] = []
+  columns.ints["status"] = []
+  columns
+}
+
+test "conditions may use the fields that the events have, and infinite limits" {
+  cuts: List<Condition> = [:at_most(:field("mass"), F32.infinity()), :one_of("status", [1])]
+  expect check(Selection { cuts, retain: cuts }, with_mass_and_status()) succeeds
+}
+
+test "a bad condition is refused wherever it is" {
+  cases: List<(Condition, InvalidSelection)> = [
+    (:at_least(:field("status"), 1.0), :no_float_field("status")),
+    (:one_of("mass", [1]), :no_int_field("mass")),
+    (:none_of("charge", []), :no_int_field("charge")),
+    (:at_most(:pt, F32.nan()), :limit_is_nan),
+  ]
+
+  columns = with_mass_and_status()
+  for (bad, reason) in cases {
+    for selection in [
+      Selection { cuts: [:at_least(:energy, 1.0), bad] },
+      Selection { retain: [bad] },
+      Selection { cuts: [:any_of([:all_of([]), :all_of([bad])])] },
+    ] {
+      var refusal: InvalidSelection? = none
+      check(selection, columns) catch e { refusal = e }
+      expect refusal == reason
+    }
+  }
+}

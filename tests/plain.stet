@@ -1,0 +1,105 @@
+// The plain version, which thins one particle at a time. It says what the package's answer has to
+// be, so it shares the package's types and none of its code.
+
+import thinner { Columns, Condition, Quantity, Report, Selection }
+
+pub data Outcome { columns: Columns, source_events: List<Int>, report: Report }
+
+pub fn thin(input: Columns, selection: Selection) -> Outcome {
+  var output = Columns { offsets: [0], parent: [], energy: [], px: [], py: [], pz: [] }
+  for name, _ in input.floats { output.floats[name] = [] }
+  for name, _ in input.ints { output.ints[name] = [] }
+
+  var source_events = List<Int>()
+  var report = Report {
+    removed_by_cut: List.filled(selection.cuts.size, 0),
+    dropped_events: 0,
+    dropped_particles: 0,
+  }
+
+  for event in 0..input.offsets.size - 1 {
+    start = input.offsets[event]
+    var survivors = List<Int>()
+    for row in start..input.offsets[event + 1] {
+      is_marked = selection.retain.any(condition => passes(input, row, condition))
+      match selection.cuts.find_where(cut => not passes(input, row, cut)) {
+        some(cut) if not is_marked => report.removed_by_cut[cut] += 1
+        else => survivors.push(row)
+      }
+    }
+
+    if survivors.size < selection.min_particles {
+      report.dropped_events += 1
+      report.dropped_particles += survivors.size
+      continue
+    }
+
+    for row in survivors {
+      output.parent.push(new_link(input.parent, start, row, survivors))
+      push_fields(input, row, edit output)
+    }
+
+    output.offsets.push(output.parent.size)
+    source_events.push(event)
+  }
+
+  Outcome { columns: output, source_events, report }
+}
+
+// Climbs from a row until it meets a survivor of its event, whose first row is `start`.
+fn new_link(parent: [i32], start: Int, row: Int, survivors: [Int]) -> i32 {
+  var ancestor = row
+  while parent[ancestor] != -1 {
+    ancestor = start + parent[ancestor]
+    if survivors.find(ancestor) is some(position) { return i32(position) }
+  }
+
+  -1
+}
+
+fn push_fields(input: Columns, row: Int, edit output: Columns) {
+  output.energy.push(input.energy[row])
+  output.px.push(input.px[row])
+  output.py.push(input.py[row])
+  output.pz.push(input.pz[row])
+  for name, column in input.floats { output.floats.get_or_insert(name, []).push(column[row]) }
+  for name, column in input.ints { output.ints.get_or_insert(name, []).push(column[row]) }
+}
+
+pub fn passes(input: Columns, row: Int, condition: Condition) -> Bool {
+  match condition {
+    :at_least(quantity, limit) => measure(input, row, quantity) >= bound(quantity, limit)
+    :at_most(quantity, limit) => measure(input, row, quantity) <= bound(quantity, limit)
+    :one_of(name, values) => values.has(field_at(input.ints, name, row))
+    :none_of(name, values) => not values.has(field_at(input.ints, name, row))
+    :all_of(parts) => parts.all(part => passes(input, row, part))
+    :any_of(parts) => parts.any(part => passes(input, row, part))
+  }
+}
+
+// Pseudorapidity is compared by its sinh, which is pz / pt.
+fn measure(input: Columns, row: Int, quantity: Quantity) -> F32 {
+  match quantity {
+    :energy => input.energy[row]
+    :px => input.px[row]
+    :py => input.py[row]
+    :pz => input.pz[row]
+    :pt => pt_at(input, row)
+    :abs_eta => input.pz[row].abs() / pt_at(input, row)
+    :field(name) => field_at(input.floats, name, row)
+  }
+}
+
+fn bound(quantity: Quantity, limit: F32) -> F32 {
+  if quantity is not :abs_eta or not limit.is_finite() { return limit }
+  if limit.sinh() == F32.infinity() { F32.max_value() } else { limit.sinh() }
+}
+
+fn pt_at(input: Columns, row: Int) -> F32 {
+  (input.px[row] * input.px[row] + input.py[row] * input.py[row]).sqrt()
+}
+
+fn field_at<T: Plain>(fields: Map<Text, List<T>>, name: Str, row: Int) -> T {
+  column = fields.get(name) else panic("the selection names a field that the events have")
+  column[row]
+}

@@ -1,0 +1,55 @@
+import random
+import ./tests/awkward
+import ./tests/plain
+
+// Tries 65 copies of a particle, so that both the vector code and its tail see it.
+fn passes(condition: Condition, px: F32, py: F32, pz: F32) -> Bool {
+  columns = Columns {
+    offsets: [0, 65],
+    parent: List.filled(65, -1),
+    energy: List.filled(65, 0.0),
+    px: List.filled(65, px),
+    py: List.filled(65, py),
+    pz: List.filled(65, pz),
+  }
+
+  count = passing(condition, columns, 0, 65).count()
+  expect count == 0 or count == 65
+  count == 65
+}
+
+test "a value on the limit passes, and NaN never does" {
+  expect passes(:at_least(:pt, 5.0), 3.0, -4.0, 9.0) and passes(:at_most(:pt, 5.0), 3.0, -4.0, 9.0)
+  expect not passes(:at_least(:pt, 5.001), 3.0, -4.0, 9.0)
+  expect not passes(:at_most(:pt, 4.999), 3.0, -4.0, 9.0)
+  expect not passes(:at_least(:px, -F32.infinity()), F32.nan(), 0.0, 0.0)
+  expect not passes(:at_most(:px, F32.infinity()), F32.nan(), 0.0, 0.0)
+}
+
+test "pseudorapidity is -ln tan(theta / 2)" {
+  for degrees in [0.01, 1.0, 10.0, 45.0, 89.0, 91.0, 135.0, 179.9] {
+    theta = degrees.to_radians()
+    eta = F32((theta / 2.0).tan().ln().abs())
+    narrow = Condition.all_of([:at_least(:abs_eta, eta - 1e-5), :at_most(:abs_eta, eta + 1e-5)])
+    expect passes(narrow, F32(3.0 * theta.sin()), F32(4.0 * theta.sin()), F32(5.0 * theta.cos()))
+  }
+}
+
+test "pseudorapidity is infinite along the beam, and undefined at rest" {
+  expect not passes(:at_most(:abs_eta, 999.0), 0.0, 0.0, 6500.0)
+  expect passes(:at_least(:abs_eta, 999.0), 0.0, 0.0, -6500.0)
+  expect passes(:at_most(:abs_eta, F32.infinity()), 0.0, 0.0, 6500.0)
+  expect not passes(:any_of([:at_most(:abs_eta, 2.5), :at_least(:abs_eta, 2.5)]), 0.0, 0.0, 0.0)
+}
+
+test "any run of rows gets the plain version's answers" (seed: u64) {
+  var rng = random.new(seed)
+  columns = awkward.columns(edit rng, 10)
+  end = rng.below(columns.parent.size + 1)
+  start = rng.below(end / 2 + 1)
+  for _ in 0..10 {
+    condition = awkward.condition(edit rng)
+    expected = Mask.of(end - start, row => plain.passes(columns, start + row, condition))
+    expect passing(condition, columns, start, end).words == expected.words
+  }
+}

@@ -1,0 +1,92 @@
+// Random events and selections that favor what real ones seldom have: ties, NaNs, empty events,
+// long chains and parents that follow their products.
+
+import random { Rng }
+import thinner { Columns, Condition, Quantity, Selection }
+
+const odd_numbers: List<F32> = [-1.0, -0.0, 1e-30, 1e30, 100.0, F32.infinity(), -F32.infinity()]
+
+pub fn columns(edit rng: Rng, event_count: Size) -> Columns {
+  var offsets: List<Int> = [0], parent = List<i32>()
+  for _ in 0..event_count {
+    largest = [0, 3, 12, 70, 200][rng.below(5)]
+    size = rng.below(largest + 1)
+    parent.append(forest(edit rng, size))
+    offsets.push(parent.size)
+  }
+
+  rows = parent.size
+  Columns {
+    offsets,
+    parent,
+    energy: numbers(edit rng, rows),
+    px: numbers(edit rng, rows),
+    py: numbers(edit rng, rows),
+    pz: numbers(edit rng, rows),
+    floats: Map.of_pairs([("mass", numbers(edit rng, rows)), ("time", numbers(edit rng, rows))]),
+
+    // "row" lets a test tell where a survivor came from.
+    ints: Map.of_pairs([
+      ("kind", List.filled_by(rows, _ => kind(edit rng))),
+      ("row", List.filled_by(rows, row => i32(row))),
+    ]),
+  }
+}
+
+// The links of one event.
+pub fn forest(edit rng: Rng, size: Size) -> List<i32> {
+  var order = List.filled_by(size, particle => i32(particle))
+  match rng.below(4) {
+    0 => rng.shuffle(edit order)
+    1 => order[size / 2..].reverse()
+    else => {}
+  }
+
+  reach = [1, 3, size][rng.below(3)]
+  var parents = List.filled(size, i32(-1))
+  for born in 1..size {
+    if rng.chance(0.9) {
+      parents[order[born]] = order[born - 1 - rng.below(min(reach, born))]
+    }
+  }
+
+  parents
+}
+
+pub fn selection(edit rng: Rng) -> Selection {
+  Selection {
+    cuts: List.filled_by(rng.below(4), _ => condition(edit rng)),
+    retain: List.filled_by(rng.below(3), _ => condition(edit rng)),
+    min_particles: [0, 1, 2, 5, 40][rng.below(5)],
+  }
+}
+
+pub fn condition(edit rng: Rng) -> Condition {
+  match rng.below(10) {
+    0..=2 => :at_least(quantity(edit rng), limit(edit rng))
+    3..=5 => :at_most(quantity(edit rng), limit(edit rng))
+    6 => :one_of("kind", List.filled_by(rng.below(5), _ => kind(edit rng)))
+    7 => :none_of("kind", List.filled_by(rng.below(5), _ => kind(edit rng)))
+    8 => :all_of(List.filled_by(rng.below(3), _ => condition(edit rng)))
+    else => :any_of(List.filled_by(rng.below(4), _ => condition(edit rng)))
+  }
+}
+
+fn quantity(edit rng: Rng) -> Quantity {
+  choices: List<Quantity> = [:energy, :px, :py, :pz, :pt, :abs_eta, :field("mass"), :field("time")]
+  choices[rng.below(choices.size)]
+}
+
+fn limit(edit rng: Rng) -> F32 {
+  match rng.below(8) {
+    0 => odd_numbers[rng.below(odd_numbers.size)]
+    1..=3 => F32(rng.normal() * 3.0)
+    else => F32(rng.below(6))
+  }
+}
+
+fn numbers(edit rng: Rng, count: Size) -> List<F32> {
+  List.filled_by(count, _ => if rng.chance(0.02) { F32.nan() } else { limit(edit rng) })
+}
+
+fn kind(edit rng: Rng) -> i32 { i32(rng.below(7) - 3) }

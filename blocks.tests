@@ -1,0 +1,29 @@
+test split {
+  [0], 4              => [0]
+  [0, 0, 0], 4        => [0, 2]
+  [0, 2, 4, 4, 5], 4  => [0, 3, 4]
+  [0, 1, 9, 9, 10], 4 => [0, 1, 2, 4]
+}
+
+test "a block in the middle of the input counts from its own start" {
+  zeros = List.filled(9, F32(0))
+  columns = Columns {
+    offsets: [0, 1, 4, 6, 8, 9],
+    parent: List.filled(9, -1),
+    energy: [5.0, 1.0, 5.0, 99.0, 5.0, 20.0, 5.0, 5.0, 1.0],
+    px: zeros,
+    py: zeros,
+    pz: zeros,
+  }
+
+  selection = Selection {
+    cuts: [:at_least(:energy, 2.0), :at_least(:energy, 3.0), :at_most(:energy, 10.0)],
+    retain: [:at_least(:energy, 99.0)],
+    min_particles: 2,
+  }
+
+  block = select(columns, selection, 1, 4)
+  expect block.start == 1 and block.keep.words == [0b11_00_110] and block.survivor_count == 4
+  expect block.kept_events.map(event => (event.source, event.survivors_before)) == [(1, 0), (3, 2)]
+  expect block.removed_by_cut == [1, 0, 1] and block.dropped_particles == 1
+}

@@ -60,6 +60,9 @@ pub fn Events.new(take columns: Columns) -> Events fails InvalidEvents {
   Events { columns }
 }
 
+// For the thinner's own output, which is valid because its input was.
+internal fn Events.unchecked(take columns: Columns) -> Events { Events { columns } }
+
 pub fn Events.event_count(self) -> Int { @columns.offsets.size - 1 }
 
 pub fn Events.particle_count(self) -> Int { @columns.parent.size }

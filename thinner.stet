@@ -3,8 +3,11 @@
 
 pub module
 
+import parallel
+import ./blocks
 import ./events
 import ./selections
+import ./survivors { Survivors }
 
 pub type Columns = events.Columns
 pub type Events = events.Events
@@ -27,4 +30,44 @@ pub data Report {
   // The events that were left too small, and the particles that they still had.
   dropped_events: Int,
   dropped_particles: Int,
+}
+
+pub type Thinned {
+  pub events: Events,
+
+  // The index that each surviving event had in the input, for finding its weight or run number.
+  pub source_events: List<Int>,
+  pub report: Report,
+}
+
+// Applies a selection, on all cores. Particles and events keep their order.
+pub fn thin(input: Events, selection: Selection) -> Thinned fails InvalidSelection {
+  thin_in_blocks(input, selection, rows_per_block)
+}
+
+// That's 64 KB of each column, so one that two cuts read is still in the cache for the second.
+const rows_per_block = 16_384
+
+fn thin_in_blocks(input: Events, selection: Selection, max_rows: Size) -> Thinned
+    fails InvalidSelection {
+  selections.check(selection, input.columns)
+  bounds = blocks.split(input.columns.offsets, max_rows)
+  selected = parallel.filled_by(bounds.size - 1, index => {
+    blocks.select(input.columns, selection, bounds[index], bounds[index + 1])
+  })
+
+  report = Report {
+    removed_by_cut: List.filled_by(selection.cuts.size, cut => {
+      selected.sum(block => block.removed_by_cut[cut])
+    }),
+    dropped_events: input.event_count() - selected.sum(block => block.kept_events.size),
+    dropped_particles: selected.sum(block => block.dropped_particles),
+  }
+
+  survivors = Survivors(selected)
+  Thinned {
+    events: Events.unchecked(survivors.columns(input.columns)),
+    source_events: survivors.source_events(),
+    report,
+  }
 }

@@ -1,7 +1,7 @@
 // The plain version, which thins one particle at a time. It says what the package's answer has to
 // be, so it shares the package's types and none of its code.
 
-import thinner { Columns, Condition, Quantity, Report, Selection }
+import thinner { Columns, Condition, Quantity, Report, Selection, Thinned }
 
 pub data Outcome { columns: Columns, source_events: List<Int>, report: Report }
 
@@ -102,4 +102,34 @@ fn pt_at(input: Columns, row: Int) -> F32 {
 fn field_at<T: Plain>(fields: Map<Text, List<T>>, name: Str, row: Int) -> T {
   column = fields.get(name) else panic("the selection names a field that the events have")
   column[row]
+}
+
+// Names each part of the package's answer that isn't the plain one. Floats are compared by their
+// bits, so NaN equals itself, and -0 doesn't equal 0.
+pub fn differences(expected: Outcome, actual: Thinned) -> List<Text> {
+  a = expected.columns
+  b = actual.events.columns
+  same_floats = a.floats.keys() == b.floats.keys()
+    and a.floats.all(
+      (name, column) => b.floats.get(name) is some(other) and same_bits(column, other)
+    )
+
+  checks: List<(Text, Bool)> = [
+    ("report", expected.report == actual.report),
+    ("source_events", expected.source_events == actual.source_events),
+    ("offsets", a.offsets == b.offsets),
+    ("parent", a.parent == b.parent),
+    ("energy", same_bits(a.energy, b.energy)),
+    ("px", same_bits(a.px, b.px)),
+    ("py", same_bits(a.py, b.py)),
+    ("pz", same_bits(a.pz, b.pz)),
+    ("floats", same_floats),
+    ("ints", a.ints == b.ints),
+  ]
+
+  checks.filter(((_, is_same)) => not is_same).map(((name, _)) => name)
+}
+
+fn same_bits(a: [F32], b: [F32]) -> Bool {
+  a.size == b.size and every row in 0..a.size { a[row].bits() == b[row].bits() }
 }

@@ -1,0 +1,44 @@
+import random
+import ./tests/awkward
+import ./tests/plain
+
+fn expect_plain_answer(input: Events, selection: Selection, max_rows: Size) {
+  thinned = thin_in_blocks(input, selection, max_rows)
+  expected = plain.thin(input.columns, selection)
+  expect thinned.report == expected.report
+  expect plain.differences(expected, thinned) == []
+}
+
+test "it equals the plain version, however the events fall into blocks" (seed: u64) {
+  var rng = random.new(seed)
+  event_count = rng.below(30)
+  input = Events(awkward.columns(edit rng, event_count))
+  for max_rows in [0, 64, 300, rows_per_block] {
+    expect_plain_answer(input, awkward.selection(edit rng), max_rows)
+  }
+}
+
+test "it equals the plain version on every forest of four, with every set of survivors" {
+  zeros = List.filled(64, F32(0))
+  for code in 0..5.pow(4) {
+    columns = Columns {
+      offsets: List.filled_by(17, event => event * 4),
+      parent: List.filled_by(4, digit => i32(code / 5.pow(digit) % 5 - 1)).repeat(16),
+      energy: List.filled_by(64, row => F32(((row / 4) >> (row % 4)) & 1)),
+      px: zeros,
+      py: zeros,
+      pz: zeros,
+    }
+
+    input = Events(columns) catch :own_ancestor(_, _) { continue }
+    expect_plain_answer(input, Selection { cuts: [:at_least(:energy, 1.0)] }, rows_per_block)
+  }
+}
+
+test "with no events, the fields and the counts are still there" {
+  var rng = random.new(1)
+  input = Events(awkward.columns(edit rng, 0))
+  thinned = thin(input, Selection { cuts: [:at_least(:pt, 1.0)] })
+  expect thinned.events.columns == input.columns and thinned.report.removed_by_cut == [0]
+  expect thin(input, Selection { retain: [:one_of("knid", [1])] }) fails :no_int_field("knid")
+}

@@ -62,6 +62,7 @@ pub fn selection(edit rng: Rng) -> Selection {
 }
 
 pub fn condition(edit rng: Rng) -> Condition {
+  // allow(may-not-terminate): a condition has a quarter of a part on average, so nesting dies out.
   match rng.below(10) {
     0..=2 => :at_least(quantity(edit rng), limit(edit rng))
     3..=5 => :at_most(quantity(edit rng), limit(edit rng))

@@ -4,6 +4,9 @@ import masks
 import cpu/filters
 import ./row_masks { Mask }
 
+// In rows. The processor's own prefetcher stops at the end of each page.
+const read_ahead = 512
+
 // Copies the rows of `source` that are in `keep` to `target`, which they have to fill exactly.
 pub simd fn compact<T: Plain>(source: [T], keep: Mask, edit target: [T]) {
   require source.size == keep.size
@@ -11,6 +14,7 @@ pub simd fn compact<T: Plain>(source: [T], keep: Mask, edit target: [T]) {
   var filled: Size = 0
   for index, word in keep.words {
     start = index * 64
+    for line in 0..4 { source.prefetch(start + read_ahead + line * 16) }
 
     // A vector is stored whole, so the last few rows, which leave no room for that, go singly.
     if filled + 64 <= target.size {

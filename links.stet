@@ -1,5 +1,6 @@
 // Works out the new links for a block of consecutive events, in time linear in its particles.
 
+import hint
 import cpu/filters
 import ./row_masks { Mask }
 
@@ -19,8 +20,10 @@ pub simd fn Relinker.new(keep: Mask) -> Relinker {
     edit slots = stand_ins[index * 64 + 1..index * 64 + 65]
     for group in 0..8 {
       byte = u8.wrap(word >> (group * 8))
+
+      // This can't wrap, given the `require`, and a guard would add half to the loop's length.
       var numbers = [u32(0); 8]
-      for lane in 0..8 { numbers[lane] = next + u32(lane) }
+      for lane in 0..8 { numbers[lane] = next +% u32(lane) }
       spread = filters.expand_u32(numbers, byte, [unknown; 8])
       for lane in 0..8 { slots[group * 8 + lane] = spread[lane] }
       next += u32(byte.count_ones())
@@ -40,15 +43,26 @@ pub inline fn Relinker.relink(
   parents: [i32],
   edit links: [i32],
 ) {
-  require links.size == parents.size
-
   // A parent of -1 reads slot 0, whose number comes out as -1 again, so roots need no branch.
   edit stand_ins = @stand_ins[start..start + parents.size + 1]
   stand_ins[0] = survivors_before
+  follow_links(parents, survivors_before + 1, edit stand_ins, edit links)
+}
+
+// `first` is the number of the event's first survivor.
+fn follow_links(parents: [i32], first: u32, edit stand_ins: [u32], edit links: [i32]) {
+  require links.size == parents.size, stand_ins.size == parents.size + 1
+
+  // Inside its caller, this loop would run out of registers.
+  hint.no_inline()
   for particle, parent in parents {
     var number = stand_ins[Int(parent) + 1]
-    if number == unknown { number = climb(parent, parents, edit stand_ins) }
-    links[particle] = i32(Int(number) - survivors_before - 1)
+    if number == unknown {
+      hint.cold_path()
+      number = climb(parent, parents, edit stand_ins)
+    }
+
+    links[particle] = i32.wrap(number -% first)  // A root's wraps to -1.
     own = stand_ins[particle + 1]
     stand_ins[particle + 1] = if own == unknown { number } else { own }
   }

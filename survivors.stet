@@ -81,7 +81,7 @@ fn new_links(block: Block, input: Columns) -> List<i32> {
 }
 
 // Every `blank` is overwritten. Zero is the quickest, as fresh memory already holds it.
-fn Survivors.compact<T: Plain>(self, column: [T], blank: T) -> List<T> {
+pub fn Survivors.compact<T: Plain>(self, column: [T], blank: T) -> List<T> {
   var output = List.filled(@particle_count(), blank)
   parallel.parts(edit output, @row_bounds, (index, edit part) => {
     block = @blocks[index]

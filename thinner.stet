@@ -38,6 +38,16 @@ pub type Thinned {
   // The index that each surviving event had in the input, for finding its weight or run number.
   pub source_events: List<Int>,
   pub report: Report,
+  input_size: Size,
+  survivors: Survivors,
+}
+
+// Closes the gaps in a field that Columns can't hold, such as one of F64s or of small records. It
+// needs a row for each particle of the input.
+pub fn Thinned.compact<T: Plain>(self, column: [T]) -> List<T> {
+  require column.size == @input_size
+
+  if column.is_empty() { [] } else { @survivors.compact(column, column[0]) }
 }
 
 // Applies a selection, on all cores. Particles and events keep their order.
@@ -69,5 +79,7 @@ fn thin_in_blocks(input: Events, selection: Selection, max_rows: Size) -> Thinne
     events: Events.unchecked(survivors.columns(input.columns)),
     source_events: survivors.source_events(),
     report,
+    input_size: input.particle_count(),
+    survivors,
   }
 }

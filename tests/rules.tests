@@ -55,3 +55,15 @@ test "cutting in two passes gives the same family trees as cutting in one" (seed
   expect twice.columns.offsets == once.columns.offsets
   expect twice.columns.parent == once.columns.parent
 }
+
+data Vertex { z: F64, is_primary: Bool }
+
+fn vertex_at(row: i32) -> Vertex { Vertex { z: F64(row), is_primary: row % 3 == 0 } }
+
+test "a field of another type stays with its particles" (seed: u64) {
+  var rng = random.new(seed)
+  input = Events(awkward.columns(edit rng, each(0, 15)))
+  thinned = thinner.thin(input, awkward.selection(edit rng))
+  expect thinned.compact(int_field(input, "row").map(vertex_at))
+    == int_field(thinned.events, "row").map(vertex_at)
+}

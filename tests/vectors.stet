@@ -1,0 +1,52 @@
+// Compares the package with the plain version on awkward events. Tests emulate vector instructions
+// and use one thread, so this is a program, which gets the real ones.
+
+import random
+import thinner { Events, InvalidEvents }
+import ./awkward
+import ./plain
+
+fn differences(seed: Int) -> List<Text> {
+  var rng = random.new(seed)
+  event_count = rng.below(if seed % 10 == 0 { 5000 } else { 40 })
+  input = Events(awkward.columns(edit rng, event_count))
+  selection = awkward.selection(edit rng)
+  thinned = thinner.thin(input, selection)
+  expected = plain.thin(input.columns, selection)
+  var found = plain.differences(expected, thinned)
+
+  // Narrower and wider fields get other instructions.
+  rows = expected.columns.ints.get("row") else panic("the generator makes this field")
+  bytes = List.filled_by(input.particle_count(), row => u8.wrap(row))
+  doubles = List.filled_by(input.particle_count(), row => F64(row))
+  if thinned.compact(bytes) != rows.map(row => u8.wrap(row)) { found.push("a field of u8s") }
+  if thinned.compact(doubles) != rows.map(row => F64(row)) { found.push("a field of F64s") }
+  found
+}
+
+// Several cores check the links at once, and all but the first start among bad ones.
+fn reports_first_bad_event() -> Bool {
+  var rng = random.new(1)
+  var columns = awkward.columns(edit rng, 20_000)
+  first = (columns.offsets.find_where(offset => offset > 100_000) else panic("too few rows")) - 1
+  columns.parent[columns.offsets[first]..].fill(-2)
+  _ = Events(columns) catch reason { return reason == InvalidEvents.link_outside_event(first, 0) }
+  false
+}
+
+fn main() -> u8 {
+  for seed in 0..3000 {
+    found = differences(seed)
+    if not found.is_empty() {
+      Log.line("with seed {seed}, the two versions differ in {found.join(", ")}")
+      return 1
+    }
+  }
+
+  if not reports_first_bad_event() {
+    Log.line("the first bad event wasn't the one reported")
+    return 1
+  }
+
+  0
+}

@@ -1,6 +1,5 @@
 // Works out the new links for a block of consecutive events, in time linear in its particles.
 
-import hint
 import cpu/filters
 import ./row_masks { Mask }
 
@@ -49,19 +48,14 @@ pub inline fn Relinker.relink(
   follow_links(parents, survivors_before + 1, edit stand_ins, edit links)
 }
 
-// `first` is the number of the event's first survivor.
-fn follow_links(parents: [i32], first: u32, edit stand_ins: [u32], edit links: [i32]) {
+// `first` is the number of the event's first survivor. The loop is scalar, but `simd` keeps it from
+// being inlined into a caller, where it would run out of registers.
+simd fn follow_links(parents: [i32], first: u32, edit stand_ins: [u32], edit links: [i32]) {
   require links.size == parents.size, stand_ins.size == parents.size + 1
 
-  // Inside its caller, this loop would run out of registers.
-  hint.no_inline()
   for particle, parent in parents {
     var number = stand_ins[Int(parent) + 1]
-    if number == unknown {
-      hint.cold_path()
-      number = climb(parent, parents, edit stand_ins)
-    }
-
+    if number == unknown { number = climb(parent, parents, edit stand_ins) }
     links[particle] = i32.wrap(number -% first)  // A root's wraps to -1.
     own = stand_ins[particle + 1]
     stand_ins[particle + 1] = if own == unknown { number } else { own }

@@ -10,6 +10,10 @@ import ./selections { Selection }
 pub fn split(offsets: [Int], max_rows: Size) -> List<Int> {
   require offsets.size >= 1
 
+  // Every event is in exactly one block.
+  claim result.first() == 0 and result.last() == offsets.size - 1
+  claim every at in 1..result.size { result[at - 1] < result[at] }
+
   var bounds: List<Int> = [0], first = 0
   while first < offsets.size - 1 {
     start = offsets[first]
@@ -58,6 +62,10 @@ pub simd fn select(columns: Columns, selection: Selection, first: Size, end: Siz
 
 // Takes the unmarked particles that fail a cut out of `keep`, and returns how many each cut took.
 fn apply_cuts(columns: Columns, selection: Selection, start: Size, edit keep: Mask) -> List<Int> {
+  // The counts add up to what was taken.
+  claim result.size == selection.cuts.size
+  claim result.sum() == (old keep).count() - keep.count()
+
   end = start + keep.size
   marked = conditions.passing_any(selection.retain, columns, start, end)
 

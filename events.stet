@@ -51,6 +51,12 @@ pub type Events { pub readonly columns: Columns }
 
 // Checks the columns and keeps them. They're only copied if the caller uses them again.
 pub fn Events.new(take columns: Columns) -> Events fails InvalidEvents {
+  claim if succeeds { identical(result.columns, old columns) }
+  claim if succeeds { has_equal_sizes(result.columns) }
+  claim if succeeds {
+    divides_rows(result.columns.offsets, result.columns.parent.size)
+  }
+
   check_sizes(columns)
   check_offsets(columns.offsets, columns.parent.size)
   parallel.each_index(columns.offsets.size - 1, event => {
@@ -68,6 +74,8 @@ pub fn Events.event_count(self) -> Int { @columns.offsets.size - 1 }
 pub fn Events.particle_count(self) -> Int { @columns.parent.size }
 
 fn check_sizes(columns: Columns) fails InvalidEvents {
+  claim succeeds == has_equal_sizes(columns)
+
   expected = columns.parent.size
   check_size("energy", columns.energy.size, expected)
   check_size("px", columns.px.size, expected)
@@ -82,6 +90,8 @@ fn check_size(field: Str, size: Size, expected: Size) fails InvalidEvents {
 }
 
 fn check_offsets(offsets: [Int], particle_count: Size) fails InvalidEvents {
+  claim succeeds == divides_rows(offsets, particle_count)
+
   if offsets.first() != 0 { fail :bad_offset(0) }
   for index in 1..offsets.size {
     if offsets[index] < offsets[index - 1] { fail :bad_offset(index) }
@@ -93,6 +103,10 @@ fn check_offsets(offsets: [Int], particle_count: Size) fails InvalidEvents {
 }
 
 fn check_links(parents: [i32], event: Int) fails InvalidEvents {
+  claim if succeeds {
+    every parent in parents { -1 <= parent < parents.size }
+  }
+
   if all_point_back(parents) { return }
   if parents.find_where(parent => parent < no_parent or parent >= parents.size) is some(particle) {
     fail :link_outside_event(event, particle)
@@ -124,4 +138,24 @@ fn find_cycle(parents: [i32]) -> Int? {
   }
 
   none
+}
+
+spec fn has_equal_sizes(columns: Columns) -> Bool {
+  rows = columns.parent.size
+  columns.energy.size == rows
+    and columns.px.size == rows
+    and columns.py.size == rows
+    and columns.pz.size == rows
+    and (every _, column in columns.floats { column.size == rows })
+    and every _, column in columns.ints { column.size == rows }
+}
+
+// Each row is in exactly one event, and no event is too large for a link.
+spec fn divides_rows(offsets: [Int], rows: Int) -> Bool {
+  offsets.size > 0
+    and offsets[0] == 0
+    and offsets[offsets.size - 1] == rows
+    and every at in 1..offsets.size {
+      offsets[at] <= rows and 0 <= offsets[at] - offsets[at - 1] < 1 << 31
+    }
 }

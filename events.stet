@@ -129,6 +129,8 @@ fn find_cycle(parents: [i32]) -> Int? {
   var visited_from = List<Int?>.filled(parents.size, none)
   for start in 0..parents.size {
     var at: Int = start
+
+    // allow(may-not-terminate): each pass visits a particle that hadn't been visited.
     while at != no_parent and visited_from[at] is none {
       visited_from[at] = start
       at = parents[at]

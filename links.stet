@@ -66,10 +66,14 @@ simd fn follow_links(parents: [i32], first: u32, edit stand_ins: [u32], edit lin
 // whole path, so no path is climbed twice.
 fn climb(from: Int, parents: [i32], edit stand_ins: [u32]) -> u32 {
   var top = from
+
+  // allow(may-not-terminate): Events.new refuses cycles, and the slot for -1 is always known.
   while stand_ins[top + 1] == unknown { top = parents[top] }
   number = stand_ins[top + 1]
 
   var at = from
+
+  // allow(may-not-terminate): this retraces the path that led to `top`.
   while at != top {
     stand_ins[at + 1] = number
     at = parents[at]

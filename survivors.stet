@@ -39,7 +39,7 @@ pub fn Survivors.columns(self, input: Columns) -> Columns {
 
 pub fn Survivors.source_events(self) -> List<Int> {
   var sources = List.filled(@event_count(), 0)
-  parallel.parts(edit sources, @event_bounds, (index, edit part) => {
+  fill_parts(edit sources, @event_bounds, (index, edit part) => {
     for at, event in @blocks[index].kept_events { part[at] = event.source }
   })
 
@@ -48,7 +48,7 @@ pub fn Survivors.source_events(self) -> List<Int> {
 
 fn Survivors.offsets(self) -> List<Int> {
   var offsets = List.filled(@event_count() + 1, 0)
-  parallel.parts(edit offsets, @event_bounds, (index, edit part) => {
+  fill_parts(edit offsets, @event_bounds, (index, edit part) => {
     start = @row_bounds[index]
     for at, event in @blocks[index].kept_events { part[at] = start + event.survivors_before }
   })
@@ -59,7 +59,7 @@ fn Survivors.offsets(self) -> List<Int> {
 
 fn Survivors.links(self, input: Columns) -> List<i32> {
   var output = List.filled(@particle_count(), i32(0))
-  parallel.parts(edit output, @row_bounds, (index, edit part) => {
+  fill_parts(edit output, @row_bounds, (index, edit part) => {
     block = @blocks[index]
     compaction.compact(new_links(block, input), block.keep, edit part)
   })
@@ -83,7 +83,7 @@ fn new_links(block: Block, input: Columns) -> List<i32> {
 // Every `blank` is overwritten. Zero is the quickest, as fresh memory already holds it.
 pub fn Survivors.compact<T: Plain>(self, column: [T], blank: T) -> List<T> {
   var output = List.filled(@particle_count(), blank)
-  parallel.parts(edit output, @row_bounds, (index, edit part) => {
+  fill_parts(edit output, @row_bounds, (index, edit part) => {
     block = @blocks[index]
     compaction.compact(column[block.start..block.start + block.keep.size], block.keep, edit part)
   })
@@ -99,4 +99,10 @@ fn Survivors.compact_fields<T: Plain>(
   var output = Map<Text, List<T>>()
   for name, column in fields { output[name] = @compact(column, blank) }
   output
+}
+
+// Has each block fill its own part of a column, on all cores.
+inline fn fill_parts<T: Plain>(edit column: [T], bounds: [Int], fill: pure fn(Int, edit [T])) {
+  // allow(slow-guard): it reads one number for each block.
+  parallel.parts(edit column, bounds, fill)
 }

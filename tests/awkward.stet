@@ -62,12 +62,13 @@ pub fn selection(edit rng: Rng) -> Selection {
 }
 
 pub fn condition(edit rng: Rng) -> Condition {
-  // allow(may-not-terminate): a condition has a quarter of a part on average, so nesting dies out.
   match rng.below(10) {
     0..=2 => :at_least(quantity(edit rng), limit(edit rng))
     3..=5 => :at_most(quantity(edit rng), limit(edit rng))
     6 => :one_of("kind", List.filled_by(rng.below(5), _ => kind(edit rng)))
     7 => :none_of("kind", List.filled_by(rng.below(5), _ => kind(edit rng)))
+
+    // allow(may-not-terminate): a condition has a quarter of a part on average.
     8 => :all_of(List.filled_by(rng.below(3), _ => condition(edit rng)))
     else => :any_of(List.filled_by(rng.below(4), _ => condition(edit rng)))
   }

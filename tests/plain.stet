@@ -49,6 +49,8 @@ pub fn thin(input: Columns, selection: Selection) -> Outcome {
 // Climbs from a row until it meets a survivor of its event, whose first row is `start`.
 fn new_link(parent: [i32], start: Int, row: Int, survivors: [Int]) -> i32 {
   var ancestor = row
+
+  // allow(may-not-terminate): it's only given valid events, which have no cycles.
   while parent[ancestor] != -1 {
     ancestor = start + parent[ancestor]
     if survivors.find(ancestor) is some(position) { return i32(position) }

@@ -32,6 +32,14 @@ pub data Report {
   dropped_particles: Int,
 }
 
+pub Report is Shown {
+  fn text(self) -> Text {
+    dropped = @dropped_events.with_noun("event", "events")
+    left = @dropped_particles.with_noun("particle", "particles")
+    "removed by each cut: {@removed_by_cut}; dropped: {dropped}, with {left} left"
+  }
+}
+
 pub type Thinned {
   pub events: Events,
 

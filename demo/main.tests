@@ -8,6 +8,6 @@ test "the three hard leptons become the Higgs's products" {
     "kept events: [0]",
     "energy: [125, 50, 45, 27]",
     "parent: [-1, 0, 0, 0]",
-    "Report \{ removed_by_cut: [2, 4], dropped_events: 1, dropped_particles: 1 }",
+    "removed by each cut: [2, 4]; dropped: 1 event, with 1 particle left",
   ]
 }

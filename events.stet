@@ -59,7 +59,9 @@ pub fn Events.new(take columns: Columns) -> Events fails InvalidEvents {
 
   check_sizes(columns)
   check_offsets(columns.offsets, columns.parent.size)
-  parallel.each_index(columns.offsets.size - 1, event => {
+
+  // This fails with the first bad event. parallel.each_index took two to three times as long.
+  _ = parallel.filled_by(columns.offsets.size - 1, event => {
     check_links(columns.parent[columns.offsets[event]..columns.offsets[event + 1]], event)
   })
 

@@ -13,3 +13,11 @@
 4. A surviving particle keeps its own value in every field, and particles and events keep their order.
 5. Every particle is accounted for once: it survived, one cut removed it, or it went with a dropped event.
 6. The output equals that of a plain particle-by-particle version, on any number of cores.
+
+## Other rules
+- A particle has at most one parent.
+- The beam runs along z. `pt` is `sqrt(px² + py²)` in 32-bit floats, so it's infinite above about 1e19, and loses precision below about 1e-19.
+- `abs_eta` is compared as `|pz| / pt` against the limit's sinh, so a particle within rounding error of the limit may fall on either side.
+- A particle along the beam has infinite `abs_eta`. One at rest has none, and fails any limit on it.
+- An empty `all_of` passes every particle, and an empty `any_of` passes none.
+- If several events have bad links, the first is the one reported.

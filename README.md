@@ -1,3 +1,96 @@
 # thinner
 
-A package that removes unwanted particles from collision events, and keeps the links between parents and their decay products meaningful.
+A Stet package that removes unwanted particles from collision events. You give it cuts, and say which ancestors to retain. It closes the gaps in every field with SIMD mask compaction, links each survivor to its nearest surviving ancestor, drops the events that are left too small, and counts what each cut removed.
+
+## Using it
+In your project, with this folder as DIR:
+
+    stet add DIR physics/thinner
+
+```stet
+import physics/thinner { Columns, Events, Selection }
+
+fn main() {
+  // In event 0, a gluon makes a Higgs, which decays to two Zs, and each of those to two leptons.
+  // In event 1, a pion decays to two photons.
+  events = Events(Columns {
+    offsets: [0, 8, 11],
+    parent: [-1, 0, 1, 1, 2, 2, 3, 3, -1, 0, 0],
+    energy: [140.0, 125.0, 95.0, 30.0, 50.0, 45.0, 27.0, 3.0, 12.0, 10.0, 2.0],
+    px: [0.0, 0.0, 20.0, -20.0, 30.0, -10.0, -19.0, -1.0, 12.0, 10.0, 2.0],
+    py: [0.0, 0.0, 0.0, 0.0, 40.0, -40.0, 2.0, -2.0, 0.0, 0.0, 0.0],
+    pz: [140.0, 0.0, 20.0, -20.0, 0.0, 20.0, -18.0, -2.0, 0.0, 0.0, 0.0],
+    ints: Map.of_pairs([
+      ("pdg_id", [21, 25, 23, 23, 13, -13, 11, -11, 111, 22, 22]),
+      ("status", [2, 2, 2, 2, 1, 1, 1, 1, 2, 1, 1]),
+    ]),
+  })
+
+  thinned = thinner.thin(events, Selection {
+    cuts: [:at_least(:energy, 5.0), :one_of("status", [1])],
+    retain: [:one_of("pdg_id", [25])],
+    min_particles: 2,
+  })
+
+  Console.print("kept events: {thinned.source_events}")
+  Console.print("energy: {thinned.events.columns.energy}")
+  Console.print("parent: {thinned.events.columns.parent}")
+  Console.print("{thinned.report}")
+}
+```
+```text
+kept events: [0]
+energy: [125, 50, 45, 27]
+parent: [-1, 0, 0, 0]
+removed by each cut: [2, 4]; dropped: 1 event, with 1 particle left
+```
+The Higgs fails the second cut and stays, and the three hard leptons now point to it. To run that here:
+
+    stet build demo/main.stet -o tmp/demo && tmp/demo
+
+### Events
+Each field is one column, and event `e` has the rows `offsets[e]..offsets[e + 1]`. A `parent` is a position within the same event, or -1 (`no_parent`), and may come before or after its products. Put any other fields in `floats` (F32) or `ints` (i32), by name.
+
+`Events(columns)` fails with an `InvalidEvents` if a size or an offset is wrong, a link leaves its event, or a particle is its own ancestor. You can then thin the same events any number of times.
+
+### Selections
+A particle stays if it passes all of `cuts`, or any of `retain`. An event stays if it's left with at least `min_particles`, retained ones included. That's 1 by default, and 0 keeps every event.
+
+| Condition | A particle passes if |
+|-|-|
+| `:at_least(quantity, limit)`, `:at_most(quantity, limit)` | the quantity is on that side of the limit, or equals it. NaN fails both |
+| `:one_of("pdg_id", [5, -5])`, `:none_of("pdg_id", [12, -12])` | that field of `ints` is, or isn't, in the list |
+| `:all_of([…])`, `:any_of([…])` | it passes all, or any, of those conditions |
+
+A quantity is `:energy`, `:px`, `:py`, `:pz`, `:pt`, `:abs_eta`, or one of `floats`, as in `:field("mass")`. To mark particles one by one, add a field of flags, and retain `:one_of("marked", [1])`. `thin` fails with an `InvalidSelection` if a field doesn't exist or a limit is NaN.
+
+### The result
+| Part | What it is |
+|-|-|
+| `events` | The survivors, in their old order |
+| `source_events` | Each surviving event's index in the input, for finding its weight or run number |
+| `report.removed_by_cut` | A count for each cut. A particle counts toward the first cut that it fails |
+| `report.dropped_events`, `report.dropped_particles` | The events left too small, and the particles that they still had |
+| `compact(column)` | The surviving rows of a column of any other plain type, such as F64. It panics unless the column has a row for each input particle |
+
+## Speed
+    stet build bench/main.stet -o tmp/bench && tmp/bench 2000000 60 back
+
+That thins 2 million events, with 120 million particles and six fields (2.9 GB). It needs 9 GB, since it also holds both versions' answers to compare them. On a 2.1 GHz Xeon:
+
+| Selection | Survivors | Plain version | One core | Four cores |
+|-|-:|-:|-:|-:|
+| Four cuts and retention | 58% | 13 s | 1.2 s | 0.38 s |
+| One tight cut | 3% | 1.3 s | 0.68 s | 0.20 s |
+| One loose cut | 99% | 7.6 s | 1.2 s | 0.37 s |
+
+Most of that time goes to memory traffic. A first pass turns the cuts into a bit mask for each block of events (blocks.stet). A second fills the output's columns (survivors.stet), eight rows to a shuffle (compaction.stet). Links take linear time, however long the decay chains are (links.stet).
+
+## What's proved and what's tested
+Proved, for calls that return:
+- Columns that `Events` accepts are kept unchanged, have equal sizes, and have offsets that put each particle in exactly one event. The checks on sizes and offsets refuse nothing else, apart from an event of 2^31 particles or more.
+- If an event passes the check on links, none of its links leaves it. That every event gets this check, and that cycles are refused, are only tested.
+- The split into blocks puts every event in exactly one.
+- A block's counts for the cuts add up to the drop in its mask's count. Counting a mask is only tested.
+
+The thinning itself is only tested: the new links, retention, dropped events, the fields' values and the report. It's compared with a plain particle-by-particle version (tests/plain.stet) on every forest of four particles with every set of survivors, and on random events with ties, NaNs and long chains. The scripts in test/ repeat that with real vector instructions and threads, with and without AVX-512, and on a million events. It has only been run on x86-64. Indexes and sums that aren't proved safe are checked at run time.

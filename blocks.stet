@@ -14,10 +14,20 @@ pub fn split(offsets: [Int], max_rows: Size) -> List<Int> {
   claim result.first() == 0 and result.last() == offsets.size - 1
   claim every at in 1..result.size { result[at - 1] < result[at] }
 
+  // This many events of average size fill most of a block. Trying that first saves a search, which
+  // would wait for memory at each step.
+  event_count = offsets.size - 1
+  usual = max(1, event_count / (offsets[event_count] / max(1, max_rows - max_rows / 8) + 1))
+
   var bounds: List<Int> = [0], first = 0
-  while first < offsets.size - 1 {
-    start = offsets[first]
-    first += 1 + offsets[first + 2..].partition_point(end => end - start <= max_rows)
+  while first < event_count {
+    (start, end) = (offsets[first], min(first + usual, event_count))
+    first = if offsets[end] - start <= max_rows {
+      end
+    } else {
+      first + 1 + offsets[first + 2..end + 1].partition_point(offset => offset - start <= max_rows)
+    }
+
     bounds.push(first)
   }
 

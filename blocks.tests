@@ -1,8 +1,19 @@
 test split {
-  [0], 4              => [0]
-  [0, 0, 0], 4        => [0, 2]
-  [0, 2, 4, 4, 5], 4  => [0, 3, 4]
-  [0, 1, 9, 9, 10], 4 => [0, 1, 2, 4]
+  [0], 4                   => [0]
+  [0, 0, 0], 4             => [0, 2]
+  [0, 2, 4, 4, 5], 4       => [0, 2, 4]
+  [0, 1, 9, 9, 10], 4      => [0, 1, 2, 3, 4]
+  [0, 2, 4, 6, 6, 6, 6], 4 => [0, 2, 5, 6]
+}
+
+test "only a block of one event is over the limit" (sizes: List<u8>, max_rows: u8) {
+  var offsets: List<Int> = [0]
+  for event, size in sizes { offsets.push(offsets[event] + size) }
+  bounds = split(offsets, max_rows)
+  for block in 1..bounds.size {
+    (first, end) = (bounds[block - 1], bounds[block])
+    expect end == first + 1 or offsets[end] - offsets[first] <= max_rows
+  }
 }
 
 test "a block in the middle of the input counts from its own start" {

@@ -1,9 +1,14 @@
 // Collision events, stored with one column for each field, and checked once as they come in.
 
 import parallel
+import ./blocks
+import ./forests
 
 // The link of a particle that has no ancestor in its event.
 pub const no_parent: i32 = -1
+
+// The links are checked in blocks of about this many, which fit a core's cache.
+const rows_per_block = 16_384
 
 // Each column has a row for every particle, with one event after another.
 pub data Columns {
@@ -61,8 +66,9 @@ pub fn Events.new(take columns: Columns) -> Events fails InvalidEvents {
   check_offsets(columns.offsets, columns.parent.size)
 
   // This fails with the first bad event. parallel.each_index took two to three times as long.
-  _ = parallel.filled_by(columns.offsets.size - 1, event => {
-    check_links(columns.parent[columns.offsets[event]..columns.offsets[event + 1]], event)
+  bounds = blocks.split(columns.offsets, rows_per_block)
+  _ = parallel.filled_by(bounds.size - 1, block => {
+    check_block(columns, bounds[block], bounds[block + 1])
   })
 
   Events { columns }
@@ -104,25 +110,24 @@ fn check_offsets(offsets: [Int], particle_count: Size) fails InvalidEvents {
   if offsets.last() != particle_count { fail :bad_offset(offsets.size - 1) }
 }
 
+// Checks the links of the events first..end. Only a doubtful block is gone through event by event.
+fn check_block(columns: Columns, first: Size, end: Size) fails InvalidEvents {
+  if forests.are_surely_valid(columns.parent, columns.offsets[first..end + 1]) { return }
+  for event in first..end {
+    check_links(columns.parent[columns.offsets[event]..columns.offsets[event + 1]], event)
+  }
+}
+
 fn check_links(parents: [i32], event: Int) fails InvalidEvents {
   claim if succeeds {
     every parent in parents { -1 <= parent < parents.size }
   }
 
-  if all_point_back(parents) { return }
   if parents.find_where(parent => parent < no_parent or parent >= parents.size) is some(particle) {
     fail :link_outside_event(event, particle)
   }
 
   if find_cycle(parents) is some(particle) { fail :own_ancestor(event, particle) }
-}
-
-// Whether each of an event's links is no_parent or points to an earlier particle.
-simd fn all_point_back(parents: [i32]) -> Bool {
-  var faults: u32 = 0
-  for particle, parent in parents { faults |= u32((parent < no_parent) | (parent >= particle)) }
-
-  faults == 0
 }
 
 // Returns a particle that's its own ancestor. A walk toward the root stops where an earlier one has

@@ -60,3 +60,8 @@ test "exactly the forests are accepted" {
 }
 
 expect "{InvalidEvents.own_ancestor(4, 2)}" == "particle 2 in event 4 is its own ancestor"
+
+test "a valid event is accepted even if the quick test gives up on it" {
+  chain = List.filled_by(2000, particle => if particle < 1999 { i32(particle + 1) } else { -1 })
+  expect Events(linked([0, 2000], chain)) succeeds
+}

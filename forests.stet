@@ -1,0 +1,122 @@
+// A quick test that the links of a block of events are valid.
+//
+// Only a late parent, which doesn't come before its product, can be outside its event or close a
+// cycle. The first particle of a cycle has no ancestor before it. So it's enough to climb from each
+// particle with a late parent, until an ancestor comes before that particle.
+
+import masks
+import cpu/simd
+import cpu/simd512
+import ./groups
+
+// Climbs can overlap, so past this many steps for each row, a search that records them is quicker.
+const steps_per_row = 8
+
+// Climb c began at the node origins[c], and has reached ancestors[c].
+type Climbs { origins: List<u32> = [], ancestors: List<u32> = [] }
+
+// The particles of the events that have late parents are nodes, numbered from 1 through the block.
+// above[node] is a node's parent, or 0.
+type Search { above: List<u32> = [], climbs: Climbs = Climbs {} }
+
+// Returns true only if no link leaves its event, and no particle is its own ancestor. It may give
+// up on a valid block whose parents are mostly late.
+pub simd fn are_surely_valid(parent: [i32], offsets: [Int]) -> Bool {
+  simd512.enable()
+  var search = Search {}
+  for event in 0..offsets.size - 1 {
+    (start, end) = (offsets[event], offsets[event + 1])
+    if all_point_back(parent[start..], groups.Count(end - start)) { continue }
+    if search.above.is_empty() { search.make_room(offsets[offsets.size - 1] - start) }
+    if not search.add_event(parent[start..], groups.Count(end - start)) { return false }
+  }
+
+  search.climbs.all_end(search.above)
+}
+
+// Whether each of an event's links is -1 or an earlier particle. The event begins `parent`.
+inline fn all_point_back(parent: [i32], size: groups.Count) -> Bool {
+  for first in 0..size by groups.size {
+    parent.prefetch(first + groups.read_ahead)
+    links = groups.load(parent, first)
+    positions = groups.counting_from(u32(first))
+    late = masks.bitmask_x16(lane => u32.wrap(links[lane]) +% 1 > positions[lane])
+    if (late & groups.used_lanes(size - first)) != 0 { return false }
+  }
+
+  true
+}
+
+fn Search.make_room(edit self, rows: Size) {
+  @above.reserve_exact(1 + rows + groups.size)
+  @above.push(0)
+}
+
+// Starts a climb at each particle with a late parent. Returns false if a link leaves the event.
+simd fn Search.add_event(edit self, parent: [i32], size: groups.Count) -> Bool {
+  require @above.size + size <= 1 << 31
+
+  simd512.enable()
+  first_node = @above.size
+  var outside: u16 = 0
+  for first in 0..size by groups.size {
+    parent.prefetch(first + groups.read_ahead)
+    links = groups.load(parent, first)
+    used = groups.used_lanes(size - first)
+    outside |= used & masks.bitmask_x16(lane => u32.wrap(links[lane]) +% 1 > u32(size))
+
+    nodes = groups.counting_from(u32(first_node + first))
+    var above = [u32(0); groups.size]
+    for lane in 0..groups.size {
+      if links[lane] >= 0 { above[lane] = u32(first_node) + u32(links[lane]) }
+    }
+
+    @above.extend(above)
+    @climbs.add(nodes, above, used & masks.bitmask_x16(lane => above[lane] >= nodes[lane]))
+  }
+
+  @above.truncate(first_node + size)
+  outside == 0
+}
+
+// Returns true only if each climb reaches a node before its origin.
+fn Climbs.all_end(edit self, above: [u32]) -> Bool {
+  var next = Climbs {}, steps_left = steps_per_row * above.size
+  while not @origins.is_empty() {
+    decreases steps_left
+
+    steps_left -= @origins.size
+    if steps_left < 0 { return false }
+    @step(above, edit next)
+    swap(edit self, edit next)
+  }
+
+  true
+}
+
+// Takes each climb up by one link, and puts those that go on in `next`. One in a cycle always does.
+simd fn Climbs.step(self, above: [u32], edit next: Climbs) {
+  require @ancestors.size == @origins.size
+
+  simd512.enable()
+  simd.enable_gathers()
+  next.origins.clear()
+  next.ancestors.clear()
+  for first in 0..@origins.size by groups.size {
+    origins = groups.load(@origins, first)
+    var ancestors = groups.load(@ancestors, first)
+    for lane in 0..groups.size { ancestors[lane] = above[ancestors[lane]] }
+    late = masks.bitmask_x16(lane => ancestors[lane] >= origins[lane])
+    next.add(origins, ancestors, late & groups.used_lanes(@origins.size - first))
+  }
+}
+
+inline fn Climbs.add(
+  edit self,
+  origins: [u32; groups.size],
+  ancestors: [u32; groups.size],
+  keep: u16,
+) {
+  groups.append(edit @origins, origins, keep)
+  groups.append(edit @ancestors, ancestors, keep)
+}

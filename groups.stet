@@ -1,0 +1,54 @@
+// Works on groups of 16 rows, which are one vector with AVX-512, and two with AVX2.
+
+import cpu/filters
+
+pub const size = 16
+
+// How many rows ahead to prefetch. The processor's own prefetcher stops at the end of each page.
+pub const read_ahead = 1024
+
+// A number of rows in an event or a block.
+pub type Count = Int where 0 <= it < 1 << 31
+
+// Returns the group that begins at `start`. Lanes beyond the column's end repeat the first lane.
+pub inline fn load<T: Plain>(column: [T], start: Size) -> [T; size] {
+  var group = [column[start]; size]
+  if start + size <= column.size {
+    for lane in 0..size { group[lane] = column[start + lane] }
+  } else {
+    group[..column.size - start].copy_from(column[start..])
+  }
+
+  group
+}
+
+pub inline fn counting_from(first: u32) -> [u32; size] {
+  require first <= 1 << 31
+
+  var numbers = [first; size]
+  for lane in 0..size { numbers[lane] = first + u32(lane) }
+  numbers
+}
+
+// A bit for each lane that's in use, when `rows` are left.
+pub inline fn used_lanes(rows: Size) -> u16 {
+  if rows >= size { 0xffff } else { (u16(1) << rows) - 1 }
+}
+
+// Appends the lanes whose bits are set in `keep`. The group is stored whole, so the list grows
+// unless it has room for that.
+pub inline fn append<T: Plain>(edit target: List<T>, group: [T; size], keep: u16) {
+  new_size = target.size + keep.count_ones()
+  target.extend(pack(group, keep))
+  target.truncate(new_size)
+}
+
+// Moves the lanes whose bits are set in `keep` to the front, with one shuffle.
+pub inline fn pack<T: Plain>(group: [T; size], keep: u16) -> [T; size] {
+  order = filters.compress_indexes<size>(keep)
+  var packed = group
+
+  // The mask changes no index. It tells the compiler that this is a shuffle.
+  for lane in 0..size { packed[lane] = group[Int(order[lane] & (size - 1))] }
+  packed
+}

@@ -34,9 +34,8 @@ pub fn split(offsets: [Int], max_rows: Size) -> List<Int> {
   bounds
 }
 
-// What survives of a block, which has the rows start..start + keep.size.
+// What survives of a block.
 pub data Block {
-  start: Size,
   keep: Mask,
   survivor_count: Size,
   kept_events: List<KeptEvent>,
@@ -48,45 +47,60 @@ pub data Block {
 pub data KeptEvent { source: Size, survivors_before: u32 }
 
 // Applies a selection to the events first..end.
-pub simd fn select(columns: Columns, selection: Selection, first: Size, end: Size) -> Block {
-  start = columns.offsets[first]
-  var keep = Mask.full(columns.offsets[end] - start)
-  removed_by_cut = apply_cuts(columns, selection, start, edit keep)
+pub fn select(columns: Columns, selection: Selection, first: Size, end: Size) -> Block {
+  offsets = columns.offsets[first..end + 1]
+  var keep = Mask(offsets[0], offsets[end - first])
+  removed_by_cut = apply_cuts(columns, selection, edit keep)
 
-  var kept_events = List<KeptEvent>(), survivor_count = 0, dropped_particles = 0
-  kept_events.reserve(end - first)
-  for event in first..end {
-    (from, to) = (columns.offsets[event] - start, columns.offsets[event + 1] - start)
-    size = keep.count_in(from, to)
-    if size < selection.min_particles {
-      keep.remove_range(from, to)
-      dropped_particles += size
-    } else {
-      kept_events.push(KeptEvent { source: event, survivors_before: u32(survivor_count) })
-      survivor_count += size
-    }
+  // Whether an event stays is hard to predict, so each is written, and only those that stay count.
+  ranks = keep.ranks(offsets)
+  var kept_events = List.filled(end - first, KeptEvent { source: 0, survivors_before: 0 })
+  var kept = 0, survivor_count = 0
+  for event in 0..end - first {
+    size = ranks[event + 1] - ranks[event]
+    kept_events[kept] = KeptEvent { source: first + event, survivors_before: u32(survivor_count) }
+    stays = Int(size >= selection.min_particles)
+    kept += stays
+    survivor_count += stays * size
   }
 
-  Block { start, keep, survivor_count, kept_events, removed_by_cut, dropped_particles }
+  kept_events.truncate(kept)
+  dropped_particles = ranks[end - first] - survivor_count
+  if dropped_particles > 0 {
+    remove_other_events(columns.offsets, kept_events, end, edit keep)
+  }
+
+  Block { keep, survivor_count, kept_events, removed_by_cut, dropped_particles }
+}
+
+// Leaves just the rows of the kept events, in a block that ends before the event `end`.
+fn remove_other_events(offsets: [Int], kept_events: [KeptEvent], end: Size, edit keep: Mask) {
+  var gap_start = keep.start
+  for event in kept_events {
+    if gap_start < offsets[event.source] { keep.remove_range(gap_start, offsets[event.source]) }
+    gap_start = offsets[event.source + 1]
+  }
+
+  keep.remove_range(gap_start, offsets[end])
 }
 
 // Takes the unmarked particles that fail a cut out of `keep`, and returns how many each cut took.
-fn apply_cuts(columns: Columns, selection: Selection, start: Size, edit keep: Mask) -> List<Int> {
+fn apply_cuts(columns: Columns, selection: Selection, edit keep: Mask) -> List<Int> {
   // The counts add up to what was taken.
-  claim result.size == selection.cuts.size
-  claim result.sum() == (old keep).count() - keep.count()
+  tested claim result.size == selection.cuts.size
+  tested claim result.sum() == (old keep).count() - keep.count()
 
-  end = start + keep.size
-  marked = conditions.passing_any(selection.retain, columns, start, end)
+  var marked = copy keep
+  conditions.keep_failing_all(selection.retain, columns, edit keep)
+  marked.remove_all(keep)
 
-  var removed_by_cut = List<Int>()
+  var removed_by_cut = List<Int>(), left = keep.count()
   for cut in selection.cuts {
-    var spared = conditions.passing(cut, columns, start, end)
-    spared.add_all(marked)
-    before = keep.count()
-    keep.intersect(spared)
-    removed_by_cut.push(before - keep.count())
+    conditions.keep_passing(cut, columns, edit keep)
+    before = replace(edit left, keep.count())
+    removed_by_cut.push(before - left)
   }
 
+  keep.add_all(marked)
   removed_by_cut
 }

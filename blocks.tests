@@ -16,7 +16,7 @@ test "only a block of one event is over the limit" (sizes: List<u8>, max_rows: u
   }
 }
 
-test "a block in the middle of the input counts from its own start" {
+test "a block in the middle of the input has just its own rows and events" {
   zeros = List.filled(9, F32(0))
   columns = Columns {
     offsets: [0, 1, 4, 6, 8, 9],
@@ -34,7 +34,7 @@ test "a block in the middle of the input counts from its own start" {
   }
 
   block = select(columns, selection, 1, 4)
-  expect block.start == 1 and block.keep.words == [0b11_00_110] and block.survivor_count == 4
+  expect block.keep.bits == [0b11_00_110_0, 0] and block.survivor_count == 4
   expect block.kept_events.map(event => (event.source, event.survivors_before)) == [(1, 0), (3, 2)]
   expect block.removed_by_cut == [1, 0, 1] and block.dropped_particles == 1
 }

@@ -1,10 +1,11 @@
 import random
+import ./tests/slow_masks { mask_where }
 
 fn equals_a_filter(flags: [Bool]) -> Bool {
   source = List.filled_by(flags.size, row => i32(row))
   expected = source.filter(row => flags[row])
   var target = List.filled(expected.size, i32(-1))
-  compact(source, Mask.of(flags.size, row => flags[row]), edit target)
+  compact(source, mask_where(0, flags.size, row => flags[row]), edit target)
   target == expected
 }
 
@@ -26,6 +27,6 @@ test "floats are moved unchanged" {
   odd = [F32.nan(), F32.from_bits(1 << 31), F32.infinity(), F32.from_bits(1), F32.min_value()]
   source = odd.repeat(60)
   var target = List.filled(150, F32(0))
-  compact(source, Mask.of(300, row => row % 2 == 0), edit target)
+  compact(source, mask_where(0, 300, row => row % 2 == 0), edit target)
   for row, value in target { expect value.bits() == source[row * 2].bits() }
 }

@@ -1,53 +1,50 @@
-// Tests a run of particles against a condition, with vector comparisons.
+// Tests particles against a condition, with vector comparisons. Only the groups that a mask still
+// has rows in are read.
 
+import masks
+import cpu/simd512
 import ./events { Columns }
+import ./groups
 import ./row_masks { Mask }
 import ./selections { Condition, Quantity }
 
-// Returns the rows of start..end that pass, numbered from `start`.
-pub fn passing(condition: Condition, columns: Columns, start: Size, end: Size) -> Mask {
+// Takes the rows that fail out of a mask.
+pub fn keep_passing(condition: Condition, columns: Columns, edit mask: Mask) {
   match condition {
-    :at_least(quantity, low) => quantity_between(quantity, low, F32.infinity(), columns, start, end)
-    :at_most(quantity, high) =>
-      quantity_between(quantity, -F32.infinity(), high, columns, start, end)
-    :one_of(name, values) => equal_to_any(field(columns.ints, name)[start..end], values)
-    :none_of(name, values) => equal_to_none(field(columns.ints, name)[start..end], values)
-    :all_of(parts) => passing_all(parts, columns, start, end)
-    :any_of(parts) => passing_any(parts, columns, start, end)
+    :at_least(quantity, low) => keep_quantity(quantity, low, F32.infinity(), columns, edit mask)
+    :at_most(quantity, high) => keep_quantity(quantity, -F32.infinity(), high, columns, edit mask)
+    :one_of(name, values) => keep_listed(field(columns.ints, name), values, true, edit mask)
+    :none_of(name, values) => keep_listed(field(columns.ints, name), values, false, edit mask)
+    :all_of(parts) => {
+      for part in parts { keep_passing(part, columns, edit mask) }
+    }
+    :any_of(parts) => {
+      var failing = copy mask
+      keep_failing_all(parts, columns, edit failing)
+      mask.remove_all(failing)
+    }
   }
 }
 
-pub fn passing_any(conditions: [Condition], columns: Columns, start: Size, end: Size) -> Mask {
-  var mask = Mask.empty(end - start)
-  for condition in conditions { mask.add_all(passing(condition, columns, start, end)) }
-  mask
+// Takes the rows that pass any of the conditions out of a mask.
+pub fn keep_failing_all(conditions: [Condition], columns: Columns, edit mask: Mask) {
+  for condition in conditions {
+    var passing = copy mask
+    keep_passing(condition, columns, edit passing)
+    mask.remove_all(passing)
+  }
 }
 
-fn passing_all(conditions: [Condition], columns: Columns, start: Size, end: Size) -> Mask {
-  var mask = Mask.full(end - start)
-  for condition in conditions { mask.intersect(passing(condition, columns, start, end)) }
-  mask
-}
-
-fn quantity_between(
-  quantity: Quantity,
-  low: F32,
-  high: F32,
-  columns: Columns,
-  start: Size,
-  end: Size,
-) -> Mask {
-  px = columns.px[start..end]
-  py = columns.py[start..end]
-  pz = columns.pz[start..end]
+fn keep_quantity(quantity: Quantity, low: F32, high: F32, columns: Columns, edit mask: Mask) {
   match quantity {
-    :energy => between(columns.energy[start..end], low, high)
-    :px => between(px, low, high)
-    :py => between(py, low, high)
-    :pz => between(pz, low, high)
-    :pt => pt_between(px, py, low, high)
-    :abs_eta => slope_between(px, py, pz, slope_at(low), slope_at(high))
-    :field(name) => between(field(columns.floats, name)[start..end], low, high)
+    :energy => keep_between(columns.energy, low, high, edit mask)
+    :px => keep_between(columns.px, low, high, edit mask)
+    :py => keep_between(columns.py, low, high, edit mask)
+    :pz => keep_between(columns.pz, low, high, edit mask)
+    :pt => keep_pt(columns.px, columns.py, low, high, edit mask)
+    :abs_eta =>
+      keep_slope(columns.px, columns.py, columns.pz, slope_at(low), slope_at(high), edit mask)
+    :field(name) => keep_between(field(columns.floats, name), low, high, edit mask)
   }
 }
 
@@ -61,38 +58,63 @@ fn field<T: Plain>(fields: Map<Text, List<T>>, name: Str) -> [T] {
   fields.get(name) else panic("a selection is checked before it's used")
 }
 
-simd fn between(column: [F32], low: F32, high: F32) -> Mask {
-  Mask.of(column.size, row => is_between(column[row], low, high))
+simd fn keep_between(column: [F32], low: F32, high: F32, edit mask: Mask) {
+  simd512.enable()
+  mask.narrow(
+    row => column.prefetch(row),
+    row => {
+      values = groups.load(column, row)
+      masks.bitmask_x16(lane => is_between(values[lane], low, high))
+    },
+  )
 }
 
-simd fn pt_between(px: [F32], py: [F32], low: F32, high: F32) -> Mask {
+simd fn keep_pt(px: [F32], py: [F32], low: F32, high: F32, edit mask: Mask) {
   require py.size == px.size
 
-  Mask.of(px.size, row => is_between(pt(px[row], py[row]), low, high))
+  simd512.enable()
+  mask.narrow(
+    row => {
+      px.prefetch(row)
+      py.prefetch(row)
+    },
+    row => {
+      (x, y) = (groups.load(px, row), groups.load(py, row))
+      masks.bitmask_x16(lane => is_between(pt(x[lane], y[lane]), low, high))
+    },
+  )
 }
 
-simd fn slope_between(px: [F32], py: [F32], pz: [F32], low: F32, high: F32) -> Mask {
+simd fn keep_slope(px: [F32], py: [F32], pz: [F32], low: F32, high: F32, edit mask: Mask) {
   require py.size == px.size, pz.size == px.size
 
-  Mask.of(px.size, row => is_between(pz[row].abs() / pt(px[row], py[row]), low, high))
+  simd512.enable()
+  mask.narrow(
+    row => {
+      px.prefetch(row)
+      py.prefetch(row)
+      pz.prefetch(row)
+    },
+    row => {
+      (x, y, z) = (groups.load(px, row), groups.load(py, row), groups.load(pz, row))
+      masks.bitmask_x16(lane => is_between(z[lane].abs() / pt(x[lane], y[lane]), low, high))
+    },
+  )
 }
 
-simd fn equal_to_any(column: [i32], values: [i32]) -> Mask {
-  var mask = Mask.empty(column.size)
-  for value in values {
-    mask.add_all(Mask.of(column.size, row => column[row] == value))
-  }
-
-  mask
-}
-
-simd fn equal_to_none(column: [i32], values: [i32]) -> Mask {
-  var mask = Mask.full(column.size)
-  for value in values {
-    mask.intersect(Mask.of(column.size, row => column[row] != value))
-  }
-
-  mask
+// Keeps the rows whose values are in the list, or else those whose values aren't.
+simd fn keep_listed(column: [i32], list: [i32], wants_listed: Bool, edit mask: Mask) {
+  simd512.enable()
+  flip: u16 = if wants_listed { 0 } else { 0xffff }
+  mask.narrow(
+    row => column.prefetch(row),
+    row => {
+      values = groups.load(column, row)
+      var listed: u16 = 0
+      for value in list { listed |= masks.bitmask_x16(lane => values[lane] == value) }
+      listed ^ flip
+    },
+  )
 }
 
 inline fn pt(px: F32, py: F32) -> F32 { (px * px + py * py).sqrt() }

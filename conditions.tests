@@ -1,6 +1,7 @@
 import random
 import ./tests/awkward
 import ./tests/plain
+import ./tests/slow_masks { has_row, mask_where }
 
 // Tries 65 copies of a particle, so that both the vector code and its tail see it.
 fn passes(condition: Condition, px: F32, py: F32, pz: F32) -> Bool {
@@ -13,7 +14,9 @@ fn passes(condition: Condition, px: F32, py: F32, pz: F32) -> Bool {
     pz: List.filled(65, pz),
   }
 
-  count = passing(condition, columns, 0, 65).count()
+  var mask = Mask(0, 65)
+  keep_passing(condition, columns, edit mask)
+  count = mask.count()
   expect count == 0 or count == 65
   count == 65
 }
@@ -49,7 +52,14 @@ test "any run of rows gets the plain version's answers" (seed: u64) {
   start = rng.below(end / 2 + 1)
   for _ in 0..10 {
     condition = awkward.condition(edit rng)
-    expected = Mask.of(end - start, row => plain.passes(columns, start + row, condition))
-    expect passing(condition, columns, start, end).words == expected.words
+    density = [1.0, 0.5, 0.03][rng.below(3)]
+    before = mask_where(start, end, _ => rng.chance(density))
+    var mask = copy before
+    keep_passing(condition, columns, edit mask)
+    expect mask == mask_where(
+      start,
+      end,
+      row => has_row(before, row) and plain.passes(columns, row, condition),
+    )
   }
 }

@@ -22,6 +22,15 @@ pub inline fn load<T: Plain>(column: [T], start: Size) -> [T; size] {
   group
 }
 
+// Stores a group from `start` on, apart from any lanes beyond the column's end.
+pub inline fn store<T: Plain>(edit column: [T], start: Size, group: [T; size]) {
+  if start + size <= column.size {
+    for lane in 0..size { column[start + lane] = group[lane] }
+  } else {
+    column[start..].copy_from(group[..column.size - start])
+  }
+}
+
 pub inline fn counting_from(first: u32) -> [u32; size] {
   require first <= 1 << 31
 

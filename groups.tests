@@ -17,3 +17,10 @@ test "just the chosen lanes are appended" (keep: u16) {
   expect target[0] == 99
   expect target[1..] == counting_from(0).filter(lane => ((keep >> Int(lane)) & 1) == 1)
 }
+
+test "a store stops at the column's end" {
+  var column = List.filled(20, u32(99))
+  store(edit column, 1, counting_from(1))
+  store(edit column, 18, counting_from(18))
+  expect column == [99] + counting_from(1).list() + [99, 18, 19]
+}

@@ -1,6 +1,7 @@
 // Works out the new links for a block of consecutive events, in time linear in its particles.
 
 import cpu/filters
+import ./groups
 import ./row_masks { Mask }
 
 const unknown: u32 = u32.max_value()
@@ -11,22 +12,12 @@ pub type Relinker { stand_ins: List<u32> }
 
 // Numbers the survivors, and leaves the other rows unknown.
 pub simd fn Relinker.new(keep: Mask) -> Relinker {
-  require keep.size <= i32.max_value()
-
-  var stand_ins = List.filled(keep.words.size * 64 + 1, u32(0))
+  var stand_ins = List.filled(keep.bits.size * groups.size + 1, u32(0))
   var next: u32 = 1
-  for index, word in keep.words {
-    edit slots = stand_ins[index * 64 + 1..index * 64 + 65]
-    for group in 0..8 {
-      byte = u8.wrap(word >> (group * 8))
-
-      // This can't wrap, given the `require`, and a guard would add half to the loop's length.
-      var numbers = [u32(0); 8]
-      for lane in 0..8 { numbers[lane] = next +% u32(lane) }
-      spread = filters.expand_u32(numbers, byte, [unknown; 8])
-      for lane in 0..8 { slots[group * 8 + lane] = spread[lane] }
-      next += u32(byte.count_ones())
-    }
+  for index, bits in keep.bits {
+    numbers = filters.expand_u32(groups.counting_from(next), bits, [unknown; groups.size])
+    groups.store(edit stand_ins, index * groups.size + 1, numbers)
+    next += u32(bits.count_ones())
   }
 
   Relinker { stand_ins }

@@ -1,72 +1,115 @@
-// A set of rows, with one bit for each.
+// A set of a block's rows, with one bit for each.
 
 import masks
+import cpu/simd512
+import ./groups
 
-// Row r is bit r % 64 of word r / 64. The last word's spare bits are always 0.
-pub type Mask { pub readonly size: Size, pub readonly words: List<u64> }
+// How many busy groups ahead to prefetch.
+const read_ahead = 32
 
-pub fn Mask.empty(size: Size) -> Mask { Mask { size, words: List.filled(size.ceil_div(64), 0) } }
+// The input's row `start + r` is bit r % 16 of bits[r / 16]. `start` is a multiple of 16, so that a
+// group of a column is one cache line. The last group is spare, and has no rows.
+pub type Mask { pub readonly start: Size, pub readonly bits: List<u16> }
 
-pub fn Mask.full(size: Size) -> Mask {
-  var words = List.filled(size.ceil_div(64), u64.max_value())
-  if size % 64 != 0 { words[size / 64] = bits_below(size) }
-  Mask { size, words }
+// Has all of the rows from..to.
+pub fn Mask.new(from: Size, to: Size) -> Mask {
+  require from <= to
+
+  start = from - from % groups.size
+  var mask = Mask { start, bits: List.filled((to - start).ceil_div(groups.size) + 1, 0xffff) }
+  mask.remove_range(start, from)
+  mask.bits[(to - start) / groups.size] &= bits_below(to)
+  mask.bits[mask.bits.size - 1] = 0
+  mask
 }
 
-// The rows that pass a test. In a `simd fn`, a simple test becomes vector comparisons.
-pub inline fn Mask.of(size: Size, passes: fn(Int) -> Bool) -> Mask {
-  var words = List.filled(size.ceil_div(64), u64(0))
-  for word in 0..size / 64 {
-    words[word] = masks.bitmask_x64(lane => passes(word * 64 + lane))
+// The same rows, numbered from `start`.
+pub fn Mask.rebased(self) -> Mask { Mask { start: 0, bits: @bits } }
+
+// The bits of the 16 rows that begin at any row.
+pub inline fn Mask.bits_from(self, row: Size) -> u16 {
+  pair = @bits[@group_of(row)..@group_of(row) + 2]
+  u16.wrap((u32(pair[0]) | (u32(pair[1]) << 16)) >> (row % groups.size))
+}
+
+pub simd fn Mask.count(self) -> Int {
+  simd512.enable()
+  @bits.sum(group => group.count_ones())
+}
+
+// For each of some rows, how many of the mask's come before it.
+pub simd fn Mask.ranks(self, rows: [Int]) -> List<Int> {
+  var total = 0
+  before = @bits.map(group => {
+    total += group.count_ones()
+    total - group.count_ones()
+  })
+
+  rows.map(row => before[@group_of(row)] + (@bits[@group_of(row)] & bits_below(row)).count_ones())
+}
+
+pub fn Mask.remove_range(edit self, from: Size, to: Size) {
+  require @start <= from <= to
+
+  (first, last) = (@group_of(from), @group_of(to))
+  (below, above) = (@bits[first] & bits_below(from), @bits[last] & ~bits_below(to))
+  @bits[first..last + 1].fill(0)
+  @bits[first] = below
+  @bits[last] |= above
+}
+
+pub simd fn Mask.remove_all(edit self, other: Mask) {
+  require other.start == @start, other.bits.size == @bits.size
+
+  for index, group in other.bits { @bits[index] &= ~group }
+}
+
+pub simd fn Mask.add_all(edit self, other: Mask) {
+  require other.start == @start, other.bits.size == @bits.size
+
+  for index, group in other.bits { @bits[index] |= group }
+}
+
+// Keeps just the rows that pass. Both closures are given the first row of a busy group.
+pub inline fn Mask.narrow(edit self, prefetch: fn(Size), passes: fn(Size) -> u16) {
+  start = @start
+  edit bits = @bits[..]
+  visit(start, busy_groups(bits), prefetch, (group, row) => { bits[group] &= passes(row) })
+}
+
+// Calls `action` with the first row and the bits of each busy group.
+pub inline fn Mask.each_group(self, prefetch: fn(Size), action: fn(Size, u16)) {
+  bits = @bits[..]
+  visit(@start, busy_groups(bits), prefetch, (group, row) => action(row, bits[group]))
+}
+
+// Working from a list skips the cache lines that aren't needed, with no branch to mispredict, and
+// says which ones to prefetch.
+inline fn visit(start: Size, busy: [u32], prefetch: fn(Size), action: fn(u32, Size)) {
+  for group in busy.first_items(read_ahead) { prefetch(start + Int(group) * groups.size) }
+  for index, group in busy {
+    if busy.get(index + read_ahead) is some(later) { prefetch(start + Int(later) * groups.size) }
+    action(group, start + Int(group) * groups.size)
+  }
+}
+
+// The groups that have any rows.
+simd fn busy_groups(bits: [u16]) -> List<u32> {
+  require bits.size <= 1 << 31
+
+  simd512.enable()
+  var busy = List<u32>()
+  busy.reserve_exact(bits.size + groups.size)
+  for first in 0..bits.size by groups.size {
+    some_bits = groups.load(bits, first)
+    is_busy = masks.bitmask_x16(lane => some_bits[lane] != 0) & groups.used_lanes(bits.size - first)
+    groups.append(edit busy, groups.counting_from(u32(first)), is_busy)
   }
 
-  for row in size / 64 * 64..size { words[size / 64] |= u64(passes(row)) << (row % 64) }
-  Mask { size, words }
+  busy
 }
 
-pub inline fn Mask.has(self, row: Size) -> Bool { ((@words[row / 64] >> (row % 64)) & 1) != 0 }
+inline fn Mask.group_of(self, row: Size) -> Size { Size(row - @start) / groups.size }
 
-pub simd fn Mask.count(self) -> Int { @words.sum(word => word.count_ones()) }
-
-// How many of the rows start..end it has.
-pub inline fn Mask.count_in(self, start: Size, end: Size) -> Int {
-  require start <= end <= @size
-
-  if start == end { return 0 }
-  last = end - 1
-  var count = (@words[last / 64] & bits_through(last)).count_ones()
-  for word in @words[start / 64..last / 64] { count += word.count_ones() }
-  count - (@words[start / 64] & bits_below(start)).count_ones()
-}
-
-pub fn Mask.remove_range(edit self, start: Size, end: Size) {
-  require start <= end <= @size
-
-  if start == end { return }
-  last = end - 1
-  var doomed = ~bits_below(start)
-  for word in start / 64..last / 64 {
-    @words[word] &= ~doomed
-    doomed = u64.max_value()
-  }
-
-  @words[last / 64] &= ~(doomed & bits_through(last))
-}
-
-pub fn Mask.intersect(edit self, other: Mask) {
-  require other.size == @size
-
-  for index, word in other.words { @words[index] &= word }
-}
-
-pub fn Mask.add_all(edit self, other: Mask) {
-  require other.size == @size
-
-  for index, word in other.words { @words[index] |= word }
-}
-
-// In a row's word, the bits of the rows before it.
-inline fn bits_below(row: Size) -> u64 { (u64(1) << (row % 64)) - 1 }
-
-// The same, and the row's own bit.
-inline fn bits_through(row: Size) -> u64 { u64.max_value() >> (63 - row % 64) }
+// In a row's group, the bits of the rows before it.
+inline fn bits_below(row: Size) -> u16 { (u16(1) << (row % groups.size)) - 1 }

@@ -5,6 +5,7 @@ import parallel
 import ./blocks { Block }
 import ./compaction
 import ./events { Columns }
+import ./groups
 import ./links { Relinker }
 
 // Block b fills the output's rows row_bounds[b]..row_bounds[b + 1], and likewise for its events.
@@ -61,7 +62,7 @@ fn Survivors.links(self, input: Columns) -> List<i32> {
   var output = List.filled(@particle_count(), i32(0))
   fill_parts(edit output, @row_bounds, (index, edit part) => {
     block = @blocks[index]
-    compaction.compact(new_links(block, input), block.keep, edit part)
+    compaction.compact(new_links(block, input), block.keep.rebased(), edit part)
   })
 
   output
@@ -69,12 +70,13 @@ fn Survivors.links(self, input: Columns) -> List<i32> {
 
 // Returns a row for each of the block's particles. Those of dropped events aren't worked out.
 fn new_links(block: Block, input: Columns) -> List<i32> {
-  parents = input.parent[block.start..block.start + block.keep.size]
-  var relinker = Relinker(block.keep), links = List.filled(parents.size, i32(0))
+  start = block.keep.start
+  var relinker = Relinker(block.keep)
+  var links = List.filled(block.keep.bits.size * groups.size, i32(0))
   for event in block.kept_events {
-    from = input.offsets[event.source] - block.start
-    to = input.offsets[event.source + 1] - block.start
-    relinker.relink(from, event.survivors_before, parents[from..to], edit links[from..to])
+    (from, to) = (input.offsets[event.source], input.offsets[event.source + 1])
+    edit rows = links[from - start..to - start]
+    relinker.relink(from - start, event.survivors_before, input.parent[from..to], edit rows)
   }
 
   links
@@ -84,8 +86,7 @@ fn new_links(block: Block, input: Columns) -> List<i32> {
 pub fn Survivors.compact<T: Plain>(self, column: [T], blank: T) -> List<T> {
   var output = List.filled(@particle_count(), blank)
   fill_parts(edit output, @row_bounds, (index, edit part) => {
-    block = @blocks[index]
-    compaction.compact(column[block.start..block.start + block.keep.size], block.keep, edit part)
+    compaction.compact(column, @blocks[index].keep, edit part)
   })
 
   output

@@ -1,5 +1,6 @@
 // Works on groups of 16 rows, which are one vector with AVX-512, and two with AVX2.
 
+import masks { Lane16 }
 import cpu/filters
 
 pub const size = 16
@@ -60,4 +61,10 @@ pub inline fn pack<T: Plain>(group: [T; size], keep: u16) -> [T; size] {
   // The mask changes no index. It tells the compiler that this is a shuffle.
   for lane in 0..size { packed[lane] = group[Int(order[lane] & (size - 1))] }
   packed
+}
+
+// How many of the lanes before this one have their bits set.
+pub inline fn rank(bits: u16, lane: Lane16) -> u32 {
+  // The last mask changes no count. It tells the compiler that the count is a lane's number.
+  u32((u32(bits) & ((u32(1) << lane) - 1)).count_ones()) & (size - 1)
 }

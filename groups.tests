@@ -24,3 +24,7 @@ test "a store stops at the column's end" {
   store(edit column, 18, counting_from(18))
   expect column == [99] + counting_from(1).list() + [99, 18, 19]
 }
+
+test "a lane's rank counts the set bits below it" (bits: u16, lane: Lane16) {
+  expect Int(rank(bits, lane)) == List.filled_by(lane, below => Int((bits >> below) & 1)).sum()
+}

@@ -1,74 +1,142 @@
-// Works out the new links for a block of consecutive events, in time linear in its particles.
+// Works out the new links for a block, by following 16 of them at a time toward their roots.
+//
+// The particles of the block's kept events are nodes, numbered from 1. A lead is either a finished
+// link, which is -1 or more, or `~node`, which says to ask that node. A survivor answers with its
+// new position, and any other node with a lead to its parent.
 
-import cpu/filters
+import masks
+import cpu/simd
+import cpu/simd512
 import ./groups
 import ./row_masks { Mask }
 
-const unknown: u32 = u32.max_value()
+// The rows of an event that's kept.
+pub data Span { start: Size, size: groups.Count }
 
-// The block's survivors are numbered from 1. stand_ins[row + 1] is the number of the survivor that
-// a link to that row should go to: the row itself, or else its nearest surviving ancestor.
-pub type Relinker { stand_ins: List<u32> }
+// Writes a link for each survivor in `keep`, to the new position of its nearest surviving ancestor.
+pub fn relink(parent: [i32], events: [Span], keep: Mask, edit links: [i32]) {
+  var answers = first_leads(parent, events, keep, edit links)
 
-// Numbers the survivors, and leaves the other rows unknown.
-pub simd fn Relinker.new(keep: Mask) -> Relinker {
-  var stand_ins = List.filled(keep.bits.size * groups.size + 1, u32(0))
-  var next: u32 = 1
-  for index, bits in keep.bits {
-    numbers = filters.expand_u32(groups.counting_from(next), bits, [unknown; groups.size])
-    groups.store(edit stand_ins, index * groups.size + 1, numbers)
-    next += u32(bits.count_ones())
+  // Each round has the leads that the one before left unfinished.
+  var rounds = List<List<i32>>(), open = follow(answers, edit links)
+  var asked = links.size, work = 0
+
+  // allow(may-not-terminate): Events.new refuses cycles, so each lead ends at a survivor or a root.
+  while not open.is_empty() {
+    // If many leads share long chains, it's quicker to shorten those than to follow each lead.
+    work += asked + cost_of_a_round
+    rounds_left = open.size / (asked - open.size + 1)
+    if work + open.size * rounds_left > 2 * answers.size {
+      halve_chains(edit answers)
+      work = 0
+    }
+
+    asked = open.size
+    next = follow(answers, edit open)
+    rounds.push(replace(edit open, next))
   }
 
-  Relinker { stand_ins }
+  for round in reverse 1..rounds.size { fill_in(rounds[round], edit rounds[round - 1]) }
+  if rounds.first() is some(first) { fill_in(first, edit links) }
 }
 
-// For each particle of one event, writes the new position of its nearest surviving ancestor, or -1.
-// The event begins at the block's row `start`, after `survivors_before` survivors. Events have to
-// be given in order, since each overwrites the last slot of the one before it.
-pub inline fn Relinker.relink(
-  edit self,
-  start: Size,
-  survivors_before: u32,
-  parents: [i32],
-  edit links: [i32],
-) {
-  // A parent of -1 reads slot 0, whose number comes out as -1 again, so roots need no branch.
-  edit stand_ins = @stand_ins[start..start + parents.size + 1]
-  stand_ins[0] = survivors_before
-  follow_links(parents, survivors_before + 1, edit stand_ins, edit links)
+// What a round costs however few leads it has, counted in leads.
+const cost_of_a_round = 64
+
+const events_ahead = 4
+
+// Gives each survivor a lead to its parent, and returns each node's answer.
+simd fn first_leads(parent: [i32], events: [Span], keep: Mask, edit leads: [i32]) -> List<i32> {
+  simd512.enable()
+  var answers = List<i32>(), filled: Size = 0
+  answers.reserve_exact(1 + events.sum(event => Int(event.size)) + groups.size)
+  answers.push(-1)
+  for index, event in events {
+    (first_node, first_survivor) = (answers.size, filled)
+    end_node = first_node + event.size
+    if end_node > 1 << 31 { panic("a block is one event, or else small") }
+
+    // The rows just ahead may belong to dropped events, so a later kept event is fetched too.
+    later = events[min(index + events_ahead, events.size - 1)].start
+    for first in 0..event.size by groups.size {
+      parent.prefetch(event.start + first + groups.read_ahead)
+      parent.prefetch(later + first)
+      var above = groups.load(parent, event.start + first)
+      for edit lead in above {
+        lead = if 0 <= lead < i32(event.size) { ~(i32(first_node) + lead) } else { -1 }
+      }
+
+      stays = keep.bits_from(event.start + first) & groups.used_lanes(event.size - first)
+      answers.extend(with_positions(above, stays, filled - first_survivor))
+      groups.store(edit leads, filled, groups.pack(above, stays))
+      filled += stays.count_ones()
+    }
+
+    answers.truncate(end_node)
+  }
+
+  answers
 }
 
-// `first` is the number of the event's first survivor. The loop is scalar, but `simd` keeps it from
-// being inlined into a caller, where it would run out of registers.
-simd fn follow_links(parents: [i32], first: u32, edit stand_ins: [u32], edit links: [i32]) {
-  require links.size == parents.size, stand_ins.size == parents.size + 1
+// Puts the new positions, which count from `next`, in the lanes of those that stay.
+inline fn with_positions(leads: [i32; groups.size], stays: u16, next: Size) -> [i32; groups.size] {
+  require next + groups.size <= 1 << 31
 
-  for particle, parent in parents {
-    var number = stand_ins[Int(parent) + 1]
-    if number == unknown { number = climb(parent, parents, edit stand_ins) }
-    links[particle] = i32.wrap(number -% first)  // A root's wraps to -1.
-    own = stand_ins[particle + 1]
-    stand_ins[particle + 1] = if own == unknown { number } else { own }
+  var answers = [i32(0); groups.size]
+  for lane in 0..groups.size {
+    position = i32(next) + i32(groups.rank(stays, lane))
+    answers[lane] = if ((u32(stays) >> lane) & 1) != 0 { position } else { leads[lane] }
+  }
+
+  answers
+}
+
+// Replaces each lead by its node's answer, and returns those that are still unfinished.
+simd fn follow(answers: [i32], edit leads: [i32]) -> List<i32> {
+  simd512.enable()
+  simd.enable_gathers()
+  var open = List<i32>()
+  open.reserve_exact(leads.size + groups.size)
+  for first in 0..leads.size by groups.size {
+    var found = groups.load(leads, first)
+    for lane in 0..groups.size {
+      // A lead that's finished asks node 0, whose answer is ignored.
+      answer = answers[max(~found[lane], 0)]
+      found[lane] = if found[lane] < 0 { answer } else { found[lane] }
+    }
+
+    groups.store(edit leads, first, found)
+    groups.append(edit open, found, unfinished(found) & groups.used_lanes(leads.size - first))
+  }
+
+  open
+}
+
+// Has each removed node take over its parent's answer.
+fn halve_chains(edit answers: List<i32>) {
+  before = copy answers
+  _ = follow(before, edit answers)
+}
+
+// Puts finished links in place of the unfinished leads, in order.
+simd fn fill_in(finished: [i32], edit leads: [i32]) {
+  simd512.enable()
+  var used: Size = 0
+  for first in 0..leads.size by groups.size {
+    if used >= finished.size { break }
+    var group = groups.load(leads, first)
+    gaps = unfinished(group)
+    next = groups.load(finished, used)
+    for lane in 0..groups.size {
+      link = next[Int(groups.rank(gaps, lane))]
+      group[lane] = if group[lane] < -1 { link } else { group[lane] }
+    }
+
+    groups.store(edit leads, first, group)
+    used += gaps.count_ones()
   }
 }
 
-// Finds the stand-in for a removed particle that comes after its product. It's recorded for the
-// whole path, so no path is climbed twice.
-fn climb(from: Int, parents: [i32], edit stand_ins: [u32]) -> u32 {
-  var top = from
-
-  // allow(may-not-terminate): Events.new refuses cycles, and the slot for -1 is always known.
-  while stand_ins[top + 1] == unknown { top = parents[top] }
-  number = stand_ins[top + 1]
-
-  var at = from
-
-  // allow(may-not-terminate): this retraces the path that led to `top`.
-  while at != top {
-    stand_ins[at + 1] = number
-    at = parents[at]
-  }
-
-  number
+inline fn unfinished(leads: [i32; groups.size]) -> u16 {
+  masks.bitmask_x16(lane => leads[lane] < -1)
 }

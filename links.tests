@@ -2,37 +2,46 @@ import random
 import ./tests/awkward
 import ./tests/slow_masks { mask_where }
 
-// Returns the new link of each particle in a block, whether or not it survives.
+// Returns the new link of each survivor in a block.
 fn relinked(events: [List<i32>], keep: Mask) -> List<i32> {
-  var relinker = Relinker(keep)
-  var links = List.filled(events.sum(parents => parents.size), i32(-9))
-  var start = 0
+  var spans = List<Span>(), start = 0
   for parents in events {
-    end = start + parents.size
-    relinker.relink(start, u32(keep.ranks([start])[0]), parents, edit links[start..end])
-    start = end
+    spans.push(Span { start, size: parents.size })
+    start += parents.size
   }
 
+  var links = List.filled(keep.count(), i32(-9))
+  relink(events.flatten(), spans, keep, edit links)
   links
 }
 
 fn marks(picture: Str) -> Mask { mask_where(0, picture.size, row => picture[row] == 'x') }
 
 test "a link passes over removed ancestors, in either direction" {
-  expect relinked([[-1, 0, 1, 2, 3]], marks(".x..x")) == [-1, -1, 0, 0, 0]
-  expect relinked([[1, 2, 3, 4, -1]], marks("x..x.")) == [1, 1, 1, -1, -1]
+  expect relinked([[-1, 0, 1, 2, 3]], marks(".x..x")) == [-1, 0]
+  expect relinked([[1, 2, 3, 4, -1]], marks("x..x.")) == [1, -1]
 }
 
 test "an orphan isn't adopted by the event before it" {
-  expect relinked([[-1, 0], [], [-1, 0, 1]], marks("xx.xx")) == [-1, 0, -1, -1, 0]
+  expect relinked([[-1, 0], [], [-1, 0, 1]], marks("xx.xx")) == [-1, 0, -1, 0]
 }
 
-test "a long removed chain is climbed once" {
+test "a long removed chain isn't climbed once for each survivor" {
+  // Each of the first 100,000 survives, and hangs from the foot of a chain that leads to the last.
   size = 300_000
-  parents =
-    List.filled_by(size, particle => if particle + 1 < size { i32(particle + 1) } else { -1 })
-  links = relinked([parents], mask_where(0, size, row => row == 0 or row == size - 1))
-  expect links[..size - 1].all(link => link == 1) and links.last() == -1
+  parents = List.filled_by(size, particle => {
+    if particle + 1 < size { i32(max(particle + 1, 100_000)) } else { -1 }
+  })
+
+  links = relinked([parents], mask_where(0, size, row => row < 100_000 or row == size - 1))
+  expect links == List.filled(100_000, i32(100_000)) + [-1]
+}
+
+test "a dropped event is passed over" {
+  var links = List.filled(4, i32(-9))
+  spans = [Span { start: 0, size: 2 }, Span { start: 4, size: 3 }]
+  relink([-1, 0, -1, 0, 2, -1, 1], spans, marks("xx..xx."), edit links)
+  expect links == [-1, 0, 1, -1]
 }
 
 test "each link is what a walk toward the root finds" (seed: u64) {
@@ -43,7 +52,8 @@ test "each link is what a walk toward the root finds" (seed: u64) {
 
   var expected = List<i32>()
   for event, parents in events {
-    for parent in parents {
+    for particle, parent in parents {
+      if not stays[event][particle] { continue }
       var at = parent
       while at != -1 and not stays[event][at] { at = parents[at] }
       expected.push(if at == -1 { -1 } else { i32(stays[event][..at].count(flag => flag)) })

@@ -23,9 +23,6 @@ pub fn Mask.new(from: Size, to: Size) -> Mask {
   mask
 }
 
-// The same rows, numbered from `start`.
-pub fn Mask.rebased(self) -> Mask { Mask { start: 0, bits: @bits } }
-
 // The bits of the 16 rows that begin at any row.
 pub inline fn Mask.bits_from(self, row: Size) -> u16 {
   pair = @bits[@group_of(row)..@group_of(row) + 2]

@@ -5,8 +5,7 @@ import parallel
 import ./blocks { Block }
 import ./compaction
 import ./events { Columns }
-import ./groups
-import ./links { Relinker }
+import ./links { Span }
 
 // Block b fills the output's rows row_bounds[b]..row_bounds[b + 1], and likewise for its events.
 pub type Survivors { blocks: List<Block>, row_bounds: List<Int>, event_bounds: List<Int> }
@@ -62,24 +61,15 @@ fn Survivors.links(self, input: Columns) -> List<i32> {
   var output = List.filled(@particle_count(), i32(0))
   fill_parts(edit output, @row_bounds, (index, edit part) => {
     block = @blocks[index]
-    compaction.compact(new_links(block, input), block.keep.rebased(), edit part)
+    events = block.kept_events.map(event => {
+      start = input.offsets[event.source]
+      Span { start, size: input.offsets[event.source + 1] - start }
+    })
+
+    links.relink(input.parent, events, block.keep, edit part)
   })
 
   output
-}
-
-// Returns a row for each of the block's particles. Those of dropped events aren't worked out.
-fn new_links(block: Block, input: Columns) -> List<i32> {
-  start = block.keep.start
-  var relinker = Relinker(block.keep)
-  var links = List.filled(block.keep.bits.size * groups.size, i32(0))
-  for event in block.kept_events {
-    (from, to) = (input.offsets[event.source], input.offsets[event.source + 1])
-    edit rows = links[from - start..to - start]
-    relinker.relink(from - start, event.survivors_before, input.parent[from..to], edit rows)
-  }
-
-  links
 }
 
 // Every `blank` is overwritten. Zero is the quickest, as fresh memory already holds it.

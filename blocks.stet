@@ -2,7 +2,7 @@
 
 import ./conditions
 import ./events { Columns }
-import ./row_masks { Mask }
+import ./row_masks { Mask, Route }
 import ./selections { Selection }
 
 // Returns the first event of each block, and then the number of events. A block is either one
@@ -37,6 +37,7 @@ pub fn split(offsets: [Int], max_rows: Size) -> List<Int> {
 // What survives of a block.
 pub data Block {
   keep: Mask,
+  route: Route,
   survivor_count: Size,
   kept_events: List<KeptEvent>,
   removed_by_cut: List<Int>,
@@ -70,7 +71,14 @@ pub fn select(columns: Columns, selection: Selection, first: Size, end: Size) ->
     remove_other_events(columns.offsets, kept_events, end, edit keep)
   }
 
-  Block { keep, survivor_count, kept_events, removed_by_cut, dropped_particles }
+  Block {
+    route: keep.route(),
+    keep,
+    survivor_count,
+    kept_events,
+    removed_by_cut,
+    dropped_particles,
+  }
 }
 
 // Leaves just the rows of the kept events, in a block that ends before the event `end`.

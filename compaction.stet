@@ -2,20 +2,20 @@
 
 import cpu/simd512
 import ./groups
-import ./row_masks { Mask }
+import ./row_masks { Mask, Route }
 
 // Copies the rows of `column` that are in `keep` to `target`, which they have to fill exactly.
-pub simd fn compact<T: Plain>(column: [T], keep: Mask, edit target: [T]) {
+pub simd fn compact<T: Plain>(column: [T], keep: Mask, route: Route, edit target: [T]) {
   simd512.enable()
   var filled: Size = 0
-  keep.each_group(
+  bits = keep.bits[..]
+  route.visit(
+    keep.start,
     row => column.prefetch(row),
-    (row, bits) => {
-      packed = groups.pack(groups.load(column, row), bits)
-
+    (group, row) => {
       // The next store overwrites the lanes that aren't in use.
-      groups.store(edit target, filled, packed)
-      filled += bits.count_ones()
+      groups.store(edit target, filled, groups.pack(groups.load(column, row), bits[group]))
+      filled += bits[group].count_ones()
     },
   )
 }

@@ -5,7 +5,8 @@ fn equals_a_filter(flags: [Bool]) -> Bool {
   source = List.filled_by(flags.size, row => i32(row))
   expected = source.filter(row => flags[row])
   var target = List.filled(expected.size, i32(-1))
-  compact(source, mask_where(0, flags.size, row => flags[row]), edit target)
+  keep = mask_where(0, flags.size, row => flags[row])
+  compact(source, keep, keep.route(), edit target)
   target == expected
 }
 
@@ -27,6 +28,7 @@ test "floats are moved unchanged" {
   odd = [F32.nan(), F32.from_bits(1 << 31), F32.infinity(), F32.from_bits(1), F32.min_value()]
   source = odd.repeat(60)
   var target = List.filled(150, F32(0))
-  compact(source, mask_where(0, 300, row => row % 2 == 0), edit target)
+  keep = mask_where(0, 300, row => row % 2 == 0)
+  compact(source, keep, keep.route(), edit target)
   for row, value in target { expect value.bits() == source[row * 2].bits() }
 }

@@ -13,13 +13,15 @@ pub type Count = Int where 0 <= it < 1 << 31
 
 // Returns the group that begins at `start`. Lanes beyond the column's end repeat the first lane.
 pub inline fn load<T: Plain>(column: [T], start: Size) -> [T; size] {
+  if start + size > column.size { return load_last(column[start..]) }
   var group = [column[start]; size]
-  if start + size <= column.size {
-    for lane in 0..size { group[lane] = column[start + lane] }
-  } else {
-    group[..column.size - start].copy_from(column[start..])
-  }
+  for lane in 0..size { group[lane] = column[start + lane] }
+  group
+}
 
+fn load_last<T: Plain>(rest: [T]) -> [T; size] {
+  var group = [rest[0]; size]
+  group[..rest.size].copy_from(rest)
   group
 }
 
@@ -28,9 +30,11 @@ pub inline fn store<T: Plain>(edit column: [T], start: Size, group: [T; size]) {
   if start + size <= column.size {
     for lane in 0..size { column[start + lane] = group[lane] }
   } else {
-    column[start..].copy_from(group[..column.size - start])
+    store_last(edit column[start..], group)
   }
 }
+
+fn store_last<T: Plain>(edit rest: [T], group: [T; size]) { rest.copy_from(group[..rest.size]) }
 
 pub inline fn counting_from(first: u32) -> [u32; size] {
   require first <= 1 << 31
@@ -45,17 +49,16 @@ pub inline fn used_lanes(rows: Size) -> u16 {
   if rows >= size { 0xffff } else { (u16(1) << rows) - 1 }
 }
 
-// Appends the lanes whose bits are set in `keep`. The group is stored whole, so the list grows
-// unless it has room for that.
-pub inline fn append<T: Plain>(edit target: List<T>, group: [T; size], keep: u16) {
-  new_size = target.size + keep.count_ones()
-  target.extend(pack(group, keep))
+// Appends the lanes whose bits are set in `chosen`. The list grows unless it has room for a group.
+pub inline fn append<T: Plain>(edit target: List<T>, group: [T; size], chosen: u16) {
+  new_size = target.size + chosen.count_ones()
+  target.extend(pack(group, chosen))
   target.truncate(new_size)
 }
 
-// Moves the lanes whose bits are set in `keep` to the front, with one shuffle.
-pub inline fn pack<T: Plain>(group: [T; size], keep: u16) -> [T; size] {
-  order = filters.compress_indexes<size>(keep)
+// Moves the chosen lanes to the front, with one shuffle.
+pub inline fn pack<T: Plain>(group: [T; size], chosen: u16) -> [T; size] {
+  order = filters.compress_indexes<size>(chosen)
   var packed = group
 
   // The mask changes no index. It tells the compiler that this is a shuffle.

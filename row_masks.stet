@@ -4,7 +4,7 @@ import masks
 import cpu/simd512
 import ./groups
 
-// How many busy groups ahead to prefetch.
+// How many groups ahead to prefetch.
 const read_ahead = 32
 
 // The input's row `start + r` is bit r % 16 of bits[r / 16]. `start` is a multiple of 16, so that a
@@ -67,43 +67,56 @@ pub simd fn Mask.add_all(edit self, other: Mask) {
   for index, group in other.bits { @bits[index] |= group }
 }
 
-// Keeps just the rows that pass. Both closures are given the first row of a busy group.
-pub inline fn Mask.narrow(edit self, prefetch: fn(Size), passes: fn(Size) -> u16) {
-  start = @start
+// Keeps just the rows that pass. Both closures are given the first row of a group.
+pub inline fn Mask.narrow(edit self, prefetch: fn(Int), passes: fn(Size) -> u16) {
+  (start, route) = (@start, @route())
   edit bits = @bits[..]
-  visit(start, busy_groups(bits), prefetch, (group, row) => { bits[group] &= passes(row) })
+  route.visit(start, prefetch, (group, row) => { bits[group] &= passes(row) })
 }
 
-// Calls `action` with the first row and the bits of each busy group.
-pub inline fn Mask.each_group(self, prefetch: fn(Size), action: fn(Size, u16)) {
-  bits = @bits[..]
-  visit(@start, busy_groups(bits), prefetch, (group, row) => action(row, bits[group]))
-}
+// The groups to visit, which include every one that has rows. A list of them skips the cache lines
+// that aren't needed, with no branch to mispredict, and says which ones to prefetch.
+pub type Route = first(Size) | listed(List<u32>)
 
-// Working from a list skips the cache lines that aren't needed, with no branch to mispredict, and
-// says which ones to prefetch.
-inline fn visit(start: Size, busy: [u32], prefetch: fn(Size), action: fn(u32, Size)) {
-  for group in busy.first_items(read_ahead) { prefetch(start + Int(group) * groups.size) }
-  for index, group in busy {
-    if busy.get(index + read_ahead) is some(later) { prefetch(start + Int(later) * groups.size) }
-    action(group, start + Int(group) * groups.size)
-  }
-}
-
-// The groups that have any rows.
-simd fn busy_groups(bits: [u16]) -> List<u32> {
-  require bits.size <= 1 << 31
+pub simd fn Mask.route(self) -> Route {
+  require @bits.size <= 1 << 31
 
   simd512.enable()
+  bits = @bits[..@bits.size - 1]
+  busy_count = bits.count(group => group != 0)
+  if busy_count >= bits.size - bits.size / 8 { return :first(bits.size) }
+
   var busy = List<u32>()
-  busy.reserve_exact(bits.size + groups.size)
+  busy.reserve_exact(busy_count + groups.size)
   for first in 0..bits.size by groups.size {
     some_bits = groups.load(bits, first)
     is_busy = masks.bitmask_x16(lane => some_bits[lane] != 0) & groups.used_lanes(bits.size - first)
     groups.append(edit busy, groups.counting_from(u32(first)), is_busy)
   }
 
-  busy
+  :listed(busy)
+}
+
+// Calls `action` with the number and the first row of each group, in a mask that begins at `start`.
+pub inline fn Route.visit(self, start: Size, prefetch: fn(Int), action: fn(Size, Size)) {
+  match self {
+    :first(count) => {
+      for group in 0..count {
+        prefetch(start + (group + read_ahead) * groups.size)
+        action(group, start + group * groups.size)
+      }
+    }
+    :listed(busy) => {
+      for group in busy.first_items(read_ahead) { prefetch(start + Int(group) * groups.size) }
+      for index, group in busy {
+        if busy.get(index + read_ahead) is some(later) {
+          prefetch(start + Int(later) * groups.size)
+        }
+
+        action(group, start + Int(group) * groups.size)
+      }
+    }
+  }
 }
 
 inline fn Mask.group_of(self, row: Size) -> Size { Size(row - @start) / groups.size }

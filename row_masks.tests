@@ -44,9 +44,15 @@ test "masks are combined row by row" (size: u8, seed: u32, other_seed: u32) {
   expect either == mask_where(0, size, row => a[row] or b[row])
 }
 
-test "just the busy groups are visited" {
-  var visited = List<(Int, u16)>()
-  mask = mask_where(40, 2000, row => row == 41 or row == 47 or row == 1999)
-  mask.each_group(_ => {}, (row, bits) => visited.push((row, bits)))
-  expect visited == [(32, 0x8200), (1984, 0x8000)]
+fn visited_rows(mask: Mask) -> List<Int> {
+  var rows = List<Int>()
+  mask.route().visit(mask.start, _ => {}, (_, row) => rows.push(row))
+  rows
+}
+
+test "a route skips the empty groups, unless there are few" {
+  sparse = mask_where(40, 2000, row => row == 41 or row == 47 or row == 1999)
+  expect visited_rows(sparse) == [32, 1984]
+  dense = mask_where(40, 2000, row => row >= 64)
+  expect visited_rows(dense) == List.filled_by(123, group => 32 + group * 16)
 }

@@ -76,7 +76,7 @@ fn Survivors.links(self, input: Columns) -> List<i32> {
 pub fn Survivors.compact<T: Plain>(self, column: [T], blank: T) -> List<T> {
   var output = List.filled(@particle_count(), blank)
   fill_parts(edit output, @row_bounds, (index, edit part) => {
-    compaction.compact(column, @blocks[index].keep, edit part)
+    compaction.compact(column, @blocks[index].keep, @blocks[index].route, edit part)
   })
 
   output

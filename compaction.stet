@@ -19,3 +19,16 @@ pub simd fn compact<T: Plain>(column: [T], keep: Mask, route: Route, edit target
     },
   )
 }
+
+// Appends the rows of `column` that are in `keep` to `target`.
+pub simd fn append<T: Plain>(column: [T], keep: Mask, route: Route, edit target: List<T>) {
+  simd512.enable()
+  bits = keep.bits[..]
+  route.visit(
+    keep.start,
+    row => column.prefetch(row),
+    (group, row) => {
+      groups.append(edit target, groups.load(column, row), bits[group])
+    },
+  )
+}

@@ -7,7 +7,9 @@ fn equals_a_filter(flags: [Bool]) -> Bool {
   var target = List.filled(expected.size, i32(-1))
   keep = mask_where(0, flags.size, row => flags[row])
   compact(source, keep, keep.route(), edit target)
-  target == expected
+  var appended: List<i32> = [-1]
+  append(source, keep, keep.route(), edit appended)
+  target == expected and appended == [-1] + expected
 }
 
 test "every pattern of eight rows is packed" {

@@ -1,10 +1,11 @@
 // Writes the output's columns. Each block's size is known by now, so every column is allocated
-// once, and the cores fill separate parts of it.
+// once, at its final size.
 
 import parallel
 import ./blocks { Block }
 import ./compaction
 import ./events { Columns }
+import ./groups
 import ./links { Span }
 
 // Block b fills the output's rows row_bounds[b]..row_bounds[b + 1], and likewise for its events.
@@ -24,17 +25,75 @@ fn Survivors.particle_count(self) -> Int { @row_bounds[@blocks.size] }
 
 fn Survivors.event_count(self) -> Int { @event_bounds[@blocks.size] }
 
+// A column of the output, which one core starts on. A field also has the input's column.
+type Job =
+  | floats(source: [F32], rows: List<F32>)
+  | ints(source: [i32], rows: List<i32>)
+  | links(rows: List<i32>)
+
 pub fn Survivors.columns(self, input: Columns) -> Columns {
+  var jobs = List<Job>()
+  for column in [input.energy[..], input.px[..], input.py[..], input.pz[..]] {
+    jobs.push(:floats(column, []))
+  }
+
+  for _, column in input.floats { jobs.push(:floats(column, [])) }
+  for _, column in input.ints { jobs.push(:ints(column, [])) }
+
+  // This comes last, since the cores that run out of fields can share it.
+  jobs.push(:links([]))
+  jobs.parallel_each((_, edit job) => match edit job {
+    :floats(source, rows) => rows = @field(source, 0.0)
+    :ints(source, rows) => rows = @field(source, 0)
+    :links(rows) => rows = @links(input)
+  })
+
+  var floats = List<List<F32>>(), ints = List<List<i32>>(), parent = List<i32>()
+  for job in take jobs {
+    match take job {
+      :floats(_, rows) => floats.push(rows)
+      :ints(_, rows) => ints.push(rows)
+      :links(rows) => parent = rows
+    }
+  }
+
   Columns {
     offsets: @offsets(),
-    parent: @links(input),
-    energy: @compact(input.energy, 0.0),
-    px: @compact(input.px, 0.0),
-    py: @compact(input.py, 0.0),
-    pz: @compact(input.pz, 0.0),
-    floats: @compact_fields(input.floats, 0.0),
-    ints: @compact_fields(input.ints, 0),
+    parent,
+    energy: floats[0].take(),
+    px: floats[1].take(),
+    py: floats[2].take(),
+    pz: floats[3].take(),
+    floats: named_as(input.floats, edit floats[4..]),
+    ints: named_as(input.ints, edit ints),
   }
+}
+
+// Moves columns into a map, under the names of the input's fields, in order.
+fn named_as<T: Plain>(input: Map<Text, List<T>>, edit columns: [List<T>]) -> Map<Text, List<T>> {
+  var fields = Map<Text, List<T>>(), index = 0
+  for name, _ in input {
+    fields[name] = columns[index].take()
+    index += 1
+  }
+
+  fields
+}
+
+// A column that several cores share has to be filled with zeros first. That's free for a large one,
+// whose memory is fresh, but takes a third of the time where memory is reused. So up to this many
+// blocks, one core appends to each field.
+const max_appended_blocks = 512
+
+fn Survivors.field<T: Plain>(self, column: [T], zero: T) -> List<T> {
+  if @blocks.size > max_appended_blocks { return @compact(column, zero) }
+  var rows = List<T>()
+  rows.reserve_exact(@particle_count() + groups.size)
+  for block in @blocks {
+    compaction.append(column, block.keep, block.route, edit rows)
+  }
+
+  rows
 }
 
 pub fn Survivors.source_events(self) -> List<Int> {
@@ -79,16 +138,6 @@ pub fn Survivors.compact<T: Plain>(self, column: [T], blank: T) -> List<T> {
     compaction.compact(column, @blocks[index].keep, @blocks[index].route, edit part)
   })
 
-  output
-}
-
-fn Survivors.compact_fields<T: Plain>(
-  self,
-  fields: Map<Text, List<T>>,
-  blank: T,
-) -> Map<Text, List<T>> {
-  var output = Map<Text, List<T>>()
-  for name, column in fields { output[name] = @compact(column, blank) }
   output
 }
 

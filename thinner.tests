@@ -18,6 +18,13 @@ test "it equals the plain version, however the events fall into blocks" (seed: u
   }
 }
 
+test "it equals the plain version when there are too many blocks to append" {
+  var rng = random.new(1)
+  input = Events(awkward.columns(edit rng, 900))
+  expect blocks.split(input.columns.offsets, 0).size > 600
+  expect_plain_answer(input, Selection { cuts: [:at_least(:pt, 3.0)], min_particles: 2 }, 0)
+}
+
 test "it equals the plain version on every forest of four, with every set of survivors" {
   zeros = List.filled(64, F32(0))
   for code in 0..5.pow(4) {

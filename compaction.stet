@@ -4,6 +4,9 @@ import cpu/simd512
 import ./groups
 import ./row_masks { Mask, Route }
 
+// In rows. A store has to wait for its cache line too.
+const write_ahead = 256
+
 // Copies the rows of `column` that are in `keep` to `target`, which they have to fill exactly.
 pub simd fn compact<T: Plain>(column: [T], keep: Mask, route: Route, edit target: [T]) {
   simd512.enable()
@@ -15,6 +18,7 @@ pub simd fn compact<T: Plain>(column: [T], keep: Mask, route: Route, edit target
     (group, row) => {
       // The next store overwrites the lanes that aren't in use.
       groups.store(edit target, filled, groups.pack(groups.load(column, row), bits[group]))
+      target.prefetch(filled + write_ahead)
       filled += bits[group].count_ones()
     },
   )
@@ -28,6 +32,7 @@ pub simd fn append<T: Plain>(column: [T], keep: Mask, route: Route, edit target:
     keep.start,
     row => column.prefetch(row),
     (group, row) => {
+      target.prefetch(target.size + write_ahead)
       groups.append(edit target, groups.load(column, row), bits[group])
     },
   )

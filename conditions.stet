@@ -13,8 +13,12 @@ pub fn keep_passing(condition: Condition, columns: Columns, edit mask: Mask) {
   match condition {
     :at_least(quantity, low) => keep_quantity(quantity, low, F32.infinity(), columns, edit mask)
     :at_most(quantity, high) => keep_quantity(quantity, -F32.infinity(), high, columns, edit mask)
-    :one_of(name, values) => keep_listed(field(columns.ints, name), values, true, edit mask)
-    :none_of(name, values) => keep_listed(field(columns.ints, name), values, false, edit mask)
+    :one_of(name, values) => {
+      var others = copy mask
+      keep_unlisted(field(columns.ints, name), values, edit others)
+      mask.remove_all(others)
+    }
+    :none_of(name, values) => keep_unlisted(field(columns.ints, name), values, edit mask)
     :all_of(parts) => {
       for part in parts { keep_passing(part, columns, edit mask) }
     }
@@ -102,19 +106,23 @@ simd fn keep_slope(px: [F32], py: [F32], pz: [F32], low: F32, high: F32, edit ma
   )
 }
 
-// Keeps the rows whose values are in the list, or else those whose values aren't.
-simd fn keep_listed(column: [i32], list: [i32], wants_listed: Bool, edit mask: Mask) {
+// Takes the list four values at a time, which stay in registers.
+simd fn keep_unlisted(column: [i32], list: [i32], edit mask: Mask) {
   simd512.enable()
-  flip: u16 = if wants_listed { 0 } else { 0xffff }
-  mask.narrow(
-    row => column.prefetch(row),
-    row => {
-      values = groups.load(column, row)
-      var listed: u16 = 0
-      for value in list { listed |= masks.bitmask_x16(lane => values[lane] == value) }
-      listed ^ flip
-    },
-  )
+  for few in list.chunks(4) {
+    var four = [few[0]; 4]
+    four[..few.size].copy_from(few)
+    [a, b, c, d] = four
+    mask.narrow(
+      row => column.prefetch(row),
+      row => {
+        ids = groups.load(column, row)
+        masks.bitmask_x16(
+          lane => (ids[lane] != a) & (ids[lane] != b) & (ids[lane] != c) & (ids[lane] != d)
+        )
+      },
+    )
+  }
 }
 
 inline fn pt(px: F32, py: F32) -> F32 { (px * px + py * py).sqrt() }

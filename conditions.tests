@@ -63,3 +63,25 @@ test "any run of rows gets the plain version's answers" (seed: u64) {
     )
   }
 }
+
+test "each value of a list of any length is matched" {
+  size = each(0..11)
+  zeros = List.filled(40, F32(0))
+  ints: Map<Text, List<i32>> = Map.of_pairs([("id", List.filled_by(40, row => i32(row)))])
+  columns = Columns {
+    offsets: [0, 40],
+    parent: List.filled(40, -1),
+    energy: zeros,
+    px: zeros,
+    py: zeros,
+    pz: zeros,
+    ints,
+  }
+
+  list = List.filled_by(size, at => i32(at * 3 + 1))
+  var listed = Mask(0, 40), unlisted = Mask(0, 40)
+  keep_passing(:one_of("id", list), columns, edit listed)
+  keep_passing(:none_of("id", list), columns, edit unlisted)
+  expect listed == mask_where(0, 40, row => list.has(i32(row)))
+  expect unlisted == mask_where(0, 40, row => not list.has(i32(row)))
+}

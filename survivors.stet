@@ -83,7 +83,7 @@ fn named_as<T: Plain>(input: Map<Text, List<T>>, edit columns: [List<T>]) -> Map
 // A column that several cores share has to be filled with zeros first. That's free for a large one,
 // whose memory is fresh, but takes a third of the time where memory is reused. So up to this many
 // blocks, one core appends to each field.
-const max_appended_blocks = 512
+const max_appended_blocks = 256
 
 fn Survivors.field<T: Plain>(self, column: [T], zero: T) -> List<T> {
   if @blocks.size > max_appended_blocks { return @compact(column, zero) }

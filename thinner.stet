@@ -63,8 +63,8 @@ pub fn thin(input: Events, selection: Selection) -> Thinned fails InvalidSelecti
   thin_in_blocks(input, selection, rows_per_block)
 }
 
-// That's 64 KB of each column, so one that two cuts read is still in the cache for the second.
-const rows_per_block = 16_384
+// That's 128 KB of each column, so one that two cuts read is still in the cache for the second.
+const rows_per_block = 32_768
 
 fn thin_in_blocks(input: Events, selection: Selection, max_rows: Size) -> Thinned
     fails InvalidSelection {

@@ -5,6 +5,9 @@ import ./events { Columns }
 import ./row_masks { Mask, Route }
 import ./selections { Selection }
 
+// Events may be empty, so a limit on a block's rows doesn't keep their number within 32 bits.
+const max_events = 65_536
+
 // Returns the first event of each block, and then the number of events. A block is either one
 // event, or has at most `max_rows` particles.
 pub fn split(offsets: [Int], max_rows: Size) -> List<Int> {
@@ -17,7 +20,8 @@ pub fn split(offsets: [Int], max_rows: Size) -> List<Int> {
   // This many events of average size fill most of a block. Trying that first saves a search, which
   // would wait for memory at each step.
   event_count = offsets.size - 1
-  usual = max(1, event_count / (offsets[event_count] / max(1, max_rows - max_rows / 8) + 1))
+  block_count = offsets[event_count] / max(1, max_rows - max_rows / 8) + 1
+  usual = (event_count / block_count).clamp(1, max_events)
 
   var bounds: List<Int> = [0], first = 0
   while first < event_count {
@@ -36,6 +40,7 @@ pub fn split(offsets: [Int], max_rows: Size) -> List<Int> {
 
 // What survives of a block.
 pub data Block {
+  first_event: Size,
   keep: Mask,
   route: Route,
   survivor_count: Size,
@@ -44,8 +49,8 @@ pub data Block {
   dropped_particles: Size,
 }
 
-// `source` is the event's index in the input, and `survivors_before` counts within its block.
-pub data KeptEvent { source: Size, survivors_before: u32 }
+// Both numbers count from the start of the event's block.
+pub data KeptEvent { index: u32, survivors_before: u32 }
 
 // Applies a selection to the events first..end.
 pub fn select(columns: Columns, selection: Selection, first: Size, end: Size) -> Block {
@@ -55,23 +60,22 @@ pub fn select(columns: Columns, selection: Selection, first: Size, end: Size) ->
 
   // Whether an event stays is hard to predict, so each is written, and only those that stay count.
   ranks = keep.ranks(offsets)
-  var kept_events = List.filled(end - first, KeptEvent { source: 0, survivors_before: 0 })
+  var kept_events = List.filled(end - first, KeptEvent { index: 0, survivors_before: 0 })
   var kept = 0, survivor_count = 0
   for event in 0..end - first {
     size = ranks[event + 1] - ranks[event]
-    kept_events[kept] = KeptEvent { source: first + event, survivors_before: u32(survivor_count) }
+    kept_events[kept] = KeptEvent { index: u32(event), survivors_before: u32(survivor_count) }
     stays = Int(size >= selection.min_particles)
     kept += stays
     survivor_count += stays * size
   }
 
   kept_events.truncate(kept)
+  if kept < (end - first) / 2 { kept_events.shrink_to_fit() }
   dropped_particles = ranks[end - first] - survivor_count
-  if dropped_particles > 0 {
-    remove_other_events(columns.offsets, kept_events, end, edit keep)
-  }
-
+  if dropped_particles > 0 { remove_other_events(offsets, kept_events, edit keep) }
   Block {
+    first_event: first,
     route: keep.route(),
     keep,
     survivor_count,
@@ -81,15 +85,15 @@ pub fn select(columns: Columns, selection: Selection, first: Size, end: Size) ->
   }
 }
 
-// Leaves just the rows of the kept events, in a block that ends before the event `end`.
-fn remove_other_events(offsets: [Int], kept_events: [KeptEvent], end: Size, edit keep: Mask) {
-  var gap_start = keep.start
+// Leaves just the rows of the kept events, in the block that has these offsets.
+fn remove_other_events(offsets: [Int], kept_events: [KeptEvent], edit keep: Mask) {
+  var gap_start = offsets[0]
   for event in kept_events {
-    if gap_start < offsets[event.source] { keep.remove_range(gap_start, offsets[event.source]) }
-    gap_start = offsets[event.source + 1]
+    if gap_start < offsets[event.index] { keep.remove_range(gap_start, offsets[event.index]) }
+    gap_start = offsets[Int(event.index) + 1]
   }
 
-  keep.remove_range(gap_start, offsets[end])
+  keep.remove_range(gap_start, offsets[offsets.size - 1])
 }
 
 // Takes the unmarked particles that fail a cut out of `keep`, and returns how many each cut took.

@@ -6,6 +6,8 @@ test split {
   [0, 2, 4, 6, 6, 6, 6], 4 => [0, 2, 5, 6]
 }
 
+expect split(List.filled(100_001, 0), 4) == [0, 65_536, 100_000]
+
 test "only a block of one event is over the limit" (sizes: List<u8>, max_rows: u8) {
   var offsets: List<Int> = [0]
   for event, size in sizes { offsets.push(offsets[event] + size) }
@@ -35,6 +37,6 @@ test "a block in the middle of the input has just its own rows and events" {
 
   block = select(columns, selection, 1, 4)
   expect block.keep.bits == [0b11_00_110_0, 0] and block.survivor_count == 4
-  expect block.kept_events.map(event => (event.source, event.survivors_before)) == [(1, 0), (3, 2)]
+  expect block.kept_events.map(event => (event.index, event.survivors_before)) == [(0, 0), (2, 2)]
   expect block.removed_by_cut == [1, 0, 1] and block.dropped_particles == 1
 }

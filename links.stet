@@ -10,6 +10,12 @@ import cpu/simd512
 import ./groups
 import ./row_masks { Mask }
 
+// How many kept events ahead to prefetch.
+const events_ahead = 4
+
+// What a round costs however few leads it has, counted in leads.
+const cost_of_a_round = 64
+
 // The rows of an event that's kept.
 pub data Span { start: Size, size: groups.Count }
 
@@ -17,7 +23,8 @@ pub data Span { start: Size, size: groups.Count }
 pub fn relink(parent: [i32], events: [Span], keep: Mask, edit links: [i32]) {
   var answers = first_leads(parent, events, keep, edit links)
 
-  // Each round has the leads that the one before left unfinished.
+  // Each round has the leads that the one before left unfinished. One that finishes none is
+  // skipped.
   var rounds = List<List<i32>>(), open = follow(answers, edit links)
   var asked = links.size, work = 0
 
@@ -33,17 +40,12 @@ pub fn relink(parent: [i32], events: [Span], keep: Mask, edit links: [i32]) {
 
     asked = open.size
     next = follow(answers, edit open)
-    rounds.push(replace(edit open, next))
+    if next.size < asked { rounds.push(replace(edit open, next)) }
   }
 
   for round in reverse 1..rounds.size { fill_in(rounds[round], edit rounds[round - 1]) }
   if rounds.first() is some(first) { fill_in(first, edit links) }
 }
-
-// What a round costs however few leads it has, counted in leads.
-const cost_of_a_round = 64
-
-const events_ahead = 4
 
 // Gives each survivor a lead to its parent, and returns each node's answer.
 simd fn first_leads(parent: [i32], events: [Span], keep: Mask, edit leads: [i32]) -> List<i32> {
@@ -62,6 +64,8 @@ simd fn first_leads(parent: [i32], events: [Span], keep: Mask, edit leads: [i32]
       parent.prefetch(event.start + first + groups.read_ahead)
       parent.prefetch(later + first)
       var above = groups.load(parent, event.start + first)
+
+      // Lanes beyond the event's end hold other events' links, and aren't used.
       for edit lead in above {
         lead = if 0 <= lead < i32(event.size) { ~(i32(first_node) + lead) } else { -1 }
       }

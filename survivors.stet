@@ -7,6 +7,7 @@ import ./compaction
 import ./events { Columns }
 import ./groups
 import ./links { Span }
+import ./row_masks { Mask }
 
 // Block b fills the output's rows row_bounds[b]..row_bounds[b + 1], and likewise for its events.
 pub type Survivors { blocks: List<Block>, row_bounds: List<Int>, event_bounds: List<Int> }
@@ -86,12 +87,20 @@ fn named_as<T: Plain>(input: Map<Text, List<T>>, edit columns: [List<T>]) -> Map
 const max_appended_blocks = 256
 
 fn Survivors.field<T: Plain>(self, column: [T], zero: T) -> List<T> {
-  if @blocks.size > max_appended_blocks { return @compact(column, zero) }
-  var rows = List<T>()
-  rows.reserve_exact(@particle_count() + groups.size)
-  for block in @blocks {
-    compaction.append(column, block.keep, block.route, edit rows)
+  if @blocks.size <= max_appended_blocks {
+    var rows = List<T>()
+    rows.reserve_exact(@particle_count() + groups.size)
+    for block in @blocks {
+      compaction.append(column, block.keep, block.route, edit rows)
+    }
+
+    return rows
   }
+
+  var rows = List.filled(@particle_count(), zero)
+  fill_parts(edit rows, @row_bounds, (index, edit part) => {
+    compaction.compact(column, @blocks[index].keep, @blocks[index].route, edit part)
+  })
 
   rows
 }
@@ -99,7 +108,8 @@ fn Survivors.field<T: Plain>(self, column: [T], zero: T) -> List<T> {
 pub fn Survivors.source_events(self) -> List<Int> {
   var sources = List.filled(@event_count(), 0)
   fill_parts(edit sources, @event_bounds, (index, edit part) => {
-    for at, event in @blocks[index].kept_events { part[at] = event.source }
+    block = @blocks[index]
+    for at, event in block.kept_events { part[at] = block.first_event + event.index }
   })
 
   sources
@@ -121,8 +131,8 @@ fn Survivors.links(self, input: Columns) -> List<i32> {
   fill_parts(edit output, @row_bounds, (index, edit part) => {
     block = @blocks[index]
     events = block.kept_events.map(event => {
-      start = input.offsets[event.source]
-      Span { start, size: input.offsets[event.source + 1] - start }
+      source = block.first_event + event.index
+      Span { start: input.offsets[source], size: input.offsets[source + 1] - input.offsets[source] }
     })
 
     links.relink(input.parent, events, block.keep, edit part)
@@ -131,11 +141,21 @@ fn Survivors.links(self, input: Columns) -> List<i32> {
   output
 }
 
-// Every `blank` is overwritten. Zero is the quickest, as fresh memory already holds it.
-pub fn Survivors.compact<T: Plain>(self, column: [T], blank: T) -> List<T> {
-  var output = List.filled(@particle_count(), blank)
-  fill_parts(edit output, @row_bounds, (index, edit part) => {
-    compaction.compact(column, @blocks[index].keep, @blocks[index].route, edit part)
+// All that a result has to keep for compacting further fields, which is a bit for each input row.
+pub type SurvivingRows { keeps: List<Mask>, bounds: List<Int> }
+
+pub fn Survivors.into_rows(take self) -> SurvivingRows {
+  var keeps = List<Mask>()
+  keeps.reserve_exact(@blocks.size)
+  for block in take @blocks { keeps.push(take block.keep) }
+  SurvivingRows { keeps, bounds: take @row_bounds }
+}
+
+pub fn SurvivingRows.compact<T: Plain>(self, column: [T]) -> List<T> {
+  if column.is_empty() { return [] }
+  var output = List.filled(@bounds[@keeps.size], column[0])
+  fill_parts(edit output, @bounds, (index, edit part) => {
+    compaction.compact(column, @keeps[index], @keeps[index].route(), edit part)
   })
 
   output

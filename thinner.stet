@@ -7,7 +7,7 @@ import parallel
 import ./blocks
 import ./events
 import ./selections
-import ./survivors { Survivors }
+import ./survivors { SurvivingRows, Survivors }
 
 pub type Columns = events.Columns
 pub type Events = events.Events
@@ -47,7 +47,7 @@ pub type Thinned {
   pub source_events: List<Int>,
   pub report: Report,
   input_size: Size,
-  survivors: Survivors,
+  rows: SurvivingRows,
 }
 
 // Closes the gaps in a field that Columns can't hold, such as one of F64s or of small records. It
@@ -55,7 +55,7 @@ pub type Thinned {
 pub fn Thinned.compact<T: Plain>(self, column: [T]) -> List<T> {
   require column.size == @input_size
 
-  if column.is_empty() { [] } else { @survivors.compact(column, column[0]) }
+  @rows.compact(column)
 }
 
 // Applies a selection, on all cores. Particles and events keep their order.
@@ -88,6 +88,6 @@ fn thin_in_blocks(input: Events, selection: Selection, max_rows: Size) -> Thinne
     source_events: survivors.source_events(),
     report,
     input_size: input.particle_count(),
-    survivors,
+    rows: survivors.into_rows(),
   }
 }

@@ -51,17 +51,22 @@ pub fn relink(parent: [i32], events: [Span], keep: Mask, edit links: [i32]) {
 simd fn first_leads(parent: [i32], events: [Span], keep: Mask, edit leads: [i32]) -> List<i32> {
   simd512.enable()
   var answers = List<i32>(), filled: Size = 0
-  answers.reserve_exact(1 + events.sum(event => Int(event.size)) + groups.size)
+  node_count = events.sum(event => Int(event.size))
+  answers.reserve_exact(1 + node_count + groups.size)
   answers.push(-1)
   for index, event in events {
     (first_node, first_survivor) = (answers.size, filled)
     end_node = first_node + event.size
     if end_node > 1 << 31 { panic("a block is one event, or else small") }
 
-    // The rows just ahead may belong to dropped events, so a later kept event is fetched too.
-    later = events[min(index + events_ahead, events.size - 1)].start
+    // Where most events were dropped, the rows just ahead are unlikely to be wanted.
+    later = if 2 * node_count > keep.bits.size * groups.size {
+      event.start + groups.read_ahead
+    } else {
+      events[min(index + events_ahead, events.size - 1)].start
+    }
+
     for first in 0..event.size by groups.size {
-      parent.prefetch(event.start + first + groups.read_ahead)
       parent.prefetch(later + first)
       var above = groups.load(parent, event.start + first)
 

@@ -14,7 +14,11 @@ pub simd fn compact<T: Plain>(column: [T], keep: Mask, route: Route, edit target
   bits = keep.bits[..]
   route.visit(
     keep.start,
-    row => column.prefetch(row),
+    row => {
+      // A caller's own field may have 8-byte items, whose groups take two cache lines.
+      column.prefetch(row)
+      column.prefetch(row + groups.size / 2)
+    },
     (group, row) => {
       // The next store overwrites the lanes that aren't in use.
       groups.store(edit target, filled, groups.pack(groups.load(column, row), bits[group]))

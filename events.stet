@@ -133,13 +133,14 @@ fn check_links(parents: [i32], event: Int) fails InvalidEvents {
 // Returns a particle that's its own ancestor. A walk toward the root stops where an earlier one has
 // been, so this takes linear time.
 fn find_cycle(parents: [i32]) -> Int? {
-  var visited_from = List<Int?>.filled(parents.size, none)
+  unvisited: i32 = -1
+  var visited_from = List.filled(parents.size, unvisited)
   for start in 0..parents.size {
     var at: Int = start
 
     // allow(may-not-terminate): each pass visits a particle that hadn't been visited.
-    while at != no_parent and visited_from[at] is none {
-      visited_from[at] = start
+    while at != no_parent and visited_from[at] == unvisited {
+      visited_from[at] = i32(start)
       at = parents[at]
     }
 

@@ -12,6 +12,9 @@ import ./groups
 // Climbs can overlap, so past this many steps for each row, a search that records them is quicker.
 const steps_per_row = 8
 
+// This many climbs are always worth trying.
+const few_climbs = 256
+
 // Climb c began at the node origins[c], and has reached ancestors[c].
 type Climbs { origins: List<u32> = [], ancestors: List<u32> = [] }
 
@@ -81,6 +84,9 @@ simd fn Search.add_event(edit self, parent: [i32], size: groups.Count) -> Bool {
 
 // Returns true only if each climb reaches a node before its origin.
 fn Climbs.all_end(edit self, above: [u32]) -> Bool {
+  // If most parents are late, the climbs would use up their steps to no purpose.
+  if @origins.size > max(above.size / 2, few_climbs) { return false }
+
   var next = Climbs {}, steps_left = steps_per_row * above.size
   while not @origins.is_empty() {
     decreases steps_left

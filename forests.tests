@@ -45,6 +45,8 @@ test "one bad link is found in any lane" {
 }
 
 test "it gives up on a long chain of late parents, where it would take quadratic time" {
-  chain = List.filled_by(2000, particle => if particle < 1999 { i32(particle + 1) } else { -1 })
+  // The chain is either the whole event, or so little of it that the climbs are tried.
+  length = each(2000, 500)
+  chain = List.filled_by(2000, at => if at + 1 < length { i32(at + 1) } else { -1 })
   expect not is_accepted([chain])
 }

@@ -26,7 +26,7 @@ pub fn relink(parent: [i32], events: [Span], keep: Mask, edit links: [i32]) {
   // Each round has the leads that the one before left unfinished. One that finishes none is
   // skipped.
   var rounds = List<List<i32>>(), open = follow(answers, edit links)
-  var asked = links.size, work = 0
+  var asked = links.size, work = 0, sweeps = 0
 
   // allow(may-not-terminate): Events.new refuses cycles, so each lead ends at a survivor or a root.
   while not open.is_empty() {
@@ -34,8 +34,8 @@ pub fn relink(parent: [i32], events: [Span], keep: Mask, edit links: [i32]) {
     work += asked + cost_of_a_round
     rounds_left = open.size / (asked - open.size + 1)
     if work + open.size * rounds_left > 2 * answers.size {
-      halve_chains(edit answers)
-      work = 0
+      shorten_chains(edit answers, sweeps % 2 == 1)
+      (work, sweeps) = (0, sweeps + 1)
     }
 
     asked = open.size
@@ -108,12 +108,7 @@ simd fn follow(answers: [i32], edit leads: [i32]) -> List<i32> {
   open.reserve_exact(leads.size + groups.size)
   for first in 0..leads.size by groups.size {
     var found = groups.load(leads, first)
-    for lane in 0..groups.size {
-      // A lead that's finished asks node 0, whose answer is ignored.
-      answer = answers[max(~found[lane], 0)]
-      found[lane] = if found[lane] < 0 { answer } else { found[lane] }
-    }
-
+    for lane in 0..groups.size { found[lane] = ask(answers, found[lane]) }
     groups.store(edit leads, first, found)
     groups.append(edit open, found, unfinished(found) & groups.used_lanes(leads.size - first))
   }
@@ -121,10 +116,20 @@ simd fn follow(answers: [i32], edit leads: [i32]) -> List<i32> {
   open
 }
 
-// Has each removed node take over its parent's answer.
-fn halve_chains(edit answers: List<i32>) {
-  before = copy answers
-  _ = follow(before, edit answers)
+// Has each removed node in turn take over its parent's answer. That finishes the chains whose
+// parents come first in the sweep, and halves the others.
+simd fn shorten_chains(edit answers: [i32], from_the_end: Bool) {
+  if from_the_end {
+    for node in reverse 0..answers.size { answers[node] = ask(answers, answers[node]) }
+  } else {
+    for node in 0..answers.size { answers[node] = ask(answers, answers[node]) }
+  }
+}
+
+// So as not to branch, a lead that's finished asks node 0, whose answer is ignored.
+inline fn ask(answers: [i32], lead: i32) -> i32 {
+  answer = answers[max(~lead, 0)]
+  if lead < 0 { answer } else { lead }
 }
 
 // Puts finished links in place of the unfinished leads, in order.

@@ -37,6 +37,30 @@ test "a long removed chain isn't climbed once for each survivor" {
   expect links == List.filled(100_000, i32(100_000)) + [-1]
 }
 
+test "chains that are shortened give the same links, in whatever order they're stored" (seed: u64) {
+  var rng = random.new(seed), places = List.filled_by(600, born => born)
+  match rng.below(3) {
+    0 => rng.shuffle(edit places)
+    1 => places.reverse()
+    else => {}
+  }
+
+  // The first 300 to be born are a chain, of which every hundredth survives. The rest hang from it.
+  var parents = List.filled(600, i32(-1)), stays = List.filled(600, false)
+  var nearest = List.filled(600, -1)
+  for born, place in places {
+    stays[place] = born >= 300 or born % 100 == 1
+    if born == 0 { continue }
+    parent = places[if born < 300 { born - 1 } else { rng.below(300) }]
+    parents[place] = i32(parent)
+    nearest[place] = if stays[parent] { parent } else { nearest[parent] }
+  }
+
+  rows = List.filled_by(600, row => row).filter(row => stays[row])
+  expected = rows.map(row => i32(rows.find(nearest[row]) else -1))
+  expect relinked([parents], mask_where(0, 600, row => stays[row])) == expected
+}
+
 test "a dropped event is passed over" {
   var links = List.filled(4, i32(-9))
   spans = [Span { start: 0, size: 2 }, Span { start: 4, size: 3 }]

@@ -3,7 +3,7 @@
 import ./conditions
 import ./events { Columns }
 import ./row_masks { Mask, Route }
-import ./selections { Selection }
+import ./selections { Condition, Selection }
 
 // Events may be empty, so a limit on a block's rows doesn't keep their number within 32 bits.
 const max_events = 65_536
@@ -56,7 +56,7 @@ pub data KeptEvent { index: u32, survivors_before: u32 }
 pub fn select(columns: Columns, selection: Selection, first: Size, end: Size) -> Block {
   offsets = columns.offsets[first..end + 1]
   var keep = Mask(offsets[0], offsets[end - first])
-  removed_by_cut = apply_cuts(columns, selection, edit keep)
+  removed_by_cut = apply_selection(columns, selection, edit keep)
 
   // Whether an event stays is hard to predict, so each is written, and only those that stay count.
   ranks = keep.ranks(offsets)
@@ -97,22 +97,29 @@ fn remove_other_events(offsets: [Int], kept_events: [KeptEvent], edit keep: Mask
 }
 
 // Takes the unmarked particles that fail a cut out of `keep`, and returns how many each cut took.
-fn apply_cuts(columns: Columns, selection: Selection, edit keep: Mask) -> List<Int> {
-  // The counts add up to what was taken.
-  tested claim result.size == selection.cuts.size
+fn apply_selection(columns: Columns, selection: Selection, edit keep: Mask) -> List<Int> {
+  // Setting the marked particles aside, and putting them back, doesn't upset the counts.
   tested claim result.sum() == (old keep).count() - keep.count()
 
   var marked = copy keep
   conditions.keep_failing_all(selection.retain, columns, edit keep)
   marked.remove_all(keep)
+  removed_by_cut = apply_cuts(columns, selection.cuts, edit keep)
+  keep.add_all(marked)
+  removed_by_cut
+}
+
+fn apply_cuts(columns: Columns, cuts: [Condition], edit keep: Mask) -> List<Int> {
+  // The counts add up to what was taken.
+  claim result.size == cuts.size
+  claim result.sum() == (old keep).count() - keep.count()
 
   var removed_by_cut = List<Int>(), left = keep.count()
-  for cut in selection.cuts {
+  for cut in cuts {
     conditions.keep_passing(cut, columns, edit keep)
     before = replace(edit left, keep.count())
     removed_by_cut.push(before - left)
   }
 
-  keep.add_all(marked)
   removed_by_cut
 }

@@ -112,6 +112,12 @@ fn check_offsets(offsets: [Int], particle_count: Size) fails InvalidEvents {
 
 // Checks the links of the events first..end. Only a doubtful block is gone through event by event.
 fn check_block(columns: Columns, first: Size, end: Size) fails InvalidEvents {
+  tested claim if succeeds {
+    every event in first..end {
+      stays_inside(columns.parent[columns.offsets[event]..columns.offsets[event + 1]])
+    }
+  }
+
   if forests.are_surely_valid(columns.parent, columns.offsets[first..end + 1]) { return }
   for event in first..end {
     check_links(columns.parent[columns.offsets[event]..columns.offsets[event + 1]], event)
@@ -119,9 +125,7 @@ fn check_block(columns: Columns, first: Size, end: Size) fails InvalidEvents {
 }
 
 fn check_links(parents: [i32], event: Int) fails InvalidEvents {
-  claim if succeeds {
-    every parent in parents { -1 <= parent < parents.size }
-  }
+  claim if succeeds { stays_inside(parents) }
 
   if parents.find_where(parent => parent < no_parent or parent >= parents.size) is some(particle) {
     fail :link_outside_event(event, particle)
@@ -158,6 +162,10 @@ spec fn has_equal_sizes(columns: Columns) -> Bool {
     and columns.pz.size == rows
     and (every _, column in columns.floats { column.size == rows })
     and every _, column in columns.ints { column.size == rows }
+}
+
+spec fn stays_inside(parents: [i32]) -> Bool {
+  every parent in parents { -1 <= parent < parents.size }
 }
 
 // Each row is in exactly one event, and no event is too large for a link.

@@ -9,5 +9,5 @@ tmp/large 10 20000 forward
 STET_CORES=1 tmp/large 20000 60 back
 
 stet build bench/analysis.stet -o tmp/large-analysis
-tmp/large-analysis pruned 1 100000 compare
+tmp/large-analysis pruned 1 200000 compare
 tmp/large-analysis full 2 1000 compare

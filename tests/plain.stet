@@ -1,7 +1,7 @@
 // The plain version, which thins one particle at a time. It says what the package's answer has to
 // be, so it shares the package's types and none of its code.
 
-import thinner { Columns, Condition, Quantity, Report, Selection, Thinned }
+import thinner { Columns, Condition, InvalidEvents, Quantity, Report, Selection, Thinned }
 
 pub data Outcome { columns: Columns, source_events: List<Int>, report: Report }
 
@@ -104,6 +104,29 @@ fn pt_at(input: Columns, row: Int) -> F32 {
 fn field_at<T: Plain>(fields: Map<Text, List<T>>, name: Str, row: Int) -> T {
   column = fields.get(name) else panic("the selection names a field that the events have")
   column[row]
+}
+
+// What's wrong with the links of the first event that has a bad one.
+pub fn link_fault(input: Columns) -> InvalidEvents? {
+  for event in 0..input.offsets.size - 1 {
+    parents = input.parent[input.offsets[event]..input.offsets[event + 1]]
+    for particle, parent in parents {
+      if not -1 <= parent < parents.size { return :link_outside_event(event, particle) }
+    }
+
+    for particle in 0..parents.size {
+      var path = List<Int>(), at = particle
+
+      // allow(may-not-terminate): each pass adds a particle that wasn't on the path.
+      while at != -1 {
+        if path.has(at) { return :own_ancestor(event, at) }
+        path.push(at)
+        at = parents[at]
+      }
+    }
+  }
+
+  none
 }
 
 // Names each part of the package's answer that isn't the plain one. Floats are compared by their

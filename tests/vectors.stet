@@ -24,6 +24,19 @@ fn differences(seed: Int) -> List<Text> {
   found
 }
 
+// Changes one link, which may or may not make the events invalid.
+fn judges_links_plainly(seed: Int) -> Bool {
+  var rng = random.new(seed)
+  event_count = rng.below(if seed % 100 == 0 { 5000 } else { 10 })
+  var columns = awkward.columns(edit rng, event_count)
+  if columns.parent.is_empty() { return true }
+  row = rng.below(columns.parent.size)
+  columns.parent[row] = i32(rng.below([8, 80][rng.below(2)]) - 2)
+  expected = plain.link_fault(columns)
+  _ = Events(columns) catch reason { return expected == reason }
+  expected is none
+}
+
 // Several cores check the links at once, and all but the first start among bad ones.
 fn reports_first_bad_event() -> Bool {
   var rng = random.new(1)
@@ -39,6 +52,11 @@ fn main() -> u8 {
     found = differences(seed)
     if not found.is_empty() {
       Log.line("with seed {seed}, the two versions differ in {found.join(", ")}")
+      return 1
+    }
+
+    if not judges_links_plainly(seed) {
+      Log.line("with seed {seed}, the two versions judge the links differently")
       return 1
     }
   }

@@ -112,6 +112,8 @@ fn check_offsets(offsets: [Int], particle_count: Size) fails InvalidEvents {
 
 // Checks the links of the events first..end. Only a doubtful block is gone through event by event.
 fn check_block(columns: Columns, first: Size, end: Size) fails InvalidEvents {
+  require end < columns.offsets.size, columns.offsets[end] <= columns.parent.size
+
   tested claim if succeeds {
     every event in first..end {
       stays_inside(columns.parent[columns.offsets[event]..columns.offsets[event + 1]])

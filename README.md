@@ -74,23 +74,31 @@ A quantity is `:energy`, `:px`, `:py`, `:pz`, `:pt`, `:abs_eta`, or one of `floa
 | `compact(column)` | The surviving rows of a column of any other plain type, such as F64. It panics unless the column has a row for each input particle |
 
 ## Speed
-    stet build bench/main.stet -o tmp/bench && tmp/bench 2000000 60 back
+    stet build bench/analysis.stet -o tmp/analysis
+    tmp/analysis pruned 1 2000000 5
+    tmp/analysis full 100 1000 5
 
-That thins 2 million events, with 120 million particles and six fields (2.9 GB). It needs 9 GB, since it also holds both versions' answers to compare them. On a 2.1 GHz Xeon:
+Each run checks 120 million particles with eight fields (3.8 GB), and thins them by three selections. The first has 2 million small events in one call, and peaks at 7.8 GB, which is the input and the largest output. The second has a generator's full events, with deep chains and parents that follow their products, in batches of 1,000. On four cores of a shared 2.7 GHz Xeon with AVX-512, where times drift by a fifth or more:
 
-| Selection | Survivors | Plain version | One core | Four cores |
-|-|-:|-:|-:|-:|
-| Four cuts and retention | 58% | 13 s | 1.2 s | 0.38 s |
-| One tight cut | 3% | 1.3 s | 0.68 s | 0.20 s |
-| One loose cut | 99% | 7.6 s | 1.2 s | 0.37 s |
+| | Survivors | Pruned events | Full events |
+|-|-:|-:|-:|
+| `Events(columns)` | | 15 ms | 26 ms |
+| Four cuts and retention | 52% | 230 ms | 200 ms |
+| A skim for leptons | 4% | 93 ms | 82 ms |
+| One loose cut | 99% | 260 ms | 150 ms |
 
-Most of that time goes to memory traffic. A first pass turns the cuts into a bit mask for each block of events (blocks.stet). A second fills the output's columns (survivors.stet), eight rows to a shuffle (compaction.stet). Links take linear time, however long the decay chains are (links.stet).
+One core takes about four times as long, and AVX2 alone about a third longer. A call on a few particles takes about a microsecond. bench/main.stet times the plain version too, which is 8 to 40 times slower.
+
+Most of the time goes to reading memory, and to the system's clearing of fresh pages. Batches are quicker because their memory is reused. Up to about 7 million particles, each field is written by one core, so on a machine with more cores than fields, thin several batches at once.
+
+A first pass turns the cuts into a bit mask for each block of events (blocks.stet), and each cut skips the cache lines that earlier ones emptied. A second fills the output's columns (survivors.stet), 16 rows to a shuffle (compaction.stet). Links are followed 16 at a time, and take at worst n log n steps, however long the decay chains are (links.stet).
 
 ## What's proved and what's tested
 Proved, for calls that return:
 - Columns that `Events` accepts are kept unchanged, have equal sizes, and have offsets that put each particle in exactly one event. The checks on sizes and offsets refuse nothing else, apart from an event of 2^31 particles or more.
-- If an event passes the check on links, none of its links leaves it. That every event gets this check, and that cycles are refused, are only tested.
 - The split into blocks puts every event in exactly one.
-- A block's counts for the cuts add up to the drop in its mask's count. Counting a mask is only tested.
+- A block's counts for the cuts add up to the drop in the count of its unmarked particles. Counting a mask, and setting the marked particles aside, are only tested.
 
-The thinning itself is only tested: the new links, retention, dropped events, the fields' values and the report. It's compared with a plain particle-by-particle version (tests/plain.stet) on every forest of four particles with every set of survivors, and on random events with ties, NaNs and long chains. The scripts in test/ repeat that with real vector instructions and threads, with and without AVX-512, and on a million events. It has only been run on x86-64. Indexes and sums that aren't proved safe are checked at run time.
+That `Events` refuses cycles and links that leave their event is only tested. Most events get just a quick test with vectors (forests.stet). The slower check behind it is proved to accept no link that leaves its event.
+
+The thinning itself is only tested too: the new links, retention, dropped events, the fields' values and the report. It's compared with a plain particle-by-particle version (tests/plain.stet) on every forest of four particles with every set of survivors, and on random events with ties, NaNs and long chains. The scripts in test/ repeat that, and compare the check on links with a plain one, with real vector instructions and threads, with and without AVX-512. They also thin a million events, and samples of both shapes above. It has only been run on x86-64. Indexes and sums that aren't proved safe are checked at run time.

@@ -2,6 +2,7 @@
 
 import masks { Lane16 }
 import cpu/filters
+import ./numbering { those }
 
 pub const size = 16
 
@@ -13,6 +14,10 @@ pub type Count = Int where 0 <= it < 1 << 31
 
 // Returns the group that begins at `start`. Lanes beyond the column's end repeat the first lane.
 pub inline fn load<T: Plain>(column: [T], start: Size) -> [T; size] {
+  claim every lane in 0..min(size, column.size - start) {
+    identical(result[lane], column[start + lane])
+  }
+
   if start + size > column.size { return load_last(column[start..]) }
   var group = [column[start]; size]
   for lane in 0..size { group[lane] = column[start + lane] }
@@ -27,6 +32,13 @@ fn load_last<T: Plain>(rest: [T]) -> [T; size] {
 
 // Stores a group from `start` on, apart from any lanes beyond the column's end.
 pub inline fn store<T: Plain>(edit column: [T], start: Size, group: [T; size]) {
+  claim every row in 0..column.size {
+    identical(
+      column[row],
+      if start <= row < start + size { group[row - start] } else { (old column)[row] },
+    )
+  }
+
   if start + size <= column.size {
     for lane in 0..size { column[start + lane] = group[lane] }
   } else {
@@ -38,6 +50,7 @@ fn store_last<T: Plain>(edit rest: [T], group: [T; size]) { rest.copy_from(group
 
 pub inline fn counting_from(first: u32) -> [u32; size] {
   require first <= 1 << 31
+  claim every lane in 0..size { result[lane] == first + lane }
 
   var numbers = [first; size]
   for lane in 0..size { numbers[lane] = first + u32(lane) }
@@ -46,11 +59,17 @@ pub inline fn counting_from(first: u32) -> [u32; size] {
 
 // A bit for each lane that's in use, when `rows` are left.
 pub inline fn used_lanes(rows: Size) -> u16 {
+  claim every lane in 0..size { has_bit(result, lane) == (lane < rows) }
+
   if rows >= size { 0xffff } else { (u16(1) << rows) - 1 }
 }
 
 // Appends the lanes whose bits are set in `chosen`. The list grows unless it has room for a group.
 pub inline fn append<T: Plain>(edit target: List<T>, group: [T; size], chosen: u16) {
+  claim target.size == old target.size + lanes_of(chosen).size
+  claim every at in 0..old target.size { identical(target[at], (old target)[at]) }
+  claim every at, lane in lanes_of(chosen) { identical(target[old target.size + at], group[lane]) }
+
   new_size = target.size + chosen.count_ones()
   target.extend(pack(group, chosen))
   target.truncate(new_size)
@@ -58,6 +77,8 @@ pub inline fn append<T: Plain>(edit target: List<T>, group: [T; size], chosen: u
 
 // Moves the chosen lanes to the front, with one shuffle.
 pub inline fn pack<T: Plain>(group: [T; size], chosen: u16) -> [T; size] {
+  claim every at, lane in lanes_of(chosen) { identical(result[at], group[lane]) }
+
   order = filters.compress_indexes<size>(chosen)
   var packed = group
 
@@ -68,6 +89,17 @@ pub inline fn pack<T: Plain>(group: [T; size], chosen: u16) -> [T; size] {
 
 // How many of the lanes before this one have their bits set.
 pub inline fn rank(bits: u16, lane: Lane16) -> u32 {
+  claim result == lanes_below(bits, lane).size
+
   // The last mask changes no count. It tells the compiler that the count is a lane's number.
   u32((u32(bits) & ((u32(1) << lane) - 1)).count_ones()) & (size - 1)
 }
+
+// The lanes whose bits are set, in order.
+pub spec fn lanes_of(bits: u16) -> [Int] {
+  claim result.size == bits.count_ones()
+
+  lanes_below(bits, size)
+}
+
+pub spec fn lanes_below(bits: u16, end: Int) -> [Int] { those(0, end, lane => has_bit(bits, lane)) }

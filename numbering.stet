@@ -1,0 +1,53 @@
+// Terms for claims about some of the rows, lanes or events in a range. None of this is compiled.
+
+// Those of the numbers from..to that pass a test, in order.
+pub spec fn those(from: Int, to: Int, passes: fn(Int) -> Bool) -> [Int] {
+  decreases to - from
+  claim result.size <= max(to - from, 0)
+  claim every number in result { from <= number < to and passes(number) }
+
+  if to <= from { return [] }
+  before = those(from, to - 1, passes)
+  if passes(to - 1) { before + [to - 1] } else { before }
+}
+
+pub proof fn those_join(from: Int, middle: Int, to: Int, passes: fn(Int) -> Bool) {
+  require from <= middle <= to
+  decreases to - middle
+  claim those(from, to, passes) == those(from, middle, passes) + those(middle, to, passes)
+
+  if middle < to { those_join(from, middle, to - 1, passes) }
+}
+
+pub proof fn those_none(from: Int, to: Int, passes: fn(Int) -> Bool) {
+  require every number in from..to { not passes(number) }
+  claim those(from, to, passes).size == 0
+}
+
+pub proof fn those_same(from: Int, to: Int, passes: fn(Int) -> Bool, other: fn(Int) -> Bool) {
+  require every number in from..to { passes(number) == other(number) }
+  decreases to - from
+  claim those(from, to, passes) == those(from, to, other)
+
+  if from < to { those_same(from, to - 1, passes, other) }
+}
+
+// Moving a test along by `shift` moves the numbers that pass it.
+pub proof fn those_shift(size: Int, shift: Int, passes: fn(Int) -> Bool, moved: fn(Int) -> Bool) {
+  require every number in 0..size { passes(number) == moved(shift + number) }
+  decreases size
+  claim those(shift, shift + size, moved).size == those(0, size, passes).size
+  claim every at, number in those(0, size, passes) {
+    those(shift, shift + size, moved)[at] == shift + number
+  }
+
+  if size > 0 { those_shift(size - 1, shift, passes, moved) }
+}
+
+// A number that passes has as many before it in the list as pass below it.
+pub proof fn those_rank(from: Int, number: Int, to: Int, passes: fn(Int) -> Bool) {
+  require from <= number < to, passes(number)
+  claim those(from, to, passes).get(those(from, number, passes).size) == number
+
+  those_join(from, number + 1, to, passes)
+}

@@ -1,6 +1,7 @@
 // Collision events, stored with one column for each field, and checked once as they come in.
 
 import parallel
+import ./ancestry { ancestor, is_forest, is_own_ancestor, reaches_root, stays_inside }
 import ./blocks
 import ./forests
 
@@ -127,7 +128,16 @@ fn check_block(columns: Columns, first: Size, end: Size) fails InvalidEvents {
 }
 
 fn check_links(parents: [i32], event: Int) fails InvalidEvents {
-  claim if succeeds { stays_inside(parents) }
+  claim succeeds == is_forest(parents)
+
+  // A refusal names a particle that really has that fault.
+  claim if fails :link_outside_event(named, particle) {
+    named == event and parents.get(particle) is some(parent) and not -1 <= parent < parents.size
+  }
+
+  claim if fails :own_ancestor(named, particle) {
+    named == event and is_own_ancestor(parents, particle)
+  }
 
   if parents.find_where(parent => parent < no_parent or parent >= parents.size) is some(particle) {
     fail :link_outside_event(event, particle)
@@ -139,18 +149,53 @@ fn check_links(parents: [i32], event: Int) fails InvalidEvents {
 // Returns a particle that's its own ancestor. A walk toward the root stops where an earlier one has
 // been, so this takes linear time.
 fn find_cycle(parents: [i32]) -> Int? {
+  proved require stays_inside(parents)
+  claim terminates
+  claim (result is none) == is_forest(parents)
+  claim if result is some(particle) { is_own_ancestor(parents, particle) }
+
+  proof ancestry.like_its_parent(parents)
   unvisited: i32 = -1
   var visited_from = List.filled(parents.size, unvisited)
   for start in 0..parents.size {
-    var at: Int = start
+    invariant every particle, walk in visited_from {
+      if walk == unvisited {
+        particle >= start
+      } else {
+        walk < start and reaches_root(parents, particle)
+      }
+    }
 
-    // allow(may-not-terminate): each pass visits a particle that hadn't been visited.
+    // This walk came to each of its particles after that many steps.
+    spec var steps = 0, arrivals = range_list(0, parents.size)
+    var at: Int = start
     while at != no_parent and visited_from[at] == unvisited {
+      decreases visited_from.count(walk => walk == unvisited)
+      invariant -1 <= at < parents.size and arrivals.size == parents.size
+      invariant 0 <= steps <= parents.size - visited_from.count(walk => walk == unvisited)
+      invariant at == start or visited_from[start] != unvisited
+      invariant every particle, walk in visited_from {
+        if walk == start {
+          0 <= arrivals[particle] < steps
+            and ancestor(parents, particle, steps - arrivals[particle]) == at
+            and reaches_root(parents, particle) == reaches_root(parents, at)
+        } else if walk == unvisited {
+          particle >= start
+        } else {
+          walk < start and reaches_root(parents, particle)
+        }
+      }
+
+      spec arrivals = arrivals.with_item_at(at, steps)
+      spec steps += 1
       visited_from[at] = i32(start)
       at = parents[at]
     }
 
-    if at != no_parent and visited_from[at] == start { return at }
+    if at != no_parent and visited_from[at] == start {
+      proof ancestry.cycle_has_no_root(parents, at, steps - arrivals[at])
+      return at
+    }
   }
 
   none
@@ -164,10 +209,6 @@ spec fn has_equal_sizes(columns: Columns) -> Bool {
     and columns.pz.size == rows
     and (every _, column in columns.floats { column.size == rows })
     and every _, column in columns.ints { column.size == rows }
-}
-
-spec fn stays_inside(parents: [i32]) -> Bool {
-  every parent in parents { -1 <= parent < parents.size }
 }
 
 // Each row is in exactly one event, and no event is too large for a link.

@@ -1,0 +1,95 @@
+part of ancestry
+
+proof fn steps_add(parents: [i32], particle: Int, first: Int, then: Int) {
+  require first >= 0, then >= 0
+  decreases then
+  claim ancestor(parents, particle, first + then)
+    == ancestor(parents, ancestor(parents, particle, first), then)
+
+  if then > 0 { steps_add(parents, particle, first, then - 1) }
+}
+
+proof fn past_the_root(parents: [i32], particle: Int, steps: Int, more: Int) {
+  require 0 <= steps <= more, ancestor(parents, particle, steps) == -1
+  decreases more
+  claim ancestor(parents, particle, more) == -1
+
+  if steps < more { past_the_root(parents, particle, steps, more - 1) }
+}
+
+proof fn ancestor_is_inside(parents: [i32], particle: Int, steps: Int) {
+  require stays_inside(parents), -1 <= particle < parents.size
+  claim -1 <= ancestor(parents, particle, steps) < parents.size
+}
+
+// A climb that comes back to where it has been never ends.
+proof fn circles_forever(parents: [i32], particle: Int, earlier: Int, later: Int, steps: Int) {
+  require 0 <= earlier < later, steps >= 0
+  require ancestor(parents, particle, earlier) == ancestor(parents, particle, later)
+  require ancestor(parents, particle, later) != -1
+  decreases steps
+  claim ancestor(parents, particle, steps) != -1
+
+  if steps <= later {
+    if ancestor(parents, particle, steps) == -1 { past_the_root(parents, particle, steps, later) }
+  } else {
+    steps_add(parents, particle, later, steps - later)
+    steps_add(parents, particle, earlier, steps - later)
+    circles_forever(parents, particle, earlier, later, earlier + steps - later)
+  }
+}
+
+pub proof fn cycle_has_no_root(parents: [i32], particle: Int, steps: Int) {
+  require particle >= 0, steps > 0, ancestor(parents, particle, steps) == particle
+  claim not reaches_root(parents, particle)
+
+  unfold reaches_root(parents, particle)
+  circles_forever(parents, particle, 0, steps, parents.size)
+}
+
+// A climb that ends visits no particle twice, so it can't be longer than the event.
+proof fn no_climb_is_longer(parents: [i32], particle: Int, steps: Int) {
+  require stays_inside(parents), 0 <= particle < parents.size
+  require steps >= 0, ancestor(parents, particle, steps) == -1
+  claim ancestor(parents, particle, parents.size) == -1
+
+  size = parents.size
+  if ancestor(parents, particle, size) != -1 {
+    prove every taken in 0..size + 1 { 0 <= ancestor(parents, particle, taken) < size } by {
+      ancestor_is_inside(parents, particle, taken)
+      if ancestor(parents, particle, taken) == -1 { past_the_root(parents, particle, taken, size) }
+    }
+
+    prove every later in 0..size + 1 {
+      every earlier in 0..later {
+        ancestor(parents, particle, earlier) != ancestor(parents, particle, later)
+      }
+    } by {
+      circles_forever(parents, particle, earlier, later, steps)
+    }
+
+    pigeonhole_in_range(
+      range_list(0, size + 1),
+      taken => ancestor(parents, particle, taken),
+      0,
+      size,
+    )
+  }
+}
+
+// A particle reaches a root exactly if its parent does. Having no parent counts as reaching one.
+pub proof fn like_its_parent(parents: [i32]) {
+  require stays_inside(parents)
+  claim reaches_root(parents, -1)
+  claim every particle, parent in parents {
+    reaches_root(parents, particle) == reaches_root(parents, parent)
+  } by {
+    unfold reaches_root(parents, particle)
+    unfold reaches_root(parents, parent)
+    steps_add(parents, particle, 1, parents.size)
+    if reaches_root(parents, parent) { no_climb_is_longer(parents, particle, parents.size + 1) }
+  }
+
+  unfold reaches_root(parents, -1)
+  past_the_root(parents, -1, 0, parents.size)
+}

@@ -16,6 +16,7 @@ pub fn split(offsets: [Int], max_rows: Size) -> List<Int> {
   // Every event is in exactly one block.
   claim result.first() == 0 and result.last() == offsets.size - 1
   claim every at in 1..result.size { result[at - 1] < result[at] }
+  claim every bound in result { 0 <= bound < offsets.size }
 
   // This many events of average size fill most of a block. Trying that first saves a search, which
   // would wait for memory at each step.

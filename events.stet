@@ -4,6 +4,7 @@ import parallel
 import ./ancestry { ancestor, is_forest, is_own_ancestor, reaches_root, stays_inside }
 import ./blocks
 import ./forests
+import ./numbering
 
 // The link of a particle that has no ancestor in its event.
 pub const no_parent: i32 = -1
@@ -58,20 +59,13 @@ pub type Events { pub readonly columns: Columns }
 // Checks the columns and keeps them. They're only copied if the caller uses them again.
 pub fn Events.new(take columns: Columns) -> Events fails InvalidEvents {
   claim if succeeds { identical(result.columns, old columns) }
-  claim if succeeds { has_equal_sizes(result.columns) }
-  claim if succeeds {
-    divides_rows(result.columns.offsets, result.columns.parent.size)
-  }
+  claim succeeds == (old columns).are_valid()
 
   check_sizes(columns)
   check_offsets(columns.offsets, columns.parent.size)
-
-  // This fails with the first bad event. parallel.each_index took two to three times as long.
   bounds = blocks.split(columns.offsets, rows_per_block)
-  _ = parallel.filled_by(bounds.size - 1, block => {
-    check_block(columns, bounds[block], bounds[block + 1])
-  })
-
+  proof blocks_cover_events(columns, bounds)
+  check_blocks(columns, bounds)
   Events { columns }
 }
 
@@ -111,15 +105,23 @@ fn check_offsets(offsets: [Int], particle_count: Size) fails InvalidEvents {
   if offsets.last() != particle_count { fail :bad_offset(offsets.size - 1) }
 }
 
+fn check_blocks(columns: Columns, bounds: [Int]) fails InvalidEvents {
+  proved require divides_rows(columns.offsets, columns.parent.size)
+  proved require every bound in bounds { 0 <= bound < columns.offsets.size }
+  claim succeeds
+    == every block in 0..bounds.size - 1 { columns.are_forests(bounds[block], bounds[block + 1]) }
+
+  // This fails with the first bad event. parallel.each_index took two to three times as long.
+  _ = parallel.filled_by(bounds.size - 1, block => {
+    check_block(columns, bounds[block], bounds[block + 1])
+  })
+}
+
 // Checks the links of the events first..end. Only a doubtful block is gone through event by event.
 fn check_block(columns: Columns, first: Size, end: Size) fails InvalidEvents {
   require end < columns.offsets.size, columns.offsets[end] <= columns.parent.size
-
-  tested claim if succeeds {
-    every event in first..end {
-      stays_inside(columns.parent[columns.offsets[event]..columns.offsets[event + 1]])
-    }
-  }
+  proved require divides_rows(columns.offsets, columns.parent.size)
+  claim succeeds == columns.are_forests(first, end)
 
   if forests.are_surely_valid(columns.parent, columns.offsets[first..end + 1]) { return }
   for event in first..end {
@@ -201,6 +203,26 @@ fn find_cycle(parents: [i32]) -> Int? {
   none
 }
 
+// What Events accepts.
+pub spec fn Columns.are_valid(self) -> Bool {
+  has_equal_sizes(self)
+    and divides_rows(@offsets, @parent.size)
+    and @are_forests(0, @offsets.size - 1)
+}
+
+pub spec fn Columns.are_forests(self, first: Int, end: Int) -> Bool {
+  0 <= first
+    and end < @offsets.size
+    and divides_rows(@offsets, @parent.size)
+    and every event in first..end { is_forest(@links_of(event)) }
+}
+
+pub spec fn Columns.links_of(self, event: Int) -> [i32] {
+  require 0 <= event < @offsets.size - 1, divides_rows(@offsets, @parent.size)
+
+  @parent[@offsets[event]..@offsets[event + 1]]
+}
+
 spec fn has_equal_sizes(columns: Columns) -> Bool {
   rows = columns.parent.size
   columns.energy.size == rows
@@ -217,6 +239,21 @@ spec fn divides_rows(offsets: [Int], rows: Int) -> Bool {
     and offsets[0] == 0
     and offsets[offsets.size - 1] == rows
     and every at in 1..offsets.size {
-      offsets[at] <= rows and 0 <= offsets[at] - offsets[at - 1] < 1 << 31
+      0 <= offsets[at - 1] <= offsets[at] <= rows and offsets[at] - offsets[at - 1] < 1 << 31
     }
+}
+
+proof fn blocks_cover_events(columns: Columns, bounds: [Int]) {
+  require bounds.first() == 0, bounds.last() == columns.offsets.size - 1
+  require every bound in bounds { 0 <= bound < columns.offsets.size }
+  require divides_rows(columns.offsets, columns.parent.size)
+  claim columns.are_forests(0, columns.offsets.size - 1)
+    == every block in 0..bounds.size - 1 { columns.are_forests(bounds[block], bounds[block + 1]) }
+
+  if every block in 0..bounds.size - 1 { columns.are_forests(bounds[block], bounds[block + 1]) } {
+    prove every event in 0..columns.offsets.size - 1 { is_forest(columns.links_of(event)) } by {
+      found = numbering.range_of(bounds, event)
+      prove columns.are_forests(bounds[found], bounds[found + 1])
+    }
+  }
 }

@@ -4,10 +4,14 @@
 // cycle. The first particle of a cycle has no ancestor before it. So it's enough to climb from each
 // particle with a late parent, until an ancestor comes before that particle.
 
+part proofs/forests
+
 import masks
 import cpu/simd
 import cpu/simd512
+import ./ancestry { is_forest, reaches_root, stays_inside }
 import ./groups
+import ./numbering { rise_within }
 
 // Climbs can overlap, so past this many steps for each row, a search that records them is quicker.
 const steps_per_row = 8
@@ -25,21 +29,54 @@ type Search { above: List<u32> = [], climbs: Climbs = Climbs {} }
 // Returns true only if no link leaves its event, and no particle is its own ancestor. It may give
 // up on a valid block whose parents are mostly late.
 pub simd fn are_surely_valid(parent: [i32], offsets: [Int]) -> Bool {
-  simd512.enable()
-  var search = Search {}
-  for event in 0..offsets.size - 1 {
-    (start, end) = (offsets[event], offsets[event + 1])
-    if all_point_back(parent[start..], groups.Count(end - start)) { continue }
-    if search.above.is_empty() { search.make_room(offsets[offsets.size - 1] - start) }
-    if not search.add_event(parent[start..], groups.Count(end - start)) { return false }
+  proved require rise_within(offsets, parent.size)
+  claim if result {
+    every event in 0..offsets.size - 1 { is_forest(parent[offsets[event]..offsets[event + 1]]) }
   }
 
-  search.climbs.all_end(search.above)
+  simd512.enable()
+  var search = Search {}
+
+  // For each node, whether its particle never reaches a root.
+  spec var trapped = [false][..]
+  for event in 0..offsets.size - 1 {
+    invariant search.climbs_from_late_nodes()
+    invariant if search.above.is_empty() {
+      trapped == [false]
+    } else {
+      is_trap(search.above, trapped)
+    }
+
+    invariant trapped.has(true)
+      or every done in 0..event { is_forest(parent[offsets[done]..offsets[done + 1]]) }
+
+    (start, end) = (offsets[event], offsets[event + 1])
+    spec links = parent[start..end]
+    if all_point_back(parent[start..], groups.Count(end - start)) {
+      proof ancestry.backward_links_are_a_forest(links)
+      continue
+    }
+
+    if search.above.is_empty() { search.make_room(offsets[offsets.size - 1] - start) }
+    spec before = search.above
+    if not search.add_event(parent[start..], groups.Count(end - start)) { return false }
+    proof trap_grows(before, search.above, trapped, links)
+    spec trapped = trapped + rootless(links)
+  }
+
+  search.climbs.all_end(search.above, proof_only(trapped))
 }
 
 // Whether each of an event's links is -1 or an earlier particle. The event begins `parent`.
 inline fn all_point_back(parent: [i32], size: groups.Count) -> Bool {
+  proved require size <= parent.size
+  claim if result {
+    every particle in 0..size { -1 <= parent[particle] < particle }
+  }
+
   for first in 0..size by groups.size {
+    invariant every particle in 0..min(first, size) { -1 <= parent[particle] < particle }
+
     parent.prefetch(first + groups.read_ahead)
     links = groups.load(parent, first)
     positions = groups.counting_from(u32(first))
@@ -58,11 +95,30 @@ fn Search.make_room(edit self, rows: Size) {
 // Starts a climb at each particle with a late parent. Returns false if a link leaves the event.
 simd fn Search.add_event(edit self, parent: [i32], size: groups.Count) -> Bool {
   require @above.size + size <= 1 << 31
+  proved require size <= parent.size, @above.size > 0, @climbs_from_late_nodes()
+  claim result == stays_inside(parent[..size])
+  claim if result {
+    adds_nodes(old @above, @above, parent[..size]) and @climbs_from_late_nodes()
+  }
 
   simd512.enable()
   first_node = @above.size
   var outside: u16 = 0
   for first in 0..size by groups.size {
+    spec done = min(first, size)
+
+    invariant (outside == 0) == every particle in 0..done { -1 <= parent[particle] < size }
+    invariant @above.size == first_node + first
+    invariant every node in 0..first_node { @above[node] == (old @above)[node] }
+    invariant every particle in 0..done {
+      @above[first_node + particle] == node_above(first_node, parent[particle])
+    }
+
+    invariant @climbs.origins.size == @climbs.ancestors.size
+    invariant every node in 1..first_node + done {
+      @above[node] < node or @climbs.has(node, @above[node])
+    }
+
     parent.prefetch(first + groups.read_ahead)
     links = groups.load(parent, first)
     used = groups.used_lanes(size - first)
@@ -83,13 +139,26 @@ simd fn Search.add_event(edit self, parent: [i32], size: groups.Count) -> Bool {
 }
 
 // Returns true only if each climb reaches a node before its origin.
-fn Climbs.all_end(edit self, above: [u32]) -> Bool {
+fn Climbs.all_end(edit self, above: [u32], trapped: ProofOnly<List<Bool>>) -> Bool {
+  proved require @start_at_late_nodes(above)
+  proved require not trapped.has(true) or is_trap(above, trapped)
+  claim if result { not trapped.has(true) }
+
+  // The climb from the first node of a trap can't end.
+  spec first_trapped = trapped.find(true)
+
   // If most parents are late, the climbs would use up their steps to no purpose.
   if @origins.size > max(above.size / 2, few_climbs) { return false }
 
   var next = Climbs {}, steps_left = steps_per_row * above.size
   while not @origins.is_empty() {
     decreases steps_left
+    invariant @origins.size == @ancestors.size
+    invariant if first_trapped is some(origin) {
+      any climb, reached in @ancestors {
+        @origins[climb] == origin and trapped.get(reached) == true
+      }
+    }
 
     steps_left -= @origins.size
     if steps_left < 0 { return false }
@@ -103,12 +172,23 @@ fn Climbs.all_end(edit self, above: [u32]) -> Bool {
 // Takes each climb up by one link, and puts those that go on in `next`. One in a cycle always does.
 simd fn Climbs.step(self, above: [u32], edit next: Climbs) {
   require @ancestors.size == @origins.size
+  claim next.ancestors.size == next.origins.size
+  claim every climb, origin in @origins {
+    if above.get(@ancestors[climb]) is some(node) and node >= origin { next.has(origin, node) }
+  }
 
   simd512.enable()
   simd.enable_gathers()
   next.origins.clear()
   next.ancestors.clear()
   for first in 0..@origins.size by groups.size {
+    invariant next.ancestors.size == next.origins.size
+    invariant every climb in 0..min(first, @origins.size) {
+      if above.get(@ancestors[climb]) is some(node) and node >= @origins[climb] {
+        next.has(@origins[climb], node)
+      }
+    }
+
     origins = groups.load(@origins, first)
     var ancestors = groups.load(@ancestors, first)
     for lane in 0..groups.size { ancestors[lane] = above[ancestors[lane]] }
@@ -123,6 +203,20 @@ inline fn Climbs.add(
   ancestors: [u32; groups.size],
   keep: u16,
 ) {
+  proved require @origins.size == @ancestors.size
+  claim @origins.size == @ancestors.size
+  claim every origin: u32 {
+    every node: u32 {
+      if (old self).has(origin, node) { @has(origin, node) }
+    }
+  }
+
+  claim every lane in 0..groups.size {
+    if has_bit(keep, lane) { @has(origins[lane], ancestors[lane]) }
+  } by {
+    groups.lane_is_listed(keep, lane)
+  }
+
   groups.append(edit @origins, origins, keep)
   groups.append(edit @ancestors, ancestors, keep)
 }

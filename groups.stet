@@ -103,3 +103,10 @@ pub spec fn lanes_of(bits: u16) -> [Int] {
 }
 
 pub spec fn lanes_below(bits: u16, end: Int) -> [Int] { those(0, end, lane => has_bit(bits, lane)) }
+
+pub proof fn lane_is_listed(bits: u16, lane: Int) {
+  require 0 <= lane < size, has_bit(bits, lane)
+  claim lanes_of(bits).get(lanes_below(bits, lane).size) == lane
+
+  numbering.those_rank(0, lane, size, each => has_bit(bits, each))
+}

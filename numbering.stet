@@ -51,3 +51,18 @@ pub proof fn those_rank(from: Int, number: Int, to: Int, passes: fn(Int) -> Bool
 
   those_join(from, number + 1, to, passes)
 }
+
+// Each range bounds[i]..bounds[i + 1] lies within some rows.
+pub spec fn rise_within(bounds: [Int], rows: Int) -> Bool {
+  every at in 1..bounds.size { 0 <= bounds[at - 1] <= bounds[at] <= rows }
+}
+
+// Which of the ranges bounds[i]..bounds[i + 1] a number is in.
+pub spec fn range_of(bounds: [Int], number: Int) -> Int {
+  require bounds.size > 0, bounds[0] <= number < bounds[bounds.size - 1]
+  decreases bounds.size
+  claim 0 <= result < bounds.size - 1 and bounds[result] <= number < bounds[result + 1]
+
+  last = bounds.size - 2
+  if bounds[last] <= number { last } else { range_of(bounds[..last + 1], number) }
+}

@@ -93,3 +93,12 @@ pub proof fn like_its_parent(parents: [i32]) {
   unfold reaches_root(parents, -1)
   past_the_root(parents, -1, 0, parents.size)
 }
+
+// Links that all point back can't close a cycle.
+pub proof fn backward_links_are_a_forest(parents: [i32]) {
+  require every particle, parent in parents { -1 <= parent < particle }
+  claim is_forest(parents)
+
+  like_its_parent(parents)
+  prove every particle in 0..parents.size { reaches_root(parents, particle) }
+}

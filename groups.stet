@@ -110,3 +110,21 @@ pub proof fn lane_is_listed(bits: u16, lane: Int) {
 
   numbering.those_rank(0, lane, size, each => has_bit(bits, each))
 }
+
+// If `bits` has the results of a test for the numbers first..end, its lanes continue their list.
+pub proof fn next_group(from: Int, first: Int, end: Int, bits: u16, passes: fn(Int) -> Bool) {
+  require from <= first <= end <= first + size
+  require every lane in 0..size {
+    has_bit(bits, lane) == (first + lane < end and passes(first + lane))
+  }
+
+  spec before = those(from, first, passes)
+  spec after = those(from, end, passes)
+  claim after.size == before.size + lanes_of(bits).size and before.is_prefix_of(after)
+  claim every at, lane in lanes_of(bits) { after[before.size + at] == first + lane }
+
+  numbering.those_join(from, first, end, passes)
+  numbering.those_shift(end - first, first, lane => has_bit(bits, lane), passes)
+  numbering.those_join(0, end - first, size, lane => has_bit(bits, lane))
+  numbering.those_none(end - first, size, lane => has_bit(bits, lane))
+}

@@ -1,8 +1,11 @@
 // A set of a block's rows, with one bit for each.
 
+part proofs/row_masks
+
 import masks
 import cpu/simd512
 import ./groups
+import ./numbering { those }
 
 // How many groups ahead to prefetch.
 const read_ahead = 32
@@ -10,43 +13,84 @@ const read_ahead = 32
 // The input's row `start + r` is bit r % 16 of bits[r / 16]. `start` is a multiple of 16, so that a
 // group of a column is one cache line. The last group is spare, and has no rows.
 pub type Mask { pub readonly start: Size, pub readonly bits: List<u16> }
+  claim @start % groups.size == 0 and @bits.last() == 0
+
+pub spec fn Mask.has(self, row: Int) -> Bool {
+  @start <= row < @end() and has_bit(@bits[(row - @start) / groups.size], row % groups.size)
+}
+
+// Those of the rows from..to that it has, in order.
+pub spec fn Mask.rows_in(self, from: Int, to: Int) -> [Int] { those(from, to, row => @has(row)) }
+
+pub spec fn Mask.rows(self) -> [Int] { @rows_in(@start, @end()) }
+
+pub spec fn Mask.end(self) -> Int { @start + @bits.size * groups.size }
+
+pub spec fn Mask.has_range_of(self, other: Mask) -> Bool {
+  @start == other.start and @bits.size == other.bits.size
+}
 
 // Has all of the rows from..to.
 pub fn Mask.new(from: Size, to: Size) -> Mask {
   require from <= to
+  claim result.start <= from and to < result.end()
+  claim every row: Int { result.has(row) == (from <= row < to) }
 
   start = from - from % groups.size
   var mask = Mask { start, bits: List.filled((to - start).ceil_div(groups.size) + 1, 0xffff) }
-  mask.remove_range(start, from)
   mask.bits[(to - start) / groups.size] &= bits_below(to)
   mask.bits[mask.bits.size - 1] = 0
+  mask.remove_range(start, from)
   mask
 }
 
 // The bits of the 16 rows that begin at any row.
 pub inline fn Mask.bits_from(self, row: Size) -> u16 {
+  claim every lane in 0..groups.size { has_bit(result, lane) == @has(row + lane) }
+
   pair = @bits[@group_of(row)..@group_of(row) + 2]
   u16.wrap((u32(pair[0]) | (u32(pair[1]) << 16)) >> (row % groups.size))
 }
 
 pub simd fn Mask.count(self) -> Int {
+  claim result == @rows().size
+
+  proof counts_by_group(self, @bits.size)
   simd512.enable()
   @bits.sum(group => group.count_ones())
 }
 
 // For each of some rows, how many of the mask's come before it.
 pub simd fn Mask.ranks(self, rows: [Int]) -> List<Int> {
+  claim result.size == rows.size
+  claim every at, row in rows { result[at] == @rows_in(@start, row).size }
+
   var total = 0
   before = @bits.map(group => {
     total += group.count_ones()
     total - group.count_ones()
   })
 
+  prove every group, count in before { count == @bits[..group].sum(bits => bits.count_ones()) }
+  prove every row in rows {
+    if @start <= row < @end() {
+      group = (row - @start) / groups.size
+      @rows_in(@start, row).size
+        == before[group] + (@bits[group] & bits_below(row % groups.size)).count_ones()
+    }
+  } by {
+    counts_within_group(self, row)
+  }
+
   rows.map(row => before[@group_of(row)] + (@bits[@group_of(row)] & bits_below(row)).count_ones())
 }
 
 pub fn Mask.remove_range(edit self, from: Size, to: Size) {
   require @start <= from <= to
+  claim @has_range_of(old self)
+  claim every row: Int {
+    @has(row) == ((old self).has(row) and not (from <= row < to))
+  }
 
   (first, last) = (@group_of(from), @group_of(to))
   (below, above) = (@bits[first] & bits_below(from), @bits[last] & ~bits_below(to))
@@ -57,12 +101,16 @@ pub fn Mask.remove_range(edit self, from: Size, to: Size) {
 
 pub simd fn Mask.remove_all(edit self, other: Mask) {
   require other.start == @start, other.bits.size == @bits.size
+  claim @has_range_of(old self)
+  claim every row: Int { @has(row) == ((old self).has(row) and not other.has(row)) }
 
   for index, group in other.bits { @bits[index] &= ~group }
 }
 
 pub simd fn Mask.add_all(edit self, other: Mask) {
   require other.start == @start, other.bits.size == @bits.size
+  claim @has_range_of(old self)
+  claim every row: Int { @has(row) == ((old self).has(row) or other.has(row)) }
 
   for index, group in other.bits { @bits[index] |= group }
 }
@@ -122,4 +170,8 @@ pub inline fn Route.visit(self, start: Size, prefetch: fn(Int), action: fn(Size,
 inline fn Mask.group_of(self, row: Size) -> Size { Size(row - @start) / groups.size }
 
 // In a row's group, the bits of the rows before it.
-inline fn bits_below(row: Size) -> u16 { (u16(1) << (row % groups.size)) - 1 }
+inline fn bits_below(row: Size) -> u16 {
+  claim every lane in 0..groups.size { has_bit(result, lane) == (lane < row % groups.size) }
+
+  (u16(1) << (row % groups.size)) - 1
+}

@@ -2,6 +2,8 @@
 
 import ./conditions
 import ./events { Columns }
+import ./model
+import ./numbering
 import ./row_masks { Mask, Route }
 import ./selections { Condition, Selection }
 
@@ -55,6 +57,8 @@ pub data KeptEvent { index: u32, survivors_before: u32 }
 
 // Applies a selection to the events first..end.
 pub fn select(columns: Columns, selection: Selection, first: Size, end: Size) -> Block {
+  proved require columns.are_valid(), first <= end < columns.offsets.size
+
   offsets = columns.offsets[first..end + 1]
   var keep = Mask(offsets[0], offsets[end - first])
   removed_by_cut = apply_selection(columns, selection, edit keep)
@@ -99,25 +103,71 @@ fn remove_other_events(offsets: [Int], kept_events: [KeptEvent], edit keep: Mask
 
 // Takes the unmarked particles that fail a cut out of `keep`, and returns how many each cut took.
 fn apply_selection(columns: Columns, selection: Selection, edit keep: Mask) -> List<Int> {
+  proved require conditions.fits(columns, keep)
+
+  // A marked particle stays whatever the cuts say, and any other only if it passes them all.
+  claim keep.narrows(old keep, row => model.is_left(columns, selection, row))
+
   // Setting the marked particles aside, and putting them back, doesn't upset the counts.
-  tested claim result.sum() == (old keep).count() - keep.count()
+  claim result.sum() == (old keep).rows().size - keep.rows().size
+  claim result.size == selection.cuts.size
+  claim every cut, removed in result {
+    removed == (old keep).count_where(row => model.is_removed_by(columns, selection, cut, row))
+  }
 
   var marked = copy keep
   conditions.keep_failing_all(selection.retain, columns, edit keep)
   marked.remove_all(keep)
+  spec unmarked = keep
   removed_by_cut = apply_cuts(columns, selection.cuts, edit keep)
+  spec passing = keep
   keep.add_all(marked)
+
+  proof row_masks.counts_add(old keep, unmarked, marked)
+  proof row_masks.counts_add(keep, passing, marked)
+  prove every cut, removed in removed_by_cut {
+    removed == (old keep).count_where(row => model.is_removed_by(columns, selection, cut, row))
+  } by {
+    numbering.those_same(
+      keep.start,
+      keep.end(),
+      row => unmarked.has(row) and model.fails_first(columns, row, selection.cuts, cut),
+      row => (old keep).has(row) and model.is_removed_by(columns, selection, cut, row),
+    )
+  }
+
   removed_by_cut
 }
 
 fn apply_cuts(columns: Columns, cuts: [Condition], edit keep: Mask) -> List<Int> {
+  proved require conditions.fits(columns, keep)
+  claim keep.narrows(old keep, row => model.passes_all(columns, row, cuts))
+
   // The counts add up to what was taken.
   claim result.size == cuts.size
-  claim result.sum() == (old keep).count() - keep.count()
+  claim result.sum() == (old keep).rows().size - keep.rows().size
+  claim every cut, removed in result {
+    removed == (old keep).count_where(row => model.fails_first(columns, row, cuts, cut))
+  }
 
   var removed_by_cut = List<Int>(), left = keep.count()
-  for cut in cuts {
+  for at, cut in cuts {
+    invariant keep.narrows(old keep, row => model.passes_all(columns, row, cuts[..at]))
+    invariant left == keep.rows().size and removed_by_cut.size == at
+    invariant removed_by_cut.sum() == (old keep).rows().size - left
+    invariant every done, removed in removed_by_cut {
+      removed == (old keep).count_where(row => model.fails_first(columns, row, cuts, done))
+    }
+
+    spec uncut = keep
     conditions.keep_passing(cut, columns, edit keep)
+    proof numbering.those_split(
+      keep.start,
+      keep.end(),
+      row => uncut.has(row),
+      row => keep.has(row),
+      row => (old keep).has(row) and model.fails_first(columns, row, cuts, at),
+    )
     before = replace(edit left, keep.count())
     removed_by_cut.push(before - left)
   }

@@ -5,11 +5,15 @@ import masks
 import cpu/simd512
 import ./events { Columns }
 import ./groups
+import ./model { bound, measure }
 import ./row_masks { Mask }
 import ./selections { Condition, Quantity }
 
 // Takes the rows that fail out of a mask.
 pub fn keep_passing(condition: Condition, columns: Columns, edit mask: Mask) {
+  proved require fits(columns, mask)
+  claim mask.narrows(old mask, row => model.passes(columns, row, condition))
+
   match condition {
     :at_least(quantity, low) => keep_quantity(quantity, low, F32.infinity(), columns, edit mask)
     :at_most(quantity, high) => keep_quantity(quantity, -F32.infinity(), high, columns, edit mask)
@@ -20,7 +24,11 @@ pub fn keep_passing(condition: Condition, columns: Columns, edit mask: Mask) {
     }
     :none_of(name, values) => keep_unlisted(field(columns.ints, name), values, edit mask)
     :all_of(parts) => {
-      for part in parts { keep_passing(part, columns, edit mask) }
+      for at, part in parts {
+        invariant mask.narrows(old mask, row => model.passes_all(columns, row, parts[..at]))
+
+        keep_passing(part, columns, edit mask)
+      }
     }
     :any_of(parts) => {
       var failing = copy mask
@@ -32,7 +40,12 @@ pub fn keep_passing(condition: Condition, columns: Columns, edit mask: Mask) {
 
 // Takes the rows that pass any of the conditions out of a mask.
 pub fn keep_failing_all(conditions: [Condition], columns: Columns, edit mask: Mask) {
-  for condition in conditions {
+  proved require fits(columns, mask)
+  claim mask.narrows(old mask, row => not model.passes_any(columns, row, conditions))
+
+  for at, condition in conditions {
+    invariant mask.narrows(old mask, row => not model.passes_any(columns, row, conditions[..at]))
+
     var passing = copy mask
     keep_passing(condition, columns, edit passing)
     mask.remove_all(passing)
@@ -40,6 +53,12 @@ pub fn keep_failing_all(conditions: [Condition], columns: Columns, edit mask: Ma
 }
 
 fn keep_quantity(quantity: Quantity, low: F32, high: F32, columns: Columns, edit mask: Mask) {
+  proved require fits(columns, mask)
+  claim mask.narrows(old mask, row => {
+    measure(columns, row, quantity) is some(value)
+      and bound(quantity, low) <= value <= bound(quantity, high)
+  })
+
   match quantity {
     :energy => keep_between(columns.energy, low, high, edit mask)
     :px => keep_between(columns.px, low, high, edit mask)
@@ -63,6 +82,9 @@ fn field<T: Plain>(fields: Map<Text, List<T>>, name: Str) -> [T] {
 }
 
 simd fn keep_between(column: [F32], low: F32, high: F32, edit mask: Mask) {
+  proved require mask.lies_in(0, column.size)
+  claim mask.narrows(old mask, row => column.get(row) is some(value) and low <= value <= high)
+
   simd512.enable()
   mask.narrow(
     row => column.prefetch(row),
@@ -75,6 +97,8 @@ simd fn keep_between(column: [F32], low: F32, high: F32, edit mask: Mask) {
 
 simd fn keep_pt(px: [F32], py: [F32], low: F32, high: F32, edit mask: Mask) {
   require py.size == px.size
+  proved require mask.lies_in(0, px.size)
+  claim mask.narrows(old mask, row => 0 <= row < px.size and low <= pt(px[row], py[row]) <= high)
 
   simd512.enable()
   mask.narrow(
@@ -91,6 +115,11 @@ simd fn keep_pt(px: [F32], py: [F32], low: F32, high: F32, edit mask: Mask) {
 
 simd fn keep_slope(px: [F32], py: [F32], pz: [F32], low: F32, high: F32, edit mask: Mask) {
   require py.size == px.size, pz.size == px.size
+  proved require mask.lies_in(0, px.size)
+  claim mask.narrows(
+    old mask,
+    row => 0 <= row < px.size and low <= pz[row].abs() / pt(px[row], py[row]) <= high,
+  )
 
   simd512.enable()
   mask.narrow(
@@ -108,8 +137,20 @@ simd fn keep_slope(px: [F32], py: [F32], pz: [F32], low: F32, high: F32, edit ma
 
 // Takes the list four values at a time, which stay in registers.
 simd fn keep_unlisted(column: [i32], list: [i32], edit mask: Mask) {
+  proved require mask.lies_in(0, column.size)
+  claim mask.narrows(old mask, row => column.get(row) is some(id) and not list.has(id))
+
   simd512.enable()
+  spec var done = 0
   for few in list.chunks(4) {
+    invariant 0 <= done <= list.size and _rest.remaining().flat_map(part => part) == list[done..]
+    invariant mask.narrows(
+      old mask,
+      row => column.get(row) is some(id) and not list[..done].has(id),
+    )
+
+    prove few == list[done..done + few.size]
+    spec done += few.size
     var four = [few[0]; 4]
     four[..few.size].copy_from(few)
     [a, b, c, d] = four
@@ -128,3 +169,8 @@ simd fn keep_unlisted(column: [i32], list: [i32], edit mask: Mask) {
 inline fn pt(px: F32, py: F32) -> F32 { (px * px + py * py).sqrt() }
 
 inline fn is_between(value: F32, low: F32, high: F32) -> Bool { (value >= low) & (value <= high) }
+
+// Each of a mask's rows has a value in every field.
+pub spec fn fits(columns: Columns, mask: Mask) -> Bool {
+  events.has_equal_sizes(columns) and mask.lies_in(0, columns.parent.size)
+}

@@ -223,7 +223,7 @@ pub spec fn Columns.links_of(self, event: Int) -> [i32] {
   @parent[@offsets[event]..@offsets[event + 1]]
 }
 
-spec fn has_equal_sizes(columns: Columns) -> Bool {
+pub spec fn has_equal_sizes(columns: Columns) -> Bool {
   rows = columns.parent.size
   columns.energy.size == rows
     and columns.px.size == rows

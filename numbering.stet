@@ -32,6 +32,21 @@ pub proof fn those_same(from: Int, to: Int, passes: fn(Int) -> Bool, other: fn(I
   if from < to { those_same(from, to - 1, passes, other) }
 }
 
+// If each number that passes a test passes just one of two others, the counts add up.
+pub proof fn those_split(
+  from: Int,
+  to: Int,
+  either: fn(Int) -> Bool,
+  one: fn(Int) -> Bool,
+  other: fn(Int) -> Bool,
+) {
+  require every number in from..to { Int(either(number)) == Int(one(number)) + Int(other(number)) }
+  decreases to - from
+  claim those(from, to, either).size == those(from, to, one).size + those(from, to, other).size
+
+  if from < to { those_split(from, to - 1, either, one, other) }
+}
+
 // Moving a test along by `shift` moves the numbers that pass it.
 pub proof fn those_shift(size: Int, shift: Int, passes: fn(Int) -> Bool, moved: fn(Int) -> Bool) {
   require every number in 0..size { passes(number) == moved(shift + number) }
@@ -50,6 +65,20 @@ pub proof fn those_rank(from: Int, number: Int, to: Int, passes: fn(Int) -> Bool
   claim those(from, to, passes).get(those(from, number, passes).size) == number
 
   those_join(from, number + 1, to, passes)
+}
+
+// The list rises, and no number that it skips passes.
+pub proof fn those_gaps(from: Int, to: Int, passes: fn(Int) -> Bool) {
+  decreases to - from
+
+  spec list = those(from, to, passes)
+  claim every at in 0..list.size + 1 {
+    low = if at == 0 { from } else { list[at - 1] + 1 }
+    high = if at == list.size { max(from, to) } else { list[at] }
+    low <= high and every number in low..high { not passes(number) }
+  }
+
+  if from < to { those_gaps(from, to - 1, passes) }
 }
 
 // Each range bounds[i]..bounds[i + 1] lies within some rows.

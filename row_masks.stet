@@ -24,10 +24,25 @@ pub spec fn Mask.rows_in(self, from: Int, to: Int) -> [Int] { those(from, to, ro
 
 pub spec fn Mask.rows(self) -> [Int] { @rows_in(@start, @end()) }
 
+pub spec fn Mask.count_where(self, passes: fn(Int) -> Bool) -> Int {
+  those(@start, @end(), row => @has(row) and passes(row)).size
+}
+
 pub spec fn Mask.end(self) -> Int { @start + @bits.size * groups.size }
 
 pub spec fn Mask.has_range_of(self, other: Mask) -> Bool {
   @start == other.start and @bits.size == other.bits.size
+}
+
+// Whether it has just those of `other`'s rows that pass a test.
+pub spec fn Mask.narrows(self, other: Mask, passes: fn(Int) -> Bool) -> Bool {
+  @has_range_of(other) and every row: Int { @has(row) == (other.has(row) and passes(row)) }
+}
+
+pub spec fn Mask.lies_in(self, from: Int, to: Int) -> Bool {
+  every row: Int {
+    if @has(row) { from <= row < to }
+  }
 }
 
 // Has all of the rows from..to.
@@ -117,9 +132,29 @@ pub simd fn Mask.add_all(edit self, other: Mask) {
 
 // Keeps just the rows that pass. Both closures are given the first row of a group.
 pub inline fn Mask.narrow(edit self, prefetch: fn(Int), passes: fn(Size) -> u16) {
+  claim @has_range_of(old self)
+  claim every group, before in old @bits {
+    @bits[group] == if before == 0 { 0 } else { before & passes(@start + group * groups.size) }
+  }
+
   (start, route) = (@start, @route())
   edit bits = @bits[..]
-  route.visit(start, prefetch, (group, row) => { bits[group] &= passes(row) })
+  spec var visits = 0
+  route.visit(start, prefetch, (group, row) => {
+    invariant 0 <= visits <= route.size()
+    invariant every at, before in old @bits {
+      bits[at]
+        == if before == 0 or at >= route.passed(visits) {
+          before
+        } else {
+          before & passes(start + at * groups.size)
+        }
+    }
+
+    prove group == route.group_at(visits)
+    spec visits += 1
+    bits[group] &= passes(row)
+  })
 }
 
 // The groups to visit, which include every one that has rows. A list of them skips the cache lines
@@ -128,6 +163,7 @@ pub type Route = first(Size) | listed(List<u32>)
 
 pub simd fn Mask.route(self) -> Route {
   require @bits.size <= 1 << 31
+  claim result.covers(@bits)
 
   simd512.enable()
   bits = @bits[..@bits.size - 1]
@@ -137,11 +173,24 @@ pub simd fn Mask.route(self) -> Route {
   var busy = List<u32>()
   busy.reserve_exact(busy_count + groups.size)
   for first in 0..bits.size by groups.size {
+    invariant busy.size == those(0, min(first, bits.size), group => is_busy(@bits, group)).size
+    invariant every at, listed in those(0, min(first, bits.size), group => is_busy(@bits, group)) {
+      busy[at] == listed
+    }
+
     some_bits = groups.load(bits, first)
-    is_busy = masks.bitmask_x16(lane => some_bits[lane] != 0) & groups.used_lanes(bits.size - first)
-    groups.append(edit busy, groups.counting_from(u32(first)), is_busy)
+    found = masks.bitmask_x16(lane => some_bits[lane] != 0) & groups.used_lanes(bits.size - first)
+    proof groups.next_group(
+      0,
+      first,
+      min(first + groups.size, bits.size),
+      found,
+      group => is_busy(@bits, group),
+    )
+    groups.append(edit busy, groups.counting_from(u32(first)), found)
   }
 
+  proof busy_groups_cover(@bits, busy)
   :listed(busy)
 }
 

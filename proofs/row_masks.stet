@@ -46,3 +46,67 @@ proof fn counts_within_group(mask: Mask, row: Int) {
     each => mask.has(each),
   )
 }
+
+// If each of a mask's rows is in just one of two others, their counts add up to its own.
+pub proof fn counts_add(whole: Mask, one: Mask, other: Mask) {
+  require one.has_range_of(whole), other.has_range_of(whole)
+  require every row: Int {
+    Int(whole.has(row)) == Int(one.has(row)) + Int(other.has(row))
+  }
+
+  claim whole.rows().size == one.rows().size + other.rows().size
+
+  numbering.those_split(
+    whole.start,
+    whole.end(),
+    row => whole.has(row),
+    row => one.has(row),
+    row => other.has(row),
+  )
+}
+
+// How many groups it visits.
+pub spec fn Route.size(self) -> Int {
+  match self {
+    :first(count) => count
+    :listed(busy) => busy.size
+  }
+}
+
+pub spec fn Route.group_at(self, visit: Int) -> Int {
+  match self {
+    :first(_) => visit
+    :listed(busy) => busy.get(visit) else 0
+  }
+}
+
+// How many groups it has visited or skipped, after some visits.
+pub spec fn Route.passed(self, visits: Int) -> Int {
+  if visits <= 0 { 0 } else { @group_at(visits - 1) + 1 }
+}
+
+// It goes forward, and skips only groups that have no rows.
+pub spec fn Route.covers(self, bits: [u16]) -> Bool {
+  (every visit in 0..@size() {
+    @passed(visit) <= @group_at(visit) < bits.size - 1
+      and are_empty(bits, @passed(visit), @group_at(visit))
+  }) and are_empty(bits, @passed(@size()), bits.size)
+}
+
+spec fn is_busy(bits: [u16], group: Int) -> Bool { bits.get(group) is some(rows) and rows != 0 }
+
+spec fn are_empty(bits: [u16], from: Int, to: Int) -> Bool {
+  0 <= from and to <= bits.size and every group in from..to { bits[group] == 0 }
+}
+
+proof fn busy_groups_cover(bits: [u16], busy: List<u32>) {
+  spec listed = those(0, bits.size - 1, group => is_busy(bits, group))
+
+  require bits.last() == 0,
+    busy.size == listed.size,
+    every at, group in listed { busy[at] == group }
+
+  claim Route.listed(busy).covers(bits)
+
+  numbering.those_gaps(0, bits.size - 1, group => is_busy(bits, group))
+}

@@ -1,8 +1,10 @@
 // Decides what survives. Events are taken in blocks, which fit a core's cache and share nothing.
 
+part proofs/blocks
+
 import ./conditions
 import ./events { Columns }
-import ./model
+import ./model { is_kept, is_left }
 import ./numbering
 import ./row_masks { Mask, Route }
 import ./selections { Condition, Selection }
@@ -52,33 +54,84 @@ pub data Block {
   dropped_particles: Size,
 }
 
+// Whether it's what the model makes of the events first..end.
+pub spec fn Block.is_selected(
+  self,
+  input: Columns,
+  selection: Selection,
+  first: Int,
+  end: Int,
+) -> Bool {
+  @first_event == first
+    and @keep.rows() == model.survivors(input, selection, first, end)
+    and has_survivors(@keep, input, selection, first, end)
+    and @route.covers(@keep.bits)
+    and @survivor_count == @keep.rows().size
+    and lists_kept_events(@kept_events, input, selection, first, end)
+    and @dropped_particles == model.dropped_particles(input, selection, first, end)
+    and @removed_by_cut.size == selection.cuts.size
+    and every cut, removed in @removed_by_cut {
+      removed == model.removed_by(input, selection, cut, input.start_of(first), input.start_of(end))
+    }
+}
+
 // Both numbers count from the start of the event's block.
 pub data KeptEvent { index: u32, survivors_before: u32 }
 
 // Applies a selection to the events first..end.
 pub fn select(columns: Columns, selection: Selection, first: Size, end: Size) -> Block {
   proved require columns.are_valid(), first <= end < columns.offsets.size
+  claim result.is_selected(columns, selection, first, end)
 
+  proof numbering.bounds_rise(columns.offsets, columns.parent.size)
   offsets = columns.offsets[first..end + 1]
   var keep = Mask(offsets[0], offsets[end - first])
+  spec whole = keep
   removed_by_cut = apply_selection(columns, selection, edit keep)
+  prove has_rows_left(keep, columns, selection, first, end)
+  prove every cut, removed in removed_by_cut {
+    removed == model.removed_by(columns, selection, cut, offsets[0], offsets[end - first])
+  } by {
+    counts_of_a_block(whole, columns, selection, cut, offsets[0], offsets[end - first])
+  }
 
   // Whether an event stays is hard to predict, so each is written, and only those that stay count.
   ranks = keep.ranks(offsets)
+  proof numbering.those_none(keep.start, offsets[0], row => keep.has(row))
   var kept_events = List.filled(end - first, KeptEvent { index: 0, survivors_before: 0 })
   var kept = 0, survivor_count = 0
   for event in 0..end - first {
+    invariant 0 <= kept <= event and kept_events.size == end - first
+    invariant lists_kept_events(kept_events[..kept], columns, selection, first, first + event)
+    invariant survivor_count == model.survivors(columns, selection, first, first + event).size
+    invariant ranks[event]
+      == survivor_count + model.dropped_particles(columns, selection, first, first + event)
+
+    proof size_of_event(keep, columns, selection, first, end, first + event)
+    spec listed = kept_events[..kept]
     size = ranks[event + 1] - ranks[event]
+    prove size == model.rows_left(columns, selection, first + event).size
     kept_events[kept] = KeptEvent { index: u32(event), survivors_before: u32(survivor_count) }
     stays = Int(size >= selection.min_particles)
     kept += stays
     survivor_count += stays * size
+    proof one_more_event(listed, kept_events[..kept], columns, selection, first, first + event)
   }
 
   kept_events.truncate(kept)
   if kept < (end - first) / 2 { kept_events.shrink_to_fit() }
+  prove lists_kept_events(kept_events, columns, selection, first, end)
   dropped_particles = ranks[end - first] - survivor_count
-  if dropped_particles > 0 { remove_other_events(offsets, kept_events, edit keep) }
+  spec left = keep
+  proof kept_events_rise(kept_events, columns, selection, first, end)
+  if dropped_particles > 0 {
+    remove_other_events(offsets, kept_events, edit keep)
+    proof others_are_removed(keep, left, kept_events, columns, selection, first, end)
+  } else {
+    proof nothing_to_drop(keep, columns, selection, first, end, end)
+  }
+
+  proof rows_of_a_block(keep, columns, selection, first, end)
   Block {
     first_event: first,
     route: keep.route(),
@@ -92,8 +145,19 @@ pub fn select(columns: Columns, selection: Selection, first: Size, end: Size) ->
 
 // Leaves just the rows of the kept events, in the block that has these offsets.
 fn remove_other_events(offsets: [Int], kept_events: [KeptEvent], edit keep: Mask) {
+  proved require offsets.size > 0, keep.lies_in(offsets[0], offsets[offsets.size - 1])
+  proved require are_in_order(kept_events, offsets)
+  claim keep.narrows(old keep, row => is_in_any(kept_events, offsets, row))
+
   var gap_start = offsets[0]
-  for event in kept_events {
+  for at, event in kept_events {
+    invariant gap_start == offsets[if at == 0 { 0 } else { Int(kept_events[at - 1].index) + 1 }]
+    invariant every done in 0..at { offsets[Int(kept_events[done].index) + 1] <= gap_start }
+    invariant keep.narrows(
+      old keep,
+      row => row >= gap_start or is_in_any(kept_events[..at], offsets, row),
+    )
+
     if gap_start < offsets[event.index] { keep.remove_range(gap_start, offsets[event.index]) }
     gap_start = offsets[Int(event.index) + 1]
   }
@@ -106,7 +170,7 @@ fn apply_selection(columns: Columns, selection: Selection, edit keep: Mask) -> L
   proved require conditions.fits(columns, keep)
 
   // A marked particle stays whatever the cuts say, and any other only if it passes them all.
-  claim keep.narrows(old keep, row => model.is_left(columns, selection, row))
+  claim keep.narrows(old keep, row => is_left(columns, selection, row))
 
   // Setting the marked particles aside, and putting them back, doesn't upset the counts.
   claim result.sum() == (old keep).rows().size - keep.rows().size

@@ -217,6 +217,9 @@ pub spec fn Columns.are_forests(self, first: Int, end: Int) -> Bool {
     and every event in first..end { is_forest(@links_of(event)) }
 }
 
+// An event's first row, or the end of the event before it.
+pub spec fn Columns.start_of(self, event: Int) -> Int { @offsets.get(event) else 0 }
+
 pub spec fn Columns.links_of(self, event: Int) -> [i32] {
   require 0 <= event < @offsets.size - 1, divides_rows(@offsets, @parent.size)
 

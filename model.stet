@@ -2,7 +2,52 @@
 // none of the package's code.
 
 import ./events { Columns }
+import ./numbering { those }
 import ./selections { Condition, Quantity, Selection }
+
+// The rows that survive of the events first..end, in order.
+pub spec fn survivors(input: Columns, selection: Selection, first: Int, end: Int) -> [Int] {
+  decreases end - first
+
+  if end <= first { return [] }
+  earlier = survivors(input, selection, first, end - 1)
+  if is_kept(input, selection, end - 1) {
+    earlier + rows_left(input, selection, end - 1)
+  } else {
+    earlier
+  }
+}
+
+pub spec fn kept_events(input: Columns, selection: Selection, first: Int, end: Int) -> [Int] {
+  those(first, end, event => is_kept(input, selection, event))
+}
+
+// How many particles the dropped events among first..end still had.
+pub spec fn dropped_particles(input: Columns, selection: Selection, first: Int, end: Int) -> Int {
+  decreases end - first
+  claim result >= 0
+
+  if end <= first { return 0 }
+  earlier = dropped_particles(input, selection, first, end - 1)
+  if is_kept(input, selection, end - 1) {
+    earlier
+  } else {
+    earlier + rows_left(input, selection, end - 1).size
+  }
+}
+
+// How many of the rows from..to a cut removes.
+pub spec fn removed_by(input: Columns, selection: Selection, cut: Int, from: Int, to: Int) -> Int {
+  those(from, to, row => is_removed_by(input, selection, cut, row)).size
+}
+
+pub spec fn is_kept(input: Columns, selection: Selection, event: Int) -> Bool {
+  rows_left(input, selection, event).size >= selection.min_particles
+}
+
+pub spec fn rows_left(input: Columns, selection: Selection, event: Int) -> [Int] {
+  those(input.start_of(event), input.start_of(event + 1), row => is_left(input, selection, row))
+}
 
 pub spec fn is_marked(input: Columns, selection: Selection, row: Int) -> Bool {
   passes_any(input, row, selection.retain)
@@ -10,6 +55,7 @@ pub spec fn is_marked(input: Columns, selection: Selection, row: Int) -> Bool {
 
 // Whether a particle is left after the cuts. Its event may still be dropped.
 pub spec fn is_left(input: Columns, selection: Selection, row: Int) -> Bool {
+  opaque
   is_marked(input, selection, row) or passes_all(input, row, selection.cuts)
 }
 

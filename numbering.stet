@@ -32,6 +32,26 @@ pub proof fn those_same(from: Int, to: Int, passes: fn(Int) -> Bool, other: fn(I
   if from < to { those_same(from, to - 1, passes, other) }
 }
 
+// Only the numbers low..high pass one test, and among them it agrees with another.
+pub proof fn those_within(
+  from: Int,
+  low: Int,
+  high: Int,
+  to: Int,
+  passes: fn(Int) -> Bool,
+  other: fn(Int) -> Bool,
+) {
+  require from <= low <= high <= to
+  require every number in from..to { passes(number) == (low <= number < high and other(number)) }
+  claim those(from, to, passes) == those(low, high, other)
+
+  those_join(from, low, to, passes)
+  those_join(low, high, to, passes)
+  those_none(from, low, passes)
+  those_none(high, to, passes)
+  those_same(low, high, passes, other)
+}
+
 // If each number that passes a test passes just one of two others, the counts add up.
 pub proof fn those_split(
   from: Int,
@@ -84,6 +104,13 @@ pub proof fn those_gaps(from: Int, to: Int, passes: fn(Int) -> Bool) {
 // Each range bounds[i]..bounds[i + 1] lies within some rows.
 pub spec fn rise_within(bounds: [Int], rows: Int) -> Bool {
   every at in 1..bounds.size { 0 <= bounds[at - 1] <= bounds[at] <= rows }
+}
+
+pub proof fn bounds_rise(bounds: [Int], rows: Int) {
+  require rise_within(bounds, rows)
+  claim every later in 0..bounds.size {
+    every earlier in 0..later { bounds[earlier] <= bounds[later] }
+  }
 }
 
 // Which of the ranges bounds[i]..bounds[i + 1] a number is in.

@@ -1,0 +1,240 @@
+part of blocks
+
+spec fn is_block(input: Columns, first: Int, end: Int) -> Bool {
+  0 <= first <= end < input.offsets.size and numbering.rise_within(input.offsets, input.parent.size)
+}
+
+spec fn spans(mask: Mask, input: Columns, first: Int, end: Int) -> Bool {
+  (from, to) = (input.start_of(first), input.start_of(end))
+  mask.start <= from and to < mask.end() and mask.lies_in(from, to)
+}
+
+// A block's mask, after the cuts.
+spec fn has_rows_left(
+  mask: Mask,
+  input: Columns,
+  selection: Selection,
+  first: Int,
+  end: Int,
+) -> Bool {
+  spans(mask, input, first, end) and every row in input.start_of(first)..input.start_of(end) {
+    mask.has(row) == is_left(input, selection, row)
+  }
+}
+
+// A block's mask, once the events that are too small have gone too.
+pub spec fn has_survivors(
+  mask: Mask,
+  input: Columns,
+  selection: Selection,
+  first: Int,
+  end: Int,
+) -> Bool {
+  spans(mask, input, first, end)
+    and every event in first..end { has_survivors_of(mask, input, selection, event) }
+}
+
+pub spec fn has_survivors_of(mask: Mask, input: Columns, selection: Selection, event: Int) -> Bool {
+  every row in input.start_of(event)..input.start_of(event + 1) {
+    mask.has(row) == (is_kept(input, selection, event) and is_left(input, selection, row))
+  }
+}
+
+pub spec fn lists_kept_events(
+  listed: [KeptEvent],
+  input: Columns,
+  selection: Selection,
+  first: Int,
+  end: Int,
+) -> Bool {
+  kept = model.kept_events(input, selection, first, end)
+  listed.size == kept.size and every at, event in kept {
+    first + listed[at].index == event
+      and listed[at].survivors_before == model.survivors(input, selection, first, event).size
+  }
+}
+
+spec fn are_in_order(events: [KeptEvent], offsets: [Int]) -> Bool {
+  (every event in events { event.index + 1 < offsets.size }) and every at, event in events {
+    offsets[if at == 0 { 0 } else { events[at - 1].index + 1 }]
+      <= offsets[event.index]
+      <= offsets[event.index + 1]
+  }
+}
+
+spec fn is_in_any(events: [KeptEvent], offsets: [Int], row: Int) -> Bool {
+  any event in events {
+    event.index + 1 < offsets.size and offsets[event.index] <= row < offsets[event.index + 1]
+  }
+}
+
+proof fn counts_of_a_block(
+  whole: Mask,
+  input: Columns,
+  selection: Selection,
+  cut: Int,
+  from: Int,
+  to: Int,
+) {
+  require whole.start <= from <= to < whole.end()
+  require every row: Int { whole.has(row) == (from <= row < to) }
+  claim whole.count_where(row => model.is_removed_by(input, selection, cut, row))
+    == model.removed_by(input, selection, cut, from, to)
+
+  numbering.those_within(
+    whole.start,
+    from,
+    to,
+    whole.end(),
+    row => whole.has(row) and model.is_removed_by(input, selection, cut, row),
+    row => model.is_removed_by(input, selection, cut, row),
+  )
+}
+
+proof fn size_of_event(
+  mask: Mask,
+  input: Columns,
+  selection: Selection,
+  first: Int,
+  end: Int,
+  event: Int,
+) {
+  require is_block(input, first, end), first <= event < end
+  require has_rows_left(mask, input, selection, first, end)
+
+  spec (from, to) = (input.start_of(event), input.start_of(event + 1))
+  claim mask.rows_in(mask.start, to).size
+    == mask.rows_in(mask.start, from).size + model.rows_left(input, selection, event).size
+
+  numbering.bounds_rise(input.offsets, input.parent.size)
+  numbering.those_join(mask.start, from, to, row => mask.has(row))
+  numbering.those_same(from, to, row => mask.has(row), row => is_left(input, selection, row))
+}
+
+proof fn one_more_event(
+  before: [KeptEvent],
+  after: [KeptEvent],
+  input: Columns,
+  selection: Selection,
+  first: Int,
+  event: Int,
+) {
+  require first <= event, lists_kept_events(before, input, selection, first, event)
+  require after.size == before.size + Int(is_kept(input, selection, event))
+  require every at, listed in before { after[at] == listed }
+  require if after.get(before.size) is some(added) {
+    first + added.index == event
+      and added.survivors_before == model.survivors(input, selection, first, event).size
+  }
+
+  claim lists_kept_events(after, input, selection, first, event + 1)
+}
+
+proof fn kept_events_rise(
+  listed: [KeptEvent],
+  input: Columns,
+  selection: Selection,
+  first: Int,
+  end: Int,
+) {
+  require is_block(input, first, end), lists_kept_events(listed, input, selection, first, end)
+  claim are_in_order(listed, input.offsets[first..end + 1])
+
+  numbering.bounds_rise(input.offsets, input.parent.size)
+  numbering.those_gaps(first, end, event => is_kept(input, selection, event))
+}
+
+proof fn others_are_removed(
+  mask: Mask,
+  left: Mask,
+  listed: [KeptEvent],
+  input: Columns,
+  selection: Selection,
+  first: Int,
+  end: Int,
+) {
+  require is_block(input, first, end), has_rows_left(left, input, selection, first, end)
+  require lists_kept_events(listed, input, selection, first, end)
+
+  spec offsets = input.offsets[first..end + 1]
+
+  require mask.narrows(left, row => is_in_any(listed, offsets, row))
+
+  claim has_survivors(mask, input, selection, first, end)
+
+  numbering.bounds_rise(input.offsets, input.parent.size)
+  prove every event in first..end {
+    every row in input.start_of(event)..input.start_of(event + 1) {
+      is_in_any(listed, offsets, row) == is_kept(input, selection, event)
+    }
+  } by {
+    if is_kept(input, selection, event) {
+      numbering.those_rank(first, event, end, each => is_kept(input, selection, each))
+      prove first + listed[model.kept_events(input, selection, first, event).size].index == event
+    }
+  }
+}
+
+// If the dropped events had no particles left, the mask has none of theirs.
+proof fn nothing_to_drop(
+  mask: Mask,
+  input: Columns,
+  selection: Selection,
+  first: Int,
+  done: Int,
+  end: Int,
+) {
+  require is_block(input, first, end), first <= done <= end
+  require has_rows_left(mask, input, selection, first, end)
+  require model.dropped_particles(input, selection, first, done) == 0
+  decreases done - first
+  claim every event in first..done { has_survivors_of(mask, input, selection, event) }
+
+  if first < done {
+    nothing_to_drop(mask, input, selection, first, done - 1, end)
+    numbering.bounds_rise(input.offsets, input.parent.size)
+    numbering.those_gaps(
+      input.start_of(done - 1),
+      input.start_of(done),
+      row => is_left(input, selection, row),
+    )
+    prove has_survivors_of(mask, input, selection, done - 1)
+  }
+}
+
+proof fn rows_of_events(mask: Mask, input: Columns, selection: Selection, first: Int, end: Int) {
+  require is_block(input, first, end)
+  require every event in first..end { has_survivors_of(mask, input, selection, event) }
+  decreases end - first
+  claim mask.rows_in(input.start_of(first), input.start_of(end))
+    == model.survivors(input, selection, first, end)
+
+  if first < end {
+    (from, to) = (input.start_of(end - 1), input.start_of(end))
+    rows_of_events(mask, input, selection, first, end - 1)
+    numbering.bounds_rise(input.offsets, input.parent.size)
+    numbering.those_join(input.start_of(first), from, to, row => mask.has(row))
+    prove has_survivors_of(mask, input, selection, end - 1)
+    if is_kept(input, selection, end - 1) {
+      numbering.those_same(from, to, row => mask.has(row), row => is_left(input, selection, row))
+    } else {
+      numbering.those_none(from, to, row => mask.has(row))
+    }
+  }
+}
+
+proof fn rows_of_a_block(mask: Mask, input: Columns, selection: Selection, first: Int, end: Int) {
+  require is_block(input, first, end), has_survivors(mask, input, selection, first, end)
+  claim mask.rows() == model.survivors(input, selection, first, end)
+
+  numbering.bounds_rise(input.offsets, input.parent.size)
+  rows_of_events(mask, input, selection, first, end)
+  numbering.those_within(
+    mask.start,
+    input.start_of(first),
+    input.start_of(end),
+    mask.end(),
+    row => mask.has(row),
+    row => mask.has(row),
+  )
+}

@@ -110,3 +110,46 @@ proof fn busy_groups_cover(bits: [u16], busy: List<u32>) {
 
   numbering.those_gaps(0, bits.size - 1, group => is_busy(bits, group))
 }
+
+// The rows in the groups that a route has passed.
+pub spec fn Mask.rows_visited(self, route: Route, visits: Int) -> [Int] {
+  @rows_in(@start, @start + route.passed(visits) * groups.size)
+}
+
+proof fn empty_groups_add_no_rows(mask: Mask, from: Int, to: Int) {
+  require from <= to, are_empty(mask.bits, from, to)
+
+  spec (low, high) = (mask.start + from * groups.size, mask.start + to * groups.size)
+  claim mask.rows_in(mask.start, high) == mask.rows_in(mask.start, low)
+
+  numbering.those_join(mask.start, low, high, row => mask.has(row))
+  numbering.those_none(low, high, row => mask.has(row))
+}
+
+pub proof fn route_has_all_rows(mask: Mask, route: Route) {
+  require route.covers(mask.bits)
+  claim mask.rows_visited(route, 0).size == 0
+  claim mask.rows_visited(route, route.size()) == mask.rows()
+
+  empty_groups_add_no_rows(mask, route.passed(route.size()), mask.bits.size)
+}
+
+// A visit adds the rows of its group's set bits.
+pub proof fn next_visit(mask: Mask, route: Route, visit: Int) {
+  require route.covers(mask.bits), 0 <= visit < route.size()
+
+  spec group = route.group_at(visit)
+  spec first = mask.start + group * groups.size
+  spec lanes = groups.lanes_of(mask.bits[group])
+  spec before = mask.rows_visited(route, visit)
+  spec after = mask.rows_visited(route, visit + 1)
+  claim after.size == before.size + lanes.size <= mask.rows().size and before.is_prefix_of(after)
+  claim every at, lane in lanes {
+    after[before.size + at] == first + lane and mask.has(first + lane)
+  }
+
+  empty_groups_add_no_rows(mask, route.passed(visit), group)
+  bits_of_group(mask, group)
+  groups.next_group(mask.start, first, first + groups.size, mask.bits[group], row => mask.has(row))
+  numbering.those_join(mask.start, first + groups.size, mask.end(), row => mask.has(row))
+}

@@ -2,6 +2,8 @@
 
 part proofs/ancestry
 
+import ./numbering { those }
+
 // Each link is -1, or the position of a particle of this event.
 pub spec fn stays_inside(parents: [i32]) -> Bool {
   every parent in parents { -1 <= parent < parents.size }
@@ -36,4 +38,31 @@ pub proof fn forest_has_no_cycle(parents: [i32], particle: Int, steps: Int) {
   claim ancestor(parents, particle, steps) != particle
 
   if ancestor(parents, particle, steps) == particle { cycle_has_no_root(parents, particle, steps) }
+}
+
+// How many steps it takes to pass a root.
+pub spec fn depth(parents: [i32], particle: Int) -> Int {
+  opaque
+
+  claim result >= 0
+
+  those(0, parents.size, steps => ancestor(parents, particle, steps) != -1).size
+}
+
+// The links of the particles that stay, in an event whose first row is `start`.
+pub spec fn new_links(parents: [i32], start: Int, stays: fn(Int) -> Bool) -> [Int] {
+  those(start, start + parents.size, stays)
+    .map(row => link_to(parents, start, stays, parents.get(row - start) else -1))
+}
+
+// What a link to a particle becomes. That's its position among those that stay, if it's one of
+// them, and otherwise whatever its own link becomes.
+pub spec fn link_to(parents: [i32], start: Int, stays: fn(Int) -> Bool, particle: Int) -> Int {
+  decreases depth(parents, particle)
+  claim result >= -1
+
+  if not (is_forest(parents) and 0 <= particle < parents.size) { return -1 }
+  if stays(start + particle) { return those(start, start + particle, stays).size }
+  proof parent_is_shallower(parents, particle)
+  link_to(parents, start, stays, parents[particle])
 }

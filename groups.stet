@@ -129,3 +129,16 @@ pub proof fn next_group(from: Int, first: Int, end: Int, bits: u16, passes: fn(I
   numbering.those_join(0, end - first, size, lane => has_bit(bits, lane))
   numbering.those_none(end - first, size, lane => has_bit(bits, lane))
 }
+
+// It also says how many pass before each of them.
+pub proof fn ranks_in_group(from: Int, first: Int, end: Int, bits: u16, passes: fn(Int) -> Bool) {
+  require from <= first <= end <= first + size
+  require every lane in 0..end - first { has_bit(bits, lane) == passes(first + lane) }
+  claim every lane in 0..end - first {
+    those(from, first + lane, passes).size
+      == those(from, first, passes).size + lanes_below(bits, lane).size
+  } by {
+    numbering.those_join(from, first, first + lane, passes)
+    numbering.those_shift(lane, first, each => has_bit(bits, each), passes)
+  }
+}

@@ -4,10 +4,14 @@
 // link, which is -1 or more, or `~node`, which says to ask that node. A survivor answers with its
 // new position, and any other node with a lead to its parent.
 
+part proofs/links
+
 import masks
 import cpu/simd
 import cpu/simd512
+import ./ancestry { is_forest }
 import ./groups
+import ./numbering { are_values_at, those }
 import ./row_masks { Mask }
 
 // How many kept events ahead to prefetch.
@@ -19,42 +23,102 @@ const cost_of_a_round = 64
 // The rows of an event that's kept.
 pub data Span { start: Size, size: groups.Count }
 
+pub spec fn Span.of(self, parent: [i32]) -> [i32] {
+  if @start + @size <= parent.size { parent[@start..@start + @size] } else { [] }
+}
+
+pub spec fn are_forests(parent: [i32], events: [Span]) -> Bool {
+  every event in events {
+    event.start + event.size <= parent.size and is_forest(event.of(parent))
+  }
+}
+
+// The new links of the survivors in `keep`, with one event after another.
+pub spec fn links_of(parent: [i32], events: [Span], keep: Mask) -> [Int] {
+  event = events.last() else return []
+  links_of(parent, events[..events.size - 1], keep)
+    + ancestry.new_links(event.of(parent), event.start, row => keep.has(row))
+}
+
 // Writes a link for each survivor in `keep`, to the new position of its nearest surviving ancestor.
 pub fn relink(parent: [i32], events: [Span], keep: Mask, edit links: [i32]) {
+  proved require are_forests(parent, events)
+  proved require links.size == links_of(parent, events, keep).size
+  claim every at, link in links_of(parent, events, keep) { links[at] == link }
+  claim terminates
+
+  spec nodes = nodes_of(parent, events, keep)
+  spec wanted = links_of(parent, events, keep)
   var answers = first_leads(parent, events, keep, edit links)
 
   // Each round has the leads that the one before left unfinished. One that finishes none is
   // skipped.
+  spec first_links = links
   var rounds = List<List<i32>>(), open = follow(answers, edit links)
+  proof following_keeps_goals(nodes, answers, first_links, links, open)
   var asked = links.size, work = 0, sweeps = 0
 
-  // allow(may-not-terminate): Events.new refuses cycles, so each lead ends at a survivor or a root.
+  // No lead is further than this from its root, and each round takes them all closer.
+  spec var furthest = deepest(nodes)
   while not open.is_empty() {
+    decreases furthest
+    invariant are_answers(nodes, answers) and are_within(nodes, open, furthest)
+    invariant are_nested(nodes, links, rounds) and continues(nodes, latest(links, rounds), open)
+
     // If many leads share long chains, it's quicker to shorten those than to follow each lead.
     work += asked + cost_of_a_round
     rounds_left = open.size / (asked - open.size + 1)
     if work + open.size * rounds_left > 2 * answers.size {
-      shorten_chains(edit answers, sweeps % 2 == 1)
+      shorten_chains(edit answers, sweeps % 2 == 1, proof_only(nodes))
       (work, sweeps) = (0, sweeps + 1)
     }
 
     asked = open.size
+    spec unasked = open
     next = follow(answers, edit open)
+    proof next_round(nodes, answers, latest(links, rounds), unasked, open, next, furthest)
+    spec furthest -= 1
     if next.size < asked { rounds.push(replace(edit open, next)) }
   }
 
-  for round in reverse 1..rounds.size { fill_in(rounds[round], edit rounds[round - 1]) }
-  if rounds.first() is some(first) { fill_in(first, edit links) }
+  proof nothing_is_open(latest(links, rounds))
+  spec all = rounds
+  for round in reverse 1..rounds.size {
+    invariant rounds.size == all.size
+    invariant every earlier in 0..round - 1 { rounds[earlier] == all[earlier] }
+    invariant if 0 < round <= all.size { are_goals(nodes, all[round - 1], rounds[round - 1]) }
+
+    fill_in(rounds[round], edit rounds[round - 1])
+    proof filling_reaches_goals(nodes, all[round - 1], all[round], rounds[round], rounds[round - 1])
+  }
+
+  if rounds.first() is some(first) {
+    spec unfilled = links
+    fill_in(first, edit links)
+    proof filling_reaches_goals(nodes, unfilled, all[0], first, links)
+  }
 }
 
 // Gives each survivor a lead to its parent, and returns each node's answer.
 simd fn first_leads(parent: [i32], events: [Span], keep: Mask, edit leads: [i32]) -> List<i32> {
+  proved require are_forests(parent, events)
+  claim are_answers(nodes_of(parent, events, keep), result)
+  claim lead_to(nodes_of(parent, events, keep), leads, links_of(parent, events, keep))
+
   simd512.enable()
   var answers = List<i32>(), filled: Size = 0
   node_count = events.sum(event => Int(event.size))
   answers.reserve_exact(1 + node_count + groups.size)
   answers.push(-1)
   for index, event in events {
+    spec done = events[..index]
+
+    invariant are_answers(nodes_of(parent, done, keep), answers)
+    invariant lead_to(nodes_of(parent, done, keep), leads, links_of(parent, done, keep))
+    invariant filled == links_of(parent, done, keep).size
+
+    spec (answers_before, leads_before) = (answers, leads)
+    spec parents = event.of(parent)
     (first_node, first_survivor) = (answers.size, filled)
     end_node = first_node + event.size
     if end_node > 1 << 31 { panic("a block is one event, or else small") }
@@ -67,6 +131,15 @@ simd fn first_leads(parent: [i32], events: [Span], keep: Mask, edit leads: [i32]
     }
 
     for first in 0..event.size by groups.size {
+      spec seen = min(first, event.size)
+
+      invariant answers.size == first_node + first
+      invariant filled == first_survivor + keep.rows_in(event.start, event.start + seen).size
+      invariant adds_answers(answers_before, answers, parents, keep, event.start, seen)
+      invariant adds_leads(
+        leads_before, leads, first_survivor, first_node, parents, keep, event.start, seen,
+      )
+
       parent.prefetch(later + first)
       var above = groups.load(parent, event.start + first)
 
@@ -76,12 +149,40 @@ simd fn first_leads(parent: [i32], events: [Span], keep: Mask, edit leads: [i32]
       }
 
       stays = keep.bits_from(event.start + first) & groups.used_lanes(event.size - first)
+      spec end = min(first + groups.size, event.size)
+      prove every lane in 0..end - first {
+        above[lane] == lead_of(first_node, parents[first + lane])
+      }
+
+      proof groups.next_group(
+        event.start,
+        event.start + first,
+        event.start + end,
+        stays,
+        row => keep.has(row),
+      )
+      proof groups.ranks_in_group(
+        event.start,
+        event.start + first,
+        event.start + end,
+        stays,
+        row => keep.has(row),
+      )
       answers.extend(with_positions(above, stays, filled - first_survivor))
       groups.store(edit leads, filled, groups.pack(above, stays))
       filled += stays.count_ones()
     }
 
     answers.truncate(end_node)
+    proof next_event(
+      parent,
+      events[..index + 1],
+      keep,
+      answers_before,
+      answers,
+      leads_before,
+      leads,
+    )
   }
 
   answers
@@ -90,6 +191,14 @@ simd fn first_leads(parent: [i32], events: [Span], keep: Mask, edit leads: [i32]
 // Puts the new positions, which count from `next`, in the lanes of those that stay.
 inline fn with_positions(leads: [i32; groups.size], stays: u16, next: Size) -> [i32; groups.size] {
   require next + groups.size <= 1 << 31
+  claim every lane in 0..groups.size {
+    result[lane]
+      == if has_bit(stays, lane) {
+        next + groups.lanes_below(stays, lane).size
+      } else {
+        leads[lane]
+      }
+  }
 
   var answers = [i32(0); groups.size]
   for lane in 0..groups.size {
@@ -102,15 +211,32 @@ inline fn with_positions(leads: [i32; groups.size], stays: u16, next: Size) -> [
 
 // Replaces each lead by its node's answer, and returns those that are still unfinished.
 simd fn follow(answers: [i32], edit leads: [i32]) -> List<i32> {
+  spec followed = answers_to(answers, old leads)
+  claim leads == followed and are_values_at(result, followed, open_places(followed, followed.size))
+
   simd512.enable()
   simd.enable_gathers()
   var open = List<i32>()
   open.reserve_exact(leads.size + groups.size)
   for first in 0..leads.size by groups.size {
+    invariant every at, lead in leads {
+      lead == if at < first { followed[at] } else { (old leads)[at] }
+    }
+
+    invariant are_values_at(open, followed, open_places(followed, min(first, leads.size)))
+
     var found = groups.load(leads, first)
     for lane in 0..groups.size { found[lane] = ask(answers, found[lane]) }
     groups.store(edit leads, first, found)
-    groups.append(edit open, found, unfinished(found) & groups.used_lanes(leads.size - first))
+    still_open = unfinished(found) & groups.used_lanes(leads.size - first)
+    proof groups.next_group(
+      0,
+      first,
+      min(first + groups.size, leads.size),
+      still_open,
+      at => is_open(followed, at),
+    )
+    groups.append(edit open, found, still_open)
   }
 
   open
@@ -118,7 +244,10 @@ simd fn follow(answers: [i32], edit leads: [i32]) -> List<i32> {
 
 // Has each removed node in turn take over its parent's answer. That finishes the chains whose
 // parents come first in the sweep, and halves the others.
-simd fn shorten_chains(edit answers: [i32], from_the_end: Bool) {
+simd fn shorten_chains(edit answers: [i32], from_the_end: Bool, nodes: ProofOnly<List<Node>>) {
+  proved require are_answers(nodes, answers)
+  claim are_answers(nodes, answers)
+
   if from_the_end {
     for node in reverse 0..answers.size { answers[node] = ask(answers, answers[node]) }
   } else {
@@ -128,18 +257,33 @@ simd fn shorten_chains(edit answers: [i32], from_the_end: Bool) {
 
 // So as not to branch, a lead that's finished asks node 0, whose answer is ignored.
 inline fn ask(answers: [i32], lead: i32) -> i32 {
+  claim result == answer_to(answers, lead)
+
   answer = answers[max(~lead, 0)]
   if lead < 0 { answer } else { lead }
 }
 
 // Puts finished links in place of the unfinished leads, in order.
 simd fn fill_in(finished: [i32], edit leads: [i32]) {
+  proved require finished.size == open_places(leads, leads.size).size
+  claim is_filled_in(old leads, finished, leads, leads.size)
+
   simd512.enable()
   var used: Size = 0
   for first in 0..leads.size by groups.size {
+    invariant is_filled_in(old leads, finished, leads, first)
+    invariant first >= leads.size or used == open_places(old leads, first).size
+
+    spec end = min(first + groups.size, leads.size)
+    proof open_places_are_counted(old leads, first)
     if used >= finished.size { break }
     var group = groups.load(leads, first)
     gaps = unfinished(group)
+    proof groups.ranks_in_group(0, first, end, gaps, at => is_open(old leads, at))
+    proof if end == first + groups.size {
+      groups.next_group(0, first, end, gaps, at => is_open(old leads, at))
+    }
+
     next = groups.load(finished, used)
     for lane in 0..groups.size {
       link = next[Int(groups.rank(gaps, lane))]
@@ -152,5 +296,7 @@ simd fn fill_in(finished: [i32], edit leads: [i32]) {
 }
 
 inline fn unfinished(leads: [i32; groups.size]) -> u16 {
+  claim every lane in 0..groups.size { has_bit(result, lane) == (leads[lane] < -1) }
+
   masks.bitmask_x16(lane => leads[lane] < -1)
 }

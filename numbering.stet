@@ -31,6 +31,15 @@ pub proof fn those_none(from: Int, to: Int, passes: fn(Int) -> Bool) {
   claim those(from, to, passes).size == 0
 }
 
+pub proof fn those_all(from: Int, to: Int, passes: fn(Int) -> Bool) {
+  require those(from, to, passes).size >= to - from
+  decreases to - from
+  claim every number in from..to { passes(number) }
+  claim every at, number in those(from, to, passes) { number == from + at }
+
+  if from < to { those_all(from, to - 1, passes) }
+}
+
 pub proof fn those_same(from: Int, to: Int, passes: fn(Int) -> Bool, other: fn(Int) -> Bool) {
   require every number in from..to { passes(number) == other(number) }
   decreases to - from

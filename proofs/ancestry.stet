@@ -102,3 +102,26 @@ pub proof fn backward_links_are_a_forest(parents: [i32]) {
   like_its_parent(parents)
   prove every particle in 0..parents.size { reaches_root(parents, particle) }
 }
+
+pub proof fn parent_is_shallower(parents: [i32], particle: Int) {
+  require is_forest(parents), 0 <= particle < parents.size
+  claim depth(parents, particle) == depth(parents, parents[particle]) + 1
+
+  parent = Int(parents[particle])
+  unfold depth(parents, particle)
+  unfold depth(parents, parent)
+  unfold reaches_root(parents, particle)
+  prove every steps in 0..parents.size {
+    ancestor(parents, particle, 1 + steps) == ancestor(parents, parent, steps)
+  } by {
+    steps_add(parents, particle, 1, steps)
+  }
+
+  numbering.those_join(0, 1, parents.size + 1, steps => ancestor(parents, particle, steps) != -1)
+  numbering.those_shift(
+    parents.size,
+    1,
+    steps => ancestor(parents, parent, steps) != -1,
+    steps => ancestor(parents, particle, steps) != -1,
+  )
+}

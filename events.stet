@@ -221,10 +221,11 @@ pub spec fn Columns.are_forests(self, first: Int, end: Int) -> Bool {
 pub spec fn Columns.start_of(self, event: Int) -> Int { @offsets.get(event) else 0 }
 
 pub spec fn Columns.links_of(self, event: Int) -> [i32] {
-  require 0 <= event < @offsets.size - 1, divides_rows(@offsets, @parent.size)
-
-  @parent[@offsets[event]..@offsets[event + 1]]
+  (start, end) = (@start_of(event), @start_of(event + 1))
+  if 0 <= start <= end <= @parent.size { @parent[start..end] } else { [] }
 }
+
+pub spec fn Columns.event_count(self) -> Int { @offsets.size - 1 }
 
 pub spec fn has_equal_sizes(columns: Columns) -> Bool {
   rows = columns.parent.size

@@ -1,9 +1,68 @@
 // What thinning means, a particle at a time, for claims. None of this is compiled, and it calls
 // none of the package's code.
 
+part proofs/model
+
+import ./ancestry
 import ./events { Columns }
-import ./numbering { those }
+import ./numbering { are_values_at, those }
 import ./selections { Condition, Quantity, Selection }
+
+// Every field has the survivors' own values, in their old order.
+pub spec fn has_fields(output: Columns, input: Columns, selection: Selection) -> Bool {
+  rows = survivors(input, selection, 0, input.event_count())
+  are_values_at(output.energy, input.energy, rows)
+    and are_values_at(output.px, input.px, rows)
+    and are_values_at(output.py, input.py, rows)
+    and are_values_at(output.pz, input.pz, rows)
+    and are_named_values_at(output.floats, input.floats, rows)
+    and are_named_values_at(output.ints, input.ints, rows)
+}
+
+pub spec fn are_named_values_at<T: Plain>(
+  output: Map<Text, List<T>>,
+  input: Map<Text, List<T>>,
+  rows: [Int],
+) -> Bool {
+  output.size == input.size and every at, field in input.entry_list() {
+    output.entry_list()[at].key == field.key
+      and are_values_at(output.entry_list()[at].value, field.value, rows)
+  }
+}
+
+// Each event that's kept starts where the survivors of those before it end.
+pub spec fn are_offsets(offsets: [Int], input: Columns, selection: Selection) -> Bool {
+  kept = kept_events(input, selection, 0, input.event_count())
+  offsets.size == kept.size + 1
+    and offsets[kept.size] == survivors(input, selection, 0, input.event_count()).size
+    and every at, event in kept { offsets[at] == survivors(input, selection, 0, event).size }
+}
+
+pub spec fn are_links(parent: [i32], input: Columns, selection: Selection) -> Bool {
+  wanted = links(input, selection, 0, input.event_count())
+  parent.size == wanted.size and every at, link in wanted { parent[at] == link }
+}
+
+// The new links of the survivors of the events first..end.
+pub spec fn links(input: Columns, selection: Selection, first: Int, end: Int) -> [Int] {
+  decreases end - first
+
+  if end <= first { return [] }
+  earlier = links(input, selection, first, end - 1)
+  if is_kept(input, selection, end - 1) {
+    earlier + links_left(input, selection, end - 1)
+  } else {
+    earlier
+  }
+}
+
+pub spec fn links_left(input: Columns, selection: Selection, event: Int) -> [Int] {
+  ancestry.new_links(
+    input.links_of(event),
+    input.start_of(event),
+    row => is_left(input, selection, row),
+  )
+}
 
 // The rows that survive of the events first..end, in order.
 pub spec fn survivors(input: Columns, selection: Selection, first: Int, end: Int) -> [Int] {

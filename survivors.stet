@@ -1,25 +1,73 @@
 // Writes the output's columns. Each block's size is known by now, so every column is allocated
 // once, at its final size.
 
+part proofs/survivors
+
 import parallel
+import ./ancestry
 import ./blocks { Block }
 import ./compaction
 import ./events { Columns }
 import ./groups
 import ./links { Span }
+import ./model
+import ./numbering { are_values_at }
 import ./row_masks { Mask }
+import ./selections { Selection }
+
+// For proofs, what the blocks were made from. Block b has the events bounds[b]..bounds[b + 1].
+pub spec data Source { input: Columns, selection: Selection, bounds: List<Int> }
+
+pub spec fn Source.gives(self, blocks: [Block]) -> Bool {
+  @input.are_valid()
+    and @bounds.size == blocks.size + 1
+    and @bounds[0] == 0
+    and @bounds[blocks.size] == @input.event_count()
+    and numbering.rise_within(@bounds, @input.event_count())
+    and every index, block in blocks {
+      block.is_selected(@input, @selection, @bounds[index], @bounds[index + 1])
+    }
+}
+
+pub spec fn Source.rows(self) -> [Int] {
+  model.survivors(@input, @selection, 0, @input.event_count())
+}
+
+pub spec fn Source.events(self) -> [Int] {
+  model.kept_events(@input, @selection, 0, @input.event_count())
+}
 
 // Block b fills the output's rows row_bounds[b]..row_bounds[b + 1], and likewise for its events.
-pub type Survivors { blocks: List<Block>, row_bounds: List<Int>, event_bounds: List<Int> }
+pub type Survivors {
+  blocks: List<Block>,
+  row_bounds: List<Int>,
+  event_bounds: List<Int>,
+  pub readonly source: ProofOnly<Source>,
+}
+  claim @source.gives(@blocks)
+  claim @row_bounds.size == @blocks.size + 1 and @event_bounds.size == @blocks.size + 1
+  claim @source.has_bounds(@row_bounds, @event_bounds)
 
-pub fn Survivors.new(take blocks: List<Block>) -> Survivors {
+pub fn Survivors.new(take blocks: List<Block>, source: ProofOnly<Source>) -> Survivors {
+  proved require source.gives(blocks)
+  claim identical(result.source, source)
+
   var row_bounds: List<Int> = [0], event_bounds: List<Int> = [0]
   for index, block in blocks {
+    invariant row_bounds.size == index + 1 and source.has_bounds(row_bounds, event_bounds)
+
+    proof model.runs_join(
+      source.input,
+      source.selection,
+      0,
+      source.bounds[index],
+      source.bounds[index + 1],
+    )
     row_bounds.push(row_bounds[index] + block.survivor_count)
     event_bounds.push(event_bounds[index] + block.kept_events.size)
   }
 
-  Survivors { blocks, row_bounds, event_bounds }
+  Survivors { blocks, row_bounds, event_bounds, source }
 }
 
 fn Survivors.particle_count(self) -> Int { @row_bounds[@blocks.size] }
@@ -33,6 +81,11 @@ type Job =
   | links(rows: List<i32>)
 
 pub fn Survivors.columns(self, input: Columns) -> Columns {
+  proved require identical(input, @source.input)
+  claim model.has_fields(result, input, @source.selection)
+  claim model.are_offsets(result.offsets, input, @source.selection)
+  claim model.are_links(result.parent, input, @source.selection)
+
   var jobs = List<Job>()
   for column in [input.energy[..], input.px[..], input.py[..], input.pz[..]] {
     jobs.push(:floats(column, []))
@@ -43,6 +96,7 @@ pub fn Survivors.columns(self, input: Columns) -> Columns {
 
   // This comes last, since the cores that run out of fields can share it.
   jobs.push(:links([]))
+  prove are_jobs_for(jobs, input)
   jobs.parallel_each((_, edit job) => match edit job {
     :floats(source, rows) => rows = @field(source, 0.0)
     :ints(source, rows) => rows = @field(source, 0)
@@ -50,7 +104,21 @@ pub fn Survivors.columns(self, input: Columns) -> Columns {
   })
 
   var floats = List<List<F32>>(), ints = List<List<i32>>(), parent = List<i32>()
-  for job in take jobs {
+  prove are_jobs_for(jobs, input) and every job in jobs { job.is_done(@source) }
+  spec done = jobs
+  spec (float_count, int_count) = (4 + input.floats.size, input.ints.size)
+  for at, job in take jobs {
+    invariant floats.size == min(at, float_count) and ints.size == min(at - floats.size, int_count)
+    invariant every index, column in floats {
+      done[index] is :floats(_, rows) and identical(column, rows)
+    }
+
+    invariant every index, column in ints {
+      done[float_count + index] is :ints(_, rows) and column == rows
+    }
+
+    invariant if at == done.size { model.are_links(parent, input, @source.selection) }
+
     match take job {
       :floats(_, rows) => floats.push(rows)
       :ints(_, rows) => ints.push(rows)
@@ -72,6 +140,11 @@ pub fn Survivors.columns(self, input: Columns) -> Columns {
 
 // Moves columns into a map, under the names of the input's fields, in order.
 fn named_as<T: Plain>(input: Map<Text, List<T>>, edit columns: [List<T>]) -> Map<Text, List<T>> {
+  claim result.size == input.size
+  claim every at, field in result.entry_list() {
+    field.key == input.entry_list()[at].key and identical((old columns).get(at), field.value)
+  }
+
   var fields = Map<Text, List<T>>(), index = 0
   for name, _ in input {
     fields[name] = columns[index].take()
@@ -87,10 +160,16 @@ fn named_as<T: Plain>(input: Map<Text, List<T>>, edit columns: [List<T>]) -> Map
 const max_appended_blocks = 256
 
 fn Survivors.field<T: Plain>(self, column: [T], zero: T) -> List<T> {
+  proved require column.size == @source.input.parent.size
+  claim are_values_at(result, column, @source.rows())
+
+  proof blocks_divide_rows(self)
   if @blocks.size <= max_appended_blocks {
     var rows = List<T>()
     rows.reserve_exact(@particle_count() + groups.size)
-    for block in @blocks {
+    for index, block in @blocks {
+      invariant are_values_at(rows, column, @source.rows()[..@row_bounds[index]])
+
       compaction.append(column, block.keep, block.route, edit rows)
     }
 
@@ -99,6 +178,12 @@ fn Survivors.field<T: Plain>(self, column: [T], zero: T) -> List<T> {
 
   var rows = List.filled(@particle_count(), zero)
   fill_parts(edit rows, @row_bounds, (index, edit part) => {
+    invariant are_values_at(
+      rows[..@row_bounds[index]],
+      column,
+      @source.rows()[..@row_bounds[index]],
+    )
+
     compaction.compact(column, @blocks[index].keep, @blocks[index].route, edit part)
   })
 
@@ -106,8 +191,13 @@ fn Survivors.field<T: Plain>(self, column: [T], zero: T) -> List<T> {
 }
 
 pub fn Survivors.source_events(self) -> List<Int> {
+  claim result == @source.events()
+
+  proof blocks_divide_events(self)
   var sources = List.filled(@event_count(), 0)
   fill_parts(edit sources, @event_bounds, (index, edit part) => {
+    invariant every at in 0..@event_bounds[index] { sources[at] == @source.events()[at] }
+
     block = @blocks[index]
     for at, event in block.kept_events { part[at] = block.first_event + event.index }
   })
@@ -116,8 +206,15 @@ pub fn Survivors.source_events(self) -> List<Int> {
 }
 
 fn Survivors.offsets(self) -> List<Int> {
+  claim model.are_offsets(result, @source.input, @source.selection)
+
+  proof blocks_divide_events(self)
   var offsets = List.filled(@event_count() + 1, 0)
   fill_parts(edit offsets, @event_bounds, (index, edit part) => {
+    invariant every at in 0..@event_bounds[index] {
+      offsets[at] == @source.rows_before(@source.events()[at])
+    }
+
     start = @row_bounds[index]
     for at, event in @blocks[index].kept_events { part[at] = start + event.survivors_before }
   })
@@ -127,14 +224,21 @@ fn Survivors.offsets(self) -> List<Int> {
 }
 
 fn Survivors.links(self, input: Columns) -> List<i32> {
+  proved require identical(input, @source.input)
+  claim model.are_links(result, input, @source.selection)
+
+  proof blocks_divide_links(self)
   var output = List.filled(@particle_count(), i32(0))
   fill_parts(edit output, @row_bounds, (index, edit part) => {
+    invariant every at in 0..@row_bounds[index] { output[at] == @source.links()[at] }
+
     block = @blocks[index]
     events = block.kept_events.map(event => {
       source = block.first_event + event.index
       Span { start: input.offsets[source], size: input.offsets[source + 1] - input.offsets[source] }
     })
 
+    proof links_of_a_block(@source, block, index, events)
     links.relink(input.parent, events, block.keep, edit part)
   })
 
@@ -142,19 +246,38 @@ fn Survivors.links(self, input: Columns) -> List<i32> {
 }
 
 // All that a result has to keep for compacting further fields, which is a bit for each input row.
-pub type SurvivingRows { keeps: List<Mask>, bounds: List<Int> }
+pub type SurvivingRows {
+  keeps: List<Mask>,
+  bounds: List<Int>,
+  pub readonly rows: ProofOnly<List<Int>>,
+}
+  claim @bounds.size == @keeps.size + 1 and @bounds[0] == 0 and @bounds[@keeps.size] == @rows.size
+  claim every index, keep in @keeps {
+    is_part(keep.rows(), @rows, @bounds[index], @bounds[index + 1])
+  }
 
 pub fn Survivors.into_rows(take self) -> SurvivingRows {
+  claim result.rows == @source.rows()
+
+  proof blocks_divide_rows(self)
+  spec (rows, all) = (@source.rows(), @blocks)
   var keeps = List<Mask>()
   keeps.reserve_exact(@blocks.size)
   for block in take @blocks { keeps.push(take block.keep) }
-  SurvivingRows { keeps, bounds: take @row_bounds }
+  prove keeps.size == all.size and every index, keep in keeps { identical(keep, all[index].keep) }
+  SurvivingRows { keeps, bounds: take @row_bounds, rows: proof_only(rows) }
 }
 
 pub fn SurvivingRows.compact<T: Plain>(self, column: [T]) -> List<T> {
+  proved require every row in @rows { 0 <= row < column.size }
+  claim are_values_at(result, column, @rows)
+
   if column.is_empty() { return [] }
   var output = List.filled(@bounds[@keeps.size], column[0])
   fill_parts(edit output, @bounds, (index, edit part) => {
+    invariant are_values_at(output[..@bounds[index]], column, @rows[..@bounds[index]])
+
+    proof row_masks.lies_within_its_rows(@keeps[index], column.size)
     compaction.compact(column, @keeps[index], @keeps[index].route(), edit part)
   })
 

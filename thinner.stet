@@ -7,7 +7,7 @@ import parallel
 import ./blocks
 import ./events
 import ./selections
-import ./survivors { SurvivingRows, Survivors }
+import ./survivors { Source, SurvivingRows, Survivors }
 
 pub type Columns = events.Columns
 pub type Events = events.Events
@@ -82,7 +82,7 @@ fn thin_in_blocks(input: Events, selection: Selection, max_rows: Size) -> Thinne
     dropped_particles: selected.sum(block => block.dropped_particles),
   }
 
-  survivors = Survivors(selected)
+  survivors = Survivors(selected, proof_only(Source { input: input.columns, selection, bounds }))
   Thinned {
     events: Events.unchecked(survivors.columns(input.columns)),
     source_events: survivors.source_events(),

@@ -125,3 +125,39 @@ pub proof fn parent_is_shallower(parents: [i32], particle: Int) {
     steps => ancestor(parents, particle, steps) != -1,
   )
 }
+
+proof fn same_link(
+  parents: [i32],
+  start: Int,
+  stays: fn(Int) -> Bool,
+  other: fn(Int) -> Bool,
+  particle: Int,
+) {
+  require every row in start..start + parents.size { stays(row) == other(row) }
+  decreases depth(parents, particle)
+  claim link_to(parents, start, stays, particle) == link_to(parents, start, other, particle)
+
+  if is_forest(parents) and 0 <= particle < parents.size {
+    numbering.those_same(start, start + particle, stays, other)
+    parent_is_shallower(parents, particle)
+    same_link(parents, start, stays, other, parents[particle])
+  }
+}
+
+// An event's new links only depend on which of its own rows stay.
+pub proof fn same_links(
+  parents: [i32],
+  start: Int,
+  stays: fn(Int) -> Bool,
+  other: fn(Int) -> Bool,
+) {
+  require every row in start..start + parents.size { stays(row) == other(row) }
+  claim new_links(parents, start, stays) == new_links(parents, start, other)
+
+  numbering.those_same(start, start + parents.size, stays, other)
+  prove every parent in parents {
+    link_to(parents, start, stays, parent) == link_to(parents, start, other, parent)
+  } by {
+    same_link(parents, start, stays, other, parent)
+  }
+}

@@ -153,3 +153,14 @@ pub proof fn next_visit(mask: Mask, route: Route, visit: Int) {
   groups.next_group(mask.start, first, first + groups.size, mask.bits[group], row => mask.has(row))
   numbering.those_join(mask.start, first + groups.size, mask.end(), row => mask.has(row))
 }
+
+pub proof fn lies_within_its_rows(mask: Mask, size: Int) {
+  require every row in mask.rows() { 0 <= row < size }
+  claim mask.lies_in(0, size)
+
+  prove every row in mask.start..mask.end() {
+    if mask.has(row) { row < size }
+  } by {
+    numbering.those_rank(mask.start, row, mask.end(), each => mask.has(each))
+  }
+}

@@ -1,0 +1,198 @@
+part of survivors
+
+spec fn Source.links(self) -> [Int] { model.links(@input, @selection, 0, @input.event_count()) }
+
+spec fn Source.rows_before(self, event: Int) -> Int {
+  model.survivors(@input, @selection, 0, event).size
+}
+
+spec fn Source.has_bounds(self, row_bounds: [Int], event_bounds: [Int]) -> Bool {
+  event_bounds.size == row_bounds.size <= @bounds.size and every index in 0..row_bounds.size {
+    row_bounds[index] == @rows_before(@bounds[index])
+      and event_bounds[index] == model.kept_events(@input, @selection, 0, @bounds[index]).size
+  }
+}
+
+spec fn is_part(part: [Int], whole: [Int], from: Int, to: Int) -> Bool {
+  0 <= from
+    and from + part.size == to <= whole.size
+    and every at, item in part { whole[from + at] == item }
+}
+
+proof fn blocks_divide_rows(survivors: Survivors) {
+  spec source = survivors.source
+  claim every index, block in survivors.blocks {
+    block.route.covers(block.keep.bits)
+      and block.keep.lies_in(0, source.input.parent.size)
+      and is_part(
+        block.keep.rows(),
+        source.rows(),
+        survivors.row_bounds[index],
+        survivors.row_bounds[index + 1],
+      )
+  } by {
+    block_is_a_run(source, source.bounds[index], source.bounds[index + 1])
+  }
+
+  claim survivors.row_bounds.first() == 0 and survivors.row_bounds.last() == source.rows().size
+}
+
+proof fn blocks_divide_events(survivors: Survivors) {
+  spec source = survivors.source
+  claim every index, block in survivors.blocks {
+    from = survivors.event_bounds[index]
+    0 <= from
+      and from + block.kept_events.size == survivors.event_bounds[index + 1] <= source.events().size
+      and every at, kept in block.kept_events {
+        event = source.events()[from + at]
+        block.first_event + kept.index == event
+          and survivors.row_bounds[index] + kept.survivors_before == source.rows_before(event)
+      }
+  } by {
+    block_is_a_run(source, source.bounds[index], source.bounds[index + 1])
+  }
+
+  claim survivors.event_bounds.first() == 0
+    and survivors.event_bounds.last() == source.events().size
+  claim survivors.row_bounds.last() == source.rows().size
+}
+
+proof fn blocks_divide_links(survivors: Survivors) {
+  spec source = survivors.source
+  claim every index in 0..survivors.blocks.size {
+    part =
+      model.links(source.input, source.selection, source.bounds[index], source.bounds[index + 1])
+    is_part(part, source.links(), survivors.row_bounds[index], survivors.row_bounds[index + 1])
+  } by {
+    block_is_a_run(source, source.bounds[index], source.bounds[index + 1])
+    model.a_link_for_each_survivor(source.input, source.selection, 0, source.bounds[index])
+    model.a_link_for_each_survivor(source.input, source.selection, 0, source.bounds[index + 1])
+  }
+
+  claim survivors.row_bounds.first() == 0 and survivors.row_bounds.last() == source.links().size
+
+  model.a_link_for_each_survivor(source.input, source.selection, 0, source.input.event_count())
+}
+
+proof fn block_is_a_run(source: Source, first: Int, end: Int) {
+  spec (input, selection) = (source.input, source.selection)
+
+  require 0 <= first <= end <= input.event_count()
+
+  claim is_part(
+    model.survivors(input, selection, first, end),
+    source.rows(),
+    source.rows_before(first),
+    source.rows_before(end),
+  )
+  claim is_part(
+    model.links(input, selection, first, end),
+    source.links(),
+    model.links(input, selection, 0, first).size,
+    model.links(input, selection, 0, end).size,
+  )
+  claim is_part(
+    model.kept_events(input, selection, first, end),
+    source.events(),
+    model.kept_events(input, selection, 0, first).size,
+    model.kept_events(input, selection, 0, end).size,
+  )
+  claim every event in first..end {
+    source.rows_before(event)
+      == source.rows_before(first) + model.survivors(input, selection, first, event).size
+  } by {
+    model.runs_join(input, selection, 0, first, event)
+  }
+
+  model.runs_join(input, selection, 0, first, end)
+  model.runs_join(input, selection, 0, end, input.event_count())
+}
+
+spec fn are_spans_of(spans: [Span], input: Columns, events: [Int]) -> Bool {
+  spans.size == events.size and every at, event in events {
+    spans[at].start == input.start_of(event)
+      and spans[at].start + spans[at].size == input.start_of(event + 1)
+  }
+}
+
+proof fn links_of_spans(
+  input: Columns,
+  selection: Selection,
+  first: Int,
+  end: Int,
+  spans: [Span],
+  keep: Mask,
+) {
+  require input.are_valid(), 0 <= first <= end <= input.event_count()
+  require are_spans_of(spans, input, model.kept_events(input, selection, first, end))
+  require every event in first..end { blocks.has_survivors_of(keep, input, selection, event) }
+  decreases end - first
+  claim links.are_forests(input.parent, spans)
+  claim links.links_of(input.parent, spans, keep) == model.links(input, selection, first, end)
+
+  if first < end {
+    if model.is_kept(input, selection, end - 1) {
+      links_of_spans(input, selection, first, end - 1, spans[..spans.size - 1], keep)
+      prove spans[spans.size - 1].of(input.parent) == input.links_of(end - 1)
+      prove blocks.has_survivors_of(keep, input, selection, end - 1)
+      ancestry.same_links(
+        input.links_of(end - 1),
+        input.start_of(end - 1),
+        row => keep.has(row),
+        row => model.is_left(input, selection, row),
+      )
+    } else {
+      links_of_spans(input, selection, first, end - 1, spans, keep)
+    }
+  }
+}
+
+proof fn links_of_a_block(source: Source, block: Block, index: Int, spans: [Span]) {
+  require source.input.are_valid(), 0 <= index < source.bounds.size - 1
+
+  spec (first, end) = (source.bounds[index], source.bounds[index + 1])
+
+  require 0 <= first <= end <= source.input.event_count()
+  require block.is_selected(source.input, source.selection, first, end)
+  require are_spans_of(
+    spans,
+    source.input,
+    model.kept_events(source.input, source.selection, first, end),
+  )
+
+  claim links.are_forests(source.input.parent, spans)
+  claim links.links_of(source.input.parent, spans, block.keep)
+    == model.links(source.input, source.selection, first, end)
+
+  links_of_spans(source.input, source.selection, first, end, spans, block.keep)
+}
+
+// A job for each of the input's fields, in order, and then one for the links.
+spec fn are_jobs_for(jobs: [Job], input: Columns) -> Bool {
+  jobs.size == 4 + input.floats.size + input.ints.size + 1
+    and jobs[0].reads_floats(input.energy)
+    and jobs[1].reads_floats(input.px)
+    and jobs[2].reads_floats(input.py)
+    and jobs[3].reads_floats(input.pz)
+    and (every at, field in input.floats.entry_list() { jobs[4 + at].reads_floats(field.value) })
+    and (every at, field in input.ints.entry_list() {
+      jobs[4 + input.floats.size + at].reads_ints(field.value)
+    })
+    and jobs[jobs.size - 1] is :links(_)
+}
+
+spec fn Job.reads_floats(self, column: [F32]) -> Bool {
+  self is :floats(source, _) and identical(source, column)
+}
+
+spec fn Job.reads_ints(self, column: [i32]) -> Bool {
+  self is :ints(source, _) and source == column
+}
+
+spec fn Job.is_done(self, source: Source) -> Bool {
+  match self {
+    :floats(column, rows) => are_values_at(rows, column, source.rows())
+    :ints(column, rows) => are_values_at(rows, column, source.rows())
+    :links(rows) => model.are_links(rows, source.input, source.selection)
+  }
+}

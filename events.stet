@@ -55,6 +55,7 @@ pub InvalidEvents is Shown {
 
 // Columns of equal size, whose links stay inside their events and never lead around in a circle.
 pub type Events { pub readonly columns: Columns }
+  claim @columns.are_valid()
 
 // Checks the columns and keeps them. They're only copied if the caller uses them again.
 pub fn Events.new(take columns: Columns) -> Events fails InvalidEvents {
@@ -70,7 +71,11 @@ pub fn Events.new(take columns: Columns) -> Events fails InvalidEvents {
 }
 
 // For the thinner's own output, which is valid because its input was.
-internal fn Events.unchecked(take columns: Columns) -> Events { Events { columns } }
+internal fn Events.unchecked(take columns: Columns) -> Events {
+  proved require columns.are_valid()
+
+  Events { columns }
+}
 
 pub fn Events.event_count(self) -> Int { @columns.offsets.size - 1 }
 

@@ -8,6 +8,12 @@ import ./events { Columns }
 import ./numbering { are_values_at, those }
 import ./selections { Condition, Quantity, Selection }
 
+pub spec fn is_thinned(output: Columns, input: Columns, selection: Selection) -> Bool {
+  has_fields(output, input, selection)
+    and are_offsets(output.offsets, input, selection)
+    and are_links(output.parent, input, selection)
+}
+
 // Every field has the survivors' own values, in their old order.
 pub spec fn has_fields(output: Columns, input: Columns, selection: Selection) -> Bool {
   rows = survivors(input, selection, 0, input.event_count())

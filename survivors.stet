@@ -82,9 +82,7 @@ type Job =
 
 pub fn Survivors.columns(self, input: Columns) -> Columns {
   proved require identical(input, @source.input)
-  claim model.has_fields(result, input, @source.selection)
-  claim model.are_offsets(result.offsets, input, @source.selection)
-  claim model.are_links(result.parent, input, @source.selection)
+  claim model.is_thinned(result, input, @source.selection)
 
   var jobs = List<Job>()
   for column in [input.energy[..], input.px[..], input.py[..], input.pz[..]] {

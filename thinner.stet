@@ -6,6 +6,8 @@ pub module
 import parallel
 import ./blocks
 import ./events
+import ./model
+import ./numbering { are_values_at }
 import ./selections
 import ./survivors { Source, SurvivingRows, Survivors }
 
@@ -49,11 +51,16 @@ pub type Thinned {
   input_size: Size,
   rows: SurvivingRows,
 }
+  claim every row in @rows.rows { 0 <= row < @input_size }
+
+// For claims, the row that each survivor had in the input.
+pub spec fn Thinned.source_rows(self) -> [Int] { @rows.rows }
 
 // Closes the gaps in a field that Columns can't hold, such as one of F64s or of small records. It
 // needs a row for each particle of the input.
 pub fn Thinned.compact<T: Plain>(self, column: [T]) -> List<T> {
   require column.size == @input_size
+  claim are_values_at(result, column, @source_rows())
 
   @rows.compact(column)
 }
@@ -68,6 +75,10 @@ const rows_per_block = 32_768
 
 fn thin_in_blocks(input: Events, selection: Selection, max_rows: Size) -> Thinned
     fails InvalidSelection {
+  claim if succeeds {
+    model.is_thinned(result.events.columns, input.columns, selection)
+  }
+
   selections.check(selection, input.columns)
   bounds = blocks.split(input.columns.offsets, max_rows)
   selected = parallel.filled_by(bounds.size - 1, index => {
@@ -83,8 +94,11 @@ fn thin_in_blocks(input: Events, selection: Selection, max_rows: Size) -> Thinne
   }
 
   survivors = Survivors(selected, proof_only(Source { input: input.columns, selection, bounds }))
+  columns = survivors.columns(input.columns)
+  proof model.output_is_valid(columns, input.columns, selection)
+  proof model.survivors_rise(input.columns, selection, input.event_count())
   Thinned {
-    events: Events.unchecked(survivors.columns(input.columns)),
+    events: Events.unchecked(columns),
     source_events: survivors.source_events(),
     report,
     input_size: input.particle_count(),

@@ -161,3 +161,70 @@ pub proof fn same_links(
     same_link(parents, start, stays, other, parent)
   }
 }
+
+pub spec fn are_new_links(
+  links: [i32],
+  parents: [i32],
+  start: Int,
+  stays: fn(Int) -> Bool,
+) -> Bool {
+  wanted = new_links(parents, start, stays)
+  links.size == wanted.size and every at, link in wanted { links[at] == link }
+}
+
+proof fn link_is_inside(parents: [i32], start: Int, stays: fn(Int) -> Bool, particle: Int) {
+  decreases depth(parents, particle)
+  claim link_to(parents, start, stays, particle) < those(start, start + parents.size, stays).size
+
+  if is_forest(parents) and 0 <= particle < parents.size {
+    parent_is_shallower(parents, particle)
+    link_is_inside(parents, start, stays, parents[particle])
+    if stays(start + particle) {
+      numbering.those_rank(start, start + particle, start + parents.size, stays)
+    }
+  }
+}
+
+proof fn link_reaches_root(
+  links: [i32],
+  parents: [i32],
+  start: Int,
+  stays: fn(Int) -> Bool,
+  particle: Int,
+) {
+  require is_forest(parents), are_new_links(links, parents, start, stays), stays_inside(links)
+  decreases depth(parents, particle)
+  claim reaches_root(links, link_to(parents, start, stays, particle))
+
+  like_its_parent(links)
+  if 0 <= particle < parents.size {
+    parent_is_shallower(parents, particle)
+    link_reaches_root(links, parents, start, stays, parents[particle])
+    if stays(start + particle) {
+      numbering.those_rank(start, start + particle, start + parents.size, stays)
+      prove links[link_to(parents, start, stays, particle)]
+        == link_to(parents, start, stays, parents[particle])
+    }
+  }
+}
+
+// Whichever particles stay, their new links stay inside the event and close no cycle.
+pub proof fn new_links_are_a_forest(
+  links: [i32],
+  parents: [i32],
+  start: Int,
+  stays: fn(Int) -> Bool,
+) {
+  require is_forest(parents), are_new_links(links, parents, start, stays)
+  claim is_forest(links)
+
+  rows = those(start, start + parents.size, stays)
+  prove every at, link in links { -1 <= link < links.size } by {
+    link_is_inside(parents, start, stays, parents[rows[at] - start])
+  }
+
+  like_its_parent(links)
+  prove every at in 0..links.size { reaches_root(links, at) } by {
+    link_reaches_root(links, parents, start, stays, parents[rows[at] - start])
+  }
+}

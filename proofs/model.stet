@@ -24,3 +24,86 @@ pub proof fn a_link_for_each_survivor(input: Columns, selection: Selection, firs
 
   if first < end { a_link_for_each_survivor(input, selection, first, end - 1) }
 }
+
+// Each kept event's survivors are followed at once by the next one's.
+proof fn kept_events_adjoin(input: Columns, selection: Selection, end: Int) {
+  decreases end
+
+  spec kept = kept_events(input, selection, 0, end)
+  claim survivors(input, selection, 0, kept.first() else end).size == 0
+  claim every at, event in kept {
+    survivors(input, selection, 0, kept.get(at + 1) else end).size
+      == survivors(input, selection, 0, event + 1).size
+  }
+
+  if end > 0 { kept_events_adjoin(input, selection, end - 1) }
+}
+
+// One of the output's events has what's left of one of the input's.
+pub proof fn output_event(output: Columns, input: Columns, selection: Selection, at: Int) {
+  spec kept = kept_events(input, selection, 0, input.event_count())
+
+  require input.are_valid(), is_thinned(output, input, selection), 0 <= at < kept.size
+
+  spec event = kept[at]
+  spec rows = survivors(input, selection, 0, input.event_count())
+  spec (from, to) = (output.start_of(at), output.start_of(at + 1))
+  claim 0 <= from <= to <= rows.size == output.parent.size
+    and rows[from..to] == rows_left(input, selection, event)
+  claim ancestry.are_new_links(
+    output.links_of(at),
+    input.links_of(event),
+    input.start_of(event),
+    row => is_left(input, selection, row),
+  )
+
+  kept_events_adjoin(input, selection, input.event_count())
+  runs_join(input, selection, 0, event + 1, input.event_count())
+  a_link_for_each_survivor(input, selection, 0, event)
+  a_link_for_each_survivor(input, selection, 0, input.event_count())
+  prove from == survivors(input, selection, 0, event).size
+    and to == from + rows_left(input, selection, event).size
+  prove links(input, selection, 0, input.event_count())[from..to]
+    == links_left(input, selection, event)
+}
+
+pub proof fn output_is_valid(output: Columns, input: Columns, selection: Selection) {
+  require input.are_valid(), is_thinned(output, input, selection)
+  claim output.are_valid()
+
+  kept = kept_events(input, selection, 0, input.event_count())
+  kept_events_adjoin(input, selection, input.event_count())
+  a_link_for_each_survivor(input, selection, 0, input.event_count())
+  prove events.has_equal_sizes(output)
+  prove every at in 0..kept.size {
+    0 <= output.offsets[at] <= output.offsets[at + 1] <= output.parent.size
+      and output.offsets[at + 1] - output.offsets[at] < 1 << 31
+      and ancestry.is_forest(output.links_of(at))
+  } by {
+    output_event(output, input, selection, at)
+    ancestry.new_links_are_a_forest(
+      output.links_of(at),
+      input.links_of(kept[at]),
+      input.start_of(kept[at]),
+      row => is_left(input, selection, row),
+    )
+  }
+}
+
+pub proof fn survivors_rise(input: Columns, selection: Selection, end: Int) {
+  require input.are_valid(), 0 <= end <= input.event_count()
+  decreases end
+
+  spec rows = survivors(input, selection, 0, end)
+  claim every row in rows { 0 <= row < input.start_of(end) }
+  claim every at in 1..rows.size { rows[at - 1] < rows[at] }
+
+  if end > 0 {
+    survivors_rise(input, selection, end - 1)
+    numbering.those_gaps(
+      input.start_of(end - 1),
+      input.start_of(end),
+      row => is_left(input, selection, row),
+    )
+  }
+}

@@ -101,6 +101,11 @@ pub spec fn dropped_particles(input: Columns, selection: Selection, first: Int, 
   }
 }
 
+// How many of the first `end` rows each cut removes.
+pub spec fn removed_by_cuts(input: Columns, selection: Selection, end: Int) -> [Int] {
+  range_list(0, selection.cuts.size).map(cut => removed_by(input, selection, cut, 0, end))
+}
+
 // How many of the rows from..to a cut removes.
 pub spec fn removed_by(input: Columns, selection: Selection, cut: Int, from: Int, to: Int) -> Int {
   those(from, to, row => is_removed_by(input, selection, cut, row)).size

@@ -41,11 +41,15 @@ pub InvalidSelection is Shown {
 }
 
 pub fn check(selection: Selection, columns: Columns) fails InvalidSelection {
+  claim succeeds == selection.suits(columns)
+
   check_conditions(selection.cuts, columns)
   check_conditions(selection.retain, columns)
 }
 
 fn check_conditions(conditions: [Condition], columns: Columns) fails InvalidSelection {
+  claim succeeds == every condition in conditions { condition.suits(columns) }
+
   for condition in conditions {
     match condition {
       :at_least(quantity, limit) | :at_most(quantity, limit) => {
@@ -58,5 +62,20 @@ fn check_conditions(conditions: [Condition], columns: Columns) fails InvalidSele
       }
       :all_of(parts) | :any_of(parts) => check_conditions(parts, columns)
     }
+  }
+}
+
+// Whether each field that it names exists, and none of its limits is NaN.
+pub spec fn Selection.suits(self, columns: Columns) -> Bool {
+  (every cut in @cuts { cut.suits(columns) }) and every mark in @retain { mark.suits(columns) }
+}
+
+spec fn Condition.suits(self, columns: Columns) -> Bool {
+  match self {
+    :at_least(:field(name), limit) | :at_most(:field(name), limit) =>
+      columns.floats.has(name) and not limit.is_nan()
+    :at_least(_, limit) | :at_most(_, limit) => not limit.is_nan()
+    :one_of(name, _) | :none_of(name, _) => columns.ints.has(name)
+    :all_of(parts) | :any_of(parts) => every part in parts { part.suits(columns) }
   }
 }

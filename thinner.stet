@@ -3,8 +3,10 @@
 
 pub module
 
+part proofs/thinner
+
 import parallel
-import ./blocks
+import ./blocks { Block }
 import ./events
 import ./model
 import ./numbering { are_values_at }
@@ -34,6 +36,13 @@ pub data Report {
   dropped_particles: Int,
 }
 
+pub spec fn Report.is_of(self, input: Columns, selection: Selection) -> Bool {
+  event_count = input.event_count()
+  @removed_by_cut == model.removed_by_cuts(input, selection, input.parent.size)
+    and @dropped_events == event_count - model.kept_events(input, selection, 0, event_count).size
+    and @dropped_particles == model.dropped_particles(input, selection, 0, event_count)
+}
+
 pub Report is Shown {
   fn text(self) -> Text {
     dropped = @dropped_events.with_noun("event", "events")
@@ -56,6 +65,15 @@ pub type Thinned {
 // For claims, the row that each survivor had in the input.
 pub spec fn Thinned.source_rows(self) -> [Int] { @rows.rows }
 
+// Whether each part of it is what model.stet says.
+pub spec fn Thinned.is_of(self, input: Columns, selection: Selection) -> Bool {
+  model.is_thinned(@events.columns, input, selection)
+    and @source_events == model.kept_events(input, selection, 0, input.event_count())
+    and @source_rows() == model.survivors(input, selection, 0, input.event_count())
+    and @report.is_of(input, selection)
+    and @input_size == input.parent.size
+}
+
 // Closes the gaps in a field that Columns can't hold, such as one of F64s or of small records. It
 // needs a row for each particle of the input.
 pub fn Thinned.compact<T: Plain>(self, column: [T]) -> List<T> {
@@ -67,6 +85,9 @@ pub fn Thinned.compact<T: Plain>(self, column: [T]) -> List<T> {
 
 // Applies a selection, on all cores. Particles and events keep their order.
 pub fn thin(input: Events, selection: Selection) -> Thinned fails InvalidSelection {
+  claim succeeds == selection.suits(input.columns)
+  claim if succeeds { result.is_of(input.columns, selection) }
+
   thin_in_blocks(input, selection, rows_per_block)
 }
 
@@ -75,9 +96,8 @@ const rows_per_block = 32_768
 
 fn thin_in_blocks(input: Events, selection: Selection, max_rows: Size) -> Thinned
     fails InvalidSelection {
-  claim if succeeds {
-    model.is_thinned(result.events.columns, input.columns, selection)
-  }
+  claim succeeds == selection.suits(input.columns)
+  claim if succeeds { result.is_of(input.columns, selection) }
 
   selections.check(selection, input.columns)
   bounds = blocks.split(input.columns.offsets, max_rows)
@@ -85,6 +105,9 @@ fn thin_in_blocks(input: Events, selection: Selection, max_rows: Size) -> Thinne
     blocks.select(input.columns, selection, bounds[index], bounds[index + 1])
   })
 
+  spec source = Source { input: input.columns, selection, bounds }
+  prove source.gives(selected)
+  proof blocks_add_up(source, selected, selected.size)
   report = Report {
     removed_by_cut: List.filled_by(selection.cuts.size, cut => {
       selected.sum(block => block.removed_by_cut[cut])
@@ -93,7 +116,8 @@ fn thin_in_blocks(input: Events, selection: Selection, max_rows: Size) -> Thinne
     dropped_particles: selected.sum(block => block.dropped_particles),
   }
 
-  survivors = Survivors(selected, proof_only(Source { input: input.columns, selection, bounds }))
+  prove report.is_of(input.columns, selection)
+  survivors = Survivors(selected, proof_only(source))
   columns = survivors.columns(input.columns)
   proof model.output_is_valid(columns, input.columns, selection)
   proof model.survivors_rise(input.columns, selection, input.event_count())

@@ -228,3 +228,26 @@ pub proof fn new_links_are_a_forest(
     link_reaches_root(links, parents, start, stays, parents[rows[at] - start])
   }
 }
+
+// A particle's new link passes over the ancestors that don't stay.
+pub proof fn link_passes_over(
+  parents: [i32],
+  start: Int,
+  stays: fn(Int) -> Bool,
+  particle: Int,
+  steps: Int,
+) {
+  require is_forest(parents), 0 <= particle < parents.size, steps > 0
+  require every closer in 1..steps {
+    passed = ancestor(parents, particle, closer)
+    if 0 <= passed < parents.size { not stays(start + passed) }
+  }
+
+  decreases steps
+
+  spec found = ancestor(parents, particle, steps)
+  claim -1 <= found < parents.size
+  claim link_to(parents, start, stays, parents[particle]) == link_to(parents, start, stays, found)
+
+  if steps > 1 { link_passes_over(parents, start, stays, particle, steps - 1) }
+}

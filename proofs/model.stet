@@ -107,3 +107,30 @@ pub proof fn survivors_rise(input: Columns, selection: Selection, end: Int) {
     )
   }
 }
+
+// A row of an event is among the survivors exactly if it's left, and the event is kept.
+pub proof fn survivors_of_event(input: Columns, selection: Selection, event: Int, end: Int) {
+  require input.are_valid(), 0 <= event < end <= input.event_count()
+  decreases end
+
+  spec (from, to) = (input.start_of(event), input.start_of(event + 1))
+  claim every row in from..to {
+    survivors(input, selection, 0, end).has(row)
+      == (is_kept(input, selection, event) and is_left(input, selection, row))
+  }
+
+  if event < end - 1 {
+    survivors_of_event(input, selection, event, end - 1)
+    numbering.bounds_rise(input.offsets, input.parent.size)
+    prove to <= input.start_of(end - 1)
+  } else {
+    survivors_rise(input, selection, event)
+    prove every row in from..to {
+      rows_left(input, selection, event).has(row) == is_left(input, selection, row)
+    } by {
+      if is_left(input, selection, row) {
+        numbering.those_rank(from, row, to, each => is_left(input, selection, each))
+      }
+    }
+  }
+}

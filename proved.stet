@@ -1,0 +1,171 @@
+// The spec's rules, in terms of what an analysis passes to `thin` and gets back. `thin` claims that
+// its result `is_of` its input, and these say what follows from that.
+
+part proofs/proved
+
+import ./ancestry { ancestor }
+import ./model { is_left, is_marked, passes_all }
+import ./numbering { those }
+import ./thinner { Columns, Selection, Thinned }
+
+// Each link points to the particle's nearest surviving ancestor in the same event, or says that
+// there is none. A climb through the input's links finds which, and always ends at one or the
+// other.
+pub proof fn links_are_to_nearest_survivors(
+  input: Columns,
+  selection: Selection,
+  thinned: Thinned,
+  event: Int,
+  row: Int,
+  steps: Int,
+) {
+  spec output = thinned.events.columns
+  spec survivors = thinned.source_rows()
+
+  require input.are_valid(), thinned.is_of(input, selection)
+  require 0 <= event < output.event_count(),
+    output.start_of(event) <= row < output.start_of(event + 1)
+
+  spec start = input.start_of(thinned.source_events.get(event) else 0)
+  spec parents = input.links_of(thinned.source_events.get(event) else 0)
+  spec particle = (survivors.get(row) else 0) - start
+
+  require steps > 0,
+    every closer in 1..steps {
+      passed = ancestor(parents, particle, closer)
+      passed != -1 and not survivors.has(start + passed)
+    }
+
+  spec found = ancestor(parents, particle, steps)
+  spec link = output.parent[row]
+  claim 0 <= particle < parents.size and ancestor(parents, particle, parents.size) == -1
+  claim if found == -1 { link == -1 }
+  claim if found != -1 and survivors.has(start + found) {
+    0 <= link < output.start_of(event + 1) - output.start_of(event)
+      and survivors[output.start_of(event) + link] == start + found
+  }
+
+  source = thinned.source_events[event]
+  left = model.rows_left(input, selection, source)
+  model.output_event(output, input, selection, event)
+  prove survivors[row] == left[row - output.start_of(event)]
+  prove link == output.links_of(event)[row - output.start_of(event)]
+  prove link
+    == ancestry.link_to(parents, start, each => is_left(input, selection, each), parents[particle])
+  model.survivors_of_event(input, selection, source, input.event_count())
+  ancestry.link_passes_over(
+    parents,
+    start,
+    each => is_left(input, selection, each),
+    particle,
+    steps,
+  )
+  prove ancestry.reaches_root(parents, particle)
+  unfold ancestry.reaches_root(parents, particle)
+  if found != -1 and survivors.has(start + found) {
+    numbering.those_rank(
+      start,
+      start + found,
+      start + parents.size,
+      each => is_left(input, selection, each),
+    )
+    prove left[link] == start + found
+  }
+}
+
+// Unless its event is dropped, a marked particle stays, and so does one that passes every cut. No
+// other does.
+pub proof fn marked_particles_stay(
+  input: Columns,
+  selection: Selection,
+  thinned: Thinned,
+  event: Int,
+  row: Int,
+) {
+  require input.are_valid(), thinned.is_of(input, selection)
+  require 0 <= event < input.event_count(), input.start_of(event) <= row < input.start_of(event + 1)
+  claim thinned.source_rows().has(row)
+    == (thinned.source_events.has(event)
+      and (is_marked(input, selection, row) or passes_all(input, row, selection.cuts)))
+
+  model.survivors_of_event(input, selection, event, input.event_count())
+  small_events_are_dropped(input, selection, thinned, event)
+  unfold is_left(input, selection, row)
+}
+
+// An event is dropped exactly when it's left too small.
+pub proof fn small_events_are_dropped(
+  input: Columns,
+  selection: Selection,
+  thinned: Thinned,
+  event: Int,
+) {
+  require thinned.is_of(input, selection), 0 <= event < input.event_count()
+
+  spec left = range_list(input.start_of(event), input.start_of(event + 1))
+    .count(row => is_marked(input, selection, row) or passes_all(input, row, selection.cuts))
+  claim thinned.source_events.has(event) == (left >= selection.min_particles)
+
+  count_left(input, selection, input.start_of(event), input.start_of(event + 1))
+  if model.is_kept(input, selection, event) {
+    numbering.those_rank(
+      0,
+      event,
+      input.event_count(),
+      each => model.is_kept(input, selection, each),
+    )
+  }
+}
+
+// No particle or event passes another or comes out twice, and no particle moves to another event.
+pub proof fn order_is_kept(input: Columns, selection: Selection, thinned: Thinned) {
+  require input.are_valid(), thinned.is_of(input, selection)
+
+  spec (output, rows, sources) =
+    (thinned.events.columns, thinned.source_rows(), thinned.source_events)
+  claim rows.size == output.parent.size and every at in 1..rows.size { rows[at - 1] < rows[at] }
+  claim sources.size == output.event_count()
+    and every at in 1..sources.size { sources[at - 1] < sources[at] }
+  claim every event, source in sources {
+    every row in output.start_of(event)..output.start_of(event + 1) {
+      input.start_of(source) <= rows[row] < input.start_of(source + 1)
+    }
+  } by {
+    model.output_event(output, input, selection, event)
+    prove rows[row] == model.rows_left(input, selection, source)[row - output.start_of(event)]
+  }
+
+  model.survivors_rise(input, selection, input.event_count())
+  model.a_link_for_each_survivor(input, selection, 0, input.event_count())
+  numbering.those_gaps(0, input.event_count(), event => model.is_kept(input, selection, event))
+}
+
+// Every particle survived, was removed by one cut, or went with a dropped event. Every event
+// survived or was dropped.
+pub proof fn everything_is_counted(input: Columns, selection: Selection, thinned: Thinned) {
+  require input.are_valid(), thinned.is_of(input, selection)
+
+  spec (output, report) = (thinned.events.columns, thinned.report)
+  claim output.parent.size + report.removed_by_cut.sum() + report.dropped_particles
+    == input.parent.size
+  claim output.event_count() + report.dropped_events == input.event_count()
+  claim report.removed_by_cut.size == selection.cuts.size
+    and every count in report.removed_by_cut { count >= 0 }
+  claim report.dropped_particles >= 0 and report.dropped_events >= 0
+
+  model.a_link_for_each_survivor(input, selection, 0, input.event_count())
+  events_share_what_is_left(input, selection, input.event_count())
+  cuts_share_the_rest(input, selection, selection.cuts.size)
+  prove every row in 0..input.parent.size {
+    is_left(input, selection, row) == is_left_after(input, selection, selection.cuts.size, row)
+  } by {
+    unfold is_left(input, selection, row)
+  }
+
+  numbering.those_same(
+    0,
+    input.parent.size,
+    row => is_left(input, selection, row),
+    row => is_left_after(input, selection, selection.cuts.size, row),
+  )
+}

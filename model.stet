@@ -9,14 +9,13 @@ import ./numbering { are_values_at, those }
 import ./selections { Condition, Quantity, Selection }
 
 pub spec fn is_thinned(output: Columns, input: Columns, selection: Selection) -> Bool {
-  has_fields(output, input, selection)
+  has_values_at(output, input, survivors(input, selection, 0, input.event_count()))
     and are_offsets(output.offsets, input, selection)
     and are_links(output.parent, input, selection)
 }
 
-// Every field has the survivors' own values, in their old order.
-pub spec fn has_fields(output: Columns, input: Columns, selection: Selection) -> Bool {
-  rows = survivors(input, selection, 0, input.event_count())
+// Every field has the values of these rows, in this order.
+pub spec fn has_values_at(output: Columns, input: Columns, rows: [Int]) -> Bool {
   are_values_at(output.energy, input.energy, rows)
     and are_values_at(output.px, input.px, rows)
     and are_values_at(output.py, input.py, rows)

@@ -103,6 +103,13 @@ pub proof fn those_rank(from: Int, number: Int, to: Int, passes: fn(Int) -> Bool
   those_join(from, number + 1, to, passes)
 }
 
+pub proof fn those_places(from: Int, to: Int, passes: fn(Int) -> Bool) {
+  decreases to - from
+  claim every at, number in those(from, to, passes) { those(from, number, passes).size == at }
+
+  if from < to { those_places(from, to - 1, passes) }
+}
+
 // The list rises, and no number that it skips passes.
 pub proof fn those_gaps(from: Int, to: Int, passes: fn(Int) -> Bool) {
   decreases to - from

@@ -126,7 +126,7 @@ pub proof fn parent_is_shallower(parents: [i32], particle: Int) {
   )
 }
 
-proof fn same_link(
+pub proof fn same_link(
   parents: [i32],
   start: Int,
   stays: fn(Int) -> Bool,

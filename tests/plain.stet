@@ -1,14 +1,38 @@
 // The plain version, which thins one particle at a time. It says what the package's answer has to
-// be, so it shares the package's types and none of its code.
+// be, so it shares the package's types and none of its code. Both are proved to follow model.stet.
 
-import thinner { Columns, Condition, InvalidEvents, Quantity, Report, Selection, Thinned }
+part proofs/plain
+
+import ../ancestry
+import ../model
+import ../numbering { those }
+import ../thinner { Columns, Condition, InvalidEvents, Quantity, Report, Selection, Thinned }
 
 pub data Outcome { columns: Columns, source_events: List<Int>, report: Report }
 
+// The package's output equals the plain version's, bit for bit.
+pub proof fn versions_agree(input: Columns, selection: Selection, thinned: Thinned) {
+  require input.are_valid(), thinned.is_of(input, selection)
+  claim if thin(input, selection) returns expected {
+    identical(thinned.events.columns, expected.columns)
+      and thinned.source_events == expected.source_events
+      and thinned.report == expected.report
+  }
+
+  if thin(input, selection) returns expected {
+    only_one_output(thinned.events.columns, expected.columns, input, selection)
+  }
+}
+
 pub fn thin(input: Columns, selection: Selection) -> Outcome {
+  proved require input.are_valid()
+  claim model.is_thinned(result.columns, input, selection)
+  claim result.source_events == model.kept_events(input, selection, 0, input.event_count())
+  claim result.report.is_of(input, selection)
+
   var output = Columns { offsets: [0], parent: [], energy: [], px: [], py: [], pz: [] }
-  for name, _ in input.floats { output.floats[name] = [] }
-  for name, _ in input.ints { output.ints[name] = [] }
+  output.floats = without_rows(input.floats)
+  output.ints = without_rows(input.ints)
 
   var source_events = List<Int>()
   var report = Report {
@@ -18,9 +42,19 @@ pub fn thin(input: Columns, selection: Selection) -> Outcome {
   }
 
   for event in 0..input.offsets.size - 1 {
+    invariant has_events_before(output, input, selection, event)
+    invariant source_events == model.kept_events(input, selection, 0, event)
+    invariant counts_rows_before(report, input, selection, input.offsets[event])
+    invariant report.dropped_events == event - source_events.size
+    invariant report.dropped_particles == model.dropped_particles(input, selection, 0, event)
+
     start = input.offsets[event]
     var survivors = List<Int>()
     for row in start..input.offsets[event + 1] {
+      invariant survivors == those(start, row, each => model.is_left(input, selection, each))
+      invariant counts_rows_before(report, input, selection, row)
+
+      proof unfold model.is_left(input, selection, row)
       is_marked = selection.retain.any(condition => passes(input, row, condition))
       match selection.cuts.find_where(cut => not passes(input, row, cut)) {
         some(cut) if not is_marked => report.removed_by_cut[cut] += 1
@@ -34,11 +68,32 @@ pub fn thin(input: Columns, selection: Selection) -> Outcome {
       continue
     }
 
-    for row in survivors {
-      output.parent.push(new_link(input.parent, start, row, survivors))
-      push_fields(input, row, edit output)
+    spec earlier = output
+    for at, row in survivors {
+      invariant model.has_values_at(
+        output,
+        input,
+        model.survivors(input, selection, 0, event) + survivors[..at],
+      )
+      invariant output.offsets == earlier.offsets and output.parent.size == earlier.parent.size + at
+      invariant earlier.parent.is_prefix_of(output.parent)
+      invariant every done in 0..at {
+        output.parent[earlier.parent.size + done] == model.links_left(input, selection, event)[done]
+      }
+
+      proof links_by_list(input, selection, event, survivors)
+      output.parent.push(
+        new_link(input.parent, start, row, survivors, proof_only(input.links_of(event)))
+      )
+      push_fields(
+        input,
+        row,
+        edit output,
+        proof_only(model.survivors(input, selection, 0, event) + survivors[..at]),
+      )
     }
 
+    proof model.a_link_for_each_survivor(input, selection, 0, event + 1)
     output.offsets.push(output.parent.size)
     source_events.push(event)
   }
@@ -47,11 +102,27 @@ pub fn thin(input: Columns, selection: Selection) -> Outcome {
 }
 
 // Climbs from a row until it meets a survivor of its event, whose first row is `start`.
-fn new_link(parent: [i32], start: Int, row: Int, survivors: [Int]) -> i32 {
-  var ancestor = row
+fn new_link(
+  parent: [i32],
+  start: Int,
+  row: Int,
+  survivors: [Int],
+  parents: ProofOnly<List<i32>>,
+) -> i32 {
+  proved require 0 <= start <= row < start + parents.size <= parent.size
+  proved require parents == parent[start..start + parents.size] and ancestry.is_forest(parents)
+  proved require survivors == those(start, start + parents.size, each => survivors.has(each))
+  claim result == link_among(parents, start, survivors, parent[row])
 
-  // allow(may-not-terminate): it's only given valid events, which have no cycles.
+  proof places_in_list(start, start + parents.size, survivors)
+  var ancestor = row
   while parent[ancestor] != -1 {
+    decreases ancestry.depth(parents, ancestor - start)
+    invariant start <= ancestor < start + parents.size
+    invariant link_among(parents, start, survivors, parent[ancestor])
+      == link_among(parents, start, survivors, parent[row])
+
+    proof ancestry.parent_is_shallower(parents, ancestor - start)
     ancestor = start + parent[ancestor]
     if survivors.find(ancestor) is some(position) { return i32(position) }
   }
@@ -59,16 +130,55 @@ fn new_link(parent: [i32], start: Int, row: Int, survivors: [Int]) -> i32 {
   -1
 }
 
-fn push_fields(input: Columns, row: Int, edit output: Columns) {
+fn push_fields(input: Columns, row: Int, edit output: Columns, rows: ProofOnly<List<Int>>) {
+  proved require model.has_values_at(output, input, rows)
+  claim model.has_values_at(output, input, rows + [row])
+  claim output.offsets == old output.offsets and output.parent == old output.parent
+
   output.energy.push(input.energy[row])
   output.px.push(input.px[row])
   output.py.push(input.py[row])
   output.pz.push(input.pz[row])
-  for name, column in input.floats { output.floats.get_or_insert(name, []).push(column[row]) }
-  for name, column in input.ints { output.ints.get_or_insert(name, []).push(column[row]) }
+  push_named(input.floats, row, edit output.floats, rows)
+  push_named(input.ints, row, edit output.ints, rows)
+}
+
+fn without_rows<T: Plain>(input: Map<Text, List<T>>) -> Map<Text, List<T>> {
+  claim model.are_named_values_at(result, input, [])
+
+  var output = Map<Text, List<T>>()
+  for name, _ in input { output[name] = [] }
+  output
+}
+
+fn push_named<T: Plain>(
+  input: Map<Text, List<T>>,
+  row: Int,
+  edit output: Map<Text, List<T>>,
+  rows: ProofOnly<List<Int>>,
+) {
+  proved require model.are_named_values_at(output, input, rows)
+  claim model.are_named_values_at(output, input, rows + [row])
+
+  for name, column in input {
+    invariant output.size == input.size
+    invariant every at, field in input.entry_list() {
+      pushed = output.entry_list()[at]
+      pushed.key == field.key
+        and numbering.are_values_at(
+          pushed.value,
+          field.value,
+          if _rest.has(field.key) { rows } else { rows + [row] },
+        )
+    }
+
+    output.get_or_insert(name, []).push(column[row])
+  }
 }
 
 pub fn passes(input: Columns, row: Int, condition: Condition) -> Bool {
+  claim result == model.passes(input, row, condition)
+
   match condition {
     :at_least(quantity, limit) => measure(input, row, quantity) >= bound(quantity, limit)
     :at_most(quantity, limit) => measure(input, row, quantity) <= bound(quantity, limit)

@@ -16,11 +16,15 @@ const max_events = 65_536
 // event, or has at most `max_rows` particles.
 pub fn split(offsets: [Int], max_rows: Size) -> List<Int> {
   require offsets.size >= 1
+  proved require every offset in offsets { 0 <= offset <= 1 << 56 }
 
   // Every event is in exactly one block.
   claim result.first() == 0 and result.last() == offsets.size - 1
   claim every at in 1..result.size { result[at - 1] < result[at] }
   claim every bound in result { 0 <= bound < offsets.size }
+  claim every at in 1..result.size {
+    result[at] == result[at - 1] + 1 or offsets[result[at]] - offsets[result[at - 1]] <= max_rows
+  }
 
   // This many events of average size fill most of a block. Trying that first saves a search, which
   // would wait for memory at each step.

@@ -61,6 +61,8 @@ pub type Events { pub readonly columns: Columns }
 pub fn Events.new(take columns: Columns) -> Events fails InvalidEvents {
   claim if succeeds { identical(result.columns, old columns) }
   claim succeeds == (old columns).are_valid()
+  claim never panics
+  claim terminates
 
   check_sizes(columns)
   check_offsets(columns.offsets, columns.parent.size)
@@ -102,6 +104,8 @@ fn check_offsets(offsets: [Int], particle_count: Size) fails InvalidEvents {
 
   if offsets.first() != 0 { fail :bad_offset(0) }
   for index in 1..offsets.size {
+    invariant offsets[index - 1] >= 0
+
     if offsets[index] < offsets[index - 1] { fail :bad_offset(index) }
     if offsets[index] > particle_count { fail :bad_offset(index) }
     if offsets[index] - offsets[index - 1] > i32.max_value() { fail :event_too_large(index - 1) }
@@ -112,7 +116,13 @@ fn check_offsets(offsets: [Int], particle_count: Size) fails InvalidEvents {
 
 fn check_blocks(columns: Columns, bounds: [Int]) fails InvalidEvents {
   proved require divides_rows(columns.offsets, columns.parent.size)
-  proved require every bound in bounds { 0 <= bound < columns.offsets.size }
+  proved require bounds.size > 0, every bound in bounds { 0 <= bound < columns.offsets.size }
+  proved require every at in 1..bounds.size {
+    bounds[at - 1] <= bounds[at]
+      and columns.offsets[bounds[at]] - columns.offsets[bounds[at - 1]] < 1 << 31
+  }
+
+  claim never panics
   claim succeeds
     == every block in 0..bounds.size - 1 { columns.are_forests(bounds[block], bounds[block + 1]) }
 
@@ -126,7 +136,9 @@ fn check_blocks(columns: Columns, bounds: [Int]) fails InvalidEvents {
 fn check_block(columns: Columns, first: Size, end: Size) fails InvalidEvents {
   require end < columns.offsets.size, columns.offsets[end] <= columns.parent.size
   proved require divides_rows(columns.offsets, columns.parent.size)
+  proved require first <= end, columns.offsets[end] - columns.offsets[first] < 1 << 31
   claim succeeds == columns.are_forests(first, end)
+  claim never panics
 
   if forests.are_surely_valid(columns.parent, columns.offsets[first..end + 1]) { return }
   for event in first..end {
@@ -135,7 +147,9 @@ fn check_block(columns: Columns, first: Size, end: Size) fails InvalidEvents {
 }
 
 fn check_links(parents: [i32], event: Int) fails InvalidEvents {
+  proved require parents.size < 1 << 31
   claim succeeds == is_forest(parents)
+  claim never panics
 
   // A refusal names a particle that really has that fault.
   claim if fails :link_outside_event(named, particle) {
@@ -156,7 +170,8 @@ fn check_links(parents: [i32], event: Int) fails InvalidEvents {
 // Returns a particle that's its own ancestor. A walk toward the root stops where an earlier one has
 // been, so this takes linear time.
 fn find_cycle(parents: [i32]) -> Int? {
-  proved require stays_inside(parents)
+  proved require stays_inside(parents), parents.size < 1 << 31
+  claim never panics
   claim terminates
   claim (result is none) == is_forest(parents)
   claim if result is some(particle) { is_own_ancestor(parents, particle) }

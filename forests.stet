@@ -30,17 +30,21 @@ type Search { above: List<u32> = [], climbs: Climbs = Climbs {} }
 // up on a valid block whose parents are mostly late.
 pub simd fn are_surely_valid(parent: [i32], offsets: [Int]) -> Bool {
   proved require rise_within(offsets, parent.size)
+  proved require offsets.size > 0, offsets[offsets.size - 1] - offsets[0] < 1 << 31
+  claim never panics
   claim if result {
     every event in 0..offsets.size - 1 { is_forest(parent[offsets[event]..offsets[event + 1]]) }
   }
 
   simd512.enable()
   var search = Search {}
+  proof numbering.bounds_rise(offsets, parent.size)
 
   // For each node, whether its particle never reaches a root.
   spec var trapped = [false][..]
   for event in 0..offsets.size - 1 {
     invariant search.climbs_from_late_nodes()
+    invariant search.above.size <= 1 + offsets[event] - offsets[0]
     invariant if search.above.is_empty() {
       trapped == [false]
     } else {
@@ -115,6 +119,7 @@ simd fn Search.add_event(edit self, parent: [i32], size: groups.Count) -> Bool {
     }
 
     invariant @climbs.origins.size == @climbs.ancestors.size
+    invariant if outside == 0 { are_nodes(@climbs.ancestors, first_node + size) }
     invariant every node in 1..first_node + done {
       @above[node] < node or @climbs.has(node, @above[node])
     }
@@ -122,7 +127,15 @@ simd fn Search.add_event(edit self, parent: [i32], size: groups.Count) -> Bool {
     parent.prefetch(first + groups.read_ahead)
     links = groups.load(parent, first)
     used = groups.used_lanes(size - first)
-    outside |= used & masks.bitmask_x16(lane => u32.wrap(links[lane]) +% 1 > u32(size))
+    strays = used & masks.bitmask_x16(lane => u32.wrap(links[lane]) +% 1 > u32(size))
+    spec end = min(first + groups.size, size)
+    prove every particle in first..end {
+      has_bit(strays, particle - first) == not (-1 <= parent[particle] < size)
+    }
+
+    prove (strays == 0) == every particle in first..end { -1 <= parent[particle] < size }
+    outside |= strays
+    prove (outside == 0) == every particle in 0..end { -1 <= parent[particle] < size }
 
     nodes = groups.counting_from(u32(first_node + first))
     var above = [u32(0); groups.size]
@@ -134,6 +147,7 @@ simd fn Search.add_event(edit self, parent: [i32], size: groups.Count) -> Bool {
     @climbs.add(nodes, above, used & masks.bitmask_x16(lane => above[lane] >= nodes[lane]))
   }
 
+  proof begins_with_an_event(parent, size)
   @above.truncate(first_node + size)
   outside == 0
 }
@@ -153,7 +167,7 @@ fn Climbs.all_end(edit self, above: [u32], trapped: ProofOnly<List<Bool>>) -> Bo
   var next = Climbs {}, steps_left = steps_per_row * above.size
   while not @origins.is_empty() {
     decreases steps_left
-    invariant @origins.size == @ancestors.size
+    invariant @origins.size == @ancestors.size and are_nodes(@ancestors, above.size)
     invariant if first_trapped is some(origin) {
       any climb, reached in @ancestors {
         @origins[climb] == origin and trapped.get(reached) == true
@@ -172,7 +186,9 @@ fn Climbs.all_end(edit self, above: [u32], trapped: ProofOnly<List<Bool>>) -> Bo
 // Takes each climb up by one link, and puts those that go on in `next`. One in a cycle always does.
 simd fn Climbs.step(self, above: [u32], edit next: Climbs) {
   require @ancestors.size == @origins.size
-  claim next.ancestors.size == next.origins.size
+  proved require are_nodes(above, above.size), are_nodes(@ancestors, above.size)
+  claim never panics
+  claim next.ancestors.size == next.origins.size and are_nodes(next.ancestors, above.size)
   claim every climb, origin in @origins {
     if above.get(@ancestors[climb]) is some(node) and node >= origin { next.has(origin, node) }
   }
@@ -182,7 +198,7 @@ simd fn Climbs.step(self, above: [u32], edit next: Climbs) {
   next.origins.clear()
   next.ancestors.clear()
   for first in 0..@origins.size by groups.size {
-    invariant next.ancestors.size == next.origins.size
+    invariant next.ancestors.size == next.origins.size and are_nodes(next.ancestors, above.size)
     invariant every climb in 0..min(first, @origins.size) {
       if above.get(@ancestors[climb]) is some(node) and node >= @origins[climb] {
         next.has(@origins[climb], node)
@@ -205,6 +221,11 @@ inline fn Climbs.add(
 ) {
   proved require @origins.size == @ancestors.size
   claim @origins.size == @ancestors.size
+  claim every node in @ancestors {
+    (old @ancestors).has(node)
+      or any lane in 0..groups.size { has_bit(keep, lane) and ancestors[lane] == node }
+  }
+
   claim every origin: u32 {
     every node: u32 {
       if (old self).has(origin, node) { @has(origin, node) }

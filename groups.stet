@@ -15,8 +15,8 @@ pub type Count = Int where 0 <= it < 1 << 31
 // Returns the group that begins at `start`. Lanes beyond the column's end repeat the first lane.
 pub inline fn load<T: Plain>(column: [T], start: Size) -> [T; size] {
   require start < column.size
-  claim every lane in 0..min(size, column.size - start) {
-    identical(result[lane], column[start + lane])
+  claim every lane in 0..size {
+    identical(result[lane], column[if start + lane < column.size { start + lane } else { start }])
   }
 
   if start + size > column.size { return load_last(column[start..]) }

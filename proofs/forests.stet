@@ -4,8 +4,14 @@ spec fn Climbs.has(self, origin: Int, node: Int) -> Bool {
   any climb, start in @origins { start == origin and @ancestors.get(climb) == node }
 }
 
+spec fn are_nodes(nodes: [u32], count: Int) -> Bool {
+  every node in nodes { node < count }
+}
+
 spec fn Climbs.start_at_late_nodes(self, above: [u32]) -> Bool {
   @origins.size == @ancestors.size
+    and are_nodes(above, above.size)
+    and are_nodes(@ancestors, above.size)
     and every node in 1..above.size { above[node] < node or @has(node, above[node]) }
 }
 
@@ -22,6 +28,11 @@ spec fn adds_nodes(before: [u32], after: [u32], parents: [i32]) -> Bool {
     and every particle, link in parents {
       after[before.size + particle] == node_above(before.size, link)
     }
+}
+
+proof fn begins_with_an_event(parent: [i32], size: Int) {
+  require 0 <= size <= parent.size
+  claim stays_inside(parent[..size]) == every particle in 0..size { -1 <= parent[particle] < size }
 }
 
 // No climb leaves the trapped nodes, and so none from there reaches node 0.

@@ -14,7 +14,7 @@ const max_events = 65_536
 
 // Returns the first event of each block, and then the number of events. A block is either one
 // event, or has at most `max_rows` particles.
-pub fn split(offsets: [Int], max_rows: Size) -> List<Int> {
+internal fn split(offsets: [Int], max_rows: Size) -> List<Int> {
   require offsets.size >= 1
   proved require every offset in offsets { 0 <= offset <= 1 << 56 }
 
@@ -83,7 +83,7 @@ pub spec fn Block.is_selected(
 pub data KeptEvent { index: u32, survivors_before: u32 }
 
 // Applies a selection to the events first..end.
-pub fn select(columns: Columns, selection: Selection, first: Size, end: Size) -> Block {
+internal fn select(columns: Columns, selection: Selection, first: Size, end: Size) -> Block {
   proved require columns.are_valid(), first <= end < columns.offsets.size
   claim result.is_selected(columns, selection, first, end)
 

@@ -9,7 +9,7 @@ import ./row_masks { Mask, Route }
 const write_ahead = 256
 
 // Copies the rows of `column` that are in `keep` to `target`, which they have to fill exactly.
-pub simd fn compact<T: Plain>(column: [T], keep: Mask, route: Route, edit target: [T]) {
+internal simd fn compact<T: Plain>(column: [T], keep: Mask, route: Route, edit target: [T]) {
   proved require keep.lies_in(0, column.size), route.covers(keep.bits)
   proved require target.size == keep.rows().size
   claim are_values_at(target, column, keep.rows())
@@ -43,7 +43,7 @@ pub simd fn compact<T: Plain>(column: [T], keep: Mask, route: Route, edit target
 }
 
 // Appends the rows of `column` that are in `keep` to `target`.
-pub simd fn append<T: Plain>(column: [T], keep: Mask, route: Route, edit target: List<T>) {
+internal simd fn append<T: Plain>(column: [T], keep: Mask, route: Route, edit target: List<T>) {
   proved require keep.lies_in(0, column.size), route.covers(keep.bits)
   claim (old target).is_prefix_of(target)
   claim are_values_at(target[old target.size..], column, keep.rows())

@@ -10,7 +10,7 @@ import ./row_masks { Mask }
 import ./selections { Condition, Quantity }
 
 // Takes the rows that fail out of a mask.
-pub fn keep_passing(condition: Condition, columns: Columns, edit mask: Mask) {
+internal fn keep_passing(condition: Condition, columns: Columns, edit mask: Mask) {
   proved require fits(columns, mask)
   claim mask.narrows(old mask, row => model.passes(columns, row, condition))
 
@@ -39,7 +39,7 @@ pub fn keep_passing(condition: Condition, columns: Columns, edit mask: Mask) {
 }
 
 // Takes the rows that pass any of the conditions out of a mask.
-pub fn keep_failing_all(conditions: [Condition], columns: Columns, edit mask: Mask) {
+internal fn keep_failing_all(conditions: [Condition], columns: Columns, edit mask: Mask) {
   proved require fits(columns, mask)
   claim mask.narrows(old mask, row => not model.passes_any(columns, row, conditions))
 

@@ -28,7 +28,7 @@ type Search { above: List<u32> = [], climbs: Climbs = Climbs {} }
 
 // Returns true only if no link leaves its event, and no particle is its own ancestor. It may give
 // up on a valid block whose parents are mostly late.
-pub simd fn are_surely_valid(parent: [i32], offsets: [Int]) -> Bool {
+internal simd fn are_surely_valid(parent: [i32], offsets: [Int]) -> Bool {
   proved require rise_within(offsets, parent.size)
   proved require offsets.size > 0, offsets[offsets.size - 1] - offsets[0] < 1 << 31
   claim never panics

@@ -41,7 +41,7 @@ pub spec fn links_of(parent: [i32], events: [Span], keep: Mask) -> [Int] {
 }
 
 // Writes a link for each survivor in `keep`, to the new position of its nearest surviving ancestor.
-pub fn relink(parent: [i32], events: [Span], keep: Mask, edit links: [i32]) {
+internal fn relink(parent: [i32], events: [Span], keep: Mask, edit links: [i32]) {
   proved require are_forests(parent, events)
   proved require links.size == links_of(parent, events, keep).size
   claim every at, link in links_of(parent, events, keep) { links[at] == link }

@@ -48,7 +48,7 @@ pub type Survivors {
   claim @row_bounds.size == @blocks.size + 1 and @event_bounds.size == @blocks.size + 1
   claim @source.has_bounds(@row_bounds, @event_bounds)
 
-pub fn Survivors.new(take blocks: List<Block>, source: ProofOnly<Source>) -> Survivors {
+internal fn Survivors.new(take blocks: List<Block>, source: ProofOnly<Source>) -> Survivors {
   proved require source.gives(blocks)
   claim identical(result.source, source)
 
@@ -80,7 +80,7 @@ type Job =
   | ints(source: [i32], rows: List<i32>)
   | links(rows: List<i32>)
 
-pub fn Survivors.columns(self, input: Columns) -> Columns {
+internal fn Survivors.columns(self, input: Columns) -> Columns {
   proved require identical(input, @source.input)
   claim model.is_thinned(result, input, @source.selection)
 
@@ -266,7 +266,7 @@ pub fn Survivors.into_rows(take self) -> SurvivingRows {
   SurvivingRows { keeps, bounds: take @row_bounds, rows: proof_only(rows) }
 }
 
-pub fn SurvivingRows.compact<T: Plain>(self, column: [T]) -> List<T> {
+internal fn SurvivingRows.compact<T: Plain>(self, column: [T]) -> List<T> {
   proved require every row in @rows { 0 <= row < column.size }
   claim are_values_at(result, column, @rows)
 

@@ -59,7 +59,23 @@ test "exactly the forests are accepted" {
   expect accepted == 125
 }
 
+test "the first bad event is the one reported, whichever blocks the others are in" {
+  var columns = linked(List.filled_by(41, event => event * 1000), List.filled(40_000, -1))
+  columns.parent[39_999] = 1000
+  expect Events(columns) fails :link_outside_event(39, 999)
+  columns.parent[25_000] = 1000
+  columns.parent[24_007] = 7
+  expect Events(columns) fails :own_ancestor(24, 7)
+  columns.parent[0] = -2
+  expect Events(columns) fails :link_outside_event(0, 0)
+}
+
 expect "{InvalidEvents.own_ancestor(4, 2)}" == "particle 2 in event 4 is its own ancestor"
+
+expect "{InvalidEvents.link_outside_event(4, 2)}"
+  == "the parent of particle 2 in event 4 isn't in that event"
+
+expect "{InvalidEvents.wrong_size("px", 4, 2)}" == "px has 4 rows, but parent has 2"
 
 test "a valid event is accepted even if the quick test gives up on it" {
   chain = List.filled_by(2000, particle => if particle < 1999 { i32(particle + 1) } else { -1 })

@@ -7,10 +7,18 @@ import thinner { Columns, Condition, Quantity, Selection }
 const odd_numbers: List<F32> = [-1.0, -0.0, 1e-30, 1e30, 100.0, F32.infinity(), -F32.infinity()]
 
 pub fn columns(edit rng: Rng, event_count: Size) -> Columns {
-  var offsets: List<Int> = [0], parent = List<i32>()
-  for _ in 0..event_count {
+  sizes = List.filled_by(event_count, _ => {
     largest = [0, 3, 12, 70, 200][rng.below(5)]
-    size = rng.below(largest + 1)
+    Size(rng.below(largest + 1))
+  })
+
+  columns_of(edit rng, sizes)
+}
+
+// Events of just these sizes.
+pub fn columns_of(edit rng: Rng, sizes: [Size]) -> Columns {
+  var offsets: List<Int> = [0], parent = List<i32>()
+  for size in sizes {
     parent.append(forest(edit rng, size))
     offsets.push(parent.size)
   }

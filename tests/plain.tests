@@ -39,3 +39,40 @@ test "cuts, retention and a smallest size act together" {
 test "an empty selection changes nothing" {
   expect thin(three_events(), Selection {}).columns == three_events()
 }
+
+// The scripts only pass or fail by `differences`, so it mustn't overlook a part.
+test "a difference in any part is named" {
+  selection = Selection { cuts: [:at_least(:energy, 3.0)] }
+  var input = three_events()
+  input.floats["mass"] = List.filled(10, 0.0)
+  actual = thinner.thin(thinner.Events(input), selection)
+  var expected = thin(input, selection)
+  expect differences(expected, actual) == []
+
+  part = each(
+    "report",
+    "source_events",
+    "offsets",
+    "parent",
+    "energy",
+    "px",
+    "py",
+    "pz",
+    "floats",
+    "ints",
+  )
+  match part {
+    "report" => expected.report.dropped_particles += 1
+    "source_events" => expected.source_events[2] += 1
+    "offsets" => expected.columns.offsets[1] += 1
+    "parent" => expected.columns.parent[7] += 1
+    "energy" => expected.columns.energy[7] += 1.0
+    "px" => expected.columns.px[7] += 1.0
+    "py" => expected.columns.py[7] += 1.0
+    "pz" => expected.columns.pz[7] += 1.0
+    "floats" => expected.columns.floats["mass"] = List.filled(8, -0.0)
+    else => expected.columns.ints["pdg_id"] = List.filled(8, 0)
+  }
+
+  expect differences(expected, actual) == [part]
+}

@@ -1,6 +1,8 @@
 // What an analysis relies on, checked through the public interface and without the plain version.
 
 import random { Rng }
+import sim
+import tasks
 import thinner { Events, Selection }
 import ./awkward
 
@@ -66,4 +68,13 @@ test "a field of another type stays with its particles" (seed: u64) {
   thinned = thinner.thin(input, awkward.selection(edit rng))
   expect thinned.compact(int_field(input, "row").map(vertex_at))
     == int_field(thinned.events, "row").map(vertex_at)
+}
+
+test "a column of the wrong size isn't compacted" {
+  sim.allow_panics(1)
+  var rng = random.new(1)
+  input = some_events(edit rng)
+  thinned = thinner.thin(input, Selection { cuts: [:any_of([])] })
+  column = List.filled(input.particle_count() + each(-1, 1), 0.0)
+  expect tasks.isolated(() => thinned.compact(column)) fails tasks.StopReport { .. }
 }

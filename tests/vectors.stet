@@ -1,8 +1,9 @@
 // Compares the package with the plain version on awkward events. Tests emulate vector instructions
 // and use one thread, so this is a program, which gets the real ones.
 
+import parallel
 import random
-import thinner { Events, InvalidEvents }
+import thinner { Events, InvalidEvents, Selection }
 import ./awkward
 import ./plain
 
@@ -47,6 +48,32 @@ fn reports_first_bad_event() -> Bool {
   false
 }
 
+// The claims on `thin` don't rule out a panic, so these sizes lie around the limits of its groups,
+// its blocks and 16-bit numbers. Each has one event of that size, after as many empty ones.
+fn handles_size(size: Size) -> Bool {
+  var rng = random.new(size)
+  input = Events(awkward.columns_of(edit rng, [3] + List.filled(size, 0) + [size]))
+
+  // The plain version takes quadratic time in an event's survivors, so it's given few.
+  few = Selection { cuts: [:one_of("kind", [2]), :at_least(:pt, 6.0)], min_particles: 0 }
+  all = thinner.thin(input, Selection { min_particles: 0 }).events.columns
+  plain.differences(plain.thin(input.columns, few), thinner.thin(input, few)).is_empty()
+    and all.offsets == input.columns.offsets
+    and all.parent == input.columns.parent
+    and all.ints == input.columns.ints
+}
+
+// Several analyses thin the same events at once, and each spreads over the cores as well.
+fn shares_its_input() -> Bool {
+  var rng = random.new(2)
+  input = Events(awkward.columns(edit rng, 5000))
+  selections = List.filled_by(16, _ => awkward.selection(edit rng))
+  results = parallel.map(selections, selection => thinner.thin(input, selection))
+  every at, selection in selections {
+    plain.differences(plain.thin(input.columns, selection), results[at]).is_empty()
+  }
+}
+
 fn main() -> u8 {
   for seed in 0..3000 {
     found = differences(seed)
@@ -63,6 +90,20 @@ fn main() -> u8 {
 
   if not reports_first_bad_event() {
     Log.line("the first bad event wasn't the one reported")
+    return 1
+  }
+
+  for limit in [16, 16_384, 32_768, 65_536, 131_072] {
+    for size in limit - 4..limit + 2 {
+      if not handles_size(size) {
+        Log.line("an event of {size} particles was thinned wrongly")
+        return 1
+      }
+    }
+  }
+
+  if not shares_its_input() {
+    Log.line("analyses that ran at once got wrong answers")
     return 1
   }
 

@@ -152,9 +152,15 @@ pub inline fn Mask.narrow(edit self, prefetch: fn(Int), passes: fn(Size) -> u16)
     }
 
     prove group == route.group_at(visits)
+    prove route.passed(visits) <= group and route.passed(visits + 1) == group + 1
+    prove every at in route.passed(visits)..group { (old @bits)[at] == 0 }
     spec visits += 1
     bits[group] &= passes(row)
   })
+
+  // The groups after the route's last have no rows.
+  prove visits == route.size()
+  prove every at in route.passed(visits)..bits.size { (old @bits)[at] == 0 }
 }
 
 // The groups to visit, which include every one that has rows. A list of them skips the cache lines

@@ -87,12 +87,10 @@ internal fn select(columns: Columns, selection: Selection, first: Size, end: Siz
   proved require columns.are_valid(), first <= end < columns.offsets.size
   claim result.is_selected(columns, selection, first, end)
 
-  proof numbering.bounds_rise(columns.offsets, columns.parent.size)
   offsets = columns.offsets[first..end + 1]
   var keep = Mask(offsets[0], offsets[end - first])
   spec whole = keep
   removed_by_cut = apply_selection(columns, selection, edit keep)
-  prove has_rows_left(keep, columns, selection, first, end)
   prove every cut, removed in removed_by_cut {
     removed == model.removed_by(columns, selection, cut, offsets[0], offsets[end - first])
   } by {
@@ -105,26 +103,21 @@ internal fn select(columns: Columns, selection: Selection, first: Size, end: Siz
   var kept_events = List.filled(end - first, KeptEvent { index: 0, survivors_before: 0 })
   var kept = 0, survivor_count = 0
   for event in 0..end - first {
-    invariant 0 <= kept <= event and kept_events.size == end - first
     invariant lists_kept_events(kept_events[..kept], columns, selection, first, first + event)
     invariant survivor_count == model.survivors(columns, selection, first, first + event).size
     invariant ranks[event]
       == survivor_count + model.dropped_particles(columns, selection, first, first + event)
 
     proof size_of_event(keep, columns, selection, first, end, first + event)
-    spec listed = kept_events[..kept]
     size = ranks[event + 1] - ranks[event]
-    prove size == model.rows_left(columns, selection, first + event).size
     kept_events[kept] = KeptEvent { index: u32(event), survivors_before: u32(survivor_count) }
     stays = Int(size >= selection.min_particles)
     kept += stays
     survivor_count += stays * size
-    proof one_more_event(listed, kept_events[..kept], columns, selection, first, first + event)
   }
 
   kept_events.truncate(kept)
   if kept < (end - first) / 2 { kept_events.shrink_to_fit() }
-  prove lists_kept_events(kept_events, columns, selection, first, end)
   dropped_particles = ranks[end - first] - survivor_count
   spec left = keep
   proof kept_events_rise(kept_events, columns, selection, first, end)
@@ -191,6 +184,7 @@ fn apply_selection(columns: Columns, selection: Selection, edit keep: Mask) -> L
   spec passing = keep
   keep.add_all(marked)
 
+  // The marked particles are counted both before and after, so they cancel out.
   proof row_masks.counts_add(old keep, unmarked, marked)
   proof row_masks.counts_add(keep, passing, marked)
   prove every cut, removed in removed_by_cut {
@@ -222,10 +216,6 @@ fn apply_cuts(columns: Columns, cuts: [Condition], edit keep: Mask) -> List<Int>
   for at, cut in cuts {
     invariant keep.narrows(old keep, row => model.passes_all(columns, row, cuts[..at]))
     invariant left == keep.rows().size and removed_by_cut.size == at
-    invariant removed_by_cut.sum() == (old keep).rows().size - left
-    invariant every done, removed in removed_by_cut {
-      removed == (old keep).count_where(row => model.fails_first(columns, row, cuts, done))
-    }
 
     spec uncut = keep
     conditions.keep_passing(cut, columns, edit keep)

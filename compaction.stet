@@ -27,7 +27,6 @@ internal simd fn compact<T: Plain>(column: [T], keep: Mask, route: Route, edit t
       column.prefetch(row + groups.size / 2)
     },
     (group, row) => {
-      invariant 0 <= visits <= route.size() and filled <= target.size
       invariant are_values_at(target[..filled], column, keep.rows_visited(route, visits))
 
       prove group == route.group_at(visits)

@@ -4,7 +4,6 @@ import parallel
 import ./ancestry { ancestor, is_forest, is_own_ancestor, reaches_root, stays_inside }
 import ./blocks
 import ./forests
-import ./numbering
 
 // The link of a particle that has no ancestor in its event.
 pub const no_parent: i32 = -1
@@ -180,6 +179,7 @@ fn find_cycle(parents: [i32]) -> Int? {
   unvisited: i32 = -1
   var visited_from = List.filled(parents.size, unvisited)
   for start in 0..parents.size {
+    // Earlier walks all ended at a root, so this one will if it joins them.
     invariant every particle, walk in visited_from {
       if walk == unvisited {
         particle >= start
@@ -193,7 +193,6 @@ fn find_cycle(parents: [i32]) -> Int? {
     var at: Int = start
     while at != no_parent and visited_from[at] == unvisited {
       decreases visited_from.count(walk => walk == unvisited)
-      invariant -1 <= at < parents.size and arrivals.size == parents.size
       invariant 0 <= steps <= parents.size - visited_from.count(walk => walk == unvisited)
       invariant at == start or visited_from[start] != unvisited
       invariant every particle, walk in visited_from {
@@ -273,11 +272,4 @@ proof fn blocks_cover_events(columns: Columns, bounds: [Int]) {
   require divides_rows(columns.offsets, columns.parent.size)
   claim columns.are_forests(0, columns.offsets.size - 1)
     == every block in 0..bounds.size - 1 { columns.are_forests(bounds[block], bounds[block + 1]) }
-
-  if every block in 0..bounds.size - 1 { columns.are_forests(bounds[block], bounds[block + 1]) } {
-    prove every event in 0..columns.offsets.size - 1 { is_forest(columns.links_of(event)) } by {
-      found = numbering.range_of(bounds, event)
-      prove columns.are_forests(bounds[found], bounds[found + 1])
-    }
-  }
 }

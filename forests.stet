@@ -38,11 +38,11 @@ internal simd fn are_surely_valid(parent: [i32], offsets: [Int]) -> Bool {
 
   simd512.enable()
   var search = Search {}
-  proof numbering.bounds_rise(offsets, parent.size)
 
   // For each node, whether its particle never reaches a root.
   spec var trapped = [false][..]
   for event in 0..offsets.size - 1 {
+    // A cycle has a late parent, so one of the climbs starts in it.
     invariant search.climbs_from_late_nodes()
     invariant search.above.size <= 1 + offsets[event] - offsets[0]
     invariant if search.above.is_empty() {
@@ -113,7 +113,6 @@ simd fn Search.add_event(edit self, parent: [i32], size: groups.Count) -> Bool {
 
     invariant (outside == 0) == every particle in 0..done { -1 <= parent[particle] < size }
     invariant @above.size == first_node + first
-    invariant every node in 0..first_node { @above[node] == (old @above)[node] }
     invariant every particle in 0..done {
       @above[first_node + particle] == node_above(first_node, parent[particle])
     }
@@ -135,7 +134,6 @@ simd fn Search.add_event(edit self, parent: [i32], size: groups.Count) -> Bool {
 
     prove (strays == 0) == every particle in first..end { -1 <= parent[particle] < size }
     outside |= strays
-    prove (outside == 0) == every particle in 0..end { -1 <= parent[particle] < size }
 
     nodes = groups.counting_from(u32(first_node + first))
     var above = [u32(0); groups.size]
@@ -167,7 +165,6 @@ fn Climbs.all_end(edit self, above: [u32], trapped: ProofOnly<List<Bool>>) -> Bo
   var next = Climbs {}, steps_left = steps_per_row * above.size
   while not @origins.is_empty() {
     decreases steps_left
-    invariant @origins.size == @ancestors.size and are_nodes(@ancestors, above.size)
     invariant if first_trapped is some(origin) {
       any climb, reached in @ancestors {
         @origins[climb] == origin and trapped.get(reached) == true
@@ -198,7 +195,6 @@ simd fn Climbs.step(self, above: [u32], edit next: Climbs) {
   next.origins.clear()
   next.ancestors.clear()
   for first in 0..@origins.size by groups.size {
-    invariant next.ancestors.size == next.origins.size and are_nodes(next.ancestors, above.size)
     invariant every climb in 0..min(first, @origins.size) {
       if above.get(@ancestors[climb]) is some(node) and node >= @origins[climb] {
         next.has(@origins[climb], node)

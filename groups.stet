@@ -137,8 +137,5 @@ pub proof fn ranks_in_group(from: Int, first: Int, end: Int, bits: u16, passes: 
   claim every lane in 0..end - first {
     those(from, first + lane, passes).size
       == those(from, first, passes).size + lanes_below(bits, lane).size
-  } by {
-    numbering.those_join(from, first, first + lane, passes)
-    numbering.those_shift(lane, first, each => has_bit(bits, each), passes)
   }
 }

@@ -48,7 +48,6 @@ internal fn relink(parent: [i32], events: [Span], keep: Mask, edit links: [i32])
   claim terminates
 
   spec nodes = nodes_of(parent, events, keep)
-  spec wanted = links_of(parent, events, keep)
   var answers = first_leads(parent, events, keep, edit links)
 
   // Each round has the leads that the one before left unfinished. One that finishes none is
@@ -62,6 +61,8 @@ internal fn relink(parent: [i32], events: [Span], keep: Mask, edit links: [i32])
   spec var furthest = deepest(nodes)
   while not open.is_empty() {
     decreases furthest
+
+    // Shortening a chain changes a node's answer, but never the link that it leads to.
     invariant are_answers(nodes, answers) and are_within(nodes, open, furthest)
     invariant are_nested(nodes, links, rounds) and continues(nodes, latest(links, rounds), open)
 
@@ -84,8 +85,6 @@ internal fn relink(parent: [i32], events: [Span], keep: Mask, edit links: [i32])
   proof nothing_is_open(latest(links, rounds))
   spec all = rounds
   for round in reverse 1..rounds.size {
-    invariant rounds.size == all.size
-    invariant every earlier in 0..round - 1 { rounds[earlier] == all[earlier] }
     invariant if 0 < round <= all.size { are_goals(nodes, all[round - 1], rounds[round - 1]) }
 
     fill_in(rounds[round], edit rounds[round - 1])

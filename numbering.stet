@@ -60,12 +60,6 @@ pub proof fn those_within(
   require from <= low <= high <= to
   require every number in from..to { passes(number) == (low <= number < high and other(number)) }
   claim those(from, to, passes) == those(low, high, other)
-
-  those_join(from, low, to, passes)
-  those_join(low, high, to, passes)
-  those_none(from, low, passes)
-  those_none(high, to, passes)
-  those_same(low, high, passes, other)
 }
 
 // If each number that passes a test passes just one of two others, the counts add up.
@@ -99,15 +93,6 @@ pub proof fn those_shift(size: Int, shift: Int, passes: fn(Int) -> Bool, moved: 
 pub proof fn those_rank(from: Int, number: Int, to: Int, passes: fn(Int) -> Bool) {
   require from <= number < to, passes(number)
   claim those(from, to, passes).get(those(from, number, passes).size) == number
-
-  those_join(from, number + 1, to, passes)
-}
-
-pub proof fn those_places(from: Int, to: Int, passes: fn(Int) -> Bool) {
-  decreases to - from
-  claim every at, number in those(from, to, passes) { those(from, number, passes).size == at }
-
-  if from < to { those_places(from, to - 1, passes) }
 }
 
 // The list rises, and no number that it skips passes.
@@ -134,14 +119,4 @@ pub proof fn bounds_rise(bounds: [Int], rows: Int) {
   claim every later in 0..bounds.size {
     every earlier in 0..later { bounds[earlier] <= bounds[later] }
   }
-}
-
-// Which of the ranges bounds[i]..bounds[i + 1] a number is in.
-pub spec fn range_of(bounds: [Int], number: Int) -> Int {
-  require bounds.size > 0, bounds[0] <= number < bounds[bounds.size - 1]
-  decreases bounds.size
-  claim 0 <= result < bounds.size - 1 and bounds[result] <= number < bounds[result + 1]
-
-  last = bounds.size - 2
-  if bounds[last] <= number { last } else { range_of(bounds[..last + 1], number) }
 }

@@ -46,10 +46,7 @@ pub proof fn links_are_to_nearest_survivors(
   }
 
   source = thinned.source_events[event]
-  left = model.rows_left(input, selection, source)
   model.output_event(output, input, selection, event)
-  prove survivors[row] == left[row - output.start_of(event)]
-  prove link == output.links_of(event)[row - output.start_of(event)]
   prove link
     == ancestry.link_to(parents, start, each => is_left(input, selection, each), parents[particle])
   model.survivors_of_event(input, selection, source, input.event_count())
@@ -61,7 +58,6 @@ pub proof fn links_are_to_nearest_survivors(
     steps,
   )
   prove ancestry.reaches_root(parents, particle)
-  unfold ancestry.reaches_root(parents, particle)
   if found != -1 and survivors.has(start + found) {
     numbering.those_rank(
       start,
@@ -69,7 +65,6 @@ pub proof fn links_are_to_nearest_survivors(
       start + parents.size,
       each => is_left(input, selection, each),
     )
-    prove left[link] == start + found
   }
 }
 
@@ -90,7 +85,6 @@ pub proof fn marked_particles_stay(
 
   model.survivors_of_event(input, selection, event, input.event_count())
   small_events_are_dropped(input, selection, thinned, event)
-  unfold is_left(input, selection, row)
 }
 
 // An event is dropped exactly when it's left too small.
@@ -132,11 +126,9 @@ pub proof fn order_is_kept(input: Columns, selection: Selection, thinned: Thinne
     }
   } by {
     model.output_event(output, input, selection, event)
-    prove rows[row] == model.rows_left(input, selection, source)[row - output.start_of(event)]
   }
 
   model.survivors_rise(input, selection, input.event_count())
-  model.a_link_for_each_survivor(input, selection, 0, input.event_count())
   numbering.those_gaps(0, input.event_count(), event => model.is_kept(input, selection, event))
 }
 
@@ -153,14 +145,8 @@ pub proof fn everything_is_counted(input: Columns, selection: Selection, thinned
     and every count in report.removed_by_cut { count >= 0 }
   claim report.dropped_particles >= 0 and report.dropped_events >= 0
 
-  model.a_link_for_each_survivor(input, selection, 0, input.event_count())
   events_share_what_is_left(input, selection, input.event_count())
   cuts_share_the_rest(input, selection, selection.cuts.size)
-  prove every row in 0..input.parent.size {
-    is_left(input, selection, row) == is_left_after(input, selection, selection.cuts.size, row)
-  } by {
-    unfold is_left(input, selection, row)
-  }
 
   numbering.those_same(
     0,

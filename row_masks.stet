@@ -160,7 +160,6 @@ pub inline fn Mask.narrow(edit self, prefetch: fn(Int), passes: fn(Size) -> u16)
 
   // The groups after the route's last have no rows.
   prove visits == route.size()
-  prove every at in route.passed(visits)..bits.size { (old @bits)[at] == 0 }
 }
 
 // The groups to visit, which include every one that has rows. A list of them skips the cache lines

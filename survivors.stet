@@ -176,12 +176,6 @@ fn Survivors.field<T: Plain>(self, column: [T], zero: T) -> List<T> {
 
   var rows = List.filled(@particle_count(), zero)
   fill_parts(edit rows, @row_bounds, (index, edit part) => {
-    invariant are_values_at(
-      rows[..@row_bounds[index]],
-      column,
-      @source.rows()[..@row_bounds[index]],
-    )
-
     compaction.compact(column, @blocks[index].keep, @blocks[index].route, edit part)
   })
 
@@ -194,8 +188,6 @@ pub fn Survivors.source_events(self) -> List<Int> {
   proof blocks_divide_events(self)
   var sources = List.filled(@event_count(), 0)
   fill_parts(edit sources, @event_bounds, (index, edit part) => {
-    invariant every at in 0..@event_bounds[index] { sources[at] == @source.events()[at] }
-
     block = @blocks[index]
     for at, event in block.kept_events { part[at] = block.first_event + event.index }
   })

@@ -9,19 +9,6 @@ proof fn steps_add(parents: [i32], particle: Int, first: Int, then: Int) {
   if then > 0 { steps_add(parents, particle, first, then - 1) }
 }
 
-proof fn past_the_root(parents: [i32], particle: Int, steps: Int, more: Int) {
-  require 0 <= steps <= more, ancestor(parents, particle, steps) == -1
-  decreases more
-  claim ancestor(parents, particle, more) == -1
-
-  if steps < more { past_the_root(parents, particle, steps, more - 1) }
-}
-
-proof fn ancestor_is_inside(parents: [i32], particle: Int, steps: Int) {
-  require stays_inside(parents), -1 <= particle < parents.size
-  claim -1 <= ancestor(parents, particle, steps) < parents.size
-}
-
 // A climb that comes back to where it has been never ends.
 proof fn circles_forever(parents: [i32], particle: Int, earlier: Int, later: Int, steps: Int) {
   require 0 <= earlier < later, steps >= 0
@@ -30,9 +17,7 @@ proof fn circles_forever(parents: [i32], particle: Int, earlier: Int, later: Int
   decreases steps
   claim ancestor(parents, particle, steps) != -1
 
-  if steps <= later {
-    if ancestor(parents, particle, steps) == -1 { past_the_root(parents, particle, steps, later) }
-  } else {
+  if steps > later {
     steps_add(parents, particle, later, steps - later)
     steps_add(parents, particle, earlier, steps - later)
     circles_forever(parents, particle, earlier, later, earlier + steps - later)
@@ -43,7 +28,6 @@ pub proof fn cycle_has_no_root(parents: [i32], particle: Int, steps: Int) {
   require particle >= 0, steps > 0, ancestor(parents, particle, steps) == particle
   claim not reaches_root(parents, particle)
 
-  unfold reaches_root(parents, particle)
   circles_forever(parents, particle, 0, steps, parents.size)
 }
 
@@ -55,10 +39,7 @@ proof fn no_climb_is_longer(parents: [i32], particle: Int, steps: Int) {
 
   size = parents.size
   if ancestor(parents, particle, size) != -1 {
-    prove every taken in 0..size + 1 { 0 <= ancestor(parents, particle, taken) < size } by {
-      ancestor_is_inside(parents, particle, taken)
-      if ancestor(parents, particle, taken) == -1 { past_the_root(parents, particle, taken, size) }
-    }
+    prove every taken in 0..size + 1 { 0 <= ancestor(parents, particle, taken) < size }
 
     prove every later in 0..size + 1 {
       every earlier in 0..later {
@@ -84,14 +65,9 @@ pub proof fn like_its_parent(parents: [i32]) {
   claim every particle, parent in parents {
     reaches_root(parents, particle) == reaches_root(parents, parent)
   } by {
-    unfold reaches_root(parents, particle)
-    unfold reaches_root(parents, parent)
     steps_add(parents, particle, 1, parents.size)
     if reaches_root(parents, parent) { no_climb_is_longer(parents, particle, parents.size + 1) }
   }
-
-  unfold reaches_root(parents, -1)
-  past_the_root(parents, -1, 0, parents.size)
 }
 
 // Links that all point back can't close a cycle.
@@ -108,13 +84,8 @@ pub proof fn parent_is_shallower(parents: [i32], particle: Int) {
   claim depth(parents, particle) == depth(parents, parents[particle]) + 1
 
   parent = Int(parents[particle])
-  unfold depth(parents, particle)
-  unfold depth(parents, parent)
-  unfold reaches_root(parents, particle)
   prove every steps in 0..parents.size {
     ancestor(parents, particle, 1 + steps) == ancestor(parents, parent, steps)
-  } by {
-    steps_add(parents, particle, 1, steps)
   }
 
   numbering.those_join(0, 1, parents.size + 1, steps => ancestor(parents, particle, steps) != -1)
@@ -200,11 +171,6 @@ proof fn link_reaches_root(
   if 0 <= particle < parents.size {
     parent_is_shallower(parents, particle)
     link_reaches_root(links, parents, start, stays, parents[particle])
-    if stays(start + particle) {
-      numbering.those_rank(start, start + particle, start + parents.size, stays)
-      prove links[link_to(parents, start, stays, particle)]
-        == link_to(parents, start, stays, parents[particle])
-    }
   }
 }
 

@@ -111,25 +111,6 @@ proof fn size_of_event(
   numbering.those_same(from, to, row => mask.has(row), row => is_left(input, selection, row))
 }
 
-proof fn one_more_event(
-  before: [KeptEvent],
-  after: [KeptEvent],
-  input: Columns,
-  selection: Selection,
-  first: Int,
-  event: Int,
-) {
-  require first <= event, lists_kept_events(before, input, selection, first, event)
-  require after.size == before.size + Int(is_kept(input, selection, event))
-  require every at, listed in before { after[at] == listed }
-  require if after.get(before.size) is some(added) {
-    first + added.index == event
-      and added.survivors_before == model.survivors(input, selection, first, event).size
-  }
-
-  claim lists_kept_events(after, input, selection, first, event + 1)
-}
-
 proof fn kept_events_rise(
   listed: [KeptEvent],
   input: Columns,
@@ -140,7 +121,6 @@ proof fn kept_events_rise(
   require is_block(input, first, end), lists_kept_events(listed, input, selection, first, end)
   claim are_in_order(listed, input.offsets[first..end + 1])
 
-  numbering.bounds_rise(input.offsets, input.parent.size)
   numbering.those_gaps(first, end, event => is_kept(input, selection, event))
 }
 
@@ -170,7 +150,6 @@ proof fn others_are_removed(
   } by {
     if is_kept(input, selection, event) {
       numbering.those_rank(first, event, end, each => is_kept(input, selection, each))
-      prove first + listed[model.kept_events(input, selection, first, event).size].index == event
     }
   }
 }
@@ -212,9 +191,7 @@ proof fn rows_of_events(mask: Mask, input: Columns, selection: Selection, first:
   if first < end {
     (from, to) = (input.start_of(end - 1), input.start_of(end))
     rows_of_events(mask, input, selection, first, end - 1)
-    numbering.bounds_rise(input.offsets, input.parent.size)
     numbering.those_join(input.start_of(first), from, to, row => mask.has(row))
-    prove has_survivors_of(mask, input, selection, end - 1)
     if is_kept(input, selection, end - 1) {
       numbering.those_same(from, to, row => mask.has(row), row => is_left(input, selection, row))
     } else {
@@ -227,7 +204,6 @@ proof fn rows_of_a_block(mask: Mask, input: Columns, selection: Selection, first
   require is_block(input, first, end), has_survivors(mask, input, selection, first, end)
   claim mask.rows() == model.survivors(input, selection, first, end)
 
-  numbering.bounds_rise(input.offsets, input.parent.size)
   rows_of_events(mask, input, selection, first, end)
   numbering.those_within(
     mask.start,

@@ -141,11 +141,6 @@ proof fn leads_grow(
   spec grown = nodes + nodes_in(parents, start, keep)
   spec added = ancestry.new_links(parents, start, row => keep.has(row))
   claim lead_to(grown, after, links + added)
-
-  prove every at, row in keep.rows_in(start, start + parents.size) {
-    lead = lead_of(nodes.size, parents[row - start])
-    is_lead(grown, lead) and node_of(grown, lead).link == added[at]
-  }
 }
 
 proof fn next_event(
@@ -266,19 +261,12 @@ proof fn next_round(
   claim furthest > 0 and are_within(nodes, next, furthest - 1)
   claim if next.size >= after.size { are_within(nodes, after, furthest - 1) }
 
-  following_keeps_goals(nodes, answers, before, after, next)
-  prove is_lead(nodes, before[0])
-  if next.size >= after.size {
-    numbering.those_all(0, after.size, at => is_open(after, at))
-    prove every at, lead in after { is_open(after, at) and lead < -1 }
-  }
+  if next.size >= after.size { numbering.those_all(0, after.size, at => is_open(after, at)) }
 }
 
 proof fn nothing_is_open(leads: [i32]) {
   require open_places(leads, leads.size).size == 0
   claim every at, lead in leads { not is_open(leads, at) and lead >= -1 }
-
-  numbering.those_gaps(0, leads.size, at => is_open(leads, at))
 }
 
 // Putting the finished links back.
@@ -302,9 +290,6 @@ proof fn open_places_are_counted(leads: [i32], first: Int) {
         <= open_places(leads, at).size
         < open_places(leads, leads.size).size
     }
-  } by {
-    numbering.those_join(0, first, at, each => is_open(leads, each))
-    numbering.those_rank(0, at, leads.size, each => is_open(leads, each))
   }
 }
 
@@ -318,10 +303,4 @@ proof fn filling_reaches_goals(
   require continues(nodes, outer, inner), are_goals(nodes, inner, finished)
   require is_filled_in(outer, finished, filled, outer.size)
   claim are_goals(nodes, outer, filled)
-
-  prove every at, lead in outer { filled[at] == node_of(nodes, lead).link } by {
-    if lead < -1 {
-      numbering.those_rank(0, at, outer.size, each => is_open(outer, each))
-    }
-  }
 }

@@ -60,9 +60,6 @@ pub proof fn output_event(output: Columns, input: Columns, selection: Selection,
   kept_events_adjoin(input, selection, input.event_count())
   runs_join(input, selection, 0, event + 1, input.event_count())
   a_link_for_each_survivor(input, selection, 0, event)
-  a_link_for_each_survivor(input, selection, 0, input.event_count())
-  prove from == survivors(input, selection, 0, event).size
-    and to == from + rows_left(input, selection, event).size
   prove links(input, selection, 0, input.event_count())[from..to]
     == links_left(input, selection, event)
 }
@@ -74,7 +71,6 @@ pub proof fn output_is_valid(output: Columns, input: Columns, selection: Selecti
   kept = kept_events(input, selection, 0, input.event_count())
   kept_events_adjoin(input, selection, input.event_count())
   a_link_for_each_survivor(input, selection, 0, input.event_count())
-  prove events.has_equal_sizes(output)
   prove every at in 0..kept.size {
     0 <= output.offsets[at] <= output.offsets[at + 1] <= output.parent.size
       and output.offsets[at + 1] - output.offsets[at] < 1 << 31
@@ -122,7 +118,6 @@ pub proof fn survivors_of_event(input: Columns, selection: Selection, event: Int
   if event < end - 1 {
     survivors_of_event(input, selection, event, end - 1)
     numbering.bounds_rise(input.offsets, input.parent.size)
-    prove to <= input.start_of(end - 1)
   } else {
     survivors_rise(input, selection, event)
     prove every row in from..to {

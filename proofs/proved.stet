@@ -5,10 +5,7 @@ proof fn count_left(input: Columns, selection: Selection, from: Int, to: Int) {
   claim those(from, to, row => is_left(input, selection, row)).size == range_list(from, to)
     .count(row => is_marked(input, selection, row) or passes_all(input, row, selection.cuts))
 
-  if from < to {
-    count_left(input, selection, from, to - 1)
-    unfold is_left(input, selection, to - 1)
-  }
+  if from < to { count_left(input, selection, from, to - 1) }
 }
 
 proof fn events_share_what_is_left(input: Columns, selection: Selection, end: Int) {
@@ -50,7 +47,6 @@ proof fn cuts_share_the_rest(input: Columns, selection: Selection, count: Int) {
     cuts_share_the_rest(input, selection, count - 1)
     counts = model.removed_by_cuts(input, selection, size)
     prove counts[count - 1] == model.removed_by(input, selection, count - 1, 0, size)
-    prove counts[..count].sum() == counts[..count - 1].sum() + counts[count - 1]
     numbering.those_split(
       0,
       size,

@@ -1,13 +1,5 @@
 part of row_masks
 
-// A group's bits say which of its 16 rows the mask has.
-pub proof fn bits_of_group(mask: Mask, group: Int) {
-  require 0 <= group < mask.bits.size
-  claim every lane in 0..groups.size {
-    has_bit(mask.bits[group], lane) == mask.has(mask.start + group * groups.size + lane)
-  }
-}
-
 proof fn counts_by_group(mask: Mask, count: Int) {
   require 0 <= count <= mask.bits.size
   decreases count
@@ -17,7 +9,6 @@ proof fn counts_by_group(mask: Mask, count: Int) {
 
   if count > 0 {
     counts_by_group(mask, count - 1)
-    bits_of_group(mask, count - 1)
     groups.next_group(
       mask.start,
       end - groups.size,
@@ -37,7 +28,6 @@ proof fn counts_within_group(mask: Mask, row: Int) {
     == mask.bits[..group].sum(bits => bits.count_ones()) + below.count_ones()
 
   counts_by_group(mask, group)
-  bits_of_group(mask, group)
   groups.next_group(
     mask.start,
     mask.start + group * groups.size,
@@ -149,7 +139,6 @@ pub proof fn next_visit(mask: Mask, route: Route, visit: Int) {
   }
 
   empty_groups_add_no_rows(mask, route.passed(visit), group)
-  bits_of_group(mask, group)
   groups.next_group(mask.start, first, first + groups.size, mask.bits[group], row => mask.has(row))
   numbering.those_join(mask.start, first + groups.size, mask.end(), row => mask.has(row))
 }
@@ -157,10 +146,4 @@ pub proof fn next_visit(mask: Mask, route: Route, visit: Int) {
 pub proof fn lies_within_its_rows(mask: Mask, size: Int) {
   require every row in mask.rows() { 0 <= row < size }
   claim mask.lies_in(0, size)
-
-  prove every row in mask.start..mask.end() {
-    if mask.has(row) { row < size }
-  } by {
-    numbering.those_rank(mask.start, row, mask.end(), each => mask.has(each))
-  }
 }

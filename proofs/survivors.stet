@@ -66,12 +66,9 @@ proof fn blocks_divide_links(survivors: Survivors) {
   } by {
     block_is_a_run(source, source.bounds[index], source.bounds[index + 1])
     model.a_link_for_each_survivor(source.input, source.selection, 0, source.bounds[index])
-    model.a_link_for_each_survivor(source.input, source.selection, 0, source.bounds[index + 1])
   }
 
   claim survivors.row_bounds.first() == 0 and survivors.row_bounds.last() == source.links().size
-
-  model.a_link_for_each_survivor(source.input, source.selection, 0, source.input.event_count())
 }
 
 proof fn block_is_a_run(source: Source, first: Int, end: Int) {
@@ -100,11 +97,8 @@ proof fn block_is_a_run(source: Source, first: Int, end: Int) {
   claim every event in first..end {
     source.rows_before(event)
       == source.rows_before(first) + model.survivors(input, selection, first, event).size
-  } by {
-    model.runs_join(input, selection, 0, first, event)
   }
 
-  model.runs_join(input, selection, 0, first, end)
   model.runs_join(input, selection, 0, end, input.event_count())
 }
 
@@ -133,8 +127,6 @@ proof fn links_of_spans(
   if first < end {
     if model.is_kept(input, selection, end - 1) {
       links_of_spans(input, selection, first, end - 1, spans[..spans.size - 1], keep)
-      prove spans[spans.size - 1].of(input.parent) == input.links_of(end - 1)
-      prove blocks.has_survivors_of(keep, input, selection, end - 1)
       ancestry.same_links(
         input.links_of(end - 1),
         input.start_of(end - 1),

@@ -118,7 +118,6 @@ fn new_link(
   var ancestor = row
   while parent[ancestor] != -1 {
     decreases ancestry.depth(parents, ancestor - start)
-    invariant start <= ancestor < start + parents.size
     invariant link_among(parents, start, survivors, parent[ancestor])
       == link_among(parents, start, survivors, parent[row])
 

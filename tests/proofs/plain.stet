@@ -29,8 +29,6 @@ spec fn link_among(parents: [i32], start: Int, survivors: [Int], particle: Int) 
 proof fn places_in_list(from: Int, to: Int, rows: [Int]) {
   require rows == those(from, to, each => rows.has(each))
   claim every at, row in rows { those(from, row, each => rows.has(each)).size == at }
-
-  numbering.those_places(from, to, each => rows.has(each))
 }
 
 // The model's links can be worked out from a list of the rows that are left.
@@ -48,12 +46,6 @@ proof fn links_by_list(input: Columns, selection: Selection, event: Int, rows: [
       == link_among(parents, start, rows, input.parent[row])
   }
 
-  prove every row in start..end { rows.has(row) == model.is_left(input, selection, row) } by {
-    if model.is_left(input, selection, row) {
-      numbering.those_rank(start, row, end, each => model.is_left(input, selection, each))
-    }
-  }
-
   numbering.those_same(
     start,
     end,
@@ -64,13 +56,6 @@ proof fn links_by_list(input: Columns, selection: Selection, event: Int, rows: [
     model.links_left(input, selection, event)[at]
       == link_among(parents, start, rows, parents[row - start])
   } by {
-    prove start <= row < end and parents.size == end - start
-    prove model.links_left(input, selection, event)[at] == ancestry.link_to(
-      parents,
-      start,
-      each => model.is_left(input, selection, each),
-      parents[row - start],
-    )
     ancestry.same_link(
       parents,
       start,
@@ -88,5 +73,4 @@ proof fn only_one_output(one: Columns, other: Columns, input: Columns, selection
 
   maps_go_by_entries()
   prove identical(one.floats.entry_list(), other.floats.entry_list())
-  prove identical(one.ints.entry_list(), other.ints.entry_list())
 }

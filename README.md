@@ -94,11 +94,31 @@ Most of the time goes to reading memory, and to the system's clearing of fresh p
 A first pass turns the cuts into a bit mask for each block of events (blocks.stet), and each cut skips the cache lines that earlier ones emptied. A second fills the output's columns (survivors.stet), 16 rows to a shuffle (compaction.stet). Links are followed 16 at a time, and take at worst n log n steps, however long the decay chains are (links.stet).
 
 ## What's proved and what's tested
-Proved, for calls that return:
-- Columns that `Events` accepts are kept unchanged, have equal sizes, and have offsets that put each particle in exactly one event. The checks on sizes and offsets refuse nothing else, apart from an event of 2^31 particles or more.
-- The split into blocks puts every event in exactly one.
-- A block's counts for the cuts add up to the drop in the count of its unmarked particles. Counting a mask, and setting the marked particles aside, are only tested.
+### Proved
+`Events(columns)` (events.stet):
+- It accepts columns exactly if their sizes are equal, their offsets put each particle in one event of fewer than 2^31, no link leaves its event, and no particle is its own ancestor. It keeps them unchanged.
+- It ends and doesn't panic, on any input.
+- Every `Events` has such columns, including those that `thin` returns.
 
-That `Events` refuses cycles and links that leave their event is only tested. Most events get just a quick test with vectors (forests.stet). The slower check behind it is proved to accept no link that leaves its event.
+`thin` refuses a selection exactly if it names a missing field or has a NaN limit. Whenever it returns a result, that's the one that model.stet describes a particle at a time, and so (proved.stet):
+- Each link points to the particle's nearest surviving ancestor in the same event, or is -1 if there is none. The loop that follows the links always ends.
+- In an event that's kept, a particle stays exactly if it's marked or passes every cut.
+- An event is dropped exactly if it's left with fewer than `min_particles`.
+- Each survivor keeps its own value in every field, and stays in its event. Particles and events keep their order, and `source_events` says where each event came from. `compact` picks the same rows.
+- Each cut's count is the unmarked particles that failed it first. With the survivors and the dropped events' particles, the counts add up to the input.
+- The events, `source_events` and the report equal those of the plain particle-by-particle version (tests/plain.stet).
 
-The thinning itself is only tested too: the new links, retention, dropped events, the fields' values and the report. It's compared with a plain particle-by-particle version (tests/plain.stet) on every forest of four particles with every set of survivors, and on random events with ties, NaNs and long chains. The scripts in test/ repeat that, and compare the check on links with a plain one, with real vector instructions and threads, with and without AVX-512. They also thin a million events, and samples of both shapes above. It has only been run on x86-64. Indexes and sums that aren't proved safe are checked at run time.
+### Where the proofs stop
+- The claims on `thin` and `compact` are about calls that return. That they don't panic is only tested, and indexes and sums that aren't proved safe are checked at run time. Conditions that are nested many thousands deep can use up the stack.
+- `pt` and `abs_eta` are proved to follow the 32-bit formulas in NOTES.md. That those measure the right angle is only tested. The proofs treat all NaNs as one value.
+- `compact` is proved for the types that this project gives it, which are Int, u8 and F64. It's tested on a small record too.
+- The proofs assume that Stet's library is right, that vector instructions give a plain loop's result, and that work on several cores does too.
+
+### Only tested
+- Which fault a refusal names, that it's in the first bad event, and the texts of errors and reports.
+- That the quick test on links passes ordinary events (forests.stet). If it didn't, they would still be accepted, but slowly. Nothing is proved about time or memory.
+
+The tests compare the package with the plain version on every forest of four particles with every set of survivors, and on random events with ties, NaNs and long chains. The scripts in test/ repeat that with real vector instructions and threads, with and without AVX-512. They also try event sizes around the limits of a block, several analyses of the same events at once, a million events, and samples of both shapes above. It has only been run on x86-64.
+
+### Changing the code
+`stet doc FILE --code` prints a file without its proofs. The claims' terms are in model.stet, ancestry.stet and numbering.stet, and most lemmas are in proofs/. With nothing cached, `stet prove` takes a few minutes. Make a function that has a `proved require` `internal`, since if it's `pub`, each importer's release proves it again.

@@ -45,6 +45,16 @@ test "pseudorapidity is infinite along the beam, and undefined at rest" {
   expect not passes(:any_of([:at_most(:abs_eta, 2.5), :at_least(:abs_eta, 2.5)]), 0.0, 0.0, 0.0)
 }
 
+test "very large and very small momenta are measured like any others" {
+  expect passes(:at_most(:pt, 1e21), 2e19, 0.0, 0.0)
+  expect passes(:at_least(:pt, 1e-24), 2e-23, 0.0, 0.0)
+
+  // Their pseudorapidities are 7.6, 0.88 and 90.5.
+  expect not passes(:at_most(:abs_eta, 2.5), 2e19, 0.0, 2e22)
+  expect passes(:at_most(:abs_eta, 2.5), 2e-23, 0.0, 2e-23)
+  expect passes(:at_most(:abs_eta, 100.0), 1e-18, 0.0, 1e21)
+}
+
 test "any run of rows gets the plain version's answers" (seed: u64) {
   var rng = random.new(seed)
   columns = awkward.columns(edit rng, 10)

@@ -1,4 +1,4 @@
-import random
+import random { Rng }
 import ./tests/awkward
 import ./tests/plain
 import ./tests/slow_masks { has_row, mask_where }
@@ -53,6 +53,35 @@ test "very large and very small momenta are measured like any others" {
   expect not passes(:at_most(:abs_eta, 2.5), 2e19, 0.0, 2e22)
   expect passes(:at_most(:abs_eta, 2.5), 2e-23, 0.0, 2e-23)
   expect passes(:at_most(:abs_eta, 100.0), 1e-18, 0.0, 1e21)
+}
+
+// Any finite float, with each exponent as likely as the next.
+fn any_float(edit rng: Rng) -> F32 {
+  size = F32.from_bits(u32(rng.below(F32.infinity().bits())))
+  if rng.chance(0.5) { size } else { -size }
+}
+
+// The model and the plain version share the package's formulas, so this uses the library's.
+test "a limit that's clear of the true pt or abs_eta is judged rightly, at any scale" (seed: u64) {
+  var rng = random.new(seed)
+  for _ in 0..10 {
+    px = any_float(edit rng)
+    [py, pz] = List.filled_by(2, _ => {
+      [0.0, px * F32(rng.float()), any_float(edit rng)][rng.below(3)]
+    }) else panic("there are two")
+
+    true_pt = F64(px).hypot(F64(py))
+    true_eta = (F64(pz).abs() / true_pt).asinh()
+
+    // pt is rounded to 32 bits, as the other quantities are.
+    for (quantity, value) in [(Quantity.pt, F64(F32(true_pt))), (Quantity.abs_eta, true_eta)] {
+      for limit in [F32(value * 0.99999), F32(value * 1.00001), any_float(edit rng)] {
+        if not (F64(limit) < value * 0.999999 or F64(limit) > value * 1.000001) { continue }
+        expect passes(:at_least(quantity, limit), px, py, pz) == (value > F64(limit))
+        expect passes(:at_most(quantity, limit), px, py, pz) == (value < F64(limit))
+      }
+    }
+  }
 }
 
 test "any run of rows gets the plain version's answers" (seed: u64) {

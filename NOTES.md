@@ -16,8 +16,8 @@
 
 ## Other rules
 - A particle has at most one parent.
-- The beam runs along z. `pt` is `sqrt(px² + py²)` in 32-bit floats, so it's infinite above about 1e19, and loses precision below about 1e-19.
-- `abs_eta` is compared as `|pz| / pt` against the limit's sinh, so a particle within rounding error of the limit may fall on either side.
+- The beam runs along z. `pt` is `sqrt(px² + py²)`, worked out in 64 bits and then rounded to 32, so the momenta may be in any unit.
+- `abs_eta` is compared as `pz² / pt²` against the square of the limit's sinh, in 64 bits, so a particle within rounding error of the limit may fall on either side.
 - A particle along the beam has infinite `abs_eta`. One at rest has none, and fails any limit on it.
 - An empty `all_of` passes every particle, and an empty `any_of` passes none.
 - If several events have bad links, the first is the one reported.

@@ -110,7 +110,7 @@ A first pass turns the cuts into a bit mask for each block of events (blocks.ste
 
 ### Where the proofs stop
 - The claims on `thin` and `compact` are about calls that return. That they don't panic is only tested, and indexes and sums that aren't proved safe are checked at run time. Conditions that are nested many thousands deep can use up the stack.
-- `pt` and `abs_eta` are proved to follow the 32-bit formulas in NOTES.md. That those measure the right angle is only tested. The proofs treat all NaNs as one value.
+- `pt` and `abs_eta` are proved to follow the formulas in NOTES.md. That those give the true values is only tested, over the whole range of 32-bit floats. The proofs treat all NaNs as one value.
 - `compact` is proved for the types that this project gives it, which are Int, u8 and F64. It's tested on a small record too.
 - The proofs assume that Stet's library is right, that vector instructions give a plain loop's result, and that work on several cores does too.
 

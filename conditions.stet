@@ -5,7 +5,7 @@ import masks
 import cpu/simd512
 import ./events { Columns }
 import ./groups
-import ./model { bound, measure }
+import ./model
 import ./row_masks { Mask }
 import ./selections { Condition, Quantity }
 
@@ -54,10 +54,7 @@ internal fn keep_failing_all(conditions: [Condition], columns: Columns, edit mas
 
 fn keep_quantity(quantity: Quantity, low: F32, high: F32, columns: Columns, edit mask: Mask) {
   proved require fits(columns, mask)
-  claim mask.narrows(old mask, row => {
-    measure(columns, row, quantity) is some(value)
-      and bound(quantity, low) <= value <= bound(quantity, high)
-  })
+  claim mask.narrows(old mask, row => model.is_within(columns, row, quantity, low, high))
 
   match quantity {
     :energy => keep_between(columns.energy, low, high, edit mask)
@@ -65,16 +62,20 @@ fn keep_quantity(quantity: Quantity, low: F32, high: F32, columns: Columns, edit
     :py => keep_between(columns.py, low, high, edit mask)
     :pz => keep_between(columns.pz, low, high, edit mask)
     :pt => keep_pt(columns.px, columns.py, low, high, edit mask)
-    :abs_eta =>
-      keep_slope(columns.px, columns.py, columns.pz, slope_at(low), slope_at(high), edit mask)
+    :abs_eta => {
+      (least, most) = (squared_slope_at(low), squared_slope_at(high))
+      keep_slope(columns.px, columns.py, columns.pz, least, most, edit mask)
+    }
     :field(name) => keep_between(field(columns.floats, name), low, high, edit mask)
   }
 }
 
-// The value of pz / pt at a pseudorapidity. Comparing by it saves a logarithm for each particle.
-fn slope_at(eta: F32) -> F32 {
-  // sinh overflows near 89, but a particle along the beam is beyond every finite limit.
-  if eta.is_finite() { min(eta.sinh(), F32.max_value()) } else { eta }
+// The square of pz / pt at a pseudorapidity, with the pseudorapidity's sign. Comparing by it saves
+// a logarithm and a square root for each particle.
+fn squared_slope_at(eta: F32) -> F64 {
+  // The square overflows near 355, but a particle along the beam is beyond every finite limit.
+  slope = F64(eta).sinh()
+  if eta.is_finite() { min(slope * slope.abs(), F64.max_value()) } else { F64(eta) }
 }
 
 fn field<T: Plain>(fields: Map<Text, List<T>>, name: Str) -> [T] {
@@ -113,12 +114,12 @@ simd fn keep_pt(px: [F32], py: [F32], low: F32, high: F32, edit mask: Mask) {
   )
 }
 
-simd fn keep_slope(px: [F32], py: [F32], pz: [F32], low: F32, high: F32, edit mask: Mask) {
+simd fn keep_slope(px: [F32], py: [F32], pz: [F32], low: F64, high: F64, edit mask: Mask) {
   require py.size == px.size, pz.size == px.size
   proved require mask.lies_in(0, px.size)
   claim mask.narrows(
     old mask,
-    row => 0 <= row < px.size and low <= pz[row].abs() / pt(px[row], py[row]) <= high,
+    row => 0 <= row < px.size and low <= squared_slope(px[row], py[row], pz[row]) <= high,
   )
 
   simd512.enable()
@@ -130,9 +131,30 @@ simd fn keep_slope(px: [F32], py: [F32], pz: [F32], low: F32, high: F32, edit ma
     },
     row => {
       (x, y, z) = (groups.load(px, row), groups.load(py, row), groups.load(pz, row))
-      masks.bitmask_x16(lane => is_between(z[lane].abs() / pt(x[lane], y[lane]), low, high))
+      slopes_between(x, y, z, low, high)
     },
   )
+}
+
+inline fn slopes_between(
+  px: [F32; groups.size],
+  py: [F32; groups.size],
+  pz: [F32; groups.size],
+  low: F64,
+  high: F64,
+) -> u16 {
+  claim every lane in 0..groups.size {
+    has_bit(result, lane) == (low <= squared_slope(px[lane], py[lane], pz[lane]) <= high)
+  }
+
+  // With AVX2, a mask that's made straight from the F64s converts them one lane at a time.
+  var passes = [i32(0); groups.size]
+  for lane in 0..groups.size {
+    value = squared_slope(px[lane], py[lane], pz[lane])
+    passes[lane] = if (value >= low) & (value <= high) { -1 } else { 0 }
+  }
+
+  masks.bitmask_x16(lane => passes[lane] < 0)
 }
 
 // Takes the list four values at a time, which stay in registers.
@@ -166,7 +188,12 @@ simd fn keep_unlisted(column: [i32], list: [i32], edit mask: Mask) {
   }
 }
 
-inline fn pt(px: F32, py: F32) -> F32 { (px * px + py * py).sqrt() }
+inline fn pt(px: F32, py: F32) -> F32 { F32((square(px) + square(py)).sqrt()) }
+
+inline fn squared_slope(px: F32, py: F32, pz: F32) -> F64 { square(pz) / (square(px) + square(py)) }
+
+// In 32 bits, this would overflow above 2e19, and lose digits below 1e-19.
+inline fn square(momentum: F32) -> F64 { F64(momentum) * F64(momentum) }
 
 inline fn is_between(value: F32, low: F32, high: F32) -> Bool { (value >= low) & (value <= high) }
 

@@ -138,10 +138,8 @@ pub spec fn fails_first(input: Columns, row: Int, cuts: [Condition], cut: Int) -
 
 pub spec fn passes(input: Columns, row: Int, condition: Condition) -> Bool {
   match condition {
-    :at_least(quantity, limit) =>
-      measure(input, row, quantity) is some(value) and value >= bound(quantity, limit)
-    :at_most(quantity, limit) =>
-      measure(input, row, quantity) is some(value) and value <= bound(quantity, limit)
+    :at_least(quantity, limit) => is_within(input, row, quantity, limit, F32.infinity())
+    :at_most(quantity, limit) => is_within(input, row, quantity, -F32.infinity(), limit)
     :one_of(name, values) => int_at(input, row, name) is some(value) and values.has(value)
     :none_of(name, values) => int_at(input, row, name) is some(value) and not values.has(value)
     :all_of(parts) => every part in parts { passes(input, row, part) }
@@ -157,30 +155,40 @@ pub spec fn passes_any(input: Columns, row: Int, conditions: [Condition]) -> Boo
   any condition in conditions { passes(input, row, condition) }
 }
 
-// This is none if there's no such row or field. Pseudorapidity is measured by its sinh.
-pub spec fn measure(input: Columns, row: Int, quantity: Quantity) -> F32? {
-  match quantity {
+// This is false if there's no such row or field.
+pub spec fn is_within(input: Columns, row: Int, quantity: Quantity, low: F32, high: F32) -> Bool {
+  measured = match quantity {
     :energy => input.energy.get(row)
     :px => input.px.get(row)
     :py => input.py.get(row)
     :pz => input.pz.get(row)
-    :pt => pt_at(input, row)
-    :abs_eta => (try input.pz.get(row)).abs() / (try pt_at(input, row))
-    :field(name) => (try input.floats.get(name)).get(row)
+    :pt => squared_pt(input, row).map(square => F32(square.sqrt()))
+    :field(name) => input.floats.get(name)?.get(row)
+
+    // The sinh of a pseudorapidity is pz / pt.
+    :abs_eta => {
+      return squared_slope(input, row) is some(slope)
+        and squared_sinh(low) <= slope <= squared_sinh(high)
+    }
   }
+
+  measured is some(value) and low <= value <= high
 }
 
-pub spec fn bound(quantity: Quantity, limit: F32) -> F32 {
-  if quantity is :abs_eta and limit.is_finite() {
-    min(limit.sinh(), F32.max_value())
-  } else {
-    limit
-  }
+// It keeps its argument's sign, and is only infinite if that is.
+spec fn squared_sinh(eta: F32) -> F64 {
+  if not eta.is_finite() { return F64(eta) }
+  min(F64(eta).sinh() * F64(eta).sinh().abs(), F64.max_value())
 }
 
-spec fn pt_at(input: Columns, row: Int) -> F32? {
-  (px, py) = (try input.px.get(row), try input.py.get(row))
-  (px * px + py * py).sqrt()
+spec fn squared_slope(input: Columns, row: Int) -> F64? {
+  squared(try input.pz.get(row)) / (try squared_pt(input, row))
 }
+
+spec fn squared_pt(input: Columns, row: Int) -> F64? {
+  squared(try input.px.get(row)) + squared(try input.py.get(row))
+}
+
+spec fn squared(value: F32) -> F64 { F64(value) * F64(value) }
 
 spec fn int_at(input: Columns, row: Int, name: Text) -> i32? { (try input.ints.get(name)).get(row) }

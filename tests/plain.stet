@@ -179,8 +179,8 @@ pub fn passes(input: Columns, row: Int, condition: Condition) -> Bool {
   claim result == model.passes(input, row, condition)
 
   match condition {
-    :at_least(quantity, limit) => measure(input, row, quantity) >= bound(quantity, limit)
-    :at_most(quantity, limit) => measure(input, row, quantity) <= bound(quantity, limit)
+    :at_least(quantity, limit) => is_within(input, row, quantity, limit, F32.infinity())
+    :at_most(quantity, limit) => is_within(input, row, quantity, -F32.infinity(), limit)
     :one_of(name, values) => values.has(field_at(input.ints, name, row))
     :none_of(name, values) => not values.has(field_at(input.ints, name, row))
     :all_of(parts) => parts.all(part => passes(input, row, part))
@@ -188,26 +188,34 @@ pub fn passes(input: Columns, row: Int, condition: Condition) -> Bool {
   }
 }
 
-// Pseudorapidity is compared by its sinh, which is pz / pt.
-fn measure(input: Columns, row: Int, quantity: Quantity) -> F32 {
-  match quantity {
+fn is_within(input: Columns, row: Int, quantity: Quantity, low: F32, high: F32) -> Bool {
+  value = match quantity {
     :energy => input.energy[row]
     :px => input.px[row]
     :py => input.py[row]
     :pz => input.pz[row]
-    :pt => pt_at(input, row)
-    :abs_eta => input.pz[row].abs() / pt_at(input, row)
+    :pt => F32(squared_pt(input, row).sqrt())
     :field(name) => field_at(input.floats, name, row)
+
+    // Pseudorapidity is compared by the square of its sinh, which is pz / pt.
+    :abs_eta => {
+      pz = F64(input.pz[row])
+      return squared_sinh(low) <= pz * pz / squared_pt(input, row) <= squared_sinh(high)
+    }
   }
+
+  low <= value <= high
 }
 
-fn bound(quantity: Quantity, limit: F32) -> F32 {
-  if quantity is not :abs_eta or not limit.is_finite() { return limit }
-  if limit.sinh() == F32.infinity() { F32.max_value() } else { limit.sinh() }
+fn squared_sinh(limit: F32) -> F64 {
+  if not limit.is_finite() { return limit }
+  slope = F64(limit).sinh()
+  min(slope * slope.abs(), F64.max_value())
 }
 
-fn pt_at(input: Columns, row: Int) -> F32 {
-  (input.px[row] * input.px[row] + input.py[row] * input.py[row]).sqrt()
+fn squared_pt(input: Columns, row: Int) -> F64 {
+  (px, py) = (F64(input.px[row]), F64(input.py[row]))
+  px * px + py * py
 }
 
 fn field_at<T: Plain>(fields: Map<Text, List<T>>, name: Str, row: Int) -> T {

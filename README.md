@@ -101,15 +101,17 @@ A first pass turns the cuts into a bit mask for each block of events (blocks.ste
 - Every `Events` has such columns, including those that `thin` returns.
 
 `thin` refuses a selection exactly if it names a missing field or has a NaN limit. Whenever it returns a result, that's the one that model.stet describes a particle at a time, and so (proved.stet):
-- Each link points to the particle's nearest surviving ancestor in the same event, or is -1 if there is none. The loop that follows the links always ends.
+- Each link points to the particle's nearest surviving ancestor in the same event, or is -1 if there is none.
 - In an event that's kept, a particle stays exactly if it's marked or passes every cut.
 - An event is dropped exactly if it's left with fewer than `min_particles`.
 - Each survivor keeps its own value in every field, and stays in its event. Particles and events keep their order, and `source_events` says where each event came from. `compact` picks the same rows.
 - Each cut's count is the unmarked particles that failed it first. With the survivors and the dropped events' particles, the counts add up to the input.
 - The events, `source_events` and the report equal those of the plain particle-by-particle version (tests/plain.stet).
 
+`thin` and `compact` always end, and no index, sum or check in them can panic, unless `compact` is given a column of the wrong size.
+
 ### Where the proofs stop
-- The claims on `thin` and `compact` are about calls that return. That they don't panic is only tested, and indexes and sums that aren't proved safe are checked at run time. Conditions that are nested many thousands deep can use up the stack.
+- Memory and the stack are assumed not to run out. Conditions that are nested many thousands deep can use them up.
 - `pt` and `abs_eta` are proved to follow the formulas in NOTES.md. That those give the true values is only tested, over the whole range of 32-bit floats. The proofs treat all NaNs as one value.
 - `compact` is proved for the types that this project gives it, which are Int, u8 and F64. It's tested on a small record too.
 - The proofs assume that Stet's library is right, that vector instructions give a plain loop's result, and that work on several cores does too.

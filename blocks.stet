@@ -4,6 +4,7 @@ part proofs/blocks
 
 import ./conditions
 import ./events { Columns }
+import ./groups
 import ./model { is_kept, is_left }
 import ./numbering
 import ./row_masks { Mask, Route }
@@ -25,6 +26,8 @@ internal fn split(offsets: [Int], max_rows: Size) -> List<Int> {
   claim every at in 1..result.size {
     result[at] == result[at - 1] + 1 or offsets[result[at]] - offsets[result[at - 1]] <= max_rows
   }
+
+  claim every at in 1..result.size { result[at] - result[at - 1] <= max_events }
 
   // This many events of average size fill most of a block. Trying that first saves a search, which
   // would wait for memory at each step.
@@ -85,7 +88,10 @@ pub data KeptEvent { index: u32, survivors_before: u32 }
 // Applies a selection to the events first..end.
 internal fn select(columns: Columns, selection: Selection, first: Size, end: Size) -> Block {
   proved require columns.are_valid(), first <= end < columns.offsets.size
+  proved require selection.suits(columns), end - first <= max_events
+  proved require columns.offsets[end] - columns.offsets[first] < 1 << 31
   claim result.is_selected(columns, selection, first, end)
+  claim never panics except ["deep recursion"]
 
   offsets = columns.offsets[first..end + 1]
   var keep = Mask(offsets[0], offsets[end - first])
@@ -109,6 +115,8 @@ internal fn select(columns: Columns, selection: Selection, first: Size, end: Siz
       == survivor_count + model.dropped_particles(columns, selection, first, first + event)
 
     proof size_of_event(keep, columns, selection, first, end, first + event)
+    proof model.no_rows_are_added(columns, selection, first, first + event)
+    proof numbering.bounds_rise(columns.offsets, columns.parent.size)
     size = ranks[event + 1] - ranks[event]
     kept_events[kept] = KeptEvent { index: u32(event), survivors_before: u32(survivor_count) }
     stays = Int(size >= selection.min_particles)
@@ -143,8 +151,11 @@ internal fn select(columns: Columns, selection: Selection, first: Size, end: Siz
 // Leaves just the rows of the kept events, in the block that has these offsets.
 fn remove_other_events(offsets: [Int], kept_events: [KeptEvent], edit keep: Mask) {
   proved require offsets.size > 0, keep.lies_in(offsets[0], offsets[offsets.size - 1])
+  proved require every offset in offsets { keep.start <= offset <= offsets[offsets.size - 1] }
+  proved require offsets[offsets.size - 1] < keep.end(), offsets[offsets.size - 1] <= 1 << 56
   proved require are_in_order(kept_events, offsets)
   claim keep.narrows(old keep, row => is_in_any(kept_events, offsets, row))
+  claim never panics
 
   var gap_start = offsets[0]
   for at, event in kept_events {
@@ -164,7 +175,8 @@ fn remove_other_events(offsets: [Int], kept_events: [KeptEvent], edit keep: Mask
 
 // Takes the unmarked particles that fail a cut out of `keep`, and returns how many each cut took.
 fn apply_selection(columns: Columns, selection: Selection, edit keep: Mask) -> List<Int> {
-  proved require conditions.fits(columns, keep)
+  proved require conditions.fits(columns, keep), selection.suits(columns)
+  claim never panics except ["deep recursion"]
 
   // A marked particle stays whatever the cuts say, and any other only if it passes them all.
   claim keep.narrows(old keep, row => is_left(columns, selection, row))
@@ -202,8 +214,9 @@ fn apply_selection(columns: Columns, selection: Selection, edit keep: Mask) -> L
 }
 
 fn apply_cuts(columns: Columns, cuts: [Condition], edit keep: Mask) -> List<Int> {
-  proved require conditions.fits(columns, keep)
+  proved require conditions.fits(columns, keep), every cut in cuts { cut.suits(columns) }
   claim keep.narrows(old keep, row => model.passes_all(columns, row, cuts))
+  claim never panics except ["deep recursion"]
 
   // The counts add up to what was taken.
   claim result.size == cuts.size

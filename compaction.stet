@@ -10,9 +10,10 @@ const write_ahead = 256
 
 // Copies the rows of `column` that are in `keep` to `target`, which they have to fill exactly.
 internal simd fn compact<T: Plain>(column: [T], keep: Mask, route: Route, edit target: [T]) {
-  proved require keep.lies_in(0, column.size), route.covers(keep.bits)
+  proved require keep.fits(column.size), route.covers(keep.bits)
   proved require target.size == keep.rows().size
   claim are_values_at(target, column, keep.rows())
+  claim never panics
 
   simd512.enable()
   var filled: Size = 0
@@ -27,6 +28,7 @@ internal simd fn compact<T: Plain>(column: [T], keep: Mask, route: Route, edit t
       column.prefetch(row + groups.size / 2)
     },
     (group, row) => {
+      invariant filled <= target.size
       invariant are_values_at(target[..filled], column, keep.rows_visited(route, visits))
 
       prove group == route.group_at(visits)
@@ -43,9 +45,10 @@ internal simd fn compact<T: Plain>(column: [T], keep: Mask, route: Route, edit t
 
 // Appends the rows of `column` that are in `keep` to `target`.
 internal simd fn append<T: Plain>(column: [T], keep: Mask, route: Route, edit target: List<T>) {
-  proved require keep.lies_in(0, column.size), route.covers(keep.bits)
+  proved require keep.fits(column.size), route.covers(keep.bits)
   claim (old target).is_prefix_of(target)
   claim are_values_at(target[old target.size..], column, keep.rows())
+  claim never panics
 
   simd512.enable()
   bits = keep.bits[..]

@@ -11,8 +11,9 @@ import ./selections { Condition, Quantity }
 
 // Takes the rows that fail out of a mask.
 internal fn keep_passing(condition: Condition, columns: Columns, edit mask: Mask) {
-  proved require fits(columns, mask)
+  proved require fits(columns, mask), condition.suits(columns)
   claim mask.narrows(old mask, row => model.passes(columns, row, condition))
+  claim never panics except ["deep recursion"]
 
   match condition {
     :at_least(quantity, low) => keep_quantity(quantity, low, F32.infinity(), columns, edit mask)
@@ -40,8 +41,9 @@ internal fn keep_passing(condition: Condition, columns: Columns, edit mask: Mask
 
 // Takes the rows that pass any of the conditions out of a mask.
 internal fn keep_failing_all(conditions: [Condition], columns: Columns, edit mask: Mask) {
-  proved require fits(columns, mask)
+  proved require fits(columns, mask), every condition in conditions { condition.suits(columns) }
   claim mask.narrows(old mask, row => not model.passes_any(columns, row, conditions))
+  claim never panics except ["deep recursion"]
 
   for at, condition in conditions {
     invariant mask.narrows(old mask, row => not model.passes_any(columns, row, conditions[..at]))
@@ -53,8 +55,9 @@ internal fn keep_failing_all(conditions: [Condition], columns: Columns, edit mas
 }
 
 fn keep_quantity(quantity: Quantity, low: F32, high: F32, columns: Columns, edit mask: Mask) {
-  proved require fits(columns, mask)
+  proved require fits(columns, mask), if quantity is :field(name) { columns.floats.has(name) }
   claim mask.narrows(old mask, row => model.is_within(columns, row, quantity, low, high))
+  claim never panics
 
   match quantity {
     :energy => keep_between(columns.energy, low, high, edit mask)
@@ -83,8 +86,9 @@ fn field<T: Plain>(fields: Map<Text, List<T>>, name: Str) -> [T] {
 }
 
 simd fn keep_between(column: [F32], low: F32, high: F32, edit mask: Mask) {
-  proved require mask.lies_in(0, column.size)
+  proved require mask.fits(column.size)
   claim mask.narrows(old mask, row => column.get(row) is some(value) and low <= value <= high)
+  claim never panics
 
   simd512.enable()
   mask.narrow(
@@ -98,8 +102,9 @@ simd fn keep_between(column: [F32], low: F32, high: F32, edit mask: Mask) {
 
 simd fn keep_pt(px: [F32], py: [F32], low: F32, high: F32, edit mask: Mask) {
   require py.size == px.size
-  proved require mask.lies_in(0, px.size)
+  proved require mask.fits(px.size)
   claim mask.narrows(old mask, row => 0 <= row < px.size and low <= pt(px[row], py[row]) <= high)
+  claim never panics
 
   simd512.enable()
   mask.narrow(
@@ -116,11 +121,12 @@ simd fn keep_pt(px: [F32], py: [F32], low: F32, high: F32, edit mask: Mask) {
 
 simd fn keep_slope(px: [F32], py: [F32], pz: [F32], low: F64, high: F64, edit mask: Mask) {
   require py.size == px.size, pz.size == px.size
-  proved require mask.lies_in(0, px.size)
+  proved require mask.fits(px.size)
   claim mask.narrows(
     old mask,
     row => 0 <= row < px.size and low <= squared_slope(px[row], py[row], pz[row]) <= high,
   )
+  claim never panics
 
   simd512.enable()
   mask.narrow(
@@ -159,8 +165,9 @@ inline fn slopes_between(
 
 // Takes the list four values at a time, which stay in registers.
 simd fn keep_unlisted(column: [i32], list: [i32], edit mask: Mask) {
-  proved require mask.lies_in(0, column.size)
+  proved require mask.fits(column.size)
   claim mask.narrows(old mask, row => column.get(row) is some(id) and not list.has(id))
+  claim never panics
 
   simd512.enable()
   spec var done = 0
@@ -199,5 +206,5 @@ inline fn is_between(value: F32, low: F32, high: F32) -> Bool { (value >= low) &
 
 // Each of a mask's rows has a value in every field.
 pub spec fn fits(columns: Columns, mask: Mask) -> Bool {
-  events.has_equal_sizes(columns) and mask.lies_in(0, columns.parent.size)
+  events.has_equal_sizes(columns) and mask.fits(columns.parent.size)
 }

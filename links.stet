@@ -33,6 +33,13 @@ pub spec fn are_forests(parent: [i32], events: [Span]) -> Bool {
   }
 }
 
+// The mask has a bit for each of their rows, and there are few enough for a lead to name any node.
+pub spec fn are_in_a_block(events: [Span], keep: Mask) -> Bool {
+  events.sum(event => Int(event.size)) < 1 << 31 and every event in events {
+    keep.start <= event.start and event.start + event.size + groups.size <= keep.end()
+  }
+}
+
 // The new links of the survivors in `keep`, with one event after another.
 pub spec fn links_of(parent: [i32], events: [Span], keep: Mask) -> [Int] {
   event = events.last() else return []
@@ -42,10 +49,11 @@ pub spec fn links_of(parent: [i32], events: [Span], keep: Mask) -> [Int] {
 
 // Writes a link for each survivor in `keep`, to the new position of its nearest surviving ancestor.
 internal fn relink(parent: [i32], events: [Span], keep: Mask, edit links: [i32]) {
-  proved require are_forests(parent, events)
-  proved require links.size == links_of(parent, events, keep).size
+  proved require are_forests(parent, events), are_in_a_block(events, keep)
+  proved require links.size == links_of(parent, events, keep).size < 1 << 31
   claim every at, link in links_of(parent, events, keep) { links[at] == link }
   claim terminates
+  claim never panics
 
   spec nodes = nodes_of(parent, events, keep)
   var answers = first_leads(parent, events, keep, edit links)
@@ -55,7 +63,7 @@ internal fn relink(parent: [i32], events: [Span], keep: Mask, edit links: [i32])
   spec first_links = links
   var rounds = List<List<i32>>(), open = follow(answers, edit links)
   proof following_keeps_goals(nodes, answers, first_links, links, open)
-  var asked = links.size, work = 0, sweeps = 0
+  var asked = links.size, work = 0, from_the_end = false
 
   // No lead is further than this from its root, and each round takes them all closer.
   spec var furthest = deepest(nodes)
@@ -65,13 +73,14 @@ internal fn relink(parent: [i32], events: [Span], keep: Mask, edit links: [i32])
     // Shortening a chain changes a node's answer, but never the link that it leads to.
     invariant are_answers(nodes, answers) and are_within(nodes, open, furthest)
     invariant are_nested(nodes, links, rounds) and continues(nodes, latest(links, rounds), open)
+    invariant open.size <= asked < 1 << 31 and 0 <= work <= 2 * answers.size
 
     // If many leads share long chains, it's quicker to shorten those than to follow each lead.
     work += asked + cost_of_a_round
     rounds_left = open.size / (asked - open.size + 1)
     if work + open.size * rounds_left > 2 * answers.size {
-      shorten_chains(edit answers, sweeps % 2 == 1, proof_only(nodes))
-      (work, sweeps) = (0, sweeps + 1)
+      shorten_chains(edit answers, from_the_end, proof_only(nodes))
+      (work, from_the_end) = (0, not from_the_end)
     }
 
     asked = open.size
@@ -100,12 +109,15 @@ internal fn relink(parent: [i32], events: [Span], keep: Mask, edit links: [i32])
 
 // Gives each survivor a lead to its parent, and returns each node's answer.
 simd fn first_leads(parent: [i32], events: [Span], keep: Mask, edit leads: [i32]) -> List<i32> {
-  proved require are_forests(parent, events)
+  proved require are_forests(parent, events), are_in_a_block(events, keep)
+  proved require leads.size == links_of(parent, events, keep).size
   claim are_answers(nodes_of(parent, events, keep), result)
   claim lead_to(nodes_of(parent, events, keep), leads, links_of(parent, events, keep))
+  claim never panics
 
   simd512.enable()
   var answers = List<i32>(), filled: Size = 0
+  proof sizes_so_far(events)
   node_count = events.sum(event => Int(event.size))
   answers.reserve_exact(1 + node_count + groups.size)
   answers.push(-1)
@@ -115,12 +127,15 @@ simd fn first_leads(parent: [i32], events: [Span], keep: Mask, edit leads: [i32]
     invariant are_answers(nodes_of(parent, done, keep), answers)
     invariant lead_to(nodes_of(parent, done, keep), leads, links_of(parent, done, keep))
     invariant filled == links_of(parent, done, keep).size
+    invariant answers.size == 1 + done.sum(each => Int(each.size))
 
     spec (answers_before, leads_before) = (answers, leads)
     spec parents = event.of(parent)
     (first_node, first_survivor) = (answers.size, filled)
     end_node = first_node + event.size
     if end_node > 1 << 31 { panic("a block is one event, or else small") }
+    proof links_so_far(parent, events, keep, index + 1)
+    prove first_survivor + keep.rows_in(event.start, event.start + event.size).size <= leads.size
 
     // Where most events were dropped, the rows just ahead are unlikely to be wanted.
     later = if 2 * node_count > keep.bits.size * groups.size {
@@ -139,6 +154,10 @@ simd fn first_leads(parent: [i32], events: [Span], keep: Mask, edit leads: [i32]
         leads_before, leads, first_survivor, first_node, parents, keep, event.start, seen,
       )
 
+      prove first % groups.size == 0 and first + groups.size <= 1 << 31
+      prove filled - first_survivor <= first
+      prove keep.start <= event.start and event.start + event.size + groups.size <= keep.end()
+      prove event.start + event.size <= parent.size
       parent.prefetch(later + first)
       var above = groups.load(parent, event.start + first)
 
@@ -153,6 +172,12 @@ simd fn first_leads(parent: [i32], events: [Span], keep: Mask, edit leads: [i32]
         above[lane] == lead_of(first_node, parents[first + lane])
       }
 
+      proof numbering.those_join(
+        event.start,
+        event.start + first,
+        event.start + event.size,
+        row => keep.has(row),
+      )
       proof groups.next_group(
         event.start,
         event.start + first,
@@ -167,6 +192,7 @@ simd fn first_leads(parent: [i32], events: [Span], keep: Mask, edit leads: [i32]
         stays,
         row => keep.has(row),
       )
+      prove filled <= leads.size
       answers.extend(with_positions(above, stays, filled - first_survivor))
       groups.store(edit leads, filled, groups.pack(above, stays))
       filled += stays.count_ones()
@@ -210,8 +236,11 @@ inline fn with_positions(leads: [i32; groups.size], stays: u16, next: Size) -> [
 
 // Replaces each lead by its node's answer, and returns those that are still unfinished.
 simd fn follow(answers: [i32], edit leads: [i32]) -> List<i32> {
+  proved require answers.size > 0, every lead in leads { -1 - lead < answers.size }
+
   spec followed = answers_to(answers, old leads)
   claim leads == followed and are_values_at(result, followed, open_places(followed, followed.size))
+  claim never panics
 
   simd512.enable()
   simd.enable_gathers()
@@ -246,6 +275,7 @@ simd fn follow(answers: [i32], edit leads: [i32]) -> List<i32> {
 simd fn shorten_chains(edit answers: [i32], from_the_end: Bool, nodes: ProofOnly<List<Node>>) {
   proved require are_answers(nodes, answers)
   claim are_answers(nodes, answers)
+  claim never panics
 
   if from_the_end {
     for node in reverse 0..answers.size { answers[node] = ask(answers, answers[node]) }
@@ -266,6 +296,7 @@ inline fn ask(answers: [i32], lead: i32) -> i32 {
 simd fn fill_in(finished: [i32], edit leads: [i32]) {
   proved require finished.size == open_places(leads, leads.size).size
   claim is_filled_in(old leads, finished, leads, leads.size)
+  claim never panics
 
   simd512.enable()
   var used: Size = 0

@@ -13,7 +13,7 @@ const read_ahead = 32
 // The input's row `start + r` is bit r % 16 of bits[r / 16]. `start` is a multiple of 16, so that a
 // group of a column is one cache line. The last group is spare, and has no rows.
 pub type Mask { pub readonly start: Size, pub readonly bits: List<u16> }
-  claim @start % groups.size == 0 and @bits.last() == 0
+  claim @start % groups.size == 0 and @bits.last() == 0 and @bits.size <= 1 << 31
 
 pub spec fn Mask.has(self, row: Int) -> Bool {
   @start <= row < @end() and has_bit(@bits[(row - @start) / groups.size], row % groups.size)
@@ -45,10 +45,16 @@ pub spec fn Mask.lies_in(self, from: Int, to: Int) -> Bool {
   }
 }
 
+// Whether a column of this size has each of its rows, and the first row of each group but the
+// spare.
+pub spec fn Mask.fits(self, size: Int) -> Bool {
+  @lies_in(0, size) and @end() < size + 2 * groups.size
+}
+
 // Has all of the rows from..to.
 pub fn Mask.new(from: Size, to: Size) -> Mask {
-  require from <= to
-  claim result.start <= from and to < result.end()
+  require from <= to, to - from < 1 << 31
+  claim result.start <= from and to + groups.size <= result.end() < to + 2 * groups.size
   claim every row: Int { result.has(row) == (from <= row < to) }
 
   start = from - from % groups.size

@@ -70,7 +70,7 @@ pub spec fn Selection.suits(self, columns: Columns) -> Bool {
   (every cut in @cuts { cut.suits(columns) }) and every mark in @retain { mark.suits(columns) }
 }
 
-spec fn Condition.suits(self, columns: Columns) -> Bool {
+pub spec fn Condition.suits(self, columns: Columns) -> Bool {
   match self {
     :at_least(:field(name), limit) | :at_most(:field(name), limit) =>
       columns.floats.has(name) and not limit.is_nan()

@@ -51,6 +51,7 @@ pub type Survivors {
 internal fn Survivors.new(take blocks: List<Block>, source: ProofOnly<Source>) -> Survivors {
   proved require source.gives(blocks)
   claim identical(result.source, source)
+  claim never panics
 
   var row_bounds: List<Int> = [0], event_bounds: List<Int> = [0]
   for index, block in blocks {
@@ -63,6 +64,7 @@ internal fn Survivors.new(take blocks: List<Block>, source: ProofOnly<Source>) -
       source.bounds[index],
       source.bounds[index + 1],
     )
+    proof model.no_rows_are_added(source.input, source.selection, 0, source.bounds[index + 1])
     row_bounds.push(row_bounds[index] + block.survivor_count)
     event_bounds.push(event_bounds[index] + block.kept_events.size)
   }
@@ -83,6 +85,7 @@ type Job =
 internal fn Survivors.columns(self, input: Columns) -> Columns {
   proved require identical(input, @source.input)
   claim model.is_thinned(result, input, @source.selection)
+  claim never panics
 
   var jobs = List<Job>()
   for column in [input.energy[..], input.px[..], input.py[..], input.pz[..]] {
@@ -138,6 +141,8 @@ internal fn Survivors.columns(self, input: Columns) -> Columns {
 
 // Moves columns into a map, under the names of the input's fields, in order.
 fn named_as<T: Plain>(input: Map<Text, List<T>>, edit columns: [List<T>]) -> Map<Text, List<T>> {
+  proved require columns.size == input.size
+  claim never panics
   claim result.size == input.size
   claim every at, field in result.entry_list() {
     field.key == input.entry_list()[at].key and identical((old columns).get(at), field.value)
@@ -160,6 +165,7 @@ const max_appended_blocks = 256
 fn Survivors.field<T: Plain>(self, column: [T], zero: T) -> List<T> {
   proved require column.size == @source.input.parent.size
   claim are_values_at(result, column, @source.rows())
+  claim never panics
 
   proof blocks_divide_rows(self)
   if @blocks.size <= max_appended_blocks {
@@ -184,6 +190,7 @@ fn Survivors.field<T: Plain>(self, column: [T], zero: T) -> List<T> {
 
 pub fn Survivors.source_events(self) -> List<Int> {
   claim result == @source.events()
+  claim never panics
 
   proof blocks_divide_events(self)
   var sources = List.filled(@event_count(), 0)
@@ -197,7 +204,9 @@ pub fn Survivors.source_events(self) -> List<Int> {
 
 fn Survivors.offsets(self) -> List<Int> {
   claim model.are_offsets(result, @source.input, @source.selection)
+  claim never panics
 
+  proof blocks_divide_rows(self)
   proof blocks_divide_events(self)
   var offsets = List.filled(@event_count() + 1, 0)
   fill_parts(edit offsets, @event_bounds, (index, edit part) => {
@@ -216,6 +225,7 @@ fn Survivors.offsets(self) -> List<Int> {
 fn Survivors.links(self, input: Columns) -> List<i32> {
   proved require identical(input, @source.input)
   claim model.are_links(result, input, @source.selection)
+  claim never panics
 
   proof blocks_divide_links(self)
   var output = List.filled(@particle_count(), i32(0))
@@ -223,6 +233,7 @@ fn Survivors.links(self, input: Columns) -> List<i32> {
     invariant every at in 0..@row_bounds[index] { output[at] == @source.links()[at] }
 
     block = @blocks[index]
+    proof events_of_a_block(@source, block, index)
     events = block.kept_events.map(event => {
       source = block.first_event + event.index
       Span { start: input.offsets[source], size: input.offsets[source + 1] - input.offsets[source] }
@@ -240,14 +251,18 @@ pub type SurvivingRows {
   keeps: List<Mask>,
   bounds: List<Int>,
   pub readonly rows: ProofOnly<List<Int>>,
+  pub readonly input_size: Size,
 }
+  claim every keep in @keeps { keep.fits(@input_size) }
   claim @bounds.size == @keeps.size + 1 and @bounds[0] == 0 and @bounds[@keeps.size] == @rows.size
   claim every index, keep in @keeps {
     is_part(keep.rows(), @rows, @bounds[index], @bounds[index + 1])
   }
 
-pub fn Survivors.into_rows(take self) -> SurvivingRows {
-  claim result.rows == @source.rows()
+internal fn Survivors.into_rows(take self, input_size: Size) -> SurvivingRows {
+  proved require input_size == @source.input.parent.size
+  claim result.rows == @source.rows() and result.input_size == input_size
+  claim never panics
 
   proof blocks_divide_rows(self)
   spec (rows, all) = (@source.rows(), @blocks)
@@ -255,19 +270,19 @@ pub fn Survivors.into_rows(take self) -> SurvivingRows {
   keeps.reserve_exact(@blocks.size)
   for block in take @blocks { keeps.push(take block.keep) }
   prove keeps.size == all.size and every index, keep in keeps { identical(keep, all[index].keep) }
-  SurvivingRows { keeps, bounds: take @row_bounds, rows: proof_only(rows) }
+  SurvivingRows { keeps, bounds: take @row_bounds, rows: proof_only(rows), input_size }
 }
 
 internal fn SurvivingRows.compact<T: Plain>(self, column: [T]) -> List<T> {
-  proved require every row in @rows { 0 <= row < column.size }
+  proved require column.size == @input_size
   claim are_values_at(result, column, @rows)
+  claim never panics
 
   if column.is_empty() { return [] }
   var output = List.filled(@bounds[@keeps.size], column[0])
   fill_parts(edit output, @bounds, (index, edit part) => {
     invariant are_values_at(output[..@bounds[index]], column, @rows[..@bounds[index]])
 
-    proof row_masks.lies_within_its_rows(@keeps[index], column.size)
     compaction.compact(column, @keeps[index], @keeps[index].route(), edit part)
   })
 

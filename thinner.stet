@@ -8,6 +8,7 @@ part proofs/thinner
 import parallel
 import ./blocks { Block }
 import ./events
+import ./groups
 import ./model
 import ./numbering { are_values_at }
 import ./selections
@@ -57,10 +58,8 @@ pub type Thinned {
   // The index that each surviving event had in the input, for finding its weight or run number.
   pub source_events: List<Int>,
   pub report: Report,
-  input_size: Size,
   rows: SurvivingRows,
 }
-  claim every row in @rows.rows { 0 <= row < @input_size }
 
 // For claims, the row that each survivor had in the input.
 pub spec fn Thinned.source_rows(self) -> [Int] { @rows.rows }
@@ -71,14 +70,16 @@ pub spec fn Thinned.is_of(self, input: Columns, selection: Selection) -> Bool {
     and @source_events == model.kept_events(input, selection, 0, input.event_count())
     and @source_rows() == model.survivors(input, selection, 0, input.event_count())
     and @report.is_of(input, selection)
-    and @input_size == input.parent.size
+    and @rows.input_size == input.parent.size
 }
 
 // Closes the gaps in a field that Columns can't hold, such as one of F64s or of small records. It
 // needs a row for each particle of the input.
 pub fn Thinned.compact<T: Plain>(self, column: [T]) -> List<T> {
-  require column.size == @input_size
+  require column.size == @rows.input_size
   claim are_values_at(result, column, @source_rows())
+  claim never panics
+  claim terminates
 
   @rows.compact(column)
 }
@@ -87,6 +88,8 @@ pub fn Thinned.compact<T: Plain>(self, column: [T]) -> List<T> {
 pub fn thin(input: Events, selection: Selection) -> Thinned fails InvalidSelection {
   claim succeeds == selection.suits(input.columns)
   claim if succeeds { result.is_of(input.columns, selection) }
+  claim never panics except ["deep recursion"]
+  claim terminates
 
   thin_in_blocks(input, selection, rows_per_block)
 }
@@ -94,10 +97,11 @@ pub fn thin(input: Events, selection: Selection) -> Thinned fails InvalidSelecti
 // That's 128 KB of each column, so one that two cuts read is still in the cache for the second.
 const rows_per_block = 32_768
 
-fn thin_in_blocks(input: Events, selection: Selection, max_rows: Size) -> Thinned
+fn thin_in_blocks(input: Events, selection: Selection, max_rows: groups.Count) -> Thinned
     fails InvalidSelection {
   claim succeeds == selection.suits(input.columns)
   claim if succeeds { result.is_of(input.columns, selection) }
+  claim never panics except ["deep recursion"]
 
   selections.check(selection, input.columns)
   bounds = blocks.split(input.columns.offsets, max_rows)
@@ -107,25 +111,57 @@ fn thin_in_blocks(input: Events, selection: Selection, max_rows: Size) -> Thinne
 
   spec source = Source { input: input.columns, selection, bounds }
   prove source.gives(selected)
-  proof blocks_add_up(source, selected, selected.size)
-  report = Report {
-    removed_by_cut: List.filled_by(selection.cuts.size, cut => {
-      selected.sum(block => block.removed_by_cut[cut])
-    }),
-    dropped_events: input.event_count() - selected.sum(block => block.kept_events.size),
-    dropped_particles: selected.sum(block => block.dropped_particles),
-  }
-
-  prove report.is_of(input.columns, selection)
+  report = report_on(selected, selection.cuts.size, input.event_count(), proof_only(source))
   survivors = Survivors(selected, proof_only(source))
   columns = survivors.columns(input.columns)
   proof model.output_is_valid(columns, input.columns, selection)
-  proof model.survivors_rise(input.columns, selection, input.event_count())
   Thinned {
     events: Events.unchecked(columns),
     source_events: survivors.source_events(),
     report,
-    input_size: input.particle_count(),
-    rows: survivors.into_rows(),
+    rows: survivors.into_rows(input.particle_count()),
+  }
+}
+
+// Adds up the blocks' counts.
+fn report_on(
+  selected: [Block],
+  cut_count: Size,
+  event_count: Int,
+  source: ProofOnly<Source>,
+) -> Report {
+  proved require source.gives(selected)
+  proved require cut_count == source.selection.cuts.size, event_count == source.input.event_count()
+  claim result.is_of(source.input, source.selection)
+  claim never panics
+
+  prove every count in 0..selected.size + 1 {
+    0 <= selected[..count].sum(block => block.kept_events.size) <= event_count
+      and 0 <= selected[..count].sum(block => block.dropped_particles) <= source.input.parent.size
+      and every cut in 0..cut_count {
+        0 <= selected[..count].sum(block => block.removed_by_cut[cut]) <= source.input.parent.size
+      }
+  } by {
+    blocks_add_up(source, selected, count)
+    model.no_rows_are_added(source.input, source.selection, 0, source.bounds[count])
+  }
+
+  proof blocks_add_up(source, selected, selected.size)
+  var removed_by_cut = List<Int>()
+  for cut in 0..cut_count {
+    invariant removed_by_cut
+      == model.removed_by_cuts(source.input, source.selection, source.input.parent.size)[..cut]
+
+    prove every count in 0..selected.size + 1 {
+      0 <= selected[..count].sum(block => block.removed_by_cut[cut]) <= source.input.parent.size
+    }
+
+    removed_by_cut.push(selected.sum(block => block.removed_by_cut[cut]))
+  }
+
+  Report {
+    removed_by_cut,
+    dropped_events: event_count - selected.sum(block => block.kept_events.size),
+    dropped_particles: selected.sum(block => block.dropped_particles),
   }
 }

@@ -181,6 +181,20 @@ proof fn next_event(
   leads_grow(nodes, links, leads_before, leads, event.of(parent), keep, event.start)
 }
 
+proof fn links_so_far(parent: [i32], events: [Span], keep: Mask, count: Int) {
+  require 0 <= count <= events.size
+  decreases events.size
+  claim links_of(parent, events[..count], keep).size <= links_of(parent, events, keep).size
+
+  if count < events.size { links_so_far(parent, events[..events.size - 1], keep, count) }
+}
+
+proof fn sizes_so_far(events: [Span]) {
+  claim every count in 0..events.size + 1 {
+    0 <= events[..count].sum(event => Int(event.size)) <= events.sum(event => Int(event.size))
+  }
+}
+
 // The rounds.
 
 spec fn answer_to(answers: [i32], lead: i32) -> i32 {

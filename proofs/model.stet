@@ -25,6 +25,17 @@ pub proof fn a_link_for_each_survivor(input: Columns, selection: Selection, firs
   if first < end { a_link_for_each_survivor(input, selection, first, end - 1) }
 }
 
+// Thinning adds no rows, so a count of them is as far from overflowing as the input's size is.
+pub proof fn no_rows_are_added(input: Columns, selection: Selection, first: Int, end: Int) {
+  require input.are_valid(), 0 <= first <= end <= input.event_count()
+  decreases end - first
+  claim survivors(input, selection, first, end).size
+      + dropped_particles(input, selection, first, end)
+    <= input.start_of(end) - input.start_of(first)
+
+  if first < end { no_rows_are_added(input, selection, first, end - 1) }
+}
+
 // Each kept event's survivors are followed at once by the next one's.
 proof fn kept_events_adjoin(input: Columns, selection: Selection, end: Int) {
   decreases end

@@ -142,8 +142,3 @@ pub proof fn next_visit(mask: Mask, route: Route, visit: Int) {
   groups.next_group(mask.start, first, first + groups.size, mask.bits[group], row => mask.has(row))
   numbering.those_join(mask.start, first + groups.size, mask.end(), row => mask.has(row))
 }
-
-pub proof fn lies_within_its_rows(mask: Mask, size: Int) {
-  require every row in mask.rows() { 0 <= row < size }
-  claim mask.lies_in(0, size)
-}

@@ -23,7 +23,7 @@ proof fn blocks_divide_rows(survivors: Survivors) {
   spec source = survivors.source
   claim every index, block in survivors.blocks {
     block.route.covers(block.keep.bits)
-      and block.keep.lies_in(0, source.input.parent.size)
+      and block.keep.fits(source.input.parent.size)
       and is_part(
         block.keep.rows(),
         source.rows(),
@@ -35,6 +35,9 @@ proof fn blocks_divide_rows(survivors: Survivors) {
   }
 
   claim survivors.row_bounds.first() == 0 and survivors.row_bounds.last() == source.rows().size
+  claim source.rows().size <= source.input.parent.size by {
+    model.no_rows_are_added(source.input, source.selection, 0, source.input.event_count())
+  }
 }
 
 proof fn blocks_divide_events(survivors: Survivors) {
@@ -122,6 +125,11 @@ proof fn links_of_spans(
   require every event in first..end { blocks.has_survivors_of(keep, input, selection, event) }
   decreases end - first
   claim links.are_forests(input.parent, spans)
+  claim spans.sum(span => Int(span.size)) <= input.start_of(end) - input.start_of(first)
+  claim every span in spans {
+    input.start_of(first) <= span.start and span.start + span.size <= input.start_of(end)
+  }
+
   claim links.links_of(input.parent, spans, keep) == model.links(input, selection, first, end)
 
   if first < end {
@@ -139,6 +147,23 @@ proof fn links_of_spans(
   }
 }
 
+proof fn events_of_a_block(source: Source, block: Block, index: Int) {
+  require source.input.are_valid(), 0 <= index < source.bounds.size - 1
+
+  spec (first, end) = (source.bounds[index], source.bounds[index + 1])
+  spec offsets = source.input.offsets
+
+  require 0 <= first <= end <= source.input.event_count()
+  require block.is_selected(source.input, source.selection, first, end)
+
+  claim every kept in block.kept_events {
+    event = block.first_event + kept.index
+    event + 1 < offsets.size
+      and 0 <= offsets[event] <= offsets[event + 1] <= source.input.parent.size
+      and offsets[event + 1] - offsets[event] < 1 << 31
+  }
+}
+
 proof fn links_of_a_block(source: Source, block: Block, index: Int, spans: [Span]) {
   require source.input.are_valid(), 0 <= index < source.bounds.size - 1
 
@@ -152,10 +177,13 @@ proof fn links_of_a_block(source: Source, block: Block, index: Int, spans: [Span
     model.kept_events(source.input, source.selection, first, end),
   )
 
-  claim links.are_forests(source.input.parent, spans)
+  claim links.are_forests(source.input.parent, spans) and links.are_in_a_block(spans, block.keep)
   claim links.links_of(source.input.parent, spans, block.keep)
     == model.links(source.input, source.selection, first, end)
+  claim model.links(source.input, source.selection, first, end).size < 1 << 31
 
+  model.a_link_for_each_survivor(source.input, source.selection, first, end)
+  model.no_rows_are_added(source.input, source.selection, first, end)
   links_of_spans(source.input, source.selection, first, end, spans, block.keep)
 }
 

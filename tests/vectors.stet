@@ -48,8 +48,8 @@ fn reports_first_bad_event() -> Bool {
   false
 }
 
-// The claims on `thin` don't rule out a panic, so these sizes lie around the limits of its groups,
-// its blocks and 16-bit numbers. Each has one event of that size, after as many empty ones.
+// These sizes lie around the limits of groups, blocks and 16-bit numbers. Each has one event of
+// that size, after as many empty ones.
 fn handles_size(size: Size) -> Bool {
   var rng = random.new(size)
   input = Events(awkward.columns_of(edit rng, [3] + List.filled(size, 0) + [size]))

@@ -49,3 +49,10 @@ test "with no events, the fields and the counts are still there" {
   expect thinned.events.columns == input.columns and thinned.report.removed_by_cut == [0]
   expect thin(input, Selection { retain: [:one_of("knid", [1])] }) fails :no_int_field("knid")
 }
+
+test "conditions that are nested a million deep are refused, and don't use up the stack" {
+  var rng = random.new(1), condition = Condition.one_of("kind", [0])
+  for _ in 0..1_000_000 { condition = :any_of([take condition]) }
+  input = Events(awkward.columns(edit rng, 3))
+  expect thin(input, Selection { cuts: [condition] }) fails _
+}

@@ -27,6 +27,10 @@ pub data Selection {
   min_particles: Size = 1,
 }
 
+// How many `all_of`s and `any_of`s may lie inside one another. Each level takes stack, and about
+// 8 KB of masks on each core.
+pub const max_nesting = 10_000
+
 // Why a selection can't be applied to some events.
 pub type InvalidSelection = no_float_field(Text) | no_int_field(Text) | limit_is_nan
 
@@ -65,9 +69,18 @@ fn check_conditions(conditions: [Condition], columns: Columns) fails InvalidSele
   }
 }
 
-// Whether each field that it names exists, and none of its limits is NaN.
+// Whether each field that it names exists, none of its limits is NaN, and it isn't nested too deeply.
 pub spec fn Selection.suits(self, columns: Columns) -> Bool {
-  (every cut in @cuts { cut.suits(columns) }) and every mark in @retain { mark.suits(columns) }
+  (every cut in @cuts { cut.suits(columns) and cut.nests_within(max_nesting) })
+    and every mark in @retain { mark.suits(columns) and mark.nests_within(max_nesting) }
+}
+
+spec fn Condition.nests_within(self, levels: Int) -> Bool {
+  match self {
+    :all_of(parts) | :any_of(parts) =>
+      levels > 0 and every part in parts { part.nests_within(levels - 1) }
+    else => true
+  }
 }
 
 pub spec fn Condition.suits(self, columns: Columns) -> Bool {

@@ -56,3 +56,25 @@ test "conditions that are nested a million deep are refused, and don't use up th
   input = Events(awkward.columns(edit rng, 3))
   expect thin(input, Selection { cuts: [condition] }) fails _
 }
+
+test "nesting of any shape changes nothing up to the limit, and is refused beyond it" (seed: u64) {
+  var rng = random.new(seed)
+  input = Events(awkward.columns(edit rng, 3))
+  inner = Condition.at_least(:energy, 2.0)
+  is_cut = rng.chance(0.5)
+  limit = selections.max_nesting
+  for levels in [rng.below(limit), limit, limit + 1] {
+    (flat, deep) =
+      (used_as(inner, is_cut), used_as(awkward.nested(edit rng, inner, levels), is_cut))
+    if levels > limit {
+      expect thin(input, deep) fails _
+    } else {
+      expect plain.differences(plain.thin(input.columns, flat), thin(input, deep)) == []
+    }
+  }
+}
+
+fn used_as(take condition: Condition, is_cut: Bool) -> Selection {
+  if is_cut { return Selection { cuts: [condition] } }
+  Selection { cuts: [:at_least(:px, 1.0)], retain: [condition] }
+}

@@ -82,6 +82,20 @@ pub fn condition(edit rng: Rng) -> Condition {
   }
 }
 
+// A condition that means the same, inside this many `all_of`s and `any_of`s.
+pub fn nested(edit rng: Rng, take inner: Condition, levels: Size) -> Condition {
+  var outer = inner
+  for _ in 0..levels {
+    // Every particle passes the first of these, and none the second.
+    is_all = rng.chance(0.5)
+    var parts: List<Condition> = [if is_all { :none_of("kind", []) } else { :one_of("kind", []) }]
+    parts.insert(rng.below(2), take outer)
+    outer = if is_all { :all_of(parts) } else { :any_of(parts) }
+  }
+
+  outer
+}
+
 fn quantity(edit rng: Rng) -> Quantity {
   choices: List<Quantity> = [:energy, :px, :py, :pz, :pt, :abs_eta, :field("mass"), :field("time")]
   choices[rng.below(choices.size)]

@@ -5,6 +5,7 @@
 - Does a marked particle save an event that's too small? It doesn't. It counts toward the event's size, and if that's still too small, the whole event goes, with the marked particle in it.
 - Which cut removed a particle that fails several? The first in the analysis's order, as in a cut-flow table, so that the counts add up.
 - How precise are the momenta? They're 32-bit floats, as in the usual columnar formats.
+- How deeply may conditions be nested? The spec doesn't say, and each level takes stack and memory, so `thin` refuses more than 10,000 levels. With no limit, they would have to be evaluated without recursion.
 
 ## Rules that must always hold
 1. Every link points to the particle's nearest surviving ancestor in the same event, or says that there is none.

@@ -62,7 +62,7 @@ A particle stays if it passes all of `cuts`, or any of `retain`. An event stays 
 | `:one_of("pdg_id", [5, -5])`, `:none_of("pdg_id", [12, -12])` | that field of `ints` is, or isn't, in the list |
 | `:all_of([…])`, `:any_of([…])` | it passes all, or any, of those conditions |
 
-A quantity is `:energy`, `:px`, `:py`, `:pz`, `:pt`, `:abs_eta`, or one of `floats`, as in `:field("mass")`. To mark particles one by one, add a field of flags, and retain `:one_of("marked", [1])`. `thin` fails with an `InvalidSelection` if a field doesn't exist or a limit is NaN.
+A quantity is `:energy`, `:px`, `:py`, `:pz`, `:pt`, `:abs_eta`, or one of `floats`, as in `:field("mass")`. To mark particles one by one, add a field of flags, and retain `:one_of("marked", [1])`. `thin` fails with an `InvalidSelection` if a field doesn't exist, a limit is NaN, or conditions are nested more than 10,000 deep (`max_nesting`). A list may be of any length.
 
 ### The result
 | Part | What it is |
@@ -100,7 +100,7 @@ A first pass turns the cuts into a bit mask for each block of events (blocks.ste
 - It ends and doesn't panic, on any input.
 - Every `Events` has such columns, including those that `thin` returns.
 
-`thin` refuses a selection exactly if it names a missing field or has a NaN limit. Whenever it returns a result, that's the one that model.stet describes a particle at a time, and so (proved.stet):
+`thin` refuses a selection exactly if it names a missing field, has a NaN limit or is nested too deeply. Whenever it returns a result, that's the one that model.stet describes a particle at a time, and so (proved.stet):
 - Each link points to the particle's nearest surviving ancestor in the same event, or is -1 if there is none.
 - In an event that's kept, a particle stays exactly if it's marked or passes every cut.
 - An event is dropped exactly if it's left with fewer than `min_particles`.
@@ -111,7 +111,7 @@ A first pass turns the cuts into a bit mask for each block of events (blocks.ste
 `thin` and `compact` always end, and no index, sum or check in them can panic, unless `compact` is given a column of the wrong size.
 
 ### Where the proofs stop
-- Memory and the stack are assumed not to run out. Conditions that are nested many thousands deep can use them up.
+- Memory is assumed not to run out. That the stack holds the deepest conditions that are accepted is only tested.
 - `pt` and `abs_eta` are proved to follow the formulas in NOTES.md. That those give the true values is only tested, over the whole range of 32-bit floats. The proofs treat all NaNs as one value.
 - `compact` is proved for the types that this project gives it, which are Int, u8 and F64. It's tested on a small record too.
 - The proofs assume that Stet's library is right, that vector instructions give a plain loop's result, and that work on several cores does too.

@@ -32,7 +32,11 @@ pub data Selection {
 pub const max_nesting = 10_000
 
 // Why a selection can't be applied to some events.
-pub type InvalidSelection = no_float_field(Text) | no_int_field(Text) | limit_is_nan
+pub type InvalidSelection =
+  | no_float_field(Text)
+  | no_int_field(Text)
+  | limit_is_nan
+  | nested_too_deeply
 
 pub InvalidSelection is Shown {
   fn text(self) -> Text {
@@ -40,6 +44,8 @@ pub InvalidSelection is Shown {
       :no_float_field(name) => "the events have no float field named {name}"
       :no_int_field(name) => "the events have no integer field named {name}"
       :limit_is_nan => "a condition's limit is NaN"
+      :nested_too_deeply =>
+        "conditions are nested over {max_nesting} deep: list them in one all_of or any_of instead"
     }
   }
 }
@@ -47,12 +53,14 @@ pub InvalidSelection is Shown {
 pub fn check(selection: Selection, columns: Columns) fails InvalidSelection {
   claim succeeds == selection.suits(columns)
 
-  check_conditions(selection.cuts, columns)
-  check_conditions(selection.retain, columns)
+  check_conditions(selection.cuts, columns, max_nesting)
+  check_conditions(selection.retain, columns, max_nesting)
 }
 
-fn check_conditions(conditions: [Condition], columns: Columns) fails InvalidSelection {
-  claim succeeds == every condition in conditions { condition.suits(columns) }
+fn check_conditions(conditions: [Condition], columns: Columns, levels: Size)
+    fails InvalidSelection {
+  claim succeeds
+    == every condition in conditions { condition.suits(columns) and condition.nests_within(levels) }
 
   for condition in conditions {
     match condition {
@@ -64,12 +72,16 @@ fn check_conditions(conditions: [Condition], columns: Columns) fails InvalidSele
       :one_of(name, _) | :none_of(name, _) => {
         if not columns.ints.has(name) { fail :no_int_field(name) }
       }
-      :all_of(parts) | :any_of(parts) => check_conditions(parts, columns)
+      :all_of(parts) | :any_of(parts) => {
+        if levels == 0 { fail :nested_too_deeply }
+        check_conditions(parts, columns, levels - 1)
+      }
     }
   }
 }
 
-// Whether each field that it names exists, none of its limits is NaN, and it isn't nested too deeply.
+// Whether each field that it names exists, none of its limits is NaN, and it isn't nested too
+// deeply.
 pub spec fn Selection.suits(self, columns: Columns) -> Bool {
   (every cut in @cuts { cut.suits(columns) and cut.nests_within(max_nesting) })
     and every mark in @retain { mark.suits(columns) and mark.nests_within(max_nesting) }
@@ -77,8 +89,8 @@ pub spec fn Selection.suits(self, columns: Columns) -> Bool {
 
 spec fn Condition.nests_within(self, levels: Int) -> Bool {
   match self {
-    :all_of(parts) | :any_of(parts) =>
-      levels > 0 and every part in parts { part.nests_within(levels - 1) }
+    :all_of(parts) | :any_of(parts) => levels > 0
+      and every part in parts { part.nests_within(levels - 1) }
     else => true
   }
 }

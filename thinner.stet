@@ -26,6 +26,9 @@ pub type InvalidSelection = selections.InvalidSelection
 // The link of a particle that has no ancestor in its event.
 pub const no_parent: i32 = events.no_parent
 
+// How many `all_of`s and `any_of`s may lie inside one another.
+pub const max_nesting = selections.max_nesting
+
 // What became of the particles that didn't survive. Each is counted once.
 pub data Report {
   // For each cut, how many unmarked particles passed the cuts before it, and failed this one. That

@@ -54,7 +54,7 @@ test "conditions that are nested a million deep are refused, and don't use up th
   var rng = random.new(1), condition = Condition.one_of("kind", [0])
   for _ in 0..1_000_000 { condition = :any_of([take condition]) }
   input = Events(awkward.columns(edit rng, 3))
-  expect thin(input, Selection { cuts: [condition] }) fails _
+  expect thin(input, Selection { cuts: [condition] }) fails :nested_too_deeply
 }
 
 test "nesting of any shape changes nothing up to the limit, and is refused beyond it" (seed: u64) {
@@ -62,12 +62,11 @@ test "nesting of any shape changes nothing up to the limit, and is refused beyon
   input = Events(awkward.columns(edit rng, 3))
   inner = Condition.at_least(:energy, 2.0)
   is_cut = rng.chance(0.5)
-  limit = selections.max_nesting
-  for levels in [rng.below(limit), limit, limit + 1] {
+  for levels in [rng.below(max_nesting), max_nesting, max_nesting + 1] {
     (flat, deep) =
       (used_as(inner, is_cut), used_as(awkward.nested(edit rng, inner, levels), is_cut))
-    if levels > limit {
-      expect thin(input, deep) fails _
+    if levels > max_nesting {
+      expect thin(input, deep) fails :nested_too_deeply
     } else {
       expect plain.differences(plain.thin(input.columns, flat), thin(input, deep)) == []
     }

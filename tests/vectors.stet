@@ -3,7 +3,7 @@
 
 import parallel
 import random
-import thinner { Events, InvalidEvents, Selection }
+import thinner { Condition, Events, InvalidEvents, Selection }
 import ./awkward
 import ./plain
 
@@ -74,6 +74,16 @@ fn shares_its_input() -> Bool {
   }
 }
 
+// The claims don't cover the stack, so this uses the deepest conditions on every core's own.
+fn handles_deepest_nesting() -> Bool {
+  var rng = random.new(3)
+  input = Events(awkward.columns(edit rng, 5000))
+  inner = Condition.at_least(:pt, 3.0)
+  deep = Selection { cuts: [awkward.nested(edit rng, inner, thinner.max_nesting)] }
+  expected = plain.thin(input.columns, Selection { cuts: [inner] })
+  plain.differences(expected, thinner.thin(input, deep)).is_empty()
+}
+
 fn main() -> u8 {
   for seed in 0..3000 {
     found = differences(seed)
@@ -104,6 +114,11 @@ fn main() -> u8 {
 
   if not shares_its_input() {
     Log.line("analyses that ran at once got wrong answers")
+    return 1
+  }
+
+  if not handles_deepest_nesting() {
+    Log.line("deeply nested conditions got a wrong answer")
     return 1
   }
 

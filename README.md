@@ -97,10 +97,11 @@ A first pass turns the cuts into a bit mask for each block of events (blocks.ste
 ### Proved
 `Events(columns)` (events.stet):
 - It accepts columns exactly if their sizes are equal, their offsets put each particle in one event of fewer than 2^31, no link leaves its event, and no particle is its own ancestor. It keeps them unchanged.
+- A refusal names a fault that the columns have. If that's a bad link, it's in the first event that has one.
 - It ends and doesn't panic, on any input.
 - Every `Events` has such columns, including those that `thin` returns.
 
-`thin` refuses a selection exactly if it names a missing field, has a NaN limit or is nested too deeply. Whenever it returns a result, that's the one that model.stet describes a particle at a time, and so (proved.stet):
+`thin` refuses a selection exactly if it names a missing field, has a NaN limit or is nested too deeply, and it names a fault that the selection has. Whenever it returns a result, that's the one that model.stet describes a particle at a time, and so (proved.stet):
 - Each link points to the particle's nearest surviving ancestor in the same event, or is -1 if there is none.
 - In an event that's kept, a particle stays exactly if it's marked or passes every cut.
 - An event is dropped exactly if it's left with fewer than `min_particles`.
@@ -117,7 +118,7 @@ A first pass turns the cuts into a bit mask for each block of events (blocks.ste
 - The proofs assume that Stet's library is right, that vector instructions give a plain loop's result, and that work on several cores does too.
 
 ### Only tested
-- Which fault a refusal names, that it's in the first bad event, and the texts of errors and reports.
+- The texts of errors and reports.
 - That the quick test on links passes ordinary events (forests.stet). If it didn't, they would still be accepted, but slowly. Nothing is proved about time or memory.
 
 The tests compare the package with the plain version on every forest of four particles with every set of survivors, and on random events with ties, NaNs and long chains. The scripts in test/ repeat that with real vector instructions and threads, with and without AVX-512. They also try event sizes around the limits of a block, several analyses of the same events at once, a million events, and samples of both shapes above. It has only been run on x86-64.

@@ -60,6 +60,7 @@ pub type Events { pub readonly columns: Columns }
 pub fn Events.new(take columns: Columns) -> Events fails InvalidEvents {
   claim if succeeds { identical(result.columns, old columns) }
   claim succeeds == (old columns).are_valid()
+  claim if fails InvalidEvents(fault) { fault.is_true_of(old columns) }
   claim never panics
   claim terminates
 
@@ -84,6 +85,7 @@ pub fn Events.particle_count(self) -> Int { @columns.parent.size }
 
 fn check_sizes(columns: Columns) fails InvalidEvents {
   claim succeeds == has_equal_sizes(columns)
+  claim if fails InvalidEvents(fault) { fault.is_true_of(columns) }
 
   expected = columns.parent.size
   check_size("energy", columns.energy.size, expected)
@@ -100,6 +102,7 @@ fn check_size(field: Str, size: Size, expected: Size) fails InvalidEvents {
 
 fn check_offsets(offsets: [Int], particle_count: Size) fails InvalidEvents {
   claim succeeds == divides_rows(offsets, particle_count)
+  claim if fails InvalidEvents(fault) { fault.is_in_offsets(offsets, particle_count) }
 
   if offsets.first() != 0 { fail :bad_offset(0) }
   for index in 1..offsets.size {
@@ -124,6 +127,7 @@ fn check_blocks(columns: Columns, bounds: [Int]) fails InvalidEvents {
   claim never panics
   claim succeeds
     == every block in 0..bounds.size - 1 { columns.are_forests(bounds[block], bounds[block + 1]) }
+  claim if fails InvalidEvents(fault) { fault.is_in_links(columns, bounds[0]) }
 
   // This fails with the first bad event. parallel.each_index took two to three times as long.
   _ = parallel.filled_by(bounds.size - 1, block => {
@@ -137,6 +141,7 @@ fn check_block(columns: Columns, first: Size, end: Size) fails InvalidEvents {
   proved require divides_rows(columns.offsets, columns.parent.size)
   proved require first <= end, columns.offsets[end] - columns.offsets[first] < 1 << 31
   claim succeeds == columns.are_forests(first, end)
+  claim if fails InvalidEvents(fault) { fault.is_in_links(columns, first) }
   claim never panics
 
   if forests.are_surely_valid(columns.parent, columns.offsets[first..end + 1]) { return }
@@ -151,6 +156,7 @@ fn check_links(parents: [i32], event: Int) fails InvalidEvents {
   claim never panics
 
   // A refusal names a particle that really has that fault.
+  claim if fails { fails :link_outside_event(_, _) or fails :own_ancestor(_, _) }
   claim if fails :link_outside_event(named, particle) {
     named == event and parents.get(particle) is some(parent) and not -1 <= parent < parents.size
   }
@@ -227,6 +233,48 @@ pub spec fn Columns.are_valid(self) -> Bool {
   has_equal_sizes(self)
     and divides_rows(@offsets, @parent.size)
     and @are_forests(0, @offsets.size - 1)
+}
+
+// Whether the columns have the fault that it names.
+spec fn InvalidEvents.is_true_of(self, columns: Columns) -> Bool {
+  match self {
+    :wrong_size(field, size, expected) =>
+      size != expected and expected == columns.parent.size and columns.has_field(field, size)
+    :bad_offset(_) | :event_too_large(_) => @is_in_offsets(columns.offsets, columns.parent.size)
+    :link_outside_event(_, _) | :own_ancestor(_, _) => @is_in_links(columns, 0)
+  }
+}
+
+spec fn Columns.has_field(self, name: Text, size: Int) -> Bool {
+  (name == "energy" and @energy.size == size)
+    or (name == "px" and @px.size == size)
+    or (name == "py" and @py.size == size)
+    or (name == "pz" and @pz.size == size)
+    or (@floats.get(name) is some(floats) and floats.size == size)
+    or (@ints.get(name) is some(ints) and ints.size == size)
+}
+
+spec fn InvalidEvents.is_in_offsets(self, offsets: [Int], rows: Int) -> Bool {
+  match self {
+    :bad_offset(index) => (index == 0 and offsets.first() != 0)
+      or (0 < index < offsets.size and not offsets[index - 1] <= offsets[index] <= rows)
+      or (index == offsets.size - 1 and offsets.last() != rows)
+    :event_too_large(event) =>
+      0 <= event < offsets.size - 1 and offsets[event + 1] - offsets[event] >= 1 << 31
+    else => false
+  }
+}
+
+// It also has to be in the first bad event from `first` on.
+spec fn InvalidEvents.is_in_links(self, columns: Columns, first: Int) -> Bool {
+  match self {
+    :link_outside_event(event, particle) => columns.are_forests(first, event)
+      and columns.links_of(event).get(particle) is some(parent)
+      and not -1 <= parent < columns.links_of(event).size
+    :own_ancestor(event, particle) =>
+      columns.are_forests(first, event) and is_own_ancestor(columns.links_of(event), particle)
+    else => false
+  }
 }
 
 pub spec fn Columns.are_forests(self, first: Int, end: Int) -> Bool {

@@ -52,6 +52,7 @@ pub InvalidSelection is Shown {
 
 pub fn check(selection: Selection, columns: Columns) fails InvalidSelection {
   claim succeeds == selection.suits(columns)
+  claim if fails InvalidSelection(fault) { selection.has_fault(fault, columns) }
 
   check_conditions(selection.cuts, columns, max_nesting)
   check_conditions(selection.retain, columns, max_nesting)
@@ -61,6 +62,9 @@ fn check_conditions(conditions: [Condition], columns: Columns, levels: Size)
     fails InvalidSelection {
   claim succeeds
     == every condition in conditions { condition.suits(columns) and condition.nests_within(levels) }
+  claim if fails InvalidSelection(fault) {
+    any condition in conditions { condition.has_fault(fault, columns, levels) }
+  }
 
   for condition in conditions {
     match condition {
@@ -102,5 +106,28 @@ pub spec fn Condition.suits(self, columns: Columns) -> Bool {
     :at_least(_, limit) | :at_most(_, limit) => not limit.is_nan()
     :one_of(name, _) | :none_of(name, _) => columns.ints.has(name)
     :all_of(parts) | :any_of(parts) => every part in parts { part.suits(columns) }
+  }
+}
+
+// Whether one of its conditions, at any depth, really has that fault.
+pub spec fn Selection.has_fault(self, fault: InvalidSelection, columns: Columns) -> Bool {
+  (any cut in @cuts { cut.has_fault(fault, columns, max_nesting) })
+    or any mark in @retain { mark.has_fault(fault, columns, max_nesting) }
+}
+
+spec fn Condition.has_fault(self, fault: InvalidSelection, columns: Columns, levels: Int) -> Bool {
+  match self {
+    :at_least(quantity, limit) | :at_most(quantity, limit) => match fault {
+      :limit_is_nan => limit.is_nan()
+      :no_float_field(named) =>
+        quantity is :field(name) and name == named and not columns.floats.has(name)
+      else => false
+    }
+    :one_of(name, _) | :none_of(name, _) =>
+      fault is :no_int_field(named) and name == named and not columns.ints.has(name)
+    :all_of(parts) | :any_of(parts) => {
+      if levels <= 0 { return fault is :nested_too_deeply }
+      any part in parts { part.has_fault(fault, columns, levels - 1) }
+    }
   }
 }

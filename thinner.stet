@@ -90,6 +90,7 @@ pub fn Thinned.compact<T: Plain>(self, column: [T]) -> List<T> {
 // Applies a selection, on all cores. Particles and events keep their order.
 pub fn thin(input: Events, selection: Selection) -> Thinned fails InvalidSelection {
   claim succeeds == selection.suits(input.columns)
+  claim if fails InvalidSelection(fault) { selection.has_fault(fault, input.columns) }
   claim if succeeds { result.is_of(input.columns, selection) }
   claim never panics except ["deep recursion"]
   claim terminates
@@ -103,6 +104,7 @@ const rows_per_block = 32_768
 fn thin_in_blocks(input: Events, selection: Selection, max_rows: groups.Count) -> Thinned
     fails InvalidSelection {
   claim succeeds == selection.suits(input.columns)
+  claim if fails InvalidSelection(fault) { selection.has_fault(fault, input.columns) }
   claim if succeeds { result.is_of(input.columns, selection) }
   claim never panics except ["deep recursion"]
 

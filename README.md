@@ -114,7 +114,7 @@ A first pass turns the cuts into a bit mask for each block of events (blocks.ste
 ### Where the proofs stop
 - Memory is assumed not to run out. That the stack holds the deepest conditions that are accepted is only tested.
 - `pt` and `abs_eta` are proved to follow the formulas in NOTES.md. That those give the true values is only tested, over the whole range of 32-bit floats. The proofs treat all NaNs as one value.
-- `compact` is proved for the types that this project gives it, which are Int, u8 and F64. It's tested on a small record too.
+- `compact` is proved for the types that this project gives it, which are Int, u8, F64 and a small record.
 - The proofs assume that Stet's library is right, that vector instructions give a plain loop's result, and that work on several cores does too.
 
 ### Only tested

@@ -7,6 +7,13 @@ import thinner { Condition, Events, InvalidEvents, Selection }
 import ./awkward
 import ./plain
 
+// Its size isn't a power of two, and it has padding.
+data Vertex { z: F64, charge: i8, covariance: [F32; 3] }
+
+fn vertex_at(row: Int) -> Vertex {
+  Vertex { z: F64(row), charge: i8.wrap(row), covariance: [F32(row), 1.0, -F32(row)] }
+}
+
 fn differences(seed: Int) -> List<Text> {
   var rng = random.new(seed)
   event_count = rng.below(if seed % 10 == 0 { 5000 } else { 40 })
@@ -22,6 +29,11 @@ fn differences(seed: Int) -> List<Text> {
   doubles = List.filled_by(input.particle_count(), row => F64(row))
   if thinned.compact(bytes) != rows.map(row => u8.wrap(row)) { found.push("a field of u8s") }
   if thinned.compact(doubles) != rows.map(row => F64(row)) { found.push("a field of F64s") }
+  vertices = List.filled_by(input.particle_count(), row => vertex_at(row))
+  if thinned.compact(vertices) != rows.map(row => vertex_at(row)) {
+    found.push("a field of records")
+  }
+
   found
 }
 

@@ -45,9 +45,7 @@ internal fn keep_failing_all(conditions: [Condition], columns: Columns, edit mas
   claim mask.narrows(old mask, row => not model.passes_any(columns, row, conditions))
   claim never panics except ["deep recursion"]
 
-  for at, condition in conditions {
-    invariant mask.narrows(old mask, row => not model.passes_any(columns, row, conditions[..at]))
-
+  for condition in conditions {
     var passing = copy mask
     keep_passing(condition, columns, edit passing)
     mask.remove_all(passing)

@@ -230,8 +230,6 @@ fn Survivors.links(self, input: Columns) -> List<i32> {
   proof blocks_divide_links(self)
   var output = List.filled(@particle_count(), i32(0))
   fill_parts(edit output, @row_bounds, (index, edit part) => {
-    invariant every at in 0..@row_bounds[index] { output[at] == @source.links()[at] }
-
     block = @blocks[index]
     proof events_of_a_block(@source, block, index)
     events = block.kept_events.map(event => {

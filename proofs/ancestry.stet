@@ -39,8 +39,6 @@ proof fn no_climb_is_longer(parents: [i32], particle: Int, steps: Int) {
 
   size = parents.size
   if ancestor(parents, particle, size) != -1 {
-    prove every taken in 0..size + 1 { 0 <= ancestor(parents, particle, taken) < size }
-
     prove every later in 0..size + 1 {
       every earlier in 0..later {
         ancestor(parents, particle, earlier) != ancestor(parents, particle, later)
@@ -150,9 +148,6 @@ proof fn link_is_inside(parents: [i32], start: Int, stays: fn(Int) -> Bool, part
   if is_forest(parents) and 0 <= particle < parents.size {
     parent_is_shallower(parents, particle)
     link_is_inside(parents, start, stays, parents[particle])
-    if stays(start + particle) {
-      numbering.those_rank(start, start + particle, start + parents.size, stays)
-    }
   }
 }
 

@@ -128,7 +128,6 @@ pub proof fn survivors_of_event(input: Columns, selection: Selection, event: Int
 
   if event < end - 1 {
     survivors_of_event(input, selection, event, end - 1)
-    numbering.bounds_rise(input.offsets, input.parent.size)
   } else {
     survivors_rise(input, selection, event)
     prove every row in from..to {

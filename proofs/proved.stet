@@ -41,9 +41,7 @@ proof fn cuts_share_the_rest(input: Columns, selection: Selection, count: Int) {
       + those(0, size, row => is_left_after(input, selection, count, row)).size
     == size
 
-  if count == 0 {
-    everything_passes(size, row => is_left_after(input, selection, count, row))
-  } else {
+  if count > 0 {
     cuts_share_the_rest(input, selection, count - 1)
     counts = model.removed_by_cuts(input, selection, size)
     prove counts[count - 1] == model.removed_by(input, selection, count - 1, 0, size)
@@ -55,9 +53,4 @@ proof fn cuts_share_the_rest(input: Columns, selection: Selection, count: Int) {
       row => model.is_removed_by(input, selection, count - 1, row),
     )
   }
-}
-
-proof fn everything_passes(size: Int, passes: fn(Int) -> Bool) {
-  require size >= 0, every number in 0..size { passes(number) }
-  claim those(0, size, passes).size == size
 }

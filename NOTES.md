@@ -21,4 +21,3 @@
 - `abs_eta` is compared as `pz² / pt²` against the square of the limit's sinh, in 64 bits, so a particle within rounding error of the limit may fall on either side.
 - A particle along the beam has infinite `abs_eta`. One at rest has none, and fails any limit on it.
 - An empty `all_of` passes every particle, and an empty `any_of` passes none.
-- If several events have bad links, the first is the one reported.

@@ -121,7 +121,7 @@ A first pass turns the cuts into a bit mask for each block of events (blocks.ste
 - The texts of errors and reports.
 - That the quick test on links passes ordinary events (forests.stet). If it didn't, they would still be accepted, but slowly. Nothing is proved about time or memory.
 
-The tests compare the package with the plain version on every forest of four particles with every set of survivors, and on random events with ties, NaNs and long chains. The scripts in test/ repeat that with real vector instructions and threads, with and without AVX-512. They also try event sizes around the limits of a block, several analyses of the same events at once, a million events, and samples of both shapes above. It has only been run on x86-64.
+The tests compare the package with the plain version on every forest of four particles with every set of survivors, and on random events with ties, NaNs and long chains. The scripts in test/ repeat that with real vector instructions and threads, with and without AVX-512. They also try event sizes around the limits of a block, several analyses of the same events at once, the deepest conditions, a million events, and samples of both shapes above. It has only been run on x86-64.
 
 ### Changing the code
 `stet doc FILE --code` prints a file without its proofs. The claims' terms are in model.stet, ancestry.stet and numbering.stet, and most lemmas are in proofs/. With nothing cached, `stet prove` takes a few minutes. Make a function that has a `proved require` `internal`, since if it's `pub`, each importer's release proves it again.

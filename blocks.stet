@@ -176,7 +176,6 @@ fn remove_other_events(offsets: [Int], kept_events: [KeptEvent], edit keep: Mask
 // Takes the unmarked particles that fail a cut out of `keep`, and returns how many each cut took.
 fn apply_selection(columns: Columns, selection: Selection, edit keep: Mask) -> List<Int> {
   proved require conditions.fits(columns, keep), selection.suits(columns)
-  claim never panics except ["deep recursion"]
 
   // A marked particle stays whatever the cuts say, and any other only if it passes them all.
   claim keep.narrows(old keep, row => is_left(columns, selection, row))
@@ -187,6 +186,8 @@ fn apply_selection(columns: Columns, selection: Selection, edit keep: Mask) -> L
   claim every cut, removed in result {
     removed == (old keep).count_where(row => model.is_removed_by(columns, selection, cut, row))
   }
+
+  claim never panics except ["deep recursion"]
 
   var marked = copy keep
   conditions.keep_failing_all(selection.retain, columns, edit keep)
@@ -216,7 +217,6 @@ fn apply_selection(columns: Columns, selection: Selection, edit keep: Mask) -> L
 fn apply_cuts(columns: Columns, cuts: [Condition], edit keep: Mask) -> List<Int> {
   proved require conditions.fits(columns, keep), every cut in cuts { cut.suits(columns) }
   claim keep.narrows(old keep, row => model.passes_all(columns, row, cuts))
-  claim never panics except ["deep recursion"]
 
   // The counts add up to what was taken.
   claim result.size == cuts.size
@@ -224,6 +224,8 @@ fn apply_cuts(columns: Columns, cuts: [Condition], edit keep: Mask) -> List<Int>
   claim every cut, removed in result {
     removed == (old keep).count_where(row => model.fails_first(columns, row, cuts, cut))
   }
+
+  claim never panics except ["deep recursion"]
 
   var removed_by_cut = List<Int>(), left = keep.count()
   for at, cut in cuts {

@@ -11,7 +11,8 @@ pub spec fn those(from: Int, to: Int, passes: fn(Int) -> Bool) -> [Int] {
   if passes(to - 1) { before + [to - 1] } else { before }
 }
 
-// Whether `values` is just these rows of a column, in this order, and bit for bit.
+// Whether `values` is just these rows of a column, in this order. -0 differs from 0, but all
+// NaNs count as one value.
 pub spec fn are_values_at<T: Exact>(values: [T], column: [T], rows: [Int]) -> Bool {
   values.size == rows.size and every at, row in rows {
     0 <= row < column.size and identical(values[at], column[row])

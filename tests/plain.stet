@@ -10,7 +10,7 @@ import ../thinner { Columns, Condition, InvalidEvents, Quantity, Report, Selecti
 
 pub data Outcome { columns: Columns, source_events: List<Int>, report: Report }
 
-// The package's output equals the plain version's, bit for bit.
+// The package's output equals the plain version's, bit for bit apart from which NaN a NaN is.
 pub proof fn versions_agree(input: Columns, selection: Selection, thinned: Thinned) {
   require input.are_valid(), thinned.is_of(input, selection)
   claim if thin(input, selection) returns expected {

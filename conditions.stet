@@ -36,6 +36,11 @@ internal fn keep_passing(condition: Condition, columns: Columns, edit mask: Mask
       keep_failing_all(parts, columns, edit failing)
       mask.remove_all(failing)
     }
+    :not(inner) => {
+      var passing = copy mask
+      keep_passing(inner, columns, edit passing)
+      mask.remove_all(passing)
+    }
   }
 }
 

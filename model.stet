@@ -144,6 +144,7 @@ pub spec fn passes(input: Columns, row: Int, condition: Condition) -> Bool {
     :none_of(name, values) => int_at(input, row, name) is some(value) and not values.has(value)
     :all_of(parts) => every part in parts { passes(input, row, part) }
     :any_of(parts) => any part in parts { passes(input, row, part) }
+    :not(inner) => not passes(input, row, inner)
   }
 }
 

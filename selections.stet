@@ -15,6 +15,7 @@ pub type Condition =
   | none_of(Text, List<i32>)
   | all_of(List<Condition>)
   | any_of(List<Condition>)
+  | not(Condition)
 
 pub data Selection {
   // A particle is removed by the first of these that it fails.
@@ -27,8 +28,8 @@ pub data Selection {
   min_particles: Size = 1,
 }
 
-// How many `all_of`s and `any_of`s may lie inside one another. Each level takes stack, and about
-// 8 KB of masks on each core.
+// How many conditions that hold others may lie inside one another. Each level takes stack, and
+// about 8 KB of masks on each core.
 pub const max_nesting = 10_000
 
 // Why a selection can't be applied to some events.
@@ -66,20 +67,29 @@ fn check_conditions(conditions: [Condition], columns: Columns, levels: Size)
     any condition in conditions { condition.has_fault(fault, columns, levels) }
   }
 
-  for condition in conditions {
-    match condition {
-      :at_least(quantity, limit) | :at_most(quantity, limit) => {
-        // Nothing would pass, so a slip in working out a limit would silently empty the sample.
-        if limit.is_nan() { fail :limit_is_nan }
-        if quantity is :field(name) and not columns.floats.has(name) { fail :no_float_field(name) }
-      }
-      :one_of(name, _) | :none_of(name, _) => {
-        if not columns.ints.has(name) { fail :no_int_field(name) }
-      }
-      :all_of(parts) | :any_of(parts) => {
-        if levels == 0 { fail :nested_too_deeply }
-        check_conditions(parts, columns, levels - 1)
-      }
+  for condition in conditions { check_condition(condition, columns, levels) }
+}
+
+fn check_condition(condition: Condition, columns: Columns, levels: Size) fails InvalidSelection {
+  claim succeeds == (condition.suits(columns) and condition.nests_within(levels))
+  claim if fails InvalidSelection(fault) { condition.has_fault(fault, columns, levels) }
+
+  match condition {
+    :at_least(quantity, limit) | :at_most(quantity, limit) => {
+      // Nothing would pass, so a slip in working out a limit would silently empty the sample.
+      if limit.is_nan() { fail :limit_is_nan }
+      if quantity is :field(name) and not columns.floats.has(name) { fail :no_float_field(name) }
+    }
+    :one_of(name, _) | :none_of(name, _) => {
+      if not columns.ints.has(name) { fail :no_int_field(name) }
+    }
+    :all_of(parts) | :any_of(parts) => {
+      if levels == 0 { fail :nested_too_deeply }
+      check_conditions(parts, columns, levels - 1)
+    }
+    :not(inner) => {
+      if levels == 0 { fail :nested_too_deeply }
+      check_condition(inner, columns, levels - 1)
     }
   }
 }
@@ -95,6 +105,7 @@ spec fn Condition.nests_within(self, levels: Int) -> Bool {
   match self {
     :all_of(parts) | :any_of(parts) => levels > 0
       and every part in parts { part.nests_within(levels - 1) }
+    :not(inner) => levels > 0 and inner.nests_within(levels - 1)
     else => true
   }
 }
@@ -106,6 +117,7 @@ pub spec fn Condition.suits(self, columns: Columns) -> Bool {
     :at_least(_, limit) | :at_most(_, limit) => not limit.is_nan()
     :one_of(name, _) | :none_of(name, _) => columns.ints.has(name)
     :all_of(parts) | :any_of(parts) => every part in parts { part.suits(columns) }
+    :not(inner) => inner.suits(columns)
   }
 }
 
@@ -128,6 +140,10 @@ spec fn Condition.has_fault(self, fault: InvalidSelection, columns: Columns, lev
     :all_of(parts) | :any_of(parts) => {
       if levels <= 0 { return fault is :nested_too_deeply }
       any part in parts { part.has_fault(fault, columns, levels - 1) }
+    }
+    :not(inner) => {
+      if levels <= 0 { return fault is :nested_too_deeply }
+      inner.has_fault(fault, columns, levels - 1)
     }
   }
 }

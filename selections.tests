@@ -24,6 +24,7 @@ test "a bad condition is refused wherever it is" {
       Selection { cuts: [:at_least(:energy, 1.0), bad] },
       Selection { retain: [bad] },
       Selection { cuts: [:any_of([:all_of([]), :all_of([bad])])] },
+      Selection { cuts: [:not(bad)] },
     ] {
       var refusal: InvalidSelection? = none
       check(selection, columns) catch e { refusal = e }

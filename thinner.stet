@@ -26,7 +26,7 @@ pub type InvalidSelection = selections.InvalidSelection
 // The link of a particle that has no ancestor in its event.
 pub const no_parent: i32 = events.no_parent
 
-// How many `all_of`s and `any_of`s may lie inside one another.
+// How many conditions that hold others may lie inside one another.
 pub const max_nesting = selections.max_nesting
 
 // What became of the particles that didn't survive. Each is counted once.

@@ -185,6 +185,7 @@ pub fn passes(input: Columns, row: Int, condition: Condition) -> Bool {
     :none_of(name, values) => not values.has(field_at(input.ints, name, row))
     :all_of(parts) => parts.all(part => passes(input, row, part))
     :any_of(parts) => parts.any(part => passes(input, row, part))
+    :not(inner) => not passes(input, row, inner)
   }
 }
 

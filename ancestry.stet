@@ -32,6 +32,17 @@ pub spec fn is_own_ancestor(parents: [i32], particle: Int) -> Bool {
     and any steps in 1..parents.size + 1 { ancestor(parents, particle, steps) == particle }
 }
 
+// What one particle can be to another.
+pub type Relation = parent | product
+
+// Whether `other` is that relative of a particle. It's false unless both are in the event.
+pub spec fn is_relative(parents: [i32], particle: Int, relation: Relation, other: Int) -> Bool {
+  0 <= particle < parents.size and 0 <= other < parents.size and match relation {
+    :parent => parents[particle] == other
+    :product => parents[other] == particle
+  }
+}
+
 // However far one climbs in a forest, no particle is its own ancestor.
 pub proof fn forest_has_no_cycle(parents: [i32], particle: Int, steps: Int) {
   require is_forest(parents), 0 <= particle < parents.size, steps > 0

@@ -3,7 +3,7 @@
 part proofs/blocks
 
 import ./conditions
-import ./events { Columns }
+import ./events { Columns, EventRange }
 import ./groups
 import ./model { is_kept, is_left }
 import ./numbering
@@ -96,7 +96,7 @@ internal fn select(columns: Columns, selection: Selection, first: Size, end: Siz
   offsets = columns.offsets[first..end + 1]
   var keep = Mask(offsets[0], offsets[end - first])
   spec whole = keep
-  removed_by_cut = apply_selection(columns, selection, edit keep)
+  removed_by_cut = apply_selection(columns, selection, EventRange { first, end }, edit keep)
   prove every cut, removed in removed_by_cut {
     removed == model.removed_by(columns, selection, cut, offsets[0], offsets[end - first])
   } by {
@@ -174,7 +174,12 @@ fn remove_other_events(offsets: [Int], kept_events: [KeptEvent], edit keep: Mask
 }
 
 // Takes the unmarked particles that fail a cut out of `keep`, and returns how many each cut took.
-fn apply_selection(columns: Columns, selection: Selection, edit keep: Mask) -> List<Int> {
+fn apply_selection(
+  columns: Columns,
+  selection: Selection,
+  range: EventRange,
+  edit keep: Mask,
+) -> List<Int> {
   proved require conditions.fits(columns, keep), selection.suits(columns)
 
   // A marked particle stays whatever the cuts say, and any other only if it passes them all.
@@ -190,10 +195,10 @@ fn apply_selection(columns: Columns, selection: Selection, edit keep: Mask) -> L
   claim never panics except ["deep recursion"]
 
   var marked = copy keep
-  conditions.keep_failing_all(selection.retain, columns, edit keep)
+  conditions.keep_failing_all(selection.retain, columns, range, edit keep)
   marked.remove_all(keep)
   spec unmarked = keep
-  removed_by_cut = apply_cuts(columns, selection.cuts, edit keep)
+  removed_by_cut = apply_cuts(columns, selection.cuts, range, edit keep)
   spec passing = keep
   keep.add_all(marked)
 
@@ -214,7 +219,12 @@ fn apply_selection(columns: Columns, selection: Selection, edit keep: Mask) -> L
   removed_by_cut
 }
 
-fn apply_cuts(columns: Columns, cuts: [Condition], edit keep: Mask) -> List<Int> {
+fn apply_cuts(
+  columns: Columns,
+  cuts: [Condition],
+  range: EventRange,
+  edit keep: Mask,
+) -> List<Int> {
   proved require conditions.fits(columns, keep), every cut in cuts { cut.suits(columns) }
   claim keep.narrows(old keep, row => model.passes_all(columns, row, cuts))
 
@@ -233,7 +243,7 @@ fn apply_cuts(columns: Columns, cuts: [Condition], edit keep: Mask) -> List<Int>
     invariant left == keep.rows().size and removed_by_cut.size == at
 
     spec uncut = keep
-    conditions.keep_passing(cut, columns, edit keep)
+    conditions.keep_passing(cut, columns, range, edit keep)
     proof numbering.those_split(
       keep.start,
       keep.end(),

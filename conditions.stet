@@ -3,14 +3,20 @@
 
 import masks
 import cpu/simd512
-import ./events { Columns }
+import ./events { Columns, EventRange }
+import ./families
 import ./groups
 import ./model
 import ./row_masks { Mask }
 import ./selections { Condition, Quantity }
 
-// Takes the rows that fail out of a mask.
-internal fn keep_passing(condition: Condition, columns: Columns, edit mask: Mask) {
+// Takes the rows that fail out of a mask, which is for the events in `range`.
+internal fn keep_passing(
+  condition: Condition,
+  columns: Columns,
+  range: EventRange,
+  edit mask: Mask,
+) {
   proved require fits(columns, mask), condition.suits(columns)
   claim mask.narrows(old mask, row => model.passes(columns, row, condition))
   claim never panics except ["deep recursion"]
@@ -28,31 +34,40 @@ internal fn keep_passing(condition: Condition, columns: Columns, edit mask: Mask
       for at, part in parts {
         invariant mask.narrows(old mask, row => model.passes_all(columns, row, parts[..at]))
 
-        keep_passing(part, columns, edit mask)
+        keep_passing(part, columns, range, edit mask)
       }
     }
     :any_of(parts) => {
       var failing = copy mask
-      keep_failing_all(parts, columns, edit failing)
+      keep_failing_all(parts, columns, range, edit failing)
       mask.remove_all(failing)
     }
     :not(inner) => {
       var passing = copy mask
-      keep_passing(inner, columns, edit passing)
+      keep_passing(inner, columns, range, edit passing)
       mask.remove_all(passing)
     }
+    :first_copy(name) =>
+      families.keep_affirmed(:is_first_copy(field(columns.ints, name)), columns, range, edit mask)
+    :last_copy(name) =>
+      families.keep_affirmed(:is_last_copy(field(columns.ints, name)), columns, range, edit mask)
   }
 }
 
 // Takes the rows that pass any of the conditions out of a mask.
-internal fn keep_failing_all(conditions: [Condition], columns: Columns, edit mask: Mask) {
+internal fn keep_failing_all(
+  conditions: [Condition],
+  columns: Columns,
+  range: EventRange,
+  edit mask: Mask,
+) {
   proved require fits(columns, mask), every condition in conditions { condition.suits(columns) }
   claim mask.narrows(old mask, row => not model.passes_any(columns, row, conditions))
   claim never panics except ["deep recursion"]
 
   for condition in conditions {
     var passing = copy mask
-    keep_passing(condition, columns, edit passing)
+    keep_passing(condition, columns, range, edit passing)
     mask.remove_all(passing)
   }
 }

@@ -3,6 +3,8 @@ import ./tests/awkward
 import ./tests/plain
 import ./tests/slow_masks { has_row, mask_where }
 
+const first_event = EventRange { first: 0, end: 1 }
+
 // Tries 65 copies of a particle, so that both the vector code and its tail see it.
 fn passes(condition: Condition, px: F32, py: F32, pz: F32) -> Bool {
   columns = Columns {
@@ -15,7 +17,7 @@ fn passes(condition: Condition, px: F32, py: F32, pz: F32) -> Bool {
   }
 
   var mask = Mask(0, 65)
-  keep_passing(condition, columns, edit mask)
+  keep_passing(condition, columns, first_event, edit mask)
   count = mask.count()
   expect count == 0 or count == 65
   count == 65
@@ -86,15 +88,19 @@ test "a limit that's clear of the true pt or abs_eta is judged rightly, at any s
 
 test "any run of rows gets the plain version's answers" (seed: u64) {
   var rng = random.new(seed)
-  columns = awkward.columns(edit rng, 10)
+  var columns = awkward.columns(edit rng, 10)
   end = rng.below(columns.parent.size + 1)
   start = rng.below(end / 2 + 1)
+
+  // A mask is for whole events, so the run becomes one.
+  columns.offsets = [0, start, end, columns.parent.size]
+  columns.parent.fill(-1)
   for _ in 0..10 {
     condition = awkward.condition(edit rng)
     density = [1.0, 0.5, 0.03][rng.below(3)]
     before = mask_where(start, end, _ => rng.chance(density))
     var mask = copy before
-    keep_passing(condition, columns, edit mask)
+    keep_passing(condition, columns, EventRange { first: 1, end: 2 }, edit mask)
     expect mask == mask_where(
       start,
       end,
@@ -119,8 +125,8 @@ test "each value of a list of any length is matched" {
 
   list = List.filled_by(size, at => i32(at * 3 + 1))
   var listed = Mask(0, 40), unlisted = Mask(0, 40)
-  keep_passing(:one_of("id", list), columns, edit listed)
-  keep_passing(:none_of("id", list), columns, edit unlisted)
+  keep_passing(:one_of("id", list), columns, first_event, edit listed)
+  keep_passing(:none_of("id", list), columns, first_event, edit unlisted)
   expect listed == mask_where(0, 40, row => list.has(i32(row)))
   expect unlisted == mask_where(0, 40, row => not list.has(i32(row)))
 }

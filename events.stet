@@ -30,6 +30,9 @@ pub data Columns {
   ints: Map<Text, List<i32>> = Map(),
 }
 
+// The events first..end.
+pub data EventRange { first: Size, end: Size }
+
 // Why some columns don't describe events. `particle` is a position within its event.
 pub type InvalidEvents =
   | wrong_size(field: Text, size: Int, expected: Int)
@@ -286,6 +289,12 @@ pub spec fn Columns.are_forests(self, first: Int, end: Int) -> Bool {
 
 // An event's first row, or the end of the event before it.
 pub spec fn Columns.start_of(self, event: Int) -> Int { @offsets.get(event) else 0 }
+
+// The event that a row is in, which is the last to start at or before it.
+pub spec fn Columns.event_of(self, row: Int) -> Int {
+  opaque
+  @offsets.find_last_where(offset => offset <= row) else -1
+}
 
 pub spec fn Columns.links_of(self, event: Int) -> [i32] {
   (start, end) = (@start_of(event), @start_of(event + 1))

@@ -3,7 +3,7 @@
 
 part proofs/model
 
-import ./ancestry
+import ./ancestry { Relation }
 import ./events { Columns }
 import ./numbering { are_values_at, those }
 import ./selections { Condition, Quantity, Selection }
@@ -145,7 +145,24 @@ pub spec fn passes(input: Columns, row: Int, condition: Condition) -> Bool {
     :all_of(parts) => every part in parts { passes(input, row, part) }
     :any_of(parts) => any part in parts { passes(input, row, part) }
     :not(inner) => not passes(input, row, inner)
+    :first_copy(name) => not has_copy(input, row, :parent, name)
+    :last_copy(name) => not has_copy(input, row, :product, name)
   }
+}
+
+// Whether such a relative has the particle's own value in a field.
+pub spec fn has_copy(input: Columns, row: Int, relation: Relation, name: Text) -> Bool {
+  any other in 0..input.parent.size {
+    is_relative(input, row, relation, other)
+      and int_at(input, other, name) == int_at(input, row, name)
+  }
+}
+
+// Whether the row `other` is that relative of a row, by the links of the row's own event.
+pub spec fn is_relative(input: Columns, row: Int, relation: Relation, other: Int) -> Bool {
+  event = input.event_of(row)
+  start = input.start_of(event)
+  ancestry.is_relative(input.links_of(event), row - start, relation, other - start)
 }
 
 pub spec fn passes_all(input: Columns, row: Int, conditions: [Condition]) -> Bool {

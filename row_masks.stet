@@ -136,6 +136,18 @@ pub simd fn Mask.add_all(edit self, other: Mask) {
   for index, group in other.bits { @bits[index] |= group }
 }
 
+// Keeps just the rows whose flags are set. There's a flag for each of its bits.
+pub simd fn Mask.keep_flagged(edit self, flags: [Bool]) {
+  require flags.size == @bits.size * groups.size
+  claim @narrows(old self, row => flags.get(row - @start) == true)
+
+  simd512.enable()
+  for index in 0..@bits.size {
+    group = groups.load(flags, index * groups.size)
+    @bits[index] &= masks.bitmask_x16(lane => group[lane])
+  }
+}
+
 // Keeps just the rows that pass. Both closures are given the first row of a group.
 pub inline fn Mask.narrow(edit self, prefetch: fn(Int), passes: fn(Size) -> u16) {
   claim @has_range_of(old self)

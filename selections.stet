@@ -7,7 +7,10 @@ import ./events { Columns }
 pub type Quantity = energy | px | py | pz | pt | abs_eta | field(Text)
 
 // A test that a particle passes or fails. A quantity that equals its limit passes, and one that's
-// NaN fails. `one_of` and `none_of` name one of Columns.ints.
+// NaN fails. A Text names one of Columns.ints.
+//
+// A particle's family is read from the events as they were handed in, so a relative counts even if
+// a cut removes it.
 pub type Condition =
   | at_least(Quantity, F32)
   | at_most(Quantity, F32)
@@ -16,6 +19,8 @@ pub type Condition =
   | all_of(List<Condition>)
   | any_of(List<Condition>)
   | not(Condition)
+  | first_copy(Text)  // It has no parent, or its parent has another value in that field.
+  | last_copy(Text)   // None of its direct products has its own value in that field.
 
 pub data Selection {
   // A particle is removed by the first of these that it fails.
@@ -80,7 +85,7 @@ fn check_condition(condition: Condition, columns: Columns, levels: Size) fails I
       if limit.is_nan() { fail :limit_is_nan }
       if quantity is :field(name) and not columns.floats.has(name) { fail :no_float_field(name) }
     }
-    :one_of(name, _) | :none_of(name, _) => {
+    :one_of(name, _) | :none_of(name, _) | :first_copy(name) | :last_copy(name) => {
       if not columns.ints.has(name) { fail :no_int_field(name) }
     }
     :all_of(parts) | :any_of(parts) => {
@@ -115,7 +120,8 @@ pub spec fn Condition.suits(self, columns: Columns) -> Bool {
     :at_least(:field(name), limit) | :at_most(:field(name), limit) =>
       columns.floats.has(name) and not limit.is_nan()
     :at_least(_, limit) | :at_most(_, limit) => not limit.is_nan()
-    :one_of(name, _) | :none_of(name, _) => columns.ints.has(name)
+    :one_of(name, _) | :none_of(name, _) | :first_copy(name) | :last_copy(name) =>
+      columns.ints.has(name)
     :all_of(parts) | :any_of(parts) => every part in parts { part.suits(columns) }
     :not(inner) => inner.suits(columns)
   }
@@ -135,7 +141,7 @@ spec fn Condition.has_fault(self, fault: InvalidSelection, columns: Columns, lev
         quantity is :field(name) and name == named and not columns.floats.has(name)
       else => false
     }
-    :one_of(name, _) | :none_of(name, _) =>
+    :one_of(name, _) | :none_of(name, _) | :first_copy(name) | :last_copy(name) =>
       fault is :no_int_field(named) and name == named and not columns.ints.has(name)
     :all_of(parts) | :any_of(parts) => {
       if levels <= 0 { return fault is :nested_too_deeply }

@@ -16,6 +16,8 @@ test "a bad condition is refused wherever it is" {
     (:one_of("mass", [1]), :no_int_field("mass")),
     (:none_of("charge", []), :no_int_field("charge")),
     (:at_most(:pt, F32.nan()), :limit_is_nan),
+    (:first_copy("mass"), :no_int_field("mass")),
+    (:last_copy("charge"), :no_int_field("charge")),
   ]
 
   columns = with_mass_and_status()

@@ -82,6 +82,28 @@ pub fn condition(edit rng: Rng) -> Condition {
   }
 }
 
+// A selection that mixes family conditions with the others.
+pub fn family_selection(edit rng: Rng) -> Selection {
+  Selection {
+    cuts: List.filled_by(1 + rng.below(3), _ => family_condition(edit rng, 3)),
+    retain: List.filled_by(rng.below(2), _ => family_condition(edit rng, 3)),
+    min_particles: [0, 1, 2, 5][rng.below(4)],
+  }
+}
+
+// It has at most this many levels above the conditions on a particle's own fields.
+pub fn family_condition(edit rng: Rng, levels: Size) -> Condition {
+  if levels == 0 { return condition(edit rng) }
+  match rng.below(6) {
+    0 => condition(edit rng)
+    1 => :first_copy("kind")
+    2 => :last_copy("kind")
+    3 => :not(family_condition(edit rng, levels - 1))
+    4 => :all_of(List.filled_by(2, _ => family_condition(edit rng, levels - 1)))
+    else => :any_of(List.filled_by(2, _ => family_condition(edit rng, levels - 1)))
+  }
+}
+
 // A condition that means the same, inside this many `all_of`s and `any_of`s.
 pub fn nested(edit rng: Rng, take inner: Condition, levels: Size) -> Condition {
   var outer = inner

@@ -3,8 +3,8 @@
 import thinner { Columns, Condition, Events, Selection, Thinned }
 
 // The field "row" says where a survivor came from.
-fn columns_of(offsets: [Int], ids: [i32], parent: [i32]) -> Columns {
-  zeros = List.filled(ids.size, F32(0))
+fn columns_of(offsets: [Int], id: [i32], parent: [i32]) -> Columns {
+  zeros = List.filled(id.size, F32(0))
   Columns {
     offsets,
     parent,
@@ -12,7 +12,7 @@ fn columns_of(offsets: [Int], ids: [i32], parent: [i32]) -> Columns {
     px: zeros,
     py: zeros,
     pz: zeros,
-    ints: Map.of_pairs([("id", copy ids), ("row", List.filled_by(ids.size, row => i32(row)))]),
+    ints: Map.of_pairs([("id", copy id), ("row", List.filled_by(id.size, row => i32(row)))]),
   }
 }
 
@@ -22,6 +22,28 @@ fn survivors(thinned: Thinned) -> [i32] {
 
 fn cut_by(input: Events, take cut: Condition) -> Thinned {
   thinner.thin(input, Selection { cuts: [cut] })
+}
+
+// A proton makes a Higgs and a B. The Higgs is copied, and decays to two Zs. One Z gives two muons,
+// of which the first radiates a photon, and the other gives two neutrinos. The B gives a muon.
+const ids: List<i32> = [2212, 25, 25, 23, 23, 13, -13, 13, 22, 12, -12, 521, -13]
+const parents: List<i32> = [-1, 0, 1, 2, 2, 3, 3, 5, 5, 4, 4, 0, 11]
+
+fn collision() -> Events { Events(columns_of([0, 13], ids, parents)) }
+
+fn kept_by(take cut: Condition) -> List<i32> { copy survivors(cut_by(collision(), cut)) }
+
+expect kept_by(:first_copy("id")) == [0, 1, 3, 4, 5, 6, 8, 9, 10, 11, 12]
+expect kept_by(:last_copy("id")) == [0, 2, 3, 4, 6, 7, 8, 9, 10, 11, 12]
+
+test "a copy has exactly its parent's value, and a grandparent's doesn't count" {
+  chain = Events(columns_of([0, 4], [13, -13, 13, 13], [-1, 0, 1, 2]))
+  expect survivors(cut_by(chain, :first_copy("id"))) == [0, 1, 2]
+  expect survivors(cut_by(chain, :last_copy("id"))) == [0, 1, 3]
+}
+
+test "copies by a missing field are refused" {
+  expect cut_by(three_energies(), :last_copy("flavor")) fails :no_int_field("flavor")
 }
 
 fn three_energies() -> Events {

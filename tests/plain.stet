@@ -3,7 +3,7 @@
 
 part proofs/plain
 
-import ../ancestry
+import ../ancestry { Relation }
 import ../model
 import ../numbering { those }
 import ../thinner { Columns, Condition, InvalidEvents, Quantity, Report, Selection, Thinned }
@@ -186,7 +186,33 @@ pub fn passes(input: Columns, row: Int, condition: Condition) -> Bool {
     :all_of(parts) => parts.all(part => passes(input, row, part))
     :any_of(parts) => parts.any(part => passes(input, row, part))
     :not(inner) => not passes(input, row, inner)
+    :first_copy(name) => not has_copy(input, row, :parent, name)
+    :last_copy(name) => not has_copy(input, row, :product, name)
   }
+}
+
+fn has_copy(input: Columns, row: Int, relation: Relation, name: Text) -> Bool {
+  value = field_at(input.ints, name, row)
+  relatives(input, row, relation).any(other => field_at(input.ints, name, other) == value)
+}
+
+// The rows of a particle's relatives of one kind.
+fn relatives(input: Columns, row: Int, relation: Relation) -> List<Int> {
+  event = input.offsets.partition_point(offset => offset <= row) - 1
+  start = input.offsets[event]
+  parents = input.parent[start..input.offsets[event + 1]]
+  particle = row - start
+  var found = List<Int>()
+  for other in 0..parents.size {
+    is_relative = match relation {
+      :parent => parents[particle] == other
+      :product => parents[other] == particle
+    }
+
+    if is_relative { found.push(start + other) }
+  }
+
+  found
 }
 
 fn is_within(input: Columns, row: Int, quantity: Quantity, low: F32, high: F32) -> Bool {

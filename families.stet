@@ -1,0 +1,54 @@
+// Answers questions about particles' families, an event at a time. Each answer takes time in step
+// with the event's size, whatever the shape and the order of its family trees.
+
+import ./events { Columns, EventRange, no_parent }
+import ./groups
+import ./row_masks { Mask }
+
+// What to ask about each particle. The copies go by one of the input's columns.
+pub type Question = is_first_copy([i32]) | is_last_copy([i32])
+
+// Takes the rows whose answer is no out of a mask. An event that has none of its rows is skipped.
+internal fn keep_affirmed(
+  question: Question,
+  columns: Columns,
+  range: EventRange,
+  edit mask: Mask,
+) {
+  offsets = columns.offsets[range.first..range.end + 1]
+  ranks = mask.ranks(offsets)
+  var answers = List.filled(mask.bits.size * groups.size, false)
+  for event in 0..offsets.size - 1 {
+    if ranks[event] == ranks[event + 1] { continue }
+    (start, end) = (offsets[event], offsets[event + 1])
+    answers[start - mask.start..end - mask.start].copy_from(
+      question.answers(columns.parent[start..end], start)
+    )
+  }
+
+  mask.keep_flagged(answers)
+}
+
+// An answer for each particle of the event that has these links, and whose first row is `start`.
+fn Question.answers(self, parents: [i32], start: Size) -> List<Bool> {
+  end = start + parents.size
+  match self {
+    :is_first_copy(column) => first_copies(parents, column[start..end])
+    :is_last_copy(column) => last_copies(parents, column[start..end])
+  }
+}
+
+fn first_copies(parents: [i32], values: [i32]) -> List<Bool> {
+  List.filled_by(parents.size, particle => {
+    parents[particle] == no_parent or values[parents[particle]] != values[particle]
+  })
+}
+
+fn last_copies(parents: [i32], values: [i32]) -> List<Bool> {
+  var is_last = List.filled(parents.size, true)
+  for particle, parent in parents {
+    if parent != no_parent { is_last[parent] &= values[parent] != values[particle] }
+  }
+
+  is_last
+}

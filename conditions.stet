@@ -3,6 +3,7 @@
 
 import masks
 import cpu/simd512
+import ./ancestry { Relation }
 import ./events { Columns, EventRange }
 import ./families
 import ./groups
@@ -47,6 +48,8 @@ internal fn keep_passing(
       keep_passing(inner, columns, range, edit passing)
       mask.remove_all(passing)
     }
+    :child_of(inner) => keep_related(:parent, inner, columns, range, edit mask)
+    :parent_of(inner) => keep_related(:product, inner, columns, range, edit mask)
     :first_copy(name) =>
       families.keep_affirmed(:is_first_copy(field(columns.ints, name)), columns, range, edit mask)
     :last_copy(name) =>
@@ -70,6 +73,20 @@ internal fn keep_failing_all(
     keep_passing(condition, columns, range, edit passing)
     mask.remove_all(passing)
   }
+}
+
+// Keeps the rows that have such a relative that passes.
+fn keep_related(
+  relation: Relation,
+  condition: Condition,
+  columns: Columns,
+  range: EventRange,
+  edit mask: Mask,
+) {
+  // A relative counts even if it's no longer in the mask, so every row is tested, once.
+  var passing = Mask(columns.offsets[range.first], columns.offsets[range.end])
+  keep_passing(condition, columns, range, edit passing)
+  families.keep_affirmed(:has_relative(relation, passing), columns, range, edit mask)
 }
 
 fn keep_quantity(quantity: Quantity, low: F32, high: F32, columns: Columns, edit mask: Mask) {

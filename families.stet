@@ -1,12 +1,14 @@
 // Answers questions about particles' families, an event at a time. Each answer takes time in step
 // with the event's size, whatever the shape and the order of its family trees.
 
+import ./ancestry { Relation }
 import ./events { Columns, EventRange, no_parent }
 import ./groups
 import ./row_masks { Mask }
 
-// What to ask about each particle. The copies go by one of the input's columns.
-pub type Question = is_first_copy([i32]) | is_last_copy([i32])
+// What to ask about each particle. A relative has to be in the mask, and the copies go by one of
+// the input's columns.
+pub type Question = has_relative(Relation, Mask) | is_first_copy([i32]) | is_last_copy([i32])
 
 // Takes the rows whose answer is no out of a mask. An event that has none of its rows is skipped.
 internal fn keep_affirmed(
@@ -33,9 +35,29 @@ internal fn keep_affirmed(
 fn Question.answers(self, parents: [i32], start: Size) -> List<Bool> {
   end = start + parents.size
   match self {
+    :has_relative(relation, among) => {
+      chosen = among.flags(start, end)
+      match relation {
+        :parent => products_of(parents, chosen)
+        :product => parents_of(parents, chosen)
+      }
+    }
     :is_first_copy(column) => first_copies(parents, column[start..end])
     :is_last_copy(column) => last_copies(parents, column[start..end])
   }
+}
+
+fn products_of(parents: [i32], chosen: [Bool]) -> List<Bool> {
+  parents.map(parent => parent != no_parent and chosen[parent])
+}
+
+fn parents_of(parents: [i32], chosen: [Bool]) -> List<Bool> {
+  var found = List.filled(parents.size, false)
+  for particle, parent in parents {
+    if parent != no_parent { found[parent] |= chosen[particle] }
+  }
+
+  found
 }
 
 fn first_copies(parents: [i32], values: [i32]) -> List<Bool> {

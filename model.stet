@@ -145,8 +145,22 @@ pub spec fn passes(input: Columns, row: Int, condition: Condition) -> Bool {
     :all_of(parts) => every part in parts { passes(input, row, part) }
     :any_of(parts) => any part in parts { passes(input, row, part) }
     :not(inner) => not passes(input, row, inner)
+    :child_of(inner) => has_relative(input, row, :parent, inner)
+    :parent_of(inner) => has_relative(input, row, :product, inner)
     :first_copy(name) => not has_copy(input, row, :parent, name)
     :last_copy(name) => not has_copy(input, row, :product, name)
+  }
+}
+
+// Whether such a relative passes a condition.
+pub spec fn has_relative(
+  input: Columns,
+  row: Int,
+  relation: Relation,
+  condition: Condition,
+) -> Bool {
+  any other in 0..input.parent.size {
+    is_relative(input, row, relation, other) and passes(input, other, condition)
   }
 }
 

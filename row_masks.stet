@@ -73,6 +73,24 @@ pub inline fn Mask.bits_from(self, row: Size) -> u16 {
   u16.wrap((u32(pair[0]) | (u32(pair[1]) << 16)) >> (row % groups.size))
 }
 
+// Whether it has each of the rows from..to.
+pub simd fn Mask.flags(self, from: Size, to: Size) -> List<Bool> {
+  require @start <= from <= to
+  claim result.size == to - from and every at, flag in result { flag == @has(from + at) }
+
+  var flags = List<Bool>()
+  flags.reserve_exact(to - from + groups.size)
+  for first in from..to by groups.size {
+    bits = @bits_from(first)
+    var group = [false; groups.size]
+    for lane in 0..groups.size { group[lane] = (bits & (u16(1) << lane)) != 0 }
+    flags.extend(group)
+  }
+
+  flags.truncate(to - from)
+  flags
+}
+
 pub simd fn Mask.count(self) -> Int {
   claim result == @rows().size
 

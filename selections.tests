@@ -27,6 +27,8 @@ test "a bad condition is refused wherever it is" {
       Selection { retain: [bad] },
       Selection { cuts: [:any_of([:all_of([]), :all_of([bad])])] },
       Selection { cuts: [:not(bad)] },
+      Selection { cuts: [:child_of(bad)] },
+      Selection { retain: [:parent_of(bad)] },
     ] {
       var refusal: InvalidSelection? = none
       check(selection, columns) catch e { refusal = e }

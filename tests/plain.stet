@@ -186,9 +186,15 @@ pub fn passes(input: Columns, row: Int, condition: Condition) -> Bool {
     :all_of(parts) => parts.all(part => passes(input, row, part))
     :any_of(parts) => parts.any(part => passes(input, row, part))
     :not(inner) => not passes(input, row, inner)
+    :child_of(inner) => has_relative(input, row, :parent, inner)
+    :parent_of(inner) => has_relative(input, row, :product, inner)
     :first_copy(name) => not has_copy(input, row, :parent, name)
     :last_copy(name) => not has_copy(input, row, :product, name)
   }
+}
+
+fn has_relative(input: Columns, row: Int, relation: Relation, condition: Condition) -> Bool {
+  relatives(input, row, relation).any(other => passes(input, other, condition))
 }
 
 fn has_copy(input: Columns, row: Int, relation: Relation, name: Text) -> Bool {

@@ -32,14 +32,22 @@ pub spec fn is_own_ancestor(parents: [i32], particle: Int) -> Bool {
     and any steps in 1..parents.size + 1 { ancestor(parents, particle, steps) == particle }
 }
 
+// Whether one or more steps lead from a particle to `elder`.
+pub spec fn descends(parents: [i32], particle: Int, elder: Int) -> Bool {
+  opaque
+  any steps in 1..parents.size + 1 { ancestor(parents, particle, steps) == elder }
+}
+
 // What one particle can be to another.
-pub type Relation = parent | product
+pub type Relation = parent | ancestor | product | descendant
 
 // Whether `other` is that relative of a particle. It's false unless both are in the event.
 pub spec fn is_relative(parents: [i32], particle: Int, relation: Relation, other: Int) -> Bool {
   0 <= particle < parents.size and 0 <= other < parents.size and match relation {
     :parent => parents[particle] == other
+    :ancestor => descends(parents, particle, other)
     :product => parents[other] == particle
+    :descendant => descends(parents, other, particle)
   }
 }
 

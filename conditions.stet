@@ -49,7 +49,9 @@ internal fn keep_passing(
       mask.remove_all(passing)
     }
     :child_of(inner) => keep_related(:parent, inner, columns, range, edit mask)
+    :descends_from(inner) => keep_related(:ancestor, inner, columns, range, edit mask)
     :parent_of(inner) => keep_related(:product, inner, columns, range, edit mask)
+    :ancestor_of(inner) => keep_related(:descendant, inner, columns, range, edit mask)
     :first_copy(name) =>
       families.keep_affirmed(:is_first_copy(field(columns.ints, name)), columns, range, edit mask)
     :last_copy(name) =>

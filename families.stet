@@ -39,7 +39,9 @@ fn Question.answers(self, parents: [i32], start: Size) -> List<Bool> {
       chosen = among.flags(start, end)
       match relation {
         :parent => products_of(parents, chosen)
+        :ancestor => products_of(parents, with_descendants(parents, chosen))
         :product => parents_of(parents, chosen)
+        :descendant => ancestors_of(parents, chosen)
       }
     }
     :is_first_copy(column) => first_copies(parents, column[start..end])
@@ -51,10 +53,45 @@ fn products_of(parents: [i32], chosen: [Bool]) -> List<Bool> {
   parents.map(parent => parent != no_parent and chosen[parent])
 }
 
+// The chosen particles, and all that descend from them. A climb stops at a particle whose answer is
+// known, and is then repeated to record that answer, so no particle is passed more than twice.
+fn with_descendants(parents: [i32], chosen: [Bool]) -> List<Bool> {
+  var found = copy chosen, is_known = copy chosen
+  for particle in 0..parents.size {
+    var top: Int = particle
+    while top != no_parent and not is_known[top] { top = parents[top] }
+
+    answer = top != no_parent and found[top]
+    var at: Int = particle
+    while at != no_parent and not is_known[at] {
+      found[at] = answer
+      is_known[at] = true
+      at = parents[at]
+    }
+  }
+
+  found
+}
+
 fn parents_of(parents: [i32], chosen: [Bool]) -> List<Bool> {
   var found = List.filled(parents.size, false)
   for particle, parent in parents {
     if parent != no_parent { found[parent] |= chosen[particle] }
+  }
+
+  found
+}
+
+// A climb stops where an earlier one has been, so no particle is passed twice.
+fn ancestors_of(parents: [i32], chosen: [Bool]) -> List<Bool> {
+  var found = List.filled(parents.size, false)
+  for particle, parent in parents {
+    if not chosen[particle] { continue }
+    var at: Int = parent
+    while at != no_parent and not found[at] {
+      found[at] = true
+      at = parents[at]
+    }
   }
 
   found

@@ -146,7 +146,9 @@ pub spec fn passes(input: Columns, row: Int, condition: Condition) -> Bool {
     :any_of(parts) => any part in parts { passes(input, row, part) }
     :not(inner) => not passes(input, row, inner)
     :child_of(inner) => has_relative(input, row, :parent, inner)
+    :descends_from(inner) => has_relative(input, row, :ancestor, inner)
     :parent_of(inner) => has_relative(input, row, :product, inner)
+    :ancestor_of(inner) => has_relative(input, row, :descendant, inner)
     :first_copy(name) => not has_copy(input, row, :parent, name)
     :last_copy(name) => not has_copy(input, row, :product, name)
   }

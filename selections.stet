@@ -19,10 +19,12 @@ pub type Condition =
   | all_of(List<Condition>)
   | any_of(List<Condition>)
   | not(Condition)
-  | child_of(Condition)   // It has a parent, which passes.
-  | parent_of(Condition)  // One of its direct products passes.
-  | first_copy(Text)      // It has no parent, or its parent has another value in that field.
-  | last_copy(Text)       // None of its direct products has its own value in that field.
+  | child_of(Condition)       // It has a parent, which passes.
+  | descends_from(Condition)  // Some ancestor passes, at any distance.
+  | parent_of(Condition)      // One of its direct products passes.
+  | ancestor_of(Condition)    // Some descendant passes, at any distance.
+  | first_copy(Text)          // It has no parent, or its parent has another value in that field.
+  | last_copy(Text)           // None of its direct products has its own value in that field.
 
 pub data Selection {
   // A particle is removed by the first of these that it fails.
@@ -94,7 +96,11 @@ fn check_condition(condition: Condition, columns: Columns, levels: Size) fails I
       if levels == 0 { fail :nested_too_deeply }
       check_conditions(parts, columns, levels - 1)
     }
-    :not(inner) | :child_of(inner) | :parent_of(inner) => {
+    :not(inner)
+        | :child_of(inner)
+        | :descends_from(inner)
+        | :parent_of(inner)
+        | :ancestor_of(inner) => {
       if levels == 0 { fail :nested_too_deeply }
       check_condition(inner, columns, levels - 1)
     }
@@ -112,8 +118,11 @@ spec fn Condition.nests_within(self, levels: Int) -> Bool {
   match self {
     :all_of(parts) | :any_of(parts) => levels > 0
       and every part in parts { part.nests_within(levels - 1) }
-    :not(inner) | :child_of(inner) | :parent_of(inner) =>
-      levels > 0 and inner.nests_within(levels - 1)
+    :not(inner)
+      | :child_of(inner)
+      | :descends_from(inner)
+      | :parent_of(inner)
+      | :ancestor_of(inner) => levels > 0 and inner.nests_within(levels - 1)
     else => true
   }
 }
@@ -126,7 +135,11 @@ pub spec fn Condition.suits(self, columns: Columns) -> Bool {
     :one_of(name, _) | :none_of(name, _) | :first_copy(name) | :last_copy(name) =>
       columns.ints.has(name)
     :all_of(parts) | :any_of(parts) => every part in parts { part.suits(columns) }
-    :not(inner) | :child_of(inner) | :parent_of(inner) => inner.suits(columns)
+    :not(inner)
+      | :child_of(inner)
+      | :descends_from(inner)
+      | :parent_of(inner)
+      | :ancestor_of(inner) => inner.suits(columns)
   }
 }
 
@@ -150,7 +163,11 @@ spec fn Condition.has_fault(self, fault: InvalidSelection, columns: Columns, lev
       if levels <= 0 { return fault is :nested_too_deeply }
       any part in parts { part.has_fault(fault, columns, levels - 1) }
     }
-    :not(inner) | :child_of(inner) | :parent_of(inner) => {
+    :not(inner)
+        | :child_of(inner)
+        | :descends_from(inner)
+        | :parent_of(inner)
+        | :ancestor_of(inner) => {
       if levels <= 0 { return fault is :nested_too_deeply }
       inner.has_fault(fault, columns, levels - 1)
     }

@@ -28,7 +28,9 @@ test "a bad condition is refused wherever it is" {
       Selection { cuts: [:any_of([:all_of([]), :all_of([bad])])] },
       Selection { cuts: [:not(bad)] },
       Selection { cuts: [:child_of(bad)] },
+      Selection { cuts: [:descends_from(bad)] },
       Selection { retain: [:parent_of(bad)] },
+      Selection { retain: [:ancestor_of(bad)] },
     ] {
       var refusal: InvalidSelection? = none
       check(selection, columns) catch e { refusal = e }

@@ -94,14 +94,16 @@ pub fn family_selection(edit rng: Rng) -> Selection {
 // It has at most this many levels above the conditions on a particle's own fields.
 pub fn family_condition(edit rng: Rng, levels: Size) -> Condition {
   if levels == 0 { return condition(edit rng) }
-  match rng.below(8) {
+  match rng.below(10) {
     0 => condition(edit rng)
     1 => :first_copy("kind")
     2 => :last_copy("kind")
     3 => :not(family_condition(edit rng, levels - 1))
     4 => :child_of(family_condition(edit rng, levels - 1))
-    5 => :parent_of(family_condition(edit rng, levels - 1))
-    6 => :all_of(List.filled_by(2, _ => family_condition(edit rng, levels - 1)))
+    5 => :descends_from(family_condition(edit rng, levels - 1))
+    6 => :parent_of(family_condition(edit rng, levels - 1))
+    7 => :ancestor_of(family_condition(edit rng, levels - 1))
+    8 => :all_of(List.filled_by(2, _ => family_condition(edit rng, levels - 1)))
     else => :any_of(List.filled_by(2, _ => family_condition(edit rng, levels - 1)))
   }
 }

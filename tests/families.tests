@@ -5,6 +5,7 @@ import thinner { Columns, Condition, Events, Selection, Thinned }
 const muon = Condition.one_of("id", [13, -13])
 const photon = Condition.one_of("id", [22])
 const z = Condition.one_of("id", [23])
+const higgs = Condition.one_of("id", [25])
 
 // The field "row" says where a survivor came from.
 fn columns_of(offsets: [Int], id: [i32], parent: [i32]) -> Columns {
@@ -38,7 +39,9 @@ fn collision() -> Events { Events(columns_of([0, 13], ids, parents)) }
 fn kept_by(take cut: Condition) -> List<i32> { copy survivors(cut_by(collision(), cut)) }
 
 expect kept_by(:child_of(z)) == [5, 6, 9, 10]
+expect kept_by(:descends_from(higgs)) == [2, 3, 4, 5, 6, 7, 8, 9, 10]
 expect kept_by(:parent_of(muon)) == [3, 5, 11]
+expect kept_by(:ancestor_of(muon)) == [0, 1, 2, 3, 5, 11]
 expect kept_by(:child_of(:parent_of(photon))) == [7, 8]
 expect kept_by(:first_copy("id")) == [0, 1, 3, 4, 5, 6, 8, 9, 10, 11, 12]
 expect kept_by(:last_copy("id")) == [0, 2, 3, 4, 6, 7, 8, 9, 10, 11, 12]

@@ -187,7 +187,9 @@ pub fn passes(input: Columns, row: Int, condition: Condition) -> Bool {
     :any_of(parts) => parts.any(part => passes(input, row, part))
     :not(inner) => not passes(input, row, inner)
     :child_of(inner) => has_relative(input, row, :parent, inner)
+    :descends_from(inner) => has_relative(input, row, :ancestor, inner)
     :parent_of(inner) => has_relative(input, row, :product, inner)
+    :ancestor_of(inner) => has_relative(input, row, :descendant, inner)
     :first_copy(name) => not has_copy(input, row, :parent, name)
     :last_copy(name) => not has_copy(input, row, :product, name)
   }
@@ -212,13 +214,27 @@ fn relatives(input: Columns, row: Int, relation: Relation) -> List<Int> {
   for other in 0..parents.size {
     is_relative = match relation {
       :parent => parents[particle] == other
+      :ancestor => descends(parents, particle, other)
       :product => parents[other] == particle
+      :descendant => descends(parents, other, particle)
     }
 
     if is_relative { found.push(start + other) }
   }
 
   found
+}
+
+fn descends(parents: [i32], particle: Int, elder: Int) -> Bool {
+  var at = particle
+  while parents[at] != -1 {
+    decreases ancestry.depth(parents, at)
+
+    at = parents[at]
+    if at == elder { return true }
+  }
+
+  false
 }
 
 fn is_within(input: Columns, row: Int, quantity: Quantity, low: F32, high: F32) -> Bool {

@@ -1,11 +1,12 @@
 // Selections by family, with answers worked out by hand.
 
-import thinner { Columns, Condition, Events, Selection, Thinned }
+import thinner { Columns, Condition, Events, Report, Selection, Thinned }
 
 const muon = Condition.one_of("id", [13, -13])
 const photon = Condition.one_of("id", [22])
 const z = Condition.one_of("id", [23])
 const higgs = Condition.one_of("id", [25])
+const b_meson = Condition.one_of("id", [521])
 
 // The field "row" says where a survivor came from.
 fn columns_of(offsets: [Int], id: [i32], parent: [i32]) -> Columns {
@@ -25,6 +26,8 @@ fn survivors(thinned: Thinned) -> [i32] {
   thinned.events.columns.ints.get("row") else panic("every event here has this field")
 }
 
+fn links(thinned: Thinned) -> [i32] { thinned.events.columns.parent }
+
 fn cut_by(input: Events, take cut: Condition) -> Thinned {
   thinner.thin(input, Selection { cuts: [cut] })
 }
@@ -33,6 +36,10 @@ fn cut_by(input: Events, take cut: Condition) -> Thinned {
 // of which the first radiates a photon, and the other gives two neutrinos. The B gives a muon.
 const ids: List<i32> = [2212, 25, 25, 23, 23, 13, -13, 13, 22, 12, -12, 521, -13]
 const parents: List<i32> = [-1, 0, 1, 2, 2, 3, 3, 5, 5, 4, 4, 0, 11]
+
+fn backward(parent: [i32]) -> List<i32> {
+  parent.reversed().map(link => if link == -1 { link } else { i32(parent.size - 1 - link) })
+}
 
 fn collision() -> Events { Events(columns_of([0, 13], ids, parents)) }
 
@@ -46,14 +53,76 @@ expect kept_by(:child_of(:parent_of(photon))) == [7, 8]
 expect kept_by(:first_copy("id")) == [0, 1, 3, 4, 5, 6, 8, 9, 10, 11, 12]
 expect kept_by(:last_copy("id")) == [0, 2, 3, 4, 6, 7, 8, 9, 10, 11, 12]
 
+fn skim() -> Selection {
+  Selection {
+    cuts: [muon, :descends_from(z), :last_copy("id")],
+    retain: [:all_of([higgs, :last_copy("id")])],
+  }
+}
+
+test "a skim keeps a Z's muons and the last copy of the Higgs" {
+  thinned = thinner.thin(collision(), skim())
+  expect survivors(thinned) == [2, 6, 7] and links(thinned) == [-1, 0, 0]
+  expect thinned.report.removed_by_cut == [8, 1, 1]
+}
+
+test "the order of the cuts changes only their counts" {
+  thinned = thinner.thin(collision(), Selection { ..skim(), cuts: skim().cuts.reversed() })
+  expect survivors(thinned) == [2, 6, 7] and links(thinned) == [-1, 0, 0]
+  expect thinned.report.removed_by_cut == [2, 5, 3]
+}
+
+test "the marked Higgs goes with an event that's too small" {
+  thinned = thinner.thin(collision(), Selection { ..skim(), min_particles: 4 })
+  expect thinned.events.event_count() == 0
+  expect thinned.report
+    == Report { removed_by_cut: [8, 1, 1], dropped_events: 1, dropped_particles: 3 }
+}
+
+test "parents may follow their products" {
+  thinned = thinner.thin(Events(columns_of([0, 13], ids.reversed(), backward(parents))), skim())
+  expect survivors(thinned) == [5, 6, 10] and links(thinned) == [2, 2, -1]
+  expect thinned.report.removed_by_cut == [8, 1, 1]
+}
+
+test "the Z that gave muons is retained, and the one that gave neutrinos isn't" {
+  thinned = thinner.thin(collision(), Selection {
+    cuts: [muon, :not(:descends_from(b_meson))],
+    retain: [:all_of([z, :ancestor_of(muon)])],
+  })
+
+  expect survivors(thinned) == [3, 5, 6, 7] and links(thinned) == [-1, 0, 0, 1]
+  expect thinned.report.removed_by_cut == [8, 1]
+}
+
+test "thinning a result again goes by that result's links" {
+  thinned = cut_by(thinner.thin(collision(), skim()).events, :child_of(higgs))
+  expect survivors(thinned) == [6, 7] and links(thinned) == [-1, -1]
+  expect thinned.report.removed_by_cut == [1]
+}
+
+test "a particle has no family in another event" {
+  input = Events(columns_of([0, 2, 4], [23, 13, 521, 13], [-1, 0, -1, 0]))
+  thinned = cut_by(input, :descends_from(z))
+  expect survivors(thinned) == [1] and links(thinned) == [-1]
+  expect thinned.report == Report { removed_by_cut: [3], dropped_events: 1, dropped_particles: 0 }
+}
+
+test "a chain of a million particles is followed both ways" {
+  set_time_limit(120s)
+  var id = List.filled(1_000_000, i32(22)), parent = List.filled_by(1_000_000, row => i32(row - 1))
+  (id[0], id[999_999]) = (23, 13)
+  if each(false, true) { (id, parent) = (id.reversed(), backward(parent)) }
+  input = Events(columns_of([0, 1_000_000], id, parent))
+  thinned = thinner.thin(input, Selection { cuts: [:descends_from(z), :ancestor_of(muon)] })
+  expect survivors(thinned) == List.filled_by(999_998, at => i32(at + 1))
+  expect thinned.report.removed_by_cut == [1, 1]
+}
+
 test "a copy has exactly its parent's value, and a grandparent's doesn't count" {
   chain = Events(columns_of([0, 4], [13, -13, 13, 13], [-1, 0, 1, 2]))
   expect survivors(cut_by(chain, :first_copy("id"))) == [0, 1, 2]
   expect survivors(cut_by(chain, :last_copy("id"))) == [0, 1, 3]
-}
-
-test "copies by a missing field are refused" {
-  expect cut_by(three_energies(), :last_copy("flavor")) fails :no_int_field("flavor")
 }
 
 fn three_energies() -> Events {
@@ -72,4 +141,32 @@ test "each `not` is a level of nesting" {
   for _ in 0..10_000 { condition = :not(take condition) }
   expect survivors(cut_by(three_energies(), condition)) == [1]
   expect cut_by(three_energies(), :not(condition)) fails :nested_too_deeply
+}
+
+test "a missing field or a NaN limit is refused" {
+  expect cut_by(three_energies(), :last_copy("flavor")) fails :no_int_field("flavor")
+  expect cut_by(three_energies(), :ancestor_of(:at_least(:energy, F32.nan()))) fails :limit_is_nan
+}
+
+test "each condition on a relative is a level of nesting, and one on copies isn't" {
+  var condition = each(Condition.first_copy("id"), Condition.last_copy("id"))
+  for _ in 0..2500 {
+    condition = :child_of(:parent_of(:descends_from(:ancestor_of(take condition))))
+  }
+
+  expect kept_by(condition) == [1, 2, 3, 4, 5, 6, 7, 8, 9, 10, 11, 12]
+
+  deeper: List<Condition> = [
+    :child_of(condition),
+    :descends_from(condition),
+    :parent_of(condition),
+    :ancestor_of(condition),
+  ]
+  for cut in deeper { expect cut_by(collision(), cut) fails :nested_too_deeply }
+}
+
+test "a million levels are refused, and don't use up the stack" {
+  var condition = z
+  for _ in 0..500_000 { condition = :not(:ancestor_of(take condition)) }
+  expect cut_by(collision(), condition) fails :nested_too_deeply
 }

@@ -51,6 +51,36 @@ test "it equals the plain version on every forest of four, with every set of sur
   }
 }
 
+test "it equals the plain version on every forest of four, with every choice of relatives" {
+  zeros = List.filled(64, F32(0))
+  chosen = Condition.one_of("kind", [1])
+  cuts: List<Condition> = [
+    :child_of(chosen),
+    :descends_from(chosen),
+    :parent_of(chosen),
+    :ancestor_of(chosen),
+    :first_copy("kind"),
+    :last_copy("kind"),
+  ]
+
+  for code in 0..5.pow(4) {
+    columns = Columns {
+      offsets: List.filled_by(17, event => event * 4),
+      parent: List.filled_by(4, digit => i32(code / 5.pow(digit) % 5 - 1)).repeat(16),
+      energy: List.filled_by(64, row => F32(row)),
+      px: zeros,
+      py: zeros,
+      pz: zeros,
+      ints: Map.of_pairs([("kind", List.filled_by(64, row => i32(((row / 4) >> (row % 4)) & 1)))]),
+    }
+
+    input = Events(columns) catch :own_ancestor(_, _) { continue }
+    for cut in cuts {
+      expect_plain_answer(input, Selection { cuts: [cut] }, rows_per_block)
+    }
+  }
+}
+
 test "with no events, the fields and the counts are still there" {
   var rng = random.new(1)
   input = Events(awkward.columns(edit rng, 0))

@@ -3,7 +3,7 @@
 import random { Rng }
 import sim
 import tasks
-import thinner { Events, Selection }
+import thinner { Columns, Events, Selection }
 import ./awkward
 
 fn some_events(edit rng: Rng) -> Events { Events(awkward.columns(edit rng, 15)) }
@@ -56,6 +56,73 @@ test "cutting in two passes gives the same family trees as cutting in one" (seed
   expect int_field(twice, "row") == int_field(once, "row")
   expect twice.columns.offsets == once.columns.offsets
   expect twice.columns.parent == once.columns.parent
+}
+
+// The input's rows that survive, in order, by its field "row".
+fn surviving_rows(input: Events, selection: Selection) -> List<i32> {
+  int_field(thinner.thin(input, selection).events, "row").sorted()
+}
+
+test "no cut changes which particles pass a family condition" (seed: u64) {
+  var rng = random.new(seed)
+  input = some_events(edit rng)
+  cuts = List.filled_by(2, _ => awkward.family_condition(edit rng, 3))
+  alone = cuts.map(cut => surviving_rows(input, Selection { cuts: [cut] }))
+  both = alone[0].filter(row => alone[1].has(row))
+  expect surviving_rows(input, Selection { cuts }) == both
+  expect surviving_rows(input, Selection { cuts: cuts.reversed() }) == both
+  expect surviving_rows(input, Selection { cuts: [:any_of([])], retain: [cuts[0]] }) == alone[0]
+}
+
+// One of the events by itself, with its particles in a random order.
+fn shuffled_event(edit rng: Rng, input: Columns, event: Int) -> Events {
+  start = input.offsets[event]
+  var rows = List.filled_by(input.offsets[event + 1] - start, particle => start + particle)
+  rng.shuffle(edit rows)
+  var output = Columns {
+    offsets: [0, rows.size],
+    parent: rows.map(row => {
+      if input.parent[row] == thinner.no_parent { return thinner.no_parent }
+      i32(rows.find(start + input.parent[row]) else panic("a link stays in its event"))
+    }),
+    energy: rows.map(row => input.energy[row]),
+    px: rows.map(row => input.px[row]),
+    py: rows.map(row => input.py[row]),
+    pz: rows.map(row => input.pz[row]),
+  }
+
+  for name, column in input.floats { output.floats[name] = rows.map(row => column[row]) }
+  for name, column in input.ints { output.ints[name] = rows.map(row => column[row]) }
+  Events(output)
+}
+
+test "the same particles survive in any order, and without the other events" (seed: u64) {
+  var rng = random.new(seed)
+  input = some_events(edit rng)
+  selection = awkward.family_selection(edit rng)
+  var one_by_one = List<i32>()
+  for event in 0..input.event_count() {
+    one_by_one.append(surviving_rows(shuffled_event(edit rng, input.columns, event), selection))
+  }
+
+  expect one_by_one == surviving_rows(input, selection)
+}
+
+test "retaining the ancestors of those that pass leaves every survivor its parent" (seed: u64) {
+  var rng = random.new(seed)
+  input = some_events(edit rng)
+  cuts = awkward.family_selection(edit rng).cuts
+  thinned = thinner.thin(input, Selection { cuts, retain: [:ancestor_of(:all_of(cuts))] })
+  (output, rows) = (thinned.events.columns, int_field(thinned.events, "row"))
+  for event, source in thinned.source_events {
+    for at in output.offsets[event]..output.offsets[event + 1] {
+      (before, after) = (input.columns.parent[rows[at]], output.parent[at])
+      expect (after == thinner.no_parent) == (before == thinner.no_parent)
+      if after != thinner.no_parent {
+        expect rows[output.offsets[event] + after] == input.columns.offsets[source] + before
+      }
+    }
+  }
 }
 
 data Vertex { z: F64, is_primary: Bool }

@@ -37,6 +37,15 @@ fn differences(seed: Int) -> List<Text> {
   found
 }
 
+// Those with thousands of events have several blocks, and so use several cores.
+fn family_differences(seed: Int) -> List<Text> {
+  var rng = random.new(seed)
+  event_count = rng.below(if seed % 100 == 0 { 5000 } else { 20 })
+  input = Events(awkward.columns(edit rng, event_count))
+  selection = awkward.family_selection(edit rng)
+  plain.differences(plain.thin(input.columns, selection), thinner.thin(input, selection))
+}
+
 // Changes one link, which may or may not make the events invalid.
 fn judges_links_plainly(seed: Int) -> Bool {
   var rng = random.new(seed)
@@ -80,6 +89,7 @@ fn shares_its_input() -> Bool {
   var rng = random.new(2)
   input = Events(awkward.columns(edit rng, 5000))
   selections = List.filled_by(16, _ => awkward.selection(edit rng))
+    + List.filled_by(8, _ => awkward.family_selection(edit rng))
   results = parallel.map(selections, selection => thinner.thin(input, selection))
   every at, selection in selections {
     plain.differences(plain.thin(input.columns, selection), results[at]).is_empty()
@@ -96,9 +106,20 @@ fn handles_deepest_nesting() -> Bool {
   plain.differences(expected, thinner.thin(input, deep)).is_empty()
 }
 
+// A sibling of a sibling is a sibling, so the further levels don't change the answer.
+fn handles_deepest_families() -> Bool {
+  var rng = random.new(4)
+  input = Events(awkward.columns(edit rng, 2500))
+  sibling = Condition.child_of(:parent_of(:at_least(:pt, 6.0)))
+  var deep = sibling
+  for _ in 1..thinner.max_nesting / 2 { deep = :child_of(:parent_of(take deep)) }
+  expected = plain.thin(input.columns, Selection { cuts: [sibling] })
+  plain.differences(expected, thinner.thin(input, Selection { cuts: [deep] })).is_empty()
+}
+
 fn main() -> u8 {
   for seed in 0..3000 {
-    found = differences(seed)
+    found = differences(seed) + family_differences(seed)
     if not found.is_empty() {
       Log.line("with seed {seed}, the two versions differ in {found.join(", ")}")
       return 1
@@ -129,7 +150,7 @@ fn main() -> u8 {
     return 1
   }
 
-  if not handles_deepest_nesting() {
+  if not (handles_deepest_nesting() and handles_deepest_families()) {
     Log.line("deeply nested conditions got a wrong answer")
     return 1
   }

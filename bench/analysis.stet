@@ -1,4 +1,4 @@
-// Times a whole analysis, which checks a sample once, and then thins each batch by three selections
+// Times a whole analysis, which checks a sample once, and then thins each batch by four selections
 // in turn. With `compare` for ROUNDS, it checks each answer against the plain version's instead.
 
 import thinner { Condition, Events, Selection }
@@ -26,7 +26,17 @@ fn selections(shape: Shape) -> List<(Text, Selection)> {
     min_particles: shape.largest / 30,
   }
 
-  [("typical", typical), ("skim", skim), ("loose", Selection { cuts: [:at_least(:energy, 0.4)] })]
+  loose = Selection { cuts: [:at_least(:energy, 0.4)] }
+  family = Selection {
+    cuts: [
+      :one_of("pdg_id", [13, -13]),
+      :descends_from(:one_of("pdg_id", [23])),
+      :last_copy("pdg_id"),
+    ],
+    retain: [:all_of([:one_of("pdg_id", [25]), :last_copy("pdg_id")])],
+  }
+
+  [("typical", typical), ("skim", skim), ("loose", loose), ("family", family)]
 }
 
 fn main() -> u8 {

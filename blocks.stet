@@ -4,6 +4,7 @@ part proofs/blocks
 
 import ./conditions
 import ./events { Columns, EventRange }
+import ./families
 import ./groups
 import ./model { is_kept, is_left }
 import ./numbering
@@ -180,7 +181,7 @@ fn apply_selection(
   range: EventRange,
   edit keep: Mask,
 ) -> List<Int> {
-  proved require conditions.fits(columns, keep), selection.suits(columns)
+  proved require families.is_for(keep, columns, range), selection.suits(columns)
 
   // A marked particle stays whatever the cuts say, and any other only if it passes them all.
   claim keep.narrows(old keep, row => is_left(columns, selection, row))
@@ -225,7 +226,7 @@ fn apply_cuts(
   range: EventRange,
   edit keep: Mask,
 ) -> List<Int> {
-  proved require conditions.fits(columns, keep), every cut in cuts { cut.suits(columns) }
+  proved require families.is_for(keep, columns, range), every cut in cuts { cut.suits(columns) }
   claim keep.narrows(old keep, row => model.passes_all(columns, row, cuts))
 
   // The counts add up to what was taken.

@@ -5,9 +5,10 @@ import masks
 import cpu/simd512
 import ./ancestry { Relation }
 import ./events { Columns, EventRange }
-import ./families
+import ./families { is_for }
 import ./groups
 import ./model
+import ./numbering
 import ./row_masks { Mask }
 import ./selections { Condition, Quantity }
 
@@ -18,7 +19,7 @@ internal fn keep_passing(
   range: EventRange,
   edit mask: Mask,
 ) {
-  proved require fits(columns, mask), condition.suits(columns)
+  proved require is_for(mask, columns, range), condition.suits(columns)
   claim mask.narrows(old mask, row => model.passes(columns, row, condition))
   claim never panics except ["deep recursion"]
 
@@ -66,7 +67,8 @@ internal fn keep_failing_all(
   range: EventRange,
   edit mask: Mask,
 ) {
-  proved require fits(columns, mask), every condition in conditions { condition.suits(columns) }
+  proved require is_for(mask, columns, range),
+    every condition in conditions { condition.suits(columns) }
   claim mask.narrows(old mask, row => not model.passes_any(columns, row, conditions))
   claim never panics except ["deep recursion"]
 
@@ -85,9 +87,25 @@ fn keep_related(
   range: EventRange,
   edit mask: Mask,
 ) {
+  proved require is_for(mask, columns, range), condition.suits(columns)
+  claim mask.narrows(old mask, row => model.has_relative(columns, row, relation, condition))
+  claim never panics except ["deep recursion"]
+
+  proof numbering.bounds_rise(columns.offsets, columns.parent.size)
+
   // A relative counts even if it's no longer in the mask, so every row is tested, once.
   var passing = Mask(columns.offsets[range.first], columns.offsets[range.end])
   keep_passing(condition, columns, range, edit passing)
+  prove every row: Int {
+    every other: Int {
+      if mask.has(row) and model.is_relative(columns, row, relation, other) {
+        columns.start_of(range.first) <= other < columns.start_of(range.end)
+      }
+    }
+  } by {
+    model.relatives_stay_in_range(columns, range.first, range.end, row, relation, other)
+  }
+
   families.keep_affirmed(:has_relative(relation, passing), columns, range, edit mask)
 }
 
@@ -242,6 +260,6 @@ inline fn square(momentum: F32) -> F64 { F64(momentum) * F64(momentum) }
 inline fn is_between(value: F32, low: F32, high: F32) -> Bool { (value >= low) & (value <= high) }
 
 // Each of a mask's rows has a value in every field.
-pub spec fn fits(columns: Columns, mask: Mask) -> Bool {
+spec fn fits(columns: Columns, mask: Mask) -> Bool {
   events.has_equal_sizes(columns) and mask.fits(columns.parent.size)
 }

@@ -45,6 +45,15 @@ pub spec fn Mask.lies_in(self, from: Int, to: Int) -> Bool {
   }
 }
 
+// Whether it has a bit for each of the rows from..to, as a new mask of them does, and no other
+// rows.
+pub spec fn Mask.spans(self, from: Int, to: Int) -> Bool {
+  @start <= from
+    and to + groups.size <= @end() < to + 2 * groups.size
+    and @lies_in(from, to)
+    and to - from < 1 << 31
+}
+
 // Whether a column of this size has each of its rows, and the first row of each group but the
 // spare.
 pub spec fn Mask.fits(self, size: Int) -> Bool {
@@ -81,6 +90,8 @@ pub simd fn Mask.flags(self, from: Size, to: Size) -> List<Bool> {
   var flags = List<Bool>()
   flags.reserve_exact(to - from + groups.size)
   for first in from..to by groups.size {
+    invariant flags.size == first - from and every at, flag in flags { flag == @has(from + at) }
+
     bits = @bits_from(first)
     var group = [false; groups.size]
     for lane in 0..groups.size { group[lane] = (bits & (u16(1) << lane)) != 0 }

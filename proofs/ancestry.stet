@@ -212,3 +212,58 @@ pub proof fn link_passes_over(
 
   if steps > 1 { link_passes_over(parents, start, stays, particle, steps - 1) }
 }
+
+proof fn climbs_through_parent(parents: [i32], particle: Int, elder: Int, steps: Int) {
+  require is_forest(parents), 0 <= particle < parents.size, elder >= 0, 1 <= steps <= parents.size
+
+  spec parent = Int(parents[particle])
+  claim if ancestor(parents, particle, steps) == elder {
+    parent == elder or (parent != -1 and descends(parents, parent, elder))
+  }
+
+  claim if ancestor(parents, parent, steps) == elder { descends(parents, particle, elder) }
+
+  prove ancestor(parents, particle, 1) == parent
+  prove reaches_root(parents, particle)
+  steps_add(parents, particle, 1, steps - 1)
+  steps_add(parents, particle, 1, steps)
+  prove every taken in 0..steps + 1 { ancestor(parents, -1, taken) == -1 }
+}
+
+// A particle's ancestors are its parent, and its parent's ancestors.
+pub proof fn descends_through_parent(parents: [i32], particle: Int) {
+  require is_forest(parents), 0 <= particle < parents.size
+
+  spec parent = Int(parents[particle])
+  claim every elder in 0..parents.size {
+    descends(parents, particle, elder)
+      == (parent == elder or (parent != -1 and descends(parents, parent, elder)))
+  } by {
+    prove ancestor(parents, particle, 1) == parent
+    prove every steps in 1..parents.size + 1 {
+      if ancestor(parents, particle, steps) == elder {
+        parent == elder or (parent != -1 and descends(parents, parent, elder))
+      }
+    } by {
+      climbs_through_parent(parents, particle, elder, steps)
+    }
+
+    prove every steps in 1..parents.size + 1 {
+      if ancestor(parents, parent, steps) == elder { descends(parents, particle, elder) }
+    } by {
+      climbs_through_parent(parents, particle, elder, steps)
+    }
+  }
+}
+
+pub proof fn descends_from_its_parent(parents: [i32], particle: Int, elder: Int) {
+  require is_forest(parents), 0 <= particle < parents.size, 0 <= elder < parents.size
+  require descends(parents, particle, elder), parents[elder] != -1
+  decreases depth(parents, particle)
+  claim descends(parents, particle, parents[elder])
+
+  descends_through_parent(parents, particle)
+  descends_through_parent(parents, elder)
+  parent_is_shallower(parents, particle)
+  if parents[particle] != elder { descends_from_its_parent(parents, parents[particle], elder) }
+}

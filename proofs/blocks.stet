@@ -5,11 +5,7 @@ spec fn is_block(input: Columns, first: Int, end: Int) -> Bool {
 }
 
 spec fn spans(mask: Mask, input: Columns, first: Int, end: Int) -> Bool {
-  (from, to) = (input.start_of(first), input.start_of(end))
-  mask.start <= from
-    and to + groups.size <= mask.end() < to + 2 * groups.size
-    and mask.lies_in(from, to)
-    and to - from < 1 << 31
+  mask.spans(input.start_of(first), input.start_of(end))
 }
 
 // A block's mask, after the cuts.

@@ -139,3 +139,40 @@ pub proof fn survivors_of_event(input: Columns, selection: Selection, event: Int
     }
   }
 }
+
+// A row's relatives are those of its particle, in its event.
+pub proof fn relatives_in_event(input: Columns, event: Int, particle: Int, relation: Relation) {
+  spec (start, parents) = (input.start_of(event), input.links_of(event))
+
+  require input.are_valid(), 0 <= event < input.event_count(), 0 <= particle < parents.size
+
+  claim 0 <= start and start + parents.size == input.start_of(event + 1) <= input.parent.size
+  claim every other in 0..input.parent.size {
+    is_relative(input, start + particle, relation, other)
+      == ancestry.is_relative(parents, particle, relation, other - start)
+  }
+
+  claim every other in 0..parents.size {
+    ancestry.is_relative(parents, particle, relation, other)
+      == is_relative(input, start + particle, relation, start + other)
+  }
+
+  events.row_is_in_one_event(input, event, start + particle)
+}
+
+pub proof fn relatives_stay_in_range(
+  input: Columns,
+  first: Int,
+  end: Int,
+  row: Int,
+  relation: Relation,
+  other: Int,
+) {
+  require input.are_valid(), 0 <= first <= end <= input.event_count()
+  require input.start_of(first) <= row < input.start_of(end),
+    is_relative(input, row, relation, other)
+  claim input.start_of(first) <= other < input.start_of(end)
+
+  numbering.bounds_rise(input.offsets, input.parent.size)
+  events.row_has_an_event(input, row)
+}

@@ -94,6 +94,8 @@ pub fn family_selection(edit rng: Rng) -> Selection {
 // It has at most this many levels above the conditions on a particle's own fields.
 pub fn family_condition(edit rng: Rng, levels: Size) -> Condition {
   if levels == 0 { return condition(edit rng) }
+
+  // allow(may-not-terminate): each call has one level fewer.
   match rng.below(10) {
     0 => condition(edit rng)
     1 => :first_copy("kind")

@@ -4,6 +4,7 @@
 part proofs/plain
 
 import ../ancestry { Relation }
+import ../events
 import ../model
 import ../numbering { those }
 import ../thinner { Columns, Condition, InvalidEvents, Quantity, Report, Selection, Thinned }
@@ -176,6 +177,7 @@ fn push_named<T: Plain>(
 }
 
 pub fn passes(input: Columns, row: Int, condition: Condition) -> Bool {
+  proved require input.are_valid(), 0 <= row < input.parent.size
   claim result == model.passes(input, row, condition)
 
   match condition {
@@ -183,8 +185,8 @@ pub fn passes(input: Columns, row: Int, condition: Condition) -> Bool {
     :at_most(quantity, limit) => is_within(input, row, quantity, -F32.infinity(), limit)
     :one_of(name, values) => values.has(field_at(input.ints, name, row))
     :none_of(name, values) => not values.has(field_at(input.ints, name, row))
-    :all_of(parts) => parts.all(part => passes(input, row, part))
-    :any_of(parts) => parts.any(part => passes(input, row, part))
+    :all_of(parts) => passes_all(input, row, parts)
+    :any_of(parts) => passes_any(input, row, parts)
     :not(inner) => not passes(input, row, inner)
     :child_of(inner) => has_relative(input, row, :parent, inner)
     :descends_from(inner) => has_relative(input, row, :ancestor, inner)
@@ -195,23 +197,63 @@ pub fn passes(input: Columns, row: Int, condition: Condition) -> Bool {
   }
 }
 
+fn passes_all(input: Columns, row: Int, conditions: [Condition]) -> Bool {
+  proved require input.are_valid(), 0 <= row < input.parent.size
+  claim result == model.passes_all(input, row, conditions)
+
+  conditions.all(condition => passes(input, row, condition))
+}
+
+fn passes_any(input: Columns, row: Int, conditions: [Condition]) -> Bool {
+  proved require input.are_valid(), 0 <= row < input.parent.size
+  claim result == model.passes_any(input, row, conditions)
+
+  conditions.any(condition => passes(input, row, condition))
+}
+
 fn has_relative(input: Columns, row: Int, relation: Relation, condition: Condition) -> Bool {
+  proved require input.are_valid(), 0 <= row < input.parent.size
+  claim result == model.has_relative(input, row, relation, condition)
+
   relatives(input, row, relation).any(other => passes(input, other, condition))
 }
 
 fn has_copy(input: Columns, row: Int, relation: Relation, name: Text) -> Bool {
+  proved require input.are_valid(), 0 <= row < input.parent.size
+  claim result == model.has_copy(input, row, relation, name)
+
   value = field_at(input.ints, name, row)
   relatives(input, row, relation).any(other => field_at(input.ints, name, other) == value)
 }
 
 // The rows of a particle's relatives of one kind.
 fn relatives(input: Columns, row: Int, relation: Relation) -> List<Int> {
+  proved require input.are_valid(), 0 <= row < input.parent.size
+  claim every other in result {
+    0 <= other < input.parent.size and model.is_relative(input, row, relation, other)
+  }
+
+  claim every other in 0..input.parent.size {
+    if model.is_relative(input, row, relation, other) { result.has(other) }
+  }
+
+  proof numbering.bounds_rise(input.offsets, input.parent.size)
   event = input.offsets.partition_point(offset => offset <= row) - 1
+  proof events.row_is_in_one_event(input, event, row)
   start = input.offsets[event]
   parents = input.parent[start..input.offsets[event + 1]]
   particle = row - start
   var found = List<Int>()
+  prove parents == input.links_of(event)
   for other in 0..parents.size {
+    invariant every each in found {
+      start <= each < start + other and model.is_relative(input, row, relation, each)
+    }
+
+    invariant every each in start..start + other {
+      if model.is_relative(input, row, relation, each) { found.has(each) }
+    }
+
     is_relative = match relation {
       :parent => parents[particle] == other
       :ancestor => descends(parents, particle, other)
@@ -226,14 +268,24 @@ fn relatives(input: Columns, row: Int, relation: Relation) -> List<Int> {
 }
 
 fn descends(parents: [i32], particle: Int, elder: Int) -> Bool {
+  proved require ancestry.is_forest(parents),
+    0 <= particle < parents.size,
+    0 <= elder < parents.size
+  claim result == ancestry.descends(parents, particle, elder)
+
   var at = particle
   while parents[at] != -1 {
     decreases ancestry.depth(parents, at)
+    invariant 0 <= at < parents.size
+    invariant ancestry.descends(parents, at, elder) == ancestry.descends(parents, particle, elder)
 
+    proof ancestry.parent_is_shallower(parents, at)
+    proof ancestry.descends_through_parent(parents, at)
     at = parents[at]
     if at == elder { return true }
   }
 
+  proof ancestry.descends_through_parent(parents, at)
   false
 }
 

@@ -225,4 +225,6 @@ spec fn squared_pt(input: Columns, row: Int) -> F64? {
 
 spec fn squared(value: F32) -> F64 { F64(value) * F64(value) }
 
-spec fn int_at(input: Columns, row: Int, name: Text) -> i32? { (try input.ints.get(name)).get(row) }
+pub spec fn int_at(input: Columns, row: Int, name: Text) -> i32? {
+  (try input.ints.get(name)).get(row)
+}

@@ -3,10 +3,11 @@
 
 part proofs/proved
 
-import ./ancestry { ancestor }
-import ./model { is_left, is_marked, passes_all }
+import ./ancestry { Relation, ancestor }
+import ./events
+import ./model { int_at, is_left, is_marked, passes_all }
 import ./numbering { those }
-import ./thinner { Columns, Selection, Thinned }
+import ./thinner { Columns, Condition, Selection, Thinned }
 
 // Each link points to the particle's nearest surviving ancestor in the same event, or says that
 // there is none. A climb through the input's links finds which, and always ends at one or the
@@ -154,4 +155,108 @@ pub proof fn everything_is_counted(input: Columns, selection: Selection, thinned
     row => is_left(input, selection, row),
     row => is_left_after(input, selection, selection.cuts.size, row),
   )
+}
+
+// No particle is its own parent, ancestor, product or descendant.
+pub proof fn none_is_its_own_relative(input: Columns, row: Int, relation: Relation) {
+  require input.are_valid(), 0 <= row < input.parent.size
+  claim not model.is_relative(input, row, relation, row)
+
+  events.row_has_an_event(input, row)
+  (parents, particle) =
+    (input.links_of(input.event_of(row)), row - input.start_of(input.event_of(row)))
+  prove every steps in 1..parents.size + 1 { ancestor(parents, particle, steps) != particle } by {
+    ancestry.forest_has_no_cycle(parents, particle, steps)
+  }
+
+  prove ancestor(parents, particle, 1) == parents[particle]
+}
+
+// One event of some input.
+pub spec data Event { input: Columns, index: Int }
+
+pub spec fn Event.links(self) -> [i32] { @input.links_of(@index) }
+
+pub spec fn Event.row_of(self, particle: Int) -> Int { @input.start_of(@index) + particle }
+
+pub spec fn Event.exists(self) -> Bool { @input.are_valid() and 0 <= @index < @input.event_count() }
+
+// Whether `other` has the same particles, with the same fields and the same parents, in any order.
+// Particle p is at places[p] there.
+pub spec fn Event.is_reordered_in(self, other: Event, places: [Int]) -> Bool {
+  are_reordered(@links(), other.links(), places) and every particle, place in places {
+    have_same_fields(@input, @row_of(particle), other.input, other.row_of(place))
+  }
+}
+
+pub spec fn are_reordered(parents: [i32], moved: [i32], places: [Int]) -> Bool {
+  places.size == parents.size
+    and moved.size == parents.size
+    and (every place in 0..moved.size { places.has(place) })
+    and (every one, place in places {
+      every two in 0..places.size {
+        if places[two] == place { two == one }
+      }
+    })
+    and every particle, place in places {
+      0 <= place < moved.size and moved[place] == (places.get(parents[particle]) else -1)
+    }
+}
+
+pub spec fn have_same_fields(input: Columns, row: Int, other: Columns, other_row: Int) -> Bool {
+  identical(input.energy.get(row), other.energy.get(other_row))
+    and identical(input.px.get(row), other.px.get(other_row))
+    and identical(input.py.get(row), other.py.get(other_row))
+    and identical(input.pz.get(row), other.pz.get(other_row))
+    and (every name: Text {
+      identical(input.floats.get(name)?.get(row), other.floats.get(name)?.get(other_row))
+    })
+    and every name: Text { int_at(input, row, name) == int_at(other, other_row, name) }
+}
+
+// Whether a particle passes depends on neither the order of its event's particles, nor the other
+// events. `passes` isn't given the selection, so it can't depend on the cuts either.
+pub proof fn only_its_own_event_counts(
+  event: Event,
+  other: Event,
+  places: [Int],
+  condition: Condition,
+) {
+  require event.exists(), other.exists(), event.is_reordered_in(other, places)
+  claim pass_alike(event, other, places, condition)
+
+  match condition {
+    :all_of(parts) | :any_of(parts) => {
+      prove every part in parts { pass_alike(event, other, places, part) } by {
+        only_its_own_event_counts(event, other, places, part)
+      }
+    }
+    :not(inner) => only_its_own_event_counts(event, other, places, inner)
+    :child_of(inner) => {
+      only_its_own_event_counts(event, other, places, inner)
+      relatives_pass_alike(event, other, places, :parent, inner)
+    }
+    :descends_from(inner) => {
+      only_its_own_event_counts(event, other, places, inner)
+      relatives_pass_alike(event, other, places, :ancestor, inner)
+    }
+    :parent_of(inner) => {
+      only_its_own_event_counts(event, other, places, inner)
+      relatives_pass_alike(event, other, places, :product, inner)
+    }
+    :ancestor_of(inner) => {
+      only_its_own_event_counts(event, other, places, inner)
+      relatives_pass_alike(event, other, places, :descendant, inner)
+    }
+    :first_copy(name) => copies_are_alike(event, other, places, :parent, name)
+    :last_copy(name) => copies_are_alike(event, other, places, :product, name)
+    else => {}
+  }
+}
+
+pub spec fn pass_alike(event: Event, other: Event, places: [Int], condition: Condition) -> Bool {
+  every particle, place in places {
+    model.passes(event.input, event.row_of(particle), condition)
+      == model.passes(other.input, other.row_of(place), condition)
+  }
 }

@@ -61,8 +61,36 @@ A particle stays if it passes all of `cuts`, or any of `retain`. An event stays 
 | `:at_least(quantity, limit)`, `:at_most(quantity, limit)` | the quantity is on that side of the limit, or equals it. NaN fails both |
 | `:one_of("pdg_id", [5, -5])`, `:none_of("pdg_id", [12, -12])` | that field of `ints` is, or isn't, in the list |
 | `:all_of([…])`, `:any_of([…])` | it passes all, or any, of those conditions |
+| `:not(condition)` | it fails that condition. So NaN passes `:not` of a limit |
+| `:child_of(condition)` | it has a parent, which passes |
+| `:descends_from(condition)` | some ancestor, at any distance, passes |
+| `:parent_of(condition)` | one of its direct products passes |
+| `:ancestor_of(condition)` | some descendant, at any distance, passes |
+| `:first_copy("pdg_id")` | it has no parent, or its parent has another value in that field of `ints` |
+| `:last_copy("pdg_id")` | none of its direct products has its own value in that field |
 
-A quantity is `:energy`, `:px`, `:py`, `:pz`, `:pt`, `:abs_eta`, or one of `floats`, as in `:field("mass")`. To mark particles one by one, add a field of flags, and retain `:one_of("marked", [1])`. `thin` fails with an `InvalidSelection` if a field doesn't exist, a limit is NaN, or conditions are nested more than 10,000 deep (`max_nesting`). A list may be of any length.
+A quantity is `:energy`, `:px`, `:py`, `:pz`, `:pt`, `:abs_eta`, or one of `floats`, as in `:field("mass")`. To mark particles one by one, add a field of flags, and retain `:one_of("marked", [1])`. `thin` fails with an `InvalidSelection` if a field doesn't exist, a limit is NaN, or conditions are nested more than 10,000 deep (`max_nesting`). Each condition that holds others is one level. A list may be of any length.
+
+### Selecting by family
+This skim keeps a Z's muons, and the last copy of the Higgs:
+```stet
+muon = Condition.one_of("pdg_id", [13, -13])
+z = Condition.one_of("pdg_id", [23])
+higgs = Condition.one_of("pdg_id", [25])
+cuts: List<Condition> = [muon, :descends_from(z), :last_copy("pdg_id")]
+
+skim = Selection { cuts, retain: [:all_of([higgs, :last_copy("pdg_id")])] }
+```
+To retain the ancestors of the particles that pass the cuts, mark them by the same cuts:
+```stet
+with_ancestors = Selection { cuts, retain: [:ancestor_of(:all_of(cuts))] }
+```
+demo/family.stet runs both.
+
+- Family is read from the events as they were handed in, so the Z makes its muons pass even though the first cut removes it. Thinning a result again goes by that result's links.
+- A condition passes or marks only the particle that it's asked about. To keep the Z too, retain `:all_of([z, :ancestor_of(muon)])`.
+- A particle is neither its own ancestor nor its own descendant.
+- Copies have exactly equal values, so 13 and -13 differ.
 
 ### The result
 | Part | What it is |
@@ -78,20 +106,23 @@ A quantity is `:energy`, `:px`, `:py`, `:pz`, `:pt`, `:abs_eta`, or one of `floa
     tmp/analysis pruned 1 2000000 5
     tmp/analysis full 100 1000 5
 
-Each run checks 120 million particles with eight fields (3.8 GB), and thins them by three selections. The first has 2 million small events in one call, and peaks at 7.8 GB, which is the input and the largest output. The second has a generator's full events, with deep chains and parents that follow their products, in batches of 1,000. On four cores of a shared 2.7 GHz Xeon with AVX-512, where times drift by a fifth or more:
+Each run checks 120 million particles with eight fields (3.8 GB), and thins them by four selections. The first has 2 million small events in one call, and peaks at 7.8 GB, which is the input and the largest output. The second has a generator's full events, with deep chains and parents that follow their products, in batches of 1,000. On four cores of a shared AMD EPYC with AVX-512, where times drift by a fifth or more:
 
 | | Survivors | Pruned events | Full events |
 |-|-:|-:|-:|
-| `Events(columns)` | | 15 ms | 26 ms |
-| Four cuts and retention | 52% | 230 ms | 200 ms |
-| A skim for leptons | 4% | 93 ms | 82 ms |
-| One loose cut | 99% | 260 ms | 150 ms |
+| `Events(columns)` | | 8 ms | 19 ms |
+| Four cuts and retention | 52% | 140 ms | 145 ms |
+| A skim for leptons | 4% | 64 ms | 62 ms |
+| One loose cut | 99% | 140 ms | 130 ms |
+| The skim by family, above | 0.3 to 0.4% | 130 ms | 280 ms |
 
-One core takes about four times as long, and AVX2 alone about a third longer. A call on a few particles takes about a microsecond. bench/main.stet times the plain version too, which is 8 to 40 times slower.
+One core takes three to five times as long, and AVX2 alone up to about a half longer. A call on a few particles takes about a microsecond. bench/main.stet times the plain version too, which is about 15 to 50 times slower.
 
 Most of the time goes to reading memory, and to the system's clearing of fresh pages. Batches are quicker because their memory is reused. Up to about 7 million particles, each field is written by one core, so on a machine with more cores than fields, thin several batches at once.
 
 A first pass turns the cuts into a bit mask for each block of events (blocks.stet), and each cut skips the cache lines that earlier ones emptied. A second fills the output's columns (survivors.stet), 16 rows to a shuffle (compaction.stet). Links are followed 16 at a time, and take at worst n log n steps, however long the decay chains are (links.stet).
+
+A family condition tests the condition inside it once on the whole block, and then walks each event's links a particle at a time (families.stet). So its time grows in step with the number of particles, and nested ones add their times. The walk skips the events that earlier cuts have emptied.
 
 ## What's proved and what's tested
 ### Proved
@@ -104,12 +135,16 @@ A first pass turns the cuts into a bit mask for each block of events (blocks.ste
 `thin` refuses a selection exactly if it names a missing field, has a NaN limit or is nested too deeply, and it names a fault that the selection has. Whenever it returns a result, that's the one that model.stet describes a particle at a time, and so (proved.stet):
 - Each link points to the particle's nearest surviving ancestor in the same event, or is -1 if there is none.
 - In an event that's kept, a particle stays exactly if it's marked or passes every cut.
+- A particle passes a family condition, or `:not`, exactly as the table above says, by the input's links. No particle is its own relative.
+- Whether a particle passes a condition depends only on its own event's fields and links, and not on the cuts, the order of the particles, or another event.
 - An event is dropped exactly if it's left with fewer than `min_particles`.
 - Each survivor keeps its own value in every field, and stays in its event. Particles and events keep their order, and `source_events` says where each event came from. `compact` picks the same rows.
 - Each cut's count is the unmarked particles that failed it first. With the survivors and the dropped events' particles, the counts add up to the input.
 - The events, `source_events` and the report equal those of the plain particle-by-particle version (tests/plain.stet).
 
 `thin` and `compact` always end, and no index, sum or check in them can panic, unless `compact` is given a column of the wrong size.
+
+A family condition's walk through an event of n particles takes at most 10 (n + 1) of Stet's steps, which are roughly passes of a loop, whatever the event's shape and order (families.stet).
 
 ### Where the proofs stop
 - Memory is assumed not to run out. That the stack holds the deepest conditions that are accepted is only tested.
@@ -119,9 +154,10 @@ A first pass turns the cuts into a bit mask for each block of events (blocks.ste
 
 ### Only tested
 - The texts of errors and reports.
-- That the quick test on links passes ordinary events (forests.stet). If it didn't, they would still be accepted, but slowly. Nothing is proved about time or memory.
+- That the quick test on links passes ordinary events (forests.stet). If it didn't, they would still be accepted, but slowly.
+- That a whole selection by family takes linear time, and that nesting adds its conditions' times. Apart from that walk, nothing is proved about time or memory.
 
-The tests compare the package with the plain version on every forest of four particles with every set of survivors, and on random events with ties, NaNs and long chains. The scripts in test/ repeat that with real vector instructions and threads, with and without AVX-512. They also try event sizes around the limits of a block, several analyses of the same events at once, the deepest conditions, a million events, and samples of both shapes above. It has only been run on x86-64.
+The tests compare the package with the plain version on every forest of four particles with every set of survivors and every family condition, and on random events with ties, NaNs and long chains. The scripts in test/ repeat that with real vector instructions and threads, with and without AVX-512. They also try event sizes around the limits of a block, several analyses of the same events at once, the deepest conditions, a million events, and samples of both shapes above. The plain version is too slow for family conditions on an event of a million particles, so test/pedigrees.sh checks those against a sweep in order of birth, on chains, stars and three other shapes, in three orders. It has only been run on x86-64.
 
 ### Changing the code
 `stet doc FILE --code` prints a file without its proofs. The claims' terms are in model.stet, ancestry.stet and numbering.stet, and most lemmas are in proofs/. With nothing cached, `stet prove` takes a few minutes. Make a function that has a `proved require` `internal`, since if it's `pub`, each importer's release proves it again.

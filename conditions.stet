@@ -96,15 +96,6 @@ fn keep_related(
   // A relative counts even if it's no longer in the mask, so every row is tested, once.
   var passing = Mask(columns.offsets[range.first], columns.offsets[range.end])
   keep_passing(condition, columns, range, edit passing)
-  prove every row: Int {
-    every other: Int {
-      if mask.has(row) and model.is_relative(columns, row, relation, other) {
-        columns.start_of(range.first) <= other < columns.start_of(range.end)
-      }
-    }
-  } by {
-    model.relatives_stay_in_range(columns, range.first, range.end, row, relation, other)
-  }
 
   families.keep_affirmed(:has_relative(relation, passing), columns, range, edit mask)
 }

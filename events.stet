@@ -4,7 +4,6 @@ import parallel
 import ./ancestry { ancestor, is_forest, is_own_ancestor, reaches_root, stays_inside }
 import ./blocks
 import ./forests
-import ./numbering
 
 // The link of a particle that has no ancestor in its event.
 pub const no_parent: i32 = -1
@@ -336,17 +335,4 @@ pub proof fn row_is_in_one_event(columns: Columns, event: Int, row: Int) {
   require columns.are_valid(), 0 <= event < columns.event_count()
   require columns.start_of(event) <= row < columns.start_of(event + 1)
   claim columns.event_of(row) == event
-
-  numbering.bounds_rise(columns.offsets, columns.parent.size)
-  unfold columns.event_of(row)
-}
-
-pub proof fn row_has_an_event(columns: Columns, row: Int) {
-  require columns.are_valid(), 0 <= row < columns.parent.size
-
-  spec event = columns.event_of(row)
-  claim 0 <= event < columns.event_count()
-  claim columns.start_of(event) <= row < columns.start_of(event + 1)
-
-  unfold columns.event_of(row)
 }

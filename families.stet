@@ -150,7 +150,8 @@ fn with_descendants(parents: [i32], chosen: [Bool]) -> List<Bool> {
   is_known.extend(chosen)
   for particle in 0..parents.size {
     invariant are_known(is_known, found, parents, chosen)
-    invariant every done in 0..particle { is_known[done] }
+
+    // A particle pays for both climbs through it when its answer becomes known.
     invariant cost.steps() + 2 * count_false(is_known) <= 6 * (parents.size + 1) + particle
 
     spec before = is_known
@@ -158,7 +159,6 @@ fn with_descendants(parents: [i32], chosen: [Bool]) -> List<Bool> {
     var top: Int = particle
     while top != no_parent and not is_known[top] {
       decreases ancestry.depth(parents, top)
-      invariant -1 <= top < parents.size
       invariant is_in_line(parents, chosen, top) == is_in_line(parents, chosen, particle)
       invariant cost.steps() + 2 * count_false(is_known) + climb_length(parents, before, top)
         <= budget + climb_length(parents, before, particle)
@@ -199,10 +199,6 @@ fn parents_of(parents: [i32], chosen: [Bool]) -> List<Bool> {
 
   var found = List.filled(parents.size, false)
   for particle, parent in parents {
-    invariant found.size == parents.size and every each, is_found in found {
-      is_found == any done in 0..particle { parents[done] == each and chosen[done] }
-    }
-
     if parent != no_parent { found[parent] |= chosen[particle] }
   }
 
@@ -227,11 +223,8 @@ fn ancestors_of(parents: [i32], chosen: [Bool]) -> List<Bool> {
     while at != no_parent and not found[at] {
       decreases ancestry.depth(parents, at)
       invariant -1 <= at < parents.size and are_climbed(found, parents, chosen, particle + 1, at)
-      invariant at == no_parent or has_chosen(parents, at, :descendant, chosen)
-      invariant cost.steps() + count_false(found) <= 3 * (parents.size + 1) + particle + 1
 
       proof ancestry.parent_is_shallower(parents, at)
-      proof passes_to_parent(parents, chosen, at)
       found[at] = true
       at = parents[at]
     }

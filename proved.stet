@@ -4,7 +4,6 @@
 part proofs/proved
 
 import ./ancestry { Relation, ancestor }
-import ./events
 import ./model { int_at, is_left, is_marked, passes_all }
 import ./numbering { those }
 import ./thinner { Columns, Condition, Selection, Thinned }
@@ -162,7 +161,6 @@ pub proof fn none_is_its_own_relative(input: Columns, row: Int, relation: Relati
   require input.are_valid(), 0 <= row < input.parent.size
   claim not model.is_relative(input, row, relation, row)
 
-  events.row_has_an_event(input, row)
   (parents, particle) =
     (input.links_of(input.event_of(row)), row - input.start_of(input.event_of(row)))
   prove every steps in 1..parents.size + 1 { ancestor(parents, particle, steps) != particle } by {

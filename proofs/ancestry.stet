@@ -223,9 +223,6 @@ proof fn climbs_through_parent(parents: [i32], particle: Int, elder: Int, steps:
 
   claim if ancestor(parents, parent, steps) == elder { descends(parents, particle, elder) }
 
-  prove ancestor(parents, particle, 1) == parent
-  prove reaches_root(parents, particle)
-  steps_add(parents, particle, 1, steps - 1)
   steps_add(parents, particle, 1, steps)
   prove every taken in 0..steps + 1 { ancestor(parents, -1, taken) == -1 }
 }
@@ -239,7 +236,6 @@ pub proof fn descends_through_parent(parents: [i32], particle: Int) {
     descends(parents, particle, elder)
       == (parent == elder or (parent != -1 and descends(parents, parent, elder)))
   } by {
-    prove ancestor(parents, particle, 1) == parent
     prove every steps in 1..parents.size + 1 {
       if ancestor(parents, particle, steps) == elder {
         parent == elder or (parent != -1 and descends(parents, parent, elder))
@@ -254,16 +250,4 @@ pub proof fn descends_through_parent(parents: [i32], particle: Int) {
       climbs_through_parent(parents, particle, elder, steps)
     }
   }
-}
-
-pub proof fn descends_from_its_parent(parents: [i32], particle: Int, elder: Int) {
-  require is_forest(parents), 0 <= particle < parents.size, 0 <= elder < parents.size
-  require descends(parents, particle, elder), parents[elder] != -1
-  decreases depth(parents, particle)
-  claim descends(parents, particle, parents[elder])
-
-  descends_through_parent(parents, particle)
-  descends_through_parent(parents, elder)
-  parent_is_shallower(parents, particle)
-  if parents[particle] != elder { descends_from_its_parent(parents, parents[particle], elder) }
 }

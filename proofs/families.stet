@@ -34,9 +34,6 @@ proof fn no_rows_between(mask: Mask, from: Int, to: Int) {
   require mask.start <= from <= to
   require mask.rows_in(mask.start, from).size == mask.rows_in(mask.start, to).size
   claim every row in from..to { not mask.has(row) }
-
-  numbering.those_join(mask.start, from, to, row => mask.has(row))
-  numbering.those_gaps(from, to, row => mask.has(row))
 }
 
 proof fn relatives_by_row(
@@ -126,8 +123,6 @@ proof fn passes_to_parent(parents: [i32], chosen: [Bool], particle: Int) {
     if parents[particle] != -1 and ancestry.descends(parents, other, particle) {
       ancestry.descends(parents, other, parents[particle])
     }
-  } by {
-    ancestry.descends_from_its_parent(parents, other, particle)
   }
 }
 

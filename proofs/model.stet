@@ -156,23 +156,4 @@ pub proof fn relatives_in_event(input: Columns, event: Int, particle: Int, relat
     ancestry.is_relative(parents, particle, relation, other)
       == is_relative(input, start + particle, relation, start + other)
   }
-
-  events.row_is_in_one_event(input, event, start + particle)
-}
-
-pub proof fn relatives_stay_in_range(
-  input: Columns,
-  first: Int,
-  end: Int,
-  row: Int,
-  relation: Relation,
-  other: Int,
-) {
-  require input.are_valid(), 0 <= first <= end <= input.event_count()
-  require input.start_of(first) <= row < input.start_of(end),
-    is_relative(input, row, relation, other)
-  claim input.start_of(first) <= other < input.start_of(end)
-
-  numbering.bounds_rise(input.offsets, input.parent.size)
-  events.row_has_an_event(input, row)
 }

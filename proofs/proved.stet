@@ -136,8 +136,6 @@ proof fn relatives_by_particle(
     ancestry.is_relative(event.links(), particle, relation, relative)
       and passes(event.row_of(relative))
   }
-
-  model.relatives_in_event(event.input, event.index, particle, relation)
 }
 
 proof fn relatives_pass_alike(

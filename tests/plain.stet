@@ -244,12 +244,7 @@ fn relatives(input: Columns, row: Int, relation: Relation) -> List<Int> {
   parents = input.parent[start..input.offsets[event + 1]]
   particle = row - start
   var found = List<Int>()
-  prove parents == input.links_of(event)
   for other in 0..parents.size {
-    invariant every each in found {
-      start <= each < start + other and model.is_relative(input, row, relation, each)
-    }
-
     invariant every each in start..start + other {
       if model.is_relative(input, row, relation, each) { found.has(each) }
     }
@@ -276,7 +271,6 @@ fn descends(parents: [i32], particle: Int, elder: Int) -> Bool {
   var at = particle
   while parents[at] != -1 {
     decreases ancestry.depth(parents, at)
-    invariant 0 <= at < parents.size
     invariant ancestry.descends(parents, at, elder) == ancestry.descends(parents, particle, elder)
 
     proof ancestry.parent_is_shallower(parents, at)

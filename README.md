@@ -144,8 +144,6 @@ A family condition tests the condition inside it once on the whole block, and th
 
 `thin` and `compact` always end, and no index, sum or check in them can panic, unless `compact` is given a column of the wrong size.
 
-A family condition's walk through an event of n particles takes at most 10 (n + 1) of Stet's steps, which are roughly passes of a loop, whatever the event's shape and order (families.stet).
-
 ### Where the proofs stop
 - Memory is assumed not to run out. That the stack holds the deepest conditions that are accepted is only tested.
 - `pt` and `abs_eta` are proved to follow the formulas in NOTES.md. That those give the true values is only tested, over the whole range of 32-bit floats. The proofs treat all NaNs as one value.
@@ -155,9 +153,9 @@ A family condition's walk through an event of n particles takes at most 10 (n + 
 ### Only tested
 - The texts of errors and reports.
 - That the quick test on links passes ordinary events (forests.stet). If it didn't, they would still be accepted, but slowly.
-- That a whole selection by family takes linear time, and that nesting adds its conditions' times. Apart from that walk, nothing is proved about time or memory.
+- That a family condition takes linear time, and that nesting adds the conditions' times. Nothing is proved about time or memory.
 
-The tests compare the package with the plain version on every forest of four particles with every set of survivors and every family condition, and on random events with ties, NaNs and long chains. The scripts in test/ repeat that with real vector instructions and threads, with and without AVX-512. They also try event sizes around the limits of a block, several analyses of the same events at once, the deepest conditions, a million events, and samples of both shapes above. The plain version is too slow for family conditions on an event of a million particles, so test/pedigrees.sh checks those against a sweep in order of birth, on chains, stars and three other shapes, in three orders. It has only been run on x86-64.
+The tests compare the package with the plain version on every forest of four particles with every set of survivors and every family condition, and on random events with ties, NaNs and long chains. The scripts in test/ repeat that with real vector instructions and threads, with and without AVX-512. They also try event sizes around the limits of a block, several analyses of the same events at once, the deepest conditions, a million events, and samples of both shapes above. The plain version is too slow for family conditions on an event of a million particles, so test/pedigrees.sh checks those against a sweep in order of birth, on chains, stars and three other shapes, in three orders, within a time limit. It has only been run on x86-64.
 
 ### Changing the code
 `stet doc FILE --code` prints a file without its proofs. The claims' terms are in model.stet, ancestry.stet and numbering.stet, and most lemmas are in proofs/. With nothing cached, `stet prove` takes a few minutes. Make a function that has a `proved require` `internal`, since if it's `pub`, each importer's release proves it again.

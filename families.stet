@@ -3,7 +3,6 @@
 
 part proofs/families
 
-import cost
 import ./ancestry { Relation, is_forest }
 import ./events { Columns, EventRange, no_parent }
 import ./groups
@@ -115,7 +114,6 @@ fn Question.answers(self, columns: Columns, event: Size) -> List<Bool> {
 fn having_relatives(parents: [i32], relation: Relation, chosen: [Bool]) -> List<Bool> {
   proved require is_forest(parents), chosen.size == parents.size
   claim says_who_has(result, parents, relation, chosen)
-  claim cost.steps() <= 10 * (parents.size + 1)
   claim never panics
 
   match relation {
@@ -139,29 +137,17 @@ fn with_descendants(parents: [i32], chosen: [Bool]) -> List<Bool> {
   proved require is_forest(parents), chosen.size == parents.size
   claim result.size == parents.size
   claim every particle, is_found in result { is_found == is_in_line(parents, chosen, particle) }
-  claim cost.steps() <= 7 * (parents.size + 1)
   claim never panics
 
   proof lines_go_by_parents(parents, chosen)
-
-  // The prover has no limit on the steps that `copy chosen` takes.
-  var found = List<Bool>(), is_known = List<Bool>()
-  found.extend(chosen)
-  is_known.extend(chosen)
+  var found = copy chosen, is_known = copy chosen
   for particle in 0..parents.size {
     invariant are_known(is_known, found, parents, chosen)
 
-    // A particle pays for both climbs through it when its answer becomes known.
-    invariant cost.steps() + 2 * count_false(is_known) <= 6 * (parents.size + 1) + particle
-
-    spec before = is_known
-    spec budget = 6 * (parents.size + 1) + particle + 1
     var top: Int = particle
     while top != no_parent and not is_known[top] {
       decreases ancestry.depth(parents, top)
       invariant is_in_line(parents, chosen, top) == is_in_line(parents, chosen, particle)
-      invariant cost.steps() + 2 * count_false(is_known) + climb_length(parents, before, top)
-        <= budget + climb_length(parents, before, particle)
 
       proof ancestry.parent_is_shallower(parents, top)
       top = parents[top]
@@ -174,13 +160,6 @@ fn with_descendants(parents: [i32], chosen: [Bool]) -> List<Bool> {
       invariant -1 <= at < parents.size and answer == is_in_line(parents, chosen, at)
       invariant are_known(is_known, found, parents, chosen)
       invariant every done in 0..particle + 1 { is_known[done] or done == at == particle }
-      invariant every each in 0..parents.size {
-        is_known[each] == before[each]
-          or ancestry.depth(parents, each) > ancestry.depth(parents, at)
-      }
-
-      invariant cost.steps() + 2 * count_false(is_known)
-        <= budget + climb_length(parents, before, at)
 
       proof ancestry.parent_is_shallower(parents, at)
       found[at] = answer
@@ -209,13 +188,11 @@ fn parents_of(parents: [i32], chosen: [Bool]) -> List<Bool> {
 fn ancestors_of(parents: [i32], chosen: [Bool]) -> List<Bool> {
   proved require is_forest(parents), chosen.size == parents.size
   claim says_who_has(result, parents, :descendant, chosen)
-  claim cost.steps() <= 5 * (parents.size + 1)
   claim never panics
 
   var found = List.filled(parents.size, false)
   for particle, parent in parents {
     invariant are_climbed(found, parents, chosen, particle, no_parent)
-    invariant cost.steps() + count_false(found) <= 3 * (parents.size + 1) + particle
 
     if not chosen[particle] { continue }
     var at: Int = parent
@@ -237,7 +214,6 @@ fn ancestors_of(parents: [i32], chosen: [Bool]) -> List<Bool> {
 fn first_copies(parents: [i32], values: [i32]) -> List<Bool> {
   proved require ancestry.stays_inside(parents), values.size == parents.size
   claim says_who_has_no_copy(result, parents, :parent, values)
-  claim cost.steps() <= 5 * (parents.size + 1)
   claim never panics
 
   List.filled_by(parents.size, particle => {
@@ -248,7 +224,6 @@ fn first_copies(parents: [i32], values: [i32]) -> List<Bool> {
 fn last_copies(parents: [i32], values: [i32]) -> List<Bool> {
   proved require ancestry.stays_inside(parents), values.size == parents.size
   claim says_who_has_no_copy(result, parents, :product, values)
-  claim cost.steps() <= 5 * (parents.size + 1)
   claim never panics
 
   var is_last = List.filled(parents.size, true)

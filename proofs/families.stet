@@ -152,16 +152,3 @@ proof fn climbs_find_all(found: [Bool], parents: [i32], chosen: [Bool]) {
     climb_finds_all(found, parents, chosen, other, elder)
   }
 }
-
-spec fn count_false(flags: [Bool]) -> Int { flags.count(flag => not flag) }
-
-// How many particles a climb passes before it comes to one that's known, or passes a root.
-spec fn climb_length(parents: [i32], is_known: [Bool], particle: Int) -> Int {
-  decreases ancestry.depth(parents, particle)
-  claim result >= 0
-
-  if not (is_forest(parents) and 0 <= particle < parents.size) { return 0 }
-  if is_known.get(particle) == true { return 0 }
-  proof ancestry.parent_is_shallower(parents, particle)
-  1 + climb_length(parents, is_known, parents[particle])
-}

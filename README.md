@@ -118,7 +118,7 @@ Each run checks 120 million particles with eight fields (3.8 GB), and thins them
 
 One core takes three to five times as long, and AVX2 alone up to about a half longer. A call on a few particles takes about a microsecond. bench/main.stet times the plain version too, which is about 15 to 50 times slower.
 
-Most of the time goes to reading memory, and to the system's clearing of fresh pages. Batches are quicker because their memory is reused. Up to about 7 million particles, each field is written by one core, so on a machine with more cores than fields, thin several batches at once.
+Most of the time goes to reading memory, and to the system's clearing of fresh pages. Batches avoid the clearing, since their memory is reused. Up to about 7 million particles, each field is written by one core, so on a machine with more cores than fields, thin several batches at once.
 
 A first pass turns the cuts into a bit mask for each block of events (blocks.stet), and each cut skips the cache lines that earlier ones emptied. A second fills the output's columns (survivors.stet), 16 rows to a shuffle (compaction.stet). Links are followed 16 at a time, and take at worst n log n steps, however long the decay chains are (links.stet).
 

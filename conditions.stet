@@ -241,7 +241,7 @@ simd fn keep_unlisted(column: [i32], list: [i32], edit mask: Mask) {
   }
 }
 
-inline fn pt(px: F32, py: F32) -> F32 { F32((square(px) + square(py)).sqrt()) }
+internal inline fn pt(px: F32, py: F32) -> F32 { F32((square(px) + square(py)).sqrt()) }
 
 inline fn squared_slope(px: F32, py: F32, pz: F32) -> F64 { square(pz) / (square(px) + square(py)) }
 

@@ -6,6 +6,7 @@ import ./conditions
 import ./events { Columns, EventRange }
 import ./families
 import ./groups
+import ./hardest
 import ./model { is_kept, is_left }
 import ./numbering
 import ./row_masks { Mask, Route }
@@ -59,6 +60,7 @@ pub data Block {
   survivor_count: Size,
   kept_events: List<KeptEvent>,
   removed_by_cut: List<Int>,
+  removed_by_limit: Int,
   dropped_particles: Size,
 }
 
@@ -97,7 +99,8 @@ internal fn select(columns: Columns, selection: Selection, first: Size, end: Siz
   offsets = columns.offsets[first..end + 1]
   var keep = Mask(offsets[0], offsets[end - first])
   spec whole = keep
-  removed_by_cut = apply_selection(columns, selection, EventRange { first, end }, edit keep)
+  (removed_by_cut, removed_by_limit) =
+    apply_selection(columns, selection, EventRange { first, end }, edit keep)
   prove every cut, removed in removed_by_cut {
     removed == model.removed_by(columns, selection, cut, offsets[0], offsets[end - first])
   } by {
@@ -145,6 +148,7 @@ internal fn select(columns: Columns, selection: Selection, first: Size, end: Siz
     survivor_count,
     kept_events,
     removed_by_cut,
+    removed_by_limit,
     dropped_particles,
   }
 }
@@ -174,22 +178,23 @@ fn remove_other_events(offsets: [Int], kept_events: [KeptEvent], edit keep: Mask
   keep.remove_range(gap_start, offsets[offsets.size - 1])
 }
 
-// Takes the unmarked particles that fail a cut out of `keep`, and returns how many each cut took.
+// Takes the unmarked particles that fail a cut or are over the limit out of `keep`. It returns how
+// many each cut took, and how many the limit did.
 fn apply_selection(
   columns: Columns,
   selection: Selection,
   range: EventRange,
   edit keep: Mask,
-) -> List<Int> {
+) -> (List<Int>, Int) {
   proved require families.is_for(keep, columns, range), selection.suits(columns)
 
   // A marked particle stays whatever the cuts say, and any other only if it passes them all.
   claim keep.narrows(old keep, row => is_left(columns, selection, row))
 
   // Setting the marked particles aside, and putting them back, doesn't upset the counts.
-  claim result.sum() == (old keep).rows().size - keep.rows().size
-  claim result.size == selection.cuts.size
-  claim every cut, removed in result {
+  claim result.0.sum() + result.1 == (old keep).rows().size - keep.rows().size
+  claim result.0.size == selection.cuts.size
+  claim every cut, removed in result.0 {
     removed == (old keep).count_where(row => model.is_removed_by(columns, selection, cut, row))
   }
 
@@ -217,7 +222,8 @@ fn apply_selection(
     )
   }
 
-  removed_by_cut
+  limit = selection.max_particles else return (removed_by_cut, 0)
+  (removed_by_cut, hardest.apply_limit(columns, limit, range, marked, edit keep))
 }
 
 fn apply_cuts(

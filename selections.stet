@@ -30,11 +30,17 @@ pub data Selection {
   // A particle is removed by the first of these that it fails.
   cuts: List<Condition> = [],
 
-  // A particle that passes any of these is marked for retention, and no cut removes it.
+  // A particle that passes any of these is marked for retention, and neither a cut nor the limit
+  // removes it.
   retain: List<Condition> = [],
 
-  // An event that's left with fewer particles than this is dropped.
+  // An event that's left with fewer particles than this, after the limit, is dropped.
   min_particles: Size = 1,
+
+  // If the cuts leave an event with more particles than this limit, the unmarked ones with the
+  // least `pt` are removed, until this many are left or all are marked. A NaN goes before any
+  // number, and of two equals, the later goes first.
+  max_particles: Size? = none,
 }
 
 // How many conditions that hold others may lie inside one another. Each level takes stack, and

@@ -38,6 +38,10 @@ pub data Report {
   // The events that were left too small, and the particles that they still had.
   dropped_events: Int,
   dropped_particles: Int,
+
+  // How many particles passed the cuts, and were removed by `max_particles`. That too includes
+  // particles in events that were then dropped.
+  removed_by_limit: Int = 0,
 }
 
 pub spec fn Report.is_of(self, input: Columns, selection: Selection) -> Bool {
@@ -51,7 +55,8 @@ pub Report is Shown {
   fn text(self) -> Text {
     dropped = @dropped_events.with_noun("event", "events")
     left = @dropped_particles.with_noun("particle", "particles")
-    "removed by each cut: {@removed_by_cut}; dropped: {dropped}, with {left} left"
+    over = if @removed_by_limit == 0 { "" } else { "; over the limit: {@removed_by_limit}" }
+    "removed by each cut: {@removed_by_cut}; dropped: {dropped}, with {left} left{over}"
   }
 }
 
@@ -168,5 +173,6 @@ fn report_on(
     removed_by_cut,
     dropped_events: event_count - selected.sum(block => block.kept_events.size),
     dropped_particles: selected.sum(block => block.dropped_particles),
+    removed_by_limit: selected.sum(block => block.removed_by_limit),
   }
 }

@@ -27,6 +27,15 @@ test "it equals the plain version on family conditions, in any blocks" (seed: u6
   }
 }
 
+test "it equals the plain version with a limit, in any blocks" (seed: u64) {
+  var rng = random.new(seed)
+  event_count = rng.below(15)
+  input = Events(awkward.columns(edit rng, event_count))
+  for max_rows in [0, 64, rows_per_block] {
+    expect_plain_answer(input, awkward.limited_selection(edit rng), max_rows)
+  }
+}
+
 test "it equals the plain version when there are too many blocks to append" {
   var rng = random.new(1)
   input = Events(awkward.columns(edit rng, 900))

@@ -91,6 +91,14 @@ pub fn family_selection(edit rng: Rng) -> Selection {
   }
 }
 
+// A selection of either kind, with a limit on an event's size.
+pub fn limited_selection(edit rng: Rng) -> Selection {
+  var limited = if rng.chance(0.2) { family_selection(edit rng) } else { selection(edit rng) }
+  largest = [2, 10, 100][rng.below(3)]
+  limited.max_particles = Size(rng.below(largest + 1))
+  limited
+}
+
 // It has at most this many levels above the conditions on a particle's own fields.
 pub fn family_condition(edit rng: Rng, levels: Size) -> Condition {
   if levels == 0 { return condition(edit rng) }

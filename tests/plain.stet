@@ -63,6 +63,9 @@ pub fn thin(input: Columns, selection: Selection) -> Outcome {
       }
     }
 
+    size_after_cuts = survivors.size
+    apply_limit(input, selection, edit survivors)
+    report.removed_by_limit += size_after_cuts - survivors.size
     if survivors.size < selection.min_particles {
       report.dropped_events += 1
       report.dropped_particles += survivors.size
@@ -100,6 +103,32 @@ pub fn thin(input: Columns, selection: Selection) -> Outcome {
   }
 
   Outcome { columns: output, source_events, report }
+}
+
+// Removes the softest of an event's unmarked rows, one at a time, while there are too many rows.
+fn apply_limit(input: Columns, selection: Selection, edit rows: List<Int>) {
+  limit = selection.max_particles else return
+  var unmarked = rows.filter(row => not passes_any(input, row, selection.retain))
+  while rows.size > limit and not unmarked.is_empty() {
+    removed = softest(input, unmarked)
+    rows.retain(row => row != removed)
+    unmarked.retain(row => row != removed)
+  }
+}
+
+fn softest(input: Columns, rows: [Int]) -> Int {
+  var found = rows[0]
+  for row in rows {
+    if is_softer(input, row, found) { found = row }
+  }
+
+  found
+}
+
+fn is_softer(input: Columns, row: Int, other: Int) -> Bool {
+  (own, others) = (pt(input, row), pt(input, other))
+  if own == others or (own.is_nan() and others.is_nan()) { return row > other }
+  own.is_nan() or own < others
 }
 
 // Climbs from a row until it meets a survivor of its event, whose first row is `start`.
@@ -289,7 +318,7 @@ fn is_within(input: Columns, row: Int, quantity: Quantity, low: F32, high: F32) 
     :px => input.px[row]
     :py => input.py[row]
     :pz => input.pz[row]
-    :pt => F32(squared_pt(input, row).sqrt())
+    :pt => pt(input, row)
     :field(name) => field_at(input.floats, name, row)
 
     // Pseudorapidity is compared by the square of its sinh, which is pz / pt.
@@ -307,6 +336,8 @@ fn squared_sinh(limit: F32) -> F64 {
   slope = F64(limit).sinh()
   min(slope * slope.abs(), F64.max_value())
 }
+
+fn pt(input: Columns, row: Int) -> F32 { F32(squared_pt(input, row).sqrt()) }
 
 fn squared_pt(input: Columns, row: Int) -> F64 {
   (px, py) = (F64(input.px[row]), F64(input.py[row]))

@@ -36,6 +36,19 @@ test "cuts, retention and a smallest size act together" {
   }
 }
 
+test "the limit takes the softest unmarked particles that the cuts leave" {
+  selection = Selection {
+    cuts: [:at_least(:energy, 2.0)],
+    retain: [:one_of("pdg_id", [15])],
+    max_particles: 2,
+  }
+
+  outcome = thin(three_events(), selection)
+  expect outcome.columns.energy == [2.0, 3.0, 60.0, 70.0, 9.0, 90.0]
+  expect outcome.columns.parent == [-1, 0, -1, 0, 1, -1]
+  expect outcome.report.removed_by_cut == [1] and outcome.report.removed_by_limit == 3
+}
+
 test "an empty selection changes nothing" {
   expect thin(three_events(), Selection {}).columns == three_events()
 }

@@ -3,7 +3,7 @@
 import random { Rng }
 import sim
 import tasks
-import thinner { Columns, Events, Selection }
+import thinner { Columns, Condition, Events, Report, Selection }
 import ./awkward
 
 fn some_events(edit rng: Rng) -> Events { Events(awkward.columns(edit rng, 15)) }
@@ -123,6 +123,50 @@ test "retaining the ancestors of those that pass leaves every survivor its paren
       }
     }
   }
+}
+
+fn size_of(events: Events, event: Int) -> Int {
+  events.columns.offsets[event + 1] - events.columns.offsets[event]
+}
+
+test "the limit takes just an event's excess, and leaves the cuts' counts alone" (seed: u64) {
+  var rng = random.new(seed)
+  input = some_events(edit rng)
+  limit = Size(rng.below(20))
+  unlimited = Selection { cuts: awkward.selection(edit rng).cuts, min_particles: 0 }
+  before = thinner.thin(input, unlimited)
+  after = thinner.thin(input, Selection { ..unlimited, max_particles: limit })
+  for event in 0..input.event_count() {
+    expect size_of(after.events, event) == min(size_of(before.events, event), limit)
+  }
+
+  expect after.report == Report {
+    ..before.report,
+    removed_by_limit: before.events.particle_count() - after.events.particle_count(),
+  }
+}
+
+test "a marked particle outlives any limit" (seed: u64) {
+  var rng = random.new(seed)
+  input = some_events(edit rng)
+  selection = Selection {
+    ..awkward.limited_selection(edit rng),
+    retain: [:one_of("kind", [2])],
+    min_particles: 1,
+  }
+
+  output = thinner.thin(input, selection).events
+  expect int_field(output, "kind").count(kind => kind == 2)
+    == int_field(input, "kind").count(kind => kind == 2)
+}
+
+test "a cut on pt gives the same survivors before the limit as after it" (seed: u64) {
+  var rng = random.new(seed)
+  input = some_events(edit rng)
+  limited = Selection { max_particles: Size(rng.below(20)) }
+  cuts: List<Condition> = [:at_least(:pt, F32(rng.below(8)))]
+  expect surviving_rows(input, Selection { ..limited, cuts })
+    == surviving_rows(thinner.thin(input, limited).events, Selection { cuts })
 }
 
 data Vertex { z: F64, is_primary: Bool }

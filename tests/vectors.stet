@@ -46,6 +46,14 @@ fn family_differences(seed: Int) -> List<Text> {
   plain.differences(plain.thin(input.columns, selection), thinner.thin(input, selection))
 }
 
+fn limit_differences(seed: Int) -> List<Text> {
+  var rng = random.new(seed)
+  event_count = rng.below(if seed % 100 == 0 { 5000 } else { 20 })
+  input = Events(awkward.columns(edit rng, event_count))
+  selection = awkward.limited_selection(edit rng)
+  plain.differences(plain.thin(input.columns, selection), thinner.thin(input, selection))
+}
+
 // Changes one link, which may or may not make the events invalid.
 fn judges_links_plainly(seed: Int) -> Bool {
   var rng = random.new(seed)
@@ -90,6 +98,7 @@ fn shares_its_input() -> Bool {
   input = Events(awkward.columns(edit rng, 5000))
   selections = List.filled_by(16, _ => awkward.selection(edit rng))
     + List.filled_by(8, _ => awkward.family_selection(edit rng))
+    + List.filled_by(8, _ => awkward.limited_selection(edit rng))
   results = parallel.map(selections, selection => thinner.thin(input, selection))
   every at, selection in selections {
     plain.differences(plain.thin(input.columns, selection), results[at]).is_empty()
@@ -119,7 +128,7 @@ fn handles_deepest_families() -> Bool {
 
 fn main() -> u8 {
   for seed in 0..3000 {
-    found = differences(seed) + family_differences(seed)
+    found = differences(seed) + family_differences(seed) + limit_differences(seed)
     if not found.is_empty() {
       Log.line("with seed {seed}, the two versions differ in {found.join(", ")}")
       return 1

@@ -1,4 +1,4 @@
-// Times a whole analysis, which checks a sample once, and then thins each batch by four selections
+// Times a whole analysis, which checks a sample once, and then thins each batch by six selections
 // in turn. With `compare` for ROUNDS, it checks each answer against the plain version's instead.
 
 import thinner { Condition, Events, Selection }
@@ -36,7 +36,17 @@ fn selections(shape: Shape) -> List<(Text, Selection)> {
     retain: [:all_of([:one_of("pdg_id", [25]), :last_copy("pdg_id")])],
   }
 
-  [("typical", typical), ("skim", skim), ("loose", loose), ("family", family)]
+  leptons = Selection { cuts: [:one_of("pdg_id", [11, -11, 13, -13])], max_particles: 4 }
+  leading = Selection { ..typical, max_particles: shape.largest / 4 }
+
+  [
+    ("typical", typical),
+    ("skim", skim),
+    ("loose", loose),
+    ("family", family),
+    ("leptons", leptons),
+    ("leading", leading),
+  ]
 }
 
 fn main() -> u8 {

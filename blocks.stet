@@ -79,6 +79,8 @@ pub spec fn Block.is_selected(
     and @survivor_count == @keep.rows().size
     and lists_kept_events(@kept_events, input, selection, first, end)
     and @dropped_particles == model.dropped_particles(input, selection, first, end)
+    and @removed_by_limit
+      == model.removed_by_limit(input, selection, input.start_of(first), input.start_of(end))
     and @removed_by_cut.size == selection.cuts.size
     and every cut, removed in @removed_by_cut {
       removed == model.removed_by(input, selection, cut, input.start_of(first), input.start_of(end))
@@ -106,6 +108,8 @@ internal fn select(columns: Columns, selection: Selection, first: Size, end: Siz
   } by {
     counts_of_a_block(whole, columns, selection, cut, offsets[0], offsets[end - first])
   }
+
+  proof limit_count_of_a_block(whole, columns, selection, offsets[0], offsets[end - first])
 
   // Whether an event stays is hard to predict, so each is written, and only those that stay count.
   ranks = keep.ranks(offsets)
@@ -187,8 +191,11 @@ fn apply_selection(
   edit keep: Mask,
 ) -> (List<Int>, Int) {
   proved require families.is_for(keep, columns, range), selection.suits(columns)
+  proved require every row in columns.start_of(range.first)..columns.start_of(range.end) {
+    keep.has(row)
+  }
 
-  // A marked particle stays whatever the cuts say, and any other only if it passes them all.
+  // A marked particle stays whatever the cuts and the limit say.
   claim keep.narrows(old keep, row => is_left(columns, selection, row))
 
   // Setting the marked particles aside, and putting them back, doesn't upset the counts.
@@ -198,6 +205,7 @@ fn apply_selection(
     removed == (old keep).count_where(row => model.is_removed_by(columns, selection, cut, row))
   }
 
+  claim result.1 == (old keep).count_where(row => model.is_over_limit(columns, selection, row))
   claim never panics except ["deep recursion"]
 
   var marked = copy keep
@@ -222,8 +230,10 @@ fn apply_selection(
     )
   }
 
-  limit = selection.max_particles else return (removed_by_cut, 0)
-  (removed_by_cut, hardest.apply_limit(columns, limit, range, marked, edit keep))
+  spec uncut = keep
+  removed_by_limit = hardest.apply_limit(columns, selection, range, marked, edit keep)
+  proof limit_follows_cuts(old keep, uncut, keep, columns, selection)
+  (removed_by_cut, removed_by_limit)
 }
 
 fn apply_cuts(

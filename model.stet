@@ -122,10 +122,80 @@ pub spec fn is_marked(input: Columns, selection: Selection, row: Int) -> Bool {
   passes_any(input, row, selection.retain)
 }
 
-// Whether a particle is left after the cuts. Its event may still be dropped.
+// Whether a particle is left after the cuts and the limit. Its event may still be dropped.
 pub spec fn is_left(input: Columns, selection: Selection, row: Int) -> Bool {
   opaque
+  is_uncut(input, selection, row) and not is_over_limit(input, selection, row)
+}
+
+pub spec fn is_uncut(input: Columns, selection: Selection, row: Int) -> Bool {
   is_marked(input, selection, row) or passes_all(input, row, selection.cuts)
+}
+
+pub spec fn size_after_cuts(input: Columns, selection: Selection, event: Int) -> Int {
+  count_in(input, event, row => is_uncut(input, selection, row))
+}
+
+// How many of an event's rows pass a test.
+pub spec fn count_in(input: Columns, event: Int, is_counted: fn(Int) -> Bool) -> Int {
+  those(input.start_of(event), input.start_of(event + 1), is_counted).size
+}
+
+// How many of the rows from..to the limit removes.
+pub spec fn removed_by_limit(input: Columns, selection: Selection, from: Int, to: Int) -> Int {
+  those(from, to, row => is_over_limit(input, selection, row)).size
+}
+
+pub spec fn is_over_limit(input: Columns, selection: Selection, row: Int) -> Bool {
+  opaque
+  limit = selection.max_particles else return false
+  event = input.event_of(row)
+  is_among_softest(input, selection, event, size_after_cuts(input, selection, event) - limit, row)
+}
+
+// Whether it's one of the `count` softest of an event's removable particles.
+pub spec fn is_among_softest(
+  input: Columns,
+  selection: Selection,
+  event: Int,
+  count: Int,
+  row: Int,
+) -> Bool {
+  is_removable(input, selection, row)
+    and count_softer(input, selection, input.start_of(event), input.start_of(event + 1), row)
+      < count
+}
+
+// The limit can only remove an unmarked particle that the cuts have left.
+pub spec fn is_removable(input: Columns, selection: Selection, row: Int) -> Bool {
+  opaque
+  is_uncut(input, selection, row) and not is_marked(input, selection, row)
+}
+
+// How many of the rows from..to are removable, and softer than this one.
+pub spec fn count_softer(
+  input: Columns,
+  selection: Selection,
+  from: Int,
+  to: Int,
+  row: Int,
+) -> Int {
+  those(
+    from,
+    to,
+    other => is_removable(input, selection, other) and is_softer(input, other, row),
+  ).size
+}
+
+pub spec fn is_softer(input: Columns, row: Int, other: Int) -> Bool {
+  opaque
+  is_softer_by(pt_at(input, row) else F32.nan(), row, pt_at(input, other) else F32.nan(), other)
+}
+
+// The same, for two particles with these values of pt, at these positions.
+pub spec fn is_softer_by(pt: F32, position: Int, other_pt: F32, other_position: Int) -> Bool {
+  if pt.is_nan() != other_pt.is_nan() { return pt.is_nan() }
+  if pt.is_nan() or pt == other_pt { position > other_position } else { pt < other_pt }
 }
 
 pub spec fn is_removed_by(input: Columns, selection: Selection, cut: Int, row: Int) -> Bool {
@@ -196,7 +266,7 @@ pub spec fn is_within(input: Columns, row: Int, quantity: Quantity, low: F32, hi
     :px => input.px.get(row)
     :py => input.py.get(row)
     :pz => input.pz.get(row)
-    :pt => squared_pt(input, row).map(square => F32(square.sqrt()))
+    :pt => pt_at(input, row)
     :field(name) => input.floats.get(name)?.get(row)
 
     // The sinh of a pseudorapidity is pz / pt.
@@ -217,6 +287,10 @@ spec fn squared_sinh(eta: F32) -> F64 {
 
 spec fn squared_slope(input: Columns, row: Int) -> F64? {
   squared(try input.pz.get(row)) / (try squared_pt(input, row))
+}
+
+pub spec fn pt_at(input: Columns, row: Int) -> F32? {
+  squared_pt(input, row).map(square => F32(square.sqrt()))
 }
 
 spec fn squared_pt(input: Columns, row: Int) -> F64? {

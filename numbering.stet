@@ -78,6 +78,21 @@ pub proof fn those_split(
   if from < to { those_split(from, to - 1, either, one, other) }
 }
 
+// If each number that passes one test passes another, at least as many pass that, and more if any
+// passes it alone.
+pub proof fn those_fewer(from: Int, to: Int, narrow: fn(Int) -> Bool, wide: fn(Int) -> Bool) {
+  require every number in from..to { wide(number) or not narrow(number) }
+  decreases to - from
+  claim those(from, to, narrow).size <= those(from, to, wide).size
+  claim every number in from..to {
+    if wide(number) and not narrow(number) {
+      those(from, to, narrow).size < those(from, to, wide).size
+    }
+  }
+
+  if from < to { those_fewer(from, to - 1, narrow, wide) }
+}
+
 // Moving a test along by `shift` moves the numbers that pass it.
 pub proof fn those_shift(size: Int, shift: Int, passes: fn(Int) -> Bool, moved: fn(Int) -> Bool) {
   require every number in 0..size { passes(number) == moved(shift + number) }

@@ -49,6 +49,7 @@ pub spec fn Report.is_of(self, input: Columns, selection: Selection) -> Bool {
   @removed_by_cut == model.removed_by_cuts(input, selection, input.parent.size)
     and @dropped_events == event_count - model.kept_events(input, selection, 0, event_count).size
     and @dropped_particles == model.dropped_particles(input, selection, 0, event_count)
+    and @removed_by_limit == model.removed_by_limit(input, selection, 0, input.parent.size)
 }
 
 pub Report is Shown {
@@ -148,6 +149,7 @@ fn report_on(
   prove every count in 0..selected.size + 1 {
     0 <= selected[..count].sum(block => block.kept_events.size) <= event_count
       and 0 <= selected[..count].sum(block => block.dropped_particles) <= source.input.parent.size
+      and 0 <= selected[..count].sum(block => block.removed_by_limit) <= source.input.parent.size
       and every cut in 0..cut_count {
         0 <= selected[..count].sum(block => block.removed_by_cut[cut]) <= source.input.parent.size
       }

@@ -8,7 +8,7 @@ spec fn spans(mask: Mask, input: Columns, first: Int, end: Int) -> Bool {
   mask.spans(input.start_of(first), input.start_of(end))
 }
 
-// A block's mask, after the cuts.
+// A block's mask, after the cuts and the limit.
 spec fn has_rows_left(
   mask: Mask,
   input: Columns,
@@ -87,6 +87,55 @@ proof fn counts_of_a_block(
     whole.end(),
     row => whole.has(row) and model.is_removed_by(input, selection, cut, row),
     row => model.is_removed_by(input, selection, cut, row),
+  )
+}
+
+proof fn limit_count_of_a_block(
+  whole: Mask,
+  input: Columns,
+  selection: Selection,
+  from: Int,
+  to: Int,
+) {
+  require whole.start <= from <= to < whole.end()
+  require every row: Int { whole.has(row) == (from <= row < to) }
+  claim whole.count_where(row => model.is_over_limit(input, selection, row))
+    == model.removed_by_limit(input, selection, from, to)
+
+  numbering.those_within(
+    whole.start,
+    from,
+    to,
+    whole.end(),
+    row => whole.has(row) and model.is_over_limit(input, selection, row),
+    row => model.is_over_limit(input, selection, row),
+  )
+}
+
+// The limit only takes rows that the cuts have left, so none is counted twice.
+proof fn limit_follows_cuts(
+  whole: Mask,
+  uncut: Mask,
+  left: Mask,
+  input: Columns,
+  selection: Selection,
+) {
+  require uncut.narrows(whole, row => model.is_uncut(input, selection, row))
+  require left.narrows(uncut, row => not model.is_over_limit(input, selection, row))
+  claim left.narrows(whole, row => is_left(input, selection, row))
+  claim uncut.rows().size - left.rows().size
+    == whole.count_where(row => model.is_over_limit(input, selection, row))
+
+  prove every row in whole.start..whole.end() {
+    if model.is_over_limit(input, selection, row) { model.is_uncut(input, selection, row) }
+  }
+
+  numbering.those_split(
+    whole.start,
+    whole.end(),
+    row => uncut.has(row),
+    row => left.has(row),
+    row => whole.has(row) and model.is_over_limit(input, selection, row),
   )
 }
 

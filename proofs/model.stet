@@ -157,3 +157,57 @@ pub proof fn relatives_in_event(input: Columns, event: Int, particle: Int, relat
       == is_relative(input, start + particle, relation, start + other)
   }
 }
+
+// Of two particles, just one is the softer, and that puts them all in one order.
+pub proof fn softness_is_an_order(input: Columns, one: Int, two: Int, three: Int) {
+  claim Int(is_softer(input, one, two)) + Int(is_softer(input, two, one)) == Int(one != two)
+  claim if is_softer(input, one, two) and is_softer(input, two, three) {
+    is_softer(input, one, three)
+  }
+}
+
+// A harder particle has at least as many below it, and more if the softer is among those counted.
+pub proof fn harder_has_more_below(
+  input: Columns,
+  selection: Selection,
+  from: Int,
+  to: Int,
+  soft: Int,
+  hard: Int,
+) {
+  require is_softer(input, soft, hard)
+  claim count_softer(input, selection, from, to, soft)
+      + Int(from <= soft < to and is_removable(input, selection, soft))
+    <= count_softer(input, selection, from, to, hard)
+
+  prove every row in from..to {
+    if is_softer(input, row, soft) { row != soft and is_softer(input, row, hard) }
+  } by {
+    softness_is_an_order(input, row, soft, hard)
+  }
+
+  numbering.those_fewer(
+    from,
+    to,
+    row => is_removable(input, selection, row) and is_softer(input, row, soft),
+    row => is_removable(input, selection, row) and is_softer(input, row, hard),
+  )
+}
+
+// Which of an event's rows are over the limit.
+pub proof fn limit_in_event(input: Columns, selection: Selection, event: Int) {
+  require input.are_valid(), 0 <= event < input.event_count()
+  claim every row in input.start_of(event)..input.start_of(event + 1) {
+    is_over_limit(input, selection, row)
+      == (selection.max_particles is some(limit)
+        and is_among_softest(
+          input,
+          selection,
+          event,
+          size_after_cuts(input, selection, event) - limit,
+          row,
+        ))
+  } by {
+    events.row_is_in_one_event(input, event, row)
+  }
+}

@@ -10,6 +10,8 @@ proof fn blocks_add_up(source: Source, selected: [Block], count: Int) {
     == model.kept_events(input, selection, 0, end).size
   claim selected[..count].sum(block => block.dropped_particles)
     == model.dropped_particles(input, selection, 0, end)
+  claim selected[..count].sum(block => block.removed_by_limit)
+    == model.removed_by_limit(input, selection, 0, input.start_of(end))
   claim every cut in 0..selection.cuts.size {
     selected[..count].sum(block => block.removed_by_cut[cut])
       == model.removed_by(input, selection, cut, 0, input.start_of(end))
@@ -21,6 +23,7 @@ proof fn blocks_add_up(source: Source, selected: [Block], count: Int) {
     model.runs_join(input, selection, 0, first, end)
     numbering.bounds_rise(input.offsets, input.parent.size)
     (from, to) = (input.start_of(first), input.start_of(end))
+    numbering.those_join(0, from, to, row => model.is_over_limit(input, selection, row))
     prove every cut in 0..selection.cuts.size {
       model.removed_by(input, selection, cut, 0, to)
         == model.removed_by(input, selection, cut, 0, from)

@@ -194,6 +194,87 @@ pub proof fn harder_has_more_below(
   )
 }
 
+// How many of the rows from..to are among the `count` softest of the removable ones there.
+spec fn count_softest(input: Columns, selection: Selection, from: Int, to: Int, count: Int) -> Int {
+  those(
+    from,
+    to,
+    row => is_removable(input, selection, row)
+      and count_softer(input, selection, from, to, row) < count,
+  ).size
+}
+
+// A further row either isn't among the softest, or joins them and leaves one place fewer.
+proof fn softest_are_that_many(
+  input: Columns,
+  selection: Selection,
+  from: Int,
+  to: Int,
+  count: Int,
+) {
+  require count >= 0
+  decreases to - from
+  claim count_softest(input, selection, from, to, count)
+    == min(count, those(from, to, row => is_removable(input, selection, row)).size)
+
+  if from < to {
+    last = to - 1
+    joins = is_removable(input, selection, last)
+      and count_softer(input, selection, from, last, last) < count
+    places = count - Int(joins)
+    softest_are_that_many(input, selection, from, last, places)
+    softness_is_an_order(input, last, last, last)
+    numbering.those_fewer(
+      from,
+      last,
+      row => is_removable(input, selection, row) and is_softer(input, row, last),
+      row => is_removable(input, selection, row),
+    )
+    prove every row in from..last {
+      if is_removable(input, selection, row) {
+        (count_softer(input, selection, from, to, row) < count)
+          == (count_softer(input, selection, from, last, row) < places)
+      }
+    } by {
+      softness_is_an_order(input, row, last, last)
+      if is_softer(input, row, last) {
+        harder_has_more_below(input, selection, from, last, row, last)
+      } else {
+        harder_has_more_below(input, selection, from, last, last, row)
+      }
+    }
+
+    numbering.those_same(
+      from,
+      last,
+      row => is_removable(input, selection, row)
+        and count_softer(input, selection, from, to, row) < count,
+      row => is_removable(input, selection, row)
+        and count_softer(input, selection, from, last, row) < places,
+    )
+  }
+}
+
+// An event's `count` softest are that many, unless it has fewer that are removable.
+pub proof fn softest_of_event(input: Columns, selection: Selection, event: Int, count: Int) {
+  claim count_in(input, event, row => is_among_softest(input, selection, event, count, row))
+    == min(max(count, 0), count_in(input, event, row => is_removable(input, selection, row)))
+
+  (from, to) = (input.start_of(event), input.start_of(event + 1))
+  if count >= 0 {
+    softest_are_that_many(input, selection, from, to, count)
+    numbering.those_same(
+      from,
+      to,
+      row => is_among_softest(input, selection, event, count, row),
+      row => is_removable(input, selection, row)
+        and count_softer(input, selection, from, to, row) < count,
+    )
+  } else {
+    numbering.those_none(from, to, row => is_among_softest(input, selection, event, count, row))
+  }
+}
+
 // Which of an event's rows are over the limit.
 pub proof fn limit_in_event(input: Columns, selection: Selection, event: Int) {
   require input.are_valid(), 0 <= event < input.event_count()
@@ -210,4 +291,19 @@ pub proof fn limit_in_event(input: Columns, selection: Selection, event: Int) {
   } by {
     events.row_is_in_one_event(input, event, row)
   }
+}
+
+// Each row that the cuts leave is either over the limit, or left.
+pub proof fn limit_shares_the_uncut(input: Columns, selection: Selection, from: Int, to: Int) {
+  claim those(from, to, row => is_uncut(input, selection, row)).size
+    == removed_by_limit(input, selection, from, to)
+      + those(from, to, row => is_left(input, selection, row)).size
+
+  numbering.those_split(
+    from,
+    to,
+    row => is_uncut(input, selection, row),
+    row => is_over_limit(input, selection, row),
+    row => is_left(input, selection, row),
+  )
 }

@@ -48,14 +48,15 @@ pub fn thin(input: Columns, selection: Selection) -> Outcome {
     invariant counts_rows_before(report, input, selection, input.offsets[event])
     invariant report.dropped_events == event - source_events.size
     invariant report.dropped_particles == model.dropped_particles(input, selection, 0, event)
+    invariant report.removed_by_limit
+      == model.removed_by_limit(input, selection, 0, input.offsets[event])
 
     start = input.offsets[event]
     var survivors = List<Int>()
     for row in start..input.offsets[event + 1] {
-      invariant survivors == those(start, row, each => model.is_left(input, selection, each))
+      invariant survivors == those(start, row, each => model.is_uncut(input, selection, each))
       invariant counts_rows_before(report, input, selection, row)
 
-      proof unfold model.is_left(input, selection, row)
       is_marked = selection.retain.any(condition => passes(input, row, condition))
       match selection.cuts.find_where(cut => not passes(input, row, cut)) {
         some(cut) if not is_marked => report.removed_by_cut[cut] += 1
@@ -64,7 +65,8 @@ pub fn thin(input: Columns, selection: Selection) -> Outcome {
     }
 
     size_after_cuts = survivors.size
-    apply_limit(input, selection, edit survivors)
+    apply_limit(input, selection, edit survivors, proof_only(event))
+    proof limit_counts_add(input, selection, event)
     report.removed_by_limit += size_after_cuts - survivors.size
     if survivors.size < selection.min_particles {
       report.dropped_events += 1
@@ -106,19 +108,58 @@ pub fn thin(input: Columns, selection: Selection) -> Outcome {
 }
 
 // Removes the softest of an event's unmarked rows, one at a time, while there are too many rows.
-fn apply_limit(input: Columns, selection: Selection, edit rows: List<Int>) {
+fn apply_limit(input: Columns, selection: Selection, edit rows: List<Int>, event: ProofOnly<Int>) {
+  proved require input.are_valid(), 0 <= event < input.event_count()
+  proved require rows == those(
+    input.start_of(event),
+    input.start_of(event + 1),
+    row => model.is_uncut(input, selection, row),
+  )
+  claim rows == model.rows_left(input, selection, event)
+
+  proof removal_begins(input, selection, event)
   limit = selection.max_particles else return
-  var unmarked = rows.filter(row => not passes_any(input, row, selection.retain))
+  var unmarked = List<Int>()
+  for at, row in rows {
+    invariant are_unmarked_of(unmarked, rows[..at], input, selection)
+
+    if not passes_any(input, row, selection.retain) { unmarked.push(row) }
+  }
+
   while rows.size > limit and not unmarked.is_empty() {
+    decreases rows.size
+    invariant rows.size == old rows.size or limit <= rows.size < old rows.size
+    invariant rows == rows_after(input, selection, event, old rows.size - rows.size)
+    invariant are_unmarked_of(unmarked, rows, input, selection)
+
     removed = softest(input, unmarked)
+    proof softest_goes_next(input, selection, event, old rows.size - rows.size, unmarked, removed)
     rows.retain(row => row != removed)
     unmarked.retain(row => row != removed)
   }
+
+  proof removal_ends(input, selection, event, old rows.size - rows.size)
 }
 
 fn softest(input: Columns, rows: [Int]) -> Int {
+  proved require input.are_valid(), every row in rows { 0 <= row < input.parent.size }
+  claim rows.has(result)
+    and every row in rows { row == result or model.is_softer(input, result, row) }
+
   var found = rows[0]
-  for row in rows {
+  for at, row in rows {
+    invariant rows.has(found)
+      and every done in rows[..at] { done == found or model.is_softer(input, found, done) }
+
+    prove every other in rows {
+      (row == found or model.is_softer(input, row, found) or model.is_softer(input, found, row))
+        and if model.is_softer(input, row, found) and model.is_softer(input, found, other) {
+          model.is_softer(input, row, other)
+        }
+    } by {
+      model.softness_is_an_order(input, row, found, other)
+    }
+
     if is_softer(input, row, found) { found = row }
   }
 
@@ -126,6 +167,8 @@ fn softest(input: Columns, rows: [Int]) -> Int {
 }
 
 fn is_softer(input: Columns, row: Int, other: Int) -> Bool {
+  claim result == model.is_softer(input, row, other)
+
   (own, others) = (pt(input, row), pt(input, other))
   if own == others or (own.is_nan() and others.is_nan()) { return row > other }
   own.is_nan() or own < others

@@ -4,7 +4,7 @@
 part proofs/proved
 
 import ./ancestry { Relation, ancestor }
-import ./model { int_at, is_left, is_marked, passes_all }
+import ./model { int_at, is_left, is_marked, is_over_limit, passes_all }
 import ./numbering { those }
 import ./thinner { Columns, Condition, Selection, Thinned }
 
@@ -68,8 +68,8 @@ pub proof fn links_are_to_nearest_survivors(
   }
 }
 
-// Unless its event is dropped, a marked particle stays, and so does one that passes every cut. No
-// other does.
+// Unless its event is dropped, a marked particle stays, and so does one that passes every cut
+// and isn't over the limit. No other does.
 pub proof fn marked_particles_stay(
   input: Columns,
   selection: Selection,
@@ -80,14 +80,103 @@ pub proof fn marked_particles_stay(
   require input.are_valid(), thinned.is_of(input, selection)
   require 0 <= event < input.event_count(), input.start_of(event) <= row < input.start_of(event + 1)
   claim thinned.source_rows().has(row)
-    == (thinned.source_events.has(event)
-      and (is_marked(input, selection, row) or passes_all(input, row, selection.cuts)))
+    == (thinned.source_events.has(event) and is_wanted(input, selection, row))
 
   model.survivors_of_event(input, selection, event, input.event_count())
   small_events_are_dropped(input, selection, thinned, event)
 }
 
-// An event is dropped exactly when it's left too small.
+pub spec fn is_wanted(input: Columns, selection: Selection, row: Int) -> Bool {
+  is_marked(input, selection, row)
+    or (passes_all(input, row, selection.cuts) and not is_over_limit(input, selection, row))
+}
+
+// Without a limit, no particle is over it, so the cuts and the marks alone decide.
+pub proof fn no_limit_removes_nothing(input: Columns, selection: Selection, thinned: Thinned) {
+  require thinned.is_of(input, selection), selection.max_particles is none
+  claim every row: Int { not is_over_limit(input, selection, row) }
+  claim thinned.report.removed_by_limit == 0
+
+  numbering.those_none(0, input.parent.size, row => is_over_limit(input, selection, row))
+}
+
+// The limit takes nothing from an event that's within it. It takes any other down to just the
+// limit, or to its marked particles if they're more. That size decides whether the event is
+// dropped.
+pub proof fn limit_takes_just_the_excess(
+  input: Columns,
+  selection: Selection,
+  thinned: Thinned,
+  event: Int,
+  limit: Size,
+) {
+  require input.are_valid(), thinned.is_of(input, selection), 0 <= event < input.event_count()
+  require selection.max_particles == limit
+
+  spec output = thinned.events.columns
+  spec uncut = model.size_after_cuts(input, selection, event)
+  spec marked = model.count_in(input, event, row => is_marked(input, selection, row))
+  spec size = if uncut <= limit { uncut } else { max(limit, marked) }
+  claim model.removed_by_limit(input, selection, input.start_of(event), input.start_of(event + 1))
+    == uncut - size
+  claim thinned.source_events.has(event) == (size >= selection.min_particles)
+  claim every at, source in thinned.source_events {
+    if source == event { output.start_of(at + 1) - output.start_of(at) == size }
+  } by {
+    model.output_event(output, input, selection, at)
+  }
+
+  count_over_limit(input, selection, event, limit)
+  model.limit_shares_the_uncut(input, selection, input.start_of(event), input.start_of(event + 1))
+  if model.is_kept(input, selection, event) {
+    numbering.those_rank(
+      0,
+      event,
+      input.event_count(),
+      each => model.is_kept(input, selection, each),
+    )
+  }
+}
+
+// A particle that passed the cuts is only lost to the limit if it's softer than each unmarked
+// survivor of its event. So no lower limit on pt would have kept it, and removed that survivor.
+pub proof fn survivors_are_the_hardest(
+  input: Columns,
+  selection: Selection,
+  thinned: Thinned,
+  event: Int,
+  lost: Int,
+  survivor: Int,
+) {
+  spec (from, to) = (input.start_of(event), input.start_of(event + 1))
+
+  require input.are_valid(), thinned.is_of(input, selection), 0 <= event < input.event_count()
+  require from <= lost < to,
+    passes_all(input, lost, selection.cuts),
+    not thinned.source_rows().has(lost)
+  require from <= survivor < to,
+    not is_marked(input, selection, survivor),
+    thinned.source_rows().has(survivor)
+
+  claim model.is_softer(input, lost, survivor)
+  claim every low: F32 {
+    if model.passes(input, lost, :at_least(:pt, low)) {
+      model.passes(input, survivor, :at_least(:pt, low))
+    }
+  }
+
+  marked_particles_stay(input, selection, thinned, event, lost)
+  marked_particles_stay(input, selection, thinned, event, survivor)
+  model.limit_in_event(input, selection, event)
+  model.softness_is_an_order(input, lost, survivor, survivor)
+  if model.is_softer(input, survivor, lost) {
+    model.harder_has_more_below(input, selection, from, to, survivor, lost)
+  }
+
+  prove model.is_softer(input, lost, survivor)
+}
+
+// An event is dropped exactly when the cuts and the limit leave it too small.
 pub proof fn small_events_are_dropped(
   input: Columns,
   selection: Selection,
@@ -97,7 +186,7 @@ pub proof fn small_events_are_dropped(
   require thinned.is_of(input, selection), 0 <= event < input.event_count()
 
   spec left = range_list(input.start_of(event), input.start_of(event + 1))
-    .count(row => is_marked(input, selection, row) or passes_all(input, row, selection.cuts))
+    .count(row => is_wanted(input, selection, row))
   claim thinned.source_events.has(event) == (left >= selection.min_particles)
 
   count_left(input, selection, input.start_of(event), input.start_of(event + 1))
@@ -132,26 +221,32 @@ pub proof fn order_is_kept(input: Columns, selection: Selection, thinned: Thinne
   numbering.those_gaps(0, input.event_count(), event => model.is_kept(input, selection, event))
 }
 
-// Every particle survived, was removed by one cut, or went with a dropped event. Every event
-// survived or was dropped.
+// Every particle survived, was removed by one cut or the limit, or went with a dropped event. Every
+// event survived or was dropped.
 pub proof fn everything_is_counted(input: Columns, selection: Selection, thinned: Thinned) {
   require input.are_valid(), thinned.is_of(input, selection)
 
   spec (output, report) = (thinned.events.columns, thinned.report)
-  claim output.parent.size + report.removed_by_cut.sum() + report.dropped_particles
+  claim output.parent.size
+      + report.removed_by_cut.sum()
+      + report.removed_by_limit
+      + report.dropped_particles
     == input.parent.size
   claim output.event_count() + report.dropped_events == input.event_count()
   claim report.removed_by_cut.size == selection.cuts.size
     and every count in report.removed_by_cut { count >= 0 }
-  claim report.dropped_particles >= 0 and report.dropped_events >= 0
+  claim report.removed_by_limit >= 0
+    and report.dropped_particles >= 0
+    and report.dropped_events >= 0
 
   events_share_what_is_left(input, selection, input.event_count())
+  model.limit_shares_the_uncut(input, selection, 0, input.parent.size)
   cuts_share_the_rest(input, selection, selection.cuts.size)
 
   numbering.those_same(
     0,
     input.parent.size,
-    row => is_left(input, selection, row),
+    row => model.is_uncut(input, selection, row),
     row => is_left_after(input, selection, selection.cuts.size, row),
   )
 }

@@ -2,10 +2,37 @@ part of proved
 
 proof fn count_left(input: Columns, selection: Selection, from: Int, to: Int) {
   decreases to - from
-  claim those(from, to, row => is_left(input, selection, row)).size == range_list(from, to)
-    .count(row => is_marked(input, selection, row) or passes_all(input, row, selection.cuts))
+  claim those(from, to, row => is_left(input, selection, row)).size
+    == range_list(from, to).count(row => is_wanted(input, selection, row))
 
   if from < to { count_left(input, selection, from, to - 1) }
+}
+
+proof fn count_over_limit(input: Columns, selection: Selection, event: Int, limit: Size) {
+  require input.are_valid(), 0 <= event < input.event_count(), selection.max_particles == limit
+
+  spec (from, to) = (input.start_of(event), input.start_of(event + 1))
+  spec uncut = model.size_after_cuts(input, selection, event)
+  spec marked = model.count_in(input, event, row => is_marked(input, selection, row))
+  claim marked <= uncut
+    and model.removed_by_limit(input, selection, from, to)
+      == min(max(uncut - limit, 0), uncut - marked)
+
+  model.limit_in_event(input, selection, event)
+  model.softest_of_event(input, selection, event, uncut - limit)
+  numbering.those_same(
+    from,
+    to,
+    row => is_over_limit(input, selection, row),
+    row => model.is_among_softest(input, selection, event, uncut - limit, row),
+  )
+  numbering.those_split(
+    from,
+    to,
+    row => model.is_uncut(input, selection, row),
+    row => is_marked(input, selection, row),
+    row => model.is_removable(input, selection, row),
+  )
 }
 
 proof fn events_share_what_is_left(input: Columns, selection: Selection, end: Int) {

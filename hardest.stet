@@ -13,8 +13,8 @@ import ./numbering { those }
 import ./row_masks { Mask }
 import ./selections { Selection }
 
-// A particle's hardness is one number that orders it by pt, and then by its position, which has the
-// low 31 bits. No two of an event are equal.
+// A particle's hardness is one number that orders it by pt, and then by its position. Each value of
+// pt has room for this many positions, so no two of an event are equal.
 const positions = 1 << 31
 
 // The hardness of a particle that the limit can't remove, which is above any other.
@@ -119,12 +119,9 @@ inline fn threshold(hardnesses: [Int], count: Int) -> Int {
 
     middle = low + (high - low) / 2
     below = hardnesses.count(each => each < middle)
-    proof counts_rise(hardnesses, middle)
     if below == count { return middle }
     if below < count { low = middle } else { high = middle }
   }
 
-  proof counts_rise(hardnesses, low)
-  proof counts_rise(hardnesses, high)
   high
 }

@@ -96,8 +96,6 @@ pub proof fn no_limit_removes_nothing(input: Columns, selection: Selection, thin
   require thinned.is_of(input, selection), selection.max_particles is none
   claim every row: Int { not is_over_limit(input, selection, row) }
   claim thinned.report.removed_by_limit == 0
-
-  numbering.those_none(0, input.parent.size, row => is_over_limit(input, selection, row))
 }
 
 // The limit takes nothing from an event that's within it. It takes any other down to just the
@@ -168,12 +166,9 @@ pub proof fn survivors_are_the_hardest(
   marked_particles_stay(input, selection, thinned, event, lost)
   marked_particles_stay(input, selection, thinned, event, survivor)
   model.limit_in_event(input, selection, event)
-  model.softness_is_an_order(input, lost, survivor, survivor)
   if model.is_softer(input, survivor, lost) {
     model.harder_has_more_below(input, selection, from, to, survivor, lost)
   }
-
-  prove model.is_softer(input, lost, survivor)
 }
 
 // An event is dropped exactly when the cuts and the limit leave it too small.

@@ -126,10 +126,6 @@ proof fn limit_follows_cuts(
   claim uncut.rows().size - left.rows().size
     == whole.count_where(row => model.is_over_limit(input, selection, row))
 
-  prove every row in whole.start..whole.end() {
-    if model.is_over_limit(input, selection, row) { model.is_uncut(input, selection, row) }
-  }
-
   numbering.those_split(
     whole.start,
     whole.end(),

@@ -2,27 +2,6 @@ part of hardest
 
 spec fn count_below(values: [Int], bound: Int) -> Int { values.count(value => value < bound) }
 
-proof fn more_are_below(values: [Int], low: Int, high: Int) {
-  require low <= high
-  decreases values.size
-  claim count_below(values, low) + Int(low < high and values.has(low)) <= count_below(values, high)
-
-  if values.size > 0 { more_are_below(values[..values.size - 1], low, high) }
-}
-
-// A value is below a bound exactly if it has fewer values below it than the bound has.
-proof fn counts_rise(values: [Int], bound: Int) {
-  claim every value in values {
-    (value < bound) == (count_below(values, value) < count_below(values, bound))
-  } by {
-    if value < bound {
-      more_are_below(values, value, bound)
-    } else {
-      more_are_below(values, bound, value)
-    }
-  }
-}
-
 proof fn hardness_is_in_order(pt: F32, particle: groups.Count, other_pt: F32, other: groups.Count) {
   require not pt < 0.0, not other_pt < 0.0
   claim -2 * positions <= hardness(pt, particle) < exempt
@@ -71,6 +50,7 @@ proof fn hardnesses_count_alike(px: [F32], py: [F32], removable: [Bool], hardnes
       count_below(hardnesses, own) == count_softer(px, py, removable, particle)
     }
   } by {
+    // Comparing two hardnesses is the model's comparison of pt and position.
     prove every other, value in hardnesses {
       goes_before(px, py, removable, other, particle) == (value < own)
     } by {

@@ -180,6 +180,7 @@ pub proof fn harder_has_more_below(
       + Int(from <= soft < to and is_removable(input, selection, soft))
     <= count_softer(input, selection, from, to, hard)
 
+  // Whatever is below the softer one is below the harder too.
   prove every row in from..to {
     if is_softer(input, row, soft) { row != soft and is_softer(input, row, hard) }
   } by {
@@ -223,7 +224,6 @@ proof fn softest_are_that_many(
       and count_softer(input, selection, from, last, last) < count
     places = count - Int(joins)
     softest_are_that_many(input, selection, from, last, places)
-    softness_is_an_order(input, last, last, last)
     numbering.those_fewer(
       from,
       last,
@@ -236,7 +236,6 @@ proof fn softest_are_that_many(
           == (count_softer(input, selection, from, last, row) < places)
       }
     } by {
-      softness_is_an_order(input, row, last, last)
       if is_softer(input, row, last) {
         harder_has_more_below(input, selection, from, last, row, last)
       } else {
@@ -270,8 +269,6 @@ pub proof fn softest_of_event(input: Columns, selection: Selection, event: Int, 
       row => is_removable(input, selection, row)
         and count_softer(input, selection, from, to, row) < count,
     )
-  } else {
-    numbering.those_none(from, to, row => is_among_softest(input, selection, event, count, row))
   }
 }
 
@@ -288,8 +285,6 @@ pub proof fn limit_in_event(input: Columns, selection: Selection, event: Int) {
           size_after_cuts(input, selection, event) - limit,
           row,
         ))
-  } by {
-    events.row_is_in_one_event(input, event, row)
   }
 }
 
@@ -298,12 +293,4 @@ pub proof fn limit_shares_the_uncut(input: Columns, selection: Selection, from: 
   claim those(from, to, row => is_uncut(input, selection, row)).size
     == removed_by_limit(input, selection, from, to)
       + those(from, to, row => is_left(input, selection, row)).size
-
-  numbering.those_split(
-    from,
-    to,
-    row => is_uncut(input, selection, row),
-    row => is_over_limit(input, selection, row),
-    row => is_left(input, selection, row),
-  )
 }

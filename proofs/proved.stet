@@ -18,7 +18,6 @@ proof fn count_over_limit(input: Columns, selection: Selection, event: Int, limi
     and model.removed_by_limit(input, selection, from, to)
       == min(max(uncut - limit, 0), uncut - marked)
 
-  model.limit_in_event(input, selection, event)
   model.softest_of_event(input, selection, event, uncut - limit)
   numbering.those_same(
     from,

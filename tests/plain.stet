@@ -147,19 +147,7 @@ fn softest(input: Columns, rows: [Int]) -> Int {
     and every row in rows { row == result or model.is_softer(input, result, row) }
 
   var found = rows[0]
-  for at, row in rows {
-    invariant rows.has(found)
-      and every done in rows[..at] { done == found or model.is_softer(input, found, done) }
-
-    prove every other in rows {
-      (row == found or model.is_softer(input, row, found) or model.is_softer(input, found, row))
-        and if model.is_softer(input, row, found) and model.is_softer(input, found, other) {
-          model.is_softer(input, row, other)
-        }
-    } by {
-      model.softness_is_an_order(input, row, found, other)
-    }
-
+  for row in rows {
     if is_softer(input, row, found) { found = row }
   }
 

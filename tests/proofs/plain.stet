@@ -53,9 +53,7 @@ spec fn are_unmarked_of(
 }
 
 proof fn those_has(from: Int, to: Int, passes: fn(Int) -> Bool) {
-  claim every number in from..to { those(from, to, passes).has(number) == passes(number) } by {
-    if passes(number) { numbering.those_rank(from, number, to, passes) }
-  }
+  claim every number in from..to { those(from, to, passes).has(number) == passes(number) }
 }
 
 proof fn those_but_one(

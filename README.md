@@ -1,6 +1,6 @@
 # thinner
 
-A Stet package that removes unwanted particles from collision events. You give it cuts, and say which ancestors to retain. It closes the gaps in every field with SIMD mask compaction, links each survivor to its nearest surviving ancestor, drops the events that are left too small, and counts what each cut removed.
+A Stet package that removes unwanted particles from collision events. You give it cuts, say which ancestors to retain, and may limit each event to its hardest particles. It closes the gaps in every field with SIMD mask compaction, links each survivor to its nearest surviving ancestor, drops the events that are left too small, and counts what each cut removed.
 
 ## Using it
 In your project, with this folder as DIR:
@@ -54,7 +54,7 @@ Each field is one column, and event `e` has the rows `offsets[e]..offsets[e + 1]
 `Events(columns)` fails with an `InvalidEvents` if a size or an offset is wrong, a link leaves its event, or a particle is its own ancestor. You can then thin the same events any number of times.
 
 ### Selections
-A particle stays if it passes all of `cuts`, or any of `retain`. An event stays if it's left with at least `min_particles`, retained ones included. That's 1 by default, and 0 keeps every event.
+A particle stays if it passes all of `cuts`, or any of `retain`, though `max_particles` may then remove an unmarked one (see below). An event stays if it's left with at least `min_particles`, retained ones included. That's 1 by default, and 0 keeps every event.
 
 | Condition | A particle passes if |
 |-|-|
@@ -92,12 +92,26 @@ demo/family.stet runs both.
 - A particle is neither its own ancestor nor its own descendant.
 - Copies have exactly equal values, so 13 and -13 differ.
 
+### Keeping the hardest particles
+This keeps each event's four hardest leptons:
+```stet
+lepton = Condition.one_of("pdg_id", [11, -11, 13, -13])
+thinned = thinner.thin(events, Selection { cuts: [lepton], max_particles: 4 })
+```
+demo/leptons.stet runs it. By default there's no limit.
+
+- If the cuts leave an event with more than `max_particles`, the softest are removed until that many are left. The rest keep their order, and links pass over the removed ones.
+- Softer means a smaller `pt`, as a cut sees it. NaN is softer than any number. Of two equal values, or two NaNs, the later particle is the softer.
+- **The limit never removes a particle that `retain` marks, but that takes up a place.** If the selection above retained a Higgs, it would leave the Higgs and three leptons. An event whose marked particles are over the limit by themselves keeps them all, and no others.
+- `min_particles` is judged after the limit, and may be above it.
+
 ### The result
 | Part | What it is |
 |-|-|
 | `events` | The survivors, in their old order |
 | `source_events` | Each surviving event's index in the input, for finding its weight or run number |
 | `report.removed_by_cut` | A count for each cut. A particle counts toward the first cut that it fails |
+| `report.removed_by_limit` | How many `max_particles` removed, including from events that were then dropped. Unless it's 0, the report's text ends with it, as in `; over the limit: 4` |
 | `report.dropped_events`, `report.dropped_particles` | The events left too small, and the particles that they still had |
 | `compact(column)` | The surviving rows of a column of any other plain type, such as F64. It panics unless the column has a row for each input particle |
 
@@ -106,23 +120,27 @@ demo/family.stet runs both.
     tmp/analysis pruned 1 2000000 5
     tmp/analysis full 100 1000 5
 
-Each run checks 120 million particles with eight fields (3.8 GB), and thins them by four selections. The first has 2 million small events in one call, and peaks at 7.8 GB, which is the input and the largest output. The second has a generator's full events, with deep chains and parents that follow their products, in batches of 1,000. On four cores of a shared AMD EPYC with AVX-512, where times drift by a fifth or more:
+Each run checks 120 million particles with eight fields (3.8 GB), and thins them by six selections. The first has 2 million small events in one call, and peaks at 7.8 GB, which is the input and the largest output. The second has a generator's full events, with deep chains and parents that follow their products, in batches of 1,000. On four cores of a shared AMD EPYC with AVX-512, where times drift by a fifth or more:
 
 | | Survivors | Pruned events | Full events |
 |-|-:|-:|-:|
-| `Events(columns)` | | 8 ms | 19 ms |
-| Four cuts and retention | 52% | 140 ms | 145 ms |
-| A skim for leptons | 4% | 64 ms | 62 ms |
-| One loose cut | 99% | 140 ms | 130 ms |
-| The skim by family, above | 0.3 to 0.4% | 130 ms | 280 ms |
+| `Events(columns)` | | 12 ms | 27 ms |
+| Four cuts and retention | 52% | 200 ms | 225 ms |
+| A skim for leptons | 4% | 90 ms | 90 ms |
+| One loose cut | 99% | 310 ms | 205 ms |
+| The skim by family, above | 0.3 to 0.4% | 165 ms | 370 ms |
+| The four hardest leptons | 0.3 to 3% | 155 ms | 130 ms |
+| Four cuts, retention, and a limit of 30 or 550 | 37% | 270 ms | 260 ms |
 
-One core takes three to five times as long, and AVX2 alone up to about a half longer. A call on a few particles takes about a microsecond. bench/main.stet times the plain version too, which is about 15 to 50 times slower.
+The loose cut's time on pruned events depends on what ran before it, and is about 210 ms if the last two selections are left out. One core takes three to five times as long, and AVX2 alone up to about a half longer. A call on a few particles takes about a microsecond. bench/main.stet times the plain version too, which is about 15 to 50 times slower on selections without a limit.
 
 Most of the time goes to reading memory, and to the system's clearing of fresh pages. Batches avoid the clearing, since their memory is reused. Up to about 7 million particles, each field is written by one core, so on a machine with more cores than fields, thin several batches at once.
 
 A first pass turns the cuts into a bit mask for each block of events (blocks.stet), and each cut skips the cache lines that earlier ones emptied. A second fills the output's columns (survivors.stet), 16 rows to a shuffle (compaction.stet). Links are followed 16 at a time, and take at worst n log n steps, however long the decay chains are (links.stet).
 
 A family condition tests the condition inside it once on the whole block, and then walks each event's links a particle at a time (families.stet). So its time grows in step with the number of particles, and nested ones add their times. The walk skips the events that earlier cuts have emptied.
+
+The limit sorts nothing. In each event that's too large, it halves a range of thresholds until just the excess is below one (hardest.stet). That's at most 63 vector passes over the event, whatever the values and the limit, and about 10 bytes for each of its particles.
 
 ## What's proved and what's tested
 ### Proved
@@ -134,12 +152,14 @@ A family condition tests the condition inside it once on the whole block, and th
 
 `thin` refuses a selection exactly if it names a missing field, has a NaN limit or is nested too deeply, and it names a fault that the selection has. Whenever it returns a result, that's the one that model.stet describes a particle at a time, and so (proved.stet):
 - Each link points to the particle's nearest surviving ancestor in the same event, or is -1 if there is none.
-- In an event that's kept, a particle stays exactly if it's marked or passes every cut.
+- In an event that's kept, a particle stays exactly if it's marked, or if it passes every cut and the limit doesn't remove it. With no limit, the marks and the cuts alone decide.
+- The limit removes nothing from an event that the cuts leave within it. It takes any other down to exactly `max_particles`, or to its marked particles if those are more.
+- Each particle that the limit removes is softer than every unmarked survivor of its event.
 - A particle passes a family condition, or `:not`, exactly as the table above says, by the input's links. No particle is its own relative.
 - Whether a particle passes a condition depends only on its own event's fields and links, and not on the cuts, the order of the particles, or another event.
-- An event is dropped exactly if it's left with fewer than `min_particles`.
+- An event is dropped exactly if the cuts and the limit leave it with fewer than `min_particles`.
 - Each survivor keeps its own value in every field, and stays in its event. Particles and events keep their order, and `source_events` says where each event came from. `compact` picks the same rows.
-- Each cut's count is the unmarked particles that failed it first. With the survivors and the dropped events' particles, the counts add up to the input.
+- Each cut's count is the unmarked particles that failed it first, and the limit's is those that it removed. With the survivors and the dropped events' particles, the counts add up to the input.
 - The events, `source_events` and the report equal those of the plain particle-by-particle version (tests/plain.stet).
 
 `thin` and `compact` always end, and no index, sum or check in them can panic, unless `compact` is given a column of the wrong size.
@@ -153,9 +173,9 @@ A family condition tests the condition inside it once on the whole block, and th
 ### Only tested
 - The texts of errors and reports.
 - That the quick test on links passes ordinary events (forests.stet). If it didn't, they would still be accepted, but slowly.
-- That a family condition takes linear time, and that nesting adds the conditions' times. Nothing is proved about time or memory.
+- That a family condition takes linear time, and that nesting adds the conditions' times. Likewise that the limit is quick on a huge event. Nothing is proved about time or memory.
 
-The tests compare the package with the plain version on every forest of four particles with every set of survivors and every family condition, and on random events with ties, NaNs and long chains. The scripts in test/ repeat that with real vector instructions and threads, with and without AVX-512. They also try event sizes around the limits of a block, several analyses of the same events at once, the deepest conditions, a million events, and samples of both shapes above. The plain version is too slow for family conditions on an event of a million particles, so test/pedigrees.sh checks those against a sweep in order of birth, on chains, stars and three other shapes, in three orders, within a time limit. It has only been run on x86-64.
+The tests compare the package with the plain version on every forest of four particles with every set of survivors and every family condition, and on random events with ties, NaNs and long chains, with and without a limit. The scripts in test/ repeat that with real vector instructions and threads, with and without AVX-512. They also try event sizes around the limits of a block, several analyses of the same events at once, the deepest conditions, a million events, and samples of both shapes above. The plain version is too slow for family conditions on an event of a million particles, so test/pedigrees.sh checks those against a sweep in order of birth, on chains, stars and three other shapes, in three orders, within a time limit. test/crowds.sh limits a chain of a million particles, with rising, falling, shuffled and equal momenta. All of this has only been run on x86-64.
 
 ### Changing the code
 `stet doc FILE --code` prints a file without its proofs. The claims' terms are in model.stet, ancestry.stet and numbering.stet, and most lemmas are in proofs/. With nothing cached, `stet prove` takes a few minutes. Make a function that has a `proved require` `internal`, since if it's `pub`, each importer's release proves it again.

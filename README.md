@@ -150,16 +150,18 @@ The limit sorts nothing. In each event that's too large, it halves a range of th
 - It ends and doesn't panic, on any input.
 - Every `Events` has such columns, including those that `thin` returns.
 
-`thin` refuses a selection exactly if it names a missing field, has a NaN limit or is nested too deeply, and it names a fault that the selection has. Whenever it returns a result, that's the one that model.stet describes a particle at a time, and so (proved.stet):
+`thin` refuses a selection exactly if it names a missing field, compares a quantity with NaN, or is nested too deeply. A refusal names a fault that the selection has.
+
+Every result of `thin` follows these rules (model.stet and proved.stet), where "the limit" is `max_particles`:
 - Each link points to the particle's nearest surviving ancestor in the same event, or is -1 if there is none.
 - In an event that's kept, a particle stays exactly if it's marked, or if it passes every cut and the limit doesn't remove it. With no limit, the marks and the cuts alone decide.
 - The limit removes nothing from an event that the cuts leave within it. It takes any other down to exactly `max_particles`, or to its marked particles if those are more.
 - Each particle that the limit removes is softer than every unmarked survivor of its event.
-- A particle passes a family condition, or `:not`, exactly as the table above says, by the input's links. No particle is its own relative.
+- A particle passes each condition exactly as the table under Selections says. Its family is read from the input's links, and it's never its own relative.
 - Whether a particle passes a condition depends only on its own event's fields and links, and not on the cuts, the order of the particles, or another event.
-- An event is dropped exactly if the cuts and the limit leave it with fewer than `min_particles`.
+- An event is dropped exactly if the cuts and the limit leave it with fewer than `min_particles`. Its marked particles go with it.
 - Each survivor keeps its own value in every field, and stays in its event. Particles and events keep their order, and `source_events` says where each event came from. `compact` picks the same rows.
-- Each cut's count is the unmarked particles that failed it first, and the limit's is those that it removed. With the survivors and the dropped events' particles, the counts add up to the input.
+- Each cut counts the unmarked particles that failed it first, and the limit counts those that it removed. Those counts, the survivors and the particles left in dropped events add up to the input.
 - The events, `source_events` and the report equal those of the plain particle-by-particle version (tests/plain.stet).
 
 `thin` and `compact` always end, and no index, sum or check in them can panic, unless `compact` is given a column of the wrong size.
@@ -172,8 +174,8 @@ The limit sorts nothing. In each event that's too large, it halves a range of th
 
 ### Only tested
 - The texts of errors and reports.
-- That the quick test on links passes ordinary events (forests.stet). If it didn't, they would still be accepted, but slowly.
-- That a family condition takes linear time, and that nesting adds the conditions' times. Likewise that the limit is quick on a huge event. Nothing is proved about time or memory.
+- That `Events(columns)` checks ordinary events by its fast route (forests.stet). If it didn't, they would still be accepted, but slowly.
+- That a family condition takes linear time, and that nesting adds the conditions' times. Likewise that the limit is quick on a huge event. Nothing is proved about time or memory, and a list of many thousands of values in `:one_of` or `:none_of` can take minutes (REVIEWS.md).
 
 The tests compare the package with the plain version on every forest of four particles with every set of survivors and every family condition, and on random events with ties, NaNs and long chains, with and without a limit. The scripts in test/ repeat that with real vector instructions and threads, with and without AVX-512. They also try event sizes around the limits of a block, several analyses of the same events at once, the deepest conditions, a million events, and samples of both shapes above. The plain version is too slow for family conditions on an event of a million particles, so test/pedigrees.sh checks those against a sweep in order of birth, on chains, stars and three other shapes, in three orders, within a time limit. test/crowds.sh limits a chain of a million particles, with rising, falling, shuffled and equal momenta. All of this has only been run on x86-64.
 

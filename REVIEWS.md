@@ -1,5 +1,34 @@
 # Reviews
 
+## 2027-01-09, second review, at ff13722
+No wrong answer or lost data was found. One kind of accepted selection aborts, if the importer is built as a library.
+
+### Bug: conditions nested 4,722 to 10,000 deep abort an importer that Python or C calls
+- **Input.** A project adds the package, and has an `export fn` that thins some events. It's built with `stet release --lib python` or `stet build --lib c`, and no other options. There are 20,000 events of 60 particles, with no parents and zero momenta, and an int field "event" holds each particle's event number. The one cut is built in a loop, as it might be for a list of runs, and is 4,999 levels deep:
+  ```stet
+  var wanted = Condition.one_of("event", [0])
+  for i in 1..5000 { wanted = :any_of([wanted, :one_of("event", [i32(i)])]) }
+  thinned = thinner.thin(events, Selection { cuts: [wanted] })
+  ```
+- **Right answer.** `removed by each cut: [900000]; dropped: 15,000 events, with 0 particles left`, which the same library gives for one flat `:any_of`. README.md and NOTES.md allow 10,000 levels, and promise an `InvalidSelection` beyond that. README.md says that the stack is only tested for that depth, but not that it depends on how the importer is built.
+- **What it did.** The call stopped, and the `catch` around `thin` never ran. Python raised `TooDeepStop: Depth at deps/physics.thinner/conditions.stet:77`. A C program that called the function directly printed the same place and was aborted, with exit code 134.
+- **When.** On every run, on one core or four, and likewise for `:all_of`, `:not` and `:descends_from`. 4,721 levels work, and 10,001 are properly refused. The same cut works on 477 such events and aborts on 478, so a trial on a small sample passes. Building the library with `--stack 67108864` gives the right report. It's a narrow case, since few analyses nest so deeply.
+
+### Still open from the first review
+The long lists are unchanged, and many separate conditions are slow too. Retaining 10,000 `:all_of`s of a `:one_of` and a limit took 19 s on 120 million particles, and 1,000 took 1.9 s. That's how a list of (run, event) pairs would be written, so making `:one_of` quick wouldn't mend it.
+
+### What was tried
+All from separate projects that added the package, and in places that the first review doesn't list.
+- The largest inputs, built from a known answer: one event of 2^31 - 1 particles, and 4.5 billion particles in one call, with a cut on energy. Links, values, counts and `compact` were right, in 6 s and 3 s. An event of 2^31 was refused.
+- `pt` and `abs_eta` against Python's `hypot` and `asinh`, on 3,000 particles with zeros, subnormals, infinities, NaNs and random bits. There were 21 limits on each side, including negative ones, -0 and those where sinh overflows. None differed.
+- 300 random selections with family conditions, retention and a limit gave one checksum on 1, 2, 3, 7 and 64 threads, without AVX-512, and in development, `--min` and release builds. `compact` was right on nine types, including Char, Duration, a ranged Int and a 3-byte record.
+- Six Python threads calling at once, thousands of times. The answers were the same, and memory leveled off.
+- Times on 120 million particles in events of 2 to 6,000, with every `pt` tied or every particle marked, and with 1,000 cuts. None took 3 s. On a shuffled chain of 30 million, `Events` took up to 5 s and `thin` 2 s.
+- Seven ways for an importer to make or change an `Events` without its check. None compiled.
+- The three demos run, and the benchmark is within the README's times and peak memory.
+
+Not tried: the JavaScript and Wasm builds compile, but weren't run. This toolchain couldn't build for ARM.
+
 ## 2027-01-09, at 05ebde5
 No wrong answer, lost data or panic was found. One kind of cut is far too slow.
 

@@ -96,7 +96,7 @@ internal fn select(columns: Columns, selection: Selection, first: Size, end: Siz
   proved require selection.suits(columns), end - first <= max_events
   proved require columns.offsets[end] - columns.offsets[first] < 1 << 31
   claim result.is_selected(columns, selection, first, end)
-  claim never panics except ["deep recursion"]
+  claim never panics
 
   offsets = columns.offsets[first..end + 1]
   var keep = Mask(offsets[0], offsets[end - first])
@@ -206,7 +206,7 @@ fn apply_selection(
   }
 
   claim result.1 == (old keep).count_where(row => model.is_over_limit(columns, selection, row))
-  claim never panics except ["deep recursion"]
+  claim never panics
 
   var marked = copy keep
   conditions.keep_failing_all(selection.retain, columns, range, edit keep)
@@ -252,7 +252,7 @@ fn apply_cuts(
     removed == (old keep).count_where(row => model.fails_first(columns, row, cuts, cut))
   }
 
-  claim never panics except ["deep recursion"]
+  claim never panics
 
   var removed_by_cut = List<Int>(), left = keep.count()
   for at, cut in cuts {

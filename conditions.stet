@@ -21,7 +21,7 @@ internal fn keep_passing(
 ) {
   proved require is_for(mask, columns, range), condition.suits(columns)
   claim mask.narrows(old mask, row => model.passes(columns, row, condition))
-  claim never panics except ["deep recursion"]
+  claim never panics
 
   match condition {
     :at_least(quantity, low) => keep_quantity(quantity, low, F32.infinity(), columns, edit mask)
@@ -70,7 +70,7 @@ internal fn keep_failing_all(
   proved require is_for(mask, columns, range),
     every condition in conditions { condition.suits(columns) }
   claim mask.narrows(old mask, row => not model.passes_any(columns, row, conditions))
-  claim never panics except ["deep recursion"]
+  claim never panics
 
   for condition in conditions {
     var passing = copy mask
@@ -89,7 +89,7 @@ fn keep_related(
 ) {
   proved require is_for(mask, columns, range), condition.suits(columns)
   claim mask.narrows(old mask, row => model.has_relative(columns, row, relation, condition))
-  claim never panics except ["deep recursion"]
+  claim never panics
 
   proof numbering.bounds_rise(columns.offsets, columns.parent.size)
 

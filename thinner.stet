@@ -98,7 +98,7 @@ pub fn thin(input: Events, selection: Selection) -> Thinned fails InvalidSelecti
   claim succeeds == selection.suits(input.columns)
   claim if fails InvalidSelection(fault) { selection.has_fault(fault, input.columns) }
   claim if succeeds { result.is_of(input.columns, selection) }
-  claim never panics except ["deep recursion"]
+  claim never panics
   claim terminates
 
   thin_in_blocks(input, selection, rows_per_block)
@@ -112,7 +112,7 @@ fn thin_in_blocks(input: Events, selection: Selection, max_rows: groups.Count) -
   claim succeeds == selection.suits(input.columns)
   claim if fails InvalidSelection(fault) { selection.has_fault(fault, input.columns) }
   claim if succeeds { result.is_of(input.columns, selection) }
-  claim never panics except ["deep recursion"]
+  claim never panics
 
   selections.check(selection, input.columns)
   bounds = blocks.split(input.columns.offsets, max_rows)

@@ -69,25 +69,42 @@ pub InvalidSelection is Shown {
 pub fn check(selection: Selection, columns: Columns) fails InvalidSelection {
   claim succeeds == selection.suits(columns)
   claim if fails InvalidSelection(fault) { selection.has_fault(fault, columns) }
+  claim never panics
+  claim terminates
 
-  check_conditions(selection.cuts, columns, max_nesting)
-  check_conditions(selection.retain, columns, max_nesting)
+  // A list of what's left takes the place of recursion, since a library has little stack.
+  var todo = List<Unchecked>()
+  add_all(edit todo, selection.retain, max_nesting)
+  add_all(edit todo, selection.cuts, max_nesting)
+  while todo.pop() is some(next) {
+    decreases total_weight(todo)
+    invariant all_suit(todo, columns) == selection.suits(columns)
+    invariant every fault: InvalidSelection {
+      if any_has_fault(todo, fault, columns) { selection.has_fault(fault, columns) }
+    }
+
+    check_outermost(next.condition, columns, next.levels, edit todo)
+  }
 }
 
-fn check_conditions(conditions: [Condition], columns: Columns, levels: Size)
+// A condition that may have this many levels.
+data Unchecked { condition: read Condition, levels: Size }
+
+// Checks a condition apart from those inside it, which it adds to `todo`.
+fn check_outermost(condition: Condition, columns: Columns, levels: Size, edit todo: List<Unchecked>)
     fails InvalidSelection {
-  claim succeeds
-    == every condition in conditions { condition.suits(columns) and condition.nests_within(levels) }
-  claim if fails InvalidSelection(fault) {
-    any condition in conditions { condition.has_fault(fault, columns, levels) }
+  from condition
+
+  claim (succeeds and all_suit(todo, columns))
+    == (all_suit(old todo, columns) and condition.suits(columns) and condition.nests_within(levels))
+  claim if fails InvalidSelection(fault) { condition.has_fault(fault, columns, levels) }
+  claim every fault: InvalidSelection {
+    if any_has_fault(todo, fault, columns) {
+      any_has_fault(old todo, fault, columns) or condition.has_fault(fault, columns, levels)
+    }
   }
 
-  for condition in conditions { check_condition(condition, columns, levels) }
-}
-
-fn check_condition(condition: Condition, columns: Columns, levels: Size) fails InvalidSelection {
-  claim succeeds == (condition.suits(columns) and condition.nests_within(levels))
-  claim if fails InvalidSelection(fault) { condition.has_fault(fault, columns, levels) }
+  claim total_weight(todo) < total_weight(old todo) + condition.weight()
 
   match condition {
     :at_least(quantity, limit) | :at_most(quantity, limit) => {
@@ -100,7 +117,7 @@ fn check_condition(condition: Condition, columns: Columns, levels: Size) fails I
     }
     :all_of(parts) | :any_of(parts) => {
       if levels == 0 { fail :nested_too_deeply }
-      check_conditions(parts, columns, levels - 1)
+      add_all(edit todo, parts, levels - 1)
     }
     :not(inner)
         | :child_of(inner)
@@ -108,8 +125,42 @@ fn check_condition(condition: Condition, columns: Columns, levels: Size) fails I
         | :parent_of(inner)
         | :ancestor_of(inner) => {
       if levels == 0 { fail :nested_too_deeply }
-      check_condition(inner, columns, levels - 1)
+      todo.push(Unchecked { condition: inner, levels: levels - 1 })
     }
+  }
+}
+
+// The first goes on top, so that it's checked first.
+fn add_all(edit todo: List<Unchecked>, conditions: [Condition], levels: Size) {
+  from conditions
+
+  for condition in reverse conditions { todo.push(Unchecked { condition, levels }) }
+}
+
+spec fn all_suit(todo: [Unchecked], columns: Columns) -> Bool {
+  every each in todo {
+    each.condition.suits(columns) and each.condition.nests_within(each.levels)
+  }
+}
+
+spec fn any_has_fault(todo: [Unchecked], fault: InvalidSelection, columns: Columns) -> Bool {
+  any each in todo { each.condition.has_fault(fault, columns, each.levels) }
+}
+
+spec fn total_weight(todo: [Unchecked]) -> Int { todo.sum(each => each.condition.weight()) }
+
+// How many conditions it's made of, counting itself.
+pub spec fn Condition.weight(self) -> Int {
+  claim result >= 1
+
+  match self {
+    :all_of(parts) | :any_of(parts) => 1 + parts.sum(part => part.weight())
+    :not(inner)
+      | :child_of(inner)
+      | :descends_from(inner)
+      | :parent_of(inner)
+      | :ancestor_of(inner) => 1 + inner.weight()
+    else => 1
   }
 }
 

@@ -38,3 +38,13 @@ test "a bad condition is refused wherever it is" {
     }
   }
 }
+
+test "of several faults, the one that's written first is reported" {
+  (a, b) = (Condition.first_copy("a"), Condition.first_copy("b"))
+  selection = each(
+    Selection { cuts: [a, b] },
+    Selection { cuts: [:not(:any_of([a, b])), b] },
+    Selection { cuts: [:not(a)], retain: [b] },
+  )
+  expect check(selection, with_mass_and_status()) fails :no_int_field("a")
+}

@@ -9,6 +9,7 @@ import ./groups
 import ./hardest
 import ./model { is_kept, is_left }
 import ./numbering
+import ./plans { Plan, Plans }
 import ./row_masks { Mask, Route }
 import ./selections { Condition, Selection }
 
@@ -91,7 +92,13 @@ pub spec fn Block.is_selected(
 pub data KeptEvent { index: u32, survivors_before: u32 }
 
 // Applies a selection to the events first..end.
-internal fn select(columns: Columns, selection: Selection, first: Size, end: Size) -> Block {
+internal fn select(
+  columns: Columns,
+  selection: Selection,
+  plans: Plans,
+  first: Size,
+  end: Size,
+) -> Block {
   proved require columns.are_valid(), first <= end < columns.offsets.size
   proved require selection.suits(columns), end - first <= max_events
   proved require columns.offsets[end] - columns.offsets[first] < 1 << 31
@@ -102,7 +109,7 @@ internal fn select(columns: Columns, selection: Selection, first: Size, end: Siz
   var keep = Mask(offsets[0], offsets[end - first])
   spec whole = keep
   (removed_by_cut, removed_by_limit) =
-    apply_selection(columns, selection, EventRange { first, end }, edit keep)
+    apply_selection(columns, selection, plans, EventRange { first, end }, edit keep)
   prove every cut, removed in removed_by_cut {
     removed == model.removed_by(columns, selection, cut, offsets[0], offsets[end - first])
   } by {
@@ -187,6 +194,7 @@ fn remove_other_events(offsets: [Int], kept_events: [KeptEvent], edit keep: Mask
 fn apply_selection(
   columns: Columns,
   selection: Selection,
+  plans: Plans,
   range: EventRange,
   edit keep: Mask,
 ) -> (List<Int>, Int) {
@@ -209,10 +217,10 @@ fn apply_selection(
   claim never panics
 
   var marked = copy keep
-  conditions.keep_failing_all(selection.retain, columns, range, edit keep)
+  conditions.keep_passing(plans.unmarked, columns, range, edit keep)
   marked.remove_all(keep)
   spec unmarked = keep
-  removed_by_cut = apply_cuts(columns, selection.cuts, range, edit keep)
+  removed_by_cut = apply_cuts(columns, plans.cuts, range, edit keep, proof_only(selection.cuts))
   spec passing = keep
   keep.add_all(marked)
 
@@ -238,9 +246,10 @@ fn apply_selection(
 
 fn apply_cuts(
   columns: Columns,
-  cuts: [Condition],
+  plans: [Plan],
   range: EventRange,
   edit keep: Mask,
+  cuts: ProofOnly<List<Condition>>,
 ) -> List<Int> {
   proved require families.is_for(keep, columns, range), every cut in cuts { cut.suits(columns) }
   claim keep.narrows(old keep, row => model.passes_all(columns, row, cuts))
@@ -255,12 +264,12 @@ fn apply_cuts(
   claim never panics
 
   var removed_by_cut = List<Int>(), left = keep.count()
-  for at, cut in cuts {
+  for at, plan in plans {
     invariant keep.narrows(old keep, row => model.passes_all(columns, row, cuts[..at]))
     invariant left == keep.rows().size and removed_by_cut.size == at
 
     spec uncut = keep
-    conditions.keep_passing(cut, columns, range, edit keep)
+    conditions.keep_passing(plan, columns, range, edit keep)
     proof numbering.those_split(
       keep.start,
       keep.end(),

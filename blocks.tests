@@ -35,7 +35,7 @@ test "a block in the middle of the input has just its own rows and events" {
     min_particles: 2,
   }
 
-  block = select(columns, selection, 1, 4)
+  block = select(columns, selection, Plans(selection), 1, 4)
   expect block.keep.bits == [0b11_00_110_0, 0] and block.survivor_count == 4
   expect block.kept_events.map(event => (event.index, event.survivors_before)) == [(0, 0), (2, 2)]
   expect block.removed_by_cut == [1, 0, 1] and block.dropped_particles == 1

@@ -3,101 +3,62 @@
 
 import masks
 import cpu/simd512
-import ./ancestry { Relation }
 import ./events { Columns, EventRange }
 import ./families { is_for }
 import ./groups
 import ./model
 import ./numbering
+import ./plans { Plan, Step }
 import ./row_masks { Mask }
-import ./selections { Condition, Quantity }
+import ./selections { Quantity }
 
-// Takes the rows that fail out of a mask, which is for the events in `range`.
-internal fn keep_passing(
-  condition: Condition,
+// Takes the rows that fail a plan's test out of a mask, which is for the events in `range`.
+internal fn keep_passing(plan: Plan, columns: Columns, range: EventRange, edit mask: Mask) {
+  proved require is_for(mask, columns, range)
+  claim never panics
+
+  var saved = List<Mask>()
+  for step in plan.steps { take_step(step, columns, range, edit mask, edit saved) }
+}
+
+fn take_step(
+  step: Step,
   columns: Columns,
   range: EventRange,
   edit mask: Mask,
+  edit saved: List<Mask>,
 ) {
-  proved require is_for(mask, columns, range), condition.suits(columns)
-  claim mask.narrows(old mask, row => model.passes(columns, row, condition))
-  claim never panics
-
-  match condition {
-    :at_least(quantity, low) => keep_quantity(quantity, low, F32.infinity(), columns, edit mask)
-    :at_most(quantity, high) => keep_quantity(quantity, -F32.infinity(), high, columns, edit mask)
-    :one_of(name, values) => {
+  match step {
+    :keep_between(quantity, low, high) => keep_quantity(quantity, low, high, columns, edit mask)
+    :keep_listed(name, values) => {
       var others = copy mask
       keep_unlisted(field(columns.ints, name), values, edit others)
       mask.remove_all(others)
     }
-    :none_of(name, values) => keep_unlisted(field(columns.ints, name), values, edit mask)
-    :all_of(parts) => {
-      for at, part in parts {
-        invariant mask.narrows(old mask, row => model.passes_all(columns, row, parts[..at]))
-
-        keep_passing(part, columns, range, edit mask)
-      }
+    :keep_unlisted(name, values) => keep_unlisted(field(columns.ints, name), values, edit mask)
+    :keep_first_copies(name) =>
+      families.keep_affirmed(:is_first_copy(field(columns.ints, name)), columns, range, edit mask)
+    :keep_last_copies(name) =>
+      families.keep_affirmed(:is_last_copy(field(columns.ints, name)), columns, range, edit mask)
+    :save => saved.push(mask)
+    :save_and_refill => {
+      all_rows = Mask(columns.offsets[range.first], columns.offsets[range.end])
+      saved.push(replace(edit mask, all_rows))
     }
-    :any_of(parts) => {
-      var failing = copy mask
-      keep_failing_all(parts, columns, range, edit failing)
-      mask.remove_all(failing)
-    }
-    :not(inner) => {
-      var passing = copy mask
-      keep_passing(inner, columns, range, edit passing)
+    :subtract => {
+      passing = restore(edit mask, edit saved)
       mask.remove_all(passing)
     }
-    :child_of(inner) => keep_related(:parent, inner, columns, range, edit mask)
-    :descends_from(inner) => keep_related(:ancestor, inner, columns, range, edit mask)
-    :parent_of(inner) => keep_related(:product, inner, columns, range, edit mask)
-    :ancestor_of(inner) => keep_related(:descendant, inner, columns, range, edit mask)
-    :first_copy(name) =>
-      families.keep_affirmed(:is_first_copy(field(columns.ints, name)), columns, range, edit mask)
-    :last_copy(name) =>
-      families.keep_affirmed(:is_last_copy(field(columns.ints, name)), columns, range, edit mask)
+    :keep_related(relation, _) => {
+      passing = restore(edit mask, edit saved)
+      families.keep_affirmed(:has_relative(relation, passing), columns, range, edit mask)
+    }
   }
 }
 
-// Takes the rows that pass any of the conditions out of a mask.
-internal fn keep_failing_all(
-  conditions: [Condition],
-  columns: Columns,
-  range: EventRange,
-  edit mask: Mask,
-) {
-  proved require is_for(mask, columns, range),
-    every condition in conditions { condition.suits(columns) }
-  claim mask.narrows(old mask, row => not model.passes_any(columns, row, conditions))
-  claim never panics
-
-  for condition in conditions {
-    var passing = copy mask
-    keep_passing(condition, columns, range, edit passing)
-    mask.remove_all(passing)
-  }
-}
-
-// Keeps the rows that have such a relative that passes.
-fn keep_related(
-  relation: Relation,
-  condition: Condition,
-  columns: Columns,
-  range: EventRange,
-  edit mask: Mask,
-) {
-  proved require is_for(mask, columns, range), condition.suits(columns)
-  claim mask.narrows(old mask, row => model.has_relative(columns, row, relation, condition))
-  claim never panics
-
-  proof numbering.bounds_rise(columns.offsets, columns.parent.size)
-
-  // A relative counts even if it's no longer in the mask, so every row is tested, once.
-  var passing = Mask(columns.offsets[range.first], columns.offsets[range.end])
-  keep_passing(condition, columns, range, edit passing)
-
-  families.keep_affirmed(:has_relative(relation, passing), columns, range, edit mask)
+// Puts the last mask that was saved in this one's place, and returns this one.
+fn restore(edit mask: Mask, edit saved: List<Mask>) -> Mask {
+  replace(edit mask, saved.pop() else panic("a plan saves each mask that it goes back to"))
 }
 
 fn keep_quantity(quantity: Quantity, low: F32, high: F32, columns: Columns, edit mask: Mask) {

@@ -1,4 +1,5 @@
 import random { Rng }
+import ./selections { Condition }
 import ./tests/awkward
 import ./tests/plain
 import ./tests/slow_masks { has_row, mask_where }
@@ -17,7 +18,7 @@ fn passes(condition: Condition, px: F32, py: F32, pz: F32) -> Bool {
   }
 
   var mask = Mask(0, 65)
-  keep_passing(condition, columns, first_event, edit mask)
+  keep_passing(Plan(condition), columns, first_event, edit mask)
   count = mask.count()
   expect count == 0 or count == 65
   count == 65
@@ -100,7 +101,7 @@ test "any run of rows gets the plain version's answers" (seed: u64) {
     density = [1.0, 0.5, 0.03][rng.below(3)]
     before = mask_where(start, end, _ => rng.chance(density))
     var mask = copy before
-    keep_passing(condition, columns, EventRange { first: 1, end: 2 }, edit mask)
+    keep_passing(Plan(condition), columns, EventRange { first: 1, end: 2 }, edit mask)
     expect mask == mask_where(
       start,
       end,
@@ -125,8 +126,8 @@ test "each value of a list of any length is matched" {
 
   list = List.filled_by(size, at => i32(at * 3 + 1))
   var listed = Mask(0, 40), unlisted = Mask(0, 40)
-  keep_passing(:one_of("id", list), columns, first_event, edit listed)
-  keep_passing(:none_of("id", list), columns, first_event, edit unlisted)
+  keep_passing(Plan(:one_of("id", list)), columns, first_event, edit listed)
+  keep_passing(Plan(:none_of("id", list)), columns, first_event, edit unlisted)
   expect listed == mask_where(0, 40, row => list.has(i32(row)))
   expect unlisted == mask_where(0, 40, row => not list.has(i32(row)))
 }

@@ -43,8 +43,8 @@ pub data Selection {
   max_particles: Size? = none,
 }
 
-// How many conditions that hold others may lie inside one another. Each level takes stack, and
-// about 8 KB of masks on each core.
+// How many conditions that hold others may lie inside one another. Each level takes about
+// 8 KB of masks on each core.
 pub const max_nesting = 10_000
 
 // Why a selection can't be applied to some events.

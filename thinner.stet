@@ -11,6 +11,7 @@ import ./events
 import ./groups
 import ./model
 import ./numbering { are_values_at }
+import ./plans { Plans }
 import ./selections
 import ./survivors { Source, SurvivingRows, Survivors }
 
@@ -115,9 +116,10 @@ fn thin_in_blocks(input: Events, selection: Selection, max_rows: groups.Count) -
   claim never panics
 
   selections.check(selection, input.columns)
+  plans = Plans(selection)
   bounds = blocks.split(input.columns.offsets, max_rows)
   selected = parallel.filled_by(bounds.size - 1, index => {
-    blocks.select(input.columns, selection, bounds[index], bounds[index + 1])
+    blocks.select(input.columns, selection, plans, bounds[index], bounds[index + 1])
   })
 
   spec source = Source { input: input.columns, selection, bounds }

@@ -6,7 +6,7 @@ set -e
 stet build tests/importer.stet --lib c -o tmp/library
 cc -O2 -iquote tmp/library tests/importer.c tmp/library/importer_rt.c tmp/library/libimporter.a \
   -pthread -o tmp/library/host
-tmp/library/host 8192
+tmp/library/host 256  # The KiB of stack that README.md asks of a caller's thread.
 
 stet build tests/importer.stet -o tmp/importer
 tmp/importer

@@ -1,0 +1,111 @@
+// Turns conditions into flat lists of steps, once for all blocks. Nothing here recurses, nor does
+// following a plan, so the deepest condition takes no more stack than any other.
+
+import ./ancestry { Relation }
+import ./events { Columns }
+import ./model
+import ./selections { Condition, Quantity, Selection }
+
+// A step changes a block's mask, and may use a stack of saved masks. A Str names a field.
+pub type Step =
+  | keep_between(read Quantity, F32, F32)
+  | keep_listed(Str, [i32])
+  | keep_unlisted(Str, [i32])
+  | keep_first_copies(Str)
+  | keep_last_copies(Str)
+  | save             // Saves a copy of the mask.
+  | save_and_refill  // Saves the mask, and goes on with all of the block's rows.
+
+  // These go back to the last mask that was saved. The first takes the present mask's rows out of
+  // it. The second keeps its rows that have such a relative among those, which passed the
+  // condition.
+  | subtract
+  | keep_related(Relation, ProofOnly<Condition>)
+
+// Steps that take the rows that fail some test out of a mask.
+pub data Plan { steps: List<Step> }
+
+// The plans of a selection. The first keeps the particles that aren't marked.
+pub data Plans { unmarked: Plan, cuts: List<Plan> }
+
+internal fn Plans.new(selection: Selection) -> Plans {
+  Plans {
+    unmarked: plan_for(:remove_any(selection.retain)),
+    cuts: selection.cuts.map(cut => Plan(cut)),
+  }
+}
+
+// Keeps the rows that pass a condition.
+internal fn Plan.new(condition: Condition) -> Plan { plan_for(:keep(condition)) }
+
+// What's still to be turned into steps.
+type Task =
+  | keep(read Condition)
+  | keep_all([Condition])    // Keep the rows that pass all of these.
+  | remove_any([Condition])  // Remove the rows that pass any of these.
+  | step(Step)
+
+// The steps so far, and the tasks that follow them, of which the last comes first.
+type Draft { steps: List<Step> = [], todo: List<Task> = [] }
+
+fn plan_for(take first: Task) -> Plan {
+  var draft = Draft {}
+  draft.begin(first)
+  while draft.todo.pop() is some(task) { draft.begin(task) }
+
+  Plan { steps: draft.steps }
+}
+
+// Turns a task into a step, or smaller tasks, or both.
+fn Draft.begin(edit self, take task: Task) {
+  match take task {
+    :keep(condition) => @begin_condition(condition)
+    :keep_all(parts) => {
+      if parts.is_empty() { return }
+      @todo.push(:keep_all(parts[1..]))
+      @todo.push(:keep(parts[0]))
+    }
+    :remove_any(parts) => {
+      if parts.is_empty() { return }
+      @todo.push(:remove_any(parts[1..]))
+      @begin_removal(:keep(parts[0]))
+    }
+    :step(step) => @steps.push(step)
+  }
+}
+
+fn Draft.begin_condition(edit self, condition: Condition) {
+  from condition
+
+  match condition {
+    :at_least(quantity, low) => @steps.push(:keep_between(quantity, low, F32.infinity()))
+    :at_most(quantity, high) => @steps.push(:keep_between(quantity, -F32.infinity(), high))
+    :one_of(name, values) => @steps.push(:keep_listed(name, values))
+    :none_of(name, values) => @steps.push(:keep_unlisted(name, values))
+    :all_of(parts) => @todo.push(:keep_all(parts))
+    :any_of(parts) => @begin_removal(:remove_any(parts))
+    :not(inner) => @begin_removal(:keep(inner))
+    :child_of(inner) => @begin_related(:parent, inner)
+    :descends_from(inner) => @begin_related(:ancestor, inner)
+    :parent_of(inner) => @begin_related(:product, inner)
+    :ancestor_of(inner) => @begin_related(:descendant, inner)
+    :first_copy(name) => @steps.push(:keep_first_copies(name))
+    :last_copy(name) => @steps.push(:keep_last_copies(name))
+  }
+}
+
+// Removes the rows that a task would keep.
+fn Draft.begin_removal(edit self, take task: Task) {
+  @steps.push(:save)
+  @todo.push(:step(:subtract))
+  @todo.push(task)
+}
+
+// A relative counts even if it's no longer in the mask, so every row is tested, once.
+fn Draft.begin_related(edit self, relation: Relation, inner: Condition) {
+  from inner
+
+  @steps.push(:save_and_refill)
+  @todo.push(:step(:keep_related(relation, proof_only(inner))))
+  @todo.push(:keep(inner))
+}

@@ -9,7 +9,7 @@ import ./groups
 import ./hardest
 import ./model { is_kept, is_left }
 import ./numbering
-import ./plans { Plan, Plans }
+import ./plans { Plan, Plans, are_for_each }
 import ./row_masks { Mask, Route }
 import ./selections { Condition, Selection }
 
@@ -100,7 +100,7 @@ internal fn select(
   end: Size,
 ) -> Block {
   proved require columns.are_valid(), first <= end < columns.offsets.size
-  proved require selection.suits(columns), end - first <= max_events
+  proved require plans.are_for(selection, columns), end - first <= max_events
   proved require columns.offsets[end] - columns.offsets[first] < 1 << 31
   claim result.is_selected(columns, selection, first, end)
   claim never panics
@@ -198,7 +198,7 @@ fn apply_selection(
   range: EventRange,
   edit keep: Mask,
 ) -> (List<Int>, Int) {
-  proved require families.is_for(keep, columns, range), selection.suits(columns)
+  proved require families.is_for(keep, columns, range), plans.are_for(selection, columns)
   proved require every row in columns.start_of(range.first)..columns.start_of(range.end) {
     keep.has(row)
   }
@@ -251,7 +251,7 @@ fn apply_cuts(
   edit keep: Mask,
   cuts: ProofOnly<List<Condition>>,
 ) -> List<Int> {
-  proved require families.is_for(keep, columns, range), every cut in cuts { cut.suits(columns) }
+  proved require families.is_for(keep, columns, range), are_for_each(plans, cuts, columns)
   claim keep.narrows(old keep, row => model.passes_all(columns, row, cuts))
 
   // The counts add up to what was taken.

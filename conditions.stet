@@ -1,6 +1,8 @@
 // Tests particles against a condition, with vector comparisons. Only the groups that a mask still
 // has rows in are read.
 
+part proofs/conditions
+
 import masks
 import cpu/simd512
 import ./events { Columns, EventRange }
@@ -8,17 +10,38 @@ import ./families { is_for }
 import ./groups
 import ./model
 import ./numbering
-import ./plans { Plan, Step }
+import ./plans { Plan, RowState, Saved, Step }
 import ./row_masks { Mask }
 import ./selections { Quantity }
 
 // Takes the rows that fail a plan's test out of a mask, which is for the events in `range`.
 internal fn keep_passing(plan: Plan, columns: Columns, range: EventRange, edit mask: Mask) {
-  proved require is_for(mask, columns, range)
+  proved require is_for(mask, columns, range), plan.suits(columns)
+  claim mask.narrows(old mask, row => plan.passes(columns, row))
   claim never panics
 
   var saved = List<Mask>()
-  for step in plan.steps { take_step(step, columns, range, edit mask, edit saved) }
+  for at, step in plan.steps {
+    invariant are_for(mask, saved, columns, range)
+    invariant every row: Int {
+      state_of(mask, saved, columns, range, row)
+        == state_of(old mask, [], columns, range, row).after_all(plan.steps[..at], columns, row)
+    }
+
+    prove every row: Int {
+      state_of(mask, saved, columns, range, row).after(step, columns, row).is_sound
+    } by {
+      plans.first_steps_are_sound(
+        state_of(old mask, [], columns, range, row),
+        plan.steps,
+        at + 1,
+        columns,
+        row,
+      )
+    }
+
+    take_step(step, columns, range, edit mask, edit saved)
+  }
 }
 
 fn take_step(
@@ -28,6 +51,21 @@ fn take_step(
   edit mask: Mask,
   edit saved: List<Mask>,
 ) {
+  proved require are_for(mask, saved, columns, range)
+  proved require every row: Int {
+    state_of(mask, saved, columns, range, row).after(step, columns, row).is_sound
+  }
+
+  claim are_for(mask, saved, columns, range)
+  claim every row: Int {
+    state_of(mask, saved, columns, range, row)
+      == state_of(old mask, old saved, columns, range, row).after(step, columns, row)
+  }
+
+  claim never panics
+
+  proof numbering.bounds_rise(columns.offsets, columns.parent.size)
+  prove state_of(mask, saved, columns, range, 0).after(step, columns, 0).is_sound
   match step {
     :keep_between(quantity, low, high) => keep_quantity(quantity, low, high, columns, edit mask)
     :keep_listed(name, values) => {

@@ -1,6 +1,8 @@
 // Turns conditions into flat lists of steps, once for all blocks. Nothing here recurses, nor does
 // following a plan, so the deepest condition takes no more stack than any other.
 
+part proofs/plans
+
 import ./ancestry { Relation }
 import ./events { Columns }
 import ./model
@@ -25,10 +27,39 @@ pub type Step =
 // Steps that take the rows that fail some test out of a mask.
 pub data Plan { steps: List<Step> }
 
+pub spec fn Plan.passes(self, input: Columns, row: Int) -> Bool {
+  RowState { is_in_block: true, is_in_mask: true }.after_all(@steps, input, row).is_in_mask
+}
+
+// Whether its steps find what they need, and do nothing but take the failing rows out of any mask.
+pub spec fn Plan.suits(self, input: Columns) -> Bool {
+  every start: RowState, row: Int {
+    start.after_all(@steps, input, row) == start.narrowed(@passes(input, row), true)
+  }
+}
+
+pub spec fn Plan.keeps(self, input: Columns, passes: fn(Int) -> Bool) -> Bool {
+  @suits(input) and every row: Int { @passes(input, row) == passes(row) }
+}
+
 // The plans of a selection. The first keeps the particles that aren't marked.
 pub data Plans { unmarked: Plan, cuts: List<Plan> }
 
+pub spec fn Plans.are_for(self, selection: Selection, input: Columns) -> Bool {
+  @unmarked.keeps(input, row => not model.passes_any(input, row, selection.retain))
+    and are_for_each(@cuts, selection.cuts, input)
+}
+
+pub spec fn are_for_each(plans: [Plan], cuts: [Condition], input: Columns) -> Bool {
+  plans.size == cuts.size
+    and every at, cut in cuts { plans[at].keeps(input, row => model.passes(input, row, cut)) }
+}
+
 internal fn Plans.new(selection: Selection) -> Plans {
+  claim every input: Columns {
+    if selection.suits(input) { result.are_for(selection, input) }
+  }
+
   Plans {
     unmarked: plan_for(:remove_any(selection.retain)),
     cuts: selection.cuts.map(cut => Plan(cut)),
@@ -36,7 +67,15 @@ internal fn Plans.new(selection: Selection) -> Plans {
 }
 
 // Keeps the rows that pass a condition.
-internal fn Plan.new(condition: Condition) -> Plan { plan_for(:keep(condition)) }
+internal fn Plan.new(condition: Condition) -> Plan {
+  claim every input: Columns {
+    if condition.suits(input) {
+      result.keeps(input, row => model.passes(input, row, condition))
+    }
+  }
+
+  plan_for(:keep(condition))
+}
 
 // What's still to be turned into steps.
 type Task =
@@ -49,15 +88,29 @@ type Task =
 type Draft { steps: List<Step> = [], todo: List<Task> = [] }
 
 fn plan_for(take first: Task) -> Plan {
+  claim every input: Columns, start: RowState, row: Int {
+    start.after_all(result.steps, input, row) == start.after_task(old first, input, row)
+  }
+
+  claim never panics
+  claim terminates
+
   var draft = Draft {}
   draft.begin(first)
-  while draft.todo.pop() is some(task) { draft.begin(task) }
+  while draft.todo.pop() is some(task) {
+    decreases draft.weight()
+    invariant draft.adds(old first, Draft {})
+
+    draft.begin(task)
+  }
 
   Plan { steps: draft.steps }
 }
 
 // Turns a task into a step, or smaller tasks, or both.
 fn Draft.begin(edit self, take task: Task) {
+  claim @adds(old task, old self) and @weight() < (old self).weight() + (old task).weight()
+
   match take task {
     :keep(condition) => @begin_condition(condition)
     :keep_all(parts) => {
@@ -76,6 +129,8 @@ fn Draft.begin(edit self, take task: Task) {
 
 fn Draft.begin_condition(edit self, condition: Condition) {
   from condition
+  claim @adds(:keep(condition), old self)
+  claim @weight() < (old self).weight() + Task.keep(condition).weight()
 
   match condition {
     :at_least(quantity, low) => @steps.push(:keep_between(quantity, low, F32.infinity()))

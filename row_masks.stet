@@ -48,7 +48,7 @@ pub spec fn Mask.lies_in(self, from: Int, to: Int) -> Bool {
 // Whether it has a bit for each of the rows from..to, as a new mask of them does, and no other
 // rows.
 pub spec fn Mask.spans(self, from: Int, to: Int) -> Bool {
-  @start <= from
+  @start <= from < @start + groups.size
     and to + groups.size <= @end() < to + 2 * groups.size
     and @lies_in(from, to)
     and to - from < 1 << 31
@@ -63,7 +63,8 @@ pub spec fn Mask.fits(self, size: Int) -> Bool {
 // Has all of the rows from..to.
 pub fn Mask.new(from: Size, to: Size) -> Mask {
   require from <= to, to - from < 1 << 31
-  claim result.start <= from and to + groups.size <= result.end() < to + 2 * groups.size
+  claim result.start <= from < result.start + groups.size
+  claim to + groups.size <= result.end() < to + 2 * groups.size
   claim every row: Int { result.has(row) == (from <= row < to) }
 
   start = from - from % groups.size

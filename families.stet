@@ -46,7 +46,8 @@ pub spec fn is_for(mask: Mask, columns: Columns, range: EventRange) -> Bool {
     and mask.spans(columns.start_of(range.first), columns.start_of(range.end))
 }
 
-// Takes the rows whose answer is no out of a mask. An event that has none of its rows is skipped.
+// Takes the rows whose answer is no out of a mask. An event that has none of its rows is skipped,
+// and so is the whole block if there are no relatives to find.
 internal fn keep_affirmed(
   question: Question,
   columns: Columns,
@@ -58,6 +59,12 @@ internal fn keep_affirmed(
   claim never panics
 
   proof numbering.bounds_rise(columns.offsets, columns.parent.size)
+  if question is :has_relative(_, among) and among.count() == 0 {
+    proof no_rows_between(among, among.start, among.end())
+    mask.remove_range(mask.start, columns.offsets[range.end])
+    return
+  }
+
   ranks = mask.ranks(columns.offsets[range.first..range.end + 1])
   var answers = List.filled(mask.bits.size * groups.size, false)
   for event in range.first..range.end {

@@ -16,6 +16,7 @@
 9. If the cuts leave an event with more than N particles, the limit removes the softest unmarked ones, until N are left or all that are left are marked.
 10. The limit removes nothing from an event that the cuts leave with N particles or fewer, and never takes an event below N.
 11. A selection without a limit doesn't pay for the limit in time.
+12. Any selection is either answered or refused with a reason, in a library as in a program, and the number of events never decides which.
 
 ## Other rules
 - A particle has at most one parent, and is neither its own ancestor nor its own descendant.
@@ -25,7 +26,7 @@
 - Softer means a smaller `pt`, by the 32-bit value that a cut sees. A NaN is softer than any number. Of two equal values, or two NaNs, the later particle is the softer.
 - The limit's count includes the particles that it removed from events that were then dropped. The report's text ends with that count, unless it's 0.
 - An N below the least size isn't refused.
-- Conditions nest 10,000 deep at most. Each that holds another is one level, so "first copy" and "last copy" aren't.
+- Conditions nest 10,000 deep at most, in every build. Each that holds another is one level, so "first copy" and "last copy" aren't.
 - A relative counts even if a cut or the limit removes it. Thinning a result again goes by that result's links.
 - A family condition passes or marks only the particle that it's asked about, and not the relative that made it pass.
 - Copies have exactly equal values, so 13 and -13 differ.

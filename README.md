@@ -71,6 +71,8 @@ A particle stays if it passes all of `cuts`, or any of `retain`, though `max_par
 
 A quantity is `:energy`, `:px`, `:py`, `:pz`, `:pt`, `:abs_eta`, or one of `floats`, as in `:field("mass")`. To mark particles one by one, add a field of flags, and retain `:one_of("marked", [1])`. `thin` fails with an `InvalidSelection` if a field doesn't exist, a limit is NaN, or conditions are nested more than 10,000 deep (`max_nesting`). Each condition that holds others is one level. A list may be of any length.
 
+The limit on nesting is the same in every build, and depth takes no stack, since `thin` doesn't recurse. If your code is a library that another language calls, the default options will do, and the caller's own thread needs **256 KiB of stack** for `thin`, at any depth and on any number of events. Comparing or printing a deep `Condition`, or passing one between languages, is Stet's own code and does recurse, so build such a condition in Stet.
+
 ### Selecting by family
 This skim keeps a Z's muons, and the last copy of the Higgs:
 ```stet
@@ -136,9 +138,9 @@ The loose cut's time on pruned events depends on what ran before it, and is abou
 
 Most of the time goes to reading memory, and to the system's clearing of fresh pages. Batches avoid the clearing, since their memory is reused. Up to about 7 million particles, each field is written by one core, so on a machine with more cores than fields, thin several batches at once.
 
-A first pass turns the cuts into a bit mask for each block of events (blocks.stet), and each cut skips the cache lines that earlier ones emptied. A second fills the output's columns (survivors.stet), 16 rows to a shuffle (compaction.stet). Links are followed 16 at a time, and take at worst n log n steps, however long the decay chains are (links.stet).
+Each condition is first made into a flat list of steps (plans.stet). A first pass turns the cuts into a bit mask for each block of events (blocks.stet), and each cut skips the cache lines that earlier ones emptied. A second fills the output's columns (survivors.stet), 16 rows to a shuffle (compaction.stet). Links are followed 16 at a time, and take at worst n log n steps, however long the decay chains are (links.stet).
 
-A family condition tests the condition inside it once on the whole block, and then walks each event's links a particle at a time (families.stet). So its time grows in step with the number of particles, and nested ones add their times. The walk skips the events that earlier cuts have emptied.
+A family condition tests the condition inside it once on the whole block, and then walks each event's links a particle at a time (families.stet). So its time grows in step with the number of particles, and nested ones add their times. The walk skips the events that earlier cuts have emptied, and a block where nothing passes the inner condition.
 
 The limit sorts nothing. In each event that's too large, it halves a range of thresholds until just the excess is below one (hardest.stet). That's at most 63 vector passes over the event, whatever the values and the limit, and about 10 bytes for each of its particles.
 
@@ -164,10 +166,10 @@ Every result of `thin` follows these rules (model.stet and proved.stet), where "
 - Each cut counts the unmarked particles that failed it first, and the limit counts those that it removed. Those counts, the survivors and the particles left in dropped events add up to the input.
 - The events, `source_events` and the report equal those of the plain particle-by-particle version (tests/plain.stet).
 
-`thin` and `compact` always end, and no index, sum or check in them can panic, unless `compact` is given a column of the wrong size.
+`thin` and `compact` always end, and no index, sum or check in them can panic, unless `compact` is given a column of the wrong size. They have no recursion that could run out of stack.
 
 ### Where the proofs stop
-- Memory is assumed not to run out. That the stack holds the deepest conditions that are accepted is only tested.
+- Memory is assumed not to run out. That 256 KiB of stack is enough is only tested, by test/library.sh, which calls a library from C with each kind of condition nested to the limit.
 - `pt` and `abs_eta` are proved to follow the formulas in NOTES.md. That those give the true values is only tested, over the whole range of 32-bit floats. The proofs treat all NaNs as one value.
 - `compact` is proved for the types that this project gives it, which are Int, u8, F64 and a small record.
 - The proofs assume that Stet's library is right, that vector instructions give a plain loop's result, and that work on several cores does too.

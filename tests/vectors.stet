@@ -105,7 +105,7 @@ fn shares_its_input() -> Bool {
   }
 }
 
-// The claims don't cover the stack, so this uses the deepest conditions on every core's own.
+// There are several blocks, so every core follows the deepest plan.
 fn handles_deepest_nesting() -> Bool {
   var rng = random.new(3)
   input = Events(awkward.columns(edit rng, 5000))

@@ -1,10 +1,11 @@
 // Thins 120 million particles by long lists, and checks each answer and its time.
 
 import parallel
-import random
+import random { Rng }
 import thinner { Condition, Events, Selection }
 import ./sample
 
+const event_count = 2_000_000
 const time_allowed = 10s
 
 type Miss { what: Text }
@@ -53,9 +54,72 @@ fn check_vetoes(input: Events) {
   check("multiples of 4,096", input, cut_by(:none_of("event", multiples)), 29_340, 489)
 }
 
+// Values that are close together, evenly spaced or anywhere, in any order, and repeated or not.
+fn draw_list(edit rng: Rng) -> List<i32> {
+  size = 100_000 << rng.below(5)
+  distinct = [size, size, size / 2, 3][rng.below(4)]
+  step = [1, 1 << rng.below(17), rng.below(1 << 32)][rng.below(3)]
+  first = rng.below(event_count) - step * rng.below(distinct)
+  var list = List.filled_by(size, at => i32.wrap(first + step * (at % distinct)))
+  match rng.below(3) {
+    0 => list.reverse()
+    1 => rng.shuffle(edit list)
+    else => {}
+  }
+
+  list
+}
+
+// A selection for each place that a condition can have, with how many events it drops if this many
+// fail the condition. No particle has a relative.
+fn placings(condition: Condition, failing: Int) -> List<(Text, Selection, Int)> {
+  soft = Condition.at_most(:energy, 1.0)
+  [
+    ("a cut", cut_by(condition), failing),
+    ("a mark", Selection { cuts: [:not(soft)], retain: [condition] }, failing),
+    ("all_of", cut_by(:all_of([soft, condition])), failing),
+    ("any_of", cut_by(:any_of([:not(soft), condition])), failing),
+    ("not", cut_by(:not(condition)), event_count - failing),
+    ("child_of", cut_by(:child_of(condition)), event_count),
+    ("descends_from", cut_by(:descends_from(condition)), event_count),
+    ("parent_of", cut_by(:parent_of(condition)), event_count),
+    ("ancestor_of", cut_by(:ancestor_of(condition)), event_count),
+  ]
+}
+
+fn check_drawn_lists(input: Events) {
+  var rng = random.new(2)
+  for place in 0..9 {
+    for is_one_of in [true, false] {
+      list = draw_list(edit rng)
+      var is_listed = List.filled(event_count, false)
+      for value in list {
+        if 0 <= value < event_count { is_listed[value] = true }
+      }
+
+      condition: Condition = if is_one_of {
+        :one_of("event", list)
+      } else {
+        :none_of("event", list)
+      }
+
+      (name, selection, dropped) =
+        placings(condition, is_listed.count(flag => flag != is_one_of))[place]
+      check(
+        "{list.size} drawn values in {name}",
+        input,
+        selection,
+        dropped * sample.event_size,
+        dropped,
+      )
+    }
+  }
+}
+
 fn main() {
-  var columns = sample.columns(2_000_000)
+  var columns = sample.columns(event_count)
   columns.ints["id"] = parallel.filled_by(columns.parent.size, row => i32(row * 7919 % 2_000_003))
   input = Events(columns)
   check_vetoes(input)
+  check_drawn_lists(input)
 }

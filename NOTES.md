@@ -17,6 +17,7 @@
 10. The limit removes nothing from an event that the cuts leave with N particles or fewer, and never takes an event below N.
 11. A selection without a limit doesn't pay for the limit in time.
 12. Any selection is either answered or refused with a reason, in a library as in a program, and the number of events never decides which.
+13. The time for `one_of` or `none_of` grows about in step with the particles plus the list's length, for any values in any order, and wherever the condition is. A short list doesn't pay for that.
 
 ## Other rules
 - A particle has at most one parent, and is neither its own ancestor nor its own descendant.

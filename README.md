@@ -69,7 +69,7 @@ A particle stays if it passes all of `cuts`, or any of `retain`, though `max_par
 | `:first_copy("pdg_id")` | it has no parent, or its parent has another value in that field of `ints` |
 | `:last_copy("pdg_id")` | none of its direct products has its own value in that field |
 
-A quantity is `:energy`, `:px`, `:py`, `:pz`, `:pt`, `:abs_eta`, or one of `floats`, as in `:field("mass")`. To mark particles one by one, add a field of flags, and retain `:one_of("marked", [1])`. `thin` fails with an `InvalidSelection` if a field doesn't exist, a limit is NaN, or conditions are nested more than 10,000 deep (`max_nesting`). Each condition that holds others is one level. A list may be of any length.
+A quantity is `:energy`, `:px`, `:py`, `:pz`, `:pt`, `:abs_eta`, or one of `floats`, as in `:field("mass")`. To mark particles one by one, add a field of flags, and retain `:one_of("marked", [1])`. `thin` fails with an `InvalidSelection` if a field doesn't exist, a limit is NaN, or conditions are nested more than 10,000 deep (`max_nesting`). Each condition that holds others is one level. A list may be of any length, in any order, and may repeat values. Its time goes with the particles plus its length (see Speed).
 
 The limit on nesting is the same in every build, and depth takes no stack, since `thin` doesn't recurse. If your code is a library that another language calls, the default options will do, and the caller's own thread needs **256 KiB of stack** for `thin`, at any depth and on any number of events. Comparing or printing a deep `Condition`, or passing one between languages, is Stet's own code and does recurse, so build such a condition in Stet.
 
@@ -140,6 +140,8 @@ Most of the time goes to reading memory, and to the system's clearing of fresh p
 
 Each condition is first made into a flat list of steps (plans.stet). A first pass turns the cuts into a bit mask for each block of events (blocks.stet), and each cut skips the cache lines that earlier ones emptied. A second fills the output's columns (survivors.stet), 16 rows to a shuffle (compaction.stet). Links are followed 16 at a time, and take at worst n log n steps, however long the decay chains are (links.stet).
 
+A list of up to 256 values is compared with 16 particles at once. A longer one is put in a hash set, once in each call, and each particle is looked up. On 120 million particles, a cut by 400,000 values takes 0.2 to 0.4 s, and each further million values add about 50 ms.
+
 A family condition tests the condition inside it once on the whole block, and then walks each event's links a particle at a time (families.stet). So its time grows in step with the number of particles, and nested ones add their times. The walk skips the events that earlier cuts have emptied, and a block where nothing passes the inner condition.
 
 The limit sorts nothing. In each event that's too large, it halves a range of thresholds until just the excess is below one (hardest.stet). That's at most 63 vector passes over the event, whatever the values and the limit, and about 10 bytes for each of its particles.
@@ -177,9 +179,9 @@ Every result of `thin` follows these rules (model.stet and proved.stet), where "
 ### Only tested
 - The texts of errors and reports.
 - That `Events(columns)` checks ordinary events by its fast route (forests.stet). If it didn't, they would still be accepted, but slowly.
-- That a family condition takes linear time, and that nesting adds the conditions' times. Likewise that the limit is quick on a huge event. Nothing is proved about time or memory, and a list of many thousands of values in `:one_of` or `:none_of` can take minutes (REVIEWS.md).
+- That a family condition takes linear time, and that nesting adds the conditions' times. Likewise that the limit is quick on a huge event, and that a long list is quick. Nothing is proved about time or memory.
 
-The tests compare the package with the plain version on every forest of four particles with every set of survivors and every family condition, and on random events with ties, NaNs and long chains, with and without a limit. The scripts in test/ repeat that with real vector instructions and threads, with and without AVX-512. They also try event sizes around the limits of a block, several analyses of the same events at once, the deepest conditions, a million events, and samples of both shapes above. The plain version is too slow for family conditions on an event of a million particles, so test/pedigrees.sh checks those against a sweep in order of birth, on chains, stars and three other shapes, in three orders, within a time limit. test/crowds.sh limits a chain of a million particles, with rising, falling, shuffled and equal momenta. All of this has only been run on x86-64.
+The tests compare the package with the plain version on every forest of four particles with every set of survivors and every family condition, and on random events with ties, NaNs and long chains, with and without a limit. The scripts in test/ repeat that with real vector instructions and threads, with and without AVX-512. They also try event sizes around the limits of a block, several analyses of the same events at once, the deepest conditions, a million events, and samples of both shapes above. The plain version is too slow for family conditions on an event of a million particles, so test/pedigrees.sh checks those against a sweep in order of birth, on chains, stars and three other shapes, in three orders, within a time limit. test/crowds.sh limits a chain of a million particles, with rising, falling, shuffled and equal momenta. test/lists.sh times long lists of many kinds on 120 million particles, in every place that a condition can have. All of this has only been run on x86-64.
 
 ### Changing the code
 `stet doc FILE --code` prints a file without its proofs. The claims' terms are in model.stet, ancestry.stet and numbering.stet, and most lemmas are in proofs/. With nothing cached, `stet prove` takes a few minutes. Make a function that has a `proved require` `internal`, since if it's `pub`, each importer's release proves it again.

@@ -10,7 +10,7 @@ import ./families { is_for }
 import ./groups
 import ./model
 import ./numbering
-import ./plans { Plan, RowState, Saved, Step }
+import ./plans { Plan, RowState, Saved, Step, Values }
 import ./row_masks { Mask }
 import ./selections { Quantity }
 
@@ -208,8 +208,33 @@ inline fn slopes_between(
   masks.bitmask_x16(lane => passes[lane] < 0)
 }
 
+fn keep_unlisted(column: [i32], values: Values, edit mask: Mask) {
+  proved require mask.fits(column.size)
+  claim mask.narrows(old mask, row => column.get(row) is some(id) and not values.has(id))
+  claim never panics
+
+  match values {
+    :few(list) => keep_outside_list(column, list, edit mask)
+    :many(set) => keep_outside_set(column, set, edit mask)
+  }
+}
+
+fn keep_outside_set(column: [i32], set: Set<i32>, edit mask: Mask) {
+  proved require mask.fits(column.size)
+  claim mask.narrows(old mask, row => column.get(row) is some(id) and not set.has(id))
+  claim never panics
+
+  mask.narrow(
+    row => column.prefetch(row),
+    row => {
+      ids = groups.load(column, row)
+      masks.bitmask_x16(lane => not set.has(ids[lane]))
+    },
+  )
+}
+
 // Takes the list four values at a time, which stay in registers.
-simd fn keep_unlisted(column: [i32], list: [i32], edit mask: Mask) {
+simd fn keep_outside_list(column: [i32], list: [i32], edit mask: Mask) {
   proved require mask.fits(column.size)
   claim mask.narrows(old mask, row => column.get(row) is some(id) and not list.has(id))
   claim never panics

@@ -111,12 +111,12 @@ test "any run of rows gets the plain version's answers" (seed: u64) {
 }
 
 test "each value of a list of any length is matched" {
-  size = each(0..11)
-  zeros = List.filled(40, F32(0))
-  ints: Map<Text, List<i32>> = Map.of_pairs([("id", List.filled_by(40, row => i32(row)))])
+  size = each(0..300)
+  zeros = List.filled(900, F32(0))
+  ints: Map<Text, List<i32>> = Map.of_pairs([("id", List.filled_by(900, row => i32(row)))])
   columns = Columns {
-    offsets: [0, 40],
-    parent: List.filled(40, -1),
+    offsets: [0, 900],
+    parent: List.filled(900, -1),
     energy: zeros,
     px: zeros,
     py: zeros,
@@ -125,9 +125,9 @@ test "each value of a list of any length is matched" {
   }
 
   list = List.filled_by(size, at => i32(at * 3 + 1))
-  var listed = Mask(0, 40), unlisted = Mask(0, 40)
+  var listed = Mask(0, 900), unlisted = Mask(0, 900)
   keep_passing(Plan(:one_of("id", list)), columns, first_event, edit listed)
   keep_passing(Plan(:none_of("id", list)), columns, first_event, edit unlisted)
-  expect listed == mask_where(0, 40, row => list.has(i32(row)))
-  expect unlisted == mask_where(0, 40, row => not list.has(i32(row)))
+  expect listed == mask_where(0, 900, row => list.has(i32(row)))
+  expect unlisted == mask_where(0, 900, row => not list.has(i32(row)))
 }

@@ -11,8 +11,8 @@ import ./selections { Condition, Quantity, Selection }
 // A step changes a block's mask, and may use a stack of saved masks. A Str names a field.
 pub type Step =
   | keep_between(read Quantity, F32, F32)
-  | keep_listed(Str, [i32])
-  | keep_unlisted(Str, [i32])
+  | keep_listed(Str, Values)
+  | keep_unlisted(Str, Values)
   | keep_first_copies(Str)
   | keep_last_copies(Str)
   | save             // Saves a copy of the mask.
@@ -23,6 +23,25 @@ pub type Step =
   // condition.
   | subtract
   | keep_related(Relation, ProofOnly<Condition>)
+
+// A condition's list, in the form that's quicker to search.
+pub type Values = few([i32]) | many(Set<i32>)
+
+// Comparing particles with this many values takes about as long as looking them up in a Set.
+const max_few = 256
+
+fn Values.new(list: [i32]) -> Values {
+  claim every value: i32 { result.has(value) == list.has(value) }
+
+  if list.size <= max_few { :few(list) } else { :many(Set.of(list)) }
+}
+
+pub spec fn Values.has(self, value: i32) -> Bool {
+  match self {
+    :few(list) => list.has(value)
+    :many(set) => set.has(value)
+  }
+}
 
 // Steps that take the rows that fail some test out of a mask.
 pub data Plan { steps: List<Step> }
@@ -135,8 +154,8 @@ fn Draft.begin_condition(edit self, condition: Condition) {
   match condition {
     :at_least(quantity, low) => @steps.push(:keep_between(quantity, low, F32.infinity()))
     :at_most(quantity, high) => @steps.push(:keep_between(quantity, -F32.infinity(), high))
-    :one_of(name, values) => @steps.push(:keep_listed(name, values))
-    :none_of(name, values) => @steps.push(:keep_unlisted(name, values))
+    :one_of(name, values) => @steps.push(:keep_listed(name, Values(values)))
+    :none_of(name, values) => @steps.push(:keep_unlisted(name, Values(values)))
     :all_of(parts) => @todo.push(:keep_all(parts))
     :any_of(parts) => @begin_removal(:remove_any(parts))
     :not(inner) => @begin_removal(:keep(inner))

@@ -73,8 +73,8 @@ pub fn condition(edit rng: Rng) -> Condition {
   match rng.below(10) {
     0..=2 => :at_least(quantity(edit rng), limit(edit rng))
     3..=5 => :at_most(quantity(edit rng), limit(edit rng))
-    6 => :one_of("kind", List.filled_by(rng.below(5), _ => kind(edit rng)))
-    7 => :none_of("kind", List.filled_by(rng.below(5), _ => kind(edit rng)))
+    6 => :one_of("kind", kinds(edit rng))
+    7 => :none_of("kind", kinds(edit rng))
 
     // allow(may-not-terminate): a condition has a quarter of a part on average.
     8 => :all_of(List.filled_by(rng.below(3), _ => condition(edit rng)))
@@ -147,6 +147,17 @@ fn limit(edit rng: Rng) -> F32 {
 
 fn numbers(edit rng: Rng, count: Size) -> List<F32> {
   List.filled_by(count, _ => if rng.chance(0.02) { F32.nan() } else { limit(edit rng) })
+}
+
+// A few kinds, which may be among enough other values for the package to use a Set.
+fn kinds(edit rng: Rng) -> List<i32> {
+  var list = List.filled_by(rng.below(5), _ => kind(edit rng))
+  if rng.chance(0.2) {
+    list.append(List.filled_by(250 + rng.below(20), _ => i32.wrap(rng.next())))
+    rng.shuffle(edit list)
+  }
+
+  list
 }
 
 fn kind(edit rng: Rng) -> i32 { i32(rng.below(7) - 3) }

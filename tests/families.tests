@@ -170,3 +170,19 @@ test "a million levels are refused, and don't use up the stack" {
   for _ in 0..500_000 { condition = :not(:ancestor_of(take condition)) }
   expect cut_by(collision(), condition) fails :nested_too_deeply
 }
+
+test "a long list is matched exactly, from the least i32 to the greatest" {
+  (least, greatest) = (i32.min_value(), i32.max_value())
+  chain = Events(columns_of([0, 6], [least, -1, 0, 7, greatest, 8], [-1, 0, 1, 2, 3, 4]))
+  list = [greatest] + List.filled_by(100_000, at => i32(7 * (at + 1))) + [least]
+  cases: List<(Condition, List<i32>)> = [
+    (:one_of("id", list), [0, 3, 4]),
+    (:none_of("id", list), [1, 2, 5]),
+    (:child_of(:one_of("id", list)), [1, 4, 5]),
+  ]
+
+  for (cut, kept) in cases {
+    thinned = cut_by(chain, cut)
+    expect survivors(thinned) == kept and links(thinned) == [-1, 0, 1]
+  }
+}

@@ -73,6 +73,18 @@ A quantity is `:energy`, `:px`, `:py`, `:pz`, `:pt`, `:abs_eta`, or one of `floa
 
 The limit on nesting is the same in every build, and depth takes no stack, since `thin` doesn't recurse. If your code is a library that another language calls, the default options will do, and the caller's own thread needs **256 KiB of stack** for `thin`, at any depth and on any number of events. Comparing or printing a deep `Condition`, or passing one between languages, is Stet's own code and does recurse, so build such a condition in Stet.
 
+### Vetoing (run, event) pairs
+**Every condition takes its own pass over the particles,** which is 1 to 10 ms on 120 million if it has a short list. So 10,000 pairs, written as an `:any_of` of 10,000 `:all_of`s, take about 25 s, and 400,000 would take over a quarter of an hour. Instead, add a field of flags before you make the `Events`, and cut on that:
+```stet
+vetoed = Set.of(pairs)  // Each is a (run, number), as two i32s.
+run = columns.ints.get("run") else panic("the events have run numbers")
+number = columns.ints.get("number") else panic("the events have event numbers")
+flags = parallel.filled_by(run.size, row => i32(vetoed.has((run[row], number[row]))))
+columns.ints["vetoed"] = flags
+thinned = thinner.thin(Events(columns), Selection { cuts: [:none_of("vetoed", [1])] })
+```
+That needs `import parallel` and a `var columns`, and demo/pairs.stet runs it. With 400,000 pairs and 120 million particles, it takes about a second in all. To keep just the listed events, use `:one_of`. A list of runs and a separate list of numbers won't do, since they'd match every run with every number.
+
 ### Selecting by family
 This skim keeps a Z's muons, and the last copy of the Higgs:
 ```stet
@@ -181,7 +193,7 @@ Every result of `thin` follows these rules (model.stet and proved.stet), where "
 - That `Events(columns)` checks ordinary events by its fast route (forests.stet). If it didn't, they would still be accepted, but slowly.
 - That a family condition takes linear time, and that nesting adds the conditions' times. Likewise that the limit is quick on a huge event, and that a long list is quick. Nothing is proved about time or memory.
 
-The tests compare the package with the plain version on every forest of four particles with every set of survivors and every family condition, and on random events with ties, NaNs and long chains, with and without a limit. The scripts in test/ repeat that with real vector instructions and threads, with and without AVX-512. They also try event sizes around the limits of a block, several analyses of the same events at once, the deepest conditions, a million events, and samples of both shapes above. The plain version is too slow for family conditions on an event of a million particles, so test/pedigrees.sh checks those against a sweep in order of birth, on chains, stars and three other shapes, in three orders, within a time limit. test/crowds.sh limits a chain of a million particles, with rising, falling, shuffled and equal momenta. test/lists.sh times long lists of many kinds on 120 million particles, in every place that a condition can have. All of this has only been run on x86-64.
+The tests compare the package with the plain version on every forest of four particles with every set of survivors and every family condition, and on random events with ties, NaNs and long chains, with and without a limit. The scripts in test/ repeat that with real vector instructions and threads, with and without AVX-512. They also try event sizes around the limits of a block, several analyses of the same events at once, the deepest conditions, a million events, and samples of both shapes above. The plain version is too slow for family conditions on an event of a million particles, so test/pedigrees.sh checks those against a sweep in order of birth, on chains, stars and three other shapes, in three orders, within a time limit. test/crowds.sh limits a chain of a million particles, with rising, falling, shuffled and equal momenta. test/lists.sh times long lists of many kinds on 120 million particles, in every place that a condition can have, and the veto of pairs too. All of this has only been run on x86-64.
 
 ### Changing the code
 `stet doc FILE --code` prints a file without its proofs. The claims' terms are in model.stet, ancestry.stet and numbering.stet, and most lemmas are in proofs/. With nothing cached, `stet prove` takes a few minutes. Make a function that has a `proved require` `internal`, since if it's `pub`, each importer's release proves it again.

@@ -2,7 +2,8 @@
 
 import parallel
 import random { Rng }
-import thinner { Condition, Events, Selection }
+import thinner { Condition, Events, Report, Selection }
+import ../demo/pairs
 import ./sample
 
 const event_count = 2_000_000
@@ -16,14 +17,13 @@ Miss is Shown {
 
 fn check(name: Str, input: Events, selection: Selection, removed: Int, dropped: Int) {
   start = Clock.monotonic()
-  report = thinner.thin(input, selection).report
+  judge(name, start, thinner.thin(input, selection).report, removed, dropped)
+}
+
+fn judge(name: Str, start: MonotonicTime, report: Report, removed: Int, dropped: Int) {
   time = Clock.monotonic() - start
   Console.print("{name}: {time}")
-  if report != thinner.Report {
-    removed_by_cut: [removed],
-    dropped_events: dropped,
-    dropped_particles: 0,
-  } {
+  if report != Report { removed_by_cut: [removed], dropped_events: dropped, dropped_particles: 0 } {
     fail Miss { what: "{name}: {report}" }
   }
 
@@ -116,10 +116,32 @@ fn check_drawn_lists(input: Events) {
   }
 }
 
-fn main() {
+fn check_lists() {
   var columns = sample.columns(event_count)
   columns.ints["id"] = parallel.filled_by(columns.parent.size, row => i32(row * 7919 % 2_000_003))
   input = Events(columns)
   check_vetoes(input)
   check_drawn_lists(input)
+}
+
+// Follows README.md's way, on runs of 1,000 events. The time includes making the flags.
+fn check_pairs(vetoed: [(i32, i32)], kept_events: [Int]) {
+  var columns = sample.columns(event_count)
+  rows = columns.parent.size
+  columns.ints["run"] = parallel.filled_by(rows, row => i32(row / sample.event_size / 1000))
+  columns.ints["number"] = parallel.filled_by(rows, row => i32(row / sample.event_size % 1000))
+
+  (name, start) = ("{vetoed.size} pairs", Clock.monotonic())
+  thinned = pairs.veto(columns, vetoed)
+  judge(name, start, thinned.report, vetoed.size * sample.event_size, vetoed.size)
+  if thinned.source_events != kept_events { fail Miss { what: "{name} left the wrong events" } }
+}
+
+fn main() {
+  check_lists()
+
+  events = List.filled_by(event_count, event => event)
+  every_fifth = List.filled_by(400_000, at => (i32(at / 200), i32(at % 200 * 5)))
+  check_pairs(every_fifth, events.filter(event => event % 5 != 0))
+  check_pairs([(0, 1), (1, 0)], events.filter(event => event != 1 and event != 1000))
 }

@@ -99,7 +99,7 @@ To retain the ancestors of the particles that pass the cuts, mark them by the sa
 ```stet
 with_ancestors = Selection { cuts, retain: [:ancestor_of(:all_of(cuts))] }
 ```
-demo/family.stet runs both.
+demo/family.stet runs both. Don't add `max_particles` to that one before reading the warning below, since the ancestors would take its places.
 
 - Family is read from the events as they were handed in, so the Z makes its muons pass even though the first cut removes it. Thinning a result again goes by that result's links.
 - A condition passes or marks only the particle that it's asked about. To keep the Z too, retain `:all_of([z, :ancestor_of(muon)])`.
@@ -118,6 +118,20 @@ demo/leptons.stet runs it. By default there's no limit.
 - Softer means a smaller `pt`, as a cut sees it. NaN is softer than any number. Of two equal values, or two NaNs, the later particle is the softer.
 - **The limit never removes a particle that `retain` marks, but that takes up a place.** If the selection above retained a Higgs, it would leave the Higgs and three leptons. An event whose marked particles are over the limit by themselves keeps them all, and no others.
 - `min_particles` is judged after the limit, and may be above it.
+
+**Don't retain the leptons' ancestors in that same selection, or you may lose every lepton.** The ancestors of all leptons are marked, however soft, and take the places first. On the first event of this page, adding `retain: [:ancestor_of(lepton)]` leaves the gluon, the Higgs, both Zs and no lepton.
+
+To keep each event's N hardest leptons with just their own ancestors, number the rows and thin the same events twice. The first call finds the leptons, and the second has no limit:
+```stet
+columns.ints["row"] = List.filled_by(columns.parent.size, row => i32(row))
+events = Events(columns)
+
+hardest = thinner.thin(events, Selection { cuts: [lepton], max_particles: n })
+rows = hardest.events.columns.ints.get("row") else panic("thinning keeps every field")
+chosen = Condition.one_of("row", rows)
+thinned = thinner.thin(events, Selection { cuts: [chosen], retain: [:ancestor_of(chosen)] })
+```
+demo/lineage.stet runs it. With N = 2, that event keeps the gluon, the Higgs, the first Z and its two muons. It takes about 3 s on 120 million particles. The row numbers are i32s, so thin more than 2^31 particles in batches.
 
 ### The result
 | Part | What it is |

@@ -1,8 +1,7 @@
 # Notes
 
 ## Open questions
-- May the limit on an event's size (`max_particles`, or N) remove a marked particle? Its ticket removes "the softest of them until N are left", and doesn't mention retention, while SPEC.md and rule 2 say that a marked ancestor stays. The rule was kept. So the limit passes over marked particles and takes the next softest, and an event with more than N marked particles keeps them all, and nothing else.
-- Should a marked particle take up one of the N places? It does, as it counts toward the least size, and so that an event has just N particles wherever rule 2 allows. So "four leptons, and retain the Higgs" leaves the Higgs and three leptons.
+None.
 
 ## Rules that must always hold
 1. Every link points to the particle's nearest surviving ancestor in the same event, or says that there is none.
@@ -22,7 +21,7 @@
 ## Other rules
 - A particle has at most one parent, and is neither its own ancestor nor its own descendant.
 - A marked particle needs no surviving descendant.
-- A marked particle counts toward its event's size, and goes with an event that's too small.
+- A marked particle takes one of the limit's N places (`max_particles`), counts toward its event's size, and goes with an event that's too small.
 - A particle that fails several cuts is counted by the first, in the analysis's order.
 - Softer means a smaller `pt`, by the 32-bit value that a cut sees. A NaN is softer than any number. Of two equal values, or two NaNs, the later particle is the softer.
 - The limit's count includes the particles that it removed from events that were then dropped. The report's text ends with that count, unless it's 0.

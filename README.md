@@ -74,7 +74,7 @@ A quantity is `:energy`, `:px`, `:py`, `:pz`, `:pt`, `:abs_eta`, or one of `floa
 The limit on nesting is the same in every build, and depth takes no stack, since `thin` doesn't recurse. If your code is a library that another language calls, the default options will do, and the caller's own thread needs **256 KiB of stack** for `thin`, at any depth and on any number of events. Comparing or printing a deep `Condition`, or passing one between languages, is Stet's own code and does recurse, so build such a condition in Stet.
 
 ### Vetoing (run, event) pairs
-**Every condition takes its own pass over the particles,** which is 1 to 10 ms on 120 million if it has a short list. So 10,000 pairs, written as an `:any_of` of 10,000 `:all_of`s, take about 25 s, and 400,000 would take over a quarter of an hour. Instead, add a field of flags before you make the `Events`, and cut on that:
+**Every condition takes its own pass over the particles,** which is 1 to 10 ms on 120 million for a list of a few values. So 10,000 pairs, written as an `:any_of` of 10,000 `:all_of`s, take about 25 s, and 400,000 would take over a quarter of an hour. Instead, add a field of flags before you make the `Events`, and cut on that:
 ```stet
 vetoed = Set.of(pairs)  // Each is a (run, number), as two i32s.
 run = columns.ints.get("run") else panic("the events have run numbers")

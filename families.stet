@@ -168,7 +168,7 @@ fn with_descendants(parents: [i32], chosen: [Bool]) -> List<Bool> {
       invariant are_known(is_known, found, parents, chosen)
       invariant every done in 0..particle + 1 { is_known[done] or done == at == particle }
 
-      proof ancestry.parent_is_shallower(parents, at)
+      proof ancestry.parent_is_shallower(parents, at)  // So this climb ends too.
       found[at] = answer
       is_known[at] = true
       at = parents[at]

@@ -118,7 +118,6 @@ proof fn passes_to_parent(parents: [i32], chosen: [Bool], particle: Int) {
   require chosen[particle] or has_chosen(parents, particle, :descendant, chosen)
   claim parents[particle] == -1 or has_chosen(parents, parents[particle], :descendant, chosen)
 
-  ancestry.descends_through_parent(parents, particle)
   prove every other in 0..parents.size {
     if parents[particle] != -1 and ancestry.descends(parents, other, particle) {
       ancestry.descends(parents, other, parents[particle])

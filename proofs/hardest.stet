@@ -54,6 +54,7 @@ proof fn hardnesses_count_alike(px: [F32], py: [F32], removable: [Bool], hardnes
     prove every other, value in hardnesses {
       goes_before(px, py, removable, other, particle) == (value < own)
     } by {
+      // This is why one number can stand for both.
       hardness_is_in_order(pt_of(px, py, other), other, pt_of(px, py, particle), particle)
     }
 

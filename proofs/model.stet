@@ -183,8 +183,6 @@ pub proof fn harder_has_more_below(
   // Whatever is below the softer one is below the harder too.
   prove every row in from..to {
     if is_softer(input, row, soft) { row != soft and is_softer(input, row, hard) }
-  } by {
-    softness_is_an_order(input, row, soft, hard)
   }
 
   numbering.those_fewer(

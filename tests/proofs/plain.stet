@@ -163,7 +163,6 @@ proof fn removal_ends(input: Columns, selection: Selection, event: Int, count: I
   claim rows == model.rows_left(input, selection, event)
 
   (from, to) = (input.start_of(event), input.start_of(event + 1))
-  model.limit_in_event(input, selection, event)
   those_has(from, to, row => stays_after(input, selection, event, count, row))
   numbering.those_same(
     from,

@@ -192,12 +192,12 @@ Every result of `thin` follows these rules (model.stet and proved.stet), where "
 - An event is dropped exactly if the cuts and the limit leave it with fewer than `min_particles`. Its marked particles go with it.
 - Each survivor keeps its own value in every field, and stays in its event. Particles and events keep their order, and `source_events` says where each event came from. `compact` picks the same rows.
 - Each cut counts the unmarked particles that failed it first, and the limit counts those that it removed. Those counts, the survivors and the particles left in dropped events add up to the input.
-- The events, `source_events` and the report equal those of the plain particle-by-particle version (tests/plain.stet).
+- The events, `source_events` and the report equal those of the plain particle-by-particle version (tests/helpers/plain.stet).
 
 `thin` and `compact` always end, and no index, sum or check in them can panic, unless `compact` is given a column of the wrong size. They have no recursion that could run out of stack.
 
 ### Where the proofs stop
-- Memory is assumed not to run out. That 256 KiB of stack is enough is only tested, by test/library.sh, which calls a library from C with each kind of condition nested to the limit.
+- Memory is assumed not to run out. That 256 KiB of stack is enough is only tested, by test/small_stack.sh, which calls a library from C with each kind of condition nested to the limit.
 - `pt` and `abs_eta` are proved to follow the formulas in NOTES.md. That those give the true values is only tested, over the whole range of 32-bit floats. The proofs treat all NaNs as one value.
 - `compact` is proved for the types that this project gives it, which are Int, u8, F64 and a small record.
 - The proofs assume that Stet's library is right, that vector instructions give a plain loop's result, and that work on several cores does too.
@@ -207,7 +207,7 @@ Every result of `thin` follows these rules (model.stet and proved.stet), where "
 - That `Events(columns)` checks ordinary events by its fast route (forests.stet). If it didn't, they would still be accepted, but slowly.
 - That a family condition takes linear time, and that nesting adds the conditions' times. Likewise that the limit is quick on a huge event, and that a long list is quick. Nothing is proved about time or memory.
 
-The tests compare the package with the plain version on every forest of four particles with every set of survivors and every family condition, and on random events with ties, NaNs and long chains, with and without a limit. The scripts in test/ repeat that with real vector instructions and threads, with and without AVX-512. They also try event sizes around the limits of a block, several analyses of the same events at once, the deepest conditions, a million events, and samples of both shapes above. The plain version is too slow for family conditions on an event of a million particles, so test/pedigrees.sh checks those against a sweep in order of birth, on chains, stars and three other shapes, in three orders, within a time limit. test/crowds.sh limits a chain of a million particles, with rising, falling, shuffled and equal momenta. test/lists.sh times long lists of many kinds on 120 million particles, in every place that a condition can have, and the veto of pairs too. All of this has only been run on x86-64.
+The tests compare the package with the plain version on every forest of four particles with every set of survivors and every family condition, and on random events with ties, NaNs and long chains, with and without a limit. The scripts in test/ repeat that with real vector instructions and threads, with and without AVX-512. They also try event sizes around the limits of a block, several analyses of the same events at once, the deepest conditions, a million events, and samples of both shapes above. The plain version is too slow for family conditions on an event of a million particles, so test/family_speed.sh checks those against a sweep in order of birth, on chains, stars and three other shapes, in three orders, within a time limit. test/max_particles_speed.sh limits a chain of a million particles, with rising, falling, shuffled and equal momenta. test/long_list_speed.sh times long lists of many kinds on 120 million particles, in every place that a condition can have, and the veto of pairs too. All of this has only been run on x86-64.
 
 ### Changing the code
 `stet doc FILE --code` prints a file without its proofs. The claims' terms are in model.stet, ancestry.stet and numbering.stet, and most lemmas are in proofs/. With nothing cached, `stet prove` takes a few minutes. Make a function that has a `proved require` `internal`, since if it's `pub`, each importer's release proves it again.

@@ -1,5 +1,5 @@
 import random
-import ./tests/slow_masks { mask_where }
+import ./tests/helpers/slow_masks { mask_where }
 
 fn equals_a_filter(flags: [Bool]) -> Bool {
   source = List.filled_by(flags.size, row => i32(row))

@@ -1,8 +1,8 @@
 import random { Rng }
 import ./selections { Condition }
-import ./tests/awkward
-import ./tests/plain
-import ./tests/slow_masks { has_row, mask_where }
+import ./tests/helpers/awkward
+import ./tests/helpers/plain
+import ./tests/helpers/slow_masks { has_row, mask_where }
 
 const first_event = EventRange { first: 0, end: 1 }
 

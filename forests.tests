@@ -1,5 +1,5 @@
 import random
-import ./tests/awkward
+import ./tests/helpers/awkward
 
 fn is_accepted(events: [List<i32>]) -> Bool {
   var offsets: List<Int> = [0]

@@ -1,6 +1,6 @@
 import random
-import ./tests/awkward
-import ./tests/slow_masks { mask_where }
+import ./tests/helpers/awkward
+import ./tests/helpers/slow_masks { mask_where }
 
 // Returns the new link of each survivor in a block.
 fn relinked(events: [List<i32>], keep: Mask) -> List<i32> {

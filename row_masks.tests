@@ -1,5 +1,5 @@
 import random
-import ./tests/slow_masks { has_row, mask_where }
+import ./tests/helpers/slow_masks { has_row, mask_where }
 
 fn random_flags(size: Size, seed: u32) -> List<Bool> {
   var rng = random.new(seed)

@@ -1,6 +1,6 @@
 import random
-import ./tests/awkward
-import ./tests/plain
+import ./tests/helpers/awkward
+import ./tests/helpers/plain
 
 fn expect_plain_answer(input: Events, selection: Selection, max_rows: Size) {
   thinned = thin_in_blocks(input, selection, max_rows)

@@ -2,7 +2,7 @@
 // in turn. With `compare` for ROUNDS, it checks each answer against the plain version's instead.
 
 import thinner { Condition, Events, Selection }
-import ../tests/plain
+import ../tests/helpers/plain
 import ./samples { Shape }
 
 const usage = "usage: analysis pruned|full BATCHES EVENTS_PER_BATCH ROUNDS|compare"

@@ -1,7 +1,7 @@
 // Times the package against the plain version, and fails if their answers differ.
 
 import thinner { Events, Selection }
-import ../tests/plain
+import ../tests/helpers/plain
 import ./collisions
 
 const usage = "usage: bench EVENTS MEAN_PARTICLES back|forward"

@@ -1,6 +1,6 @@
 import random
 import system { FakeLog, FakeStdout }
-import ../tests/awkward
+import ../tests/helpers/awkward
 
 test "the two hardest leptons keep their own Z, and all four keep everything" {
   var stdout = FakeStdout.new()

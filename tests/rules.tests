@@ -4,7 +4,7 @@ import random { Rng }
 import sim
 import tasks
 import thinner { Columns, Condition, Events, Report, Selection }
-import ./awkward
+import ./helpers/awkward
 
 fn some_events(edit rng: Rng) -> Events { Events(awkward.columns(edit rng, 15)) }
 

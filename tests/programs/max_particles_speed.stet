@@ -1,5 +1,5 @@
 // Limits single events that the plain version would take many minutes on. A slow algorithm would
-// too, so test/crowds.sh gives this a time limit.
+// too, so test/max_particles_speed.sh gives this a time limit.
 
 import random { Rng }
 import thinner { Columns, Events, Selection }

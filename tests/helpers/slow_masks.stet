@@ -1,6 +1,6 @@
 // Makes and reads masks a row at a time.
 
-import ../row_masks { Mask }
+import ../../row_masks { Mask }
 
 // Those of the rows from..to that pass a test.
 pub fn mask_where(from: Size, to: Size, passes: fn(Int) -> Bool) -> Mask {

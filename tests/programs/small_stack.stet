@@ -1,8 +1,8 @@
-// Thins by the deepest conditions, and checks each answer. test/library.sh builds this both as a
-// program and as a library for C, whose threads have far less stack.
+// Thins by the deepest conditions, and checks each answer. test/small_stack.sh builds this both as
+// a program and as a library for C, whose threads have far less stack.
 
 import thinner { Condition, Events, Selection }
-import ./sample
+import ../helpers/blank_sample
 
 type Holder = all_of | any_of | negation | child_of | descends_from | parent_of | ancestor_of
 
@@ -38,13 +38,13 @@ fn outcome(input: Events, selection: Selection) -> Text {
 }
 
 fn report_of_dropping(events: Int) -> Text {
-  (removed, dropped) = (events * sample.event_size, events.with_noun("event", "events"))
+  (removed, dropped) = (events * blank_sample.event_size, events.with_noun("event", "events"))
   "removed by each cut: [{removed}]; dropped: {dropped}, with 0 particles left"
 }
 
 // Returns a line for each wrong answer, on the sample's first events.
 export fn wrong_answers(event_count: Size) -> Text {
-  input = Events(sample.columns(event_count)) catch reason { return "{reason}\n" }
+  input = Events(blank_sample.columns(event_count)) catch reason { return "{reason}\n" }
   var wrong = ""
   for last in [i32(1000), 4999] {
     found = outcome(input, Selection { cuts: [built_in_a_loop(last)] })

@@ -1,6 +1,6 @@
-// Calls importer.stet as a library, from a thread with this many KiB of stack.
+// Calls small_stack.stet as a library, from a thread with this many KiB of stack.
 
-#include "importer.h"
+#include "small_stack.h"
 #include <pthread.h>
 #include <stdio.h>
 #include <stdlib.h>
@@ -8,13 +8,13 @@
 static int status = 0;
 
 static void check(int64_t event_count) {
-  importer_Text wrong = importer_wrong_answers(event_count);
+  small_stack_Text wrong = small_stack_wrong_answers(event_count);
   if (wrong.size > 0) {
     fwrite(wrong.data, 1, wrong.size, stderr);
     status = 1;
   }
 
-  importer_drop_Text(&wrong);
+  small_stack_drop_Text(&wrong);
 }
 
 static void *check_both_sizes(void *unused) {

@@ -3,11 +3,11 @@
 
 part proofs/plain
 
-import ../ancestry { Relation }
-import ../events
-import ../model
-import ../numbering { those }
-import ../thinner { Columns, Condition, InvalidEvents, Quantity, Report, Selection, Thinned }
+import ../../ancestry { Relation }
+import ../../events
+import ../../model
+import ../../numbering { those }
+import ../../thinner { Columns, Condition, InvalidEvents, Quantity, Report, Selection, Thinned }
 
 pub data Outcome { columns: Columns, source_events: List<Int>, report: Report }
 

@@ -3,5 +3,5 @@
 # every particle would take minutes.
 set -e
 
-stet build tests/lists.stet -o tmp/lists
-timeout 60 tmp/lists
+stet build tests/programs/long_list_speed.stet -o tmp/long_list_speed
+timeout 60 tmp/long_list_speed

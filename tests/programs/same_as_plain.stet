@@ -4,8 +4,8 @@
 import parallel
 import random
 import thinner { Condition, Events, InvalidEvents, Selection }
-import ./awkward
-import ./plain
+import ../helpers/awkward
+import ../helpers/plain
 
 // Its size isn't a power of two, and it has padding.
 data Vertex { z: F64, charge: i8, covariance: [F32; 3] }

@@ -3,8 +3,8 @@
 import parallel
 import random { Rng }
 import thinner { Condition, Events, Report, Selection }
-import ../demo/pairs
-import ./sample
+import ../../demo/pairs
+import ../helpers/blank_sample
 
 const event_count = 2_000_000
 const time_allowed = 10s
@@ -109,7 +109,7 @@ fn check_drawn_lists(input: Events) {
         "{list.size} drawn values in {name}",
         input,
         selection,
-        dropped * sample.event_size,
+        dropped * blank_sample.event_size,
         dropped,
       )
     }
@@ -117,7 +117,7 @@ fn check_drawn_lists(input: Events) {
 }
 
 fn check_lists() {
-  var columns = sample.columns(event_count)
+  var columns = blank_sample.columns(event_count)
   columns.ints["id"] = parallel.filled_by(columns.parent.size, row => i32(row * 7919 % 2_000_003))
   input = Events(columns)
   check_vetoes(input)
@@ -126,14 +126,15 @@ fn check_lists() {
 
 // Follows README.md's way, on runs of 1,000 events. The time includes making the flags.
 fn check_pairs(vetoed: [(i32, i32)], kept_events: [Int]) {
-  var columns = sample.columns(event_count)
+  var columns = blank_sample.columns(event_count)
   rows = columns.parent.size
-  columns.ints["run"] = parallel.filled_by(rows, row => i32(row / sample.event_size / 1000))
-  columns.ints["number"] = parallel.filled_by(rows, row => i32(row / sample.event_size % 1000))
+  columns.ints["run"] = parallel.filled_by(rows, row => i32(row / blank_sample.event_size / 1000))
+  columns.ints["number"] =
+    parallel.filled_by(rows, row => i32(row / blank_sample.event_size % 1000))
 
   (name, start) = ("{vetoed.size} pairs", Clock.monotonic())
   thinned = pairs.veto(columns, vetoed)
-  judge(name, start, thinned.report, vetoed.size * sample.event_size, vetoed.size)
+  judge(name, start, thinned.report, vetoed.size * blank_sample.event_size, vetoed.size)
   if thinned.source_events != kept_events { fail Miss { what: "{name} left the wrong events" } }
 }
 

@@ -3,5 +3,5 @@
 # a few seconds, where one condition that took quadratic time would need over ten minutes.
 set -e
 
-stet build tests/pedigrees.stet -o tmp/pedigrees
-timeout 100 tmp/pedigrees
+stet build tests/programs/family_speed.stet -o tmp/family_speed
+timeout 100 tmp/family_speed

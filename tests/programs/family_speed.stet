@@ -1,5 +1,5 @@
 // Runs the family conditions on single events that the plain version would take hours on. A slow
-// algorithm would too, so test/pedigrees.sh gives this a time limit.
+// algorithm would too, so test/family_speed.sh gives this a time limit.
 
 import random { Rng }
 import thinner { Columns, Condition, Events, Selection }

@@ -1,3 +1,5 @@
+import ./tests/helpers/by_hand { blank }
+
 test split {
   [0], 4                   => [0]
   [0, 0, 0], 4             => [0, 2]
@@ -19,14 +21,9 @@ test "only a block of one event is over the limit" (sizes: List<u8>, max_rows: u
 }
 
 test "a block in the middle of the input has just its own rows and events" {
-  zeros = List.filled(9, F32(0))
   columns = Columns {
-    offsets: [0, 1, 4, 6, 8, 9],
-    parent: List.filled(9, -1),
+    ..blank([0, 1, 4, 6, 8, 9], List.filled(9, -1)),
     energy: [5.0, 1.0, 5.0, 99.0, 5.0, 20.0, 5.0, 5.0, 1.0],
-    px: zeros,
-    py: zeros,
-    pz: zeros,
   }
 
   selection = Selection {

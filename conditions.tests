@@ -1,6 +1,7 @@
 import random { Rng }
 import ./selections { Condition }
 import ./tests/helpers/awkward
+import ./tests/helpers/by_hand { blank, with_ints }
 import ./tests/helpers/plain
 import ./tests/helpers/slow_masks { has_row, mask_where }
 
@@ -9,9 +10,7 @@ const first_event = EventRange { first: 0, end: 1 }
 // Tries 65 copies of a particle, so that both the vector code and its tail see it.
 fn passes(condition: Condition, px: F32, py: F32, pz: F32) -> Bool {
   columns = Columns {
-    offsets: [0, 65],
-    parent: List.filled(65, -1),
-    energy: List.filled(65, 0.0),
+    ..blank([0, 65], List.filled(65, -1)),
     px: List.filled(65, px),
     py: List.filled(65, py),
     pz: List.filled(65, pz),
@@ -112,18 +111,8 @@ test "any run of rows gets the plain version's answers" (seed: u64) {
 
 test "each value of a list of any length is matched" {
   size = each(0..300)
-  zeros = List.filled(900, F32(0))
-  ints: Map<Text, List<i32>> = Map.of_pairs([("id", List.filled_by(900, row => i32(row)))])
-  columns = Columns {
-    offsets: [0, 900],
-    parent: List.filled(900, -1),
-    energy: zeros,
-    px: zeros,
-    py: zeros,
-    pz: zeros,
-    ints,
-  }
-
+  ids = List.filled_by(900, row => i32(row))
+  columns = with_ints(blank([0, 900], List.filled(900, -1)), "id", ids)
   list = List.filled_by(size, at => i32(at * 3 + 1))
   var listed = Mask(0, 900), unlisted = Mask(0, 900)
   keep_passing(Plan(:one_of("id", list)), columns, first_event, edit listed)

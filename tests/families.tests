@@ -1,6 +1,8 @@
 // Selections by family, with answers worked out by hand.
 
-import thinner { Columns, Condition, Events, Report, Selection, Thinned }
+import thinner { Condition, Report, Selection }
+import ./helpers/by_hand { higgs_and_b, three_energies, with_ids }
+import ./helpers/results { cut_by, int_field, links, survivors }
 
 const muon = Condition.one_of("id", [13, -13])
 const photon = Condition.one_of("id", [22])
@@ -8,42 +10,11 @@ const z = Condition.one_of("id", [23])
 const higgs = Condition.one_of("id", [25])
 const b_meson = Condition.one_of("id", [521])
 
-// The field "row" says where a survivor came from.
-fn columns_of(offsets: [Int], id: [i32], parent: [i32]) -> Columns {
-  zeros = List.filled(id.size, F32(0))
-  Columns {
-    offsets,
-    parent,
-    energy: zeros,
-    px: zeros,
-    py: zeros,
-    pz: zeros,
-    ints: Map.of_pairs([("id", copy id), ("row", List.filled_by(id.size, row => i32(row)))]),
-  }
-}
-
-fn survivors(thinned: Thinned) -> [i32] {
-  thinned.events.columns.ints.get("row") else panic("every event here has this field")
-}
-
-fn links(thinned: Thinned) -> [i32] { thinned.events.columns.parent }
-
-fn cut_by(input: Events, take cut: Condition) -> Thinned {
-  thinner.thin(input, Selection { cuts: [cut] })
-}
-
-// A proton makes a Higgs and a B. The Higgs is copied, and decays to two Zs. One Z gives two muons,
-// of which the first radiates a photon, and the other gives two neutrinos. The B gives a muon.
-const ids: List<i32> = [2212, 25, 25, 23, 23, 13, -13, 13, 22, 12, -12, 521, -13]
-const parents: List<i32> = [-1, 0, 1, 2, 2, 3, 3, 5, 5, 4, 4, 0, 11]
-
 fn backward(parent: [i32]) -> List<i32> {
   parent.reversed().map(link => if link == -1 { link } else { i32(parent.size - 1 - link) })
 }
 
-fn collision() -> Events { Events(columns_of([0, 13], ids, parents)) }
-
-fn kept_by(take cut: Condition) -> List<i32> { copy survivors(cut_by(collision(), cut)) }
+fn kept_by(take cut: Condition) -> List<i32> { copy survivors(cut_by(higgs_and_b(), cut)) }
 
 expect kept_by(:child_of(z)) == [5, 6, 9, 10]
 expect kept_by(:descends_from(higgs)) == [2, 3, 4, 5, 6, 7, 8, 9, 10]
@@ -61,32 +32,34 @@ fn skim() -> Selection {
 }
 
 test "a skim keeps a Z's muons and the last copy of the Higgs" {
-  thinned = thinner.thin(collision(), skim())
+  thinned = thinner.thin(higgs_and_b(), skim())
   expect survivors(thinned) == [2, 6, 7] and links(thinned) == [-1, 0, 0]
   expect thinned.report.removed_by_cut == [8, 1, 1]
 }
 
 test "the order of the cuts changes only their counts" {
-  thinned = thinner.thin(collision(), Selection { ..skim(), cuts: skim().cuts.reversed() })
+  thinned = thinner.thin(higgs_and_b(), Selection { ..skim(), cuts: skim().cuts.reversed() })
   expect survivors(thinned) == [2, 6, 7] and links(thinned) == [-1, 0, 0]
   expect thinned.report.removed_by_cut == [2, 5, 3]
 }
 
 test "the marked Higgs goes with an event that's too small" {
-  thinned = thinner.thin(collision(), Selection { ..skim(), min_particles: 4 })
+  thinned = thinner.thin(higgs_and_b(), Selection { ..skim(), min_particles: 4 })
   expect thinned.events.event_count() == 0
   expect thinned.report
     == Report { removed_by_cut: [8, 1, 1], dropped_events: 1, dropped_particles: 3 }
 }
 
 test "parents may follow their products" {
-  thinned = thinner.thin(Events(columns_of([0, 13], ids.reversed(), backward(parents))), skim())
+  forward = higgs_and_b()
+  input = with_ids([0, 13], int_field(forward, "id").reversed(), backward(forward.columns.parent))
+  thinned = thinner.thin(input, skim())
   expect survivors(thinned) == [5, 6, 10] and links(thinned) == [2, 2, -1]
   expect thinned.report.removed_by_cut == [8, 1, 1]
 }
 
 test "the Z that gave muons is retained, and the one that gave neutrinos isn't" {
-  thinned = thinner.thin(collision(), Selection {
+  thinned = thinner.thin(higgs_and_b(), Selection {
     cuts: [muon, :not(:descends_from(b_meson))],
     retain: [:all_of([z, :ancestor_of(muon)])],
   })
@@ -96,13 +69,13 @@ test "the Z that gave muons is retained, and the one that gave neutrinos isn't" 
 }
 
 test "thinning a result again goes by that result's links" {
-  thinned = cut_by(thinner.thin(collision(), skim()).events, :child_of(higgs))
+  thinned = cut_by(thinner.thin(higgs_and_b(), skim()).events, :child_of(higgs))
   expect survivors(thinned) == [6, 7] and links(thinned) == [-1, -1]
   expect thinned.report.removed_by_cut == [1]
 }
 
 test "a particle has no family in another event" {
-  input = Events(columns_of([0, 2, 4], [23, 13, 521, 13], [-1, 0, -1, 0]))
+  input = with_ids([0, 2, 4], [23, 13, 521, 13], [-1, 0, -1, 0])
   thinned = cut_by(input, :descends_from(z))
   expect survivors(thinned) == [1] and links(thinned) == [-1]
   expect thinned.report == Report { removed_by_cut: [3], dropped_events: 1, dropped_particles: 0 }
@@ -113,23 +86,16 @@ test "a chain of a million particles is followed both ways" {
   var id = List.filled(1_000_000, i32(22)), parent = List.filled_by(1_000_000, row => i32(row - 1))
   (id[0], id[999_999]) = (23, 13)
   if each(false, true) { (id, parent) = (id.reversed(), backward(parent)) }
-  input = Events(columns_of([0, 1_000_000], id, parent))
+  input = with_ids([0, 1_000_000], id, parent)
   thinned = thinner.thin(input, Selection { cuts: [:descends_from(z), :ancestor_of(muon)] })
   expect survivors(thinned) == List.filled_by(999_998, at => i32(at + 1))
   expect thinned.report.removed_by_cut == [1, 1]
 }
 
 test "a copy has exactly its parent's value, and a grandparent's doesn't count" {
-  chain = Events(columns_of([0, 4], [13, -13, 13, 13], [-1, 0, 1, 2]))
+  chain = with_ids([0, 4], [13, -13, 13, 13], [-1, 0, 1, 2])
   expect survivors(cut_by(chain, :first_copy("id"))) == [0, 1, 2]
   expect survivors(cut_by(chain, :last_copy("id"))) == [0, 1, 3]
-}
-
-fn three_energies() -> Events {
-  Events(Columns {
-    ..columns_of([0, 3], [22, 22, 22], [-1, -1, -1]),
-    energy: [4.0, 5.0, F32.nan()],
-  })
 }
 
 test "NaN passes the opposite of a limit" {
@@ -162,18 +128,18 @@ test "each condition on a relative is a level of nesting, and one on copies isn'
     :parent_of(condition),
     :ancestor_of(condition),
   ]
-  for cut in deeper { expect cut_by(collision(), cut) fails :nested_too_deeply }
+  for cut in deeper { expect cut_by(higgs_and_b(), cut) fails :nested_too_deeply }
 }
 
 test "a million levels are refused, and don't use up the stack" {
   var condition = z
   for _ in 0..500_000 { condition = :not(:ancestor_of(take condition)) }
-  expect cut_by(collision(), condition) fails :nested_too_deeply
+  expect cut_by(higgs_and_b(), condition) fails :nested_too_deeply
 }
 
 test "a long list is matched exactly, from the least i32 to the greatest" {
   (least, greatest) = (i32.min_value(), i32.max_value())
-  chain = Events(columns_of([0, 6], [least, -1, 0, 7, greatest, 8], [-1, 0, 1, 2, 3, 4]))
+  chain = with_ids([0, 6], [least, -1, 0, 7, greatest, 8], [-1, 0, 1, 2, 3, 4])
   list = [greatest] + List.filled_by(100_000, at => i32(7 * (at + 1))) + [least]
   cases: List<(Condition, List<i32>)> = [
     (:one_of("id", list), [0, 3, 4]),

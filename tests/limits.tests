@@ -1,26 +1,8 @@
 // Selections that limit an event's size, with answers worked out by hand.
 
 import thinner { Columns, Condition, Events, Report, Selection, Thinned }
-
-// The field "row" says where a survivor came from.
-fn columns_of(offsets: [Int], px: [F32], parent: [i32]) -> Columns {
-  zeros = List.filled(px.size, F32(0))
-  Columns {
-    offsets,
-    parent,
-    energy: zeros,
-    px,
-    py: zeros,
-    pz: zeros,
-    ints: Map.of_pairs([("row", List.filled_by(px.size, row => i32(row)))]),
-  }
-}
-
-fn survivors(thinned: Thinned) -> [i32] {
-  thinned.events.columns.ints.get("row") else panic("every event here has this field")
-}
-
-fn links(thinned: Thinned) -> [i32] { thinned.events.columns.parent }
+import ./helpers/by_hand { blank, numbered }
+import ./helpers/results { links, survivors }
 
 fn limited(input: Events, limit: Size) -> Thinned {
   thinner.thin(input, Selection { max_particles: limit })
@@ -28,8 +10,9 @@ fn limited(input: Events, limit: Size) -> Thinned {
 
 // Its values of pt are 50, 10, 30, 5, 30 and 20.
 fn collision() -> Events {
-  Events(Columns {
-    ..columns_of([0, 6], [50.0, 10.0, 30.0, 3.0, 30.0, -12.0], [-1, 0, 1, 1, 2, 3]),
+  numbered(Columns {
+    ..blank([0, 6], [-1, 0, 1, 1, 2, 3]),
+    px: [50.0, 10.0, 30.0, 3.0, 30.0, -12.0],
     py: [0.0, 0.0, 0.0, 4.0, 0.0, 16.0],
     energy: [60.0, 200.0, 35.0, 5.0, 90.0, 25.0],
   })
@@ -58,12 +41,13 @@ test "of two equals, the earlier stays" {
 test "in an event that's written backward, the other equal stays" {
   forward = collision().columns
   backward = Columns {
-    ..columns_of([0, 6], forward.px.reversed(), [2, 3, 4, 4, 5, -1]),
+    ..blank([0, 6], [2, 3, 4, 4, 5, -1]),
+    px: forward.px.reversed(),
     py: forward.py.reversed(),
     energy: forward.energy.reversed(),
   }
 
-  thinned = limited(Events(backward), 2)
+  thinned = limited(numbered(backward), 2)
   expect survivors(thinned) == [1, 5] and links(thinned) == [1, -1]
 }
 
@@ -98,17 +82,19 @@ test "a limit of 0 empties an event" {
 test "each event keeps its own hardest" {
   first = collision().columns
   both = Columns {
-    ..columns_of([0, 6, 9], first.px + [1.0, 2.0, 3.0], first.parent + [-1, 0, 1]),
+    ..blank([0, 6, 9], first.parent + [-1, 0, 1]),
+    px: first.px + [1.0, 2.0, 3.0],
     py: first.py + [0.0, 0.0, 0.0],
   }
 
-  thinned = limited(Events(both), 2)
+  thinned = limited(numbered(both), 2)
   expect survivors(thinned) == [0, 2, 7, 8] and links(thinned) == [-1, 0, -1, 0]
   expect thinned.events.columns.offsets == [0, 2, 4] and thinned.report.removed_by_limit == 5
 }
 
 fn with_nans() -> Events {
-  Events(columns_of([0, 4], [F32.nan(), 0.0, F32.infinity(), F32.nan()], [-1, -1, -1, -1]))
+  px: List<F32> = [F32.nan(), 0.0, F32.infinity(), F32.nan()]
+  numbered(Columns { ..blank([0, 4], [-1, -1, -1, -1]), px })
 }
 
 expect survivors(limited(with_nans(), 1)) == [2]
@@ -116,7 +102,7 @@ expect survivors(limited(with_nans(), 2)) == [1, 2]
 expect survivors(limited(with_nans(), 3)) == [0, 1, 2]
 
 fn harder_of_two(px: [F32], py: [F32]) -> i32 {
-  survivors(limited(Events(Columns { ..columns_of([0, 2], px, [-1, -1]), py }), 1))[0]
+  survivors(limited(numbered(Columns { ..blank([0, 2], [-1, -1]), px, py }), 1))[0]
 }
 
 test "the limit sees a cut's pt, which is squared in 64 bits and then rounded to 32" {

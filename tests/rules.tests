@@ -5,12 +5,10 @@ import sim
 import tasks
 import thinner { Columns, Condition, Events, Report, Selection }
 import ./helpers/awkward
+import ./helpers/results { int_field, survivors }
+import ./helpers/vertices { vertex_at }
 
 fn some_events(edit rng: Rng) -> Events { Events(awkward.columns(edit rng, 15)) }
-
-fn int_field(events: Events, name: Str) -> [i32] {
-  events.columns.ints.get(name) else panic("the generator makes this field")
-}
 
 test "the output is valid, and every particle and event is accounted for" (seed: u64) {
   var rng = random.new(seed)
@@ -27,7 +25,7 @@ test "no particle moves to another event, or past another particle" (seed: u64) 
   var rng = random.new(seed)
   input = some_events(edit rng)
   thinned = thinner.thin(input, awkward.selection(edit rng))
-  rows = int_field(thinned.events, "row")
+  rows = survivors(thinned)
   offsets = thinned.events.columns.offsets
   expect every at in 1..rows.size { rows[at - 1] < rows[at] }
   for event, source in thinned.source_events {
@@ -60,7 +58,7 @@ test "cutting in two passes gives the same family trees as cutting in one" (seed
 
 // The input's rows that survive, in order, by its field "row".
 fn surviving_rows(input: Events, selection: Selection) -> List<i32> {
-  int_field(thinner.thin(input, selection).events, "row").sorted()
+  survivors(thinner.thin(input, selection)).sorted()
 }
 
 test "no cut changes which particles pass a family condition" (seed: u64) {
@@ -113,7 +111,7 @@ test "retaining the ancestors of those that pass leaves every survivor its paren
   input = some_events(edit rng)
   cuts = awkward.family_selection(edit rng).cuts
   thinned = thinner.thin(input, Selection { cuts, retain: [:ancestor_of(:all_of(cuts))] })
-  (output, rows) = (thinned.events.columns, int_field(thinned.events, "row"))
+  (output, rows) = (thinned.events.columns, survivors(thinned))
   for event, source in thinned.source_events {
     for at in output.offsets[event]..output.offsets[event + 1] {
       (before, after) = (input.columns.parent[rows[at]], output.parent[at])
@@ -169,16 +167,12 @@ test "a cut on pt gives the same survivors before the limit as after it" (seed: 
     == surviving_rows(thinner.thin(input, limited).events, Selection { cuts })
 }
 
-data Vertex { z: F64, is_primary: Bool }
-
-fn vertex_at(row: i32) -> Vertex { Vertex { z: F64(row), is_primary: row % 3 == 0 } }
-
 test "a field of another type stays with its particles" (seed: u64) {
   var rng = random.new(seed)
   input = Events(awkward.columns(edit rng, each(0, 15)))
   thinned = thinner.thin(input, awkward.selection(edit rng))
-  expect thinned.compact(int_field(input, "row").map(vertex_at))
-    == int_field(thinned.events, "row").map(vertex_at)
+  expect thinned.compact(int_field(input, "row").map(row => vertex_at(row)))
+    == survivors(thinned).map(row => vertex_at(row))
 }
 
 test "a column of the wrong size isn't compacted" {

@@ -3,20 +3,13 @@
 
 import parallel
 import thinner { Columns }
+import ./by_hand { blank, with_ints }
 
 pub const event_size = 60
 
 pub fn columns(event_count: Size) -> Columns {
   rows = event_count * event_size
-  var ints = Map<Text, List<i32>>()
-  ints["event"] = parallel.filled_by(rows, row => i32(row / event_size))
-  Columns {
-    offsets: List.filled_by(event_count + 1, event => event * event_size),
-    parent: List.filled(rows, thinner.no_parent),
-    energy: List.filled(rows, 0.0),
-    px: List.filled(rows, 0.0),
-    py: List.filled(rows, 0.0),
-    pz: List.filled(rows, 0.0),
-    ints,
-  }
+  offsets = List.filled_by(event_count + 1, event => event * event_size)
+  numbers = parallel.filled_by(rows, row => i32(row / event_size))
+  with_ints(blank(offsets, List.filled(rows, thinner.no_parent)), "event", numbers)
 }

@@ -2,7 +2,9 @@
 // algorithm would too, so test/family_speed.sh gives this a time limit.
 
 import random { Rng }
-import thinner { Columns, Condition, Events, Selection }
+import thinner { Columns, Condition, Events }
+import ../helpers/by_hand { blank }
+import ../helpers/results { cut_by, int_field }
 
 const size = 1_000_000
 
@@ -64,25 +66,16 @@ fn event_of(edit rng: Rng, shape: Shape, order: Order, kinds: [i32]) -> Events {
 
   var places = List.filled(kinds.size, i32(0))
   for place, born in births { places[born] = i32(place) }
-  zeros = List.filled(kinds.size, F32(0))
+  parent = births.map(born => places.get(parent_of(born, shape)) else thinner.no_parent)
   Events(Columns {
-    offsets: [0, kinds.size],
-    parent: births.map(born => places.get(parent_of(born, shape)) else thinner.no_parent),
-    energy: zeros,
-    px: zeros,
-    py: zeros,
-    pz: zeros,
+    ..blank([0, kinds.size], parent),
     ints: Map.of_pairs([("kind", births.map(born => kinds[born])), ("born", copy births)]),
   })
 }
 
-fn births_in(events: Events) -> [i32] {
-  events.columns.ints.get("born") else panic("every event here has this field")
-}
-
 fn keeps_just(input: Events, take cut: Condition, passes: [Bool]) -> Bool {
-  output = thinner.thin(input, Selection { cuts: [cut] }).events
-  births_in(output) == births_in(input).filter(born => passes[born])
+  output = cut_by(input, cut).events
+  int_field(output, "born") == int_field(input, "born").filter(born => passes[born])
 }
 
 // Each level moves the answer one particle down a chain. If the levels' costs were multiplied, this

@@ -2,7 +2,9 @@
 // too, so test/max_particles_speed.sh gives this a time limit.
 
 import random { Rng }
-import thinner { Columns, Events, Selection }
+import thinner { Columns, Selection }
+import ../helpers/by_hand { blank, numbered }
+import ../helpers/results { int_field, links, survivors }
 
 const size = 1_000_000
 
@@ -24,22 +26,12 @@ fn momenta(edit rng: Rng, order: Order) -> List<F32> {
 fn chain_links(length: Size) -> List<i32> { List.filled_by(length, particle => i32(particle - 1)) }
 
 fn keeps_hardest(px: [F32], order: Order, limit: Size) -> Bool {
-  (zeros, rows) = (List.filled(size, F32(0)), List.filled_by(size, row => i32(row)))
-  input = Events(Columns {
-    offsets: [0, size],
-    parent: chain_links(size),
-    energy: zeros,
-    px,
-    py: zeros,
-    pz: zeros,
-    ints: Map.of_pairs([("row", rows)]),
-  })
-
-  expected =
-    rows.filter(row => if order is :equal { row < limit } else { px[row] >= F32(size - limit) })
+  input = numbered(Columns { ..blank([0, size], chain_links(size)), px })
+  expected = int_field(input, "row")
+    .filter(row => if order is :equal { row < limit } else { px[row] >= F32(size - limit) })
   thinned = thinner.thin(input, Selection { max_particles: limit })
-  thinned.events.columns.ints.get("row") == expected
-    and thinned.events.columns.parent == chain_links(limit)
+  survivors(thinned) == expected
+    and links(thinned) == chain_links(limit)
     and thinned.report.removed_by_limit == size - limit
 }
 

@@ -6,13 +6,7 @@ import random
 import thinner { Condition, Events, InvalidEvents, Selection }
 import ../helpers/awkward
 import ../helpers/plain
-
-// Its size isn't a power of two, and it has padding.
-data Vertex { z: F64, charge: i8, covariance: [F32; 3] }
-
-fn vertex_at(row: Int) -> Vertex {
-  Vertex { z: F64(row), charge: i8.wrap(row), covariance: [F32(row), 1.0, -F32(row)] }
-}
+import ../helpers/vertices { vertex_at }
 
 fn differences(seed: Int) -> List<Text> {
   var rng = random.new(seed)

@@ -1,0 +1,18 @@
+// Short ways for a test to get a result, and to read it.
+
+import thinner { Condition, Events, Selection, Thinned }
+
+pub fn cut_by(input: Events, take cut: Condition) -> Thinned {
+  thinner.thin(input, Selection { cuts: [cut] })
+}
+
+pub fn int_field(events: Events, name: Str) -> [i32] {
+  from events
+
+  events.columns.ints.get(name) else panic("the test's events have this field")
+}
+
+// The row that each survivor had in the input, by the field "row".
+pub fn survivors(thinned: Thinned) -> [i32] { int_field(thinned.events, "row") }
+
+pub fn links(thinned: Thinned) -> [i32] { thinned.events.columns.parent }

@@ -1,5 +1,6 @@
 import random
-import ./tests/helpers/awkward
+import ./tests/helpers/awkward { Extra }
+import ./tests/helpers/by_hand { blank, with_ints }
 import ./tests/helpers/plain
 
 fn expect_plain_answer(input: Events, selection: Selection, max_rows: Size) {
@@ -11,28 +12,12 @@ fn expect_plain_answer(input: Events, selection: Selection, max_rows: Size) {
 
 test "it equals the plain version, however the events fall into blocks" (seed: u64) {
   var rng = random.new(seed)
-  event_count = rng.below(30)
-  input = Events(awkward.columns(edit rng, event_count))
-  for max_rows in [0, 64, 300, rows_per_block] {
-    expect_plain_answer(input, awkward.selection(edit rng), max_rows)
-  }
-}
-
-test "it equals the plain version on family conditions, in any blocks" (seed: u64) {
-  var rng = random.new(seed)
-  event_count = rng.below(10)
-  input = Events(awkward.columns(edit rng, event_count))
-  for max_rows in [0, 64, rows_per_block] {
-    expect_plain_answer(input, awkward.family_selection(edit rng), max_rows)
-  }
-}
-
-test "it equals the plain version with a limit, in any blocks" (seed: u64) {
-  var rng = random.new(seed)
-  event_count = rng.below(15)
-  input = Events(awkward.columns(edit rng, event_count))
-  for max_rows in [0, 64, rows_per_block] {
-    expect_plain_answer(input, awkward.limited_selection(edit rng), max_rows)
+  for (extra, event_bound) in [(Extra.nothing, 30), (Extra.family, 10), (Extra.max_particles, 15)] {
+    event_count = rng.below(event_bound)
+    input = Events(awkward.columns(edit rng, event_count))
+    for max_rows in [0, 64, 300, rows_per_block] {
+      expect_plain_answer(input, awkward.selection_with(edit rng, extra), max_rows)
+    }
   }
 }
 
@@ -43,47 +28,41 @@ test "it equals the plain version when there are too many blocks to append" {
   expect_plain_answer(input, Selection { cuts: [:at_least(:pt, 3.0)], min_particles: 2 }, 0)
 }
 
-test "it equals the plain version on every forest of four, with every set of survivors" {
-  zeros = List.filled(64, F32(0))
+// Each is one forest in 16 events. The field "chosen", and px too, is 1 for another subset of the
+// particles in each event.
+fn every_forest_of_four() -> List<Events> {
+  chosen = List.filled_by(64, row => i32(((row / 4) >> (row % 4)) & 1))
+  var forests = List<Events>()
   for code in 0..5.pow(4) {
+    parents = List.filled_by(4, digit => i32(code / 5.pow(digit) % 5 - 1))
     columns = Columns {
-      offsets: List.filled_by(17, event => event * 4),
-      parent: List.filled_by(4, digit => i32(code / 5.pow(digit) % 5 - 1)).repeat(16),
-      energy: List.filled_by(64, row => F32(((row / 4) >> (row % 4)) & 1)),
-      px: zeros,
-      py: zeros,
-      pz: zeros,
+      ..blank(List.filled_by(17, event => event * 4), parents.repeat(16)),
+      energy: List.filled_by(64, row => F32(row)),
+      px: chosen.map(flag => F32(flag)),
     }
 
-    input = Events(columns) catch :own_ancestor(_, _) { continue }
-    expect_plain_answer(input, Selection { cuts: [:at_least(:energy, 1.0)] }, rows_per_block)
+    forest = Events(with_ints(columns, "chosen", chosen)) catch :own_ancestor(_, _) { continue }
+    forests.push(forest)
   }
+
+  forests
 }
 
-test "it equals the plain version on every forest of four, with every choice of relatives" {
-  zeros = List.filled(64, F32(0))
-  chosen = Condition.one_of("kind", [1])
+test "it equals the plain version on every forest of four, with any survivors or relatives" {
+  chosen = Condition.one_of("chosen", [1])
   cuts: List<Condition> = [
+    :at_least(:px, 1.0),
     :child_of(chosen),
     :descends_from(chosen),
     :parent_of(chosen),
     :ancestor_of(chosen),
-    :first_copy("kind"),
-    :last_copy("kind"),
+    :first_copy("chosen"),
+    :last_copy("chosen"),
   ]
 
-  for code in 0..5.pow(4) {
-    columns = Columns {
-      offsets: List.filled_by(17, event => event * 4),
-      parent: List.filled_by(4, digit => i32(code / 5.pow(digit) % 5 - 1)).repeat(16),
-      energy: List.filled_by(64, row => F32(row)),
-      px: zeros,
-      py: zeros,
-      pz: zeros,
-      ints: Map.of_pairs([("kind", List.filled_by(64, row => i32(((row / 4) >> (row % 4)) & 1)))]),
-    }
-
-    input = Events(columns) catch :own_ancestor(_, _) { continue }
+  forests = every_forest_of_four()
+  expect forests.size == 125
+  for input in forests {
     for cut in cuts {
       expect_plain_answer(input, Selection { cuts: [cut] }, rows_per_block)
     }

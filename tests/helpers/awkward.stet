@@ -61,6 +61,17 @@ pub fn forest(edit rng: Rng, size: Size) -> List<i32> {
   parents
 }
 
+// What a selection has besides conditions on a particle's own fields.
+pub type Extra = nothing | family | max_particles
+
+pub fn selection_with(edit rng: Rng, extra: Extra) -> Selection {
+  match extra {
+    :nothing => selection(edit rng)
+    :family => family_selection(edit rng)
+    :max_particles => limited_selection(edit rng)
+  }
+}
+
 pub fn selection(edit rng: Rng) -> Selection {
   Selection {
     cuts: List.filled_by(rng.below(4), _ => condition(edit rng)),

@@ -8,8 +8,9 @@ pub fn cut_by(input: Events, take cut: Condition) -> Thinned {
 
 pub fn int_field(events: Events, name: Str) -> [i32] {
   from events
+  require events.columns.ints.has(name)
 
-  events.columns.ints.get(name) else panic("the test's events have this field")
+  events.columns.ints.get(name) else panic("the field is required")
 }
 
 // The row that each survivor had in the input, by the field "row".

@@ -4,15 +4,18 @@
 import parallel
 import random
 import thinner { Condition, Events, InvalidEvents, Selection }
-import ../helpers/awkward
+import ../helpers/awkward { Extra }
 import ../helpers/plain
 import ../helpers/vertices { vertex_at }
 
-fn differences(seed: Int) -> List<Text> {
+// Inputs with thousands of events have several blocks, and so use several cores. The plain version
+// is slow on a selection with an extra, so that gets fewer events.
+fn differences(seed: Int, extra: Extra) -> List<Text> {
   var rng = random.new(seed)
-  event_count = rng.below(if seed % 10 == 0 { 5000 } else { 40 })
+  (usual_events, seeds_per_large) = if extra is :nothing { (40, 10) } else { (20, 100) }
+  event_count = rng.below(if seed % seeds_per_large == 0 { 5000 } else { usual_events })
   input = Events(awkward.columns(edit rng, event_count))
-  selection = awkward.selection(edit rng)
+  selection = awkward.selection_with(edit rng, extra)
   thinned = thinner.thin(input, selection)
   expected = plain.thin(input.columns, selection)
   var found = plain.differences(expected, thinned)
@@ -29,23 +32,6 @@ fn differences(seed: Int) -> List<Text> {
   }
 
   found
-}
-
-// Those with thousands of events have several blocks, and so use several cores.
-fn family_differences(seed: Int) -> List<Text> {
-  var rng = random.new(seed)
-  event_count = rng.below(if seed % 100 == 0 { 5000 } else { 20 })
-  input = Events(awkward.columns(edit rng, event_count))
-  selection = awkward.family_selection(edit rng)
-  plain.differences(plain.thin(input.columns, selection), thinner.thin(input, selection))
-}
-
-fn limit_differences(seed: Int) -> List<Text> {
-  var rng = random.new(seed)
-  event_count = rng.below(if seed % 100 == 0 { 5000 } else { 20 })
-  input = Events(awkward.columns(edit rng, event_count))
-  selection = awkward.limited_selection(edit rng)
-  plain.differences(plain.thin(input.columns, selection), thinner.thin(input, selection))
 }
 
 // Changes one link, which may or may not make the events invalid.
@@ -122,7 +108,7 @@ fn handles_deepest_families() -> Bool {
 
 fn main() -> u8 {
   for seed in 0..3000 {
-    found = differences(seed) + family_differences(seed) + limit_differences(seed)
+    found = Extra.all.flat_map(extra => differences(seed, extra))
     if not found.is_empty() {
       Log.line("with seed {seed}, the two versions differ in {found.join(", ")}")
       return 1

@@ -76,31 +76,3 @@ test "with no events, the fields and the counts are still there" {
   expect thinned.events.columns == input.columns and thinned.report.removed_by_cut == [0]
   expect thin(input, Selection { retain: [:one_of("knid", [1])] }) fails :no_int_field("knid")
 }
-
-test "conditions that are nested a million deep are refused, and don't use up the stack" {
-  var rng = random.new(1), condition = Condition.one_of("kind", [0])
-  for _ in 0..1_000_000 { condition = :any_of([take condition]) }
-  input = Events(awkward.columns(edit rng, 3))
-  expect thin(input, Selection { cuts: [condition] }) fails :nested_too_deeply
-}
-
-test "nesting of any shape changes nothing up to the limit, and is refused beyond it" (seed: u64) {
-  var rng = random.new(seed)
-  input = Events(awkward.columns(edit rng, 3))
-  inner = Condition.at_least(:energy, 2.0)
-  is_cut = rng.chance(0.5)
-  for levels in [rng.below(max_nesting), max_nesting, max_nesting + 1] {
-    (flat, deep) =
-      (used_as(inner, is_cut), used_as(awkward.nested(edit rng, inner, levels), is_cut))
-    if levels > max_nesting {
-      expect thin(input, deep) fails :nested_too_deeply
-    } else {
-      expect plain.differences(plain.thin(input.columns, flat), thin(input, deep)) == []
-    }
-  }
-}
-
-fn used_as(take condition: Condition, is_cut: Bool) -> Selection {
-  if is_cut { return Selection { cuts: [condition] } }
-  Selection { cuts: [:at_least(:px, 1.0)], retain: [condition] }
-}

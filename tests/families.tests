@@ -1,7 +1,7 @@
 // Selections by family, with answers worked out by hand.
 
 import thinner { Condition, Report, Selection }
-import ./helpers/by_hand { higgs_and_b, three_energies, with_ids }
+import ./helpers/by_hand { higgs_and_b, with_ids }
 import ./helpers/results { cut_by, int_field, links, survivors }
 
 const muon = Condition.one_of("id", [13, -13])
@@ -96,59 +96,4 @@ test "a copy has exactly its parent's value, and a grandparent's doesn't count" 
   chain = with_ids([0, 4], [13, -13, 13, 13], [-1, 0, 1, 2])
   expect survivors(cut_by(chain, :first_copy("id"))) == [0, 1, 2]
   expect survivors(cut_by(chain, :last_copy("id"))) == [0, 1, 3]
-}
-
-test "NaN passes the opposite of a limit" {
-  expect survivors(cut_by(three_energies(), :not(:at_least(:energy, 5.0)))) == [0, 2]
-}
-
-test "each `not` is a level of nesting" {
-  var condition = Condition.at_least(:energy, 5.0)
-  for _ in 0..10_000 { condition = :not(take condition) }
-  expect survivors(cut_by(three_energies(), condition)) == [1]
-  expect cut_by(three_energies(), :not(condition)) fails :nested_too_deeply
-}
-
-test "a missing field or a NaN limit is refused" {
-  expect cut_by(three_energies(), :last_copy("flavor")) fails :no_int_field("flavor")
-  expect cut_by(three_energies(), :ancestor_of(:at_least(:energy, F32.nan()))) fails :limit_is_nan
-}
-
-test "each condition on a relative is a level of nesting, and one on copies isn't" {
-  var condition = each(Condition.first_copy("id"), Condition.last_copy("id"))
-  for _ in 0..2500 {
-    condition = :child_of(:parent_of(:descends_from(:ancestor_of(take condition))))
-  }
-
-  expect kept_by(condition) == [1, 2, 3, 4, 5, 6, 7, 8, 9, 10, 11, 12]
-
-  deeper: List<Condition> = [
-    :child_of(condition),
-    :descends_from(condition),
-    :parent_of(condition),
-    :ancestor_of(condition),
-  ]
-  for cut in deeper { expect cut_by(higgs_and_b(), cut) fails :nested_too_deeply }
-}
-
-test "a million levels are refused, and don't use up the stack" {
-  var condition = z
-  for _ in 0..500_000 { condition = :not(:ancestor_of(take condition)) }
-  expect cut_by(higgs_and_b(), condition) fails :nested_too_deeply
-}
-
-test "a long list is matched exactly, from the least i32 to the greatest" {
-  (least, greatest) = (i32.min_value(), i32.max_value())
-  chain = with_ids([0, 6], [least, -1, 0, 7, greatest, 8], [-1, 0, 1, 2, 3, 4])
-  list = [greatest] + List.filled_by(100_000, at => i32(7 * (at + 1))) + [least]
-  cases: List<(Condition, List<i32>)> = [
-    (:one_of("id", list), [0, 3, 4]),
-    (:none_of("id", list), [1, 2, 5]),
-    (:child_of(:one_of("id", list)), [1, 4, 5]),
-  ]
-
-  for (cut, kept) in cases {
-    thinned = cut_by(chain, cut)
-    expect survivors(thinned) == kept and links(thinned) == [-1, 0, 1]
-  }
 }

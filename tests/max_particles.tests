@@ -1,4 +1,4 @@
-// Selections that limit an event's size, with answers worked out by hand.
+// Selections that limit an event's size by `max_particles`, with answers worked out by hand.
 
 import thinner { Columns, Condition, Events, Report, Selection, Thinned }
 import ./helpers/by_hand { blank, numbered }

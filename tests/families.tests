@@ -1,7 +1,7 @@
 // Selections by family, with answers worked out by hand.
 
 import thinner { Condition, Report, Selection }
-import ./helpers/by_hand { higgs_and_b, with_ids }
+import ./helpers/by_hand { higgs_and_b, higgs_event, joined, numbered, with_ids }
 import ./helpers/results { cut_by, int_field, links, survivors }
 
 const muon = Condition.one_of("id", [13, -13])
@@ -96,4 +96,27 @@ test "a copy has exactly its parent's value, and a grandparent's doesn't count" 
   chain = with_ids([0, 4], [13, -13, 13, 13], [-1, 0, 1, 2])
   expect survivors(cut_by(chain, :first_copy("id"))) == [0, 1, 2]
   expect survivors(cut_by(chain, :last_copy("id"))) == [0, 1, 3]
+}
+
+test "a condition that all pass picks out the particles with no parent, or with no products" {
+  input = numbered(higgs_event())
+  expect survivors(cut_by(input, :not(:child_of(:all_of([]))))) == [0]
+  leaves = cut_by(input, :not(:parent_of(:none_of("pdg_id", []))))
+  expect survivors(leaves) == [4, 5, 6, 7] and links(leaves) == [-1, -1, -1, -1]
+}
+
+test "the only relative among many blocks is found" {
+  start = 12_345 * 8
+  var columns = joined(List.filled(20_000, higgs_event()))
+  columns.ints.get_or_insert("pdg_id", [])[start + 1] = 35
+  input = numbered(columns)
+  cut = Condition.descends_from(:one_of("pdg_id", [35]))
+
+  thinned = cut_by(input, cut)
+  expect survivors(thinned) == List.filled_by(6, at => i32(start + 2 + at))
+  expect links(thinned) == [-1, -1, 0, 0, 1, 1]
+  expect "{thinned.report}"
+    == "removed by each cut: [159994]; dropped: 19,999 events, with 0 particles left"
+  expect cut_by(input, :not(cut)).report
+    == Report { removed_by_cut: [6], dropped_events: 0, dropped_particles: 0 }
 }

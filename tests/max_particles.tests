@@ -1,7 +1,7 @@
 // Selections that limit an event's size by `max_particles`, with answers worked out by hand.
 
 import thinner { Columns, Condition, Events, Report, Selection, Thinned }
-import ./helpers/by_hand { blank, numbered }
+import ./helpers/by_hand { blank, higgs_event, joined, numbered, pion_event }
 import ./helpers/results { links, survivors }
 
 fn limited(input: Events, limit: Size) -> Thinned {
@@ -142,4 +142,28 @@ test "marked particles all stay, even if they alone are over the limit" {
   thinned = marking([1, 3, 5], each(0, 2, 3))
   expect survivors(thinned) == [1, 3, 5] and links(thinned) == [-1, 0, 1]
   expect thinned.report.removed_by_limit == 3
+}
+
+test "the limit acts together with long lists, marks by family and empty events" {
+  empty = blank([0, 0], [])
+  input = numbered(joined([empty, higgs_event(), empty, pion_event()]))
+  expect input.columns.offsets == [0, 0, 8, 8, 11]
+  listed = Condition.one_of("pdg_id", List.filled_by(300, at => i32(at + 1)))
+  selection = Selection {
+    cuts: [listed, listed, :one_of("status", [1])],
+    retain: [:parent_of(:one_of("pdg_id", [13]))],
+    min_particles: 0,
+    max_particles: 2,
+  }
+
+  all = thinner.thin(input, selection)
+  expect survivors(all) == [2, 4, 9, 10] and links(all) == [-1, 0, -1, -1]
+  expect all.events.columns.offsets == [0, 0, 2, 2, 4] and all.source_events == [0, 1, 2, 3]
+  expect "{all.report}"
+    == "removed by each cut: [2, 0, 4]; dropped: 0 events, with 0 particles left; over the limit: 1"
+  expect all.compact(List.filled_by(11, row => F64(row) + 0.5)) == [2.5, 4.5, 9.5, 10.5]
+
+  occupied = thinner.thin(input, Selection { ..selection, min_particles: 1 })
+  expect survivors(occupied) == [2, 4, 9, 10] and occupied.events.columns.offsets == [0, 2, 4]
+  expect occupied.source_events == [1, 3] and occupied.report.dropped_events == 2
 }

@@ -44,3 +44,46 @@ pub fn higgs_and_b() -> Events {
 pub fn three_energies() -> Events {
   numbered(Columns { ..blank([0, 3], [-1, -1, -1]), energy: [4.0, 5.0, F32.nan()] })
 }
+
+// A gluon makes a Higgs, which decays to two Zs, and each of those to two leptons. This is the
+// first event of demo/main.stet.
+pub fn higgs_event() -> Columns {
+  Columns {
+    offsets: [0, 8],
+    parent: [-1, 0, 1, 1, 2, 2, 3, 3],
+    energy: [140.0, 125.0, 95.0, 30.0, 50.0, 45.0, 27.0, 3.0],
+    px: [0.0, 0.0, 20.0, -20.0, 30.0, -10.0, -19.0, -1.0],
+    py: [0.0, 0.0, 0.0, 0.0, 40.0, -40.0, 2.0, -2.0],
+    pz: [140.0, 0.0, 20.0, -20.0, 0.0, 20.0, -18.0, -2.0],
+    ints: Map.of_pairs([
+      ("pdg_id", [21, 25, 23, 23, 13, -13, 11, -11]),
+      ("status", [2, 2, 2, 2, 1, 1, 1, 1]),
+    ]),
+  }
+}
+
+// A pion decays to two photons. This is the second event of demo/main.stet.
+pub fn pion_event() -> Columns {
+  Columns {
+    ..blank([0, 3], [-1, 0, 0]),
+    energy: [12.0, 10.0, 2.0],
+    px: [12.0, 10.0, 2.0],
+    ints: Map.of_pairs([("pdg_id", [111, 22, 22]), ("status", [2, 1, 1])]),
+  }
+}
+
+// The events of each part in turn. It leaves out any further float fields.
+pub fn joined(parts: [Columns]) -> Columns {
+  var all = blank([0], [])
+  for part in parts {
+    all.offsets.append(part.offsets[1..].map(offset => all.parent.size + offset))
+    all.parent.extend(part.parent)
+    all.energy.extend(part.energy)
+    all.px.extend(part.px)
+    all.py.extend(part.py)
+    all.pz.extend(part.pz)
+    for name, column in part.ints { all.ints.get_or_insert(name, []).extend(column) }
+  }
+
+  all
+}

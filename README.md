@@ -160,7 +160,7 @@ Each run checks 120 million particles with eight fields (3.8 GB), and thins them
 | The four hardest leptons | 0.3 to 3% | 155 ms | 130 ms |
 | Four cuts, retention, and a limit of 30 or 550 | 37% | 270 ms | 260 ms |
 
-The loose cut's time on pruned events depends on what ran before it, and is about 210 ms if the last two selections are left out. One core takes three to five times as long, and AVX2 alone up to about a half longer. A call on a few particles takes about a microsecond. bench/main.stet times the plain version too, which is about 15 to 50 times slower on selections without a limit.
+The loose cut's time on pruned events depends on what ran before it, and is about 210 ms if the last two selections are left out. One core takes three to five times as long, and AVX2 alone up to about a half longer. A call on a few particles takes about a microsecond. With `compare` in place of the last number, the benchmark times the plain version too, which is about 15 to 50 times slower on selections without a limit.
 
 Most of the time goes to reading memory, and to the system's clearing of fresh pages. Batches avoid the clearing, since their memory is reused. Up to about 7 million particles, each field is written by one core, so on a machine with more cores than fields, thin several batches at once.
 

@@ -1,13 +1,18 @@
-// Times a whole analysis, which checks a sample once, and then thins each batch by six selections
-// in turn. With `compare` for ROUNDS, it checks each answer against the plain version's instead.
+// Times a whole analysis, which checks a sample once, and then thins each batch by several
+// selections in turn. With `compare` for ROUNDS, it times the plain version too, and fails if the
+// answers differ.
 
 import thinner { Condition, Events, Selection }
 import ../tests/helpers/plain
 import ./samples { Shape }
 
-const usage = "usage: analysis pruned|full BATCHES EVENTS_PER_BATCH ROUNDS|compare"
+const usage = "usage: analysis SHAPE BATCHES EVENTS_PER_BATCH ROUNDS|compare [SELECTION...]"
 
-fn selections(shape: Shape) -> List<(Text, Selection)> {
+// These run if none are named. A selection's time depends on those that ran before it, so adding
+// one here would upset README.md's times.
+const usual_names: List<Text> = ["typical", "skim", "loose", "family", "leptons", "leading"]
+
+fn selections(shape: Shape) -> Map<Text, Selection> {
   retain: List<Condition> = [:one_of("pdg_id", [23, 25])]
   typical = Selection {
     cuts: [
@@ -27,6 +32,7 @@ fn selections(shape: Shape) -> List<(Text, Selection)> {
   }
 
   loose = Selection { cuts: [:at_least(:energy, 0.4)] }
+  tight = Selection { cuts: [:at_least(:energy, 19.0)] }
   family = Selection {
     cuts: [
       :one_of("pdg_id", [13, -13]),
@@ -39,21 +45,33 @@ fn selections(shape: Shape) -> List<(Text, Selection)> {
   leptons = Selection { cuts: [:one_of("pdg_id", [11, -11, 13, -13])], max_particles: 4 }
   leading = Selection { ..typical, max_particles: shape.largest / 4 }
 
-  [
+  Map.of_pairs([
     ("typical", typical),
     ("skim", skim),
     ("loose", loose),
+    ("tight", tight),
     ("family", family),
     ("leptons", leptons),
     ("leading", leading),
-  ]
+  ])
+}
+
+// The selections with these names, unless one is unknown.
+fn choose(shape: Shape, names: [Text]) -> List<(Text, Selection)>? {
+  known = selections(shape)
+  var chosen = List<(Text, Selection)>()
+  for name in names { chosen.push((name, try known.get(name))) }
+  chosen
 }
 
 fn main() -> u8 {
-  [shape_argument, batches_argument, events_argument, mode] = Env.args() else return refuse()
+  arguments = Env.args()
+  [shape_argument, batches_argument, events_argument, mode, ..] = arguments else return refuse()
   shape = Shape.from_name(shape_argument.utf8_lossy()) else return refuse()
   batch_count = parse_size(batches_argument) else return refuse()
   event_count = parse_size(events_argument) else return refuse()
+  names = arguments[4..].map(name => name.utf8_lossy())
+  named = choose(shape, if names.is_empty() { usual_names } else { names }) else return refuse()
 
   sample = List.filled_by(batch_count, seed => samples.generate(shape, event_count, seed))
   start = Clock.monotonic()
@@ -63,15 +81,21 @@ fn main() -> u8 {
   particle_count = batches.sum(batch => batch.particle_count())
   Console.print("check: {elapsed} for {particle_count.with_commas()} particles")
 
-  if mode == "compare" { return u8(not agrees_with_plain(batches, selections(shape))) }
+  if mode == "compare" {
+    print_times(batches, named, 5)
+    return u8(not agrees_with_plain(batches, named))
+  }
+
   rounds = parse_size(mode) else return refuse()
   if rounds == 0 { return refuse() }
-  print_times(batches, selections(shape), rounds)
+  print_times(batches, named, rounds)
   0
 }
 
 fn refuse() -> u8 {
   Log.line(usage)
+  Log.line("shapes: pruned full tiny showered huge")
+  Log.line("selections: typical skim loose tight family leptons leading")
   2
 }
 
@@ -107,14 +131,21 @@ fn count_survivors(batch: Events, selection: Selection, edit pass: Pass) {
   pass.events += thinned.events.event_count()
 }
 
+// Prints the plain version's time for each selection, and stops at the first difference.
 fn agrees_with_plain(batches: [Events], named: [(Text, Selection)]) -> Bool {
-  for batch in batches {
-    for (name, selection) in named {
-      found =
-        plain.differences(plain.thin(batch.columns, selection), thinner.thin(batch, selection))
+  for (name, selection) in named {
+    var time = 0s
+    for batch in batches {
+      start = Clock.monotonic()
+      expected = plain.thin(batch.columns, selection)
+      time += Clock.monotonic() - start
+
+      found = plain.differences(expected, thinner.thin(batch, selection))
       for part in found { Log.line("{name}: the two versions differ in {part}") }
       if not found.is_empty() { return false }
     }
+
+    Console.print("{name}: {time} for the plain version, which agrees")
   }
 
   true

@@ -1,4 +1,5 @@
-// Made-up samples with eight fields, in the two shapes that analyses usually meet.
+// Made-up samples with eight fields, in the two shapes that analyses usually meet, and three odd
+// ones.
 
 import parallel
 import random { Rng }
@@ -6,9 +7,15 @@ import thinner { Columns }
 
 // A pruned event has 0 to 120 particles, whose parents come earlier. A generator's full one has 200
 // to 2,200, its chains are tens of links deep, and a tenth of its parents follow their products.
-pub table Shape | smallest: Int | largest: Int | reach: Int | late_parents: F64 {
-  pruned        | 0             | 120          | 12         | 0.0
-  full          | 200           | 2200         | 60         | 0.1
+//
+// The others are like pruned events. With a shower, an event's first quarter is a chain whose
+// parents follow their products, as an initial-state shower's do.
+pub table Shape | smallest: Int | largest: Int | reach: Int | late_parents: F64 | has_shower: Bool {
+  pruned        | 0             | 120          | 12         | 0.0               | false
+  full          | 200           | 2200         | 60         | 0.1               | false
+  tiny          | 0             | 16           | 12         | 0.0               | false
+  showered      | 0             | 120          | 12         | 0.0               | true
+  huge          | 0             | 40_000       | 12         | 0.0               | true
 }
 
 const hadrons_and_photons: List<i32> = [211, -211, 211, -211, 22, 22, 22, 111, 21, 321, 2212]
@@ -26,6 +33,7 @@ pub fn generate(shape: Shape, event_count: Size, seed: Int) -> Columns {
   rows = offsets[event_count]
   parent = field(offsets, rng.next(), i32(0), (edit own, edit rows_of_event) => {
     link(shape, edit own, edit rows_of_event)
+    if shape.has_shower { add_shower(edit rows_of_event) }
   })
 
   px = momenta(offsets, rng.next(), 3.0)
@@ -82,6 +90,13 @@ fn link(shape: Shape, edit rng: Rng, edit parents: [i32]) {
       places[born - 1 - rng.below(min(born, shape.reach))]
     }
   }
+}
+
+fn add_shower(edit parents: [i32]) {
+  if parents.is_empty() { return }
+  root = parents.size / 4
+  for particle in 0..root { parents[particle] = i32(particle + 1) }
+  parents[root] = thinner.no_parent
 }
 
 // Most particles are soft.

@@ -20,3 +20,13 @@ test "a full event has deep chains, and about a tenth of its parents come late" 
   expect 8 <= 100 * late / columns.parent.size <= 13
   expect 10 <= depths / columns.parent.size <= 50
 }
+
+test "a shower is a chain of late parents, through the first quarter of its event" {
+  columns = thinner.Events(generate(:showered, 30, 0)).columns
+  for event in 0..30 {
+    parents = columns.parent[columns.offsets[event]..columns.offsets[event + 1]]
+    for particle, parent in parents { expect (parent > particle) == (particle < parents.size / 4) }
+
+    if not parents.is_empty() { expect depth_of(0, parents) == parents.size / 4 }
+  }
+}

@@ -2,11 +2,11 @@
 
 part proofs/blocks
 
-import ./conditions
 import ./events { Columns, EventRange }
 import ./families
 import ./groups
 import ./hardest
+import ./interpreter
 import ./model { is_kept, is_left }
 import ./numbering
 import ./plans { Plan, Plans, are_for_each }
@@ -217,7 +217,7 @@ fn apply_selection(
   claim never panics
 
   var marked = copy keep
-  conditions.keep_passing(plans.unmarked, columns, range, edit keep)
+  interpreter.keep_passing(plans.unmarked, columns, range, edit keep)
   marked.remove_all(keep)
   spec unmarked = keep
   removed_by_cut = apply_cuts(columns, plans.cuts, range, edit keep, proof_only(selection.cuts))
@@ -269,7 +269,7 @@ fn apply_cuts(
     invariant left == keep.rows().size and removed_by_cut.size == at
 
     spec uncut = keep
-    conditions.keep_passing(plan, columns, range, edit keep)
+    interpreter.keep_passing(plan, columns, range, edit keep)
     proof numbering.those_split(
       keep.start,
       keep.end(),

@@ -4,10 +4,10 @@
 part proofs/hardest
 
 import cpu/simd512
-import ./conditions
 import ./events { Columns, EventRange }
 import ./families
 import ./groups
+import ./kinematics
 import ./model { is_over_limit }
 import ./numbering { those }
 import ./row_masks { Mask }
@@ -88,7 +88,7 @@ simd fn flag_hardest(px: [F32], py: [F32], removable: [Bool], excess: Int, edit 
 
   simd512.enable()
   hardnesses = List.filled_by(px.size, particle => {
-    own = hardness(conditions.pt(px[particle], py[particle]), particle)
+    own = hardness(kinematics.pt(px[particle], py[particle]), particle)
     if removable[particle] { own } else { exempt }
   })
 

@@ -87,6 +87,11 @@ pub fn check(selection: Selection, columns: Columns) fails InvalidSelection {
   }
 }
 
+// The column that a checked selection names.
+internal fn field<T: Plain>(fields: Map<Text, List<T>>, name: Str) -> [T] {
+  fields.get(name) else panic("a selection is checked before it's used")
+}
+
 // A condition that may have this many levels.
 data Unchecked { condition: read Condition, levels: Size }
 

@@ -14,7 +14,7 @@ spec fn pt_of(px: [F32], py: [F32], particle: Int) -> F32 {
 
   claim not result < 0.0
 
-  conditions.pt(px.get(particle) else 0.0, py.get(particle) else 0.0)
+  kinematics.pt(px.get(particle) else 0.0, py.get(particle) else 0.0)
 }
 
 // Whether `other` is removable, and softer than a particle of the same event.

@@ -1,4 +1,4 @@
-part of conditions
+part of interpreter
 
 // Where a row stands, going by the masks themselves.
 spec fn state_of(

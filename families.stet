@@ -1,5 +1,6 @@
-// Answers questions about particles' families, an event at a time. Each answer takes time in step
-// with the event's size, whatever the shape and the order of its family trees.
+// Tests particles by their families, an event at a time. Each `keep_` function takes the rows that
+// fail out of a mask, in time that's in step with the block's size, whatever the shape and the
+// order of its family trees.
 
 part proofs/families
 
@@ -10,35 +11,6 @@ import ./model
 import ./numbering
 import ./row_masks { Mask }
 
-// What to ask about each particle. A relative has to be in the mask, and the copies go by one of
-// the input's columns.
-pub type Question = has_relative(Relation, Mask) | is_first_copy([i32]) | is_last_copy([i32])
-
-pub spec fn Question.is_true_of(self, columns: Columns, row: Int) -> Bool {
-  match self {
-    :has_relative(relation, among) => any other in 0..columns.parent.size {
-      model.is_relative(columns, row, relation, other) and among.has(other)
-    }
-    :is_first_copy(column) => not shares_value(columns, row, :parent, column)
-    :is_last_copy(column) => not shares_value(columns, row, :product, column)
-  }
-}
-
-spec fn shares_value(columns: Columns, row: Int, relation: Relation, column: [i32]) -> Bool {
-  any other in 0..columns.parent.size {
-    model.is_relative(columns, row, relation, other) and column.get(other) == column.get(row)
-  }
-}
-
-// It has a bit or a value for each row of the events first..end.
-pub spec fn Question.covers(self, columns: Columns, first: Int, end: Int) -> Bool {
-  match self {
-    :has_relative(_, among) =>
-      among.start <= columns.start_of(first) and columns.start_of(end) + groups.size <= among.end()
-    :is_first_copy(column) | :is_last_copy(column) => column.size == columns.parent.size
-  }
-}
-
 // The events are valid, and the mask has a bit for each of their rows, and no other rows.
 pub spec fn is_for(mask: Mask, columns: Columns, range: EventRange) -> Bool {
   columns.are_valid()
@@ -46,75 +18,90 @@ pub spec fn is_for(mask: Mask, columns: Columns, range: EventRange) -> Bool {
     and mask.spans(columns.start_of(range.first), columns.start_of(range.end))
 }
 
-// Takes the rows whose answer is no out of a mask. An event that has none of its rows is skipped,
-// and so is the whole block if there are no relatives to find.
-internal fn keep_affirmed(
-  question: Question,
+// Keeps the rows that have such a relative in `among`.
+internal fn keep_related(
+  relation: Relation,
+  among: Mask,
   columns: Columns,
   range: EventRange,
   edit mask: Mask,
 ) {
-  proved require is_for(mask, columns, range), question.covers(columns, range.first, range.end)
-  claim mask.narrows(old mask, row => question.is_true_of(columns, row))
+  proved require is_for(mask, columns, range), is_for(among, columns, range)
+  claim mask.narrows(old mask, row => has_relative_among(columns, row, relation, among))
   claim never panics
 
   proof numbering.bounds_rise(columns.offsets, columns.parent.size)
-  if question is :has_relative(_, among) and among.count() == 0 {
+
+  // With no relatives to find, no event needs a walk.
+  if among.count() == 0 {
     proof no_rows_between(among, among.start, among.end())
     mask.remove_range(mask.start, columns.offsets[range.end])
     return
   }
 
-  ranks = mask.ranks(columns.offsets[range.first..range.end + 1])
-  var answers = List.filled(mask.bits.size * groups.size, false)
-  for event in range.first..range.end {
-    invariant answers.size == mask.bits.size * groups.size
-    invariant every row in mask.start..columns.start_of(event) {
-      if mask.has(row) {
-        answers[row - mask.start] == question.is_true_of(columns, row)
-      }
-    }
-
-    (start, end) = (columns.offsets[event], columns.offsets[event + 1])
-    if ranks[event - range.first] == ranks[event - range.first + 1] {
-      proof no_rows_between(mask, start, end)
-      continue
-    }
-
-    answers[start - mask.start..end - mask.start].copy_from(question.answers(columns, event))
-  }
-
-  mask.keep_flagged(answers)
+  keep_by_event(columns, range, edit mask, (parents, start, end) => {
+    having_relatives(parents, relation, among.flags(start, end))
+  })
 }
 
-// An answer for each particle of an event.
-fn Question.answers(self, columns: Columns, event: Size) -> List<Bool> {
-  spec first_row = columns.start_of(event)
-
-  proved require columns.are_valid(), event < columns.event_count()
-  proved require @covers(columns, event, event + 1)
-  claim result.size == columns.start_of(event + 1) - first_row
-  claim every particle, answer in result { answer == @is_true_of(columns, first_row + particle) }
+// Keeps the rows that have no parent with their own value in a column.
+internal fn keep_first_copies(column: [i32], columns: Columns, range: EventRange, edit mask: Mask) {
+  proved require is_for(mask, columns, range), column.size == columns.parent.size
+  claim mask.narrows(old mask, row => not shares_value(columns, row, :parent, column))
   claim never panics
 
-  (start, end) = (columns.offsets[event], columns.offsets[event + 1])
-  parents = columns.parent[start..end]
-  prove parents == columns.links_of(event)
-  match self {
-    :has_relative(relation, among) => {
-      chosen = among.flags(start, end)
-      proof relatives_by_row(columns, event, relation, among, chosen)
-      having_relatives(parents, relation, chosen)
-    }
-    :is_first_copy(column) => {
-      proof copies_by_row(columns, event, :parent, column)
-      first_copies(parents, column[start..end])
-    }
-    :is_last_copy(column) => {
-      proof copies_by_row(columns, event, :product, column)
-      last_copies(parents, column[start..end])
-    }
+  keep_by_event(columns, range, edit mask, (parents, start, end) => {
+    first_copies(parents, column[start..end])
+  })
+}
+
+// Keeps the rows that have no direct product with their own value in a column.
+internal fn keep_last_copies(column: [i32], columns: Columns, range: EventRange, edit mask: Mask) {
+  proved require is_for(mask, columns, range), column.size == columns.parent.size
+  claim mask.narrows(old mask, row => not shares_value(columns, row, :product, column))
+  claim never panics
+
+  keep_by_event(columns, range, edit mask, (parents, start, end) => {
+    last_copies(parents, column[start..end])
+  })
+}
+
+pub spec fn has_relative_among(
+  columns: Columns,
+  row: Int,
+  relation: Relation,
+  among: Mask,
+) -> Bool {
+  any other in 0..columns.parent.size {
+    model.is_relative(columns, row, relation, other) and among.has(other)
   }
+}
+
+pub spec fn shares_value(columns: Columns, row: Int, relation: Relation, column: [i32]) -> Bool {
+  any other in 0..columns.parent.size {
+    model.is_relative(columns, row, relation, other) and column.get(other) == column.get(row)
+  }
+}
+
+// `test` is given an event's links and its rows start..end, and says which of its particles pass.
+// An event that has none of the mask's rows is skipped.
+inline fn keep_by_event(
+  columns: Columns,
+  range: EventRange,
+  edit mask: Mask,
+  test: fn([i32], Size, Size) -> List<Bool>,
+) {
+  ranks = mask.ranks(columns.offsets[range.first..range.end + 1])
+  var passes = List.filled(mask.bits.size * groups.size, false)
+  for event in range.first..range.end {
+    if ranks[event - range.first] == ranks[event - range.first + 1] { continue }
+    (start, end) = (columns.offsets[event], columns.offsets[event + 1])
+    passes[start - mask.start..end - mask.start].copy_from(
+      test(columns.parent[start..end], start, end)
+    )
+  }
+
+  mask.keep_flagged(passes)
 }
 
 // Whether each particle has such a relative among the chosen ones.

@@ -1,5 +1,5 @@
 // Follows a plan's steps on one block. It keeps the stack of saved masks itself, and hands each
-// `keep_` step to comparisons.stet or families.stet.
+// `keep_` step to the function of that name in comparisons.stet or families.stet.
 
 part proofs/interpreter
 
@@ -71,9 +71,9 @@ fn take_step(
     :keep_unlisted(name, values) =>
       comparisons.keep_unlisted(field(columns.ints, name), values, edit mask)
     :keep_first_copies(name) =>
-      families.keep_affirmed(:is_first_copy(field(columns.ints, name)), columns, range, edit mask)
+      families.keep_first_copies(field(columns.ints, name), columns, range, edit mask)
     :keep_last_copies(name) =>
-      families.keep_affirmed(:is_last_copy(field(columns.ints, name)), columns, range, edit mask)
+      families.keep_last_copies(field(columns.ints, name), columns, range, edit mask)
     :save => saved.push(mask)
     :save_and_refill => {
       all_rows = Mask(columns.offsets[range.first], columns.offsets[range.end])
@@ -85,7 +85,7 @@ fn take_step(
     }
     :keep_related(relation, _) => {
       passing = restore(edit mask, edit saved)
-      families.keep_affirmed(:has_relative(relation, passing), columns, range, edit mask)
+      families.keep_related(relation, passing, columns, range, edit mask)
     }
   }
 }

@@ -13,7 +13,7 @@ import ./selections { field }
 
 // Takes the rows that fail a plan's test out of a mask, which is for the events in `range`.
 internal fn keep_passing(plan: Plan, columns: Columns, range: EventRange, edit mask: Mask) {
-  proved require is_for(mask, columns, range), plan.suits(columns)
+  proved require is_for(mask, columns, range), plan.can_run_on(columns)
   claim mask.narrows(old mask, row => plan.passes(columns, row))
   claim never panics
 

@@ -9,6 +9,7 @@ import ./model
 import ./selections { Condition, Quantity, Selection }
 
 // A step changes a block's mask, and may use a stack of saved masks. A Str names a field.
+// interpreter.stet carries the steps out.
 pub type Step =
   | keep_between(read Quantity, F32, F32)
   | keep_listed(Str, Values)
@@ -51,14 +52,14 @@ pub spec fn Plan.passes(self, input: Columns, row: Int) -> Bool {
 }
 
 // Whether its steps find what they need, and do nothing but take the failing rows out of any mask.
-pub spec fn Plan.suits(self, input: Columns) -> Bool {
+pub spec fn Plan.can_run_on(self, input: Columns) -> Bool {
   every start: RowState, row: Int {
     start.after_all(@steps, input, row) == start.narrowed(@passes(input, row), true)
   }
 }
 
 pub spec fn Plan.keeps(self, input: Columns, passes: fn(Int) -> Bool) -> Bool {
-  @suits(input) and every row: Int { @passes(input, row) == passes(row) }
+  @can_run_on(input) and every row: Int { @passes(input, row) == passes(row) }
 }
 
 // The plans of a selection. The first keeps the particles that aren't marked.
@@ -88,7 +89,7 @@ internal fn Plans.new(selection: Selection) -> Plans {
 // Keeps the rows that pass a condition.
 internal fn Plan.new(condition: Condition) -> Plan {
   claim every input: Columns {
-    if condition.suits(input) {
+    if condition.has_valid_terms(input) {
       result.keeps(input, row => model.passes(input, row, condition))
     }
   }
@@ -157,6 +158,10 @@ fn Draft.begin_condition(edit self, condition: Condition) {
     :one_of(name, values) => @steps.push(:keep_listed(name, Values(values)))
     :none_of(name, values) => @steps.push(:keep_unlisted(name, Values(values)))
     :all_of(parts) => @todo.push(:keep_all(parts))
+
+    // Steps can only narrow a mask, so they can't join the rows that pass each part. Instead, each
+    // part's rows are removed from a copy, which leaves those that pass none, and those are then
+    // removed from the mask. So a part also needn't test the rows that passed an earlier one.
     :any_of(parts) => @begin_removal(:remove_any(parts))
     :not(inner) => @begin_removal(:keep(inner))
     :child_of(inner) => @begin_related(:parent, inner)

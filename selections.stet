@@ -78,7 +78,7 @@ pub fn check(selection: Selection, columns: Columns) fails InvalidSelection {
   add_all(edit todo, selection.cuts, max_nesting)
   while todo.pop() is some(next) {
     decreases total_weight(todo)
-    invariant all_suit(todo, columns) == selection.suits(columns)
+    invariant all_are_valid(todo, columns) == selection.suits(columns)
     invariant every fault: InvalidSelection {
       if any_has_fault(todo, fault, columns) { selection.has_fault(fault, columns) }
     }
@@ -100,8 +100,10 @@ fn check_outermost(condition: Condition, columns: Columns, levels: Size, edit to
     fails InvalidSelection {
   from condition
 
-  claim (succeeds and all_suit(todo, columns))
-    == (all_suit(old todo, columns) and condition.suits(columns) and condition.nests_within(levels))
+  claim (succeeds and all_are_valid(todo, columns))
+    == (all_are_valid(old todo, columns)
+      and condition.has_valid_terms(columns)
+      and condition.nests_within(levels))
   claim if fails InvalidSelection(fault) { condition.has_fault(fault, columns, levels) }
   claim every fault: InvalidSelection {
     if any_has_fault(todo, fault, columns) {
@@ -142,9 +144,9 @@ fn add_all(edit todo: List<Unchecked>, conditions: [Condition], levels: Size) {
   for condition in reverse conditions { todo.push(Unchecked { condition, levels }) }
 }
 
-spec fn all_suit(todo: [Unchecked], columns: Columns) -> Bool {
+spec fn all_are_valid(todo: [Unchecked], columns: Columns) -> Bool {
   every each in todo {
-    each.condition.suits(columns) and each.condition.nests_within(each.levels)
+    each.condition.has_valid_terms(columns) and each.condition.nests_within(each.levels)
   }
 }
 
@@ -169,11 +171,14 @@ pub spec fn Condition.weight(self) -> Int {
   }
 }
 
-// Whether each field that it names exists, none of its limits is NaN, and it isn't nested too
-// deeply.
+// Whether `thin` accepts it.
 pub spec fn Selection.suits(self, columns: Columns) -> Bool {
-  (every cut in @cuts { cut.suits(columns) and cut.nests_within(max_nesting) })
-    and every mark in @retain { mark.suits(columns) and mark.nests_within(max_nesting) }
+  (every cut in @cuts { cut.suits(columns) }) and every mark in @retain { mark.suits(columns) }
+}
+
+// Whether `thin` accepts it as a cut or a mark.
+pub spec fn Condition.suits(self, columns: Columns) -> Bool {
+  @has_valid_terms(columns) and @nests_within(max_nesting)
 }
 
 spec fn Condition.nests_within(self, levels: Int) -> Bool {
@@ -189,19 +194,20 @@ spec fn Condition.nests_within(self, levels: Int) -> Bool {
   }
 }
 
-pub spec fn Condition.suits(self, columns: Columns) -> Bool {
+// Whether each field that it names exists, and none of its thresholds is NaN.
+internal spec fn Condition.has_valid_terms(self, columns: Columns) -> Bool {
   match self {
     :at_least(:field(name), limit) | :at_most(:field(name), limit) =>
       columns.floats.has(name) and not limit.is_nan()
     :at_least(_, limit) | :at_most(_, limit) => not limit.is_nan()
     :one_of(name, _) | :none_of(name, _) | :first_copy(name) | :last_copy(name) =>
       columns.ints.has(name)
-    :all_of(parts) | :any_of(parts) => every part in parts { part.suits(columns) }
+    :all_of(parts) | :any_of(parts) => every part in parts { part.has_valid_terms(columns) }
     :not(inner)
       | :child_of(inner)
       | :descends_from(inner)
       | :parent_of(inner)
-      | :ancestor_of(inner) => inner.suits(columns)
+      | :ancestor_of(inner) => inner.has_valid_terms(columns)
   }
 }
 

@@ -21,7 +21,7 @@ pub spec fn RowState.after(self, step: Step, input: Columns, row: Int) -> RowSta
   match step {
     :keep_between(quantity, low, high) => @narrowed(
       model.is_within(input, row, quantity, low, high),
-      Condition.at_least(quantity, low).suits(input) and not high.is_nan(),
+      Condition.at_least(quantity, low).has_valid_terms(input) and not high.is_nan(),
     )
     :keep_listed(name, values) => @narrowed(
       model.int_at(input, row, name) is some(value) and values.has(value),
@@ -79,15 +79,18 @@ pub proof fn first_steps_are_sound(
 
 spec fn RowState.after_task(self, task: Task, input: Columns, row: Int) -> RowState {
   match task {
-    :keep(condition) => @narrowed(model.passes(input, row, condition), condition.suits(input))
-    :keep_all(parts) => @narrowed(model.passes_all(input, row, parts), all_suit(parts, input))
-    :remove_any(parts) => @narrowed(not model.passes_any(input, row, parts), all_suit(parts, input))
+    :keep(condition) =>
+      @narrowed(model.passes(input, row, condition), condition.has_valid_terms(input))
+    :keep_all(parts) =>
+      @narrowed(model.passes_all(input, row, parts), have_valid_terms(parts, input))
+    :remove_any(parts) =>
+      @narrowed(not model.passes_any(input, row, parts), have_valid_terms(parts, input))
     :step(step) => @after(step, input, row)
   }
 }
 
-spec fn all_suit(parts: [Condition], input: Columns) -> Bool {
-  every part in parts { part.suits(input) }
+spec fn have_valid_terms(parts: [Condition], input: Columns) -> Bool {
+  every part in parts { part.has_valid_terms(input) }
 }
 
 spec fn RowState.after_tasks(self, todo: [Task], input: Columns, row: Int) -> RowState {

@@ -2,8 +2,8 @@
 
 part proofs/blocks
 
-import ./events { Columns, EventRange }
-import ./families
+import ./event_ranges { EventRange, max_events }
+import ./events { Columns }
 import ./groups
 import ./hardest
 import ./interpreter
@@ -13,49 +13,9 @@ import ./plans { Plan, Plans, are_for_each }
 import ./row_masks { Mask, Route }
 import ./selections { Condition, Selection }
 
-// Events may be empty, so a limit on a block's rows doesn't keep their number within 32 bits.
-const max_events = 65_536
-
-// Returns the first event of each block, and then the number of events. A block is either one
-// event, or has at most `max_rows` particles.
-internal fn split(offsets: [Int], max_rows: Size) -> List<Int> {
-  require offsets.size >= 1
-  proved require every offset in offsets { 0 <= offset <= 1 << 56 }
-
-  // Every event is in exactly one block.
-  claim result.first() == 0 and result.last() == offsets.size - 1
-  claim every at in 1..result.size { result[at - 1] < result[at] }
-  claim every bound in result { 0 <= bound < offsets.size }
-  claim every at in 1..result.size {
-    result[at] == result[at - 1] + 1 or offsets[result[at]] - offsets[result[at - 1]] <= max_rows
-  }
-
-  claim every at in 1..result.size { result[at] - result[at - 1] <= max_events }
-
-  // This many events of average size fill most of a block. Trying that first saves a search, which
-  // would wait for memory at each step.
-  event_count = offsets.size - 1
-  block_count = offsets[event_count] / max(1, max_rows - max_rows / 8) + 1
-  usual = (event_count / block_count).clamp(1, max_events)
-
-  var bounds: List<Int> = [0], first = 0
-  while first < event_count {
-    (start, end) = (offsets[first], min(first + usual, event_count))
-    first = if offsets[end] - start <= max_rows {
-      end
-    } else {
-      first + 1 + offsets[first + 2..end + 1].partition_point(offset => offset - start <= max_rows)
-    }
-
-    bounds.push(first)
-  }
-
-  bounds
-}
-
 // What survives of a block.
 pub data Block {
-  first_event: Size,
+  range: EventRange,
   keep: Mask,
   route: Route,
   survivor_count: Size,
@@ -65,17 +25,17 @@ pub data Block {
   dropped_particles: Size,
 }
 
-// Whether it's what the model makes of the events first..end.
+// Whether it's what the model makes of the events in a range.
 pub spec fn Block.is_selected(
   self,
   input: Columns,
   selection: Selection,
-  first: Int,
-  end: Int,
+  range: EventRange,
 ) -> Bool {
-  @first_event == first
+  (first, end) = (range.first, range.end)
+  @range == range
     and @keep.rows() == model.survivors(input, selection, first, end)
-    and has_survivors(@keep, input, selection, first, end)
+    and has_survivors(@keep, input, selection, range)
     and @route.covers(@keep.bits)
     and @survivor_count == @keep.rows().size
     and lists_kept_events(@kept_events, input, selection, first, end)
@@ -91,25 +51,24 @@ pub spec fn Block.is_selected(
 // Both numbers count from the start of the event's block.
 pub data KeptEvent { index: u32, survivors_before: u32 }
 
-// Applies a selection to the events first..end.
+// Applies a selection to the events in a range.
 internal fn select(
   columns: Columns,
   selection: Selection,
   plans: Plans,
-  first: Size,
-  end: Size,
+  range: EventRange,
 ) -> Block {
-  proved require columns.are_valid(), first <= end < columns.offsets.size
-  proved require plans.are_for(selection, columns), end - first <= max_events
-  proved require columns.offsets[end] - columns.offsets[first] < 1 << 31
-  claim result.is_selected(columns, selection, first, end)
+  proved require columns.are_valid(), range.first <= range.end < columns.offsets.size
+  proved require plans.are_for(selection, columns), range.end - range.first <= max_events
+  proved require columns.offsets[range.end] - columns.offsets[range.first] < 1 << 31
+  claim result.is_selected(columns, selection, range)
   claim never panics
 
+  (first, end) = (range.first, range.end)
   offsets = columns.offsets[first..end + 1]
   var keep = Mask(offsets[0], offsets[end - first])
   spec whole = keep
-  (removed_by_cut, removed_by_limit) =
-    apply_selection(columns, selection, plans, EventRange { first, end }, edit keep)
+  (removed_by_cut, removed_by_limit) = apply_selection(columns, selection, plans, range, edit keep)
   prove every cut, removed in removed_by_cut {
     removed == model.removed_by(columns, selection, cut, offsets[0], offsets[end - first])
   } by {
@@ -129,7 +88,7 @@ internal fn select(
     invariant ranks[event]
       == survivor_count + model.dropped_particles(columns, selection, first, first + event)
 
-    proof size_of_event(keep, columns, selection, first, end, first + event)
+    proof size_of_event(keep, columns, selection, range, first + event)
     proof model.no_rows_are_added(columns, selection, first, first + event)
     proof numbering.bounds_rise(columns.offsets, columns.parent.size)
     size = ranks[event + 1] - ranks[event]
@@ -143,17 +102,17 @@ internal fn select(
   if kept < (end - first) / 2 { kept_events.shrink_to_fit() }
   dropped_particles = ranks[end - first] - survivor_count
   spec left = keep
-  proof kept_events_rise(kept_events, columns, selection, first, end)
+  proof kept_events_rise(kept_events, columns, selection, range)
   if dropped_particles > 0 {
     remove_other_events(offsets, kept_events, edit keep)
-    proof others_are_removed(keep, left, kept_events, columns, selection, first, end)
+    proof others_are_removed(keep, left, kept_events, columns, selection, range)
   } else {
-    proof nothing_to_drop(keep, columns, selection, first, end, end)
+    proof nothing_to_drop(keep, columns, selection, range, end)
   }
 
-  proof rows_of_a_block(keep, columns, selection, first, end)
+  proof rows_of_a_block(keep, columns, selection, range)
   Block {
-    first_event: first,
+    range,
     route: keep.route(),
     keep,
     survivor_count,
@@ -198,7 +157,7 @@ fn apply_selection(
   range: EventRange,
   edit keep: Mask,
 ) -> (List<Int>, Int) {
-  proved require families.is_for(keep, columns, range), plans.are_for(selection, columns)
+  proved require keep.is_for(columns, range), plans.are_for(selection, columns)
   proved require every row in columns.start_of(range.first)..columns.start_of(range.end) {
     keep.has(row)
   }
@@ -251,7 +210,7 @@ fn apply_cuts(
   edit keep: Mask,
   cuts: ProofOnly<List<Condition>>,
 ) -> List<Int> {
-  proved require families.is_for(keep, columns, range), are_for_each(plans, cuts, columns)
+  proved require keep.is_for(columns, range), are_for_each(plans, cuts, columns)
   claim keep.narrows(old keep, row => model.passes_all(columns, row, cuts))
 
   // The counts add up to what was taken.

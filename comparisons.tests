@@ -1,4 +1,4 @@
-import ./events { EventRange }
+import ./event_ranges { EventRange }
 import ./interpreter { keep_passing }
 import ./plans { Plan }
 import ./selections { Condition }

@@ -2,7 +2,7 @@
 
 import parallel
 import ./ancestry { ancestor, is_forest, is_own_ancestor, reaches_root, stays_inside }
-import ./blocks
+import ./event_ranges { EventRange, divide_events }
 import ./forests
 
 // The link of a particle that has no ancestor in its event.
@@ -29,9 +29,6 @@ pub data Columns {
   floats: Map<Text, List<F32>> = Map(),
   ints: Map<Text, List<i32>> = Map(),
 }
-
-// The events first..end.
-pub data EventRange { first: Size, end: Size }
 
 // Why some columns don't describe events. `particle` is a position within its event.
 pub type InvalidEvents =
@@ -69,9 +66,9 @@ pub fn Events.new(take columns: Columns) -> Events fails InvalidEvents {
 
   check_sizes(columns)
   check_offsets(columns.offsets, columns.parent.size)
-  bounds = blocks.split(columns.offsets, rows_per_block)
-  proof blocks_cover_events(columns, bounds)
-  check_blocks(columns, bounds)
+  ranges = event_ranges.split(columns.offsets, rows_per_block)
+  proof blocks_cover_events(columns, ranges)
+  check_blocks(columns, ranges)
   Events { columns }
 }
 
@@ -119,36 +116,33 @@ fn check_offsets(offsets: [Int], particle_count: Size) fails InvalidEvents {
   if offsets.last() != particle_count { fail :bad_offset(offsets.size - 1) }
 }
 
-fn check_blocks(columns: Columns, bounds: [Int]) fails InvalidEvents {
+fn check_blocks(columns: Columns, ranges: [EventRange]) fails InvalidEvents {
   proved require divides_rows(columns.offsets, columns.parent.size)
-  proved require bounds.size > 0, every bound in bounds { 0 <= bound < columns.offsets.size }
-  proved require every at in 1..bounds.size {
-    bounds[at - 1] <= bounds[at]
-      and columns.offsets[bounds[at]] - columns.offsets[bounds[at - 1]] < 1 << 31
+  proved require divide_events(ranges, columns.event_count())
+  proved require every range in ranges {
+    columns.offsets[range.end] - columns.offsets[range.first] < 1 << 31
   }
 
   claim never panics
-  claim succeeds
-    == every block in 0..bounds.size - 1 { columns.are_forests(bounds[block], bounds[block + 1]) }
-  claim if fails InvalidEvents(fault) { fault.is_in_links(columns, bounds[0]) }
+  claim succeeds == every range in ranges { columns.are_forests(range.first, range.end) }
+  claim if fails InvalidEvents(fault) { fault.is_in_links(columns, 0) }
 
   // This fails with the first bad event. parallel.each_index took two to three times as long.
-  _ = parallel.filled_by(bounds.size - 1, block => {
-    check_block(columns, bounds[block], bounds[block + 1])
-  })
+  _ = parallel.filled_by(ranges.size, block => check_block(columns, ranges[block]))
 }
 
-// Checks the links of the events first..end. Only a doubtful block is gone through event by event.
-fn check_block(columns: Columns, first: Size, end: Size) fails InvalidEvents {
-  require end < columns.offsets.size, columns.offsets[end] <= columns.parent.size
-  proved require divides_rows(columns.offsets, columns.parent.size)
-  proved require first <= end, columns.offsets[end] - columns.offsets[first] < 1 << 31
-  claim succeeds == columns.are_forests(first, end)
-  claim if fails InvalidEvents(fault) { fault.is_in_links(columns, first) }
+// Checks the links of a block. Only a doubtful one is gone through event by event.
+fn check_block(columns: Columns, range: EventRange) fails InvalidEvents {
+  require range.end < columns.offsets.size, columns.offsets[range.end] <= columns.parent.size
+  proved require divides_rows(columns.offsets, columns.parent.size), range.first <= range.end
+  proved require columns.offsets[range.end] - columns.offsets[range.first] < 1 << 31
+  claim succeeds == columns.are_forests(range.first, range.end)
+  claim if fails InvalidEvents(fault) { fault.is_in_links(columns, range.first) }
   claim never panics
 
-  if forests.are_surely_valid(columns.parent, columns.offsets[first..end + 1]) { return }
-  for event in first..end {
+  offsets = columns.offsets[range.first..range.end + 1]
+  if forests.are_surely_valid(columns.parent, offsets) { return }
+  for event in range.first..range.end {
     check_links(columns.parent[columns.offsets[event]..columns.offsets[event + 1]], event)
   }
 }
@@ -323,12 +317,11 @@ spec fn divides_rows(offsets: [Int], rows: Int) -> Bool {
     }
 }
 
-proof fn blocks_cover_events(columns: Columns, bounds: [Int]) {
-  require bounds.first() == 0, bounds.last() == columns.offsets.size - 1
-  require every bound in bounds { 0 <= bound < columns.offsets.size }
+proof fn blocks_cover_events(columns: Columns, ranges: [EventRange]) {
+  require divide_events(ranges, columns.event_count())
   require divides_rows(columns.offsets, columns.parent.size)
-  claim columns.are_forests(0, columns.offsets.size - 1)
-    == every block in 0..bounds.size - 1 { columns.are_forests(bounds[block], bounds[block + 1]) }
+  claim columns.are_forests(0, columns.event_count())
+    == every range in ranges { columns.are_forests(range.first, range.end) }
 }
 
 pub proof fn row_is_in_one_event(columns: Columns, event: Int, row: Int) {

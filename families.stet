@@ -5,18 +5,12 @@
 part proofs/families
 
 import ./ancestry { Relation, is_forest }
-import ./events { Columns, EventRange, no_parent }
+import ./event_ranges { EventRange }
+import ./events { Columns, no_parent }
 import ./groups
 import ./model
 import ./numbering
 import ./row_masks { Mask }
-
-// The events are valid, and the mask has a bit for each of their rows, and no other rows.
-pub spec fn is_for(mask: Mask, columns: Columns, range: EventRange) -> Bool {
-  columns.are_valid()
-    and range.first <= range.end < columns.offsets.size
-    and mask.spans(columns.start_of(range.first), columns.start_of(range.end))
-}
 
 // Keeps the rows that have such a relative in `among`.
 internal fn keep_related(
@@ -26,7 +20,7 @@ internal fn keep_related(
   range: EventRange,
   edit mask: Mask,
 ) {
-  proved require is_for(mask, columns, range), is_for(among, columns, range)
+  proved require mask.is_for(columns, range), among.is_for(columns, range)
   claim mask.narrows(old mask, row => has_relative_among(columns, row, relation, among))
   claim never panics
 
@@ -46,7 +40,7 @@ internal fn keep_related(
 
 // Keeps the rows that have no parent with their own value in a column.
 internal fn keep_first_copies(column: [i32], columns: Columns, range: EventRange, edit mask: Mask) {
-  proved require is_for(mask, columns, range), column.size == columns.parent.size
+  proved require mask.is_for(columns, range), column.size == columns.parent.size
   claim mask.narrows(old mask, row => not shares_value(columns, row, :parent, column))
   claim never panics
 
@@ -57,7 +51,7 @@ internal fn keep_first_copies(column: [i32], columns: Columns, range: EventRange
 
 // Keeps the rows that have no direct product with their own value in a column.
 internal fn keep_last_copies(column: [i32], columns: Columns, range: EventRange, edit mask: Mask) {
-  proved require is_for(mask, columns, range), column.size == columns.parent.size
+  proved require mask.is_for(columns, range), column.size == columns.parent.size
   claim mask.narrows(old mask, row => not shares_value(columns, row, :product, column))
   claim never panics
 

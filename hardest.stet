@@ -4,8 +4,8 @@
 part proofs/hardest
 
 import cpu/simd512
-import ./events { Columns, EventRange }
-import ./families
+import ./event_ranges { EventRange }
+import ./events { Columns }
 import ./groups
 import ./kinematics
 import ./model { is_over_limit }
@@ -29,7 +29,7 @@ internal fn apply_limit(
   marked: Mask,
   edit keep: Mask,
 ) -> Int {
-  proved require families.is_for(keep, columns, range)
+  proved require keep.is_for(columns, range)
   proved require has_uncut_rows(keep, columns, selection, range)
   proved require marked.narrows(keep, row => model.is_marked(columns, selection, row))
   claim keep.narrows(old keep, row => not is_over_limit(columns, selection, row))

@@ -4,8 +4,9 @@
 part proofs/interpreter
 
 import ./comparisons
-import ./events { Columns, EventRange }
-import ./families { is_for }
+import ./event_ranges { EventRange }
+import ./events { Columns }
+import ./families
 import ./numbering
 import ./plans { Plan, RowState, Saved, Step }
 import ./row_masks { Mask }
@@ -13,7 +14,7 @@ import ./selections { field }
 
 // Takes the rows that fail a plan's test out of a mask, which is for the events in `range`.
 internal fn keep_passing(plan: Plan, columns: Columns, range: EventRange, edit mask: Mask) {
-  proved require is_for(mask, columns, range), plan.can_run_on(columns)
+  proved require mask.is_for(columns, range), plan.can_run_on(columns)
   claim mask.narrows(old mask, row => plan.passes(columns, row))
   claim never panics
 

@@ -4,6 +4,8 @@ part proofs/row_masks
 
 import masks
 import cpu/simd512
+import ./event_ranges { EventRange }
+import ./events { Columns }
 import ./groups
 import ./numbering { those }
 
@@ -52,6 +54,13 @@ pub spec fn Mask.spans(self, from: Int, to: Int) -> Bool {
     and to + groups.size <= @end() < to + 2 * groups.size
     and @lies_in(from, to)
     and to - from < 1 << 31
+}
+
+// The events are valid, and it has a bit for each row of those in a range, and no other rows.
+pub spec fn Mask.is_for(self, columns: Columns, range: EventRange) -> Bool {
+  columns.are_valid()
+    and range.first <= range.end < columns.offsets.size
+    and @spans(columns.start_of(range.first), columns.start_of(range.end))
 }
 
 // Whether a column of this size has each of its rows, and the first row of each group but the

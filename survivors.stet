@@ -7,6 +7,7 @@ import parallel
 import ./ancestry
 import ./blocks { Block }
 import ./compaction
+import ./event_ranges { EventRange }
 import ./events { Columns }
 import ./groups
 import ./links { Span }
@@ -15,18 +16,18 @@ import ./numbering { are_values_at }
 import ./row_masks { Mask }
 import ./selections { Selection }
 
-// For proofs, what the blocks were made from. Block b has the events bounds[b]..bounds[b + 1].
-pub spec data Source { input: Columns, selection: Selection, bounds: List<Int> }
+// For proofs, what the blocks were made from. Block b has the events ranges[b].
+pub spec data Source { input: Columns, selection: Selection, ranges: List<EventRange> }
 
 pub spec fn Source.gives(self, blocks: [Block]) -> Bool {
   @input.are_valid()
-    and @bounds.size == blocks.size + 1
-    and @bounds[0] == 0
-    and @bounds[blocks.size] == @input.event_count()
-    and numbering.rise_within(@bounds, @input.event_count())
-    and every index, block in blocks {
-      block.is_selected(@input, @selection, @bounds[index], @bounds[index + 1])
-    }
+    and @ranges.size == blocks.size
+    and event_ranges.divide_events(@ranges, @input.event_count())
+    and every index, block in blocks { block.is_selected(@input, @selection, @ranges[index]) }
+}
+
+pub spec fn Source.events_before(self, block: Int) -> Int {
+  event_ranges.events_before(@ranges, block)
 }
 
 pub spec fn Source.rows(self) -> [Int] {
@@ -61,10 +62,15 @@ internal fn Survivors.new(take blocks: List<Block>, source: ProofOnly<Source>) -
       source.input,
       source.selection,
       0,
-      source.bounds[index],
-      source.bounds[index + 1],
+      source.events_before(index),
+      source.events_before(index + 1),
     )
-    proof model.no_rows_are_added(source.input, source.selection, 0, source.bounds[index + 1])
+    proof model.no_rows_are_added(
+      source.input,
+      source.selection,
+      0,
+      source.events_before(index + 1),
+    )
     row_bounds.push(row_bounds[index] + block.survivor_count)
     event_bounds.push(event_bounds[index] + block.kept_events.size)
   }
@@ -196,7 +202,7 @@ pub fn Survivors.source_events(self) -> List<Int> {
   var sources = List.filled(@event_count(), 0)
   fill_parts(edit sources, @event_bounds, (index, edit part) => {
     block = @blocks[index]
-    for at, event in block.kept_events { part[at] = block.first_event + event.index }
+    for at, event in block.kept_events { part[at] = block.range.first + event.index }
   })
 
   sources
@@ -233,7 +239,7 @@ fn Survivors.links(self, input: Columns) -> List<i32> {
     block = @blocks[index]
     proof events_of_a_block(@source, block, index)
     events = block.kept_events.map(event => {
-      source = block.first_event + event.index
+      source = block.range.first + event.index
       Span { start: input.offsets[source], size: input.offsets[source + 1] - input.offsets[source] }
     })
 

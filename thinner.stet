@@ -7,6 +7,7 @@ part proofs/thinner
 
 import parallel
 import ./blocks { Block }
+import ./event_ranges
 import ./events
 import ./groups
 import ./model
@@ -117,12 +118,12 @@ fn thin_in_blocks(input: Events, selection: Selection, max_rows: groups.Count) -
 
   selections.check(selection, input.columns)
   plans = Plans(selection)
-  bounds = blocks.split(input.columns.offsets, max_rows)
-  selected = parallel.filled_by(bounds.size - 1, index => {
-    blocks.select(input.columns, selection, plans, bounds[index], bounds[index + 1])
+  ranges = event_ranges.split(input.columns.offsets, max_rows)
+  selected = parallel.filled_by(ranges.size, index => {
+    blocks.select(input.columns, selection, plans, ranges[index])
   })
 
-  spec source = Source { input: input.columns, selection, bounds }
+  spec source = Source { input: input.columns, selection, ranges }
   prove source.gives(selected)
   report = report_on(selected, selection.cuts.size, input.event_count(), proof_only(source))
   survivors = Survivors(selected, proof_only(source))
@@ -157,7 +158,7 @@ fn report_on(
       }
   } by {
     blocks_add_up(source, selected, count)
-    model.no_rows_are_added(source.input, source.selection, 0, source.bounds[count])
+    model.no_rows_are_added(source.input, source.selection, 0, source.events_before(count))
   }
 
   proof blocks_add_up(source, selected, selected.size)

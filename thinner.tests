@@ -24,7 +24,7 @@ test "it equals the plain version, however the events fall into blocks" (seed: u
 test "it equals the plain version when there are too many blocks to append" {
   var rng = random.new(1)
   input = Events(awkward.columns(edit rng, 900))
-  expect blocks.split(input.columns.offsets, 0).size > 600
+  expect event_ranges.split(input.columns.offsets, 0).size >= 600
   expect_plain_answer(input, Selection { cuts: [:at_least(:pt, 3.0)], min_particles: 2 }, 0)
 }
 

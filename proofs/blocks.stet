@@ -1,24 +1,14 @@
 part of blocks
 
-spec fn is_block(input: Columns, first: Int, end: Int) -> Bool {
-  0 <= first <= end < input.offsets.size and numbering.rise_within(input.offsets, input.parent.size)
-}
-
-spec fn spans(mask: Mask, input: Columns, first: Int, end: Int) -> Bool {
-  mask.spans(input.start_of(first), input.start_of(end))
+spec fn is_block(input: Columns, range: EventRange) -> Bool {
+  range.first <= range.end < input.offsets.size
+    and numbering.rise_within(input.offsets, input.parent.size)
 }
 
 // A block's mask, after the cuts and the limit.
-spec fn has_rows_left(
-  mask: Mask,
-  input: Columns,
-  selection: Selection,
-  first: Int,
-  end: Int,
-) -> Bool {
-  spans(mask, input, first, end) and every row in input.start_of(first)..input.start_of(end) {
-    mask.has(row) == is_left(input, selection, row)
-  }
+spec fn has_rows_left(mask: Mask, input: Columns, selection: Selection, range: EventRange) -> Bool {
+  (from, to) = (input.start_of(range.first), input.start_of(range.end))
+  mask.spans(from, to) and every row in from..to { mask.has(row) == is_left(input, selection, row) }
 }
 
 // A block's mask, once the events that are too small have gone too.
@@ -26,11 +16,10 @@ pub spec fn has_survivors(
   mask: Mask,
   input: Columns,
   selection: Selection,
-  first: Int,
-  end: Int,
+  range: EventRange,
 ) -> Bool {
-  spans(mask, input, first, end)
-    and every event in first..end { has_survivors_of(mask, input, selection, event) }
+  mask.spans(input.start_of(range.first), input.start_of(range.end))
+    and every event in range.first..range.end { has_survivors_of(mask, input, selection, event) }
 }
 
 pub spec fn has_survivors_of(mask: Mask, input: Columns, selection: Selection, event: Int) -> Bool {
@@ -139,12 +128,11 @@ proof fn size_of_event(
   mask: Mask,
   input: Columns,
   selection: Selection,
-  first: Int,
-  end: Int,
+  range: EventRange,
   event: Int,
 ) {
-  require is_block(input, first, end), first <= event < end
-  require has_rows_left(mask, input, selection, first, end)
+  require is_block(input, range), range.first <= event < range.end
+  require has_rows_left(mask, input, selection, range)
 
   spec (from, to) = (input.start_of(event), input.start_of(event + 1))
   claim mask.rows_in(mask.start, to).size
@@ -159,13 +147,13 @@ proof fn kept_events_rise(
   listed: [KeptEvent],
   input: Columns,
   selection: Selection,
-  first: Int,
-  end: Int,
+  range: EventRange,
 ) {
-  require is_block(input, first, end), lists_kept_events(listed, input, selection, first, end)
-  claim are_in_order(listed, input.offsets[first..end + 1])
+  require is_block(input, range),
+    lists_kept_events(listed, input, selection, range.first, range.end)
+  claim are_in_order(listed, input.offsets[range.first..range.end + 1])
 
-  numbering.those_gaps(first, end, event => is_kept(input, selection, event))
+  numbering.those_gaps(range.first, range.end, event => is_kept(input, selection, event))
 }
 
 proof fn others_are_removed(
@@ -174,26 +162,25 @@ proof fn others_are_removed(
   listed: [KeptEvent],
   input: Columns,
   selection: Selection,
-  first: Int,
-  end: Int,
+  range: EventRange,
 ) {
-  require is_block(input, first, end), has_rows_left(left, input, selection, first, end)
-  require lists_kept_events(listed, input, selection, first, end)
+  require is_block(input, range), has_rows_left(left, input, selection, range)
+  require lists_kept_events(listed, input, selection, range.first, range.end)
 
-  spec offsets = input.offsets[first..end + 1]
+  spec offsets = input.offsets[range.first..range.end + 1]
 
   require mask.narrows(left, row => is_in_any(listed, offsets, row))
 
-  claim has_survivors(mask, input, selection, first, end)
+  claim has_survivors(mask, input, selection, range)
 
   numbering.bounds_rise(input.offsets, input.parent.size)
-  prove every event in first..end {
+  prove every event in range.first..range.end {
     every row in input.start_of(event)..input.start_of(event + 1) {
       is_in_any(listed, offsets, row) == is_kept(input, selection, event)
     }
   } by {
     if is_kept(input, selection, event) {
-      numbering.those_rank(first, event, end, each => is_kept(input, selection, each))
+      numbering.those_rank(range.first, event, range.end, each => is_kept(input, selection, each))
     }
   }
 }
@@ -203,18 +190,17 @@ proof fn nothing_to_drop(
   mask: Mask,
   input: Columns,
   selection: Selection,
-  first: Int,
+  range: EventRange,
   done: Int,
-  end: Int,
 ) {
-  require is_block(input, first, end), first <= done <= end
-  require has_rows_left(mask, input, selection, first, end)
-  require model.dropped_particles(input, selection, first, done) == 0
-  decreases done - first
-  claim every event in first..done { has_survivors_of(mask, input, selection, event) }
+  require is_block(input, range), range.first <= done <= range.end
+  require has_rows_left(mask, input, selection, range)
+  require model.dropped_particles(input, selection, range.first, done) == 0
+  decreases done - range.first
+  claim every event in range.first..done { has_survivors_of(mask, input, selection, event) }
 
-  if first < done {
-    nothing_to_drop(mask, input, selection, first, done - 1, end)
+  if range.first < done {
+    nothing_to_drop(mask, input, selection, range, done - 1)
     numbering.bounds_rise(input.offsets, input.parent.size)
     numbering.those_gaps(
       input.start_of(done - 1),
@@ -226,7 +212,8 @@ proof fn nothing_to_drop(
 }
 
 proof fn rows_of_events(mask: Mask, input: Columns, selection: Selection, first: Int, end: Int) {
-  require is_block(input, first, end)
+  require 0 <= first <= end < input.offsets.size
+  require numbering.rise_within(input.offsets, input.parent.size)
   require every event in first..end { has_survivors_of(mask, input, selection, event) }
   decreases end - first
   claim mask.rows_in(input.start_of(first), input.start_of(end))
@@ -244,15 +231,15 @@ proof fn rows_of_events(mask: Mask, input: Columns, selection: Selection, first:
   }
 }
 
-proof fn rows_of_a_block(mask: Mask, input: Columns, selection: Selection, first: Int, end: Int) {
-  require is_block(input, first, end), has_survivors(mask, input, selection, first, end)
-  claim mask.rows() == model.survivors(input, selection, first, end)
+proof fn rows_of_a_block(mask: Mask, input: Columns, selection: Selection, range: EventRange) {
+  require is_block(input, range), has_survivors(mask, input, selection, range)
+  claim mask.rows() == model.survivors(input, selection, range.first, range.end)
 
-  rows_of_events(mask, input, selection, first, end)
+  rows_of_events(mask, input, selection, range.first, range.end)
   numbering.those_within(
     mask.start,
-    input.start_of(first),
-    input.start_of(end),
+    input.start_of(range.first),
+    input.start_of(range.end),
     mask.end(),
     row => mask.has(row),
     row => mask.has(row),

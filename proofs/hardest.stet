@@ -103,7 +103,7 @@ proof fn size_by_mask(
   range: EventRange,
   event: Int,
 ) {
-  require families.is_for(mask, input, range), has_uncut_rows(mask, input, selection, range)
+  require mask.is_for(input, range), has_uncut_rows(mask, input, selection, range)
   require range.first <= event < range.end
 
   spec (from, to) = (input.start_of(event), input.start_of(event + 1))

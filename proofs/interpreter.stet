@@ -21,5 +21,5 @@ spec fn saved_bits(saved: [Mask], row: Int) -> Saved {
 }
 
 spec fn are_for(mask: Mask, saved: [Mask], columns: Columns, range: EventRange) -> Bool {
-  is_for(mask, columns, range) and every each in saved { is_for(each, columns, range) }
+  mask.is_for(columns, range) and every each in saved { each.is_for(columns, range) }
 }

@@ -7,9 +7,10 @@ spec fn Source.rows_before(self, event: Int) -> Int {
 }
 
 spec fn Source.has_bounds(self, row_bounds: [Int], event_bounds: [Int]) -> Bool {
-  event_bounds.size == row_bounds.size <= @bounds.size and every index in 0..row_bounds.size {
-    row_bounds[index] == @rows_before(@bounds[index])
-      and event_bounds[index] == model.kept_events(@input, @selection, 0, @bounds[index]).size
+  event_bounds.size == row_bounds.size <= @ranges.size + 1 and every index in 0..row_bounds.size {
+    row_bounds[index] == @rows_before(@events_before(index))
+      and event_bounds[index]
+        == model.kept_events(@input, @selection, 0, @events_before(index)).size
   }
 }
 
@@ -31,7 +32,7 @@ proof fn blocks_divide_rows(survivors: Survivors) {
         survivors.row_bounds[index + 1],
       )
   } by {
-    block_is_a_run(source, source.bounds[index], source.bounds[index + 1])
+    block_is_a_run(source, source.events_before(index), source.events_before(index + 1))
   }
 
   claim survivors.row_bounds.first() == 0 and survivors.row_bounds.last() == source.rows().size
@@ -48,11 +49,11 @@ proof fn blocks_divide_events(survivors: Survivors) {
       and from + block.kept_events.size == survivors.event_bounds[index + 1] <= source.events().size
       and every at, kept in block.kept_events {
         event = source.events()[from + at]
-        block.first_event + kept.index == event
+        block.range.first + kept.index == event
           and survivors.row_bounds[index] + kept.survivors_before == source.rows_before(event)
       }
   } by {
-    block_is_a_run(source, source.bounds[index], source.bounds[index + 1])
+    block_is_a_run(source, source.events_before(index), source.events_before(index + 1))
   }
 
   claim survivors.event_bounds.first() == 0
@@ -63,12 +64,16 @@ proof fn blocks_divide_events(survivors: Survivors) {
 proof fn blocks_divide_links(survivors: Survivors) {
   spec source = survivors.source
   claim every index in 0..survivors.blocks.size {
-    part =
-      model.links(source.input, source.selection, source.bounds[index], source.bounds[index + 1])
+    part = model.links(
+      source.input,
+      source.selection,
+      source.events_before(index),
+      source.events_before(index + 1),
+    )
     is_part(part, source.links(), survivors.row_bounds[index], survivors.row_bounds[index + 1])
   } by {
-    block_is_a_run(source, source.bounds[index], source.bounds[index + 1])
-    model.a_link_for_each_survivor(source.input, source.selection, 0, source.bounds[index])
+    block_is_a_run(source, source.events_before(index), source.events_before(index + 1))
+    model.a_link_for_each_survivor(source.input, source.selection, 0, source.events_before(index))
   }
 
   claim survivors.row_bounds.first() == 0 and survivors.row_bounds.last() == source.links().size
@@ -148,16 +153,16 @@ proof fn links_of_spans(
 }
 
 proof fn events_of_a_block(source: Source, block: Block, index: Int) {
-  require source.input.are_valid(), 0 <= index < source.bounds.size - 1
+  require source.input.are_valid(), 0 <= index < source.ranges.size
 
-  spec (first, end) = (source.bounds[index], source.bounds[index + 1])
+  spec (first, end) = (source.ranges[index].first, source.ranges[index].end)
   spec offsets = source.input.offsets
 
   require 0 <= first <= end <= source.input.event_count()
-  require block.is_selected(source.input, source.selection, first, end)
+  require block.is_selected(source.input, source.selection, source.ranges[index])
 
   claim every kept in block.kept_events {
-    event = block.first_event + kept.index
+    event = block.range.first + kept.index
     event + 1 < offsets.size
       and 0 <= offsets[event] <= offsets[event + 1] <= source.input.parent.size
       and offsets[event + 1] - offsets[event] < 1 << 31
@@ -165,12 +170,12 @@ proof fn events_of_a_block(source: Source, block: Block, index: Int) {
 }
 
 proof fn links_of_a_block(source: Source, block: Block, index: Int, spans: [Span]) {
-  require source.input.are_valid(), 0 <= index < source.bounds.size - 1
+  require source.input.are_valid(), 0 <= index < source.ranges.size
 
-  spec (first, end) = (source.bounds[index], source.bounds[index + 1])
+  spec (first, end) = (source.ranges[index].first, source.ranges[index].end)
 
   require 0 <= first <= end <= source.input.event_count()
-  require block.is_selected(source.input, source.selection, first, end)
+  require block.is_selected(source.input, source.selection, source.ranges[index])
   require are_spans_of(
     spans,
     source.input,

@@ -5,7 +5,7 @@ proof fn blocks_add_up(source: Source, selected: [Block], count: Int) {
   require source.gives(selected), 0 <= count <= selected.size
   decreases count
 
-  spec (input, selection, end) = (source.input, source.selection, source.bounds[count])
+  spec (input, selection, end) = (source.input, source.selection, source.events_before(count))
   claim selected[..count].sum(block => block.kept_events.size)
     == model.kept_events(input, selection, 0, end).size
   claim selected[..count].sum(block => block.dropped_particles)
@@ -18,7 +18,7 @@ proof fn blocks_add_up(source: Source, selected: [Block], count: Int) {
   }
 
   if count > 0 {
-    first = source.bounds[count - 1]
+    first = source.events_before(count - 1)
     blocks_add_up(source, selected, count - 1)
     model.runs_join(input, selection, 0, first, end)
     numbering.bounds_rise(input.offsets, input.parent.size)

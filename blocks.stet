@@ -64,88 +64,20 @@ internal fn select(
   claim result.is_selected(columns, selection, range)
   claim never panics
 
-  (first, end) = (range.first, range.end)
-  offsets = columns.offsets[first..end + 1]
-  var keep = Mask(offsets[0], offsets[end - first])
-  spec whole = keep
+  var keep = Mask(columns.offsets[range.first], columns.offsets[range.end])
   (removed_by_cut, removed_by_limit) = apply_selection(columns, selection, plans, range, edit keep)
-  prove every cut, removed in removed_by_cut {
-    removed == model.removed_by(columns, selection, cut, offsets[0], offsets[end - first])
-  } by {
-    counts_of_a_block(whole, columns, selection, cut, offsets[0], offsets[end - first])
-  }
-
-  proof limit_count_of_a_block(whole, columns, selection, offsets[0], offsets[end - first])
-
-  // Whether an event stays is hard to predict, so each is written, and only those that stay count.
-  ranks = keep.ranks(offsets)
-  proof numbering.those_none(keep.start, offsets[0], row => keep.has(row))
-  var kept_events = List.filled(end - first, KeptEvent { index: 0, survivors_before: 0 })
-  var kept = 0, survivor_count = 0
-  for event in 0..end - first {
-    invariant lists_kept_events(kept_events[..kept], columns, selection, first, first + event)
-    invariant survivor_count == model.survivors(columns, selection, first, first + event).size
-    invariant ranks[event]
-      == survivor_count + model.dropped_particles(columns, selection, first, first + event)
-
-    proof size_of_event(keep, columns, selection, range, first + event)
-    proof model.no_rows_are_added(columns, selection, first, first + event)
-    proof numbering.bounds_rise(columns.offsets, columns.parent.size)
-    size = ranks[event + 1] - ranks[event]
-    kept_events[kept] = KeptEvent { index: u32(event), survivors_before: u32(survivor_count) }
-    stays = Int(size >= selection.min_particles)
-    kept += stays
-    survivor_count += stays * size
-  }
-
-  kept_events.truncate(kept)
-  if kept < (end - first) / 2 { kept_events.shrink_to_fit() }
-  dropped_particles = ranks[end - first] - survivor_count
-  spec left = keep
-  proof kept_events_rise(kept_events, columns, selection, range)
-  if dropped_particles > 0 {
-    remove_other_events(offsets, kept_events, edit keep)
-    proof others_are_removed(keep, left, kept_events, columns, selection, range)
-  } else {
-    proof nothing_to_drop(keep, columns, selection, range, end)
-  }
-
+  kept = drop_small_events(columns, selection, range, edit keep)
   proof rows_of_a_block(keep, columns, selection, range)
   Block {
     range,
     route: keep.route(),
     keep,
-    survivor_count,
-    kept_events,
+    survivor_count: kept.survivor_count,
+    kept_events: take kept.events,
     removed_by_cut,
     removed_by_limit,
-    dropped_particles,
+    dropped_particles: kept.dropped_particles,
   }
-}
-
-// Leaves just the rows of the kept events, in the block that has these offsets.
-fn remove_other_events(offsets: [Int], kept_events: [KeptEvent], edit keep: Mask) {
-  proved require offsets.size > 0, keep.lies_in(offsets[0], offsets[offsets.size - 1])
-  proved require every offset in offsets { keep.start <= offset <= offsets[offsets.size - 1] }
-  proved require offsets[offsets.size - 1] < keep.end(), offsets[offsets.size - 1] <= 1 << 56
-  proved require are_in_order(kept_events, offsets)
-  claim keep.narrows(old keep, row => is_in_any(kept_events, offsets, row))
-  claim never panics
-
-  var gap_start = offsets[0]
-  for at, event in kept_events {
-    invariant gap_start == offsets[if at == 0 { 0 } else { Int(kept_events[at - 1].index) + 1 }]
-    invariant every done in 0..at { offsets[Int(kept_events[done].index) + 1] <= gap_start }
-    invariant keep.narrows(
-      old keep,
-      row => row >= gap_start or is_in_any(kept_events[..at], offsets, row),
-    )
-
-    if gap_start < offsets[event.index] { keep.remove_range(gap_start, offsets[event.index]) }
-    gap_start = offsets[Int(event.index) + 1]
-  }
-
-  keep.remove_range(gap_start, offsets[offsets.size - 1])
 }
 
 // Takes the unmarked particles that fail a cut or are over the limit out of `keep`. It returns how
@@ -157,10 +89,11 @@ fn apply_selection(
   range: EventRange,
   edit keep: Mask,
 ) -> (List<Int>, Int) {
+  spec from = columns.start_of(range.first)
+  spec to = columns.start_of(range.end)
+
   proved require keep.is_for(columns, range), plans.are_for(selection, columns)
-  proved require every row in columns.start_of(range.first)..columns.start_of(range.end) {
-    keep.has(row)
-  }
+  proved require every row in from..to { keep.has(row) }
 
   // A marked particle stays whatever the cuts and the limit say.
   claim keep.narrows(old keep, row => is_left(columns, selection, row))
@@ -169,10 +102,10 @@ fn apply_selection(
   claim result.0.sum() + result.1 == (old keep).rows().size - keep.rows().size
   claim result.0.size == selection.cuts.size
   claim every cut, removed in result.0 {
-    removed == (old keep).count_where(row => model.is_removed_by(columns, selection, cut, row))
+    removed == model.removed_by(columns, selection, cut, from, to)
   }
 
-  claim result.1 == (old keep).count_where(row => model.is_over_limit(columns, selection, row))
+  claim result.1 == model.removed_by_limit(columns, selection, from, to)
   claim never panics
 
   var marked = copy keep
@@ -187,19 +120,22 @@ fn apply_selection(
   proof row_masks.counts_add(old keep, unmarked, marked)
   proof row_masks.counts_add(keep, passing, marked)
   prove every cut, removed in removed_by_cut {
-    removed == (old keep).count_where(row => model.is_removed_by(columns, selection, cut, row))
+    removed == model.removed_by(columns, selection, cut, from, to)
   } by {
-    numbering.those_same(
+    numbering.those_within(
       keep.start,
+      from,
+      to,
       keep.end(),
       row => unmarked.has(row) and model.fails_first(columns, row, selection.cuts, cut),
-      row => (old keep).has(row) and model.is_removed_by(columns, selection, cut, row),
+      row => model.is_removed_by(columns, selection, cut, row),
     )
   }
 
   spec uncut = keep
   removed_by_limit = hardest.apply_limit(columns, selection, range, marked, edit keep)
   proof limit_follows_cuts(old keep, uncut, keep, columns, selection)
+  proof limit_count_of_a_block(old keep, columns, selection, from, to)
   (removed_by_cut, removed_by_limit)
 }
 
@@ -241,4 +177,94 @@ fn apply_cuts(
   }
 
   removed_by_cut
+}
+
+// The events of a block that stay, and how many particles they and the others have left.
+data Kept { events: List<KeptEvent>, survivor_count: Size, dropped_particles: Size }
+
+// Takes the events that are left too small out of `keep`.
+fn drop_small_events(
+  columns: Columns,
+  selection: Selection,
+  range: EventRange,
+  edit keep: Mask,
+) -> Kept {
+  proved require keep.is_for(columns, range), range.end - range.first <= max_events
+  proved require has_rows_left(keep, columns, selection, range)
+  claim result.is_of(columns, selection, range) and has_survivors(keep, columns, selection, range)
+  claim never panics
+
+  kept = find_kept_events(columns, selection, range, keep)
+  proof numbering.bounds_rise(columns.offsets, columns.parent.size)
+  proof kept_events_rise(kept.events, columns, selection, range)
+  if kept.dropped_particles > 0 {
+    remove_other_events(columns.offsets[range.first..range.end + 1], kept.events, edit keep)
+    proof others_are_removed(keep, old keep, kept.events, columns, selection, range)
+  } else {
+    proof nothing_to_drop(keep, columns, selection, range, range.end)
+  }
+
+  kept
+}
+
+// Finds the events that have at least `min_particles` rows in `left`.
+fn find_kept_events(columns: Columns, selection: Selection, range: EventRange, left: Mask) -> Kept {
+  proved require left.is_for(columns, range), range.end - range.first <= max_events
+  proved require has_rows_left(left, columns, selection, range)
+  claim result.is_of(columns, selection, range)
+  claim never panics
+
+  event_count = range.end - range.first
+  ranks = left.ranks(columns.offsets[range.first..range.end + 1])
+  proof numbering.those_none(left.start, columns.offsets[range.first], row => left.has(row))
+
+  // Whether an event stays is hard to predict, so each is written, and only those that stay count.
+  var listed = List.filled(event_count, KeptEvent { index: 0, survivors_before: 0 })
+  var kept = 0, survivor_count = 0
+  for index in 0..event_count {
+    spec event = range.first + index
+
+    invariant lists_kept_events(listed[..kept], columns, selection, range.first, event)
+    invariant survivor_count == model.survivors(columns, selection, range.first, event).size
+    invariant ranks[index]
+      == survivor_count + model.dropped_particles(columns, selection, range.first, event)
+
+    proof size_of_event(left, columns, selection, range, event)
+    proof model.no_rows_are_added(columns, selection, range.first, event)
+    proof numbering.bounds_rise(columns.offsets, columns.parent.size)
+    size = ranks[index + 1] - ranks[index]
+    listed[kept] = KeptEvent { index: u32(index), survivors_before: u32(survivor_count) }
+    stays = Int(size >= selection.min_particles)
+    kept += stays
+    survivor_count += stays * size
+  }
+
+  listed.truncate(kept)
+  if kept < event_count / 2 { listed.shrink_to_fit() }
+  Kept { events: listed, survivor_count, dropped_particles: ranks[event_count] - survivor_count }
+}
+
+// Leaves just the rows of the kept events, in the block that has these offsets.
+fn remove_other_events(offsets: [Int], kept_events: [KeptEvent], edit keep: Mask) {
+  proved require offsets.size > 0, keep.lies_in(offsets[0], offsets[offsets.size - 1])
+  proved require every offset in offsets { keep.start <= offset <= offsets[offsets.size - 1] }
+  proved require offsets[offsets.size - 1] < keep.end(), offsets[offsets.size - 1] <= 1 << 56
+  proved require are_in_order(kept_events, offsets)
+  claim keep.narrows(old keep, row => is_in_any(kept_events, offsets, row))
+  claim never panics
+
+  var gap_start = offsets[0]
+  for at, event in kept_events {
+    invariant gap_start == offsets[if at == 0 { 0 } else { Int(kept_events[at - 1].index) + 1 }]
+    invariant every done in 0..at { offsets[Int(kept_events[done].index) + 1] <= gap_start }
+    invariant keep.narrows(
+      old keep,
+      row => row >= gap_start or is_in_any(kept_events[..at], offsets, row),
+    )
+
+    if gap_start < offsets[event.index] { keep.remove_range(gap_start, offsets[event.index]) }
+    gap_start = offsets[Int(event.index) + 1]
+  }
+
+  keep.remove_range(gap_start, offsets[offsets.size - 1])
 }

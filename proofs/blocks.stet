@@ -42,6 +42,12 @@ pub spec fn lists_kept_events(
   }
 }
 
+spec fn Kept.is_of(self, input: Columns, selection: Selection, range: EventRange) -> Bool {
+  lists_kept_events(@events, input, selection, range.first, range.end)
+    and @survivor_count == model.survivors(input, selection, range.first, range.end).size
+    and @dropped_particles == model.dropped_particles(input, selection, range.first, range.end)
+}
+
 spec fn are_in_order(events: [KeptEvent], offsets: [Int]) -> Bool {
   (every event in events { event.index + 1 < offsets.size }) and every at, event in events {
     offsets[if at == 0 { 0 } else { events[at - 1].index + 1 }]
@@ -54,29 +60,6 @@ spec fn is_in_any(events: [KeptEvent], offsets: [Int], row: Int) -> Bool {
   any event in events {
     event.index + 1 < offsets.size and offsets[event.index] <= row < offsets[event.index + 1]
   }
-}
-
-proof fn counts_of_a_block(
-  whole: Mask,
-  input: Columns,
-  selection: Selection,
-  cut: Int,
-  from: Int,
-  to: Int,
-) {
-  require whole.start <= from <= to < whole.end()
-  require every row: Int { whole.has(row) == (from <= row < to) }
-  claim whole.count_where(row => model.is_removed_by(input, selection, cut, row))
-    == model.removed_by(input, selection, cut, from, to)
-
-  numbering.those_within(
-    whole.start,
-    from,
-    to,
-    whole.end(),
-    row => whole.has(row) and model.is_removed_by(input, selection, cut, row),
-    row => model.is_removed_by(input, selection, cut, row),
-  )
 }
 
 proof fn limit_count_of_a_block(

@@ -82,85 +82,59 @@ fn Survivors.particle_count(self) -> Int { @row_bounds[@blocks.size] }
 
 fn Survivors.event_count(self) -> Int { @event_bounds[@blocks.size] }
 
-// A column of the output, which one core starts on. A field also has the input's column.
+// A column of the output, which one core starts on. A further field also has its name, and the
+// input's column.
 type Job =
-  | floats(source: [F32], rows: List<F32>)
-  | ints(source: [i32], rows: List<i32>)
-  | links(rows: List<i32>)
+  | energy(rows: List<F32>)
+  | px(rows: List<F32>)
+  | py(rows: List<F32>)
+  | pz(rows: List<F32>)
+  | floats(name: Str, column: [F32], rows: List<F32>)
+  | ints(name: Str, column: [i32], rows: List<i32>)
+  | parent(rows: List<i32>)
+
+fn jobs_for(input: Columns) -> List<Job> {
+  claim are_jobs_for(result, input)
+
+  var jobs: List<Job> = [:energy([]), :px([]), :py([]), :pz([])]
+  for name, column in input.floats { jobs.push(:floats(name, column, [])) }
+  for name, column in input.ints { jobs.push(:ints(name, column, [])) }
+
+  // This comes last, since the cores that run out of fields can share it.
+  jobs.push(:parent([]))
+  jobs
+}
 
 internal fn Survivors.columns(self, input: Columns) -> Columns {
   proved require identical(input, @source.input)
   claim model.is_thinned(result, input, @source.selection)
   claim never panics
 
-  var jobs = List<Job>()
-  for column in [input.energy[..], input.px[..], input.py[..], input.pz[..]] {
-    jobs.push(:floats(column, []))
-  }
-
-  for _, column in input.floats { jobs.push(:floats(column, [])) }
-  for _, column in input.ints { jobs.push(:ints(column, [])) }
-
-  // This comes last, since the cores that run out of fields can share it.
-  jobs.push(:links([]))
-  prove are_jobs_for(jobs, input)
+  var jobs = jobs_for(input)
   jobs.parallel_each((_, edit job) => match edit job {
-    :floats(source, rows) => rows = @field(source, 0.0)
-    :ints(source, rows) => rows = @field(source, 0)
-    :links(rows) => rows = @links(input)
+    :energy(rows) => rows = @field(input.energy, 0.0)
+    :px(rows) => rows = @field(input.px, 0.0)
+    :py(rows) => rows = @field(input.py, 0.0)
+    :pz(rows) => rows = @field(input.pz, 0.0)
+    :floats(_, column, rows) => rows = @field(column, 0.0)
+    :ints(_, column, rows) => rows = @field(column, 0)
+    :parent(rows) => rows = @links(input)
   })
 
-  var floats = List<List<F32>>(), ints = List<List<i32>>(), parent = List<i32>()
-  prove are_jobs_for(jobs, input) and every job in jobs { job.is_done(@source) }
-  spec done = jobs
-  spec (float_count, int_count) = (4 + input.floats.size, input.ints.size)
-  for at, job in take jobs {
-    invariant floats.size == min(at, float_count) and ints.size == min(at - floats.size, int_count)
-    invariant every index, column in floats {
-      done[index] is :floats(_, rows) and identical(column, rows)
-    }
-
-    invariant every index, column in ints {
-      done[float_count + index] is :ints(_, rows) and column == rows
-    }
-
-    invariant if at == done.size { model.are_links(parent, input, @source.selection) }
-
+  var output = Columns { offsets: @offsets(), parent: [], energy: [], px: [], py: [], pz: [] }
+  for job in take jobs {
     match take job {
-      :floats(_, rows) => floats.push(rows)
-      :ints(_, rows) => ints.push(rows)
-      :links(rows) => parent = rows
+      :energy(rows) => output.energy = rows
+      :px(rows) => output.px = rows
+      :py(rows) => output.py = rows
+      :pz(rows) => output.pz = rows
+      :floats(name, _, rows) => output.floats[name] = rows
+      :ints(name, _, rows) => output.ints[name] = rows
+      :parent(rows) => output.parent = rows
     }
   }
 
-  Columns {
-    offsets: @offsets(),
-    parent,
-    energy: floats[0].take(),
-    px: floats[1].take(),
-    py: floats[2].take(),
-    pz: floats[3].take(),
-    floats: named_as(input.floats, edit floats[4..]),
-    ints: named_as(input.ints, edit ints),
-  }
-}
-
-// Moves columns into a map, under the names of the input's fields, in order.
-fn named_as<T: Plain>(input: Map<Text, List<T>>, edit columns: [List<T>]) -> Map<Text, List<T>> {
-  proved require columns.size == input.size
-  claim never panics
-  claim result.size == input.size
-  claim every at, field in result.entry_list() {
-    field.key == input.entry_list()[at].key and identical((old columns).get(at), field.value)
-  }
-
-  var fields = Map<Text, List<T>>(), index = 0
-  for name, _ in input {
-    fields[name] = columns[index].take()
-    index += 1
-  }
-
-  fields
+  output
 }
 
 // A column that several cores share has to be filled with zeros first. That's free for a large one,

@@ -195,29 +195,31 @@ proof fn links_of_a_block(source: Source, block: Block, index: Int, spans: [Span
 // A job for each of the input's fields, in order, and then one for the links.
 spec fn are_jobs_for(jobs: [Job], input: Columns) -> Bool {
   jobs.size == 4 + input.floats.size + input.ints.size + 1
-    and jobs[0].reads_floats(input.energy)
-    and jobs[1].reads_floats(input.px)
-    and jobs[2].reads_floats(input.py)
-    and jobs[3].reads_floats(input.pz)
-    and (every at, field in input.floats.entry_list() { jobs[4 + at].reads_floats(field.value) })
-    and (every at, field in input.ints.entry_list() {
-      jobs[4 + input.floats.size + at].reads_ints(field.value)
+    and jobs[0] is :energy(_)
+    and jobs[1] is :px(_)
+    and jobs[2] is :py(_)
+    and jobs[3] is :pz(_)
+    and (every at, field in input.floats.entry_list() {
+      jobs[4 + at] is :floats(name, column, _)
+        and name == field.key
+        and identical(column, field.value)
     })
-    and jobs[jobs.size - 1] is :links(_)
-}
-
-spec fn Job.reads_floats(self, column: [F32]) -> Bool {
-  self is :floats(source, _) and identical(source, column)
-}
-
-spec fn Job.reads_ints(self, column: [i32]) -> Bool {
-  self is :ints(source, _) and source == column
+    and (every at, field in input.ints.entry_list() {
+      jobs[4 + input.floats.size + at] is :ints(name, column, _)
+        and name == field.key
+        and column == field.value
+    })
+    and jobs[jobs.size - 1] is :parent(_)
 }
 
 spec fn Job.is_done(self, source: Source) -> Bool {
   match self {
-    :floats(column, rows) => are_values_at(rows, column, source.rows())
-    :ints(column, rows) => are_values_at(rows, column, source.rows())
-    :links(rows) => model.are_links(rows, source.input, source.selection)
+    :energy(rows) => are_values_at(rows, source.input.energy, source.rows())
+    :px(rows) => are_values_at(rows, source.input.px, source.rows())
+    :py(rows) => are_values_at(rows, source.input.py, source.rows())
+    :pz(rows) => are_values_at(rows, source.input.pz, source.rows())
+    :floats(_, column, rows) => are_values_at(rows, column, source.rows())
+    :ints(_, column, rows) => are_values_at(rows, column, source.rows())
+    :parent(rows) => model.are_links(rows, source.input, source.selection)
   }
 }

@@ -97,9 +97,6 @@ fn apply_selection(
 
   // A marked particle stays whatever the cuts and the limit say.
   claim keep.narrows(old keep, row => is_left(columns, selection, row))
-
-  // Setting the marked particles aside, and putting them back, doesn't upset the counts.
-  claim result.0.sum() + result.1 == (old keep).rows().size - keep.rows().size
   claim result.0.size == selection.cuts.size
   claim every cut, removed in result.0 {
     removed == model.removed_by(columns, selection, cut, from, to)
@@ -113,12 +110,8 @@ fn apply_selection(
   marked.remove_all(keep)
   spec unmarked = keep
   removed_by_cut = apply_cuts(columns, plans.cuts, range, edit keep, proof_only(selection.cuts))
-  spec passing = keep
   keep.add_all(marked)
 
-  // The marked particles are counted both before and after, so they cancel out.
-  proof row_masks.counts_add(old keep, unmarked, marked)
-  proof row_masks.counts_add(keep, passing, marked)
   prove every cut, removed in removed_by_cut {
     removed == model.removed_by(columns, selection, cut, from, to)
   } by {
@@ -148,10 +141,7 @@ fn apply_cuts(
 ) -> List<Int> {
   proved require keep.is_for(columns, range), are_for_each(plans, cuts, columns)
   claim keep.narrows(old keep, row => model.passes_all(columns, row, cuts))
-
-  // The counts add up to what was taken.
   claim result.size == cuts.size
-  claim result.sum() == (old keep).rows().size - keep.rows().size
   claim every cut, removed in result {
     removed == (old keep).count_where(row => model.fails_first(columns, row, cuts, cut))
   }

@@ -9,7 +9,7 @@ import ./forests
 pub const no_parent: i32 = -1
 
 // The links are checked in blocks of about this many, which fit a core's cache.
-const rows_per_block = 16_384
+const rows_per_link_check = 16_384
 
 // Each column has a row for every particle, with one event after another.
 pub data Columns {
@@ -66,7 +66,7 @@ pub fn Events.new(take columns: Columns) -> Events fails InvalidEvents {
 
   check_sizes(columns)
   check_offsets(columns.offsets, columns.parent.size)
-  ranges = event_ranges.split(columns.offsets, rows_per_block)
+  ranges = event_ranges.split(columns.offsets, rows_per_link_check)
   proof blocks_cover_events(columns, ranges)
   check_blocks(columns, ranges)
   Events { columns }

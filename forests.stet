@@ -81,7 +81,7 @@ inline fn all_point_back(parent: [i32], size: groups.Count) -> Bool {
   for first in 0..size by groups.size {
     invariant every particle in 0..min(first, size) { -1 <= parent[particle] < particle }
 
-    parent.prefetch(first + groups.read_ahead)
+    parent.prefetch(first + groups.rows_ahead)
     links = groups.load(parent, first)
     positions = groups.counting_from(u32(first))
     late = masks.bitmask_x16(lane => u32.wrap(links[lane]) +% 1 > positions[lane])
@@ -123,7 +123,7 @@ simd fn Search.add_event(edit self, parent: [i32], size: groups.Count) -> Bool {
       @above[node] < node or @climbs.has(node, @above[node])
     }
 
-    parent.prefetch(first + groups.read_ahead)
+    parent.prefetch(first + groups.rows_ahead)
     links = groups.load(parent, first)
     used = groups.used_lanes(size - first)
     strays = used & masks.bitmask_x16(lane => u32.wrap(links[lane]) +% 1 > u32(size))

@@ -7,7 +7,7 @@ import ./numbering { those }
 pub const size = 16
 
 // How many rows ahead to prefetch. The processor's own prefetcher stops at the end of each page.
-pub const read_ahead = 1024
+pub const rows_ahead = 1024
 
 // A number of rows in an event or a block.
 pub type Count = Int where 0 <= it < 1 << 31

@@ -139,7 +139,7 @@ simd fn first_leads(parent: [i32], events: [Span], keep: Mask, edit leads: [i32]
 
     // Where most events were dropped, the rows just ahead are unlikely to be wanted.
     later = if 2 * node_count > keep.bits.size * groups.size {
-      event.start + groups.read_ahead
+      event.start + groups.rows_ahead
     } else {
       events[min(index + events_ahead, events.size - 1)].start
     }

@@ -10,7 +10,7 @@ import ./groups
 import ./numbering { those }
 
 // How many groups ahead to prefetch.
-const read_ahead = 32
+const groups_ahead = 32
 
 // The input's row `start + r` is bit r % 16 of bits[r / 16]. `start` is a multiple of 16, so that a
 // group of a column is one cache line. The last group is spare, and has no rows.
@@ -261,14 +261,14 @@ pub inline fn Route.visit(self, start: Size, prefetch: fn(Int), action: fn(Size,
   match self {
     :first(count) => {
       for group in 0..count {
-        prefetch(start + (group + read_ahead) * groups.size)
+        prefetch(start + (group + groups_ahead) * groups.size)
         action(group, start + group * groups.size)
       }
     }
     :listed(busy) => {
-      for group in busy.first_items(read_ahead) { prefetch(start + Int(group) * groups.size) }
+      for group in busy.first_items(groups_ahead) { prefetch(start + Int(group) * groups.size) }
       for index, group in busy {
-        if busy.get(index + read_ahead) is some(later) {
+        if busy.get(index + groups_ahead) is some(later) {
           prefetch(start + Int(later) * groups.size)
         }
 

@@ -43,8 +43,9 @@ pub data Selection {
   max_particles: Size? = none,
 }
 
-// How many conditions that hold others may lie inside one another. Each level takes about
-// 8 KB of masks on each core.
+// How many conditions that hold others may lie inside one another. On each core, a level takes up
+// to two masks, with a bit for each row of a block. That's 8 KB for an ordinary block, but an event
+// that's larger is a block by itself, so with a million particles it's 250 KB.
 pub const max_nesting = 10_000
 
 // Why a selection can't be applied to some events.

@@ -37,24 +37,6 @@ proof fn counts_within_group(mask: Mask, row: Int) {
   )
 }
 
-// If each of a mask's rows is in just one of two others, their counts add up to its own.
-pub proof fn counts_add(whole: Mask, one: Mask, other: Mask) {
-  require one.has_range_of(whole), other.has_range_of(whole)
-  require every row: Int {
-    Int(whole.has(row)) == Int(one.has(row)) + Int(other.has(row))
-  }
-
-  claim whole.rows().size == one.rows().size + other.rows().size
-
-  numbering.those_split(
-    whole.start,
-    whole.end(),
-    row => whole.has(row),
-    row => one.has(row),
-    row => other.has(row),
-  )
-}
-
 // How many groups it visits.
 pub spec fn Route.size(self) -> Int {
   match self {

@@ -186,9 +186,10 @@ fn drop_small_events(
 
   kept = find_kept_events(columns, selection, range, keep)
   proof numbering.bounds_rise(columns.offsets, columns.parent.size)
-  proof kept_events_rise(kept.events, columns, selection, range)
   if kept.dropped_particles > 0 {
-    remove_other_events(columns.offsets[range.first..range.end + 1], kept.events, edit keep)
+    offsets = columns.offsets[range.first..range.end + 1]
+    prove are_in_order(kept.events, offsets)
+    remove_other_events(offsets, kept.events, edit keep)
     proof others_are_removed(keep, old keep, kept.events, columns, selection, range)
   } else {
     proof nothing_to_drop(keep, columns, selection, range, range.end)
@@ -202,6 +203,7 @@ fn find_kept_events(columns: Columns, selection: Selection, range: EventRange, l
   proved require left.is_for(columns, range), range.end - range.first <= max_events
   proved require has_rows_left(left, columns, selection, range)
   claim result.is_of(columns, selection, range)
+  claim are_in_order(result.events, columns.offsets[range.first..range.end + 1])
   claim never panics
 
   event_count = range.end - range.first
@@ -231,6 +233,7 @@ fn find_kept_events(columns: Columns, selection: Selection, range: EventRange, l
 
   listed.truncate(kept)
   if kept < event_count / 2 { listed.shrink_to_fit() }
+  proof kept_events_rise(listed, columns, selection, range)
   Kept { events: listed, survivor_count, dropped_particles: ranks[event_count] - survivor_count }
 }
 

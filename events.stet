@@ -2,7 +2,7 @@
 
 import parallel
 import ./ancestry { ancestor, is_forest, is_own_ancestor, reaches_root, stays_inside }
-import ./event_ranges { EventRange, divide_events }
+import ./event_ranges { EventRange, divide_events, events_before }
 import ./forests
 
 // The link of a particle that has no ancestor in its event.
@@ -67,7 +67,6 @@ pub fn Events.new(take columns: Columns) -> Events fails InvalidEvents {
   check_sizes(columns)
   check_offsets(columns.offsets, columns.parent.size)
   ranges = event_ranges.split(columns.offsets, rows_per_link_check)
-  proof blocks_cover_events(columns, ranges)
   check_blocks(columns, ranges)
   Events { columns }
 }
@@ -124,8 +123,17 @@ fn check_blocks(columns: Columns, ranges: [EventRange]) fails InvalidEvents {
   }
 
   claim never panics
-  claim succeeds == every range in ranges { columns.are_forests(range.first, range.end) }
+  claim succeeds == columns.are_forests(0, columns.event_count())
   claim if fails InvalidEvents(fault) { fault.is_in_links(columns, 0) }
+
+  proof blocks_cover_events(columns, ranges, ranges.size)
+  prove every block, range in ranges {
+    columns.are_forests(0, range.first) == every earlier in 0..block {
+      columns.are_forests(ranges[earlier].first, ranges[earlier].end)
+    }
+  } by {
+    blocks_cover_events(columns, ranges, block)
+  }
 
   // This fails with the first bad event. parallel.each_index took two to three times as long.
   _ = parallel.filled_by(ranges.size, block => check_block(columns, ranges[block]))
@@ -317,11 +325,15 @@ spec fn divides_rows(offsets: [Int], rows: Int) -> Bool {
     }
 }
 
-proof fn blocks_cover_events(columns: Columns, ranges: [EventRange]) {
-  require divide_events(ranges, columns.event_count())
+// Checking the first few blocks checks all of the events before the next.
+proof fn blocks_cover_events(columns: Columns, ranges: [EventRange], count: Int) {
+  require divide_events(ranges, columns.event_count()), 0 <= count <= ranges.size
   require divides_rows(columns.offsets, columns.parent.size)
-  claim columns.are_forests(0, columns.event_count())
-    == every range in ranges { columns.are_forests(range.first, range.end) }
+  decreases count
+  claim columns.are_forests(0, events_before(ranges, count))
+    == every block in 0..count { columns.are_forests(ranges[block].first, ranges[block].end) }
+
+  if count > 0 { blocks_cover_events(columns, ranges, count - 1) }
 }
 
 pub proof fn row_is_in_one_event(columns: Columns, event: Int, row: Int) {

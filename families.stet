@@ -33,9 +33,17 @@ internal fn keep_related(
     return
   }
 
+  proof flags_stand_for_rows(columns, range, relation, among)
   keep_by_event(columns, range, edit mask, (parents, start, end) => {
     having_relatives(parents, relation, among.flags(start, end))
   })
+
+  // Going event by event makes the proof much quicker.
+  prove every event in range.first..range.end {
+    every row in columns.start_of(event)..columns.start_of(event + 1) {
+      mask.has(row) == ((old mask).has(row) and has_relative_among(columns, row, relation, among))
+    }
+  }
 }
 
 // Keeps the rows that have no parent with their own value in a column.
@@ -85,14 +93,42 @@ inline fn keep_by_event(
   edit mask: Mask,
   test: fn([i32], Size, Size) -> List<Bool>,
 ) {
+  proved require mask.is_for(columns, range)
+
+  // It adds no row, and keeps just those that pass.
+  claim mask.narrows(old mask, row => mask.has(row))
+  claim every event in range.first..range.end {
+    (start, end) = (columns.offsets[event], columns.offsets[event + 1])
+    every row in start..end {
+      mask.has(row)
+        == ((old mask).has(row)
+          and test(columns.parent[start..end], start, end).get(row - start) == true)
+    }
+  }
+
+  proof numbering.bounds_rise(columns.offsets, columns.parent.size)
   ranks = mask.ranks(columns.offsets[range.first..range.end + 1])
   var passes = List.filled(mask.bits.size * groups.size, false)
   for event in range.first..range.end {
-    if ranks[event - range.first] == ranks[event - range.first + 1] { continue }
+    invariant passes.size == mask.bits.size * groups.size
+    invariant every done in range.first..event {
+      (from, to) = (columns.offsets[done], columns.offsets[done + 1])
+      every row in from..to {
+        if mask.has(row) {
+          test(columns.parent[from..to], from, to).get(row - from) == passes[row - mask.start]
+        }
+      }
+    }
+
     (start, end) = (columns.offsets[event], columns.offsets[event + 1])
-    passes[start - mask.start..end - mask.start].copy_from(
-      test(columns.parent[start..end], start, end)
-    )
+    if ranks[event - range.first] == ranks[event - range.first + 1] {
+      proof no_rows_between(mask, start, end)
+      continue
+    }
+
+    parents = columns.parent[start..end]
+    prove parents == columns.links_of(event)
+    passes[start - mask.start..end - mask.start].copy_from(test(parents, start, end))
   }
 
   mask.keep_flagged(passes)

@@ -77,9 +77,10 @@ pub fn Mask.new(from: Size, to: Size) -> Mask {
   claim every row: Int { result.has(row) == (from <= row < to) }
 
   start = from - from % groups.size
-  var mask = Mask { start, bits: List.filled((to - start).ceil_div(groups.size) + 1, 0xffff) }
-  mask.bits[(to - start) / groups.size] &= bits_below(to)
-  mask.bits[mask.bits.size - 1] = 0
+  var bits: List<u16> = List.filled((to - start).ceil_div(groups.size) + 1, 0xffff)
+  bits[(to - start) / groups.size] &= bits_below(to)
+  bits[bits.size - 1] = 0
+  var mask = Mask { start, bits }
   mask.remove_range(start, from)
   mask
 }
@@ -94,8 +95,9 @@ pub inline fn Mask.bits_from(self, row: Size) -> u16 {
 
 // Whether it has each of the rows from..to.
 pub simd fn Mask.flags(self, from: Size, to: Size) -> List<Bool> {
-  require @start <= from <= to
+  require @start <= from <= to, to - @start <= (@bits.size - 1) * groups.size
   claim result.size == to - from and every at, flag in result { flag == @has(from + at) }
+  claim never panics
 
   var flags = List<Bool>()
   flags.reserve_exact(to - from + groups.size)

@@ -121,8 +121,13 @@ internal fn Survivors.columns(self, input: Columns) -> Columns {
     :parent(rows) => rows = @links(input)
   })
 
+  prove are_jobs_for(jobs, input) and every job in jobs { job.is_done(@source) }
+  spec done = jobs
   var output = Columns { offsets: @offsets(), parent: [], energy: [], px: [], py: [], pz: [] }
-  for job in take jobs {
+  for at, job in take jobs {
+    invariant model.are_offsets(output.offsets, input, @source.selection)
+    invariant has_rows_of(output, done, at, input)
+
     match take job {
       :energy(rows) => output.energy = rows
       :px(rows) => output.px = rows

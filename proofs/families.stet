@@ -36,6 +36,7 @@ proof fn no_rows_between(mask: Mask, from: Int, to: Int) {
   claim every row in from..to { not mask.has(row) }
 }
 
+// Having a chosen relative within an event is having one among a mask's rows.
 proof fn relatives_by_row(
   columns: Columns,
   event: Int,
@@ -49,26 +50,32 @@ proof fn relatives_by_row(
 
   require chosen.size == parents.size, every at, flag in chosen { flag == among.has(start + at) }
 
-  claim every particle in 0..parents.size {
-    has_chosen(parents, particle, relation, chosen) == any other in 0..columns.parent.size {
-      model.is_relative(columns, start + particle, relation, other) and among.has(other)
-    }
+  claim every row in start..start + parents.size {
+    has_chosen(parents, row - start, relation, chosen)
+      == has_relative_among(columns, row, relation, among)
   } by {
-    model.relatives_in_event(columns, event, particle, relation)
+    model.relatives_in_event(columns, event, row - start, relation)
   }
 }
 
-proof fn copies_by_row(columns: Columns, event: Int, relation: Relation, column: [i32]) {
-  require columns.are_valid(),
-    0 <= event < columns.event_count(),
-    column.size == columns.parent.size
-
-  spec (start, parents) = (columns.start_of(event), columns.links_of(event))
-  claim every particle in 0..parents.size {
-    has_copy(parents, particle, relation, column[start..start + parents.size])
-      == shares_value(columns, start + particle, relation, column)
+// So that holds of the mask's own flags, in each event of its block.
+proof fn flags_stand_for_rows(
+  columns: Columns,
+  range: EventRange,
+  relation: Relation,
+  among: Mask,
+) {
+  require among.is_for(columns, range)
+  claim every event in range.first..range.end {
+    (start, end) = (columns.offsets[event], columns.offsets[event + 1])
+    every row in start..end {
+      has_chosen(columns.parent[start..end], row - start, relation, among.flags(start, end))
+        == has_relative_among(columns, row, relation, among)
+    }
   } by {
-    model.relatives_in_event(columns, event, particle, relation)
+    numbering.bounds_rise(columns.offsets, columns.parent.size)
+    chosen = among.flags(columns.offsets[event], columns.offsets[event + 1])
+    relatives_by_row(columns, event, relation, among, chosen)
   }
 }
 

@@ -223,3 +223,22 @@ spec fn Job.is_done(self, source: Source) -> Bool {
     :parent(rows) => model.are_links(rows, source.input, source.selection)
   }
 }
+
+// Whether the output has the rows of the first `count` jobs, and no other further fields.
+spec fn has_rows_of(output: Columns, jobs: [Job], count: Int, input: Columns) -> Bool {
+  first_int = 4 + input.floats.size
+  are_jobs_for(jobs, input)
+    and (count <= 0 or (jobs[0] is :energy(rows) and identical(output.energy, rows)))
+    and (count <= 1 or (jobs[1] is :px(rows) and identical(output.px, rows)))
+    and (count <= 2 or (jobs[2] is :py(rows) and identical(output.py, rows)))
+    and (count <= 3 or (jobs[3] is :pz(rows) and identical(output.pz, rows)))
+    and output.floats.size == min(max(count - 4, 0), input.floats.size)
+    and output.ints.size == min(max(count - first_int, 0), input.ints.size)
+    and (every at, field in output.floats.entry_list() {
+      jobs[4 + at] is :floats(name, _, rows) and field.key == name and identical(field.value, rows)
+    })
+    and (every at, field in output.ints.entry_list() {
+      jobs[first_int + at] is :ints(name, _, rows) and field.key == name and field.value == rows
+    })
+    and (count < jobs.size or (jobs[jobs.size - 1] is :parent(rows) and output.parent == rows))
+}

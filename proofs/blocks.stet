@@ -190,7 +190,6 @@ proof fn nothing_to_drop(
       input.start_of(done),
       row => is_left(input, selection, row),
     )
-    prove has_survivors_of(mask, input, selection, done - 1)
   }
 }
 

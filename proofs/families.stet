@@ -53,8 +53,6 @@ proof fn relatives_by_row(
   claim every row in start..start + parents.size {
     has_chosen(parents, row - start, relation, chosen)
       == has_relative_among(columns, row, relation, among)
-  } by {
-    model.relatives_in_event(columns, event, row - start, relation)
   }
 }
 

@@ -62,7 +62,7 @@ Each field is one column, and event `e` has the rows `offsets[e]..offsets[e + 1]
 | `max_particles` | If the cuts leave an event with more particles than this, its softest unmarked ones are removed until this many are left. It's off by default. |
 | `min_particles` | An event that's then left with fewer particles than this is dropped, **along with any marked ones**. It's 1 by default, 0 keeps every event, and it may be above `max_particles`. |
 
-Softer means a smaller `pt`, as a cut sees it. NaN is softer than any number, and of two equal values or two NaNs, the later particle is the softer. Marked particles count toward both sizes. If they alone exceed `max_particles`, the event keeps them all, and no others.
+Softer means a smaller `pt`, as a cut sees it. NaN is softer than any number, and of two equal values or two NaNs, the later particle is the softer. Marked particles count toward both `max_particles` and `min_particles`. If they alone exceed `max_particles`, the event keeps them all, and no others.
 
 | Condition | A particle passes if |
 |-|-|
@@ -83,7 +83,7 @@ Family is read from the events as they were handed in, so a relative counts even
 
 `thin` fails with an `InvalidSelection` if a field doesn't exist, a threshold is NaN (`limit_is_nan`), or conditions are nested more than 10,000 deep (`max_nesting`). In every build, each condition that holds others is one level.
 
-If another language calls your code, the default build options will do, but its thread needs **256 KiB of stack** for `thin`, at any depth of nesting. Comparing or printing a deep `Condition`, or passing one between languages, takes stack for each level, so build such a condition in Stet.
+If another language calls your code, the default build options will do, but its thread needs **256 KiB of stack** for `thin`, at any depth of nesting and on any number of events. Comparing or printing a deep `Condition`, or passing one between languages, takes stack for each level, so build such a condition in Stet.
 
 ## The result
 | Part | What it is |
@@ -129,7 +129,7 @@ fn hardest_with_ancestors(take columns: Columns, count: Size) -> Thinned {
   thinner.thin(events, Selection { cuts: [chosen], retain: [:ancestor_of(chosen)] })
 }
 ```
-demo/lineage.stet runs it. With a count of 2, that event keeps the gluon, the Higgs, the first Z and its two muons, and 15 million copies of it take about 6 s. The row numbers are i32s, so thin more than 2^31 particles in batches.
+demo/lineage.stet runs it. With a count of 2, that event keeps the gluon, the Higgs, the first Z and its two muons, and 15 million copies of it take 6 to 7 s. The row numbers are i32s, so thin more than 2^31 particles in batches.
 
 ### Vetoing (run, event) pairs
 **Every condition takes its own pass over the particles,** which is 1 to 10 ms on 120 million. So an `:any_of` with an `:all_of` for each of 10,000 pairs takes about 25 s. Instead, add a field of flags, and cut on that. This also needs `import parallel`:
@@ -163,7 +163,7 @@ Each run thins 120 million particles with eight fields (3.8 GB). The first has 2
 | The four hardest leptons | 0.3 to 3% | 155 ms | 130 ms |
 | Four cuts, retention, and `max_particles` of 30 or 550 | 37% | 270 ms | 260 ms |
 
-One core takes three to five times as long, and AVX2 alone up to a half longer. A cut by a list of 400,000 values takes 0.2 to 0.4 s, and a call on a few particles takes a microsecond or two. Batches save time, since their memory is reused. In a batch of under about 7 million particles, each field is written by one core, so if you have more cores than fields, thin several batches at once.
+The loose cut's time on pruned events depends on what ran before it. One core takes three to five times as long, and AVX2 alone up to a half longer. A cut by a list of 400,000 values takes 0.2 to 0.4 s, and a call on a few particles takes a microsecond or two. Batches save time, since their memory is reused. In a batch of under about 7 million particles, each field is written by one core, so if you have more cores than fields, thin several batches at once.
 
 ## What's proved and what's only tested
 **These are proved for every input:**
@@ -197,9 +197,9 @@ A module's own tests are beside it, and those of the public interface are in tes
 |-|-|
 | same_as_plain.sh | Random awkward events get the plain version's answers, on real threads, with and without AVX-512. |
 | family_speed.sh | Family conditions are right and quick on events of a million particles. |
-| max_particles_speed.sh | So is `max_particles`. |
+| max_particles_speed.sh | `max_particles` is right and quick on an event of a million particles. |
 | long_list_speed.sh | Long lists and the veto of pairs are right and quick on 120 million particles. |
 | small_stack.sh | The deepest conditions work in a library that C calls with 256 KiB of stack. |
 | large.sh | The benchmark's five shapes of sample get the plain version's answers. |
 
-With `compare` in place of its last number, the benchmark also times the plain version, which is about 15 to 70 times slower on the first three selections above.
+With `compare` in place of its last number, the benchmark also times the plain version, which is about 20 to 70 times slower on the first three selections above.
